@@ -1,0 +1,38 @@
+import ./word_list { WordList }
+
+fn Trie.has_word(self, word: [Letter]) -> Bool {
+  var node = @root()
+  for letter in word {
+    if not node.has(letter) { return false }
+    node = @nodes[node.child(letter)]
+  }
+
+  node.is_word()
+}
+
+// Few letters make for many shared prefixes, and A and Z are at the ends of a node's mask.
+type Common = a | m | z
+
+fn text_of(word: [Common]) -> Text { word.map(letter => letter.name).join("") }
+
+test "it has the listed words and no others" (words: List<List<Common>>, other: List<Common>) {
+  texts = words.map(word => text_of(word)).filter(text => text.size <= 64)
+  trie = Trie.new(WordList.parse(texts.join("\n")), _ => true)
+  for text in texts + [text_of(other)] {
+    for size in 0..=text.size {
+      prefix = text[..size]
+      expect trie.has_word(prefix.bytes.map(byte => byte - 'a')) == (size > 0 and texts.has(prefix))
+    }
+  }
+}
+
+test "words share the nodes of their prefixes" {
+  trie = Trie.new(WordList.parse("tea\nteam\nten"), _ => true)
+  expect trie.nodes.size == 6 and trie.word_count == 3
+}
+
+test "unwanted words, and those that no grid has room for, are left out" {
+  list = WordList.parse("a\n{"b".repeat(64)}\n{"c".repeat(65)}")
+  trie = Trie.new(list, word => word.size > 1)
+  expect trie.word_count == 1 and trie.has_word(List.filled(64, 1))
+}
