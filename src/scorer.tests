@@ -1,0 +1,45 @@
+import random
+import ./model
+import ./word_list { WordList }
+
+fn score_of(words: Str, text: Str) -> Int {
+  prefixes = Trie.new(WordList.parse(words.replace(" ", "\n")), _ => true)
+  var scorer = Scorer.new(prefixes)
+  scorer.score(Grid.parse(text))
+}
+
+test score_of {
+  "cat core rat", "cat/ore" => 3
+  "ab", "ab/ba"             => 1
+  "aba", "ab"               => 0
+  "cd", "abc/def"           => 0
+  "a", "a"                  => 1
+  "", "ab/cd"               => 0
+}
+
+test "every letter of the alphabet is found" {
+  expect score_of("abcdefghijklmnopqrstuvwxyz zyx az", "abcdefghijklm/zyxwvutsrqpon") == 3
+}
+
+test "a word can use all 64 squares" {
+  word = "abcdefgh".repeat(8)
+  expect score_of("{word} {word}a", word) == 1
+}
+
+test "many more paths than fit in a batch still count once" {
+  expect score_of("aaaaa aaaaab", "aaaa/aaaa/aaaa/aaaa") == 1
+}
+
+test "one scorer agrees with the model on grid after grid" (seed: u32) {
+  var rng = random.new(seed)
+  words = model.random_words(edit rng, rng.below(80))
+  prefixes = Trie.new(WordList.parse(words.join("\n")), _ => true)
+  var scorer = Scorer.new(prefixes)
+  for _ in 0..2 {
+    (rows, columns) = (rng.between(1, 8), rng.between(1, 8))
+    for _ in 0..2 {
+      text = model.random_grid(edit rng, rows, columns)
+      expect scorer.score(Grid.parse(text)) == model.score(words, text)
+    }
+  }
+}
