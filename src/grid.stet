@@ -10,6 +10,10 @@ pub data Grid { shape: Shape, letters: List<Letter> } where letters.size == shap
 
 pub type NotALetter { pub found: Char }
 
+pub NotALetter is Shown {
+  fn text(self) -> LogLine { "expected a letter from A to Z, but found {@found}" }
+}
+
 // Capitals are read as small letters.
 pub fn letter_of(character: Char) -> Letter? {
   if character is 'a'..='z' | 'A'..='Z' {

@@ -11,7 +11,15 @@ pub type Squares = u64
 
 pub data Shape { rows: Side, columns: Side } where rows * columns <= max_squares
 
-pub type ShapeError = no_squares | uneven_rows | too_many_squares
+pub table ShapeError | message: LogLine {
+  no_squares         | "a grid needs at least one square"
+  uneven_rows        | "every row needs the same number of squares"
+  too_many_squares   | "a grid can have at most 64 squares"
+}
+
+pub ShapeError is Shown {
+  fn text(self) -> LogLine { @message }
+}
 
 // Returns the shape whose rows have these numbers of squares.
 pub fn Shape.of_rows(sizes: [Size]) -> Shape {
