@@ -2,6 +2,7 @@
 import cli
 import io
 import ./grid { Grid, Letter }
+import ./report
 import ./scorer { Scorer }
 import ./trie { Trie }
 import ./word_list { WordList }
@@ -14,8 +15,8 @@ data Options {
 }
 
 type Command =
-  // count the words in each grid, or in each input line
-  | score(words: cli.File, grids: List<Text>)
+  | score(words: cli.File, grids: List<Text>)  // count each grid's words, or each input line's
+  | show(words: cli.File, grid: Text)          // list a grid's words with their paths
 
 type Positive = Int where it >= 1
 
@@ -54,9 +55,16 @@ fn print_score(edit counter: Scorer, text: Str) {
   Console.print("{scored.text()} {counter.score(scored)}")
 }
 
+fn show_grid(file: cli.File, min_length: Int, shown: Grid) {
+  words = read_words(file, min_length, _ => true)
+  var counter = Scorer.new(words)
+  Stdout.write(report.grid_with_paths(words, shown, counter.score(shown)))
+}
+
 fn run(options: Options) {
   match options.command {
     :score(file, texts) => score_grids(read_words(file, options.min_length, _ => true), texts)
+    :show(file, text) => show_grid(file, options.min_length, parse_grid(text))
   }
 }
 

@@ -36,3 +36,25 @@ test "a bad grid or a missing word list is refused" with scenarios {
     expect run_command("score gone a") == refusal(`"gone": no such file or folder`)
   })
 }
+
+test "show lists every word with its path" with scenarios {
+  expected = """
+    cat/ore/xxx/xxx spells 5 words
+
+      C A T     1  2  3
+      O R E     4  5  6
+      X X X     7  8  9
+      X X X    10 11 12
+
+      core  1-4-5-6
+      cat   1-2-3
+      rat   5-2-3
+      at    2-3
+      a     2
+
+    """
+  with_tool(() => {
+    expect run_command("show words cat/ore/xxx/xxx") == CommandResult { stdout: expected }
+    expect run_command("show words x") == CommandResult { stdout: "x spells 0 words\n\n  X    1\n" }
+  })
+}

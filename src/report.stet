@@ -1,0 +1,38 @@
+// Writes results for a person to read.
+import ./grid { Grid }
+import ./paths
+import ./trie { Trie }
+
+pub fn count_of_words(count: Int) -> Text {
+  "{count.with_commas()} {if count == 1 { "word" } else { "words" }}"
+}
+
+// Draws the grid beside its squares' numbers, which start at 1, and lists every word with its path.
+// The longest words come first.
+pub fn grid_with_paths(words: Trie, board: Grid, score: Size) -> Text {
+  spellings = paths.find_all(words, board)
+  if spellings.size != score { panic("the scorer and the path finder disagree") }
+
+  var text = "{board.text()} spells {count_of_words(score)}\n\n{drawing(board)}"
+  if score > 0 { text.add("\n") }
+  width = spellings.map(spelling => spelling.word.size).max() else 0
+  for spelling in spellings.sorted_by(spelling => (-spelling.word.size, spelling.word[..])) {
+    path = spelling.path.map(square => "{square + 1}").join("-")
+    text.add("  {grid.spell(spelling.word).pad_end(width)}  {path}\n")
+  }
+
+  text
+}
+
+fn drawing(board: Grid) -> Text {
+  columns = board.shape.columns
+  width = "{board.shape.size()}".size
+  var text = ""
+  for first in 0..board.letters.size by columns {
+    letters = board.letters[first..first + columns].map(letter => grid.spell([letter]))
+    numbers = List.filled_by(columns, column => "{first + column + 1}".pad_start(width))
+    text.add("  {letters.join(" ").upper_ascii()}    {numbers.join(" ")}\n")
+  }
+
+  text
+}
