@@ -6,6 +6,11 @@ pub const alphabet_size = 26
 // A is 0, and Z is 25.
 pub type Letter = u8 where it < alphabet_size
 
+// A set of letters, in which letter n is bit n.
+pub type Letters = u32
+
+pub const all_letters: Letters = (1 << alphabet_size) - 1
+
 pub data Grid { shape: Shape, letters: List<Letter> } where letters.size == shape.size()
 
 pub type NotALetter { pub found: Char }
@@ -20,6 +25,16 @@ pub fn letter_of(character: Char) -> Letter? {
     u8(Int(character.lower_ascii()) - Int('a'))
   } else {
     none
+  }
+}
+
+pub inline fn has_letter(letters: Letters, letter: Letter) -> Bool { (letters >> letter) & 1 == 1 }
+
+pub inline fn each_letter(letters: Letters, visit: fn(Letter)) {
+  var remaining = letters
+  while remaining != 0 {
+    visit(Letter(remaining.trailing_zeros()))
+    remaining &= remaining - 1
   }
 }
 

@@ -50,3 +50,46 @@ test "the model finds words along touching squares, and reuses none" {
   words: List<Text> = ["cat", "cat", "act", "rat", "tat", "core", "toe", "cot"]
   expect words_in(words, "cat/ore") == ["cat", "core", "rat"]
 }
+
+// A family of grids, with the letters that each square allows.
+pub data Puzzle { words: List<Text>, columns: Size, squares: List<Text> }
+
+// Returns a puzzle of at most `max_grids` grids. Its squares often allow the same letters as each
+// other, so many such puzzles are symmetrical.
+pub fn random_puzzle(seed: u32, max_grids: Size) -> Puzzle {
+  var rng = random.new(seed)
+  (rows, columns) = (rng.between(1, 3), rng.between(1, 3))
+  sets = List.filled_by(rng.between(1, 3), _ => {
+    var letters = copy few_letters.bytes
+    rng.shuffle(edit letters)
+    letters[..rng.between(2, letters.size)].sorted().utf8_lossy()
+  })
+
+  var squares = List.filled_by(rows * columns, _ => sets[rng.below(sets.size)])
+  while grid_count(squares) > max_grids {
+    edit narrowed = squares[rng.below(squares.size)]
+    if narrowed.size > 1 { narrowed.truncate(narrowed.size - 1) }
+  }
+
+  Puzzle { words: random_words(edit rng, rng.below(120)), columns, squares }
+}
+
+fn grid_count(squares: [Text]) -> Int {
+  var count = 1
+  for letters in squares { count *= letters.size }
+  count
+}
+
+pub fn Puzzle.pattern(self) -> Text {
+  @squares.chunks(@columns).map(row => row.map(letters => "[{letters}]").join("")).join("/")
+}
+
+pub fn Puzzle.grids(self) -> List<Text> {
+  var starts: List<Text> = [""]
+  for square, letters in @squares {
+    separator = if square > 0 and square % @columns == 0 { "/" } else { "" }
+    starts = starts.flat_map(start => letters.char_list().map(c => "{start}{separator}{c}"))
+  }
+
+  starts
+}

@@ -3,9 +3,9 @@
 // A recursive walk spends most of its time on branches that the processor can't predict. This one
 // keeps its unfinished paths in a list, and extends a batch of them at a time with no branches:
 // each result is always written, and the list only grows over it if it's wanted.
-import ./grid { Grid, Letter }
+import ./grid { Grid, Letter, Letters }
 import ./shape { Shape, Squares, max_squares }
-import ./trie { Letters, Node, Trie }
+import ./trie { Node, Trie }
 
 const batch_size = 128
 

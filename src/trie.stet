@@ -1,13 +1,8 @@
 // A prefix tree in one list, at eight bytes a node. A node's children are next to each other, in
 // alphabetical order, so counting the bits below a letter in the node's mask finds that child.
-import ./grid { Letter, alphabet_size }
+import ./grid { Letter, Letters, all_letters }
 import ./shape { max_squares }
 import ./word_list { Word }
-
-// A set of letters, in which letter n is bit n.
-pub type Letters = u32
-
-pub const all_letters: Letters = (1 << alphabet_size) - 1
 
 const word_flag: u32 = 1 << 31
 

@@ -1,0 +1,88 @@
+// A family is all the grids that can be made by choosing one allowed letter for each square. It's
+// written like a grid, where a square may also be a period for any letter, a set such as [aeiou] or
+// [a-m], or the letters outside a set, as in [^qxz].
+import big { Nat }
+import ./grid { Grid, Letter, Letters, NotALetter, all_letters, alphabet_size }
+import ./shape { Shape }
+
+// No family is empty, since every square allows a letter.
+pub type Choices = Letters where it != 0 and it <= all_letters
+
+pub data Family { shape: Shape, allowed: List<Choices> } where allowed.size == shape.size()
+
+pub table SetError | message: LogLine {
+  unclosed         | "a set that starts with [ has to end with ]"
+  empty            | "every square has to allow at least one letter"
+  bad_range        | "a range has to be two letters in alphabetical order, as in [a-m]"
+}
+
+pub SetError is Shown {
+  fn text(self) -> LogLine { @message }
+}
+
+pub fn Family.parse(text: Str) -> Family {
+  rows = text.split('/').map(row => parse_row(row.char_list()))
+  Family { shape: Shape.of_rows(rows.map(row => row.size)), allowed: rows.flatten() }
+}
+
+fn parse_row(row: [Char]) -> List<Choices> {
+  var squares = List<Choices>(), at = 0
+  while at < row.size {
+    if row[at] == '[' {
+      size = row[at..].find(']') else fail SetError.unclosed
+      squares.push(parse_set(row[at + 1..at + size]))
+      at += size + 1
+    } else {
+      squares.push(if row[at] == '.' { all_letters } else { u32(1) << parse_letter(row[at]) })
+      at += 1
+    }
+  }
+
+  squares
+}
+
+fn parse_set(inside: [Char]) -> Choices {
+  is_negated = inside.first() == '^'
+  var listed: Letters = 0, at = Int(is_negated)
+  while at < inside.size {
+    first = parse_letter(inside[at])
+    is_range = inside.get(at + 1) == '-'
+    last = if is_range {
+      parse_letter(inside.get(at + 2) else fail SetError.bad_range)
+    } else {
+      first
+    }
+
+    if last < first { fail SetError.bad_range }
+    for letter in first..=last { listed |= u32(1) << letter }
+    at += if is_range { 3 } else { 1 }
+  }
+
+  Choices.of(if is_negated { all_letters & ~listed } else { listed }) else fail SetError.empty
+}
+
+fn parse_letter(found: Char) -> Letter { grid.letter_of(found) else fail NotALetter { found } }
+
+pub inline fn Family.allows(self, square: Size, letter: Letter) -> Bool {
+  grid.has_letter(@allowed[square], letter)
+}
+
+pub fn Family.has(self, board: Grid) -> Bool {
+  board.shape == @shape
+    and every square in 0..@allowed.size { @allows(square, board.letters[square]) }
+}
+
+pub fn Family.member_count(self) -> Nat {
+  var count = Nat.from_u64(1)
+  for choices in @allowed { count = count.mul(Nat.from_u64(u64(choices.count_ones()))) }
+  count
+}
+
+// A quick test that rules out a word if too few squares allow its letters. It never rules out one
+// that a member spells.
+pub fn Family.has_room_for(self, word: [Letter]) -> Bool {
+  if word.size > @allowed.size { return false }
+  var needed = [0; alphabet_size]
+  for letter in word { needed[letter] += 1 }
+  word.all(letter => needed[letter] <= @allowed.count(choices => grid.has_letter(choices, letter)))
+}
