@@ -93,3 +93,18 @@ pub fn Puzzle.grids(self) -> List<Text> {
 
   starts
 }
+
+// Returns every way to turn or flip a grid that keeps its shape. Some may be the same.
+pub fn images(grid: Str) -> List<Text> {
+  var rows = grid.split('/').map(row => copy row.bytes), found = List<Text>()
+  height = rows.size
+  for _ in 0..4 {
+    rows = List.filled_by(rows[0].size, column => rows.reversed().map(row => row[column]))
+    if rows.size != height { continue }
+    for image in [rows, rows.reversed()] {
+      found.push(image.map(row => row.utf8_lossy()).join("/"))
+    }
+  }
+
+  found
+}
