@@ -1,6 +1,9 @@
 // The command line. Only this module reads files or prints.
 import cli
 import io
+import ./climb
+import ./family { Family }
+import ./leaderboard { Leaderboard }
 import ./grid { Grid, Letter }
 import ./report
 import ./scorer { Scorer }
@@ -8,7 +11,8 @@ import ./trie { Trie }
 import ./word_list { WordList }
 
 // Finds the letter grids that spell the most words. WORDS is a file with a word on each line. Write
-// a grid row by row, as in cat/ore.
+// a grid row by row, as in cat/ore. ALLOWED is written the same way, but a square may also be . for
+// any letter, or a set such as [aeiou], [a-m] or [^qxz].
 data Options {
   min_length: Positive = 1,  // ignore words with fewer than N letters
   command: Command,
@@ -16,17 +20,29 @@ data Options {
 
 type Command =
   | score(words: cli.File, grids: List<Text>)  // count each grid's words, or each input line's
-  | show(words: cli.File, grid: Text)          // list a grid's words with their paths
+  | show(words: cli.File, grid: Text)  // list a grid's words with their paths
+  | improve(words: cli.File, allowed: Text, Effort)  // find rich grids by swapping letters
+
+data Effort {
+  top: Positive = 1,      // print the best N grids
+  climbs: Positive = 16,  // improve N random grids
+  seed: Int = 1,          // choose other random grids
+}
 
 type Positive = Int where it >= 1
 
 Options is cli.Cli { command as "COMMAND" }
+Effort is cli.Cli
 
-// The user wrote something that isn't a grid.
+// The user wrote something that isn't a grid or a family.
 type BadInput { text: Text, problem: LogLine }
 
 fn parse_grid(text: Str) -> Grid {
   Grid.parse(text) catch e { fail BadInput { text, problem: "{e}" } }
+}
+
+fn parse_family(text: Str) -> Family {
+  Family.parse(text) catch e { fail BadInput { text, problem: "{e}" } }
 }
 
 fn read_words(file: cli.File, min_length: Int, keep: fn([Letter]) -> Bool) -> Trie {
@@ -61,10 +77,19 @@ fn show_grid(file: cli.File, min_length: Int, shown: Grid) {
   Stdout.write(report.grid_with_paths(words, shown, counter.score(shown)))
 }
 
+fn improve(file: cli.File, min_length: Int, members: Family, effort: Effort) {
+  words = read_words(file, min_length, word => members.has_room_for(word))
+  var leaders = Leaderboard.new(members, effort.top)
+  climb.run(words, edit leaders, effort.seed, 0, effort.climbs)
+  Console.print("Best found by swapping letters. Another grid may spell more.")
+  Stdout.write(report.leaders_with_paths(words, leaders))
+}
+
 fn run(options: Options) {
   match options.command {
     :score(file, texts) => score_grids(read_words(file, options.min_length, _ => true), texts)
     :show(file, text) => show_grid(file, options.min_length, parse_grid(text))
+    :improve(file, text, effort) => improve(file, options.min_length, parse_family(text), effort)
   }
 }
 

@@ -58,3 +58,23 @@ test "show lists every word with its path" with scenarios {
     expect run_command("show words x") == CommandResult { stdout: "x spells 0 words\n\n  X    1\n" }
   })
 }
+
+test "improve prints the richest grid that it found, and doesn't call it the best" with scenarios {
+  expected = """
+    Best found by swapping letters. Another grid may spell more.
+
+    1. cat spells 3 words
+
+      C A T    1 2 3
+
+      cat  1-2-3
+      at   2-3
+      a    2
+
+    """
+  with_tool(() => {
+    expect run_command("improve words [b-d]..") == CommandResult { stdout: expected }
+    expect run_command("improve words [ab")
+      == refusal(`"[ab": a set that starts with [ has to end with ]`)
+  })
+}

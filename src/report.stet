@@ -1,10 +1,20 @@
 // Writes results for a person to read.
 import ./grid { Grid }
+import ./leaderboard { Leaderboard }
 import ./paths
 import ./trie { Trie }
 
 pub fn count_of_words(count: Int) -> Text {
   "{count.with_commas()} {if count == 1 { "word" } else { "words" }}"
+}
+
+pub fn leaders_with_paths(words: Trie, leaders: Leaderboard) -> Text {
+  var text = ""
+  for index, entry in leaders.entries {
+    text.add("\n{index + 1}. {grid_with_paths(words, entry.grid, entry.score)}")
+  }
+
+  text
 }
 
 // Draws the grid beside its squares' numbers, which start at 1, and lists every word with its path.
