@@ -3,7 +3,7 @@
 // [a-m], or the letters outside a set, as in [^qxz].
 import big { Nat }
 import ./grid { Grid, Letter, Letters, NotALetter, all_letters, alphabet_size }
-import ./shape { Shape }
+import ./shape { Shape, Square }
 
 // No family is empty, since every square allows a letter.
 pub type Choices = Letters where it != 0 and it <= all_letters
@@ -85,4 +85,13 @@ pub fn Family.has_room_for(self, word: [Letter]) -> Bool {
   var needed = [0; alphabet_size]
   for letter in word { needed[letter] += 1 }
   word.all(letter => needed[letter] <= @allowed.count(choices => grid.has_letter(choices, letter)))
+}
+
+// Returns the squares that have a choice of letter. Those with the most neighbors come first, since
+// they're on the most paths.
+pub fn Family.open_squares(self) -> List<Square> {
+  List
+    .filled_by(@allowed.size, square => Square(square))
+    .filter(square => not @allowed[square].is_power_of_two())
+    .sorted_by(square => -@shape.neighbors(square).count_ones())
 }

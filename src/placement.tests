@@ -1,0 +1,33 @@
+import ./word_list { WordList }
+
+fn placements_of(words: Str, pattern: Str, max_steps: Size = 1000) -> Placements? {
+  list = WordList.parse(words.replace(" ", "\n"))
+  find_all(Trie.new(list, _ => true), Family.parse(pattern), max_steps)
+}
+
+fn sorted_of(words: Str, pattern: Str) -> List<Placement>? { placements_of(words, pattern)?.sorted }
+
+test "each open square has a field, and the busiest has the highest" {
+  expect placements_of("", "[ab][a-d]c")?.fields
+    == [Field { square: 0, start: 0, end: 2 }, Field { square: 1, start: 2, end: 5 }]
+}
+
+test "each path of each word is listed" {
+  // The second square's field is the low two bits.
+  expect sorted_of("ab ba b", "[ab][ab]") == [0b00_10, 0b01_10, 0b01_10, 0b10_00, 0b10_01, 0b10_01]
+  expect placements_of("ab ba b abb", "[ab][ab]")?.word_count == 3
+}
+
+test "paths of a word that need the same letters are listed once" {
+  expect sorted_of("aa", "[ab][ab]") == [0b01_01]
+  expect sorted_of("ab", "b[ac]b") == [0b01]
+}
+
+test "a word that every member spells is listed once" { expect sorted_of("ab", "ab[ac]") == [0] }
+
+test "a family can be too large" {
+  expect placements_of("ab", "..", max_steps: 4) is not none
+  expect placements_of("ab", "..", max_steps: 3) is none
+  expect placements_of("ab", "[ab]".repeat(32)) is not none
+  expect placements_of("ab", "[ab]".repeat(33)) is none
+}
