@@ -1,6 +1,7 @@
 // The command line. Only this module reads files or prints.
 import cli
 import io
+import ./bound
 import ./climb
 import ./family { Family }
 import ./leaderboard { Leaderboard }
@@ -22,6 +23,7 @@ type Command =
   | score(words: cli.File, grids: List<Text>)  // count each grid's words, or each input line's
   | show(words: cli.File, grid: Text)  // list a grid's words with their paths
   | improve(words: cli.File, allowed: Text, Effort)  // find rich grids by swapping letters
+  | bound(words: cli.File, allowed: Text)  // print a count of words that no allowed grid is above
 
 data Effort {
   top: Positive = 1,      // print the best N grids
@@ -33,6 +35,10 @@ type Positive = Int where it >= 1
 
 Options is cli.Cli { command as "COMMAND" }
 Effort is cli.Cli
+
+// The bound command gives a looser bound in place of listing more paths than this, which take about
+// a second and a few hundred megabytes.
+const max_bound_steps = 30_000_000
 
 // The user wrote something that isn't a grid or a family.
 type BadInput { text: Text, problem: LogLine }
@@ -85,11 +91,18 @@ fn improve(file: cli.File, min_length: Int, members: Family, effort: Effort) {
   Stdout.write(report.leaders_with_paths(words, leaders))
 }
 
+fn print_bound(file: cli.File, min_length: Int, members: Family) {
+  words = read_words(file, min_length, word => members.has_room_for(word))
+  limit = bound.of_family(words, members, max_bound_steps)
+  Console.print("No allowed grid spells more than {report.count_of_words(limit)}.")
+}
+
 fn run(options: Options) {
   match options.command {
     :score(file, texts) => score_grids(read_words(file, options.min_length, _ => true), texts)
     :show(file, text) => show_grid(file, options.min_length, parse_grid(text))
     :improve(file, text, effort) => improve(file, options.min_length, parse_family(text), effort)
+    :bound(file, text) => print_bound(file, options.min_length, parse_family(text))
   }
 }
 

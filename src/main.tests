@@ -78,3 +78,10 @@ test "improve prints the richest grid that it found, and doesn't call it the bes
       == refusal(`"[ab": a set that starts with [ has to end with ]`)
   })
 }
+
+test "bound prints a count that no allowed grid is above" with scenarios {
+  with_tool(() => {
+    expect run_command("bound words [cr]at")
+      == CommandResult { stdout: "No allowed grid spells more than 3 words.\n" }
+  })
+}
