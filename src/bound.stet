@@ -102,3 +102,121 @@ inline fn run_end(placements: [Placement], start: Size, low_bits: u64) -> Size {
 }
 
 inline fn bits_below(end: Int) -> u64 { u64.max_value() >> (64 - end) }
+
+// The rest of this module narrows a tree down, a square at a time. Giving the highest field a
+// letter replaces its choice with one of that choice's children. Adding that child to the rest of
+// the sum then joins their choices for each square, so that both have to take the same letter
+// there. That's what makes the bound fall, until with no field left it's the grid's own count of
+// placements.
+
+// Takes apart a sum that has no field above this one. Returns the sum without the field's choice,
+// and that choice.
+pub inline fn Tree.cut(self, sum: Node, field: Size) -> (Node, Node) {
+  bit = u32(1) << field
+  if sum.mask & bit == 0 { return (sum, no_words) }
+  choice = @nodes[sum.child(bit)]
+  (Node { ..sum, bound: sum.bound - choice.bound, mask: sum.mask ^ bit }, choice)
+}
+
+// Returns the sum under a choice's nth letter.
+pub inline fn Tree.choose(self, choice: Node, n: Size) -> Node {
+  bit = u32(1) << n
+  if choice.mask & bit == 0 { no_words } else { @nodes[choice.child(bit)] }
+}
+
+// Says whether the bound of `add(a, b)` would be above `limit`. That's far cheaper than adding
+// them, since it writes nothing, and stops as soon as the answer is no.
+pub inline fn Tree.is_total_above(self, a: Node, b: Node, limit: Int) -> Bool {
+  total_of_sums(@nodes, a, b, limit) > limit
+}
+
+// Returns the bound of the two sums' total, if that's above `floor`. Otherwise it returns some
+// number that isn't.
+simd fn total_of_sums(nodes: [Node], a: Node, b: Node, floor: Int) -> Int {
+  var total = Int(a.bound) + Int(b.bound), shared = a.mask & b.mask
+  while shared != 0 and total > floor {
+    // The highest fields have the largest trees, and so the most to lose.
+    bit = u32(1) << (shared.bit_width() - 1)
+    shared ^= bit
+    (left, right) = (nodes[a.child(bit)], nodes[b.child(bit)])
+    total -= Int(left.bound) + Int(right.bound)
+    total += total_of_choices(nodes, left, right, floor - total)
+  }
+
+  total
+}
+
+// The same, for two choices for one square.
+inline fn total_of_choices(nodes: [Node], a: Node, b: Node, floor: Int) -> Int {
+  var best = max(Int(max(a.bound, b.bound)), floor)
+  each_bit(a.mask & b.mask, bit => {
+    (left, right) = (nodes[a.child(bit)], nodes[b.child(bit)])
+    apart = Int(left.bound) + Int(right.bound)
+    may_fall = (apart > best) & (left.mask & right.mask != 0)
+    best = max(best, if may_fall { total_of_sums(nodes, left, right, best) } else { apart })
+  })
+
+  best
+}
+
+// Returns the total of two sums. It only makes new nodes where they overlap, and shares the rest.
+pub simd fn Tree.add(edit self, a: Node, b: Node) -> Node {
+  var bound = a.bound + b.bound
+  if a.mask == 0 { return Node { ..b, bound } }
+  if b.mask == 0 { return Node { ..a, bound } }
+
+  total = @gather_children(a, b)
+  each_bit(a.mask & b.mask, bit => {
+    (left, right) = (@nodes[a.child(bit)], @nodes[b.child(bit)])
+    joined = @add_choices(left, right)
+    @nodes[total.child(bit)] = joined
+    bound -= left.bound + right.bound - joined.bound
+  })
+
+  Node { ..total, bound }
+}
+
+inline fn Tree.add_choices(edit self, a: Node, b: Node) -> Node {
+  var bound = max(a.bound, b.bound)
+  total = @gather_children(a, b)
+  each_bit(a.mask & b.mask, bit => {
+    joined = @add(@nodes[a.child(bit)], @nodes[b.child(bit)])
+    @nodes[total.child(bit)] = joined
+    bound = max(bound, joined.bound)
+  })
+
+  Node { ..total, bound }
+}
+
+// Starts a node that has the children of both. The caller fills in its bound, and replaces each
+// child that they both have.
+inline fn Tree.gather_children(edit self, a: Node, b: Node) -> Node {
+  total = Node { bound: 0, mask: a.mask | b.mask, first_child: u32(@nodes.size) }
+  var next_a = Int(a.first_child), next_b = Int(b.first_child)
+  each_bit(total.mask, bit => {
+    in_a = Int(a.mask & bit != 0)
+    @nodes.push(@nodes[next_b + in_a * (next_a - next_b)])
+    next_a += in_a
+    next_b += Int(b.mask & bit != 0)
+  })
+
+  total
+}
+
+pub fn Tree.size(self) -> Size { @nodes.size }
+
+// Frees the nodes that have been added since the tree had this size.
+pub fn Tree.shrink_to(edit self, size: Size) { @nodes.truncate(size) }
+
+inline fn Node.child(self, bit: u32) -> Size {
+  Int(@first_child) + (@mask & (bit - 1)).count_ones()
+}
+
+inline fn each_bit(mask: u32, visit: fn(u32)) {
+  var remaining = mask
+  while remaining != 0 {
+    others = remaining & (remaining - 1)
+    visit(remaining ^ others)
+    remaining = others
+  }
+}
