@@ -72,6 +72,10 @@ pub fn Family.has(self, board: Grid) -> Bool {
     and every square in 0..@allowed.size { @allows(square, board.letters[square]) }
 }
 
+pub fn Family.first_member(self) -> Grid {
+  Grid { shape: @shape, letters: @allowed.map(choices => Letter(choices.trailing_zeros())) }
+}
+
 pub fn Family.member_count(self) -> Nat {
   var count = Nat.from_u64(1)
   for choices in @allowed { count = count.mul(Nat.from_u64(u64(choices.count_ones()))) }

@@ -1,0 +1,37 @@
+import ./model
+import ./word_list { WordList }
+
+fn explore_words(words: [Text], members: Family, leaders: Leaderboard, max_tries: Size) -> Outcome {
+  prefixes = Trie.new(WordList.parse(words.join("\n")), _ => true)
+  found = placement.find_all(prefixes, members, 1_000_000) else panic("too large")
+  explore(prefixes, members, found, leaders, max_tries)
+}
+
+test "branches that can't beat the leader are dropped without being scored" {
+  members = Family.parse("[b-d][aeiou]t")
+  var leaders = Leaderboard.new(members, 1)
+  _ = leaders.offer(Grid.parse("bat"), 1)
+  outcome = explore_words(["at", "cat", "dot"], members, leaders, 1000)
+  expect outcome.finds == [Entry { grid: Grid.parse("cat"), score: 2 }]
+  expect outcome.tally == Tally { scored: Nat.from_u64(1), ruled_out: Nat.from_u64(14) }
+}
+
+test "each grid is given back once, or else it doesn't beat the finds" (seed: u32, max_tries: u8) {
+  puzzle = model.random_puzzle(seed, 150)
+  members = Family.parse(puzzle.pattern())
+  outcome = explore_words(puzzle.words, members, Leaderboard.new(members, 1), max_tries)
+  best = outcome.finds.last() else panic("the first grid always wins a free place")
+  expect best.score == model.score(puzzle.words, best.grid.text())
+
+  var settled_count: u64 = 0
+  for text in puzzle.grids() {
+    times_given_back = outcome.unfinished.count(rest => rest.has(Grid.parse(text)))
+    expect times_given_back <= 1
+    if times_given_back == 0 {
+      expect model.score(puzzle.words, text) <= best.score
+      settled_count += 1
+    }
+  }
+
+  expect outcome.tally.total() == Nat.from_u64(settled_count)
+}
