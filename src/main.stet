@@ -8,6 +8,7 @@ import ./leaderboard { Leaderboard }
 import ./grid { Grid, Letter }
 import ./report
 import ./scorer { Scorer }
+import ./search { Search }
 import ./trie { Trie }
 import ./word_list { WordList }
 
@@ -23,6 +24,7 @@ type Command =
   | score(words: cli.File, grids: List<Text>)  // count each grid's words, or each input line's
   | show(words: cli.File, grid: Text)  // list a grid's words with their paths
   | improve(words: cli.File, allowed: Text, Effort)  // find rich grids by swapping letters
+  | best(words: cli.File, allowed: Text, Effort)  // improve, and then rule out every other grid
   | bound(words: cli.File, allowed: Text)  // print a count of words that no allowed grid is above
 
 data Effort {
@@ -91,6 +93,16 @@ fn improve(file: cli.File, min_length: Int, members: Family, effort: Effort) {
   Stdout.write(report.leaders_with_paths(words, leaders))
 }
 
+fn find_best(file: cli.File, min_length: Int, members: Family, effort: Effort) {
+  words = read_words(file, min_length, word => members.has_room_for(word))
+  var leaders = Leaderboard.new(members, effort.top)
+  climb.run(words, edit leaders, effort.seed, 0, effort.climbs)
+  var rivals = Search.new(leaders)
+  while not rivals.is_complete() { rivals.advance(words) }
+  Stdout.write(report.verdict(rivals))
+  Stdout.write(report.leaders_with_paths(words, rivals.leaders))
+}
+
 fn print_bound(file: cli.File, min_length: Int, members: Family) {
   words = read_words(file, min_length, word => members.has_room_for(word))
   limit = bound.of_family(words, members, max_bound_steps)
@@ -102,6 +114,7 @@ fn run(options: Options) {
     :score(file, texts) => score_grids(read_words(file, options.min_length, _ => true), texts)
     :show(file, text) => show_grid(file, options.min_length, parse_grid(text))
     :improve(file, text, effort) => improve(file, options.min_length, parse_family(text), effort)
+    :best(file, text, effort) => find_best(file, options.min_length, parse_family(text), effort)
     :bound(file, text) => print_bound(file, options.min_length, parse_family(text))
   }
 }

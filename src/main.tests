@@ -85,3 +85,25 @@ test "bound prints a count that no allowed grid is above" with scenarios {
       == CommandResult { stdout: "No allowed grid spells more than 3 words.\n" }
   })
 }
+
+test "best accounts for every rival, and prints the leaders with their paths" with scenarios {
+  expected = """
+    Best possible: no allowed grid spells more than 3 words.
+      2,028 allowed
+          0 scored
+      2,028 ruled out by a bound
+
+    1. cat spells 3 words
+
+      C A T    1 2 3
+
+      cat  1-2-3
+      at   2-3
+      a    2
+
+    """
+  with_tool(() => {
+    expect run_command("best words [b-d]..") == CommandResult { stdout: expected }
+    expect run_command("best words [cr]at --top 9").stdout.count(" spells 3 words") == 2
+  })
+}

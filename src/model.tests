@@ -108,3 +108,15 @@ pub fn images(grid: Str) -> List<Text> {
 
   found
 }
+
+// Scores every grid, and returns the best `count` scores. Mirror images count as one grid.
+pub fn Puzzle.best_scores(self, count: Size) -> List<Int> {
+  var seen = Set<Text>(), scores = List<Int>()
+  for grid in @grids() {
+    if seen.has(grid) { continue }
+    seen.extend(images(grid))
+    scores.push(score(@words, grid))
+  }
+
+  copy scores.sorted().reversed().first_items(count)
+}

@@ -1,12 +1,35 @@
 // Writes results for a person to read.
+import big { Nat }
 import ./grid { Grid }
 import ./leaderboard { Leaderboard }
 import ./paths
+import ./search { Search }
 import ./trie { Trie }
 
 pub fn count_of_words(count: Int) -> Text {
   "{count.with_commas()} {if count == 1 { "word" } else { "words" }}"
 }
+
+// Says how good the leaders are known to be, and what became of every allowed grid.
+pub fn verdict(rivals: Search) -> Text {
+  require rivals.is_complete()
+
+  best = rivals.leaders.entries[0].score
+  "Best possible: no allowed grid spells more than {count_of_words(best)}.\n" + accounts(rivals)
+}
+
+fn accounts(rivals: Search) -> Text {
+  rows = [
+    (rivals.leaders.family.member_count(), "allowed"),
+    (rivals.tally.scored, "scored"),
+    (rivals.tally.ruled_out, "ruled out by a bound"),
+  ]
+
+  width = with_commas(rows[0].0).size
+  rows.map(((count, label)) => "  {with_commas(count).pad_start(width)} {label}\n").join("")
+}
+
+fn with_commas(count: Nat) -> Text { count.decimal().with_commas() }
 
 pub fn leaders_with_paths(words: Trie, leaders: Leaderboard) -> Text {
   var text = ""

@@ -1,0 +1,76 @@
+// Searches a whole family for its best grids. Families that are too large are divided, and the rest
+// are searched by branch and bound, on all cores.
+//
+// The work goes in rounds. Every family in a round starts from the same leaderboard, and their
+// finds are offered in order afterward, so the answer doesn't depend on the number of cores.
+import big { Nat }
+import parallel
+import ./branch { Outcome }
+import ./family { Family }
+import ./leaderboard { Entry, Leaderboard }
+import ./scorer { Scorer }
+import ./tally { Tally }
+import ./trie { Trie }
+import ./placement
+import ./split
+
+const families_per_round = 32
+
+// How much work one family gets before it's divided. These affect the time and the memory that a
+// search takes, and never the scores that it finds.
+pub data Limits { max_steps: Size = 2_000_000, max_tries: Size = 1_000_000 }
+
+// Each grid of the leaderboard's family is either in the tally or in one of the `open` families.
+pub type Search {
+  pub readonly leaders: Leaderboard,
+  pub readonly tally: Tally,
+  open: List<Family>,
+  limits: Limits,
+}
+
+// The better the grids that are already on the leaderboard, the more can be ruled out.
+pub fn Search.new(take leaders: Leaderboard, limits: Limits = Limits {}) -> Search {
+  Search { open: [leaders.family], leaders, tally: Tally {}, limits }
+}
+
+// Says whether every grid has been dealt with, which makes the leaders the best possible.
+pub fn Search.is_complete(self) -> Bool {
+  claim if result {
+    @open.is_empty() and @tally.total() == @leaders.family.member_count()
+  }
+
+  if not @open.is_empty() { return false }
+  if @tally.total() != @leaders.family.member_count() {
+    panic("the search lost count of the grids")
+  }
+
+  true
+}
+
+// Runs a round. Taking the newest families first keeps the list short.
+pub fn Search.advance(edit self, words: Trie) {
+  round = @open.split_off(max(@open.size - families_per_round, 0))
+  outcomes = parallel.map(round, members => examine(words, members, @leaders, @limits))
+  for outcome in take outcomes {
+    for find in outcome.finds { _ = @leaders.offer(find.grid, find.score) }
+    @tally.add(outcome.tally)
+    @open.extend(outcome.unfinished)
+  }
+}
+
+fn examine(words: Trie, members: Family, leaders: Leaderboard, limits: Limits) -> Outcome {
+  if words.word_count <= leaders.score_to_beat() {
+    return Outcome { tally: Tally { ruled_out: members.member_count() } }
+  }
+
+  if members.allowed.all(choices => choices.is_power_of_two()) {
+    var counter = Scorer.new(words)
+    board = members.first_member()
+    find = Entry { grid: board, score: counter.score(board) }
+    return Outcome { finds: [find], tally: Tally { scored: Nat.from_u64(1) } }
+  }
+
+  found = placement.find_all(words, members, limits.max_steps)
+    else return Outcome { unfinished: split.divide(members) }
+  branch.explore(words, members, found, leaders, limits.max_tries)
+}

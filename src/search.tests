@@ -1,0 +1,41 @@
+import ./model
+import ./word_list { WordList }
+
+fn complete_search(words: [Text], pattern: Str, places: Size, limits: Limits) -> Search {
+  members = Family.parse(pattern)
+  prefixes = Trie.new(WordList.parse(words.join("\n")), word => members.has_room_for(word))
+  var search = Search.new(Leaderboard.new(members, places), limits)
+  while not search.is_complete() { search.advance(prefixes) }
+  search
+}
+
+// Small limits send small puzzles down the paths that large ones take.
+table Room  | limits: Limits {
+  plenty    | Limits {}
+  few_steps | Limits { max_steps: 300 }
+  few_tries | Limits { max_tries: 30 }
+  nothing   | Limits { max_steps: 0, max_tries: 0 }
+}
+
+type Top = Int where 1 <= it <= 6
+
+test "it finds the same best scores as trying every grid" (seed: u32, room: Room, places: Top) {
+  puzzle = model.random_puzzle(seed, 300)
+  entries = complete_search(puzzle.words, puzzle.pattern(), places, room.limits).leaders.entries
+  expect entries.map(entry => Int(entry.score)) == puzzle.best_scores(places)
+  for entry in entries {
+    expect puzzle.grids().has(entry.grid.text())
+    expect entry.score == model.score(puzzle.words, entry.grid.text())
+  }
+}
+
+test "a grid with many paths for a few words doesn't win" {
+  words: List<Text> = ["aa", "aaa", "ab", "bc", "bd", "cd"]
+  search = complete_search(words, "[ab][ab]/[ac][ad]", 1, Limits {})
+  expect search.leaders.entries.map(entry => (entry.grid.text(), entry.score)) == [("ab/cd", 4)]
+}
+
+test "ties don't have to be tried one by one" {
+  search = complete_search([], "..../..../..../....", 3, Limits {})
+  expect search.leaders.entries.size == 3 and search.tally.total() == Nat.from_u64(26).pow(16)
+}
