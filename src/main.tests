@@ -92,6 +92,7 @@ test "best accounts for every rival, and prints the leaders with their paths" wi
       2,028 allowed
           0 scored
       2,028 ruled out by a bound
+          0 skipped as mirror images
 
     1. cat spells 3 words
 

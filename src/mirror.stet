@@ -28,5 +28,7 @@ pub fn all_for(outline: Shape) -> List<Mirror> {
   mirrors
 }
 
+pub fn Mirror.source_of(self, square: Square) -> Square { @sources[square] }
+
 // `items` has something for each square.
 pub fn Mirror.image<T: Copy>(self, items: [T]) -> List<T> { @sources.map(source => items[source]) }

@@ -23,6 +23,7 @@ fn accounts(rivals: Search) -> Text {
     (rivals.leaders.family.member_count(), "allowed"),
     (rivals.tally.scored, "scored"),
     (rivals.tally.ruled_out, "ruled out by a bound"),
+    (rivals.tally.mirrored, "skipped as mirror images"),
   ]
 
   width = with_commas(rows[0].0).size

@@ -70,7 +70,13 @@ fn examine(words: Trie, members: Family, leaders: Leaderboard, limits: Limits) -
     return Outcome { finds: [find], tally: Tally { scored: Nat.from_u64(1) } }
   }
 
-  found = placement.find_all(words, members, limits.max_steps)
-    else return Outcome { unfinished: split.divide(members) }
+  found = placement.find_all(words, members, limits.max_steps) else return divided(members)
   branch.explore(words, members, found, leaders, limits.max_tries)
+}
+
+fn divided(members: Family) -> Outcome {
+  parts = split.divide(members)
+  var mirrored = Nat.zero()
+  for part in parts.mirrored { mirrored = mirrored.add(part.member_count()) }
+  Outcome { tally: Tally { mirrored }, unfinished: parts.kept }
 }

@@ -1,3 +1,4 @@
+import random
 import ./model
 import ./word_list { WordList }
 
@@ -38,4 +39,14 @@ test "a grid with many paths for a few words doesn't win" {
 test "ties don't have to be tried one by one" {
   search = complete_search([], "..../..../..../....", 3, Limits {})
   expect search.leaders.entries.size == 3 and search.tally.total() == Nat.from_u64(26).pow(16)
+}
+
+test "skipping mirror images loses no leader" (seed: u32) {
+  (columns, size, letters) = each((3, 9, "ah"), (2, 4, "aehz"), (3, 6, "ahz"))
+  var rng = random.new(seed)
+  words = model.random_words(edit rng, 30, letters)
+  puzzle = model.Puzzle { words, columns, squares: List.filled(size, letters) }
+  search = complete_search(words, puzzle.pattern(), 8, Limits { max_steps: 0 })
+  expect search.leaders.entries.map(entry => Int(entry.score)) == puzzle.best_scores(8)
+  expect not search.tally.mirrored.is_zero()
 }

@@ -1,16 +1,41 @@
 // Divides a family that's too large to search in one piece.
 import ./family { Choices, Family }
 import ./grid { Grid, Letters }
-import ./shape { Square }
+import ./shape { Square, Squares }
+import ./mirror
 
 // A, E, I, O, U and Y. Letters that behave alike give tighter bounds, so these are kept together.
 const vowels: Letters = 0b01_0001_0000_0100_0001_0001_0001
 
-// Returns two smaller families that have the members of this one between them.
-pub fn divide(members: Family) -> List<Family> {
-  square = widest_square(members)
-  (first, second) = halves(members, square)
-  [first, second]
+// Each member of the divided family is in just one part. A part is `mirrored` if it's the mirror
+// image of one that's `kept`, so it has the same puzzles and needn't be searched.
+pub data Parts { kept: List<Family>, mirrored: List<Family> }
+
+// Halves a square's letters. If the family is symmetrical, this also halves those of the square's
+// images, so that the image of each part is another part.
+pub fn divide(members: Family) -> Parts {
+  symmetries =
+    mirror.all_for(members.shape).filter(each => each.image(members.allowed) == members.allowed)
+  widest = widest_square(members)
+  var squares: Squares = 0
+  for each in symmetries { squares |= shape.only(each.source_of(widest)) }
+
+  var parts: List<Family> = [members]
+  shape.each_square(squares, square => {
+    parts = parts.flat_map(part => {
+      (first, second) = halves(part, square)
+      [first, second]
+    })
+  })
+
+  // Of the parts that are each other's images, the least is kept.
+  var sorted = Parts { kept: [], mirrored: [] }
+  for part in take parts {
+    is_least = symmetries.all(each => part.allowed <= each.image(part.allowed))
+    if is_least { sorted.kept.push(part) } else { sorted.mirrored.push(part) }
+  }
+
+  sorted
 }
 
 fn widest_square(members: Family) -> Square {
