@@ -14,105 +14,159 @@ import ./trie { Trie }
 // those that won a place.
 pub data Outcome { finds: List<Entry> = [], tally: Tally = Tally {}, unfinished: List<Family> = [] }
 
-// Scoring a grid takes about as long as this many tries of a letter.
-const tries_per_score = 20
+// These affect the time and the memory that a search takes, and never the scores that it finds.
+pub data Limits {
+  max_steps: Size = 2_000_000,  // A family with more paths than this is divided.
+  max_tries: Size = 400_000,    // After about this many tries of a letter, the rest is given back.
+  rebuild_size: Size = 1500,    // A branch with more grids than this doesn't get a new tree.
+}
 
-type Descent {
-  members: read Family,
+// A tree counts a word once for each of its placements, so it overrates grids that repeat letters.
+// A new tree, for a branch alone, no longer tells apart paths that only differ in settled squares.
+// It costs as much as scoring dozens of grids, so it's kept for small branches whose bounds are at
+// least this far above the score to beat.
+const rebuild_margin_percent = 8
+
+// Other work is counted in tries too, at these rough rates.
+const scored_words_per_try = 64
+const placements_per_try = 8
+
+// A family that's being searched with a tree of its own.
+type Piece {
+  members: Family,
   word_count: Size,
   tree: Tree,
+  // This is how many squares are open in the branches that may get a new tree.
+  rebuild_level: Size?,
+  dropped: List<Size>,  // Item n counts the dropped branches that had n squares still open.
+}
+
+type Descent {
+  words: read Trie,
   counter: Scorer,
   leaders: Leaderboard,
   board: Grid,  // It has the letters of the squares that are settled.
+  limits: Limits,
   tries_left: Int,
-  scored_count: Size,
-  dropped: List<Size>,  // Item n counts the dropped branches that had n squares still open.
+  scored_count: Size = 0,
+  ruled_out: Nat = Nat.zero(),
   finds: List<Entry> = [],
   unfinished: List<Family> = [],
 }
 
-// `found` has the family's placements. After about `max_tries` tries of a letter, this gives back
-// the rest as smaller families, so that no core is kept busy for long.
+// `found` has the family's placements. When its tries run out, this gives back the rest as smaller
+// families, so that no core is kept busy for long.
 pub fn explore(
   words: Trie,
   members: Family,
   take found: Placements,
   leaders: Leaderboard,
-  max_tries: Size,
+  limits: Limits,
 ) -> Outcome {
-  field_count = found.fields.size
   var descent = Descent {
-    members,
-    word_count: found.word_count,
-    tree: Tree.new(found),
+    words,
     counter: Scorer.new(words),
     leaders,
     board: members.first_member(),
-    tries_left: max_tries,
-    scored_count: 0,
-    dropped: List.filled(field_count, 0),
+    limits,
+    tries_left: limits.max_tries,
   }
 
-  descent.descend(descent.tree.root, field_count)
-  Outcome { finds: descent.finds, tally: descent.tally(), unfinished: descent.unfinished }
+  descent.search_piece(members, found)
+  tally = Tally { scored: Nat.from_u64(u64(descent.scored_count)), ruled_out: descent.ruled_out }
+  Outcome { finds: descent.finds, tally, unfinished: descent.unfinished }
+}
+
+fn Descent.search_piece(edit self, members: Family, take found: Placements) {
+  letter_counts = found.fields.map(field => members.allowed[field.square].count_ones())
+  var piece = Piece {
+    members,
+    word_count: found.word_count,
+    tree: Tree.new(found),
+    rebuild_level: rebuild_level(letter_counts, @limits.rebuild_size),
+    dropped: List.filled(letter_counts.size, 0),
+  }
+
+  root = piece.tree.root
+  @descend(edit piece, root, letter_counts.size)
+
+  var branch_size = Nat.from_u64(1)
+  for open, count in piece.dropped {
+    @ruled_out = @ruled_out.add(branch_size.mul(Nat.from_u64(u64(count))))
+    branch_size = branch_size.mul(Nat.from_u64(u64(letter_counts[open])))
+  }
+}
+
+// Returns the most fields that a branch can have open and still be small enough for a new tree, or
+// none if the whole family is that small.
+fn rebuild_level(letter_counts: [Int], rebuild_size: Size) -> Size? {
+  var branch_size = 1
+  for open, count in letter_counts {
+    branch_size *= count
+    if branch_size > rebuild_size { return open }
+  }
+
+  none
 }
 
 // Deals with every grid that differs from `board` only in the lowest `open` fields. `sum` is the
 // bound for those grids.
-simd fn Descent.descend(edit self, sum: Node, open: Size) {
+simd fn Descent.descend(edit self, edit piece: Piece, sum: Node, open: Size) {
   if open == 0 { return @score_board() }
 
-  square = @tree.fields[open - 1].square
-  (rest, choice) = @tree.cut(sum, open - 1)
-  var letters: Letters = @members.allowed[square]
+  square = piece.tree.fields[open - 1].square
+  (rest, choice) = piece.tree.cut(sum, open - 1)
+  var letters: Letters = piece.members.allowed[square]
   for n in 0..letters.count_ones() {
     // Always trying one letter makes sure that what's given back is smaller.
-    if n > 0 and @tries_left <= 0 { return @give_back(open, letters) }
+    if n > 0 and @tries_left <= 0 { return @unfinished.push(@narrowed(piece, open, letters)) }
     @tries_left -= 1
-    @board.letters[square] = Letter(letters.trailing_zeros())
+    letter = Letter(letters.trailing_zeros())
+    @board.letters[square] = letter
     letters &= letters - 1
 
-    chosen = @tree.choose(choice, n)
+    chosen = piece.tree.choose(choice, n)
     to_beat = @leaders.score_to_beat()
-    if @word_count > to_beat and @tree.is_total_above(rest, chosen, to_beat) {
-      size = @tree.size()
-      total = @tree.add(rest, chosen)
-      @descend(total, open - 1)
-      @tree.shrink_to(size)
+    if piece.word_count <= to_beat or not piece.tree.is_total_above(rest, chosen, to_beat) {
+      piece.dropped[open - 1] += 1
+    } else if piece.rebuild_level == open - 1
+        and piece.tree.is_total_above(rest, chosen, with_margin(to_beat)) {
+      @rebuild(@narrowed(piece, open, u32(1) << letter))
     } else {
-      @dropped[open - 1] += 1
+      size = piece.tree.size()
+      total = piece.tree.add(rest, chosen)
+      @descend(edit piece, total, open - 1)
+      piece.tree.shrink_to(size)
     }
   }
+}
+
+fn with_margin(score: Int) -> Int { score + score * rebuild_margin_percent / 100 }
+
+fn Descent.rebuild(edit self, members: Family) {
+  found = placement.find_all(@words, members, @limits.max_steps)
+    else panic("a branch is larger than its family")
+  @tries_left -= found.sorted.size / placements_per_try
+  @search_piece(members, found)
 }
 
 // The bound counts a word once for each of its placements, so even a single grid's can be too high.
 fn Descent.score_board(edit self) {
   @scored_count += 1
-  @tries_left -= tries_per_score
   score = @counter.score(@board)
+  @tries_left -= score / scored_words_per_try
   if score > @leaders.score_to_beat() and @leaders.offer(@board, score) {
     @finds.push(Entry { grid: @board, score })
   }
 }
 
-// Gives back the grids that have the settled letters, and one of `letters` in the next square.
-fn Descent.give_back(edit self, open: Size, letters: Letters) {
-  var rest = copy @members
-  for field in @tree.fields[open..] {
-    rest.allowed[field.square] = u32(1) << @board.letters[field.square]
+// Returns the piece's grids that have the settled letters, and one of `letters` in the next square.
+fn Descent.narrowed(self, piece: Piece, open: Size, letters: Letters) -> Family {
+  var members = piece.members
+  for field in piece.tree.fields[open..] {
+    members.allowed[field.square] = u32(1) << @board.letters[field.square]
   }
 
-  rest.allowed[@tree.fields[open - 1].square] = letters
-  @unfinished.push(rest)
-}
-
-fn Descent.tally(self) -> Tally {
-  var ruled_out = Nat.zero(), branch_size = Nat.from_u64(1)
-  for open, count in @dropped {
-    ruled_out = ruled_out.add(branch_size.mul(Nat.from_u64(u64(count))))
-    choices = @members.allowed[@tree.fields[open].square]
-    branch_size = branch_size.mul(Nat.from_u64(u64(choices.count_ones())))
-  }
-
-  Tally { scored: Nat.from_u64(u64(@scored_count)), ruled_out }
+  members.allowed[piece.tree.fields[open - 1].square] = letters
+  members
 }

@@ -1,25 +1,30 @@
 import ./model
 import ./word_list { WordList }
 
-fn explore_words(words: [Text], members: Family, leaders: Leaderboard, max_tries: Size) -> Outcome {
+fn explore_words(words: [Text], members: Family, leaders: Leaderboard, limits: Limits) -> Outcome {
   prefixes = Trie.new(WordList.parse(words.join("\n")), _ => true)
-  found = placement.find_all(prefixes, members, 1_000_000) else panic("too large")
-  explore(prefixes, members, found, leaders, max_tries)
+  found = placement.find_all(prefixes, members, limits.max_steps) else panic("too large")
+  explore(prefixes, members, found, leaders, limits)
 }
 
 test "branches that can't beat the leader are dropped without being scored" {
   members = Family.parse("[b-d][aeiou]t")
   var leaders = Leaderboard.new(members, 1)
   _ = leaders.offer(Grid.parse("bat"), 1)
-  outcome = explore_words(["at", "cat", "dot"], members, leaders, 1000)
+  outcome = explore_words(["at", "cat", "dot"], members, leaders, Limits {})
   expect outcome.finds == [Entry { grid: Grid.parse("cat"), score: 2 }]
   expect outcome.tally == Tally { scored: Nat.from_u64(1), ruled_out: Nat.from_u64(14) }
 }
 
-test "each grid is given back once, or else it doesn't beat the finds" (seed: u32, max_tries: u8) {
+test "each grid is given back once, or else it doesn't beat the finds" (
+  seed: u32,
+  max_tries: u8,
+  rebuild_size: u8,
+) {
+  limits = Limits { max_tries, rebuild_size: rebuild_size % 32 }
   puzzle = model.random_puzzle(seed, 150)
   members = Family.parse(puzzle.pattern())
-  outcome = explore_words(puzzle.words, members, Leaderboard.new(members, 1), max_tries)
+  outcome = explore_words(puzzle.words, members, Leaderboard.new(members, 1), limits)
   best = outcome.finds.last() else panic("the first grid always wins a free place")
   expect best.score == model.score(puzzle.words, best.grid.text())
 
@@ -34,4 +39,13 @@ test "each grid is given back once, or else it doesn't beat the finds" (seed: u3
   }
 
   expect outcome.tally.total() == Nat.from_u64(settled_count)
+}
+
+test "a new tree drops grids that only repeat their letters" {
+  members = Family.parse("[ab][ab][ac]/[ad][ae][af]")
+  words: List<Text> = ["a", "aa", "aaa", "ab", "bc", "bd", "be", "bf", "ce", "de", "ef"]
+  plain = explore_words(words, members, Leaderboard.new(members, 1), Limits {})
+  rebuilt = explore_words(words, members, Leaderboard.new(members, 1), Limits { rebuild_size: 4 })
+  expect rebuilt.finds == plain.finds and rebuilt.tally.total() == plain.tally.total()
+  expect rebuilt.tally.scored.compare(plain.tally.scored) < 0
 }

@@ -5,7 +5,7 @@
 // finds are offered in order afterward, so the answer doesn't depend on the number of cores.
 import big { Nat }
 import parallel
-import ./branch { Outcome }
+import ./branch { Limits, Outcome }
 import ./family { Family }
 import ./leaderboard { Entry, Leaderboard }
 import ./scorer { Scorer }
@@ -15,10 +15,6 @@ import ./placement
 import ./split
 
 const families_per_round = 32
-
-// How much work one family gets before it's divided. These affect the time and the memory that a
-// search takes, and never the scores that it finds.
-pub data Limits { max_steps: Size = 2_000_000, max_tries: Size = 1_000_000 }
 
 // Each grid of the leaderboard's family is either in the tally or in one of the `open` families.
 pub type Search {
@@ -71,7 +67,7 @@ fn examine(words: Trie, members: Family, leaders: Leaderboard, limits: Limits) -
   }
 
   found = placement.find_all(words, members, limits.max_steps) else return divided(members)
-  branch.explore(words, members, found, leaders, limits.max_tries)
+  branch.explore(words, members, found, leaders, limits)
 }
 
 fn divided(members: Family) -> Outcome {

@@ -11,11 +11,12 @@ fn complete_search(words: [Text], pattern: Str, places: Size, limits: Limits) ->
 }
 
 // Small limits send small puzzles down the paths that large ones take.
-table Room  | limits: Limits {
-  plenty    | Limits {}
-  few_steps | Limits { max_steps: 300 }
-  few_tries | Limits { max_tries: 30 }
-  nothing   | Limits { max_steps: 0, max_tries: 0 }
+table Room       | limits: Limits {
+  plenty         | Limits {}
+  few_steps      | Limits { max_steps: 300 }
+  few_tries      | Limits { max_tries: 30 }
+  small_branches | Limits { rebuild_size: 9 }
+  nothing        | Limits { max_steps: 0, max_tries: 0 }
 }
 
 type Top = Int where 1 <= it <= 6
