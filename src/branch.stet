@@ -16,7 +16,7 @@ pub data Outcome { finds: List<Entry> = [], tally: Tally = Tally {}, unfinished:
 
 // These affect the time and the memory that a search takes, and never the scores that it finds.
 pub data Limits {
-  max_steps: Size = 2_000_000,  // A family with more paths than this is divided.
+  max_steps: Size = 4_000_000,  // A family with more paths than this is divided.
   max_tries: Size = 400_000,    // After about this many tries of a letter, the rest is given back.
   rebuild_size: Size = 1500,    // A branch with more grids than this doesn't get a new tree.
 }

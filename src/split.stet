@@ -16,9 +16,12 @@ pub data Parts { kept: List<Family>, mirrored: List<Family> }
 pub fn divide(members: Family) -> Parts {
   symmetries =
     mirror.all_for(members.shape).filter(each => each.image(members.allowed) == members.allowed)
-  widest = widest_square(members)
+
+  // A path that avoids the square is listed again for each part, so the busiest square wastes
+  // least.
+  busiest = members.open_squares().first() else panic("a single grid can't be divided")
   var squares: Squares = 0
-  for each in symmetries { squares |= shape.only(each.source_of(widest)) }
+  for each in symmetries { squares |= shape.only(each.source_of(busiest)) }
 
   var parts: List<Family> = [members]
   shape.each_square(squares, square => {
@@ -36,11 +39,6 @@ pub fn divide(members: Family) -> Parts {
   }
 
   sorted
-}
-
-fn widest_square(members: Family) -> Square {
-  members.open_squares().max_by(square => members.allowed[square].count_ones())
-    else panic("a single grid can't be divided")
 }
 
 // Shares out one square's letters.
