@@ -1,5 +1,4 @@
 // Improves random grids by swapping letters. This soon finds rich grids, but proves nothing.
-import parallel
 import random { Rng }
 import ./family { Family }
 import ./grid { Grid, Letter }
@@ -8,8 +7,8 @@ import ./scorer { Scorer }
 import ./shape { Square }
 import ./trie { Trie }
 
-// A climb tries each possible swap about this many times.
-const tries_per_swap = 40
+const climbs_at_once = 16
+const annealing_sweeps = 40
 
 // At first, a swap that loses this share of the words is kept about a third of the time.
 const starting_heat = 0.035
@@ -17,50 +16,99 @@ const starting_heat = 0.035
 // Either a square gets another of its letters, or two squares trade theirs.
 type Swap = replace(Square, Letter) | trade(Square, Square)
 
-// Runs the climbs with these numbers on all cores, and offers each one's grid. A climb's result
-// depends only on the seed and its number.
-pub fn run(words: Trie, edit leaders: Leaderboard, seed: Int, first: Size, count: Size) {
-  peaks = parallel.filled_by(count, i => climb(words, leaders.family, seed, first + i))
-  for peak in peaks { _ = leaders.offer(peak.grid, peak.score) }
+// `board` is where the climb is now, and `best` is the highest that it has been.
+type Climber {
+  rng: Rng,
+  board: Grid,
+  score: Size,
+  best: Entry,
+  sweeps_done: Size,
+  is_at_peak: Bool,
 }
 
-// Returns a member that no single swap improves.
-fn climb(words: Trie, members: Family, seed: Int, number: Size) -> Entry {
+// Runs `count` climbs on all cores, and offers each one's best grid. `should_stop` is asked after
+// each sweep, so at least one grid is offered. A climb depends only on the seed and its number.
+pub fn run(
+  words: Trie,
+  edit leaders: Leaderboard,
+  seed: Int,
+  count: Size,
+  should_stop: fn() -> Bool,
+) {
+  members = leaders.family
   swaps = possible_swaps(members)
-  var rng = random.stream(seed, number)
-  var counter = Scorer.new(words), board = random_member(members, edit rng)
-  var score = counter.score(board), best = Entry { grid: board, score }
-
-  // Simulated annealing: keeping some swaps that lose words lets the climb leave a low peak. It
-  // keeps fewer and fewer of them.
-  tries = tries_per_swap * swaps.size
-  for remaining in reverse 0..tries {
-    undo = apply(swaps[rng.below(swaps.size)], members, edit board) else continue
-    new_score = counter.score(board)
-    heat = (starting_heat * F64(score) + 0.5) * F64(remaining) / F64(tries)
-    if new_score >= score or rng.float() < (F64(new_score - score) / heat).exp() {
-      score = new_score
-      if score > best.score { best = Entry { grid: board, score } }
-    } else {
-      _ = apply(undo, members, edit board)
+  for first in 0..count by climbs_at_once {
+    var climbers = List.filled_by(
+      min(climbs_at_once, count - first),
+      i => Climber.new(words, members, seed, first + i),
+    )
+    var is_stopped = false
+    while not is_stopped and climbers.any(climber => not climber.is_at_peak) {
+      climbers.parallel_each((_, edit climber) => climber.sweep(words, members, swaps))
+      is_stopped = should_stop()
     }
-  }
 
-  polish(best, swaps, members, edit counter)
+    for climber in climbers { _ = leaders.offer(climber.best.grid, climber.best.score) }
+    if is_stopped { return }
+  }
 }
 
-// Keeps each swap that gains a word, until none does.
-fn polish(take best: Entry, swaps: [Swap], members: Family, edit counter: Scorer) -> Entry {
-  loop {
-    score_before = best.score
-    for each in swaps {
-      undo = apply(each, members, edit best.grid) else continue
-      score = counter.score(best.grid)
-      if score > best.score { best.score = score } else { _ = apply(undo, members, edit best.grid) }
-    }
-
-    if best.score == score_before { return best }
+fn Climber.new(words: Trie, members: Family, seed: Int, number: Size) -> Climber {
+  var rng = random.stream(seed, number), counter = Scorer.new(words)
+  board = random_member(members, edit rng)
+  score = counter.score(board)
+  Climber {
+    rng,
+    board,
+    score,
+    best: Entry { grid: board, score },
+    sweeps_done: 0,
+    is_at_peak: false,
   }
+}
+
+// Makes as many tries as there are swaps. At its peak, no single swap improves `best`.
+fn Climber.sweep(edit self, words: Trie, members: Family, swaps: [Swap]) {
+  if @is_at_peak { return }
+  var counter = Scorer.new(words)
+  if @sweeps_done < annealing_sweeps {
+    @anneal(members, swaps, edit counter)
+  } else {
+    @is_at_peak = not polish(edit @best, members, swaps, edit counter)
+  }
+
+  @sweeps_done += 1
+}
+
+// Simulated annealing: keeping some swaps that lose words lets the climb leave a low peak. Each
+// sweep keeps fewer of them.
+fn Climber.anneal(edit self, members: Family, swaps: [Swap], edit counter: Scorer) {
+  share_left = 1.0 - F64(@sweeps_done) / F64(annealing_sweeps)
+  for _ in 0..swaps.size {
+    undo = apply(swaps[@rng.below(swaps.size)], members, edit @board) else continue
+    score = counter.score(@board)
+
+    // The half word keeps a climb moving while its score is tiny.
+    heat = (starting_heat * F64(@score) + 0.5) * share_left
+    if score >= @score or @rng.float() < (F64(score - @score) / heat).exp() {
+      @score = score
+      if score > @best.score { @best = Entry { grid: @board, score } }
+    } else {
+      _ = apply(undo, members, edit @board)
+    }
+  }
+}
+
+// Keeps each swap that gains a word, and returns whether any did.
+fn polish(edit best: Entry, members: Family, swaps: [Swap], edit counter: Scorer) -> Bool {
+  score_before = best.score
+  for each in swaps {
+    undo = apply(each, members, edit best.grid) else continue
+    score = counter.score(best.grid)
+    if score > best.score { best.score = score } else { _ = apply(undo, members, edit best.grid) }
+  }
+
+  best.score > score_before
 }
 
 // Makes the swap, and returns the one that undoes it. Returns none, and leaves the grid alone, if

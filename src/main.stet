@@ -1,6 +1,8 @@
 // The command line. Only this module reads files or prints.
 import cli
 import io
+import sockets
+import tasks
 import ./bound
 import ./climb
 import ./family { Family }
@@ -31,6 +33,7 @@ data Effort {
   top: Positive = 1,      // print the best N grids
   climbs: Positive = 16,  // improve N random grids
   seed: Int = 1,          // choose other random grids
+  time_limit: Duration?,  // stop after about this long, as Ctrl-C does, and print the best so far
 }
 
 type Positive = Int where it >= 1
@@ -41,6 +44,11 @@ Effort is cli.Cli
 // The bound command gives a looser bound in place of listing more paths than this, which take about
 // a second and a few hundred megabytes.
 const max_bound_steps = 30_000_000
+
+// After a signal, the current step has this long to end. A second Ctrl-C doesn't wait.
+const stop_grace = 1m
+
+type Stopper { start: MonotonicTime, time_limit: Duration? }
 
 // The user wrote something that isn't a grid or a family.
 type BadInput { text: Text, problem: LogLine }
@@ -85,22 +93,45 @@ fn show_grid(file: cli.File, min_length: Int, shown: Grid) {
   Stdout.write(report.grid_with_paths(words, shown, counter.score(shown)))
 }
 
-fn improve(file: cli.File, min_length: Int, members: Family, effort: Effort) {
-  words = read_words(file, min_length, word => members.has_room_for(word))
-  var leaders = Leaderboard.new(members, effort.top)
-  climb.run(words, edit leaders, effort.seed, 0, effort.climbs)
-  Console.print("Best found by swapping letters. Another grid may spell more.")
-  Stdout.write(report.leaders_with_paths(words, leaders))
+// Runs work that asks between its steps whether to stop, and that prints what it has either way.
+fn until_stopped(time_limit: Duration?, work: fn(Stopper) -> u8) -> u8 {
+  stopper = Stopper { start: Clock.monotonic(), time_limit }
+  (exit_code, received) = sockets.until_signal([:int, :term], stop_grace, () => work(stopper))
+  if received is some(signal) { Signals.exit_with_signal(signal) }
+  exit_code
 }
 
-fn find_best(file: cli.File, min_length: Int, members: Family, effort: Effort) {
-  words = read_words(file, min_length, word => members.has_room_for(word))
+fn Stopper.should_stop(self) -> Bool {
+  is_interrupted = not tasks.yield_now()  // A signal is only noticed at a wait.
+  is_interrupted or (@time_limit is some(limit) and Clock.monotonic() - @start >= limit)
+}
+
+fn climbed(words: Trie, members: Family, effort: Effort, stopper: Stopper) -> Leaderboard {
   var leaders = Leaderboard.new(members, effort.top)
-  climb.run(words, edit leaders, effort.seed, 0, effort.climbs)
-  var rivals = Search.new(leaders)
-  while not rivals.is_complete() { rivals.advance(words) }
-  Stdout.write(report.verdict(rivals))
-  Stdout.write(report.leaders_with_paths(words, rivals.leaders))
+  climb.run(words, edit leaders, effort.seed, effort.climbs, () => stopper.should_stop())
+  leaders
+}
+
+fn improve(file: cli.File, min_length: Int, members: Family, effort: Effort) -> u8 {
+  words = read_words(file, min_length, word => members.has_room_for(word))
+  until_stopped(effort.time_limit, stopper => {
+    leaders = climbed(words, members, effort, stopper)
+    Console.print("Best found by swapping letters. Another grid may spell more.")
+    Stdout.write(report.leaders_with_paths(words, leaders))
+    0
+  })
+}
+
+// Exits with 1 if it was stopped while some rivals were left.
+fn find_best(file: cli.File, min_length: Int, members: Family, effort: Effort) -> u8 {
+  words = read_words(file, min_length, word => members.has_room_for(word))
+  until_stopped(effort.time_limit, stopper => {
+    var rivals = Search.new(climbed(words, members, effort, stopper))
+    while not rivals.is_complete() and not stopper.should_stop() { rivals.advance(words) }
+    Stdout.write(report.verdict(rivals))
+    Stdout.write(report.leaders_with_paths(words, rivals.leaders))
+    if rivals.is_complete() { 0 } else { 1 }
+  })
 }
 
 fn print_bound(file: cli.File, min_length: Int, members: Family) {
@@ -109,24 +140,25 @@ fn print_bound(file: cli.File, min_length: Int, members: Family) {
   Console.print("No allowed grid spells more than {report.count_of_words(limit)}.")
 }
 
-fn run(options: Options) {
+fn run(options: Options) -> u8 {
+  min_length = options.min_length
   match options.command {
-    :score(file, texts) => score_grids(read_words(file, options.min_length, _ => true), texts)
-    :show(file, text) => show_grid(file, options.min_length, parse_grid(text))
-    :improve(file, text, effort) => improve(file, options.min_length, parse_family(text), effort)
-    :best(file, text, effort) => find_best(file, options.min_length, parse_family(text), effort)
-    :bound(file, text) => print_bound(file, options.min_length, parse_family(text))
+    :score(file, texts) => score_grids(read_words(file, min_length, _ => true), texts)
+    :show(file, text) => show_grid(file, min_length, parse_grid(text))
+    :improve(file, text, effort) => return improve(file, min_length, parse_family(text), effort)
+    :best(file, text, effort) => return find_best(file, min_length, parse_family(text), effort)
+    :bound(file, text) => print_bound(file, min_length, parse_family(text))
   }
+
+  0
 }
 
 fn main() -> u8 {
   options = cli.read<Options>("richest") catch e { return cli.report(e) }
   run(options) catch e {
-    return match e {
+    match e {
       BadInput(bad) => io.report(2, "richest: {bad.text}: {bad.problem}")
       io.Error(reason) => io.report(2, "richest: {reason}")
     }
   }
-
-  0
 }

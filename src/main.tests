@@ -108,3 +108,21 @@ test "best accounts for every rival, and prints the leaders with their paths" wi
     expect run_command("best words [cr]at --top 9").stdout.count(" spells 3 words") == 2
   })
 }
+
+test "a search that runs out of time doesn't call its grid the best possible" with scenarios {
+  expected = """
+    Stopped early, so another grid may spell more than the best found.
+      2 allowed
+      0 scored
+      0 ruled out by a bound
+      0 skipped as mirror images
+      2 not yet examined
+
+    1. cat spells 3 words
+
+    """
+  with_tool(() => {
+    stopped = run_command("best words [bc]at --time-limit 0s")
+    expect stopped.exit_code == 1 and stopped.stdout.starts_with(expected)
+  })
+}

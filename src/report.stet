@@ -12,20 +12,25 @@ pub fn count_of_words(count: Int) -> Text {
 
 // Says how good the leaders are known to be, and what became of every allowed grid.
 pub fn verdict(rivals: Search) -> Text {
-  require rivals.is_complete()
+  claim result.starts_with("Best possible") == rivals.is_complete()
+
+  if not rivals.is_complete() {
+    return "Stopped early, so another grid may spell more than the best found.\n{accounts(rivals)}"
+  }
 
   best = rivals.leaders.entries[0].score
-  "Best possible: no allowed grid spells more than {count_of_words(best)}.\n" + accounts(rivals)
+  "Best possible: no allowed grid spells more than {count_of_words(best)}.\n{accounts(rivals)}"
 }
 
 fn accounts(rivals: Search) -> Text {
-  rows = [
+  var rows: List<(Nat, Str)> = [
     (rivals.leaders.family.member_count(), "allowed"),
     (rivals.tally.scored, "scored"),
     (rivals.tally.ruled_out, "ruled out by a bound"),
     (rivals.tally.mirrored, "skipped as mirror images"),
   ]
 
+  if not rivals.is_complete() { rows.push((rivals.open_count(), "not yet examined")) }
   width = with_commas(rows[0].0).size
   rows.map(((count, label)) => "  {with_commas(count).pad_start(width)} {label}\n").join("")
 }

@@ -43,6 +43,8 @@ pub fn Search.is_complete(self) -> Bool {
   true
 }
 
+pub fn Search.open_count(self) -> Nat { member_count(@open) }
+
 // Runs a round. Taking the newest families first keeps the list short.
 pub fn Search.advance(edit self, words: Trie) {
   round = @open.split_off(max(@open.size - families_per_round, 0))
@@ -72,7 +74,11 @@ fn examine(words: Trie, members: Family, leaders: Leaderboard, limits: Limits) -
 
 fn divided(members: Family) -> Outcome {
   parts = split.divide(members)
-  var mirrored = Nat.zero()
-  for part in parts.mirrored { mirrored = mirrored.add(part.member_count()) }
-  Outcome { tally: Tally { mirrored }, unfinished: parts.kept }
+  Outcome { tally: Tally { mirrored: member_count(parts.mirrored) }, unfinished: parts.kept }
+}
+
+fn member_count(families: [Family]) -> Nat {
+  var count = Nat.zero()
+  for members in families { count = count.add(members.member_count()) }
+  count
 }

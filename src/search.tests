@@ -51,3 +51,14 @@ test "skipping mirror images loses no leader" (seed: u32) {
   expect search.leaders.entries.map(entry => Int(entry.score)) == puzzle.best_scores(8)
   expect not search.tally.mirrored.is_zero()
 }
+
+test "after every round, each grid is either counted or still open" (seed: u32, room: Room) {
+  puzzle = model.random_puzzle(seed, 300)
+  members = Family.parse(puzzle.pattern())
+  prefixes = Trie.new(WordList.parse(puzzle.words.join("\n")), _ => true)
+  var search = Search.new(Leaderboard.new(members, 2), room.limits)
+  while not search.is_complete() {
+    search.advance(prefixes)
+    expect search.tally.total().add(search.open_count()) == Nat.from_u64(u64(puzzle.grids().size))
+  }
+}
