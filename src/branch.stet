@@ -49,6 +49,7 @@ type Descent {
   limits: Limits,
   tries_left: Int,
   scored_count: Size = 0,
+  contender_count: Size = 0,  // These are the scored grids that were above the score to beat.
   ruled_out: Nat = Nat.zero(),
   finds: List<Entry> = [],
   unfinished: List<Family> = [],
@@ -117,6 +118,7 @@ simd fn Descent.descend(edit self, edit piece: Piece, sum: Node, open: Size) {
   square = piece.tree.fields[open - 1].square
   (rest, choice) = piece.tree.cut(sum, open - 1)
   var letters: Letters = piece.members.allowed[square]
+  var has_losing_letter = false  // No grid with one of the earlier letters here was a contender.
   for n in 0..letters.count_ones() {
     // Always trying one letter makes sure that what's given back is smaller.
     if n > 0 and @tries_left <= 0 { return @unfinished.push(@narrowed(piece, open, letters)) }
@@ -127,7 +129,13 @@ simd fn Descent.descend(edit self, edit piece: Piece, sum: Node, open: Size) {
 
     chosen = piece.tree.choose(choice, n)
     to_beat = @leaders.score_to_beat()
-    if piece.word_count <= to_beat or not piece.tree.is_total_above(rest, chosen, to_beat) {
+    contenders_before = @contender_count
+
+    // If no word needs this letter here, any other letter would spell all the same words.
+    is_outdone = has_losing_letter and chosen.bound == 0
+    if is_outdone
+        or piece.word_count <= to_beat
+        or not piece.tree.is_total_above(rest, chosen, to_beat) {
       piece.dropped[open - 1] += 1
     } else if piece.rebuild_level == open - 1
         and piece.tree.is_total_above(rest, chosen, with_margin(to_beat)) {
@@ -138,6 +146,9 @@ simd fn Descent.descend(edit self, edit piece: Piece, sum: Node, open: Size) {
       @descend(edit piece, total, open - 1)
       piece.tree.shrink_to(size)
     }
+
+    // A branch is only left unfinished once the tries have run out, which ends this loop too.
+    if @contender_count == contenders_before { has_losing_letter = true }
   }
 }
 
@@ -155,9 +166,9 @@ fn Descent.score_board(edit self) {
   @scored_count += 1
   score = @counter.score(@board)
   @tries_left -= score / scored_words_per_try
-  if score > @leaders.score_to_beat() and @leaders.offer(@board, score) {
-    @finds.push(Entry { grid: @board, score })
-  }
+  if score <= @leaders.score_to_beat() { return }
+  @contender_count += 1
+  if @leaders.offer(@board, score) { @finds.push(Entry { grid: @board, score }) }
 }
 
 // Returns the piece's grids that have the settled letters, and one of `letters` in the next square.

@@ -49,3 +49,18 @@ test "a new tree drops grids that only repeat their letters" {
   expect rebuilt.finds == plain.finds and rebuilt.tally.total() == plain.tally.total()
   expect rebuilt.tally.scored.compare(plain.tally.scored) < 0
 }
+
+test "letters that no word needs are dropped once another letter has lost" {
+  // All 26 grids that start with three As have a bound of 3 or more, but none has three words.
+  members = Family.parse("[ab][ab][ab].")
+  outcome = explore_words(["a", "bb", "bbbb"], members, Leaderboard.new(members, 1), Limits {})
+  expect outcome.tally.scored.compare(Nat.from_u64(26)) < 0
+}
+
+test "a letter that no word needs is kept while its grids can win a place" {
+  members = Family.parse("a[b-e]")
+  var leaders = Leaderboard.new(members, 3)
+  _ = leaders.offer(Grid.parse("ab"), 1)
+  outcome = explore_words(["a"], members, leaders, Limits {})
+  expect outcome.finds.map(find => find.grid.text()) == ["ac", "ad"]
+}

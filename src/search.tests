@@ -1,4 +1,5 @@
 import random
+import ./climb
 import ./model
 import ./word_list { WordList }
 
@@ -61,4 +62,20 @@ test "after every round, each grid is either counted or still open" (seed: u32, 
     search.advance(prefixes)
     expect search.tally.total().add(search.open_count()) == Nat.from_u64(u64(puzzle.grids().size))
   }
+}
+
+test "climbing first, or letters that no word has, don't change the best scores" (
+  seed: u32,
+  room: Room,
+  places: Top,
+) {
+  var rng = random.new(seed)
+  words = model.random_words(edit rng, rng.below(20), each("ah", "ehz", model.few_letters))
+  puzzle = model.Puzzle { ..model.random_puzzle(seed, 300), words }
+  prefixes = Trie.new(WordList.parse(words.join("\n")), _ => true)
+  var leaders = Leaderboard.new(Family.parse(puzzle.pattern()), places)
+  climb.run(prefixes, edit leaders, seed, 2, () => true)
+  var search = Search.new(leaders, room.limits)
+  while not search.is_complete() { search.advance(prefixes) }
+  expect search.leaders.entries.map(entry => Int(entry.score)) == puzzle.best_scores(places)
 }
