@@ -32,7 +32,7 @@ pub fn run(
   words: Trie,
   edit leaders: Leaderboard,
   seed: Int,
-  count: Size,
+  count: Int,
   should_stop: fn() -> Bool,
 ) {
   members = leaders.family
@@ -53,7 +53,7 @@ pub fn run(
   }
 }
 
-fn Climber.new(words: Trie, members: Family, seed: Int, number: Size) -> Climber {
+fn Climber.new(words: Trie, members: Family, seed: Int, number: Int) -> Climber {
   var rng = random.stream(seed, number), counter = Scorer.new(words)
   board = random_member(members, edit rng)
   score = counter.score(board)

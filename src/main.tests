@@ -126,3 +126,13 @@ test "a search that runs out of time doesn't call its grid the best possible" wi
     expect stopped.exit_code == 1 and stopped.stdout.starts_with(expected)
   })
 }
+
+test "the largest numbers that the options take are handled" with scenarios {
+  most = Int.max_value()
+  with_tool(() => {
+    stopped = run_command("improve words .. --climbs {most} --seed {most} --time-limit 0s")
+    expect stopped.exit_code == 0 and stopped.stdout.starts_with("Best found")
+    expect run_command("best words [ab] --top {most} --min-length {most}").exit_code == 0
+    expect run_command("best words [ab] --top 0").exit_code == 2
+  })
+}
