@@ -69,7 +69,11 @@ fn examine(words: Trie, members: Family, leaders: Leaderboard, limits: Limits) -
   }
 
   found = placement.find_all(words, members, limits.max_steps) else return divided(members)
-  branch.explore(words, members, found, leaders, limits)
+  outcome = branch.explore(words, members, found, leaders, limits)
+  if outcome.unfinished.is_empty() or split.mirrored_square(members) is none { return outcome }
+
+  // It's a long search, so starting again without the mirror images is quicker than finishing it.
+  Outcome { ..divided(members), finds: outcome.finds }
 }
 
 fn divided(members: Family) -> Outcome {

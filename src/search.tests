@@ -48,7 +48,8 @@ test "skipping mirror images loses no leader" (seed: u32) {
   var rng = random.new(seed)
   words = model.random_words(edit rng, 30, letters)
   puzzle = model.Puzzle { words, columns, squares: List.filled(size, letters) }
-  search = complete_search(words, puzzle.pattern(), 8, Limits { max_steps: 0 })
+  limits = each(Limits { max_steps: 0 }, Limits { max_tries: 10 })
+  search = complete_search(words, puzzle.pattern(), 8, limits)
   expect search.leaders.entries.map(entry => Int(entry.score)) == puzzle.best_scores(8)
   expect not search.tally.mirrored.is_zero()
 }

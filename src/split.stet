@@ -2,7 +2,7 @@
 import ./family { Choices, Family }
 import ./grid { Grid, Letters }
 import ./shape { Square, Squares }
-import ./mirror
+import ./mirror { Mirror }
 
 // A, E, I, O, U and Y. Letters that behave alike give tighter bounds, so these are kept together.
 const vowels: Letters = 0b01_0001_0000_0100_0001_0001_0001
@@ -14,12 +14,12 @@ pub data Parts { kept: List<Family>, mirrored: List<Family> }
 // Halves a square's letters. If the family is symmetrical, this also halves those of the square's
 // images, so that the image of each part is another part.
 pub fn divide(members: Family) -> Parts {
-  symmetries =
-    mirror.all_for(members.shape).filter(each => each.image(members.allowed) == members.allowed)
+  symmetries = symmetries_of(members)
 
-  // A path that avoids the square is listed again for each part, so the busiest square wastes
-  // least.
-  busiest = members.open_squares().first() else panic("a single grid can't be divided")
+  // A path that avoids the square is listed again for each part, so the busiest wastes least.
+  busiest = mirrored_square(members)
+    else members.open_squares().first()
+    else panic("a single grid can't be divided")
   var squares: Squares = 0
   for each in symmetries { squares |= shape.only(each.source_of(busiest)) }
 
@@ -39,6 +39,18 @@ pub fn divide(members: Family) -> Parts {
   }
 
   sorted
+}
+
+// Returns the busiest open square that one of the family's symmetries moves. If there is one,
+// dividing the family is sure to leave some parts mirrored.
+pub fn mirrored_square(members: Family) -> Square? {
+  symmetries = symmetries_of(members)
+  members.open_squares()
+    .first_where(square => symmetries.any(each => each.source_of(square) != square))
+}
+
+fn symmetries_of(members: Family) -> List<Mirror> {
+  mirror.all_for(members.shape).filter(each => each.image(members.allowed) == members.allowed)
 }
 
 // Shares out one square's letters.
