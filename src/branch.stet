@@ -168,6 +168,8 @@ fn Descent.score_board(edit self) {
   @tries_left -= score / scored_words_per_try
   if score <= @leaders.score_to_beat() { return }
   @contender_count += 1
+
+  // allow(slow-guard): Few grids are offered, and each should be checked against the family.
   if @leaders.offer(@board, score) { @finds.push(Entry { grid: @board, score }) }
 }
 

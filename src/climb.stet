@@ -48,6 +48,7 @@ pub fn run(
       is_stopped = should_stop()
     }
 
+    // allow(slow-guard): Few grids are offered, and each should be checked against the family.
     for climber in climbers { _ = leaders.offer(climber.best.grid, climber.best.score) }
     if is_stopped { return }
   }

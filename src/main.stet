@@ -6,8 +6,8 @@ import tasks
 import ./bound
 import ./climb
 import ./family { Family }
-import ./leaderboard { Leaderboard }
 import ./grid { Grid, Letter }
+import ./leaderboard { Leaderboard }
 import ./report
 import ./scorer { Scorer }
 import ./search { Search }

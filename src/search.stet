@@ -8,11 +8,11 @@ import parallel
 import ./branch { Limits, Outcome }
 import ./family { Family }
 import ./leaderboard { Entry, Leaderboard }
+import ./placement
 import ./scorer { Scorer }
+import ./split
 import ./tally { Tally }
 import ./trie { Trie }
-import ./placement
-import ./split
 
 const families_per_round = 32
 
@@ -50,6 +50,7 @@ pub fn Search.advance(edit self, words: Trie) {
   round = @open.split_off(max(@open.size - families_per_round, 0))
   outcomes = parallel.map(round, members => examine(words, members, @leaders, @limits))
   for outcome in take outcomes {
+    // allow(slow-guard): Few grids are offered, and each should be checked against the family.
     for find in outcome.finds { _ = @leaders.offer(find.grid, find.score) }
     @tally.add(outcome.tally)
     @open.extend(outcome.unfinished)

@@ -1,8 +1,8 @@
 // Divides a family that's too large to search in one piece.
 import ./family { Choices, Family }
 import ./grid { Grid, Letters }
-import ./shape { Square, Squares }
 import ./mirror { Mirror }
+import ./shape { Square, Squares }
 
 // A, E, I, O, U and Y. Letters that behave alike give tighter bounds, so these are kept together.
 const vowels: Letters = 0b01_0001_0000_0100_0001_0001_0001
