@@ -16,3 +16,20 @@
 3. Every grid that's offered has an allowed letter in each square.
 4. The bound for a family of grids is never below the real score of any of its members.
 5. A grid is called the best possible only when every rival has been scored or ruled out.
+
+## Other rules
+- Every listed word counts, even one of a single letter, unless `--min-length` says otherwise. Q is a
+  letter by itself, and not "Qu".
+- Blank lines and the spaces around a word are ignored. Lines with a character other than A to Z are
+  left out, and standard error says how many there were.
+- Grids that are turns or flips of each other are one puzzle, and share a place. The alphabetically
+  first that's allowed is printed.
+- "Best possible" means that no allowed grid has more words. Others may tie, and the one that was
+  found first keeps its place. With `--top N`, no puzzle that's left out beats one that's printed.
+- `improve` prints only the best grid of each climb, so it may print fewer than `--top` asks for.
+- The same command prints the same answer on any number of cores, unless it's stopped early.
+- Words are listed longest first and then alphabetically, each with its first path in the order of
+  the squares' numbers.
+- For a very large family, `bound` only counts the words that the squares have enough letters for.
+- `score` stops at the first grid that it can't read.
+- After Ctrl-C or SIGTERM, `best` and `improve` print what they have, and then end by that signal.
