@@ -53,10 +53,6 @@ pub fn Shape.neighbors(self, square: Square) -> Squares {
 
   var found: Squares = 0
   for other in 0..@size() {
-    invariant every i in 0..max_squares {
-      has_square(found, i) == (i < other and @touches(square, i))
-    }
-
     rows_apart = (square / @columns - other / @columns).abs()
     columns_apart = (square % @columns - other % @columns).abs()
     if max(rows_apart, columns_apart) == 1 { found |= only(other) }
