@@ -57,8 +57,8 @@ These are for a list of 170,000 words, on four cores. None took over 300 MB.
 | `improve`, with any letters, 4 by 4 and 8 by 8 | 2 s and 75 s |
 
 `best` can't finish a 4 by 4 grid with any letters, so narrow the squares or set a time limit. Scoring
-follows every path that starts a word, so a word of 25 As on a 5 by 5 grid of As takes many minutes,
-and the time limit doesn't interrupt the scoring of one grid.
+follows every path that starts a word, so a word of 25 As on a 5 by 5 grid of As means billions of
+them, and the time limit doesn't interrupt the scoring of one grid.
 
 ## What's proved, checked and tested
 Proved:
