@@ -82,13 +82,29 @@ pub fn Family.member_count(self) -> Nat {
   count
 }
 
+// The number of a family's squares, and how many of them allow each letter.
+pub type Room { size: Size, squares_for: [u8; alphabet_size] }
+
+pub fn Family.room(self) -> Room {
+  var squares_for = [u8(0); alphabet_size]
+  for choices in @allowed {
+    grid.each_letter(choices, letter => squares_for[letter] += 1)
+  }
+
+  Room { size: @allowed.size, squares_for }
+}
+
 // A quick test that rules out a word if too few squares allow its letters. It never rules out one
 // that a member spells.
-pub fn Family.has_room_for(self, word: [Letter]) -> Bool {
-  if word.size > @allowed.size { return false }
-  var needed = [0; alphabet_size]
-  for letter in word { needed[letter] += 1 }
-  word.all(letter => needed[letter] <= @allowed.count(choices => grid.has_letter(choices, letter)))
+pub fn Room.fits(self, word: [Letter]) -> Bool {
+  if word.size > @size { return false }
+  var left = @squares_for
+  for letter in word {
+    if left[letter] == 0 { return false }
+    left[letter] -= 1
+  }
+
+  true
 }
 
 // Returns the squares that have a choice of letter. Those with the most neighbors come first, since

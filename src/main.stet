@@ -71,6 +71,11 @@ fn read_words(file: cli.File, min_length: Int, keep: fn([Letter]) -> Bool) -> Tr
   Trie.new(list, keep)
 }
 
+fn read_words_for(members: Family, file: cli.File, min_length: Int) -> Trie {
+  room = members.room()
+  read_words(file, min_length, word => room.fits(word))
+}
+
 // Reads the grids from standard input if none is given.
 fn score_grids(words: Trie, texts: [Text]) {
   var counter = Scorer.new(words)
@@ -113,7 +118,7 @@ fn climbed(words: Trie, members: Family, effort: Effort, stopper: Stopper) -> Le
 }
 
 fn improve(file: cli.File, min_length: Int, members: Family, effort: Effort) -> u8 {
-  words = read_words(file, min_length, word => members.has_room_for(word))
+  words = read_words_for(members, file, min_length)
   until_stopped(effort.time_limit, stopper => {
     leaders = climbed(words, members, effort, stopper)
     Console.print("Best found by swapping letters. Another grid may spell more.")
@@ -124,7 +129,7 @@ fn improve(file: cli.File, min_length: Int, members: Family, effort: Effort) -> 
 
 // Exits with 1 if it was stopped while some rivals were left.
 fn find_best(file: cli.File, min_length: Int, members: Family, effort: Effort) -> u8 {
-  words = read_words(file, min_length, word => members.has_room_for(word))
+  words = read_words_for(members, file, min_length)
   until_stopped(effort.time_limit, stopper => {
     var rivals = Search.new(climbed(words, members, effort, stopper))
     while not rivals.is_complete() and not stopper.should_stop() { rivals.advance(words) }
@@ -135,7 +140,7 @@ fn find_best(file: cli.File, min_length: Int, members: Family, effort: Effort) -
 }
 
 fn print_bound(file: cli.File, min_length: Int, members: Family) {
-  words = read_words(file, min_length, word => members.has_room_for(word))
+  words = read_words_for(members, file, min_length)
   limit = bound.of_family(words, members, max_bound_steps)
   Console.print("No allowed grid spells more than {report.count_of_words(limit)}.")
 }

@@ -5,7 +5,7 @@ import ./word_list { WordList }
 
 fn complete_search(words: [Text], pattern: Str, places: Size, limits: Limits) -> Search {
   members = Family.parse(pattern)
-  prefixes = Trie.new(WordList.parse(words.join("\n")), word => members.has_room_for(word))
+  prefixes = Trie.new(WordList.parse(words.join("\n")), word => members.room().fits(word))
   var search = Search.new(Leaderboard.new(members, places), limits)
   while not search.is_complete() { search.advance(prefixes) }
   search

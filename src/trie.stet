@@ -2,7 +2,7 @@
 // alphabetical order, so counting the bits below a letter in the node's mask finds that child.
 import ./grid { Letter, Letters, all_letters }
 import ./shape { max_squares }
-import ./word_list { Word }
+import ./word_list { WordList }
 
 const word_flag: u32 = 1 << 31
 
@@ -25,33 +25,43 @@ pub inline fn Node.child(self, letter: Letter) -> Size {
 
 pub fn Trie.root(self) -> Node { @nodes[0] }
 
-// Builds the tree of the words that `keep` accepts. A word that's too long for any grid is left
-// out, which also limits the depth of every walk.
-pub fn Trie.new(list: word_list.WordList, keep: fn([Letter]) -> Bool) -> Trie {
-  words = list.words.filter(word => word.size <= max_squares and keep(word))
-  var nodes: List<Node> = [leaf]
-  fill_node(edit nodes, 0, words, 0)
-  Trie { nodes, word_count: words.size }
-}
+// Builds the tree of the words that `keep` accepts. The nodes are in order of depth, which keeps
+// the short prefixes, where walks spend most of their time, together in the processor's cache.
+pub fn Trie.new(list: WordList, keep: fn([Letter]) -> Bool) -> Trie {
+  // A word needs a node for each letter after those that it shares with the last one that was kept.
+  var shared_sizes = List<u8>(), change_at = [0; max_squares + 2], word_count = 0
+  var last = [Letter(0); max_squares], last_size = 0
+  list.each_word(word => {
+    if not keep(word) { return shared_sizes.push(u8(word.size)) }
+    var shared = 0
+    while shared < last_size and last[shared] == word[shared] { shared += 1 }
+    shared_sizes.push(u8(shared))
+    change_at[shared + 1] += 1
+    change_at[word.size + 1] -= 1
+    last[..word.size].copy_from(word)
+    last_size = word.size
+    word_count += 1
+  })
 
-// Fills in the node for the first `depth` letters, which all of these sorted words share. Going
-// depth first keeps a prefix's descendants close to it in memory.
-fn fill_node(edit nodes: List<Node>, index: Size, words: [Word], depth: Size) {
-  is_word = words.first() is some(first) and first.size == depth
-  longer = words[Int(is_word)..]
-
-  var letters: Letters = 0
-  for word in longer { letters |= u32(1) << word[depth] }
-
-  var child = nodes.size
-  nodes[index] = Node {
-    bits: letters | if is_word { word_flag } else { 0 },
-    first_child: u32(child),
+  var next_at = [1; max_squares + 2], count = 0  // It has the next free node at each depth.
+  for depth in 1..=max_squares {
+    count += change_at[depth]
+    next_at[depth + 1] = next_at[depth] + count
   }
 
-  nodes.grow_by(letters.count_ones(), leaf)
-  for group in longer.chunks_by(word => word[depth]) {
-    fill_node(edit nodes, child, group, depth + 1)
-    child += 1
-  }
+  var nodes = List.filled(next_at[max_squares + 1], leaf), index = 0
+  nodes[0].first_child = 1
+  list.each_word(word => {
+    shared = shared_sizes[index]
+    index += 1
+    if shared == word.size { return }
+    nodes[next_at[shared] - 1].bits |= u32(1) << word[shared]
+    for depth in shared + 1..=word.size {
+      bits = if depth < word.size { u32(1) << word[depth] } else { word_flag }
+      nodes[next_at[depth]] = Node { bits, first_child: u32(next_at[depth + 1]) }
+      next_at[depth] += 1
+    }
+  })
+
+  Trie { nodes, word_count }
 }

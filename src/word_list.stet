@@ -1,31 +1,82 @@
 // Reads a word list, which has a word on each line.
 import ./grid { Letter }
-
-pub type Word = List<Letter>
+import ./shape { max_squares }
 
 // The words are in alphabetical order, with no repeats. A line is unspellable if it has something
 // other than the letters A to Z, since no square can hold that.
-pub type WordList { pub readonly words: List<Word>, pub readonly unspellable_count: Size }
-
-const byte_order_mark = "\u{feff}"
-
-// Leaves out the words that have fewer than `min_length` letters.
-pub fn WordList.parse(contents: [u8], min_length: Int = 1) -> WordList {
-  var words = List<Word>(), unspellable_count = 0
-  for line in (contents.strip_prefix(byte_order_mark) else contents).split_where(is_line_end) {
-    text = line.trim()
-    if text.is_empty() { continue }
-    word = text.filter_map(byte => grid.letter_of(Char(byte)))
-    if word.size < text.size {
-      unspellable_count += 1
-    } else if word.size >= min_length {
-      words.push(word)
-    }
-  }
-
-  words.sort()
-  words.dedup()
-  WordList { words, unspellable_count }
+pub type WordList {
+  letters: List<Letter>,  // It has one word after another.
+  sizes: List<u8>,
+  pub readonly unspellable_count: Size,
 }
 
-fn is_line_end(byte: u8) -> Bool { byte == '\n' or byte == '\r' }
+const byte_order_mark = "\u{feff}"
+const alphabet = ascii_set_where(byte => byte is 'a'..='z' | 'A'..='Z')
+const line_ends = ascii_set("\n\r")
+
+// Leaves out the words that have fewer than `min_length` letters, and those that are too long for
+// any grid, which also limits the depth of every walk.
+pub fn WordList.parse(contents: [u8], min_length: Int = 1) -> WordList {
+  text = contents.strip_prefix(byte_order_mark) else contents
+  var spelled = List<u8>(), sizes = List<u8>(), unspellable_count = 0, at = 0
+  spelled.reserve(text.size)
+  while at < text.size {
+    var end = text.skip(at, alphabet), word = text[at..end]
+    if end < text.size and not line_ends.has(text[end]) {
+      end = at + (text[at..].find_in(line_ends) else text.size - at)
+      word = text[at..end].trim()
+      if word.skip(0, alphabet) < word.size {
+        unspellable_count += 1
+        word = word[..0]
+      }
+    }
+
+    if max(min_length, 1) <= word.size <= max_squares {
+      spelled.extend(word)
+      sizes.push(u8(word.size))
+    }
+
+    at = end + 1
+  }
+
+  for edit byte in spelled { byte = byte.lower_ascii() }
+  if not is_in_order(spelled, sizes) { put_in_order(edit spelled, edit sizes) }
+  WordList { letters: letters_of(spelled), sizes, unspellable_count }
+}
+
+simd fn letters_of(spelled: [u8]) -> List<Letter> { spelled.map(byte => Letter(byte - 'a')) }
+
+pub inline fn WordList.each_word(self, visit: fn([Letter])) {
+  var at = 0
+  for size in @sizes {
+    visit(@letters[at..at + size])
+    at += size
+  }
+}
+
+// Most lists come sorted, and finding that out is far quicker than sorting them.
+fn is_in_order(spelled: [u8], sizes: [u8]) -> Bool {
+  var at = 0, last = spelled[..0]
+  for size in sizes {
+    word = spelled[at..at + size]
+    if word <= last { return false }
+    at += size
+    last = word
+  }
+
+  true
+}
+
+fn put_in_order(edit spelled: List<u8>, edit sizes: List<u8>) {
+  unsorted = replace(edit spelled, [])
+  var words = List<[u8]>(), at = 0
+  for size in sizes {
+    words.push(unsorted[at..at + size])
+    at += size
+  }
+
+  words.sort_by(word => word)
+  words.dedup()
+  for word in words { spelled.extend(word) }
+  sizes = words.map(word => u8(word.size))
+}

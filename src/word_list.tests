@@ -1,4 +1,31 @@
-fn spelled(list: WordList) -> List<Text> { list.words.map(word => grid.spell(word)) }
+fn spelled(list: WordList) -> List<Text> {
+  var words = List<Text>()
+  list.each_word(word => words.push(grid.spell(word)))
+  words
+}
+
+// The plain way to read a list. Returns its words, and the number of unspellable lines.
+fn plain_parse(contents: [u8], min_length: Int) -> (List<Text>, Int) {
+  var words = Set<Text>(), unspellable_count = 0
+  for line in contents.split_where(byte => byte == '\n' or byte == '\r') {
+    text = line.trim()
+    if not text.all(byte => byte.is_letter()) {
+      unspellable_count += 1
+    } else if max(min_length, 1) <= text.size <= 64 {
+      words.add(text.lower_ascii().utf8_lossy())
+    }
+  }
+
+  (words.keys().sorted(), unspellable_count)
+}
+
+test "any list is read as it is the plain way" (picks: List<u8>, min_length: u8) {
+  // These include the bytes on each side of both ranges of letters.
+  some_bytes = concat(["aazAZm\n\n\n\n\r \t@[`\{", [0, 0xe1]])
+  contents = picks.map(pick => some_bytes[pick % some_bytes.size])
+  list = WordList.parse(contents, min_length % 3)
+  expect (spelled(list), list.unspellable_count) == plain_parse(contents, min_length % 3)
+}
 
 test "a word is kept once, whatever its case" {
   expect spelled(WordList.parse("tea\nTEA\nate\nTea\n")) == ["ate", "tea"]
