@@ -5,6 +5,7 @@ import ./grid { Grid, Letter }
 import ./leaderboard { Entry, Leaderboard }
 import ./scorer { Scorer }
 import ./shape { Square }
+import ./tracker { Tracker }
 import ./trie { Trie }
 
 const climbs_at_once = 16
@@ -17,14 +18,7 @@ const starting_heat = 0.035
 type Swap = replace(Square, Letter) | trade(Square, Square)
 
 // `board` is where the climb is now, and `best` is the highest that it has been.
-type Climber {
-  rng: Rng,
-  board: Grid,
-  score: Size,
-  best: Entry,
-  sweeps_done: Size,
-  is_at_peak: Bool,
-}
+type Climber { rng: Rng, board: Grid, best: Entry, sweeps_done: Size, is_at_peak: Bool }
 
 // Runs `count` climbs on all cores, and offers each one's best grid. `should_stop` is asked after
 // each sweep, so at least one grid is offered. A climb depends only on the seed and its number.
@@ -58,24 +52,16 @@ fn Climber.new(words: Trie, members: Family, seed: Int, number: Int) -> Climber 
   var rng = random.stream(seed, number), counter = Scorer.new(words)
   board = random_member(members, edit rng)
   score = counter.score(board)
-  Climber {
-    rng,
-    board,
-    score,
-    best: Entry { grid: board, score },
-    sweeps_done: 0,
-    is_at_peak: false,
-  }
+  Climber { rng, board, best: Entry { grid: board, score }, sweeps_done: 0, is_at_peak: false }
 }
 
 // Makes as many tries as there are swaps. At its peak, no single swap improves `best`.
 fn Climber.sweep(edit self, words: Trie, members: Family, swaps: [Swap]) {
   if @is_at_peak { return }
-  var counter = Scorer.new(words)
   if @sweeps_done < annealing_sweeps {
-    @anneal(members, swaps, edit counter)
+    @anneal(words, members, swaps)
   } else {
-    @is_at_peak = not polish(edit @best, members, swaps, edit counter)
+    @is_at_peak = not polish(edit @best, words, members, swaps)
   }
 
   @sweeps_done += 1
@@ -83,30 +69,39 @@ fn Climber.sweep(edit self, words: Trie, members: Family, swaps: [Swap]) {
 
 // Simulated annealing: keeping some swaps that lose words lets the climb leave a low peak. Each
 // sweep keeps fewer of them.
-fn Climber.anneal(edit self, members: Family, swaps: [Swap], edit counter: Scorer) {
+fn Climber.anneal(edit self, words: Trie, members: Family, swaps: [Swap]) {
   share_left = 1.0 - F64(@sweeps_done) / F64(annealing_sweeps)
+  var tracker = Tracker.new(words, @board)
   for _ in 0..swaps.size {
     undo = apply(swaps[@rng.below(swaps.size)], members, edit @board) else continue
-    score = counter.score(@board)
+    before = tracker.score
 
     // The half word keeps a climb moving while its score is tiny.
-    heat = (starting_heat * F64(@score) + 0.5) * share_left
-    if score >= @score or @rng.float() < (F64(score - @score) / heat).exp() {
-      @score = score
-      if score > @best.score { @best = Entry { grid: @board, score } }
-    } else {
-      _ = apply(undo, members, edit @board)
-    }
+    heat = (starting_heat * F64(before) + 0.5) * share_left
+
+    // Knowing its luck in advance lets the tracker turn down most swaps by a bound. The number is
+    // only used up if the swap loses words.
+    var rng_after = @rng
+    luck = rng_after.float()
+    is_kept =
+      tracker.move_to(@board, score => score >= before or luck < (F64(score - before) / heat).exp())
+    if not is_kept or tracker.score < before { @rng = rng_after }
+    if not is_kept { _ = apply(undo, members, edit @board) }
+    if tracker.score > @best.score { @best = Entry { grid: @board, score: tracker.score } }
   }
 }
 
 // Keeps each swap that gains a word, and returns whether any did.
-fn polish(edit best: Entry, members: Family, swaps: [Swap], edit counter: Scorer) -> Bool {
+fn polish(edit best: Entry, words: Trie, members: Family, swaps: [Swap]) -> Bool {
   score_before = best.score
+  var tracker = Tracker.new(words, best.grid)
   for each in swaps {
     undo = apply(each, members, edit best.grid) else continue
-    score = counter.score(best.grid)
-    if score > best.score { best.score = score } else { _ = apply(undo, members, edit best.grid) }
+    if tracker.move_to(best.grid, score => score > best.score) {
+      best.score = tracker.score
+    } else {
+      _ = apply(undo, members, edit best.grid)
+    }
   }
 
   best.score > score_before

@@ -24,9 +24,8 @@ test "a climb ends on a member that no swap improves, with its real score" (seed
 test "polishing goes on while a swap gains a word" {
   members = Family.parse("...")
   words = trie_of(["ab", "zb", "zbc", "bc", "c"])
-  var counter = Scorer.new(words)
   var peak = Entry { grid: Grid.parse("axx"), score: 0 }
-  while polish(edit peak, members, possible_swaps(members), edit counter) {}
+  while polish(edit peak, words, members, possible_swaps(members)) {}
   expect peak.score == 4
 }
 
@@ -44,4 +43,33 @@ test "climbs that are stopped still offer what they have" {
   })
 
   expect times_asked == 1 and leaders.entries.size == climbs_at_once
+}
+
+// A sweep of annealing that scores every grid from scratch.
+fn Climber.plain_anneal(edit self, words: Trie, members: Family, swaps: [Swap]) {
+  var counter = Scorer.new(words), before = counter.score(@board)
+  share_left = 1.0 - F64(@sweeps_done) / F64(annealing_sweeps)
+  for _ in 0..swaps.size {
+    undo = apply(swaps[@rng.below(swaps.size)], members, edit @board) else continue
+    score = counter.score(@board)
+    heat = (starting_heat * F64(before) + 0.5) * share_left
+    if score >= before or @rng.float() < (F64(score - before) / heat).exp() {
+      before = score
+      if score > @best.score { @best = Entry { grid: @board, score } }
+    } else {
+      _ = apply(undo, members, edit @board)
+    }
+  }
+}
+
+test "annealing takes the same steps as it would by scoring every grid" (seed: u32, sweeps: u8) {
+  puzzle = model.random_puzzle(seed, 100_000)
+  (words, members) = (trie_of(puzzle.words), Family.parse(puzzle.pattern()))
+  var fast = Climber.new(words, members, seed, 0)
+  fast.sweeps_done = sweeps % annealing_sweeps
+  var plain = copy fast
+  fast.anneal(words, members, possible_swaps(members))
+  plain.plain_anneal(words, members, possible_swaps(members))
+  expect fast.board == plain.board and fast.best == plain.best
+  expect fast.rng.next() == plain.rng.next()
 }

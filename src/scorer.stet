@@ -59,7 +59,7 @@ pub fn Scorer.new(words: Trie) -> Scorer {
     walks: List.filled(2 * batch_size, no_walk),
     batch: [no_walk; batch_size],
     counted: List.filled(words.nodes.size.ceil_div(64), 0),
-    found: List.filled(words.word_count + 1, 0),
+    found: [],
   }
 }
 
@@ -83,6 +83,7 @@ pub simd fn Scorer.score(edit self, scored: Grid) -> Size {
     walk_count -= size
     @batch[..size].copy_from(@walks[walk_count..walk_count + size])
     @walks.grow_to(walk_count + 2 * size, no_walk)
+    @found.grow_to(word_count + size, 0)
 
     edit walks = @walks[..]
     edit counted = @counted[..]

@@ -4,10 +4,10 @@ import ./grid { Letter, Letters, all_letters }
 import ./shape { max_squares }
 import ./word_list { WordList }
 
-const word_flag: u32 = 1 << 31
+pub const word_flag: u32 = 1 << 31
 
 // `bits` has the letters that can come next, and word_flag if a word ends here.
-pub type Node { bits: u32, first_child: u32 }
+pub type Node { pub readonly bits: u32, pub readonly first_child: u32 }
 
 // The root is node 0. Each word ends at a node of its own, whose index therefore identifies it.
 pub type Trie { pub readonly nodes: List<Node>, pub readonly word_count: Size } where nodes.size > 0

@@ -1,0 +1,65 @@
+// Sixteen numbers that the processor handles as one vector, each in its own lane.
+
+pub const lane_count = 16
+
+pub type Row = [u32; lane_count]
+pub type Lane = Int where 0 <= it < lane_count
+
+// A set of lanes, in which lane n is bit n.
+pub type Lanes = u16
+
+pub inline fn of(value: fn(Lane) -> u32) -> Row {
+  var made = [u32(0); lane_count]
+  for lane in 0..lane_count { made[lane] = value(lane) }
+  made
+}
+
+pub inline fn load(items: [u32], at: Size) -> Row {
+  part = items[at..at + lane_count]
+  of(lane => part[lane])
+}
+
+pub inline fn store(edit items: [u32], at: Size, values: Row) {
+  edit part = items[at..at + lane_count]
+  for lane in 0..lane_count { part[lane] = values[lane] }
+}
+
+pub inline fn lanes_where(is_wanted: fn(Lane) -> Bool) -> Lanes {
+  var found: Lanes = 0
+  for lane in 0..lane_count {
+    found |= if is_wanted(lane) { u16(1) << lane } else { 0 }
+  }
+
+  found
+}
+
+// Returns the lanes that are in use when this many items are left.
+pub inline fn first_lanes(count: Size) -> Lanes { u16((1 << min(count, lane_count)) - 1) }
+
+// For each set of eight lanes, this lists their numbers in four bits each.
+const lane_numbers: [u32; 256] = list_lane_numbers()
+
+fn list_lane_numbers() -> [u32; 256] {
+  var lists = [u32(0); 256]
+  for lanes in 1..256 {
+    lists[lanes] = (lists[lanes & (lanes - 1)] << 4) | u32(lanes.trailing_zeros())
+  }
+
+  lists
+}
+
+// Moves some lanes to the front of a row, and keeps their order. That filters with no branches.
+pub type Packing { sources: Row }
+
+pub inline fn Packing.new(kept: Lanes) -> Packing {
+  (low, high) = (kept & 255, kept >> 8)
+  listed =
+    u64(lane_numbers[low]) | (u64(lane_numbers[high] | 0x8888_8888) << (4 * low.count_ones()))
+  (first, second) = (u32(listed & 0xffff_ffff), u32(listed >> 32))
+  Packing { sources: of(lane => (if lane < 8 { first } else { second }) >> (4 * (lane % 8))) }
+}
+
+// The lanes after the kept ones are left with some of the row's other values.
+pub inline fn Packing.apply(self, values: Row) -> Row {
+  of(lane => values[Int(@sources[lane] & 15)])
+}

@@ -1,0 +1,294 @@
+// Follows a grid through small changes. It keeps every path that starts a word, so that scoring a
+// change only has to walk the paths that go through the squares that changed.
+import ./grid { Grid, Letter, all_letters }
+import ./row { Packing, lane_count }
+import ./scorer { Scorer }
+import ./trails { Layout, Trails, Walk }
+import ./trie { Trie, word_flag }
+
+// Paths that spell a whole word, with the node that it ends at. The lists have room for a whole row
+// after the first `size` items.
+type WordPaths { size: Size = 0, nodes: List<u32> = [], visited: List<u32> = [] }
+
+// A word's place in the Tracker's lists. Slot 0 stands for the words that have none.
+type Slot = u16
+
+// This keeps each word's Slot in range.
+type PathLimit = Int where 0 <= it < 65_535
+
+pub type Tracker {
+  trie: read Trie,
+  pub readonly board: Grid,
+  pub readonly score: Size,
+
+  // A grid with too many squares or paths has no layout, and each change is scored from scratch.
+  layout: Layout?,
+  max_paths: PathLimit,
+  counter: Scorer,
+
+  unfinished: Trails,  // These are the board's paths that some letter could continue.
+  word_paths: WordPaths,
+  slot_of: List<Slot>,  // It has an item for each node.
+  slot_nodes: List<u32>,
+  avoidable: List<u32>,  // For each slot, it has the squares that one of the word's paths avoids.
+
+  // These are only working memory.
+  walk: Walk,
+  new_paths: WordPaths,
+  starters: List<u32>,
+  is_spelled: List<u8>,
+}
+
+pub fn Tracker.new(words: Trie, board: Grid, max_paths: PathLimit = 65_000) -> Tracker {
+  from words
+
+  fits = board.letters.size <= trails.max_squares
+  var tracker = Tracker {
+    trie: words,
+    board,
+    score: 0,
+    layout: if fits { Layout.new(board.shape) } else { none },
+    max_paths,
+    counter: Scorer.new(words),
+    unfinished: Trails {},
+    word_paths: WordPaths {},
+    slot_of: List.filled(if fits { words.nodes.size } else { 0 }, 0),
+    slot_nodes: [0],
+    avoidable: [0],
+    walk: Walk {},
+    new_paths: WordPaths {},
+    starters: [],
+    is_spelled: [],
+  }
+
+  // At first there's only the empty path, and every square is new.
+  edit empty = tracker.unfinished
+  empty.make_room(1)
+  empty.size = 1
+  empty.bits[0] = words.root().bits
+  empty.first_child[0] = words.root().first_child
+  empty.reach[0] = u32.max_value()
+  _ = tracker.change(board, u32.max_value(), _ => true)
+  tracker
+}
+
+// Moves to another grid of the same shape if its score is wanted, and returns whether it did.
+// `is_wanted` is also asked about bounds, so if it accepts a score, it has to accept all above
+// that.
+pub fn Tracker.move_to(edit self, next: Grid, is_wanted: fn(Size) -> Bool) -> Bool {
+  require next.shape == @board.shape
+
+  var changed: u32 = 0
+  if @layout is not none {
+    for square, letter in next.letters {
+      changed |= u32(Int(letter != @board.letters[square])) << square
+    }
+  }
+
+  @change(next, changed, is_wanted)
+}
+
+fn Tracker.change(edit self, next: Grid, changed: u32, is_wanted: fn(Size) -> Bool) -> Bool {
+  new_path_count = @walk_through(next, changed) else {
+    score = @counter.score(next)
+    if not is_wanted(score) { return false }
+    (@board, @score, @layout) = (next, score, none)
+    return true
+  }
+
+  // Each bound is tighter than the last, and costs more.
+  if not is_wanted(count_avoiding(@avoidable[1..], changed) + new_path_count) { return false }
+  @list_new_paths()
+  if not is_wanted(@bound_with_new_paths(changed)) { return false }
+  @keep_new_paths(changed)
+  if is_wanted(@score) {
+    @board.letters.copy_from(next.letters)
+    return true
+  }
+
+  // The bound overlooked a word that can avoid each of the squares, but not all of them at once.
+  last = copy @board
+  _ = @change_back(last, changed)
+  false
+}
+
+fn Tracker.change_back(edit self, last: Grid, changed: u32) -> Bool {
+  @change(last, changed, _ => true)
+}
+
+// Finds the paths of `next` that use a changed square, and returns how many of them end a word.
+// Returns none if they can't be tracked.
+fn Tracker.walk_through(edit self, next: Grid, changed: u32) -> Size? {
+  edit layout = @layout else return none
+  layout.fill(next.letters)
+  queue_starters(@unfinished, next.letters, changed, layout, edit @starters, edit @walk.waiting)
+  @walk.finish(@trie.nodes, layout, @max_paths - max(@unfinished.size, @word_paths.size))
+}
+
+// Queues the paths that avoid the changed squares, and can now go on to one.
+simd fn queue_starters(
+  unfinished: Trails,
+  letters: [Letter],
+  changed: u32,
+  layout: Layout,
+  edit starters: List<u32>,
+  edit waiting: Trails,
+) {
+  var new_letters: u32 = 0
+  for square, letter in letters { new_letters |= ((changed >> square) & 1) << letter }
+
+  starters.grow_to(unfinished.size + lane_count, 0)
+  var count = 0
+  for at in 0..unfinished.size by lane_count {
+    from = unfinished.row_at(at)
+    can_start = row.lanes_where(lane => {
+      (from.reach[lane] & changed != 0)
+        & (from.bits[lane] & new_letters != 0)
+        & (from.visited[lane] & changed == 0)
+    }) & row.first_lanes(unfinished.size - at)
+
+    first = u32(at)
+    row.store(edit starters, count, Packing.new(can_start).apply(row.of(lane => first | u32(lane))))
+    count += can_start.count_ones()
+  }
+
+  waiting.size = 0
+  waiting.make_room(count)
+  for i, index in starters[..count] {
+    waiting.bits[i] = unfinished.bits[index]
+    waiting.first_child[i] = unfinished.first_child[index]
+    waiting.visited[i] = unfinished.visited[index]
+    waiting.reach[i] = unfinished.reach[index]
+  }
+
+  tables = layout
+  var kept = 0
+  for at in 0..count by lane_count {
+    from = waiting.row_at(at)
+    reach = row.of(lane => from.reach[lane] & changed & tables.squares_with(from.bits[lane]))
+    goes_on = row.lanes_where(lane => reach[lane] != 0) & row.first_lanes(count - at)
+    kept = waiting.put(kept, trails.TrailRow { ..from, reach }, goes_on)
+  }
+
+  waiting.size = kept
+}
+
+simd fn count_avoiding(avoidable: [u32], changed: u32) -> Size {
+  avoidable.count(squares => squares & changed == changed)
+}
+
+simd fn Tracker.list_new_paths(edit self) {
+  count = @walk.taken.size
+  @new_paths.size = 0
+  @new_paths.make_room(count)
+  var kept = 0
+  for at in 0..count by lane_count {
+    from = @walk.taken.row_at(at)
+    ends_word = row.lanes_where(lane => from.bits[lane] >= word_flag) & row.first_lanes(count - at)
+    kept = @new_paths.put(kept, row.load(@walk.nodes, at), from.visited, ends_word)
+  }
+
+  @new_paths.size = kept
+}
+
+// Counts the words that have a new path or can avoid each changed square.
+simd fn Tracker.bound_with_new_paths(edit self, changed: u32) -> Size {
+  old_end = @avoidable.size
+  nodes = @new_paths.nodes[..@new_paths.size]
+  @is_spelled.grow_to(old_end + nodes.size, 0)
+  edit is_spelled = @is_spelled[..old_end + nodes.size]
+  for slot, squares in @avoidable { is_spelled[slot] = u8(Int(squares & changed == changed)) }
+  is_spelled[old_end..].fill(0)
+
+  // A new word borrows a slot, so that it's only counted once.
+  edit slot_of = @slot_of[..]
+  for i, node in nodes {
+    known = Int(slot_of[node])
+    slot = known + Int(known == 0) * (old_end + i)
+    slot_of[node] = Slot(slot)
+    is_spelled[slot] = 1
+  }
+
+  for node in nodes { slot_of[node] *= Slot(Int(slot_of[node] < old_end)) }
+  is_spelled[1..].count(flag => flag != 0)
+}
+
+// Replaces the paths that use a changed square with the new ones.
+simd fn Tracker.keep_new_paths(edit self, changed: u32) {
+  @unfinished.make_room(@walk.taken.size)
+  var kept = 0
+  for at in 0..@unfinished.size by lane_count {
+    from = @unfinished.row_at(at)
+    avoids = row.lanes_where(lane => from.visited[lane] & changed == 0)
+    kept = @unfinished.put(kept, from, avoids & row.first_lanes(@unfinished.size - at))
+  }
+
+  for at in 0..@walk.taken.size by lane_count {
+    from = @walk.taken.row_at(at)
+    goes_on =
+      row.lanes_where(lane => (from.bits[lane] & all_letters != 0) & (from.reach[lane] != 0))
+    kept = @unfinished.put(kept, from, goes_on & row.first_lanes(@walk.taken.size - at))
+  }
+
+  @unfinished.size = kept
+
+  @word_paths.make_room(@new_paths.size)
+  kept = 0
+  for at in 0..@word_paths.size by lane_count {
+    visited = row.load(@word_paths.visited, at)
+    avoids =
+      row.lanes_where(lane => visited[lane] & changed == 0) & row.first_lanes(@word_paths.size - at)
+    kept = @word_paths.put(kept, row.load(@word_paths.nodes, at), visited, avoids)
+  }
+
+  added = @new_paths.size
+  @word_paths.nodes[kept..kept + added].copy_from(@new_paths.nodes[..added])
+  @word_paths.visited[kept..kept + added].copy_from(@new_paths.visited[..added])
+  @word_paths.size = kept + added
+  @assign_slots()
+}
+
+inline fn Tracker.assign_slots(edit self) {
+  edit slot_of = @slot_of[..]
+  for node in @slot_nodes { slot_of[node] = 0 }
+
+  count = @word_paths.size
+  @slot_nodes.grow_to(count + 1, 0)
+  @avoidable.clear()
+  @avoidable.grow_to(count + 1, 0)
+  edit slot_nodes = @slot_nodes[..]
+  edit avoidable = @avoidable[..]
+  visited = @word_paths.visited[..count]
+  var end = 1
+  for i, node in @word_paths.nodes[..count] {
+    known = Int(slot_of[node])
+    slot = known + Int(known == 0) * end
+    slot_of[node] = Slot(slot)
+    slot_nodes[end] = node
+    avoidable[slot] |= ~visited[i]
+    end += Int(known == 0)
+  }
+
+  @slot_nodes.truncate(end)
+  @avoidable.truncate(end)
+  @score = end - 1
+}
+
+inline fn WordPaths.make_room(edit self, extra: Size) {
+  @nodes.grow_to(@size + extra + lane_count, 0)
+  @visited.grow_to(@size + extra + lane_count, 0)
+}
+
+// Writes the kept paths from `at` on, and returns where they end.
+inline fn WordPaths.put(
+  edit self,
+  at: Size,
+  nodes: row.Row,
+  visited: row.Row,
+  kept: row.Lanes,
+) -> Size {
+  packing = Packing.new(kept)
+  row.store(edit @nodes, at, packing.apply(nodes))
+  row.store(edit @visited, at, packing.apply(visited))
+  at + kept.count_ones()
+}

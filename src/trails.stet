@@ -1,0 +1,183 @@
+// Walks the prefix tree and a grid of up to 32 squares together, sixteen paths at a time.
+import ./grid { Grid, Letter, Letters }
+import ./row { Lanes, Packing, Row, lane_count }
+import ./shape { Shape }
+import ./trie { Node, word_flag }
+
+pub const max_squares = 32
+
+// Paths that each spell the start of a word. `bits` and `first_child` are those of the node that a
+// path has come to, and `reach` has the squares that it can go on to. Each list has room for a
+// whole row after the first `size` items.
+pub data Trails {
+  size: Size = 0,
+  bits: List<u32> = [],
+  first_child: List<u32> = [],
+  visited: List<u32> = [],
+  reach: List<u32> = [],
+}
+
+pub data TrailRow { bits: Row, first_child: Row, visited: Row, reach: Row }
+
+pub inline fn Trails.make_room(edit self, extra: Size) {
+  if @size + extra + lane_count > @bits.size { @grow(@size + extra + lane_count) }
+}
+
+fn Trails.grow(edit self, room: Size) {
+  @bits.grow_to(room, 0)
+  @first_child.grow_to(room, 0)
+  @visited.grow_to(room, 0)
+  @reach.grow_to(room, 0)
+}
+
+pub inline fn Trails.row_at(self, at: Size) -> TrailRow {
+  TrailRow {
+    bits: row.load(@bits, at),
+    first_child: row.load(@first_child, at),
+    visited: row.load(@visited, at),
+    reach: row.load(@reach, at),
+  }
+}
+
+// Writes the kept trails from `at` on, and returns where they end.
+pub inline fn Trails.put(edit self, at: Size, some_trails: TrailRow, kept: Lanes) -> Size {
+  packing = Packing.new(kept)
+  row.store(edit @bits, at, packing.apply(some_trails.bits))
+  row.store(edit @first_child, at, packing.apply(some_trails.first_child))
+  row.store(edit @visited, at, packing.apply(some_trails.visited))
+  row.store(edit @reach, at, packing.apply(some_trails.reach))
+  at + kept.count_ones()
+}
+
+// What a walk has to know about a grid, in tables that are small enough to stay in registers.
+pub type Layout {
+  neighbors: [u32; max_squares],
+  earlier_letters: [Letters; max_squares],  // These come before the square's in the alphabet.
+  holding: [[u32; 32]; 5],  // For each five letters from A to Y, it has the squares with any set.
+  holding_z: u32,
+}
+
+pub fn Layout.new(outline: Shape) -> Layout {
+  require outline.size() <= max_squares
+
+  var neighbors = [u32(0); max_squares]
+  for square in 0..outline.size() { neighbors[square] = u32(outline.neighbors(square)) }
+  Layout { neighbors, earlier_letters: [0; max_squares], holding: [[0; 32]; 5], holding_z: 0 }
+}
+
+pub simd fn Layout.fill(edit self, letters: [Letter]) {
+  var holding = [u32(0); grid.alphabet_size]
+  for square, letter in letters {
+    holding[letter] |= u32(1) << square
+    @earlier_letters[square] = (u32(1) << letter) - 1
+  }
+
+  @holding_z = holding[25]
+  for group in 0..5 {
+    var squares = [u32(0); 32]
+    for bit in 0..5 {
+      these = holding[5 * group + bit]
+      for set in 0..32 {
+        squares[set] |= if (set >> bit) & 1 == 1 { these } else { 0 }
+      }
+    }
+
+    @holding[group] = squares
+  }
+}
+
+pub inline fn Layout.squares_with(self, letters: u32) -> u32 {
+  @holding[0][Int(letters & 31)]
+    | @holding[1][Int((letters >> 5) & 31)]
+    | @holding[2][Int((letters >> 10) & 31)]
+    | @holding[3][Int((letters >> 15) & 31)]
+    | @holding[4][Int((letters >> 20) & 31)]
+    | if letters & (1 << 25) != 0 { @holding_z } else { 0 }
+}
+
+// A trail in `waiting` reaches only the squares that it has yet to try, and its node has a child
+// for each of those. `taken` has the trails that have come from them, and `nodes` has their nodes.
+pub data Walk { waiting: Trails = Trails {}, taken: Trails = Trails {}, nodes: List<u32> = [] }
+
+// Follows the waiting trails as far as they go, and returns how many of the new ones end a word.
+// Gives up, and returns none, rather than take more than `max_steps`.
+pub simd fn Walk.finish(edit self, tree: [Node], layout: Layout, max_steps: Int) -> Size? {
+  var word_paths = 0
+  @taken.size = 0
+  while @waiting.size > 0 {
+    (start, count) = (@taken.size, @waiting.size)
+    if start + count > max_steps { return none }
+    @taken.make_room(count)
+    @waiting.make_room(count)
+    @nodes.grow_to(@taken.bits.size, 0)
+
+    @step(layout, start)
+    end = start + count
+    look_up(
+      tree,
+      @nodes[start..end],
+      edit @taken.bits[start..end],
+      edit @taken.first_child[start..end],
+    )
+    @taken.size = end
+    word_paths += @queue(layout, start)
+  }
+
+  word_paths
+}
+
+// Moves each waiting trail to the first of its squares. It keeps waiting if it has others.
+inline fn Walk.step(edit self, layout: Layout, start: Size) {
+  (neighbors, earlier_letters) = (layout.neighbors, layout.earlier_letters)
+  count = @waiting.size
+  var kept = 0
+  for at in 0..count by lane_count {
+    from = @waiting.row_at(at)
+    squares = row.of(lane => u32(from.reach[lane].trailing_zeros()) & 31)
+    entered = row.of(lane => u32(1) << Int(squares[lane] & 31))
+    visited = row.of(lane => from.visited[lane] | entered[lane])
+    reach = row.of(lane => neighbors[Int(squares[lane] & 31)] & ~visited[lane])
+    earlier = row.of(lane => from.bits[lane] & earlier_letters[Int(squares[lane] & 31)])
+    row.store(
+      edit @nodes,
+      start + at,
+      row.of(lane => from.first_child[lane] + u32(earlier[lane].count_ones())),
+    )
+    row.store(edit @taken.visited, start + at, visited)
+    row.store(edit @taken.reach, start + at, reach)
+
+    others = row.of(lane => from.reach[lane] & ~entered[lane])
+    has_others = row.lanes_where(lane => others[lane] != 0) & row.first_lanes(count - at)
+    kept = @waiting.put(kept, TrailRow { ..from, reach: others }, has_others)
+  }
+
+  @waiting.size = kept
+}
+
+inline fn look_up(tree: [Node], indexes: [u32], edit bits: [u32], edit first_child: [u32]) {
+  require bits.size == indexes.size, first_child.size == indexes.size
+
+  for i, index in indexes {
+    node = tree[index]
+    bits[i] = node.bits
+    first_child[i] = node.first_child
+  }
+}
+
+// Queues those that can go on of the trails from `start` on, and returns how many end a word.
+inline fn Walk.queue(edit self, layout: Layout, start: Size) -> Size {
+  tables = layout
+  end = @taken.size
+  var kept = @waiting.size, word_paths = 0
+  for at in start..end by lane_count {
+    from = @taken.row_at(at)
+    in_use = row.first_lanes(end - at)
+    reach = row.of(lane => from.reach[lane] & tables.squares_with(from.bits[lane]))
+    goes_on = row.lanes_where(lane => reach[lane] != 0) & in_use
+    kept = @waiting.put(kept, TrailRow { ..from, reach }, goes_on)
+    word_paths += (row.lanes_where(lane => from.bits[lane] >= word_flag) & in_use).count_ones()
+  }
+
+  @waiting.size = kept
+  word_paths
+}
