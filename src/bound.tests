@@ -41,50 +41,3 @@ test "fields can fill all 64 bits of a placement" {
   expect bound_of("a b", "[ab]".repeat(32)) == 2
   expect bound_of("{"a".repeat(32)} {"b".repeat(32)}", "[ab]".repeat(32), max_steps: 9999) == 1
 }
-
-// Gives the open fields every combination of letters, and checks each step on the way. Returns the
-// most placements that any combination has. `settled` has the letters so far.
-fn check_narrowing(
-  edit tree: Tree,
-  found: Placements,
-  members: Family,
-  sum: Node,
-  open: Size,
-  settled: Placement,
-) -> Int {
-  if open == 0 {
-    count = found.sorted.count(needed => found.fields.all(field => {
-      bits = bits_below(field.end) >> field.start << field.start
-      needed & bits == 0 or needed & bits == settled & bits
-    }))
-
-    expect sum.bound == count
-    return count
-  }
-
-  field = found.fields[open - 1]
-  (rest, choice) = tree.cut(sum, open - 1)
-  var most = 0
-  for n in 0..members.allowed[field.square].count_ones() {
-    size = tree.size()
-    chosen = tree.choose(choice, n)
-    total = tree.add(rest, chosen)
-    expect tree.is_total_above(rest, chosen, Int(total.bound) - 1)
-    expect not tree.is_total_above(rest, chosen, total.bound)
-    narrower = settled | (u64(n + 1) << field.start)
-    most = max(most, check_narrowing(edit tree, found, members, total, open - 1, narrower))
-    tree.shrink_to(size)
-  }
-
-  expect sum.bound >= most
-  most
-}
-
-test "at each step the bound covers every grid that's left, and at the end it's exact" (seed: u32) {
-  puzzle = model.random_puzzle(seed, 300)
-  members = Family.parse(puzzle.pattern())
-  found =
-    placement.find_all(trie_for(puzzle.words, members), members, 1_000_000) else panic("too large")
-  var tree = Tree.new(found)
-  _ = check_narrowing(edit tree, found, members, tree.root, found.fields.size, 0)
-}

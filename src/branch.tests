@@ -3,8 +3,7 @@ import ./word_list { WordList }
 
 fn explore_words(words: [Text], members: Family, leaders: Leaderboard, limits: Limits) -> Outcome {
   prefixes = Trie.new(WordList.parse(words.join("\n")), _ => true)
-  found = placement.find_all(prefixes, members, limits.max_steps) else panic("too large")
-  explore(prefixes, members, found, leaders, limits)
+  explore(prefixes, members, leaders, limits) else panic("too large")
 }
 
 test "branches that can't beat the leader are dropped without being scored" {
@@ -18,10 +17,10 @@ test "branches that can't beat the leader are dropped without being scored" {
 
 test "each grid is given back once, or else it doesn't beat the finds" (
   seed: u32,
-  max_tries: u8,
-  rebuild_size: u8,
+  work: u8,
+  lanes: u8,
 ) {
-  limits = Limits { max_tries, rebuild_size: rebuild_size % 32 }
+  limits = Limits { max_work: 20 * Int(work), max_lanes: 1 + lanes % 64 }
   puzzle = model.random_puzzle(seed, 150)
   members = Family.parse(puzzle.pattern())
   outcome = explore_words(puzzle.words, members, Leaderboard.new(members, 1), limits)
@@ -41,19 +40,25 @@ test "each grid is given back once, or else it doesn't beat the finds" (
   expect outcome.tally.total() == Nat.from_u64(settled_count)
 }
 
-test "a new tree drops grids that only repeat their letters" {
-  members = Family.parse("[ab][ab][ac]/[ad][ae][af]")
-  words: List<Text> = ["a", "aa", "aaa", "ab", "bc", "bd", "be", "bf", "ce", "de", "ef"]
-  plain = explore_words(words, members, Leaderboard.new(members, 1), Limits {})
-  rebuilt = explore_words(words, members, Leaderboard.new(members, 1), Limits { rebuild_size: 4 })
-  expect rebuilt.finds == plain.finds and rebuilt.tally.total() == plain.tally.total()
-  expect rebuilt.tally.scored.compare(plain.tally.scored) < 0
+test "grids that only repeat their letters are dropped without being scored" {
+  // Every grid has three paths or more, and none has three words.
+  members = Family.parse("[ab][ab][ab]")
+  var leaders = Leaderboard.new(members, 1)
+  _ = leaders.offer(Grid.parse("aab"), 2)
+  outcome = explore_words(["a", "b", "aaa"], members, leaders, Limits {})
+  expect outcome.tally == Tally { ruled_out: Nat.from_u64(8) }
 }
 
 test "letters that no word needs are dropped once another letter has lost" {
-  // All 26 grids that start with three As have a bound of 3 or more, but none has three words.
-  members = Family.parse("[ab][ab][ab].")
-  outcome = explore_words(["a", "bb", "bbbb"], members, Leaderboard.new(members, 1), Limits {})
+  // The terms count three paths in each of the 26 grids that start with "aaxaaxaa", but none of the
+  // grids has two words.
+  members = Family.parse("[ab][ab]x[ab][ab]x[ab][ab]x.")
+  outcome = explore_words(
+    ["aa", "bbxbbxbbxa", "bbxbbxaaxa"],
+    members,
+    Leaderboard.new(members, 1),
+    Limits {},
+  )
   expect outcome.tally.scored.compare(Nat.from_u64(26)) < 0
 }
 

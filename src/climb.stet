@@ -1,4 +1,5 @@
 // Improves random grids by swapping letters. This soon finds rich grids, but proves nothing.
+import parallel
 import random { Rng }
 import ./family { Family }
 import ./grid { Grid, Letter }
@@ -10,6 +11,8 @@ import ./trie { Trie }
 
 const climbs_at_once = 16
 const annealing_sweeps = 40
+const leaders_at_once = 4
+const max_leaders_tried = 24
 
 // At first, a swap that loses this share of the words is kept about a third of the time.
 const starting_heat = 0.035
@@ -46,6 +49,54 @@ pub fn run(
     for climber in climbers { _ = leaders.offer(climber.best.grid, climber.best.score) }
     if is_stopped { return }
   }
+}
+
+// Offers the grids that are one swap from the best leaders, and goes on from those that win a
+// place. Climbs often end on the same few grids, and a search rules out far more if the last place
+// is high.
+pub fn fill_places(words: Trie, edit leaders: Leaderboard, should_stop: fn() -> Bool) {
+  swaps = possible_swaps(leaders.family)
+  var tried = List<Entry>()
+  while leaders.places > 1 and tried.size < max_leaders_tried and not should_stop() {
+    starts = leaders.entries.first_items(max_leaders_tried).filter(entry => not tried.has(entry))
+    batch = starts.first_items(leaders_at_once)
+    if batch.is_empty() { return }
+    tried.extend(batch)
+    for finds in parallel.map(
+      batch,
+      start => neighbors_that_place(words, leaders, start.grid, swaps),
+    ) {
+      // allow(slow-guard): Few grids are offered, and each should be checked against the family.
+      for find in finds { _ = leaders.offer(find.grid, find.score) }
+    }
+  }
+}
+
+fn neighbors_that_place(
+  words: Trie,
+  leaders: Leaderboard,
+  start: Grid,
+  swaps: [Swap],
+) -> List<Entry> {
+  var rivals = copy leaders
+  var tracker = Tracker.new(words, start)
+  var board = start
+  var finds = List<Entry>()
+  for each in swaps {
+    undo = apply(each, leaders.family, edit board) else continue
+    if tracker.move_to(board, score => score > rivals.score_to_beat()) {
+      // allow(slow-guard): Few grids are offered, and each should be checked against the family.
+      if rivals.offer(board, tracker.score) {
+        finds.push(Entry { grid: board, score: tracker.score })
+      }
+
+      _ = tracker.move_to(start, _ => true)
+    }
+
+    _ = apply(undo, leaders.family, edit board)
+  }
+
+  finds
 }
 
 fn Climber.new(words: Trie, members: Family, seed: Int, number: Int) -> Climber {
@@ -141,8 +192,7 @@ fn possible_swaps(members: Family) -> List<Swap> {
 
 fn random_member(members: Family, edit rng: Rng) -> Grid {
   letters = members.allowed.map(choices => {
-    var listed = List<Letter>()
-    grid.each_letter(choices, letter => listed.push(letter))
+    listed = grid.list_letters(choices)
     listed[rng.below(listed.size)]
   })
 

@@ -73,3 +73,10 @@ test "annealing takes the same steps as it would by scoring every grid" (seed: u
   expect fast.board == plain.board and fast.best == plain.best
   expect fast.rng.next() == plain.rng.next()
 }
+
+test "the free places are filled from the leaders' neighbors" {
+  var leaders = Leaderboard.new(Family.parse("[b-h][aeiou]t"), 3)
+  _ = leaders.offer(Grid.parse("bat"), 2)
+  fill_places(trie_of(["at", "bat", "cat", "cot", "ot", "dog"]), edit leaders, () => false)
+  expect leaders.entries.map(entry => entry.grid.text()) == ["bat", "cat", "cot"]
+}

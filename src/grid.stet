@@ -38,6 +38,12 @@ pub inline fn each_letter(letters: Letters, visit: fn(Letter)) {
   }
 }
 
+pub fn list_letters(letters: Letters) -> List<Letter> {
+  var listed = List<Letter>()
+  each_letter(letters, letter => listed.push(letter))
+  listed
+}
+
 pub fn spell(letters: [Letter]) -> Text {
   var text = ""
   for letter in letters { text.push('a' + letter) }

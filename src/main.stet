@@ -132,7 +132,7 @@ fn find_best(file: cli.File, min_length: Int, members: Family, effort: Effort) -
   words = read_words_for(members, file, min_length)
   until_stopped(effort.time_limit, stopper => {
     var rivals = Search.new(climbed(words, members, effort, stopper))
-    while not rivals.is_complete() and not stopper.should_stop() { rivals.advance(words) }
+    rivals.run(words, () => stopper.should_stop())
     Stdout.write(report.verdict(rivals))
     Stdout.write(report.leaders_with_paths(words, rivals.leaders))
     if rivals.is_complete() { 0 } else { 1 }

@@ -2,7 +2,7 @@
 // one path needs in the family's open squares, which are those with a choice of letter.
 import sorted/numbers
 import ./family { Family }
-import ./grid { Letter, Letters, alphabet_size }
+import ./grid { Letter, alphabet_size }
 import ./shape { Square, Squares, max_squares }
 import ./trie { Node, Trie }
 
@@ -13,46 +13,127 @@ pub type Placement = u64
 // The field takes the bits from `start` up to, but not including, `end`.
 pub data Field { square: Square, start: Int where 0 <= it < 64, end: Int where 0 < it <= 64 }
 
-// `sorted` has each different placement of each word, so anagrams repeat a value. `word_count` is
-// how many words have any. The fields are in order from the lowest bits up.
-pub data Placements { fields: List<Field>, sorted: List<Placement>, word_count: Size }
+// The fields are in order from the lowest bits up. `top_bits` has the highest bit of each, and
+// `other_bits` has the rest.
+pub type Fields { pub readonly list: List<Field>, pub readonly top_bits: u64, other_bits: u64 }
+
+// Gives these squares fields, from the lowest bits up. Returns none if they don't fit.
+pub fn Fields.new(members: Family, squares: [Square], max_bits: Size = 64) -> Fields? {
+  var list = List<Field>(), start = 0
+  for square in squares {
+    end = start + u32(members.allowed[square].count_ones()).bit_width()
+    if end > max_bits { return none }
+    list.push(Field { square, start, end })
+    start = end
+  }
+
+  Fields.of_list(list)
+}
+
+fn Fields.of_list(take list: List<Field>) -> Fields {
+  var top_bits: u64 = 0, other_bits: u64 = 0
+  for field in list {
+    top = u64(1) << (field.end - 1)
+    top_bits |= top
+    other_bits |= top - (u64(1) << field.start)
+  }
+
+  Fields { list, top_bits, other_bits }
+}
+
+pub fn Fields.bit_count(self) -> Size { @top_bits.bit_width() }
+
+// Drops some fields, and moves the others down into their bits.
+pub fn Fields.without_lowest(self, count: Size) -> Fields {
+  shift = @list[count - 1].end
+  Fields.of_list(@list[count..].map(field => Field {
+    ..field,
+    start: field.start - shift,
+    end: field.end - shift,
+  }))
+}
+
+// Returns the top bit of each field that isn't 0. Any other bit of a field carries into that one.
+pub inline fn Fields.used_by(self, needed: Placement) -> u64 {
+  (((needed & @other_bits) + @other_bits) | needed) & @top_bits
+}
+
+// Returns all the bits of each field that isn't 0. A field has at most five.
+pub inline fn Fields.mask_of(self, needed: Placement) -> u64 {
+  var mask = @used_by(needed)
+  for _ in 0..4 { mask |= (mask >> 1) & @other_bits }
+  mask
+}
+
+// `all` has each different placement of one word after another, so anagrams repeat a value. Each of
+// the words that have any has an item in `word_ends`.
+pub data Placements { fields: Fields, all: List<Placement>, word_ends: List<u32> }
+
+// A word's placements are in order.
+pub inline fn Placements.each_word(self, visit: fn([Placement])) {
+  var start: u32 = 0
+  for end in @word_ends {
+    visit(@all[start..end])
+    start = end
+  }
+}
 
 // A path that spells the start of a word. It can go on to the squares in `reach`.
 type Trail { placement: Placement, visited: Squares, reach: Squares }
+
+const no_trail = Trail { placement: 0, visited: 0, reach: 0 }
 
 type Walker {
   nodes: [Node],
   neighbors: [Squares; max_squares],
   allowing: [Squares; alphabet_size],
   needs: [[Placement; max_squares]; alphabet_size],  // It has the bits for a letter in a square.
-  has_fixed_square: Bool,
   trails: List<Trail>,  // It has those of each prefix of the current one, shortest first.
   steps_left: Int,
   found: List<Placement>,
-  word_count: Size,
+  word_ends: List<u32>,
+  is_sampling: Bool = false,
 }
 
-// Returns none if the family is too large: either its fields don't fit in a Placement, or it has
-// more than `max_steps` paths that start a word.
-pub fn find_all(words: Trie, members: Family, max_steps: Size) -> Placements? {
-  fields = try lay_out(members)
+// A sample has one in this many of the prefixes of three letters.
+const sample_stride = 16
+
+// Returns none if the family has more than `max_steps` paths that start a word.
+pub fn find_all(words: Trie, members: Family, fields: Fields, max_steps: Size) -> Placements? {
+  var walker = Walker.new(words, members, fields, max_steps)
+  walker.walk(words.root(), 0, 1, u64.max_value(), 0)
+  if walker.steps_left < 0 { return none }
+
+  Placements { fields, all: take walker.found, word_ends: take walker.word_ends }
+}
+
+// Guesses from a sample of the words whether `find_all` would give up, in a fraction of its time.
+pub fn seems_too_large(words: Trie, members: Family, fields: Fields, max_steps: Size) -> Bool {
+  var walker = Walker.new(words, members, fields, max_steps / sample_stride)
+  walker.is_sampling = true
+  walker.walk(words.root(), 0, 1, u64.max_value(), 0)
+  walker.steps_left < 0
+}
+
+fn Walker.new(words: Trie, members: Family, fields: Fields, max_steps: Size) -> Walker {
+  from words
+
   var walker = Walker {
     nodes: words.nodes,
     neighbors: members.shape.neighbor_table(),
     allowing: [0; alphabet_size],
     needs: [[0; max_squares]; alphabet_size],
-    has_fixed_square: fields.size < members.allowed.size,
     trails: [Trail { placement: 0, visited: 0, reach: u64.max_value() }],
     steps_left: max_steps,
     found: [],
-    word_count: 0,
+    word_ends: [],
   }
 
   for square, choices in members.allowed {
     grid.each_letter(choices, letter => walker.allowing[letter] |= shape.only(square))
   }
 
-  for field in fields {
+  for field in fields.list {
     var code: u64 = 0
     grid.each_letter(members.allowed[field.square], letter => {
       code += 1
@@ -60,73 +141,73 @@ pub fn find_all(words: Trie, members: Family, max_steps: Size) -> Placements? {
     })
   }
 
-  walker.walk(words.root(), 0, u64.max_value(), 0, false)
-  if walker.steps_left < 0 { return none }
-
-  numbers.sort_u64s(edit walker.found)
-  Placements { fields, word_count: walker.word_count, sorted: take walker.found }
+  walker
 }
 
-// The squares with the most neighbors get the highest bits, so the search settles them first.
-fn lay_out(members: Family) -> List<Field>? {
-  var fields = List<Field>(), start = 0
-  for square in reverse members.open_squares() {
-    end = start + u32(members.allowed[square].count_ones()).bit_width()
-    if end > 64 { return none }
-    fields.push(Field { square, start, end })
-    start = end
-  }
-
-  fields
-}
-
-// Follows each letter that can come after a prefix. The prefix's trails are those from `first` on,
-// and between them they can reach the squares in `reach`. It has the letters in `used`.
-simd fn Walker.walk(
-  edit self,
-  node: Node,
-  first: Size,
-  reach: Squares,
-  used: Letters,
-  repeats: Bool,
-) {
-  end = @trails.size
+// Follows each letter that can come after a prefix. The prefix's trails are those in `first..end`,
+// and between them they can reach the squares in `reach`.
+simd fn Walker.walk(edit self, node: Node, first: Size, end: Size, reach: Squares, depth: Size) {
   var letters = node.next_letters()
   while letters != 0 and @steps_left >= 0 {
     letter = Letter(letters.trailing_zeros())
     letters &= letters - 1
     targets = @allowing[letter] & reach
-    if targets == 0 { continue }
+    index = node.child(letter)
+    if targets == 0 or (@is_sampling and depth == 2 and index % sample_stride != 0) { continue }
 
-    var next_reach: Squares = 0
-    for index in first..end {
-      trail = @trails[index]
-      shape.each_square(trail.reach & targets, square => {
-        visited = trail.visited | shape.only(square)
-        onward = @neighbors[square] & ~visited
-        placement = trail.placement | @needs[letter][square]
-        @trails.push(Trail { placement, visited, reach: onward })
-        next_reach |= onward
-      })
-    }
-
-    @steps_left -= @trails.size - end
-    child = @nodes[node.child(letter)]
-    child_repeats = repeats or grid.has_letter(used, letter)
-    if child.is_word() { @add_word(end, child_repeats or @has_fixed_square) }
-    @walk(child, end, next_reach, used | (u32(1) << letter), child_repeats)
-    @trails.truncate(end)
+    child = @nodes[index]
+    @nodes.prefetch(child.first_child)
+    (new_end, next_reach) = @extend(first, end, letter)
+    if depth >= 2 or not @is_sampling { @steps_left -= new_end - end }
+    if child.is_word() and not @is_sampling { @add_word(end, new_end) }
+    if child.next_letters() != 0 { @walk(child, end, new_end, next_reach, depth + 1) }
   }
 }
 
-// Records the word that the trails from `first` on spell. Two paths can only have the same
-// placement if the word repeats a letter, or if they differ in squares that have no choice.
-inline fn Walker.add_word(edit self, first: Size, may_coincide: Bool) {
-  start = @found.size
-  for trail in @trails[first..] { @found.push(trail.placement) }
-  @word_count += 1
-  if not may_coincide { return }
+// Adds each way to continue the trails in `first..end` with a letter. Returns where the new trails
+// end, and the squares that they reach.
+//
+// How many squares a trail goes on to is hard to predict. So each is written to the end of the list
+// with its untried squares as its reach, and the list only grows over it if it has any.
+inline fn Walker.extend(edit self, first: Size, end: Size, letter: Letter) -> (Size, Squares) {
+  targets = @allowing[letter]
+  most_each = if first == 0 { targets.count_ones() } else { min(targets.count_ones(), 8) }
+  @trails.grow_to(end + (end - first) * most_each + 1, no_trail)
+  edit trails = @trails[..]
+  var new_end = end, next_reach: Squares = 0
+  for from in first..end {
+    untried = trails[from].reach & targets
+    trails[new_end] = Trail { ..trails[from], reach: untried }
+    new_end += Int(untried != 0)
+  }
 
+  var at = end
+  while at < new_end {
+    trail = trails[at]
+    square = trail.reach.trailing_zeros()
+    others = trail.reach & (trail.reach - 1)
+    trails[new_end] = Trail { ..trail, reach: others }
+    new_end += Int(others != 0)
+
+    visited = trail.visited | shape.only(square)
+    onward = @neighbors[square] & ~visited
+    trails[at] = Trail {
+      placement: trail.placement | @needs[letter][square],
+      visited,
+      reach: onward,
+    }
+
+    next_reach |= onward
+    at += 1
+  }
+
+  (new_end, next_reach)
+}
+
+// Records the word that the trails in `first..end` spell.
+inline fn Walker.add_word(edit self, first: Size, end: Size) {
+  start = @found.size
+  for trail in @trails[first..end] { @found.push(trail.placement) }
   numbers.sort_u64s(edit @found[start..])
   var kept = start + 1
 
@@ -139,4 +220,5 @@ inline fn Walker.add_word(edit self, first: Size, may_coincide: Bool) {
   }
 
   @found.truncate(kept)
+  @word_ends.push(u32(kept))
 }

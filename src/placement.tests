@@ -2,20 +2,24 @@ import ./word_list { WordList }
 
 fn placements_of(words: Str, pattern: Str, max_steps: Size = 1000) -> Placements? {
   list = WordList.parse(words.replace(" ", "\n"))
-  find_all(Trie.new(list, _ => true), Family.parse(pattern), max_steps)
+  members = Family.parse(pattern)
+  fields = try Fields.new(members, members.open_squares().reversed())
+  find_all(Trie.new(list, _ => true), members, fields, max_steps)
 }
 
-fn sorted_of(words: Str, pattern: Str) -> List<Placement>? { placements_of(words, pattern)?.sorted }
+fn sorted_of(words: Str, pattern: Str) -> List<Placement>? {
+  placements_of(words, pattern).map(found => found.all.sorted())
+}
 
-test "each open square has a field, and the busiest has the highest" {
-  expect placements_of("", "[ab][a-d]c")?.fields
+test "each open square has a field, in the order given" {
+  expect placements_of("", "[ab][a-d]c")?.fields.list
     == [Field { square: 0, start: 0, end: 2 }, Field { square: 1, start: 2, end: 5 }]
 }
 
 test "each path of each word is listed" {
   // The second square's field is the low two bits.
   expect sorted_of("ab ba b", "[ab][ab]") == [0b00_10, 0b01_10, 0b01_10, 0b10_00, 0b10_01, 0b10_01]
-  expect placements_of("ab ba b abb", "[ab][ab]")?.word_count == 3
+  expect placements_of("ab ba b abb", "[ab][ab]")?.word_ends == [2, 4, 6]
 }
 
 test "paths of a word that need the same letters are listed once" {
@@ -30,4 +34,16 @@ test "a family can be too large" {
   expect placements_of("ab", "..", max_steps: 3) is none
   expect placements_of("ab", "[ab]".repeat(32)) is not none
   expect placements_of("ab", "[ab]".repeat(33)) is none
+}
+
+test "a sample tells a family that's far too large from a small one" {
+  var words = ""
+  for n in 0..1000 {
+    words.add("{grid.spell([Letter(n / 100), Letter(n / 10 % 10), Letter(n % 10)])}\n")
+  }
+
+  (prefixes, members) = (Trie.new(WordList.parse(words), _ => true), Family.parse("..."))
+  fields = Fields.new(members, members.open_squares()) else panic("too large")
+  expect seems_too_large(prefixes, members, fields, 1000)
+  expect not seems_too_large(prefixes, members, fields, 4000)
 }

@@ -1,4 +1,5 @@
 // Sixteen numbers that the processor handles as one vector, each in its own lane.
+import arrays
 
 pub const lane_count = 16
 
@@ -62,4 +63,25 @@ pub inline fn Packing.new(kept: Lanes) -> Packing {
 // The lanes after the kept ones are left with some of the row's other values.
 pub inline fn Packing.apply(self, values: Row) -> Row {
   of(lane => values[Int(@sources[lane] & 15)])
+}
+
+// For each set of eight lanes, this lists their numbers.
+const lane_lists: [[u8; 8]; 256] = list_lanes()
+
+fn list_lanes() -> [[u8; 8]; 256] {
+  arrays.map(
+    lane_numbers,
+    listed => arrays.map([0, 1, 2, 3, 4, 5, 6, 7], n => u8((listed >> (4 * n)) & 15)),
+  )
+}
+
+// For a row of items from `first` on, which is a multiple of 16, this writes the positions of the
+// kept ones from `at` on, and returns where they end. It needs room for a whole row.
+pub inline fn put_positions(edit positions: [u32], at: Size, first: Size, kept: Lanes) -> Size {
+  edit room = positions[at..at + lane_count]
+  (low, high) = (lane_lists[kept & 255], lane_lists[kept >> 8])
+  (start, middle) = (u32(first), (kept & 255).count_ones())
+  for i in 0..8 { room[i] = start | u32(low[i]) }
+  for i in 0..8 { room[middle + i] = start | 8 | u32(high[i]) }
+  at + kept.count_ones()
 }

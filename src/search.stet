@@ -6,15 +6,18 @@
 import big { Nat }
 import parallel
 import ./branch { Limits, Outcome }
+import ./climb
 import ./family { Family }
 import ./leaderboard { Entry, Leaderboard }
-import ./placement
 import ./scorer { Scorer }
 import ./split
 import ./tally { Tally }
 import ./trie { Trie }
 
-const families_per_round = 32
+const families_per_round = 64
+
+// While there are too few families to keep the cores busy, much smaller ones are divided.
+const short_round_divisor = 16
 
 // Each grid of the leaderboard's family is either in the tally or in one of the `open` families.
 pub type Search {
@@ -45,10 +48,22 @@ pub fn Search.is_complete(self) -> Bool {
 
 pub fn Search.open_count(self) -> Nat { member_count(@open) }
 
+// Runs rounds until the search is complete, or `should_stop` says so between two of them.
+pub fn Search.run(edit self, words: Trie, should_stop: fn() -> Bool) {
+  if should_stop() { return }
+  @advance(words)
+
+  // This is only worth its time for a family that takes more than a round.
+  if not @is_complete() { climb.fill_places(words, edit @leaders, should_stop) }
+  while not @is_complete() and not should_stop() { @advance(words) }
+}
+
 // Runs a round. Taking the newest families first keeps the list short.
-pub fn Search.advance(edit self, words: Trie) {
+fn Search.advance(edit self, words: Trie) {
   round = @open.split_off(max(@open.size - families_per_round, 0))
-  outcomes = parallel.map(round, members => examine(words, members, @leaders, @limits))
+  var limits = copy @limits
+  if round.size < families_per_round { limits.max_steps /= short_round_divisor }
+  outcomes = parallel.map(round, members => examine(words, members, @leaders, limits))
   for outcome in take outcomes {
     // allow(slow-guard): Few grids are offered, and each should be checked against the family.
     for find in outcome.finds { _ = @leaders.offer(find.grid, find.score) }
@@ -69,8 +84,7 @@ fn examine(words: Trie, members: Family, leaders: Leaderboard, limits: Limits) -
     return Outcome { finds: [find], tally: Tally { scored: Nat.from_u64(1) } }
   }
 
-  found = placement.find_all(words, members, limits.max_steps) else return divided(members)
-  outcome = branch.explore(words, members, found, leaders, limits)
+  outcome = branch.explore(words, members, leaders, limits) else return divided(members)
   if outcome.unfinished.is_empty() or split.mirrored_square(members) is none { return outcome }
 
   // It's a long search, so starting again without the mirror images is quicker than finishing it.

@@ -1,5 +1,4 @@
 import random
-import ./climb
 import ./model
 import ./word_list { WordList }
 
@@ -12,12 +11,12 @@ fn complete_search(words: [Text], pattern: Str, places: Size, limits: Limits) ->
 }
 
 // Small limits send small puzzles down the paths that large ones take.
-table Room       | limits: Limits {
-  plenty         | Limits {}
-  few_steps      | Limits { max_steps: 300 }
-  few_tries      | Limits { max_tries: 30 }
-  small_branches | Limits { rebuild_size: 9 }
-  nothing        | Limits { max_steps: 0, max_tries: 0 }
+table Room    | limits: Limits {
+  plenty      | Limits {}
+  few_steps   | Limits { max_steps: 300 * short_round_divisor }
+  little_work | Limits { max_work: 500, max_lanes: 6 }
+  few_lanes   | Limits { max_lanes: 1 }
+  nothing     | Limits { max_steps: 0, max_work: 0 }
 }
 
 type Top = Int where 1 <= it <= 6
@@ -48,7 +47,7 @@ test "skipping mirror images loses no leader" (seed: u32) {
   var rng = random.new(seed)
   words = model.random_words(edit rng, 30, letters)
   puzzle = model.Puzzle { words, columns, squares: List.filled(size, letters) }
-  limits = each(Limits { max_steps: 0 }, Limits { max_tries: 10 })
+  limits = each(Limits { max_steps: 0 }, Limits { max_work: 0, max_lanes: 4 })
   search = complete_search(words, puzzle.pattern(), 8, limits)
   expect search.leaders.entries.map(entry => Int(entry.score)) == puzzle.best_scores(8)
   expect not search.tally.mirrored.is_zero()
@@ -77,6 +76,7 @@ test "climbing first, or letters that no word has, don't change the best scores"
   var leaders = Leaderboard.new(Family.parse(puzzle.pattern()), places)
   climb.run(prefixes, edit leaders, seed, 2, () => true)
   var search = Search.new(leaders, room.limits)
-  while not search.is_complete() { search.advance(prefixes) }
+  search.run(prefixes, () => false)
+  expect search.is_complete()
   expect search.leaders.entries.map(entry => Int(entry.score)) == puzzle.best_scores(places)
 }
