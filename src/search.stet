@@ -9,6 +9,7 @@ import ./branch { Limits, Outcome }
 import ./climb
 import ./family { Family }
 import ./leaderboard { Entry, Leaderboard }
+import ./rack
 import ./scorer { Scorer }
 import ./split
 import ./tally { Tally }
@@ -52,9 +53,14 @@ pub fn Search.open_count(self) -> Nat { member_count(@open) }
 pub fn Search.run(edit self, words: Trie, should_stop: fn() -> Bool) {
   if should_stop() { return }
   @advance(words)
+  if @is_complete() { return }
 
-  // This is only worth its time for a family that takes more than a round.
-  if not @is_complete() { climb.fill_places(words, edit @leaders, should_stop) }
+  // These are only worth their time for a family that takes more than a round.
+  climb.fill_places(words, edit @leaders, should_stop)
+  if rack.search(words, edit @leaders, rack.Limits {}, should_stop) is some(tally) {
+    (@tally, @open) = (tally, [])
+  }
+
   while not @is_complete() and not should_stop() { @advance(words) }
 }
 

@@ -1,0 +1,300 @@
+// Finds the best ways to lay out a few letter tiles, by branch and bound.
+//
+// Of the words that can be made from the tiles, a grid loses just those that need two tiles to
+// touch that don't. So each pair of tiles has a set of the words that need it, with a bit for each
+// word, and a branch's bound is the number of words that are in none of the sets of its parted
+// pairs.
+import masks
+import ./grid { Letter }
+import ./mirror
+import ./shape { Shape, Square }
+
+pub const max_tiles = 9
+
+// Tiles and steps are both numbered from 0. A set of either has a bit for each.
+type Index = Int where 0 <= it < max_tiles
+
+// A word, with seven bits for each letter from the lowest bits up. Those are 1 plus the letter, and
+// above that, how often the word has had the letter before. A count that doesn't fit stays at 3,
+// but then the word needs more tiles of one letter than `max_planes` allows, and it isn't looked
+// at.
+pub type Coded = u64
+
+pub inline fn code_of(letter: Letter, times_before: Size) -> u8 {
+  u8(1 + letter + 32 * min(times_before, 3))
+}
+
+// A word could use tiles that have the same letter in any order. Each order is a plane, with sets
+// of its own, and a word is lost once it's lost in every plane. Tiles with more planes than this
+// have few arrangements, so those are all visited.
+const max_planes = 24
+
+const count_bits = 20
+const max_words = 1 << count_bits
+
+const block_size = 512
+
+// A bit for each of a block of words.
+type Block = [u64; block_size / 64]
+
+// A step puts a tile in a square. `parted` has the earlier steps whose squares don't touch this
+// one. `lesser` has those that must have had a lower tile, or else a mirror image stands in for the
+// grid.
+type Step { square: Square, parted: u32, lesser: u32 }
+
+pub type Plan { steps: List<Step> }
+
+// Each step takes the square that's apart from the most so far, so that bounds fall soon.
+pub fn Plan.new(outline: Shape) -> Plan {
+  require outline.size() <= max_tiles
+
+  var steps = List<Step>(), left = List.filled_by(outline.size(), square => Square(square))
+  var filled: u64 = 0
+  while left.find_min_by(
+    square => (
+      (outline.neighbors(square) & filled).count_ones(),
+      outline.neighbors(square).count_ones(),
+    )
+  ) is some(position) {
+    square = left.remove(position)
+    var parted: u32 = 0
+    for index, step in steps {
+      if outline.neighbors(square) & shape.only(step.square) == 0 { parted |= u32(1) << index }
+    }
+
+    steps.push(Step { square, parted, lesser: 0 })
+    filled |= shape.only(square)
+  }
+
+  // The mirrors that leave the earlier squares alone can bring the lowest tile of a square's images
+  // to that square.
+  var mirrors = mirror.all_for(outline)
+  for index in 0..steps.size {
+    square = steps[index].square
+    for edit later in steps[index + 1..] {
+      if mirrors.any(each => each.source_of(square) == later.square) {
+        later.lesser |= u32(1) << index
+      }
+    }
+
+    mirrors.retain(each => each.source_of(square) == square)
+  }
+
+  Plan { steps }
+}
+
+// Each of the tiles' grids is counted once. `hopeful` has those that weren't ruled out or mirrored,
+// one after another. `work` is the number of blocks that it took.
+pub data Arrangements {
+  hopeful: List<Letter> = [],
+  ruled_out: Int = 0,
+  mirrored: Int = 0,
+  work: Int = 0,
+}
+
+pub type Arranger {
+  plan: read Plan,
+  tiles: [Letter; max_tiles] = [0; max_tiles],
+  alike: [u32; max_tiles] = [0; max_tiles],  // For each tile, it has those with the same letter.
+  plane_count: Size = 0,
+  // A set of words takes this many blocks: each plane of one, and then the next's.
+  width: Size = 0,
+  // For each of those blocks and each tile, this has the words that need it to touch each other
+  // tile.
+  needing: List<[Block; max_tiles]> = [],
+  lost: List<Block> = [],  // It has a set for each step, of the words lost before it.
+  may_lose: Int = 0,  // A branch that loses more words than this is dropped.
+  placed: [Index; max_tiles] = [0; max_tiles],  // It has each step's tile.
+  found: Arrangements = Arrangements {},
+}
+
+pub fn Arranger.new(plan: Plan) -> Arranger { Arranger { plan } }
+
+// Finds the grids of these tiles that may spell more than `score_to_beat`, apart from mirror
+// images. `words` has to have all that can be made from the tiles, and tiles with the same letter
+// have to be next to each other.
+pub fn Arranger.arrange(
+  edit self,
+  tiles: [Letter],
+  words: [Coded],
+  score_to_beat: Int,
+) -> Arrangements {
+  require tiles.size == @plan.steps.size, words.size < max_words
+
+  @tiles[..tiles.size].copy_from(tiles)
+  var codes = [u8(0); max_tiles], order_count = 1, first = 0
+  for tile, letter in tiles {
+    if letter != tiles[first] { first = tile }
+    codes[tile] = code_of(letter, tile - first)
+    order_count *= 1 + tile - first
+    for same in first..=tile { @alike[same] = (u32(2) << tile) - (u32(1) << first) }
+  }
+
+  block_count = if order_count <= max_planes { words.size.ceil_div(block_size) } else { 0 }
+  @plane_count = order_count
+  @width = block_count * order_count
+  @needing.grow_to(max_tiles * @width, [[0; 8]; max_tiles])
+  @lost.grow_to((max_tiles + 1) * @width, [0; 8])
+  @lost[..@width].fill([0; 8])
+  for block in 0..block_count {
+    @fill_block(block, words[block * block_size..].first_items(block_size), codes)
+  }
+
+  @may_lose = words.size - score_to_beat - 1
+  @place(0, (u32(1) << tiles.size) - 1, 1)
+
+  // Each grid has been counted once for each order of the tiles that are alike.
+  found = replace(edit @found, Arrangements {})
+  Arrangements {
+    ..found,
+    ruled_out: found.ruled_out / order_count,
+    mirrored: found.mirrored / order_count,
+  }
+}
+
+// Works out which of a block's words need each pair of tiles, in each plane.
+simd fn Arranger.fill_block(edit self, block: Size, words: [Coded], codes: [u8; max_tiles]) {
+  var padded = [u64(0); block_size]
+  padded[..words.size].copy_from(words)
+
+  // For each position in a word and each tile, this has the words that have that tile there.
+  var having = [[[u64(0); 8]; max_tiles]; max_tiles]
+  for part in 0..words.size.ceil_div(64) {
+    these = padded[64 * part..64 * part + 64]
+    for position in 0..max_tiles {
+      var there = [u8(0); 64]
+      for i in 0..64 { there[i] = u8((these[i] >> (7 * position)) & 127) }
+      for tile in 0..max_tiles {
+        code = codes[tile]
+        having[position][tile][part] = masks.bitmask_x64(i => there[i] == code)
+      }
+    }
+  }
+
+  var pairs = [[[u64(0); 8]; max_tiles]; max_tiles]
+  for a in 0..max_tiles {
+    for b in 0..a {
+      var either = [u64(0); 8]
+      for next in 1..max_tiles {
+        for i in 0..8 {
+          either[i] |= (having[next - 1][a][i] & having[next][b][i])
+            | (having[next - 1][b][i] & having[next][a][i])
+        }
+      }
+
+      (pairs[a][b], pairs[b][a]) = (either, either)
+    }
+  }
+
+  size = @plan.steps.size
+  for plane in 0..@plane_count {
+    role = @roles_in(plane)
+    for a in 0..size {
+      edit sets = @needing[(block * @plane_count + plane) * max_tiles + a]
+      for b in 0..size { sets[b] = pairs[role[a]][role[b]] }
+    }
+  }
+}
+
+// Returns one of the ways to reorder the tiles that are alike. The plane's digits choose the swaps.
+fn Arranger.roles_in(self, plane: Size) -> [Index; max_tiles] {
+  var role: [Index; max_tiles] = [0, 1, 2, 3, 4, 5, 6, 7, 8], digits = plane
+  for tile in 0..@plan.steps.size {
+    choice_count = 1 + tile - @alike[tile].trailing_zeros()
+    if choice_count == 1 { continue }
+    role.swap(tile, tile - digits % choice_count)
+    digits /= choice_count
+  }
+
+  role
+}
+
+pub const factorials = [1, 1, 2, 6, 24, 120, 720, 5040, 40_320, 362_880]
+
+// Tries each free tile at a step. Of tiles that are alike, only the lowest is tried, and the branch
+// so far stands for `copies` of the ways to place the tiles themselves.
+simd fn Arranger.place(edit self, index: Size, free: u32, copies: Int) {
+  if free == 0 { return @keep_grid() }
+
+  step = @plan.steps[index]
+  var least = 0, parted: u32 = 0
+  shape.each_square(step.lesser, earlier => least = max(least, @placed[earlier]))
+  shape.each_square(step.parted, earlier => parted |= u32(1) << @placed[earlier])
+
+  mirrored = free & ((u32(1) << least) - 1)
+  var hopeful = free & ~mirrored & @tiles_that_keep_enough(index, parted)
+  copies_each = copies * factorials[free.count_ones() - 1]
+  @found.mirrored += copies_each * mirrored.count_ones()
+  @found.ruled_out += copies_each * (free & ~mirrored & ~hopeful).count_ones()
+  @found.work += max_tiles * (@width + 1)
+
+  while hopeful != 0 {
+    tile = hopeful.trailing_zeros()
+    tile_copies = copies * (hopeful & @alike[tile]).count_ones()
+    hopeful &= ~@alike[tile]
+    @placed[index] = tile
+    for at in 0..@width {
+      var lost = @lost[index * @width + at]
+      sets = @needing[at * max_tiles + tile]
+      shape.each_square(parted, other => add_all(edit lost, sets[other]))
+      @lost[(index + 1) * @width + at] = lost
+    }
+
+    @place(index + 1, free ^ (u32(1) << tile), tile_copies)
+  }
+}
+
+// Returns the tiles that wouldn't lose too many words at a step, by being parted from these ones.
+// Working that out for every tile is quicker than picking out the free ones.
+inline fn Arranger.tiles_that_keep_enough(self, index: Size, parted: u32) -> u32 {
+  var counts = [[u64(0); 8]; 3], at = 0  // Each number has three tiles' counts.
+  while at < @width {
+    var everywhere = [[u64.max_value(); 8]; max_tiles]
+    for _ in 0..@plane_count {
+      var lost = [@lost[index * @width + at]; max_tiles]
+      shape.each_square(parted, other => {
+        sets = @needing[at * max_tiles + other]
+        for tile in 0..max_tiles { add_all(edit lost[tile], sets[tile]) }
+      })
+
+      for tile in 0..max_tiles {
+        for i in 0..8 { everywhere[tile][i] &= lost[tile][i] }
+      }
+
+      at += 1
+    }
+
+    for group in 0..3 {
+      var these = [u64(0); 8]
+      for n in 0..3 {
+        for i in 0..8 {
+          these[i] |= u64(everywhere[3 * group + n][i].count_ones()) << (count_bits * n)
+        }
+      }
+
+      for i in 0..8 { counts[group][i] += these[i] }
+    }
+  }
+
+  var enough: u32 = 0
+  for group in 0..3 {
+    var total: u64 = 0
+    for i in 0..8 { total += counts[group][i] & ((1 << 60) - 1) }
+    for n in 0..3 {
+      lost_count = Int((total >> (count_bits * n)) & (max_words - 1))
+      enough |= u32(Int(lost_count <= @may_lose)) << (3 * group + n)
+    }
+  }
+
+  enough
+}
+
+inline fn add_all(edit words: Block, others: Block) {
+  for i in 0..8 { words[i] |= others[i] }
+}
+
+fn Arranger.keep_grid(edit self) {
+  start = @found.hopeful.size
+  @found.hopeful.grow_by(@plan.steps.size, 0)
+  for index, step in @plan.steps { @found.hopeful[start + step.square] = @tiles[@placed[index]] }
+}
