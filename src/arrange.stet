@@ -279,7 +279,7 @@ inline fn Arranger.tiles_that_keep_enough(self, index: Size, parted: u32) -> u32
   var enough: u32 = 0
   for group in 0..3 {
     var total: u64 = 0
-    for i in 0..8 { total += counts[group][i] & ((1 << 60) - 1) }
+    for i in 0..8 { total += counts[group][i] }
     for n in 0..3 {
       lost_count = Int((total >> (count_bits * n)) & (max_words - 1))
       enough |= u32(Int(lost_count <= @may_lose)) << (3 * group + n)

@@ -63,6 +63,29 @@ pub fn Grid.parse(text: Str) -> Grid {
   Grid { shape: Shape.of_rows(row_sizes), letters }
 }
 
+// Like `Grid.parse`, but it makes no lists, and only says that the text isn't a grid.
+pub fn read_letters(text: [u8], edit letters: [Letter; shape.max_squares]) -> Shape? {
+  columns = text.find_or_end('/')
+  var rows = 0, count = 0
+  for start in 0..=text.size by columns + 1 {
+    line = try text.slice(start, start + columns)
+    if columns == 0
+        or count + columns > shape.max_squares
+        or (text.get(start + columns) else '/') != '/' {
+      return none
+    }
+
+    for byte in line {
+      letters[count] = try letter_of(Char(byte))
+      count += 1
+    }
+
+    rows += 1
+  }
+
+  Shape { rows, columns }
+}
+
 pub fn Grid.text(self) -> Text {
   @letters.chunks(@shape.columns).map(row => spell(row)).join("/")
 }

@@ -1,9 +1,11 @@
 // The command line. Only this module reads files or prints.
 import cli
+import cores
 import io
 import sockets
 import tasks
 import ./bound
+import ./bulk
 import ./climb
 import ./family { Family }
 import ./grid { Grid, Letter }
@@ -79,17 +81,47 @@ fn read_words_for(members: Family, file: cli.File, min_length: Int) -> Trie {
 // Reads the grids from standard input if none is given.
 fn score_grids(words: Trie, texts: [Text]) {
   var counter = Scorer.new(words)
-  for text in texts { print_score(edit counter, text) }
-  if texts.is_empty() {
-    io.each_stdin_line(line => {
-      if not line.trim().is_empty() { print_score(edit counter, line.trim().utf8_lossy()) }
-    })
+  for text in texts {
+    scored = parse_grid(text)
+    Console.print("{scored.text()} {counter.score(scored)}")
   }
+
+  if not texts.is_empty() { return }
+  _ = cores.fold_stream(
+    Input { file: io.stdin(), partial_line: [], is_at_start: true },
+    Input.next_lines,
+    :in_order,
+    0,
+    lines => bulk.score_lines(words, lines),
+    (edit _, take scores) => {
+      Stdout.write(scores.output)
+      _ = Stdout.flush()
+      if scores.unread is some(text) { _ = parse_grid(text) }
+    },
+  )
 }
 
-fn print_score(edit counter: Scorer, text: Str) {
-  scored = parse_grid(text)
-  Console.print("{scored.text()} {counter.score(scored)}")
+type Input { file: io.Reader, partial_line: List<u8>, is_at_start: Bool }
+
+// Returns the whole lines that have come in. It doesn't wait for more, since whoever writes them
+// may be waiting for the scores.
+fn Input.next_lines(edit self) -> List<u8>? {
+  var lines = replace(edit @partial_line, [])
+  while @file.next() is some(chunk) {
+    end = chunk.find_last('\n').map(at => at + 1)
+    lines.extend(chunk[..end else chunk.size])
+    if end is some(at) {
+      @partial_line.extend(chunk[at..])
+      break
+    }
+  }
+
+  if lines.is_empty() { return none }
+  if replace(edit @is_at_start, false) and lines.starts_with(word_list.byte_order_mark) {
+    lines.remove_range(0, word_list.byte_order_mark.size)
+  }
+
+  lines
 }
 
 fn show_grid(file: cli.File, min_length: Int, shown: Grid) {

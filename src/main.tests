@@ -20,6 +20,18 @@ test "score counts the words in each grid" with scenarios {
   })
 }
 
+test "score reads lines that span pieces of input, and stops at a bad one" with scenarios {
+  with_tool(() => {
+    padding = " ".repeat(9000)
+    expect run_command("score words", input: "\u{feff}cat{padding}\n{padding}toe")
+      == CommandResult { stdout: "cat 3\ntoe 1\n" }
+    expect run_command("score words", input: "cat\na1\n{padding}toe\n") == CommandResult {
+      ..refusal("a1: expected a letter from A to Z, but found 1"),
+      stdout: "cat 3\n",
+    }
+  })
+}
+
 test "the user is told of words that no grid can spell" with scenarios {
   with_tool(() => {
     warning = "richest: ignoring 1 line of the word list with characters other than A to Z\n"

@@ -10,7 +10,7 @@ pub type WordList {
   pub readonly unspellable_count: Size,
 }
 
-const byte_order_mark = "\u{feff}"
+pub const byte_order_mark = "\u{feff}"
 const alphabet = ascii_set_where(byte => byte is 'a'..='z' | 'A'..='Z')
 const line_ends = ascii_set("\n\r")
 
