@@ -11,6 +11,11 @@ import ./trie { Trie }
 
 const climbs_at_once = 16
 const annealing_sweeps = 40
+
+// After the first, a round has enough sweeps to try grids with about this many squares in all. That
+// takes each climb some tens of milliseconds, so the cores seldom have to wait for each other.
+const squares_per_round = 400_000
+
 const leaders_at_once = 4
 const max_leaders_tried = 24
 
@@ -21,10 +26,23 @@ const starting_heat = 0.035
 type Swap = replace(Square, Letter) | trade(Square, Square)
 
 // `board` is where the climb is now, and `best` is the highest that it has been.
-type Climber { rng: Rng, board: Grid, best: Entry, sweeps_done: Size, is_at_peak: Bool }
+type Climber {
+  rng: Rng,
+  board: Grid,
+  best: Entry,
+  sweeps_done: Size,
+  is_at_peak: Bool,
+
+  // For some of the swaps, this has a number that they don't raise the board's score above. Late in
+  // a climb few swaps are kept, so the same ones are tried on the same grid again and again.
+  ceilings: List<u32> = [],
+}
+
+const unknown = u32.max_value()
 
 // Runs `count` climbs on all cores, and offers each one's best grid. `should_stop` is asked after
-// each sweep, so at least one grid is offered. A climb depends only on the seed and its number.
+// each round of sweeps, so at least one grid is offered. A climb depends only on the seed and its
+// number.
 pub fn run(
   words: Trie,
   edit leaders: Leaderboard,
@@ -39,10 +57,11 @@ pub fn run(
       min(climbs_at_once, count - first),
       i => Climber.new(words, members, seed, first + i),
     )
-    var is_stopped = false
+    var is_stopped = false, sweep_count = 1
     while not is_stopped and climbers.any(climber => not climber.is_at_peak) {
-      climbers.parallel_each((_, edit climber) => climber.sweep(words, members, swaps))
+      climbers.parallel_each((_, edit climber) => climber.sweep(words, members, swaps, sweep_count))
       is_stopped = should_stop()
+      sweep_count = max(squares_per_round / max(swaps.size * members.allowed.size, 1), 1)
     }
 
     // allow(slow-guard): Few grids are offered, and each should be checked against the family.
@@ -84,13 +103,13 @@ fn neighbors_that_place(
   var finds = List<Entry>()
   for each in swaps {
     undo = apply(each, leaders.family, edit board) else continue
-    if tracker.move_to(board, score => score > rivals.score_to_beat()) {
+    if tracker.move_to(board, rivals.score_to_beat() + 1) > rivals.score_to_beat() {
       // allow(slow-guard): Few grids are offered, and each should be checked against the family.
       if rivals.offer(board, tracker.score) {
         finds.push(Entry { grid: board, score: tracker.score })
       }
 
-      _ = tracker.move_to(start, _ => true)
+      _ = tracker.move_to(start, 0)
     }
 
     _ = apply(undo, leaders.family, edit board)
@@ -106,25 +125,30 @@ fn Climber.new(words: Trie, members: Family, seed: Int, number: Int) -> Climber 
   Climber { rng, board, best: Entry { grid: board, score }, sweeps_done: 0, is_at_peak: false }
 }
 
-// Makes as many tries as there are swaps. At its peak, no single swap improves `best`.
-fn Climber.sweep(edit self, words: Trie, members: Family, swaps: [Swap]) {
+// Makes up to `count` sweeps, each with as many tries as there are swaps. At its peak, no single
+// swap improves `best`.
+fn Climber.sweep(edit self, words: Trie, members: Family, swaps: [Swap], count: Size) {
   if @is_at_peak { return }
-  if @sweeps_done < annealing_sweeps {
-    @anneal(words, members, swaps)
-  } else {
-    @is_at_peak = not polish(edit @best, words, members, swaps)
-  }
+  var tracker = Tracker.new(words, @board)
+  for _ in 0..count {
+    if @sweeps_done < annealing_sweeps {
+      @anneal(members, swaps, edit tracker)
+    } else {
+      @is_at_peak = not @polish(members, swaps, edit tracker)
+    }
 
-  @sweeps_done += 1
+    @sweeps_done += 1
+    if @is_at_peak or not tracker.is_quick() { break }
+  }
 }
 
 // Simulated annealing: keeping some swaps that lose words lets the climb leave a low peak. Each
 // sweep keeps fewer of them.
-fn Climber.anneal(edit self, words: Trie, members: Family, swaps: [Swap]) {
+fn Climber.anneal(edit self, members: Family, swaps: [Swap], edit tracker: Tracker) {
   share_left = 1.0 - F64(@sweeps_done) / F64(annealing_sweeps)
-  var tracker = Tracker.new(words, @board)
   for _ in 0..swaps.size {
-    undo = apply(swaps[@rng.below(swaps.size)], members, edit @board) else continue
+    index = @rng.below(swaps.size)
+    undo = apply(swaps[index], members, edit @board) else continue
     before = tracker.score
 
     // The half word keeps a climb moving while its score is tiny.
@@ -133,29 +157,48 @@ fn Climber.anneal(edit self, words: Trie, members: Family, swaps: [Swap]) {
     // Knowing its luck in advance lets the tracker turn down most swaps by a bound. The number is
     // only used up if the swap loses words.
     var rng_after = @rng
-    luck = rng_after.float()
-    is_kept =
-      tracker.move_to(@board, score => score >= before or luck < (F64(score - before) / heat).exp())
+    is_kept = @keeps(index, least_kept(before, heat, rng_after.float()), edit tracker)
     if not is_kept or tracker.score < before { @rng = rng_after }
     if not is_kept { _ = apply(undo, members, edit @board) }
     if tracker.score > @best.score { @best = Entry { grid: @board, score: tracker.score } }
   }
 }
 
-// Keeps each swap that gains a word, and returns whether any did.
-fn polish(edit best: Entry, words: Trie, members: Family, swaps: [Swap]) -> Bool {
-  score_before = best.score
-  var tracker = Tracker.new(words, best.grid)
-  for each in swaps {
-    undo = apply(each, members, edit best.grid) else continue
-    if tracker.move_to(best.grid, score => score > best.score) {
-      best.score = tracker.score
-    } else {
-      _ = apply(undo, members, edit best.grid)
-    }
+// Returns the lowest score that a swap is kept for, with luck from 0 to 1.
+fn least_kept(before: Size, heat: F64, luck: F64) -> Size {
+  var least = (F64(before) + heat * luck.ln()).to_int_clamped(0, before)
+
+  // That's only a guess, which may be a little off either way.
+  while least > 0 and luck < (F64(least - 1 - before) / heat).exp() { least -= 1 }
+  while least < before and luck >= (F64(least - before) / heat).exp() { least += 1 }
+  least
+}
+
+// Goes back to `best` and keeps each swap that gains a word. Returns whether any did.
+fn Climber.polish(edit self, members: Family, swaps: [Swap], edit tracker: Tracker) -> Bool {
+  score_before = @best.score
+  if @board != @best.grid {
+    @board = @best.grid
+    _ = tracker.move_to(@board, 0)
+    @ceilings.clear()
   }
 
-  best.score > score_before
+  for index, each in swaps {
+    undo = apply(each, members, edit @board) else continue
+    if not @keeps(index, tracker.score + 1, edit tracker) { _ = apply(undo, members, edit @board) }
+  }
+
+  @best = Entry { grid: @board, score: tracker.score }
+  @best.score > score_before
+}
+
+// `board` has just had this swap. If it spells at least `least` words, the tracker follows it.
+fn Climber.keeps(edit self, swap_index: Size, least: Size, edit tracker: Tracker) -> Bool {
+  @ceilings.grow_to(swap_index + 1, unknown)
+  if @ceilings[swap_index] < least { return false }
+  ceiling = tracker.move_to(@board, least)
+  if ceiling >= least { @ceilings.clear() } else { @ceilings[swap_index] = u32(ceiling) }
+  ceiling >= least
 }
 
 // Makes the swap, and returns the one that undoes it. Returns none, and leaves the grid alone, if

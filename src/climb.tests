@@ -24,9 +24,11 @@ test "a climb ends on a member that no swap improves, with its real score" (seed
 test "polishing goes on while a swap gains a word" {
   members = Family.parse("...")
   words = trie_of(["ab", "zb", "zbc", "bc", "c"])
-  var peak = Entry { grid: Grid.parse("axx"), score: 0 }
-  while polish(edit peak, words, members, possible_swaps(members)) {}
-  expect peak.score == 4
+  var climber = Climber.new(words, members, 1, 0)
+  (climber.best, climber.sweeps_done) =
+    (Entry { grid: Grid.parse("axx"), score: 0 }, annealing_sweeps)
+  while not climber.is_at_peak { climber.sweep(words, members, possible_swaps(members), 1) }
+  expect climber.best.score == 4
 }
 
 test "a few climbs fit a whole list into a grid" {
@@ -66,10 +68,14 @@ test "annealing takes the same steps as it would by scoring every grid" (seed: u
   puzzle = model.random_puzzle(seed, 100_000)
   (words, members) = (trie_of(puzzle.words), Family.parse(puzzle.pattern()))
   var fast = Climber.new(words, members, seed, 0)
-  fast.sweeps_done = sweeps % annealing_sweeps
+  fast.sweeps_done = sweeps % (annealing_sweeps - 2)
   var plain = copy fast
-  fast.anneal(words, members, possible_swaps(members))
-  plain.plain_anneal(words, members, possible_swaps(members))
+  fast.sweep(words, members, possible_swaps(members), 3)
+  for _ in 0..3 {
+    plain.plain_anneal(words, members, possible_swaps(members))
+    plain.sweeps_done += 1
+  }
+
   expect fast.board == plain.board and fast.best == plain.best
   expect fast.rng.next() == plain.rng.next()
 }
@@ -79,4 +85,8 @@ test "the free places are filled from the leaders' neighbors" {
   _ = leaders.offer(Grid.parse("bat"), 2)
   fill_places(trie_of(["at", "bat", "cat", "cot", "ot", "dog"]), edit leaders, () => false)
   expect leaders.entries.map(entry => entry.grid.text()) == ["bat", "cat", "cot"]
+}
+
+test "with no luck at all, a swap is kept for as long as its chance isn't 0" {
+  expect least_kept(100, 5.0, 0.0) == 0 and least_kept(10_000, 1.0, 0.0) == 10_000 - 745
 }

@@ -68,14 +68,17 @@ pub fn Tracker.new(words: Trie, board: Grid, max_paths: PathLimit = 65_000) -> T
   empty.bits[0] = words.root().bits
   empty.first_child[0] = words.root().first_child
   empty.reach[0] = u32.max_value()
-  _ = tracker.change(board, u32.max_value(), _ => true)
+  _ = tracker.change(board, u32.max_value(), 0)
   tracker
 }
 
-// Moves to another grid of the same shape if its score is wanted, and returns whether it did.
-// `is_wanted` is also asked about bounds, so if it accepts a score, it has to accept all above
-// that.
-pub fn Tracker.move_to(edit self, next: Grid, is_wanted: fn(Size) -> Bool) -> Bool {
+// Says whether it still only walks the paths through the squares that change.
+pub fn Tracker.is_quick(self) -> Bool { @layout is not none }
+
+// Moves to another grid of the same shape if it spells at least `least` words, and returns its
+// score. Otherwise it stays, and returns a number below `least` that the other grid's score isn't
+// above.
+pub fn Tracker.move_to(edit self, next: Grid, least: Int) -> Size {
   require next.shape == @board.shape
 
   var changed: u32 = 0
@@ -85,35 +88,33 @@ pub fn Tracker.move_to(edit self, next: Grid, is_wanted: fn(Size) -> Bool) -> Bo
     }
   }
 
-  @change(next, changed, is_wanted)
+  @change(next, changed, least)
 }
 
-fn Tracker.change(edit self, next: Grid, changed: u32, is_wanted: fn(Size) -> Bool) -> Bool {
+fn Tracker.change(edit self, next: Grid, changed: u32, least: Int) -> Size {
   new_path_count = @walk_through(next, changed) else {
     score = @counter.score(next)
-    if not is_wanted(score) { return false }
-    (@board, @score, @layout) = (next, score, none)
-    return true
+    if score >= least { (@board, @score, @layout) = (next, score, none) }
+    return score
   }
 
   // Each bound is tighter than the last, and costs more.
-  if not is_wanted(count_avoiding(@avoidable[1..], changed) + new_path_count) { return false }
+  loose = count_avoiding(@avoidable[1..], changed) + new_path_count
+  if loose < least { return loose }
   @list_new_paths()
-  if not is_wanted(@bound_with_new_paths(changed)) { return false }
+  tight = @bound_with_new_paths(changed)
+  if tight < least { return tight }
+
   @keep_new_paths(changed)
-  if is_wanted(@score) {
+  score = @score
+  if score >= least {
     @board.letters.copy_from(next.letters)
-    return true
+  } else {
+    // The bound overlooked a word that can avoid each of the squares, but not all of them at once.
+    _ = @change(copy @board, changed, 0)
   }
 
-  // The bound overlooked a word that can avoid each of the squares, but not all of them at once.
-  last = copy @board
-  _ = @change_back(last, changed)
-  false
-}
-
-fn Tracker.change_back(edit self, last: Grid, changed: u32) -> Bool {
-  @change(last, changed, _ => true)
+  score
 }
 
 // Finds the paths of `next` that use a changed square, and returns how many of them end a word.
@@ -137,21 +138,20 @@ simd fn queue_starters(
   var new_letters: u32 = 0
   for square, letter in letters { new_letters |= ((changed >> square) & 1) << letter }
 
-  starters.grow_to(unfinished.size + lane_count, 0)
-  var count = 0
-  for at in 0..unfinished.size by lane_count {
-    from = unfinished.row_at(at)
-    can_start = row.lanes_where(lane => {
-      (from.reach[lane] & changed != 0)
-        & (from.bits[lane] & new_letters != 0)
-        & (from.visited[lane] & changed == 0)
-    }) & row.first_lanes(unfinished.size - at)
-
-    first = u32(at)
-    row.store(edit starters, count, Packing.new(can_start).apply(row.of(lane => first | u32(lane))))
-    count += can_start.count_ones()
+  room = unfinished.size.round_up(lane_count)
+  starters.grow_to(room + lane_count, 0)
+  edit positions = starters[..]
+  (bits, reaches) = (unfinished.bits[..room], unfinished.reach[..room])
+  var count = 0, first = 0
+  while first < room {
+    (next, reach) = (row.load(bits, first), row.load(reaches, first))
+    may_start =
+      row.lanes_where(lane => (reach[lane] & changed != 0) & (next[lane] & new_letters != 0))
+    count = row.put_positions(edit positions, count, first, may_start)
+    first += lane_count
   }
 
+  while count > 0 and positions[count - 1] >= unfinished.size { count -= 1 }
   waiting.size = 0
   waiting.make_room(count)
   for i, index in starters[..count] {
@@ -166,7 +166,8 @@ simd fn queue_starters(
   for at in 0..count by lane_count {
     from = waiting.row_at(at)
     reach = row.of(lane => from.reach[lane] & changed & tables.squares_with(from.bits[lane]))
-    goes_on = row.lanes_where(lane => reach[lane] != 0) & row.first_lanes(count - at)
+    goes_on = row.lanes_where(lane => (reach[lane] != 0) & (from.visited[lane] & changed == 0))
+      & row.first_lanes(count - at)
     kept = waiting.put(kept, trails.TrailRow { ..from, reach }, goes_on)
   }
 
@@ -202,6 +203,7 @@ simd fn Tracker.bound_with_new_paths(edit self, changed: u32) -> Size {
 
   // A new word borrows a slot, so that it's only counted once.
   edit slot_of = @slot_of[..]
+  for node in nodes { slot_of.prefetch(node) }
   for i, node in nodes {
     known = Int(slot_of[node])
     slot = known + Int(known == 0) * (old_end + i)

@@ -4,7 +4,7 @@ import ./word_list { WordList }
 
 fn trie_of(words: [Text]) -> Trie { Trie.new(WordList.parse(words.join("\n")), _ => true) }
 
-test "it moves just when the model's score is wanted" (seed: u32, has_room: Bool) {
+test "it moves just when the model's score is enough" (seed: u32, has_room: Bool) {
   var rng = random.new(seed)
   words = model.random_words(edit rng, rng.below(60))
   prefixes = trie_of(words)
@@ -20,7 +20,8 @@ test "it moves just when the model's score is wanted" (seed: u32, has_room: Bool
 
     score = model.score(words, next.text())
     least = score + rng.below(2)
-    expect tracker.move_to(next, found => found >= least) == (score >= least)
+    answer = tracker.move_to(next, least)
+    expect if score >= least { answer == score } else { score <= answer < least }
     if score >= least { board = next }
     expect tracker.board == board and tracker.score == model.score(words, board.text())
   }
@@ -29,8 +30,8 @@ test "it moves just when the model's score is wanted" (seed: u32, has_room: Bool
 test "a word that can avoid each changed square, but not both, is lost" {
   prefixes = trie_of(["ab"])
   var tracker = Tracker.new(prefixes, Grid.parse("bab"))
-  expect not tracker.move_to(Grid.parse("cac"), score => score >= 1)
-  expect tracker.score == 1 and tracker.move_to(Grid.parse("cab"), score => score >= 1)
+  expect tracker.move_to(Grid.parse("cac"), 1) == 0
+  expect tracker.score == 1 and tracker.move_to(Grid.parse("cab"), 1) == 1
 }
 
 test "every letter is found in all 32 squares" {
@@ -38,5 +39,5 @@ test "every letter is found in all 32 squares" {
   prefixes = trie_of([word, "zabcdefg", "ez"])
   var tracker = Tracker.new(prefixes, Grid.parse(word))
   expect tracker.score == 1
-  expect tracker.move_to(Grid.parse("{word[..31]}z"), _ => true) and tracker.score == 1
+  expect tracker.move_to(Grid.parse("{word[..31]}z"), 0) == 1 and tracker.score == 1
 }

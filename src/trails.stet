@@ -101,57 +101,84 @@ pub data Walk { waiting: Trails = Trails {}, taken: Trails = Trails {}, nodes: L
 
 // Follows the waiting trails as far as they go, and returns how many of the new ones end a word.
 // Gives up, and returns none, rather than take more than `max_steps`.
-pub simd fn Walk.finish(edit self, tree: [Node], layout: Layout, max_steps: Int) -> Size? {
+pub fn Walk.finish(edit self, tree: [Node], layout: Layout, max_steps: Int) -> Size? {
   var word_paths = 0
   @taken.size = 0
   while @waiting.size > 0 {
-    (start, count) = (@taken.size, @waiting.size)
-    if start + count > max_steps { return none }
-    @taken.make_room(count)
-    @waiting.make_room(count)
-    @nodes.grow_to(@taken.bits.size, 0)
+    // Reading nodes means waiting for memory, so all of the steps come first.
+    start = @taken.size
+    while @waiting.size > 0 {
+      if @taken.size + @waiting.size > max_steps { return none }
+      @step(layout)
+    }
 
-    @step(layout, start)
-    end = start + count
-    look_up(
-      tree,
-      @nodes[start..end],
-      edit @taken.bits[start..end],
-      edit @taken.first_child[start..end],
-    )
-    @taken.size = end
-    word_paths += @queue(layout, start)
+    word_paths += @arrive(tree, layout, start)
   }
 
   word_paths
 }
 
 // Moves each waiting trail to the first of its squares. It keeps waiting if it has others.
-inline fn Walk.step(edit self, layout: Layout, start: Size) {
+simd fn Walk.step(edit self, layout: Layout) {
+  (start, count) = (@taken.size, @waiting.size)
+  @taken.make_room(count)
+  @nodes.grow_to(@taken.bits.size, 0)
+
+  room = count.round_up(lane_count)
+  edit new_nodes = @nodes[start..start + room]
+  edit new_visited = @taken.visited[start..start + room]
+  edit new_reach = @taken.reach[start..start + room]
   (neighbors, earlier_letters) = (layout.neighbors, layout.earlier_letters)
-  count = @waiting.size
-  var kept = 0
-  for at in 0..count by lane_count {
+  var kept = 0, at = 0
+  while at < room {
     from = @waiting.row_at(at)
-    squares = row.of(lane => u32(from.reach[lane].trailing_zeros()) & 31)
+    squares = row.of(lane => u32(from.reach[lane].trailing_zeros()))
     entered = row.of(lane => u32(1) << Int(squares[lane] & 31))
     visited = row.of(lane => from.visited[lane] | entered[lane])
-    reach = row.of(lane => neighbors[Int(squares[lane] & 31)] & ~visited[lane])
     earlier = row.of(lane => from.bits[lane] & earlier_letters[Int(squares[lane] & 31)])
-    row.store(
-      edit @nodes,
-      start + at,
-      row.of(lane => from.first_child[lane] + u32(earlier[lane].count_ones())),
-    )
-    row.store(edit @taken.visited, start + at, visited)
-    row.store(edit @taken.reach, start + at, reach)
+    children = row.of(lane => from.first_child[lane] + u32(earlier[lane].count_ones()))
+    row.store(edit new_nodes, at, children)
+    row.store(edit new_visited, at, visited)
+    reach = row.of(lane => neighbors[Int(squares[lane] & 31)] & ~visited[lane])
+    row.store(edit new_reach, at, reach)
 
     others = row.of(lane => from.reach[lane] & ~entered[lane])
     has_others = row.lanes_where(lane => others[lane] != 0) & row.first_lanes(count - at)
     kept = @waiting.put(kept, TrailRow { ..from, reach: others }, has_others)
+    at += lane_count
+  }
+
+  (@waiting.size, @taken.size) = (kept, start + count)
+}
+
+// Reads the nodes of the taken trails from `start` on, and those that can go on start to wait.
+// Returns how many of them end a word.
+simd fn Walk.arrive(edit self, tree: [Node], layout: Layout, start: Size) -> Size {
+  end = @taken.size
+  look_up(
+    tree,
+    @nodes[start..end],
+    edit @taken.bits[start..end],
+    edit @taken.first_child[start..end],
+  )
+  @waiting.make_room(end - start)
+  var kept = 0, word_paths = 0, at = start
+  while at < end {
+    from = @taken.row_at(at)
+    in_use = row.first_lanes(end - at)
+    reach = row.of(lane => from.reach[lane] & layout.squares_with(from.bits[lane]))
+    goes_on = row.lanes_where(lane => reach[lane] != 0) & in_use
+    first = kept
+    kept = @waiting.put(kept, TrailRow { ..from, reach }, goes_on)
+
+    // About half of the lanes go on, and their next nodes can come while the others are worked on.
+    for child in @waiting.first_child[first..first + 8] { tree.prefetch(child) }
+    word_paths += (row.lanes_where(lane => from.bits[lane] >= word_flag) & in_use).count_ones()
+    at += lane_count
   }
 
   @waiting.size = kept
+  word_paths
 }
 
 inline fn look_up(tree: [Node], indexes: [u32], edit bits: [u32], edit first_child: [u32]) {
@@ -162,22 +189,4 @@ inline fn look_up(tree: [Node], indexes: [u32], edit bits: [u32], edit first_chi
     bits[i] = node.bits
     first_child[i] = node.first_child
   }
-}
-
-// Queues those that can go on of the trails from `start` on, and returns how many end a word.
-inline fn Walk.queue(edit self, layout: Layout, start: Size) -> Size {
-  tables = layout
-  end = @taken.size
-  var kept = @waiting.size, word_paths = 0
-  for at in start..end by lane_count {
-    from = @taken.row_at(at)
-    in_use = row.first_lanes(end - at)
-    reach = row.of(lane => from.reach[lane] & tables.squares_with(from.bits[lane]))
-    goes_on = row.lanes_where(lane => reach[lane] != 0) & in_use
-    kept = @waiting.put(kept, TrailRow { ..from, reach }, goes_on)
-    word_paths += (row.lanes_where(lane => from.bits[lane] >= word_flag) & in_use).count_ones()
-  }
-
-  @waiting.size = kept
-  word_paths
 }
