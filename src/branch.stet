@@ -16,12 +16,9 @@ import ./trie { Trie }
 // those that won a place.
 pub data Outcome { finds: List<Entry> = [], tally: Tally = Tally {}, unfinished: List<Family> = [] }
 
-// A family with no more paths than this has terms that a stage can add up exactly.
-type StepLimit = Int where 0 <= it <= stage.max_weight / term.max_terms_per_placement
-
 // These affect the time and the memory that a search takes, and never the scores that it finds.
 pub data Limits {
-  max_steps: StepLimit = 2_000_000,  // A family with more paths than this is divided.
+  max_steps: Size = 4_000_000,  // A family with more paths than this is divided.
   max_work: Size = 20_000_000,  // After adding up about this many terms, the rest is given back.
   max_lanes: Size = stage.max_lanes,
 }
@@ -65,7 +62,7 @@ pub fn explore(words: Trie, members: Family, leaders: Leaderboard, limits: Limit
   misses_left = min_misses + found.all.size / placements_per_miss
   stages = stage.all_for(members, fields, limits.max_lanes)
   var terms = stages.map(_ => StageTerms.new())
-  terms[0] = stages[0].take_terms(term.from_placements(found))
+  terms[0] = try stages[0].take_terms(term.from_placements(found))
   var descent = Descent {
     members,
     word_count,

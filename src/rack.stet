@@ -32,7 +32,7 @@ pub data Limits {
   // Racks only pay if their bound is close. The leader's may be this many times the score to beat.
   max_looseness: Size = 5,
   max_work_per_word: Size = 60_000,  // Searching by placements takes about as long as this.
-  max_job_work: Size = 1_000_000,    // After this, a job gives back the racks that it has left.
+  max_job_work: Size = 4_000_000,    // After this, a job gives back the racks that it has left.
 }
 
 type Context {

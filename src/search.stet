@@ -18,7 +18,7 @@ import ./trie { Trie }
 const families_per_round = 64
 
 // While there are too few families to keep the cores busy, much smaller ones are divided.
-const short_round_divisor = 16
+const short_round_divisor = 32
 
 // Each grid of the leaderboard's family is either in the tally or in one of the `open` families.
 pub type Search {

@@ -22,7 +22,7 @@ const every_lane: Lanes = u64.max_value()
 // Vectors add floats with no test for overflow, and these hold every whole number up to max_weight
 // exactly. No total is above that, since the sizes of all the weights don't add up to more.
 type Bounds = [F32; max_lanes]
-pub const max_weight = 1 << 24
+const max_weight = 1 << 24
 
 // One of a stage's squares. Lane n gives it the letter at `n / stride % letters.size`.
 pub data Digit { square: Square, letters: List<Letter>, stride: Size }
@@ -95,9 +95,9 @@ pub simd fn StageTerms.particular_lanes(self) -> Lanes {
   found
 }
 
-// Takes a family's terms, for its first stage.
-pub fn Stage.take_terms(self, take terms: Terms) -> StageTerms {
-  require terms.weights.sum(weight => Int(weight).abs()) <= max_weight
+// Takes a family's terms, for its first stage. Returns none if they're too heavy to add up exactly.
+pub fn Stage.take_terms(self, take terms: Terms) -> StageTerms? {
+  if terms.weights.sum(weight => Int(weight).abs()) > max_weight { return none }
 
   Terms { placements, weights } = take terms
   size = weights.size

@@ -16,10 +16,10 @@ pub data Terms { placements: List<Placement> = [], weights: List<i32> = [] }
 pub const max_field_bits = 63
 
 // Each correction doubles the number of a placement's terms.
-pub const max_terms_per_placement = 8
+const max_terms_per_placement = 8
 
 // A placement is only compared with this many earlier ones. Fewer corrections loosen the sum.
-const max_compared = 64
+const max_compared = 32
 
 pub fn from_placements(found: Placements) -> Terms {
   require found.fields.bit_count() <= max_field_bits
