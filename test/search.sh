@@ -47,13 +47,44 @@ test "$(scores out)" = "$(head -n 50 every_score)"
 
 echo 'One core prints just what several do, for a family that has to be divided.'
 row='[a-j][a-j][a-j]'
-set -- best words "$row/$row/$row" --top 5 --climbs 2
-expect_exit 0 env STET_CORES=1 "$PROGRAM" "$@"
-mv out one_core
-expect_exit 0 "$PROGRAM" "$@"
-cmp one_core out
-grep -q '^Best possible' out
-grep -q ' [1-9][0-9,]* skipped as mirror images' out
+for middle in "$row" '[a-j][a-k][a-j]'; do
+  set -- best words "$row/$middle/$row" --top 5 --climbs 2
+  expect_exit 0 env STET_CORES=1 "$PROGRAM" "$@"
+  mv out one_core
+  expect_exit 0 "$PROGRAM" "$@"
+  cmp one_core out
+  grep -q '^Best possible' out
+  grep -q ' [1-9][0-9,]* skipped as mirror images' out
+done
+
+echo 'Searching by racks agrees with searching by placements, which an odd square calls for.'
+row='[a-p][a-p][a-p]'
+expect_exit 0 "$PROGRAM" best words "$row/$row/$row" --top 20 --climbs 1
+mv out by_racks
+expect_exit 0 "$PROGRAM" best words "$row/[a-p][a-q][a-p]/$row" --top 20 --climbs 1
+test "$(scores by_racks)" = "$(scores out)"
+
+echo 'Grids on standard input score the same as each does alone, whatever their shapes.'
+awk 'BEGIN {
+  letters = "eeeeaaaiiiooottnnssrrlldchumpgbfywkvxzjq"
+  state = 1
+  for (count = 0; count < 6000; count++) {
+    shape = int(count / 100)
+    grid = ""
+    for (row = 1 + shape % 6; row > 0; row--) {
+      for (column = 1 + int(shape / 6); column > 0; column--) {
+        state = state * 16807 % 2147483647
+        grid = grid substr(letters, 1 + state % length(letters), 1)
+      }
+      if (row > 1) grid = grid "/"
+    }
+    print grid
+  }
+}' > grids
+"$PROGRAM" score words < grids > together
+"$PROGRAM" score words $(cat grids) > alone
+test "$(wc -l < together)" -eq 6000
+cmp together alone
 
 echo 'The largest grid stops at its time limit, with a path for every word.'
 row=........
