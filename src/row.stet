@@ -1,5 +1,4 @@
 // Sixteen numbers that the processor handles as one vector, each in its own lane.
-import arrays
 
 pub const lane_count = 16
 
@@ -65,14 +64,16 @@ pub inline fn Packing.apply(self, values: Row) -> Row {
   of(lane => values[Int(@sources[lane] & 15)])
 }
 
-// For each set of eight lanes, this lists their numbers.
+// This is `lane_numbers` with a byte for each number.
 const lane_lists: [[u8; 8]; 256] = list_lanes()
 
 fn list_lanes() -> [[u8; 8]; 256] {
-  arrays.map(
-    lane_numbers,
-    listed => arrays.map([0, 1, 2, 3, 4, 5, 6, 7], n => u8((listed >> (4 * n)) & 15)),
-  )
+  var lists = [[u8(0); 8]; 256]
+  for lanes, listed in lane_numbers {
+    for n in 0..8 { lists[lanes][n] = u8((listed >> (4 * n)) & 15) }
+  }
+
+  lists
 }
 
 // For a row of items from `first` on, which is a multiple of 16, this writes the positions of the

@@ -2,7 +2,6 @@
 // one in each lane of a vector.
 //
 // A lane's bound is the one that src/bound.stet describes, for the terms that agree with the lane.
-import arrays
 import ./family { Family }
 import ./grid { Letter }
 import ./placement { Field, Fields, Placement }
@@ -207,7 +206,12 @@ pub simd fn Stage.bounds(self, terms: StageTerms) -> [Int; max_lanes] {
   }
 
   for level in reverse 0..depth { close(edit sum, edit outer[level], edit best[level]) }
-  arrays.map(sum, total => total.to_int() else panic("a bound is a whole number"))
+  var totals = [0; max_lanes]
+  for lane in 0..max_lanes {
+    totals[lane] = sum[lane].to_int() else panic("a bound is a whole number")
+  }
+
+  totals
 }
 
 // Ends a choice whose last child is `sum`, and goes back to the sum that it's in.
