@@ -12,9 +12,9 @@ import ./trie { Trie }
 const climbs_at_once = 16
 const annealing_sweeps = 40
 
-// After the first, a round has enough sweeps to try grids with about this many squares in all. That
-// takes each climb some tens of milliseconds, so the cores seldom have to wait for each other.
-const squares_per_round = 400_000
+// After the first, a round lets each climb sweep until it has done this much work. That takes some
+// tens of milliseconds, so the cores seldom have to wait for each other.
+const work_per_round = 20_000_000
 
 const leaders_at_once = 4
 const max_leaders_tried = 24
@@ -57,11 +57,11 @@ pub fn run(
       min(climbs_at_once, count - first),
       i => Climber.new(words, members, seed, first + i),
     )
-    var is_stopped = false, sweep_count = 1
+    var is_stopped = false, max_work = 0
     while not is_stopped and climbers.any(climber => not climber.is_at_peak) {
-      climbers.parallel_each((_, edit climber) => climber.sweep(words, members, swaps, sweep_count))
+      climbers.parallel_each((_, edit climber) => climber.sweep(words, members, swaps, max_work))
       is_stopped = should_stop()
-      sweep_count = max(squares_per_round / max(swaps.size * members.allowed.size, 1), 1)
+      max_work = work_per_round
     }
 
     // allow(slow-guard): Few grids are offered, and each should be checked against the family.
@@ -125,12 +125,12 @@ fn Climber.new(words: Trie, members: Family, seed: Int, number: Int) -> Climber 
   Climber { rng, board, best: Entry { grid: board, score }, sweeps_done: 0, is_at_peak: false }
 }
 
-// Makes up to `count` sweeps, each with as many tries as there are swaps. At its peak, no single
-// swap improves `best`.
-fn Climber.sweep(edit self, words: Trie, members: Family, swaps: [Swap], count: Size) {
+// Makes sweeps, each with as many tries as there are swaps, until one ends past `max_work`. At its
+// peak, no single swap improves `best`.
+fn Climber.sweep(edit self, words: Trie, members: Family, swaps: [Swap], max_work: Size) {
   if @is_at_peak { return }
   var tracker = Tracker.new(words, @board)
-  for _ in 0..count {
+  loop {
     if @sweeps_done < annealing_sweeps {
       @anneal(members, swaps, edit tracker)
     } else {
@@ -138,7 +138,7 @@ fn Climber.sweep(edit self, words: Trie, members: Family, swaps: [Swap], count: 
     }
 
     @sweeps_done += 1
-    if @is_at_peak or not tracker.is_quick() { break }
+    if @is_at_peak or tracker.work >= max_work { break }
   }
 }
 

@@ -70,8 +70,10 @@ test "annealing takes the same steps as it would by scoring every grid" (seed: u
   var fast = Climber.new(words, members, seed, 0)
   fast.sweeps_done = sweeps % (annealing_sweeps - 2)
   var plain = copy fast
-  fast.sweep(words, members, possible_swaps(members), 3)
+  var tracker = Tracker.new(words, fast.board)
   for _ in 0..3 {
+    fast.anneal(members, possible_swaps(members), edit tracker)
+    fast.sweeps_done += 1
     plain.plain_anneal(words, members, possible_swaps(members))
     plain.sweeps_done += 1
   }
@@ -89,4 +91,13 @@ test "the free places are filled from the leaders' neighbors" {
 
 test "with no luck at all, a swap is kept for as long as its chance isn't 0" {
   expect least_kept(100, 5.0, 0.0) == 0 and least_kept(10_000, 1.0, 0.0) == 10_000 - 745
+}
+
+test "how a climb is cut into rounds doesn't change it" (seed: u32) {
+  puzzle = model.random_puzzle(seed, 30)
+  (words, members) = (trie_of(puzzle.words), Family.parse(puzzle.pattern()))
+  var whole = Climber.new(words, members, seed, 0), cut = Climber.new(words, members, seed, 0)
+  whole.sweep(words, members, possible_swaps(members), 1 << 40)
+  while not cut.is_at_peak { cut.sweep(words, members, possible_swaps(members), 0) }
+  expect whole.is_at_peak and whole.best == cut.best and whole.sweeps_done == cut.sweeps_done
 }

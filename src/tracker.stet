@@ -3,7 +3,7 @@
 import ./grid { Grid, Letter, all_letters }
 import ./row { Packing, lane_count }
 import ./scorer { Scorer }
-import ./trails { Layout, Trails, Walk }
+import ./trails { Layout, TrailRow, Trails, Walk }
 import ./trie { Trie, word_flag }
 
 // Paths that spell a whole word, with the node that it ends at. The lists have room for a whole row
@@ -16,10 +16,17 @@ type Slot = u16
 // This keeps each word's Slot in range.
 type PathLimit = Int where 0 <= it < 65_535
 
+// Even a short walk takes as long as this many steps of a long one.
+const work_per_walk = 500
+
+// Only grids with a great many paths are scored from scratch.
+const work_per_scoring = 100_000
+
 pub type Tracker {
   trie: read Trie,
   pub readonly board: Grid,
   pub readonly score: Size,
+  pub readonly work: Size = 0,  // This is roughly how many steps its walks have taken.
 
   // A grid with too many squares or paths has no layout, and each change is scored from scratch.
   layout: Layout?,
@@ -72,9 +79,6 @@ pub fn Tracker.new(words: Trie, board: Grid, max_paths: PathLimit = 65_000) -> T
   tracker
 }
 
-// Says whether it still only walks the paths through the squares that change.
-pub fn Tracker.is_quick(self) -> Bool { @layout is not none }
-
 // Moves to another grid of the same shape if it spells at least `least` words, and returns its
 // score. Otherwise it stays, and returns a number below `least` that the other grid's score isn't
 // above.
@@ -94,6 +98,7 @@ pub fn Tracker.move_to(edit self, next: Grid, least: Int) -> Size {
 fn Tracker.change(edit self, next: Grid, changed: u32, least: Int) -> Size {
   new_path_count = @walk_through(next, changed) else {
     score = @counter.score(next)
+    @work += work_per_scoring
     if score >= least { (@board, @score, @layout) = (next, score, none) }
     return score
   }
@@ -123,7 +128,9 @@ fn Tracker.walk_through(edit self, next: Grid, changed: u32) -> Size? {
   edit layout = @layout else return none
   layout.fill(next.letters)
   queue_starters(@unfinished, next.letters, changed, layout, edit @starters, edit @walk.waiting)
-  @walk.finish(@trie.nodes, layout, @max_paths - max(@unfinished.size, @word_paths.size))
+  count = @walk.finish(@trie.nodes, layout, @max_paths - max(@unfinished.size, @word_paths.size))
+  @work += work_per_walk + @walk.taken.size
+  count
 }
 
 // Queues the paths that avoid the changed squares, and can now go on to one.
@@ -168,7 +175,7 @@ simd fn queue_starters(
     reach = row.of(lane => from.reach[lane] & changed & tables.squares_with(from.bits[lane]))
     goes_on = row.lanes_where(lane => (reach[lane] != 0) & (from.visited[lane] & changed == 0))
       & row.first_lanes(count - at)
-    kept = waiting.put(kept, trails.TrailRow { ..from, reach }, goes_on)
+    kept = waiting.put(kept, TrailRow { ..from, reach }, goes_on)
   }
 
   waiting.size = kept
