@@ -26,10 +26,12 @@
   first that's allowed is printed.
 - "Best possible" means that no allowed grid has more words. Others may tie, and the one that was
   found first keeps its place. With `--top N`, no puzzle that's left out beats one that's printed.
+- Which of two tied grids `best` finds first, and how many grids it scores, rules out or skips, depend
+  on how it searches. They may change from one version to the next, but the scores don't.
 - `improve` prints only the best grid of each climb, so it may print fewer than `--top` asks for.
 - The same command prints the same answer on any number of cores, unless it's stopped early.
 - Words are listed longest first and then alphabetically, each with its first path in the order of
   the squares' numbers.
 - For a very large family, `bound` only counts the words that the squares have enough letters for.
-- `score` stops at the first grid that it can't read.
+- `score` answers each line of its input as it comes, and stops at the first grid that it can't read.
 - After Ctrl-C or SIGTERM, `best` and `improve` print what they have, and then end by that signal.

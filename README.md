@@ -47,14 +47,20 @@ or a set such as `[aeiou]`, `[a-m]` or `[^qxz]`.
 exit code is 1 if `best` ran out of time, and 2 for bad input.
 
 ## Speed
-These are for a list of 170,000 words, on four cores. None took over 300 MB.
+These are for a list of 170,000 English-like words, on four cores with AVX-512. With only AVX2, they
+take up to twice as long.
 
-| Job | Time |
-|-|-|
-| `score`, for a million random 4 by 4 grids (on one core) | 5 s |
-| `best`, 3 by 3 with any letters (5 trillion grids) | 9 s |
-| `best`, 4 by 4 with about four letters for each square | 10 s |
-| `improve`, with any letters, 4 by 4 and 8 by 8 | 2 s and 75 s |
+| Job | Time | Memory |
+|-|-|-|
+| `score`, for a million random 4 by 4 grids on standard input | 0.7 s | 15 MB |
+| `improve`, 5 by 5 with any letters | 0.9 s | 20 MB |
+| `best --top 10`, 3 by 3 with any letters (5 trillion grids) | 0.25 s | 23 MB |
+| `best --top 10`, 4 by 4 with four letters for each square | 0.2 to 0.3 s | 27 MB |
+| `best --top 10`, 3 by 3 with an S in one corner, and any letters elsewhere | 6 s | 200 MB |
+| `best --top 10`, 2 by 5 with any letters | 40 s | 330 MB |
+
+`best` has a much quicker method for up to nine squares that all allow the same letters. `improve` and
+`score` have quicker ones for up to 32 squares, so `improve` takes over a minute on 8 by 8.
 
 `best` can't finish a 4 by 4 grid with any letters, so narrow the squares or set a time limit. Scoring
 follows every path that starts a word, so a word of 25 As on a 5 by 5 grid of As means billions of
@@ -75,20 +81,23 @@ Checked on every run, which panics if one fails:
 - A second, plain walk finds as many words in each grid that's printed with paths as the scorer did.
 
 Only tested, against a slow model that tries every word in every grid (src/model.tests):
-- A grid's score counts each of its words once.
+- A grid's score counts each of its words once, when it's scored alone, in bulk or after a swap.
 - A bound is never below the score of a grid that it covers.
-- Dropping branches and mirror images never loses a better grid.
+- Dropping branches, racks and mirror images never loses a better grid.
 
-Reading word lists and grids is tested by examples, and test/search.sh runs the built program at full
-size.
+Reading word lists and grids, and annealing, are tested against plain versions. test/search.sh runs
+the built program at full size, and compares its different methods there.
 
 ## Where things are
 | In src/ | What it has |
 |-|-|
 | shape, grid, family, mirror | Squares and their neighbors, grids, sets of grids, and symmetries |
 | word_list, trie | The words, as a prefix tree of eight bytes a node |
-| scorer, paths | The fast walk that counts words, and the plain one that finds their paths |
-| climb, leaderboard | Simulated annealing, and the best grids so far |
-| placement, bound | The letters that each word needs, and the tree that turns those into a bound |
-| branch, split, search, tally | Branch and bound in one family, dividing large ones, and the whole search |
+| scorer, paths | The walk that counts any one grid's words, and the plain one that finds their paths |
+| row, trails, bulk | Vectors, walks that take sixteen steps at once, and scoring many grids together |
+| climb, tracker, leaderboard | Simulated annealing, scoring just what a swap changes, and the best grids so far |
+| placement, bound | The letters that each word needs, and the bound that the `bound` command prints |
+| term, stage, branch | A tighter sum, its bounds for 64 branches at once, and branch and bound in one family |
+| rack, arrange | Branch and bound over the letters of a small grid, and then over their order |
+| split, search, tally | Dividing large families, and the whole search |
 | report, main | Output, and the command line |
