@@ -34,10 +34,11 @@ fn check_tiles(tiles: Str, columns: Size, words: [Text], seed: u32) {
   hopeful = found.hopeful.chunks(tiles.size).map(letters => Grid { shape: outline, letters }.text())
   expect hopeful.size + found.ruled_out + found.mirrored == grids.size
 
-  // Unless the tiles have too many planes, the bound of a whole grid is its score.
+  // The bound of a whole grid is its score, or with too many planes, the number of words.
   covered = Set.of(hopeful.flat_map(text => model.images(text)))
   for index, text in grids {
-    expect covered.has(text) == (scores[index] > score_to_beat or arranger.plane_count > max_planes)
+    bound = if arranger.plane_count > max_planes { words.size } else { scores[index] }
+    expect covered.has(text) == (bound > score_to_beat)
   }
 }
 
@@ -69,4 +70,8 @@ test "words can fill several blocks" {
   var arranger = Arranger.new(plan)
   expect arranger.arrange(tiles, words.map(word => coded(word)), score - 1).hopeful.size == 180 * 6
   expect arranger.arrange(tiles, words.map(word => coded(word)), score).hopeful.is_empty()
+}
+
+test "with too many planes, the number of words can still rule out every grid" {
+  check_tiles("eeeeeh", 3, ["e", "he", "eeheee"], 0)
 }
