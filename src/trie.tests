@@ -36,3 +36,11 @@ test "unwanted words, and those that no grid has room for, are left out" {
   trie = Trie.new(list, word => word.size > 1)
   expect trie.word_count == 1 and trie.has_word(List.filled(64, 1))
 }
+
+test "the check refuses nodes that share a child, or that miscount their words" {
+  nodes = Trie.new(WordList.parse("ab\nbb"), _ => true).nodes
+  expect is_sound(nodes, 2) and not is_sound(nodes, each(1, 3)) and not is_sound(nodes[..4], 1)
+  var tangled = copy nodes
+  tangled[2].first_child = tangled[1].first_child
+  expect not is_sound(tangled, 2)
+}
