@@ -2,13 +2,13 @@ import random
 import ./model
 import ./word_list { WordList }
 
-fn score_of(words: Str, text: Str) -> Int {
+fn words_found(words: Str, text: Str) -> Int {
   prefixes = Trie.new(WordList.parse(words.replace(" ", "\n")), _ => true)
   var scorer = Scorer.new(prefixes)
   scorer.score(Grid.parse(text))
 }
 
-test score_of {
+test words_found {
   "cat core rat", "cat/ore" => 3
   "ab", "ab/ba"             => 1
   "aba", "ab"               => 0
@@ -18,16 +18,16 @@ test score_of {
 }
 
 test "every letter of the alphabet is found" {
-  expect score_of("abcdefghijklmnopqrstuvwxyz zyx az", "abcdefghijklm/zyxwvutsrqpon") == 3
+  expect words_found("abcdefghijklmnopqrstuvwxyz zyx az", "abcdefghijklm/zyxwvutsrqpon") == 3
 }
 
 test "a word can use all 64 squares" {
   word = "abcdefgh".repeat(8)
-  expect score_of("{word} {word}a", word) == 1
+  expect words_found("{word} {word}a", word) == 1
 }
 
 test "many more paths than fit in a batch still count once" {
-  expect score_of("aaaaa aaaaab", "aaaa/aaaa/aaaa/aaaa") == 1
+  expect words_found("aaaaa aaaaab", "aaaa/aaaa/aaaa/aaaa") == 1
 }
 
 test "one scorer agrees with the model on grid after grid" (seed: u32) {

@@ -63,9 +63,29 @@ pub fn Shape.neighbors(self, square: Square) -> Squares {
 
 // Returns each square's neighbors. The table is full size so that no lookup needs a guard.
 pub fn Shape.neighbor_table(self) -> [Squares; max_squares] {
+  claim @has_neighbors(result)
+
   var neighbors = [u64(0); max_squares]
   for square in 0..@size() { neighbors[square] = @neighbors(square) }
   neighbors
+}
+
+pub spec fn Shape.has_neighbors(self, neighbors: [Squares; max_squares]) -> Bool {
+  opaque
+  every square in 0..@size() {
+    every other in 0..max_squares {
+      has_square(neighbors[square], other) == @touches(square, other)
+    }
+  }
+}
+
+pub proof fn lowest_square(squares: Squares) {
+  require squares != 0
+  claim squares.trailing_zeros() < max_squares and has_square(squares, squares.trailing_zeros())
+  claim every square in 0..max_squares {
+    has_square(squares & (squares - 1), square)
+      == (has_square(squares, square) and square != squares.trailing_zeros())
+  }
 }
 
 pub inline fn each_square(squares: Squares, visit: fn(Square)) {

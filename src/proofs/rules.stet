@@ -85,6 +85,24 @@ pub spec fn leads_to(
   }
 }
 
+pub proof fn only_allowed_steps_lead(
+  words: Trie,
+  board: Grid,
+  node: Node,
+  visited: Squares,
+  target: Int,
+) {
+  claim every square in 0..max_squares {
+    if leads_to(words, board, node, visited, square, target) {
+      square < board.letters.size
+        and node.has(board.letters[square])
+        and not has_square(visited, square)
+    }
+  } by {
+    unfold leads_to(words, board, node, visited, square, target)
+  }
+}
+
 proof fn visiting_leaves_fewer(visited: Squares, square: shape.Square) {
   require not has_square(visited, square)
   claim (~(visited | shape.only(square))).count_ones() < (~visited).count_ones()
