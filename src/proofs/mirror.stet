@@ -1,0 +1,171 @@
+// Why turns and flips sort grids into puzzles, each of whose grids spells the same words.
+part of mirror
+
+pub proof fn turn_moves_square(turn: Turn, outline: Shape, square: Int) {
+  spec source = turn.source_of(outline, square)
+
+  require turn.suits(outline), 0 <= square < outline.size()
+
+  claim 0 <= source < outline.size()
+  claim (source / outline.columns, source % outline.columns)
+    == turn.moved(outline, square / outline.columns, square % outline.columns)
+
+  unfold turn.source_of(outline, square)
+  prove 0 <= square / outline.columns < outline.rows
+  (row, column) = turn.moved(outline, square / outline.columns, square % outline.columns)
+  scaling_keeps_order(row, outline.rows, outline.columns)
+  division_is_unique(source, outline.columns, row, column)
+}
+
+pub spec fn Turn.undone(self) -> Turn {
+  if not @transposes { return self }
+  Turn { flips_rows: @flips_columns, flips_columns: @flips_rows, transposes: true }
+}
+
+// Returns the turn whose source for a square is `next`'s source for this turn's.
+pub spec fn Turn.then(self, next: Turn) -> Turn {
+  Turn {
+    flips_rows: @flips_rows != if @transposes { next.flips_columns } else { next.flips_rows },
+    flips_columns: @flips_columns != if @transposes { next.flips_rows } else { next.flips_columns },
+    transposes: @transposes != next.transposes,
+  }
+}
+
+pub spec fn no_turn() -> Turn {
+  Turn { flips_rows: false, flips_columns: false, transposes: false }
+}
+
+pub proof fn no_turn_moves_nothing(outline: Shape, square: Int) {
+  claim no_turn().source_of(outline, square) == square
+
+  unfold no_turn().source_of(outline, square)
+}
+
+pub proof fn turns_combine(first: Turn, next: Turn, outline: Shape, square: Int) {
+  require first.suits(outline), next.suits(outline), 0 <= square < outline.size()
+  claim first.then(next).source_of(outline, square)
+    == next.source_of(outline, first.source_of(outline, square))
+
+  turn_moves_square(first, outline, square)
+  turn_moves_square(next, outline, first.source_of(outline, square))
+  turn_moves_square(first.then(next), outline, square)
+}
+
+pub proof fn turn_is_undone(turn: Turn, outline: Shape, square: Int) {
+  require turn.suits(outline), 0 <= square < outline.size()
+  claim turn.undone().source_of(outline, turn.source_of(outline, square)) == square
+  claim turn.source_of(outline, turn.undone().source_of(outline, square)) == square
+
+  turns_combine(turn, turn.undone(), outline, square)
+  turns_combine(turn.undone(), turn, outline, square)
+  no_turn_moves_nothing(outline, square)
+}
+
+proof fn turn_keeps_neighbors(turn: Turn, outline: Shape, a: Int, b: Int) {
+  require turn.suits(outline), 0 <= a < outline.size(), 0 <= b < outline.size()
+  claim (a == b) == (turn.source_of(outline, a) == turn.source_of(outline, b))
+  claim outline.touches(a, b)
+    == outline.touches(turn.source_of(outline, a), turn.source_of(outline, b))
+
+  turn_moves_square(turn, outline, a)
+  turn_moves_square(turn, outline, b)
+  turn_is_undone(turn, outline, a)
+  turn_is_undone(turn, outline, b)
+}
+
+pub proof fn turn_keeps_puzzle(turn: Turn, board: Grid, image: Grid) {
+  require turn.gives(board, image)
+  claim same_puzzle(board, image)
+
+  unfold same_puzzle(board, image)
+}
+
+pub proof fn puzzle_has_itself(board: Grid) {
+  claim same_puzzle(board, board)
+
+  prove every square in 0..board.letters.size {
+    no_turn().source_of(board.shape, square) == square
+  } by {
+    no_turn_moves_nothing(board.shape, square)
+  }
+
+  turn_keeps_puzzle(no_turn(), board, board)
+}
+
+pub proof fn puzzle_is_shared(a: Grid, b: Grid) {
+  claim if same_puzzle(a, b) { same_puzzle(b, a) }
+
+  unfold same_puzzle(a, b)
+  prove every turn: Turn {
+    if turn.gives(a, b) { same_puzzle(b, a) }
+  } by {
+    prove every square, letter in a.letters {
+      b.letters.get(turn.undone().source_of(b.shape, square)) == letter
+    } by {
+      turn_moves_square(turn.undone(), a.shape, square)
+      turn_is_undone(turn, a.shape, square)
+    }
+
+    turn_keeps_puzzle(turn.undone(), b, a)
+  }
+}
+
+pub proof fn puzzles_chain(a: Grid, b: Grid, c: Grid) {
+  claim if same_puzzle(a, b) and same_puzzle(b, c) { same_puzzle(a, c) }
+
+  unfold same_puzzle(a, b)
+  unfold same_puzzle(b, c)
+  prove every first: Turn {
+    every second: Turn {
+      if first.gives(a, b) and second.gives(b, c) { same_puzzle(a, c) }
+    }
+  } by {
+    prove every square, letter in c.letters {
+      a.letters.get(second.then(first).source_of(a.shape, square)) == letter
+    } by {
+      turn_moves_square(second, a.shape, square)
+      turns_combine(second, first, a.shape, square)
+    }
+
+    turn_keeps_puzzle(second.then(first), a, c)
+  }
+}
+
+proof fn image_spells_no_more(board: Grid, image: Grid, word: [Letter]) {
+  require same_puzzle(board, image)
+  claim if spells(image, word) { spells(board, word) }
+
+  unfold same_puzzle(board, image)
+  unfold spells(image, word)
+  prove every turn: Turn {
+    every path: Path {
+      if turn.gives(board, image) and traces(image, path.squares, word) { spells(board, word) }
+    }
+  } by {
+    path_is_moved(turn, board, image, path.squares, word)
+  }
+}
+
+proof fn path_is_moved(turn: Turn, board: Grid, image: Grid, path: [Int], word: [Letter]) {
+  require turn.gives(board, image), traces(image, path, word)
+  claim spells(board, word)
+
+  moved = path.map(square => turn.source_of(board.shape, square))
+  prove every i in 0..path.size {
+    0 <= moved[i] < board.shape.size() and word[i] == board.letters[moved[i]]
+  } by {
+    turn_moves_square(turn, board.shape, path[i])
+  }
+
+  prove every i in 1..path.size { board.shape.touches(moved[i - 1], moved[i]) } by {
+    turn_keeps_neighbors(turn, board.shape, path[i - 1], path[i])
+  }
+
+  prove every i in 0..path.size {
+    every j in 0..i { moved[i] != moved[j] }
+  } by {
+    turn_keeps_neighbors(turn, board.shape, path[i], path[j])
+  }
+
+  rules.path_spells(board, moved, word)
+}
