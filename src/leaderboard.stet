@@ -1,8 +1,10 @@
 // The best grids that have been found in a family. Mirror images are one puzzle, so they share a
 // place.
+part proofs/leaderboard
+
 import ./family { Family }
 import ./grid { Grid }
-import ./mirror { Mirror }
+import ./mirror { Mirror, Turn, same_puzzle }
 
 pub data Entry { grid: Grid, score: Size }
 
@@ -23,7 +25,49 @@ pub type Leaderboard {
   }
   claim @entries.size <= @places
 
+  // No puzzle has two places for one score.
+  claim every entry in @entries { is_first_image(@family, entry.grid) }
+  claim @entries.all_distinct(entry => entry)
+  claim mirror.are_all_for(@mirrors, @family.shape)
+
+  // A grid that has been settled stays so, whatever is offered later.
+  claim every method { @includes(old self) }
+
+// A grid is settled if its puzzle has a place, or if all the places are taken and it beats none.
+pub spec fn Leaderboard.settles(self, board: Grid, score: Int) -> Bool {
+  opaque
+  (@entries.size == @places and every entry in @entries { score <= entry.score })
+    or any entry in @entries { entry.score == score and same_puzzle(entry.grid, board) }
+}
+
+pub spec fn Leaderboard.includes(self, earlier: Leaderboard) -> Bool {
+  opaque
+  @family == earlier.family
+    and @places == earlier.places
+    and @score_to_beat() >= earlier.score_to_beat()
+    and every entry in earlier.entries { @settles(entry.grid, entry.score) }
+}
+
+// Says whether this could be a copy of `start` that has only been offered the `finds`.
+pub spec fn Leaderboard.came_from(self, start: Leaderboard, finds: [Entry]) -> Bool {
+  opaque
+  @family == start.family and @places == start.places and every entry in @entries {
+    start.entries.has(entry) or any find in finds {
+      find.score == entry.score and same_puzzle(entry.grid, find.grid)
+    }
+  }
+}
+
+spec fn is_first_image(members: Family, board: Grid) -> Bool {
+  opaque
+  every image: Grid {
+    if same_puzzle(board, image) and members.has(image) { not image.letters < board.letters }
+  }
+}
+
 pub fn Leaderboard.new(take members: Family, places: Places) -> Leaderboard {
+  claim result.family == old members and result.places == places
+
   Leaderboard { mirrors: mirror.all_for(members.shape), family: members, places, entries: [] }
 }
 
@@ -36,6 +80,10 @@ pub fn Leaderboard.score_to_beat(self) -> Int {
 pub fn Leaderboard.offer(edit self, board: Grid, score: Size) -> Bool {
   require @family.has(board)
 
+  claim @settles(board, score)
+  claim @family == old @family
+  claim if result { @came_from(old self, [Entry { grid: board, score }]) } else { self == old self }
+
   // So a grid that has been ruled out can never deserve a place later.
   claim @score_to_beat() >= (old self).score_to_beat()
 
@@ -43,24 +91,61 @@ pub fn Leaderboard.offer(edit self, board: Grid, score: Size) -> Bool {
   claim @entries.size > 0 and @entries[0].score >= score
   claim if (old @entries).size > 0 { @entries[0].score >= (old @entries)[0].score }
 
+  spec before = self
+  proof includes_itself(self)
+  proof loser_is_settled(self, board, score)
   if score <= @score_to_beat() { return false }
   entry = Entry { grid: @first_image(board), score }
+  proof mirror.puzzle_is_shared(board, entry.grid)
   if @entries.has(entry) { return false }
 
-  @entries.insert(@entries.find_where(other => other.score < score) else @entries.size, entry)
+  place = @entries.find_where(other => other.score < score) else @entries.size
+  spec placed = entry
+  @entries.insert(place, entry)
   if @entries.size > @places { @entries.truncate(@places) }
+  proof place_is_won(before, self, placed, board, place)
   true
+}
+
+pub fn Leaderboard.offer_all(edit self, finds: [Entry]) {
+  claim every find in finds { @settles(find.grid, find.score) }
+
+  proof includes_itself(self)
+  for done, find in finds {
+    invariant @includes(old self)
+    invariant every earlier in finds[..done] { @settles(earlier.grid, earlier.score) }
+
+    spec before = self
+
+    // allow(slow-guard): Few grids are offered, and each should be checked against the family.
+    _ = @offer(find.grid, find.score)
+    proof includes_chain(self, before, old self)
+    prove every earlier in finds[..done] { @settles(earlier.grid, earlier.score) } by {
+      stays_settled(self, before, earlier.grid, earlier.score)
+    }
+  }
 }
 
 // Of a member's mirror images, returns the alphabetically first that's also a member.
 fn Leaderboard.first_image(self, board: Grid) -> Grid {
-  claim if @family.has(board) { @family.has(result) }
+  proved require @family.has(board)
+  claim @family.has(result) and same_puzzle(board, result) and is_first_image(@family, result)
 
   var first = board
-  for each in @mirrors {
+  proof mirror.puzzle_has_itself(board)
+  for done, each in @mirrors {
+    invariant @family.has(first) and same_puzzle(board, first)
+    invariant every earlier in @mirrors[..done] { is_no_earlier(@family, earlier, board, first) }
+
     image = Grid { shape: board.shape, letters: each.image(board.letters) }
+    proof mirror.mirror_keeps_puzzle(@mirrors, each, board, image)
+    prove every other: Grid {
+      if each.gives(board, other) { other == image }
+    }
+
     if image.letters < first.letters and @family.has(image) { first = image }
   }
 
+  proof every_image_is_tried(@family, @mirrors, board, first)
   first
 }

@@ -23,3 +23,23 @@ test "a grid isn't turned into an image that the family doesn't allow" {
   expect leaders.add("cba", 1) and leaders.add("dcb", 1) and not leaders.add("bcd", 1)
   expect leaders.texts() == ["cba", "bcd"]
 }
+
+type Offer { first: u8, second: u8 }
+
+test "no puzzle that's left out beats one that's kept, and none is kept twice" (
+  offers: List<Offer>,
+  places: u8,
+) {
+  var leaders = Leaderboard.new(Family.parse("[a-d][a-d]"), 1 + places % 5)
+  var scores = Map<Text, Int>()
+  for offer in offers {
+    (a, b) = (offer.first % 4, offer.second % 4)
+    scores[grid.spell([min(a, b), max(a, b)])] = a * b % 5
+    _ = leaders.add(grid.spell([a, b]), a * b % 5)
+  }
+
+  expect leaders.entries.all(entry => scores.get(entry.grid.text()) == Int(entry.score))
+  expect Set.of(leaders.texts()).size == leaders.entries.size
+  expect leaders.entries.map(entry => Int(entry.score))
+    == scores.values().sorted().reversed().first_items(leaders.places)
+}

@@ -73,6 +73,12 @@ pub spec fn Mirror.is_for(self, outline: Shape) -> Bool {
   any turn: Turn { @makes(turn, outline) }
 }
 
+pub spec fn Mirror.gives(self, board: Grid, image: Grid) -> Bool {
+  image.shape == board.shape
+    and @sources.size == image.letters.size
+    and every square, source in @sources { board.letters.get(source) == image.letters[square] }
+}
+
 pub spec fn are_all_for(mirrors: [Mirror], outline: Shape) -> Bool {
   opaque
   every each in mirrors { each.is_for(outline) } and every turn: Turn {

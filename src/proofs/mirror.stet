@@ -131,6 +131,26 @@ pub proof fn puzzles_chain(a: Grid, b: Grid, c: Grid) {
   }
 }
 
+pub proof fn mirror_keeps_puzzle(mirrors: [Mirror], used: Mirror, board: Grid, image: Grid) {
+  require are_all_for(mirrors, board.shape), mirrors.has(used), used.gives(board, image)
+  claim same_puzzle(board, image)
+
+  unfold are_all_for(mirrors, board.shape)
+  prove every turn: Turn {
+    if used.makes(turn, board.shape) { same_puzzle(board, image) }
+  } by {
+    turn_keeps_puzzle(turn, board, image)
+  }
+}
+
+pub proof fn each_image_has_a_mirror(mirrors: [Mirror], board: Grid, image: Grid) {
+  require are_all_for(mirrors, board.shape), same_puzzle(board, image)
+  claim any each in mirrors { each.gives(board, image) }
+
+  unfold are_all_for(mirrors, board.shape)
+  unfold same_puzzle(board, image)
+}
+
 proof fn image_spells_no_more(board: Grid, image: Grid, word: [Letter]) {
   require same_puzzle(board, image)
   claim if spells(image, word) { spells(board, word) }
