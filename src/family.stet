@@ -72,6 +72,12 @@ pub fn Family.has(self, board: Grid) -> Bool {
     and every square in 0..@allowed.size { @allows(square, board.letters[square]) }
 }
 
+pub spec fn Family.is_within(self, whole: Family) -> Bool {
+  every board: Grid {
+    if @has(board) { whole.has(board) }
+  }
+}
+
 pub fn Family.first_member(self) -> Grid {
   Grid { shape: @shape, letters: @allowed.map(choices => Letter(choices.trailing_zeros())) }
 }

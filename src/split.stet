@@ -1,7 +1,7 @@
 // Divides a family that's too large to search in one piece.
 import ./family { Choices, Family }
 import ./grid { Grid, Letters }
-import ./mirror { Mirror }
+import ./mirror { Mirror, same_puzzle }
 import ./shape { Square, Squares }
 
 // A, E, I, O, U and Y. Letters that behave alike give tighter bounds, so these are kept together.
@@ -14,6 +14,13 @@ pub data Parts { kept: List<Family>, mirrored: List<Family> }
 // Halves a square's letters. If the family is symmetrical, this also halves those of the square's
 // images, so that the image of each part is another part.
 pub fn divide(members: Family) -> Parts {
+  // No puzzle is lost with the mirrored parts, and no grid is added.
+  claim every board: Grid {
+    if members.has(board) { have_puzzle(result.kept, board) }
+  }
+
+  claim every part in result.kept { part.is_within(members) }
+
   symmetries = symmetries_of(members)
 
   // A path that avoids the square is listed again for each part, so the busiest wastes least.
@@ -25,20 +32,78 @@ pub fn divide(members: Family) -> Parts {
 
   var parts: List<Family> = [members]
   shape.each_square(squares, square => {
-    parts = parts.flat_map(part => {
-      (first, second) = halves(part, square)
-      [first, second]
-    })
+    invariant make_up(parts, members)
+
+    parts = all_halves(parts, square)
   })
 
   // Of the parts that are each other's images, the least is kept.
-  var sorted = Parts { kept: [], mirrored: [] }
-  for part in take parts {
-    is_least = symmetries.all(each => part.allowed <= each.image(part.allowed))
-    if is_least { sorted.kept.push(part) } else { sorted.mirrored.push(part) }
+  least = parts.filter(part => symmetries.all(each => part.allowed <= each.image(part.allowed)))
+  var sorted = Parts { kept: least, mirrored: [] }
+  for done, part in parts {
+    invariant every kept in least { sorted.kept.has(kept) }
+    invariant every kept in sorted.kept { kept.is_within(members) }
+    invariant every earlier in parts[..done] {
+      sorted.kept.has(earlier) or has_image_in(least, earlier)
+    }
+
+    if least.has(part) { continue }
+    if has_image_in(least, part) { sorted.mirrored.push(part) } else { sorted.kept.push(part) }
+  }
+
+  prove every board: Grid {
+    if members.has(board) { have_puzzle(sorted.kept, board) }
+  } by {
+    mirror.puzzle_has_itself(board)
+    prove have_puzzle(least, board) or any kept in sorted.kept { kept.has(board) }
+    unfold have_puzzle(least, board)
+    unfold have_puzzle(sorted.kept, board)
   }
 
   sorted
+}
+
+// Says whether one of the families has the grid, or a mirror image of it.
+pub spec fn have_puzzle(families: [Family], board: Grid) -> Bool {
+  opaque
+  any members in families {
+    any image: Grid { members.has(image) and same_puzzle(board, image) }
+  }
+}
+
+spec fn make_up(parts: [Family], members: Family) -> Bool {
+  every board: Grid {
+    members.has(board) == any part in parts { part.has(board) }
+  }
+}
+
+fn has_image_in(families: [Family], part: Family) -> Bool {
+  claim every board: Grid {
+    if result and part.has(board) { have_puzzle(families, board) }
+  }
+
+  mirrors = mirror.all_for(part.shape)
+  for each in mirrors {
+    image = Family { shape: part.shape, allowed: each.image(part.allowed) }
+    if families.has(image) {
+      prove every board: Grid {
+        if part.has(board) { have_puzzle(families, board) }
+      } by {
+        moved = Grid {
+          shape: board.shape,
+          letters: each.sources.map(source => board.letters[source]),
+        }
+
+        mirror.mirror_keeps_puzzle(mirrors, each, board, moved)
+        prove image.has(moved)
+        unfold have_puzzle(families, board)
+      }
+
+      return true
+    }
+  }
+
+  false
 }
 
 // Returns the busiest open square that one of the family's symmetries moves. If there is one,
@@ -51,6 +116,25 @@ pub fn mirrored_square(members: Family) -> Square? {
 
 fn symmetries_of(members: Family) -> List<Mirror> {
   mirror.all_for(members.shape).filter(each => each.image(members.allowed) == members.allowed)
+}
+
+fn all_halves(parts: [Family], square: Square) -> List<Family> {
+  claim every board: Grid {
+    (any half in result { half.has(board) }) == any part in parts { part.has(board) }
+  }
+
+  var found = List<Family>()
+  for done, part in parts {
+    invariant every board: Grid {
+      (any half in found { half.has(board) }) == any earlier in parts[..done] { earlier.has(board) }
+    }
+
+    (first, second) = halves(part, square)
+    found.push(first)
+    found.push(second)
+  }
+
+  found
 }
 
 // Shares out one square's letters.
