@@ -113,9 +113,19 @@ pub fn Room.fits(self, word: [Letter]) -> Bool {
   true
 }
 
+pub spec fn Family.are_open(self, squares: [Square]) -> Bool {
+  squares.all_distinct(square => square)
+    and every square in squares { square < @allowed.size }
+    and every square, choices in @allowed {
+      choices.is_power_of_two() or any open in squares { open == square }
+    }
+}
+
 // Returns the squares that have a choice of letter. Those with the most neighbors come first, since
 // they're on the most paths.
 pub fn Family.open_squares(self) -> List<Square> {
+  claim @are_open(result)
+
   List
     .filled_by(@allowed.size, square => Square(square))
     .filter(square => not @allowed[square].is_power_of_two())

@@ -38,10 +38,52 @@ pub inline fn each_letter(letters: Letters, visit: fn(Letter)) {
   }
 }
 
+// Counts the letters of a set that come before this one.
+pub spec fn position_of(letters: Letters, letter: Letter) -> Int {
+  (letters & ((u32(1) << letter) - 1)).count_ones()
+}
+
+pub spec fn lists(listed: [Letter], letters: Letters) -> Bool {
+  every i, letter in listed {
+    has_letter(letters, letter) and position_of(letters, letter) == i
+  }
+    and every letter: Letter {
+      if has_letter(letters, letter) { listed.get(position_of(letters, letter)) == letter }
+    }
+}
+
 pub fn list_letters(letters: Letters) -> List<Letter> {
+  claim lists(result, letters) and result.size == (letters & all_letters).count_ones()
+
   var listed = List<Letter>()
-  each_letter(letters, letter => listed.push(letter))
+  for number in 0..alphabet_size {
+    invariant listed.size == (letters & ((u32(1) << number) - 1)).count_ones()
+    invariant every i, letter in listed {
+      has_letter(letters, letter) and position_of(letters, letter) == i
+    }
+
+    invariant every letter: Letter {
+      if letter < number and has_letter(letters, letter) {
+        listed.get(position_of(letters, letter)) == letter
+      }
+    }
+
+    proof one_more_letter(letters, Letter(number))
+    if has_letter(letters, Letter(number)) { listed.push(Letter(number)) }
+  }
+
   listed
+}
+
+proof fn one_more_letter(letters: Letters, letter: Letter) {
+  claim (letters & ((u32(1) << (letter + 1)) - 1)).count_ones()
+    == position_of(letters, letter) + Int(has_letter(letters, letter)) by bits
+}
+
+pub proof fn positions_are_in_order(letters: Letters, a: Letter, b: Letter) {
+  require has_letter(letters, a)
+  claim position_of(letters, a) < (letters & all_letters).count_ones() by bits
+  claim if a < b { position_of(letters, a) < position_of(letters, b) } by bits
 }
 
 pub fn spell(letters: [Letter]) -> Text {

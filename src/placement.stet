@@ -1,8 +1,10 @@
 // Lists the ways that the grids of a family can spell each word. A placement is the letters that
 // one path needs in the family's open squares, which are those with a choice of letter.
+part proofs/fields
+
 import sorted/numbers
 import ./family { Family }
-import ./grid { Letter, alphabet_size }
+import ./grid { Grid, Letter, alphabet_size }
 import ./shape { Square, Squares, max_squares }
 import ./trie { Node, Trie }
 
@@ -15,12 +17,60 @@ pub data Field { square: Square, start: Int where 0 <= it < 64, end: Int where 0
 
 // The fields are in order from the lowest bits up. `top_bits` has the highest bit of each, and
 // `other_bits` has the rest.
-pub type Fields { pub readonly list: List<Field>, pub readonly top_bits: u64, other_bits: u64 }
+pub type Fields {
+  pub readonly list: List<Field>,
+  pub readonly top_bits: u64,
+  pub readonly other_bits: u64,
+}
+  claim are_in_order(@list)
+  claim are_packed(@top_bits, @other_bits)
+  claim @top_bits | @other_bits == low_bits(end_of(@list))
+  claim every field in @list { field.lies_in(@top_bits, @other_bits) }
+
+// Each open square has one field, which is wide enough for its letters.
+pub spec fn Fields.is_for(self, members: Family) -> Bool {
+  members.are_open(@list.map(field => field.square))
+    and every field in @list { field.suits(members) }
+}
+
+pub spec fn Field.suits(self, members: Family) -> Bool {
+  @square < members.allowed.size
+    and 1 <= @end - @start <= 5
+    and members.allowed[@square].count_ones() < 1 << (@end - @start)
+}
+
+pub spec fn Field.value_in(self, needed: Placement) -> u64 { (needed & @bits()) >> @start }
+
+// Returns the value that stands for the grid's letter in this field.
+pub spec fn Field.value_for(self, members: Family, board: Grid) -> Int {
+  1 + grid.position_of(members.allowed.get(@square) else 0, board.letters.get(@square) else 0)
+}
+
+// A member's code is the placement that needs all of its letters.
+pub spec fn Fields.code_of(self, members: Family, board: Grid) -> Placement {
+  opaque
+  code_in(@list, members, board)
+}
+
+// Says whether the member with this code has the letters that a placement needs.
+pub spec fn Fields.agree(self, code: Placement, needed: Placement) -> Bool {
+  opaque
+  code & @bits_of(needed) == needed
+}
 
 // Gives these squares fields, from the lowest bits up. Returns none if they don't fit.
 pub fn Fields.new(members: Family, squares: [Square], max_bits: Size = 64) -> Fields? {
+  claim if result is some(fields) and members.are_open(squares) { fields.is_for(members) }
+  claim if result is some(fields) {
+    fields.list.size == squares.size and end_of(fields.list) <= max_bits
+  }
+
   var list = List<Field>(), start = 0
-  for square in squares {
+  for done, square in squares {
+    invariant are_in_order(list) and start == end_of(list) <= max_bits and list.size == done
+    invariant every i, field in list { field.square == squares[i] and field.suits(members) }
+
+    proof width_fits(members.allowed.get(square) else 1)
     end = start + u32(members.allowed[square].count_ones()).bit_width()
     if end > max_bits { return none }
     list.push(Field { square, start, end })
@@ -31,8 +81,16 @@ pub fn Fields.new(members: Family, squares: [Square], max_bits: Size = 64) -> Fi
 }
 
 fn Fields.of_list(take list: List<Field>) -> Fields {
+  proved require are_in_order(list)
+  claim result.list == old list
+
   var top_bits: u64 = 0, other_bits: u64 = 0
-  for field in list {
+  for done, field in list {
+    invariant are_packed(top_bits, other_bits)
+      and top_bits | other_bits == low_bits(end_of(list[..done]))
+    invariant every earlier in list[..done] { earlier.lies_in(top_bits, other_bits) }
+
+    proof field_is_added(top_bits, other_bits, field, list[..done])
     top = u64(1) << (field.end - 1)
     top_bits |= top
     other_bits |= top - (u64(1) << field.start)
@@ -45,23 +103,44 @@ pub fn Fields.bit_count(self) -> Size { @top_bits.bit_width() }
 
 // Drops some fields, and moves the others down into their bits.
 pub fn Fields.without_lowest(self, count: Size) -> Fields {
+  spec dropped = @list[count - 1].end
+  proved require 0 < count <= @list.size and dropped < 64
+  claim result.top_bits == @top_bits >> dropped and result.other_bits == @other_bits >> dropped
+  claim result.list.size == @list.size - count and every i, field in result.list {
+    field.square == @list[count + i].square
+      and field.start == @list[count + i].start - dropped
+      and field.end == @list[count + i].end - dropped
+  }
+
   shift = @list[count - 1].end
-  Fields.of_list(@list[count..].map(field => Field {
+  list = @list[count..].map(field => Field {
     ..field,
     start: field.start - shift,
     end: field.end - shift,
-  }))
+  })
+
+  proof fields_move_down(self, count, list)
+  Fields { list, top_bits: @top_bits >> shift, other_bits: @other_bits >> shift }
 }
 
 // Returns the top bit of each field that isn't 0. Any other bit of a field carries into that one.
 pub inline fn Fields.used_by(self, needed: Placement) -> u64 {
+  claim result == @tops_of(needed)
+
   (((needed & @other_bits) + @other_bits) | needed) & @top_bits
 }
 
 // Returns all the bits of each field that isn't 0. A field has at most five.
 pub inline fn Fields.mask_of(self, needed: Placement) -> u64 {
+  claim result == @bits_of(needed)
+
   var mask = @used_by(needed)
-  for _ in 0..4 { mask |= (mask >> 1) & @other_bits }
+  for count in 0..4 {
+    invariant mask == spread(@tops_of(needed), @other_bits, count)
+
+    mask |= (mask >> 1) & @other_bits
+  }
+
   mask
 }
 
