@@ -30,6 +30,16 @@ pub fn letter_of(character: Char) -> Letter? {
 
 pub inline fn has_letter(letters: Letters, letter: Letter) -> Bool { (letters >> letter) & 1 == 1 }
 
+pub proof fn lowest_letter(letters: Letters) {
+  require letters != 0, letters & ~all_letters == 0
+  claim letters.trailing_zeros() < alphabet_size
+    and has_letter(letters, Letter(letters.trailing_zeros()))
+  claim every letter: Letter {
+    has_letter(letters & (letters - 1), letter)
+      == (has_letter(letters, letter) and letter != letters.trailing_zeros())
+  }
+}
+
 pub inline fn each_letter(letters: Letters, visit: fn(Letter)) {
   var remaining = letters
   while remaining != 0 {

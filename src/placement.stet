@@ -1,11 +1,12 @@
 // Lists the ways that the grids of a family can spell each word. A placement is the letters that
 // one path needs in the family's open squares, which are those with a choice of letter.
-part proofs/fields
+part proofs/fields, proofs/placement
 
 import sorted/numbers
 import ./family { Family }
 import ./grid { Grid, Letter, alphabet_size }
-import ./shape { Square, Squares, max_squares }
+import ./rules { leads_to, score_of, scores_for }
+import ./shape { Square, Squares, has_square, max_squares }
 import ./trie { Node, Trie }
 
 // Each open square has a field of bits. That's 0 if the path doesn't use the square, and otherwise
@@ -148,19 +149,73 @@ pub inline fn Fields.mask_of(self, needed: Placement) -> u64 {
 // the words that have any has an item in `word_ends`.
 pub data Placements { fields: Fields, all: List<Placement>, word_ends: List<u32> }
 
-// A word's placements are in order.
-pub inline fn Placements.each_word(self, visit: fn([Placement])) {
-  var start: u32 = 0
-  for end in @word_ends {
-    visit(@all[start..end])
-    start = end
+pub spec fn Placements.is_tidy(self) -> Bool {
+  every i, end in @word_ends { start_of(@word_ends, i) <= end <= @all.size }
+    and every needed in @all { @fields.hold(needed) }
+}
+
+pub spec fn start_of(word_ends: [u32], word: Int) -> Int { word_ends.get(word - 1) else 0 }
+
+// Says whether the member with this code has one of a word's placements.
+pub spec fn Placements.has_word(self, code: Placement, word: Int) -> Bool {
+  opaque
+  any at, needed in @all {
+    start_of(@word_ends, word) <= at < start_of(@word_ends, word + 1)
+      and @fields.agree(code, needed)
   }
+}
+
+pub spec fn Placements.words_had(self, code: Placement) -> Int {
+  claim 0 <= result <= @word_ends.size
+
+  range_list(0, @word_ends.size).count(word => @has_word(code, word))
+}
+
+// A member has a placement for each word that it spells.
+pub spec fn Placements.cover(self, words: Trie, members: Family) -> Bool {
+  opaque
+  every board: Grid {
+    if members.has(board) {
+      score_of(words, board) <= @words_had(@fields.code_of(members, board))
+    }
+  }
+}
+
+// A member that has all the placements that another has scores at least as much.
+pub spec fn Placements.explain(self, words: Trie, members: Family) -> Bool {
+  opaque
+  every board: Grid {
+    every rival: Grid {
+      if members.has(board) and members.has(rival) and @go_along(members, board, rival) {
+        score_of(words, board) <= score_of(words, rival)
+      }
+    }
+  }
+}
+
+pub spec fn Placements.go_along(self, members: Family, board: Grid, rival: Grid) -> Bool {
+  every needed in @all {
+    if has_letters(@fields, members, board, needed) { has_letters(@fields, members, rival, needed) }
+  }
+}
+
+pub spec fn has_letters(fields: Fields, members: Family, board: Grid, needed: Placement) -> Bool {
+  opaque
+  every field in fields.list {
+    field.value_in(needed) == 0 or field.value_in(needed) == field.value_for(members, board)
+  }
+}
+
+// A word's placements are in order.
+pub fn Placements.of_word(self, word: Size) -> [Placement] {
+  @all[if word == 0 { 0 } else { @word_ends[word - 1] }..@word_ends[word]]
 }
 
 // A path that spells the start of a word. It can go on to the squares in `reach`.
 type Trail { placement: Placement, visited: Squares, reach: Squares }
 
 const no_trail = Trail { placement: 0, visited: 0, reach: 0 }
+const first_trail = Trail { placement: 0, visited: 0, reach: u64.max_value() }
 
 type Walker {
   nodes: [Node],
@@ -172,23 +227,46 @@ type Walker {
   found: List<Placement>,
   word_ends: List<u32>,
   is_sampling: Bool = false,
+  context: ProofOnly<Context>,
+  listed: ProofOnly<List<Listed>> = proof_only([]),
 }
+  claim @nodes == @context.words.nodes
+  claim @context.has_tables(@neighbors, @allowing, @needs)
+  claim @context.has_listed(@listed, @found, @word_ends)
 
 // A sample has one in this many of the prefixes of three letters.
 const sample_stride = 16
 
 // Returns none if the family has more than `max_steps` paths that start a word.
 pub fn find_all(words: Trie, members: Family, fields: Fields, max_steps: Size) -> Placements? {
+  proved require fields.is_for(members)
+  claim if result is some(found) {
+    found.fields == fields
+      and found.is_tidy()
+      and found.cover(words, members)
+      and found.explain(words, members)
+  }
+
   var walker = Walker.new(words, members, fields, max_steps)
+  proof walk_starts(walker.context)
   walker.walk(words.root(), 0, 1, u64.max_value(), 0)
   if walker.steps_left < 0 { return none }
+
+  proof walk_ends(walker.context, walker.listed, Placements {
+    fields,
+    all: walker.found,
+    word_ends: walker.word_ends,
+  })
 
   Placements { fields, all: take walker.found, word_ends: take walker.word_ends }
 }
 
 // Guesses from a sample of the words whether `find_all` would give up, in a fraction of its time.
 pub fn seems_too_large(words: Trie, members: Family, fields: Fields, max_steps: Size) -> Bool {
+  proved require fields.is_for(members)
+
   var walker = Walker.new(words, members, fields, max_steps / sample_stride)
+  proof walk_starts(walker.context)
   walker.is_sampling = true
   walker.walk(words.root(), 0, 1, u64.max_value(), 0)
   walker.steps_left < 0
@@ -197,49 +275,131 @@ pub fn seems_too_large(words: Trie, members: Family, fields: Fields, max_steps: 
 fn Walker.new(words: Trie, members: Family, fields: Fields, max_steps: Size) -> Walker {
   from words
 
-  var walker = Walker {
+  proved require fields.is_for(members)
+  claim result.context == Context { words, members, fields }
+  claim result.trails == [first_trail] and not result.is_sampling
+
+  var allowing = [u64(0); alphabet_size]
+  for letter in 0..alphabet_size {
+    invariant every done in 0..letter { are_allowing(members, Letter(done), allowing[done]) }
+
+    allowing[letter] = squares_allowing(members, Letter(letter))
+  }
+
+  var needs = [[u64(0); max_squares]; alphabet_size]
+  for letter in 0..alphabet_size {
+    invariant every done in 0..letter { are_needs(members, fields, Letter(done), needs[done]) }
+
+    needs[letter] = needs_for(members, fields, Letter(letter))
+  }
+
+  Walker {
     nodes: words.nodes,
     neighbors: members.shape.neighbor_table(),
-    allowing: [0; alphabet_size],
-    needs: [[0; max_squares]; alphabet_size],
-    trails: [Trail { placement: 0, visited: 0, reach: u64.max_value() }],
+    allowing,
+    needs,
+    trails: [first_trail],
     steps_left: max_steps,
     found: [],
     word_ends: [],
+    context: proof_only(Context { words, members, fields }),
+  }
+}
+
+fn squares_allowing(members: Family, letter: Letter) -> Squares {
+  claim are_allowing(members, letter, result)
+
+  var found: Squares = 0
+  for square in 0..members.allowed.size {
+    invariant every other in 0..max_squares {
+      has_square(found, other) == (other < square and members.allows(other, letter))
+    }
+
+    if members.allows(square, letter) { found |= shape.only(square) }
   }
 
-  for square, choices in members.allowed {
-    grid.each_letter(choices, letter => walker.allowing[letter] |= shape.only(square))
+  found
+}
+
+// Returns the placement that needs this letter in each square.
+fn needs_for(members: Family, fields: Fields, letter: Letter) -> [Placement; max_squares] {
+  proved require fields.is_for(members)
+  claim are_needs(members, fields, letter, result)
+
+  var needs = [u64(0); max_squares]
+  for done, field in fields.list {
+    invariant every square in 0..max_squares {
+      needs[square] == 0 or any earlier in fields.list[..done] { earlier.square == square }
+    }
+
+    invariant every earlier in fields.list[..done] {
+      is_need(members, earlier, letter, needs[earlier.square])
+    }
+
+    choices = members.allowed[field.square]
+    if not grid.has_letter(choices, letter) { continue }
+    value = 1 + (choices & ((u32(1) << letter) - 1)).count_ones()
+    proof letter_is_in_range(field, members, letter)
+    proof value_is_placed(fields, done, value, 0)
+    needs[field.square] = u64(value) << field.start
   }
 
-  for field in fields.list {
-    var code: u64 = 0
-    grid.each_letter(members.allowed[field.square], letter => {
-      code += 1
-      walker.needs[letter][field.square] = code << field.start
-    })
-  }
-
-  walker
+  needs
 }
 
 // Follows each letter that can come after a prefix. The prefix's trails are those in `first..end`,
 // and between them they can reach the squares in `reach`.
 simd fn Walker.walk(edit self, node: Node, first: Size, end: Size, reach: Squares, depth: Size) {
+  spec own = (old @trails)[first..end]
+  proved require first <= end <= @trails.size
+  proved require every trail in own { trail.is_sound(@context, node) and trail.reach & ~reach == 0 }
+  claim @goes_on_from(old self, end)
+  claim if @is_thorough() {
+    every letter: Letter { @context.covers(@listed, own, node, letter) }
+  }
+
   var letters = node.next_letters()
+  proof other_letters_are_covered(@context, @listed, own, node)
   while letters != 0 and @steps_left >= 0 {
+    invariant @goes_on_from(old self, end) and letters & ~node.next_letters() == 0
+    invariant if @is_thorough() {
+      every done: Letter {
+        grid.has_letter(letters, done) or @context.covers(@listed, own, node, done)
+      }
+    }
+
+    spec listed_before = @listed
+    proof grid.lowest_letter(letters)
     letter = Letter(letters.trailing_zeros())
     letters &= letters - 1
     targets = @allowing[letter] & reach
     index = node.child(letter)
+    proof unreachable_letter_is_covered(
+      @context,
+      @listed,
+      own,
+      node,
+      letter,
+      @stepper(letter),
+      reach,
+    )
     if targets == 0 or (@is_sampling and depth == 2 and index % sample_stride != 0) { continue }
 
     child = @nodes[index]
     @nodes.prefetch(child.first_child)
     (new_end, next_reach) = @extend(first, end, letter)
+    spec longer = @trails[end..new_end]
+    spec stepper = @stepper(letter)
+    proof longer_trails_are_sound(@context, stepper, own, longer, node, letter)
     if depth >= 2 or not @is_sampling { @steps_left -= new_end - end }
-    if child.is_word() and not @is_sampling { @add_word(end, new_end) }
+    if child.is_word() and not @is_sampling { @add_word(end, new_end, proof_only(index)) }
+    spec listed_between = @listed
+    proof other_letters_are_covered(@context, @listed, longer, child)
     if child.next_letters() != 0 { @walk(child, end, new_end, next_reach, depth + 1) }
+    proof if @is_thorough() {
+      letter_is_covered(@context, stepper, listed_between, @listed, own, longer, node, letter)
+      cover_is_kept(@context, listed_before, @listed, own, node)
+    }
   }
 }
 
@@ -249,19 +409,44 @@ simd fn Walker.walk(edit self, node: Node, first: Size, end: Size, reach: Square
 // How many squares a trail goes on to is hard to predict. So each is written to the end of the list
 // with its untried squares as its reach, and the list only grows over it if it has any.
 inline fn Walker.extend(edit self, first: Size, end: Size, letter: Letter) -> (Size, Squares) {
+  spec own = (old @trails)[first..end]
+  spec stepper = (old self).stepper(letter)
+  proved require first <= end <= @trails.size
+  claim @goes_on_from(old self, end) and @listed == old @listed and @steps_left == old @steps_left
+  claim end <= result.0 <= @trails.size and stepper.is_midway(own, @trails[end..result.0], [])
+  claim every trail in @trails[end..result.0] { trail.reach & ~result.1 == 0 }
+
   targets = @allowing[letter]
   most_each = if first == 0 { targets.count_ones() } else { min(targets.count_ones(), 8) }
   @trails.grow_to(end + (end - first) * most_each + 1, no_trail)
   edit trails = @trails[..]
   var new_end = end, next_reach: Squares = 0
+  spec earlier = trails[..end]
+  proof nothing_is_queued(stepper)
   for from in first..end {
+    invariant end <= new_end <= trails.size and trails[..end] == earlier
+    invariant stepper.is_midway(earlier[first..from], [], trails[end..new_end])
+
+    spec waiting = trails[end..new_end]
     untried = trails[from].reach & targets
     trails[new_end] = Trail { ..trails[from], reach: untried }
     new_end += Int(untried != 0)
+    proof trail_is_queued(
+      stepper,
+      earlier[first..from + 1],
+      earlier[first..from],
+      waiting,
+      trails[end..new_end],
+    )
   }
 
   var at = end
   while at < new_end {
+    invariant end <= at <= new_end <= trails.size and trails[..end] == earlier
+    invariant stepper.is_midway(own, trails[end..at], trails[at..new_end])
+    invariant every done in end..at { trails[done].reach & ~next_reach == 0 }
+
+    spec (stepped, waiting) = (trails[end..at], trails[at..new_end])
     trail = trails[at]
     square = trail.reach.trailing_zeros()
     others = trail.reach & (trail.reach - 1)
@@ -278,26 +463,70 @@ inline fn Walker.extend(edit self, first: Size, end: Size, letter: Letter) -> (S
 
     next_reach |= onward
     at += 1
+    proof trail_steps(stepper, own, stepped, waiting, trails[end..at], trails[at..new_end])
   }
 
   (new_end, next_reach)
 }
 
 // Records the word that the trails in `first..end` spell.
-inline fn Walker.add_word(edit self, first: Size, end: Size) {
-  start = @found.size
-  for trail in @trails[first..end] { @found.push(trail.placement) }
-  numbers.sort_u64s(edit @found[start..])
-  var kept = start + 1
+inline fn Walker.add_word(edit self, first: Size, end: Size, node: ProofOnly<Int>) {
+  spec own = (old @trails)[first..end]
+  proved require first <= end <= @trails.size
+  proved require every trail in own { @context.is_spelling(trail.placement, node) }
+  claim @goes_on_from(old self, end) and @trails == old @trails and @steps_left == old @steps_left
+  claim @context.has_spellings(@listed, own, node)
 
-  // A word with an empty placement is in every member, so its other placements add nothing.
-  if @found[start] != 0 {
-    for index in start + 1..@found.size {
-      @found[kept] = @found[index]
-      kept += Int(@found[kept] != @found[kept - 1])
-    }
+  start = @found.size
+  for done, trail in @trails[first..end] {
+    invariant @found == old @found + own[..done].map(each => each.placement)
+
+    @found.push(trail.placement)
   }
 
+  spec unsorted = @found[start..]
+  kept = start + keep_different(edit @found[start..])
   @found.truncate(kept)
   @word_ends.push(u32(kept))
+  @listed = proof_only(@listed + [Listed { node, placements: @found[start..] }])
+  proof word_is_listed(
+    @context,
+    old @listed,
+    old @found,
+    old @word_ends,
+    own,
+    node,
+    @found[start..],
+  )
+  prove @found == old @found + @found[start..]
+}
+
+// Sorts a word's placements, moves those that matter to the front, and returns how many do.
+inline fn keep_different(edit placements: [Placement]) -> Size {
+  claim result <= placements.size
+  claim every needed in placements[..result] { (old placements).has(needed) }
+  claim placements[..result].has(0)
+    or every needed in old placements { placements[..result].has(needed) }
+
+  numbers.sort_u64s(edit placements)
+  spec sorted = placements
+  proof permutation_has_same_items(sorted, old placements)
+
+  // A word with an empty placement is in every member, so its other placements add nothing.
+  if placements[0] == 0 { return 1 }
+  var kept = 1
+  for index in 1..placements.size {
+    invariant 1 <= kept <= index and placements.size == sorted.size
+    invariant every later in index..sorted.size { placements[later] == sorted[later] }
+    invariant every needed in placements[..kept] { sorted.has(needed) }
+    invariant every needed in sorted[..index] { placements[..kept].has(needed) }
+
+    spec before = placements[..kept]
+    placements[kept] = placements[index]
+    kept += Int(placements[kept] != placements[kept - 1])
+    prove placements[..kept] == before + [sorted[index]]
+      or (placements[..kept] == before and before.has(sorted[index]))
+  }
+
+  kept
 }

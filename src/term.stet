@@ -25,7 +25,10 @@ pub fn from_placements(found: Placements) -> Terms {
   require found.fields.bit_count() <= max_field_bits
 
   var signed = List<u64>(), earlier = Earlier {}
-  found.each_word(placements => add_word(placements, found.fields, edit earlier, edit signed))
+  for word in 0..found.word_ends.size {
+    add_word(found.of_word(word), found.fields, edit earlier, edit signed)
+  }
+
   numbers.sort_u64s(edit signed)
 
   var weights = List.filled(signed.size, i32(0)), count = 0, at = 0

@@ -340,12 +340,14 @@ spec fn code_in(list: [Field], members: Family, board: Grid) -> Placement {
   code_in(list[..list.size - 1], members, board) | last.with_value(last.value_for(members, board))
 }
 
-pub proof fn value_is_in_range(field: Field, members: Family, board: Grid) {
-  require field.suits(members), members.has(board)
-  claim 1 <= field.value_for(members, board) <= members.allowed[field.square].count_ones()
+pub proof fn letter_is_in_range(field: Field, members: Family, letter: Letter) {
+  spec choices = members.allowed[field.square]
 
-  choices = members.allowed[field.square]
-  grid.positions_are_in_order(choices, board.letters[field.square], 0)
+  require field.suits(members), members.allows(field.square, letter)
+
+  claim 0 <= grid.position_of(choices, letter) < choices.count_ones()
+
+  grid.positions_are_in_order(choices, letter, 0)
   prove choices & grid.all_letters == choices
 }
 
@@ -360,7 +362,7 @@ proof fn code_is_built(fields: Fields, members: Family, board: Grid, count: Int)
   if count > 0 {
     code_is_built(fields, members, board, count - 1)
     field = fields.list[count - 1]
-    value_is_in_range(field, members, board)
+    letter_is_in_range(field, members, board.letters[field.square])
     prove fields.list[..count][..count - 1] == fields.list[..count - 1]
     value_is_placed(
       fields,
@@ -380,4 +382,60 @@ pub proof fn code_has_letters(fields: Fields, members: Family, board: Grid) {
   unfold fields.code_of(members, board)
   code_is_built(fields, members, board, fields.list.size)
   prove fields.list[..fields.list.size] == fields.list
+}
+
+pub spec fn is_one_bit(bit: u64) -> Bool { bit != 0 and bit & (bit -% 1) == 0 }
+
+// Says whether this is the highest of the bits.
+pub spec fn is_highest(bit: u64, bits: u64) -> Bool {
+  is_one_bit(bit) and bits & ~(bit -% 1) == bit
+}
+
+pub proof fn width_finds_highest(bits: u64) {
+  claim bits == 0
+    or (1 <= bits.bit_width() <= 64 and is_highest(u64(1) << (bits.bit_width() - 1), bits))
+  claim bits != 0 or bits.bit_width() == 0
+}
+
+// Says whether a mask has the bits of the lowest fields, and of no part of another.
+pub spec fn is_cut(other: u64, mask: u64) -> Bool {
+  mask & (mask +% 1) == 0 and other & mask & ~(mask >> 1) == 0
+}
+
+pub proof fn cut_keeps_fields(top: u64, other: u64, cut: u64, needed: Placement) {
+  require top & other == 0, is_cut(other, cut)
+  claim whole(top, other, needed & cut) == whole(top, other, needed) & cut by bits
+}
+
+pub proof fn used_field_is_whole(top: u64, other: u64, bits: u64, needed: Placement) {
+  require are_packed(top, other), is_field(top, other, bits), needed & bits != 0
+  claim whole(top, other, needed) & bits == bits by bits
+}
+
+// Returns the bits up to and including this one.
+pub spec fn up_to(bit: u64) -> u64 { bit | (bit -% 1) }
+
+// `bits` are those of the field that has this top bit.
+pub proof fn top_bit_has_field(top: u64, other: u64, bit: u64, bits: u64) {
+  require are_packed(top, other), is_one_bit(bit), bit & top != 0, bits == whole(top, other, bit)
+  claim is_field(top, other, bits) and bits & ~(bits >> 1) == bit by bits
+}
+
+pub proof fn field_has_cuts(top: u64, other: u64, bit: u64, bits: u64) {
+  require top & other == 0, is_field(top, other, bits), bits & ~(bits >> 1) == bit
+  claim is_cut(other, up_to(bit)) and is_cut(other, (bit -% 1) & ~bits) by bits
+  claim up_to(bit) & ~((bit -% 1) & ~bits) == bits
+    and ((bit -% 1) & ~bits) & ~up_to(bit) == 0 by bits
+}
+
+pub proof fn used_field_has_top(top: u64, other: u64, bits: u64, needed: Placement) {
+  require top & other == 0, is_field(top, other, bits)
+  claim (tops(top, other, needed) & bits != 0) == (needed & bits != 0) by bits
+}
+
+pub proof fn highest_field_is_last(top: u64, other: u64, bit: u64, needed: Placement) {
+  require are_packed(top, other),
+    needed & ~(top | other) == 0,
+    is_highest(bit, tops(top, other, needed))
+  claim needed & ~up_to(bit) == 0 and bit & top != 0 by bits
 }

@@ -47,6 +47,13 @@ pub proof fn score_is_size(words: Trie, board: Grid, nodes: [Int]) {
   pigeonhole(scoring, node => node, nodes)
 }
 
+pub spec fn scoring_nodes(words: Trie, board: Grid) -> [Int] {
+  claim result.size == score_of(words, board) and result.all_distinct(node => node)
+  claim every node in result { scores_for(words, board, node) }
+
+  range_list(0, words.nodes.size).filter(node => scores_for(words, board, node))
+}
+
 pub proof fn score_is_in_range(words: Trie, board: Grid) {
   claim 0 <= score_of(words, board) <= words.word_count
 
