@@ -8,6 +8,10 @@ pub type Lane = Int where 0 <= it < lane_count
 // A set of lanes, in which lane n is bit n.
 pub type Lanes = u16
 
+pub spec fn has_lane(lanes: Lanes, lane: Int) -> Bool {
+  0 <= lane < lane_count and (lanes >> lane) & 1 == 1
+}
+
 pub inline fn of(value: fn(Lane) -> u32) -> Row {
   var made = [u32(0); lane_count]
   for lane in 0..lane_count { made[lane] = value(lane) }
@@ -25,8 +29,14 @@ pub inline fn store(edit items: [u32], at: Size, values: Row) {
 }
 
 pub inline fn lanes_where(is_wanted: fn(Lane) -> Bool) -> Lanes {
+  claim every lane in 0..lane_count { has_lane(result, lane) == is_wanted(lane) }
+
   var found: Lanes = 0
   for lane in 0..lane_count {
+    invariant every other in 0..lane_count {
+      has_lane(found, other) == (other < lane and is_wanted(other))
+    }
+
     found |= if is_wanted(lane) { u16(1) << lane } else { 0 }
   }
 

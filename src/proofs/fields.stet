@@ -439,3 +439,51 @@ pub proof fn highest_field_is_last(top: u64, other: u64, bit: u64, needed: Place
     is_highest(bit, tops(top, other, needed))
   claim needed & ~up_to(bit) == 0 and bit & top != 0 by bits
 }
+
+// Says whether a mask has all of each field's bits or none.
+pub spec fn is_whole(other: u64, mask: u64) -> Bool { (mask ^ (mask >> 1)) & other == 0 }
+
+pub proof fn mask_is_whole(top: u64, other: u64, needed: Placement) {
+  spec mask = whole(top, other, needed)
+
+  require are_packed(top, other)
+
+  claim is_whole(other, mask) and mask & ~(top | other) == 0 by bits
+  claim needed & (top | other) & ~mask == 0 and mask & top == tops(top, other, needed) by bits
+}
+
+pub proof fn masks_join(top: u64, other: u64, a: Placement, b: Placement) {
+  require top & other == 0
+  claim whole(top, other, a | b) == whole(top, other, a) | whole(top, other, b)
+
+  tops_join(top, other, a, b)
+  spreads_join(other, tops(top, other, a), tops(top, other, b))
+}
+
+proof fn tops_join(top: u64, other: u64, a: Placement, b: Placement) {
+  require top & other == 0
+  claim tops(top, other, a | b) == tops(top, other, a) | tops(top, other, b) by bits
+}
+
+proof fn spreads_join(other: u64, a: u64, b: u64) {
+  claim spread(a | b, other, 4) == spread(a, other, 4) | spread(b, other, 4) by bits
+}
+
+pub proof fn mask_keeps_fields(top: u64, other: u64, mask: u64, needed: Placement) {
+  require top & other == 0, is_whole(other, mask)
+  claim tops(top, other, needed & mask) == tops(top, other, needed) & mask
+  claim whole(top, other, needed & mask) == whole(top, other, needed) & mask
+
+  tops_are_masked(top, other, mask, needed)
+  spread_is_masked(other, mask, tops(top, other, needed))
+}
+
+proof fn tops_are_masked(top: u64, other: u64, mask: u64, needed: Placement) {
+  require top & other == 0, is_whole(other, mask)
+  claim tops(top, other, needed & mask) == tops(top, other, needed) & mask by bits
+}
+
+proof fn spread_is_masked(other: u64, mask: u64, bits: u64) {
+  require is_whole(other, mask)
+  claim spread(bits & mask, other, 4) == spread(bits, other, 4) & mask by bits
+}
