@@ -2,11 +2,13 @@
 // one in each lane of a vector.
 //
 // A lane's bound is the one that src/bound.stet describes, for the terms that agree with the lane.
+part proofs/stack
+
 import ./family { Family }
 import ./grid { Letter }
-import ./placement { Field, Fields, Placement }
+import ./placement { Field, Fields, Placement, is_whole, tops, up_to, whole }
 import ./row
-import ./shape { Square }
+import ./shape { Square, has_square }
 import ./term { Terms }
 
 pub const max_lanes = 64
@@ -18,10 +20,14 @@ pub type Lanes = u64
 
 const every_lane: Lanes = u64.max_value()
 
-// Vectors add floats with no test for overflow, and these hold every whole number up to max_weight
-// exactly. No total is above that, since the sizes of all the weights don't add up to more.
-type Bounds = [F32; max_lanes]
+// Vectors can't test for overflow, so these are added with wrapping. It's proved that they never
+// wrap, since the sizes of all the weights add up to at most max_weight.
+pub type Bounds = [i32; max_lanes]
 const max_weight = 1 << 24
+const no_bounds: Bounds = [0; max_lanes]
+
+// A field has at least two bits, so a term is under at most 32 choices.
+const max_levels = 33
 
 // One of a stage's squares. Lane n gives it the letter at `n / stride % letters.size`.
 pub data Digit { square: Square, letters: List<Letter>, stride: Size }
@@ -34,7 +40,7 @@ pub type Stage {
   pub readonly lane_count: Size,
   bit_count: Int where 0 <= it < 64,
   agreeing: List<Lanes>,  // For each value of those bits, it has the lanes with the letters needed.
-  later: Fields,          // These are the fields that are left, moved down to the lowest bits.
+  pub readonly later: Fields,  // These are the fields that are left, moved down to the lowest bits.
 }
 
 // Groups a family's fields into stages, from the lowest up.
@@ -80,6 +86,30 @@ pub type StageTerms {
   lanes: List<Lanes>,
   rests: List<Placement>,
   weights: List<i32>,
+}
+
+// `later` has the fields that the terms' rests are for.
+pub spec fn StageTerms.suit(self, later: Fields) -> Bool {
+  @size <= min(@lanes.size, min(@rests.size, @weights.size))
+    and term.are_tidy(later, @rests[..@size])
+    and heft(@weights[..@size]) <= max_weight
+}
+
+spec fn heft(weights: [i32]) -> Int { weights.sum(weight => Int(weight).abs()) }
+
+// Adds up the weights in a lane, for the member that has this code in the later fields.
+pub spec fn StageTerms.total(self, later: Fields, lane: Lane, code: Placement) -> Int {
+  @total_before(@size, later, lane, code)
+}
+
+spec fn StageTerms.total_before(self, end: Int, later: Fields, lane: Lane, code: Placement) -> Int {
+  decreases end
+
+  if end <= 0 { return 0 }
+  counts =
+    has_square(@lanes.get(end - 1) else 0, lane) and later.agree(code, @rests.get(end - 1) else 0)
+  @total_before(end - 1, later, lane, code)
+    + if counts { Int(@weights.get(end - 1) else 0) } else { 0 }
 }
 
 pub fn StageTerms.new() -> StageTerms { StageTerms { size: 0, lanes: [], rests: [], weights: [] } }
@@ -169,58 +199,111 @@ inline fn pick(sets: [Lanes], bit: Lanes, edit picks: [u32]) -> Size {
 //
 // The terms are in the order of a walk through the tree of sums and choices, so only the nodes on
 // the way to the current one have to be kept.
-pub simd fn Stage.bounds(self, terms: StageTerms) -> [Int; max_lanes] {
+pub simd fn Stage.bounds(self, terms: StageTerms) -> Bounds {
+  proved require terms.suit(@later)
+  claim every lane: Lane {
+    every code: Placement { terms.total(@later, lane, code) <= result[lane] }
+  }
+
   // For each choice on the way, these have the sum that it's in so far, and its best child so far.
   // Past `depth`, they're all 0.
-  var outer = [[F32(0); max_lanes]; 33], best = [[F32(0); max_lanes]; 33], depth = 0
-  var sum = [F32(0); max_lanes], last: Placement = 0, last_used: u64 = 0
+  var outer = [no_bounds; max_levels], best = [no_bounds; max_levels], depth = 0
+  var sum = no_bounds, last: Placement = 0, last_used: u64 = 0
   (lanes, weights) = (terms.lanes[..terms.size], terms.weights[..terms.size])
   fields = @later
+  proof stacks_start(Stacks { outer, best, sum, depth }, terms, fields)
   for index, rest in terms.rests[..terms.size] {
+    invariant last == if index == 0 { 0 } else { terms.rests[index - 1] }
+    invariant last_used == fields.tops_of(last) and depth == last_used.count_ones()
+    invariant Stacks { outer, best, sum, depth }.cover(terms, fields, index, last)
+
     if rest != last {
       // The highest field that differs is where the two terms' ways part.
       used = fields.used_by(rest)
       parting = u64(1) << (fields.used_by(rest ^ last).bit_width() - 1)
-      for _ in 0..(last_used & (parting - 1)).count_ones() {
+      proof placement.width_finds_highest(fields.tops_of(rest ^ last))
+      for closed in 0..(last_used & (parting - 1)).count_ones() {
+        invariant depth == last_used.count_ones() - closed
+        invariant Stacks { outer, best, sum, depth }.cover(terms, fields, index, last)
+
+        spec open = Stacks { outer, best, sum, depth }
         depth -= 1
         close(edit sum, edit outer[depth], edit best[depth])
+        proof stacks_close(open, Stacks { outer, best, sum, depth }, terms, fields, index, last)
       }
 
+      spec before = Stacks { outer, best, sum, depth }
       if last_used & parting != 0 {
-        edit choice = best[depth - 1]
-        for lane in 0..max_lanes { choice[lane] = larger(choice[lane], sum[lane]) }
+        keep_larger(edit best[depth - 1], sum)
       } else {
         outer[depth] = sum
         depth += 1
       }
 
       depth += (used & (parting - 1)).count_ones()
-      sum = [F32(0); max_lanes]
+      sum = no_bounds
+      proof stacks_turn(
+        before,
+        Stacks { outer, best, sum, depth },
+        terms,
+        fields,
+        index,
+        last,
+        parting,
+      )
       (last, last_used) = (rest, used)
     }
 
-    (agreeing, weight) = (lanes[index], F32(weights[index]))
-    for lane in 0..max_lanes {
-      sum[lane] = if (agreeing >> lane) & 1 == 1 { sum[lane] + weight } else { sum[lane] }
-    }
+    spec without = Stacks { outer, best, sum, depth }
+    add_weight(edit sum, lanes[index], weights[index])
+    proof stacks_add(without, Stacks { outer, best, sum, depth }, terms, fields, index)
   }
 
-  for level in reverse 0..depth { close(edit sum, edit outer[level], edit best[level]) }
-  var totals = [0; max_lanes]
+  for level in reverse 0..depth {
+    invariant Stacks { outer, best, sum, depth: level }.cover(terms, fields, terms.size, last)
+
+    spec open = Stacks { outer, best, sum, depth: level + 1 }
+    close(edit sum, edit outer[level], edit best[level])
+    proof stacks_close(
+      open,
+      Stacks { outer, best, sum, depth: level },
+      terms,
+      fields,
+      terms.size,
+      last,
+    )
+  }
+
+  proof stacks_end(Stacks { outer, best, sum, depth: 0 }, terms, fields, last)
+  sum
+}
+
+inline fn add_weight(edit sum: Bounds, agreeing: Lanes, weight: i32) {
+  claim every lane: Lane {
+    sum[lane]
+      == if has_square(agreeing, lane) { (old sum)[lane] +% weight } else { (old sum)[lane] }
+  }
+
   for lane in 0..max_lanes {
-    totals[lane] = sum[lane].to_int() else panic("a bound is a whole number")
+    sum[lane] = if (agreeing >> lane) & 1 == 1 { sum[lane] +% weight } else { sum[lane] }
   }
+}
 
-  totals
+inline fn keep_larger(edit best: Bounds, sum: Bounds) {
+  claim every lane: Lane { best[lane] == max((old best)[lane], sum[lane]) }
+
+  for lane in 0..max_lanes { best[lane] = max(best[lane], sum[lane]) }
 }
 
 // Ends a choice whose last child is `sum`, and goes back to the sum that it's in.
 inline fn close(edit sum: Bounds, edit outer: Bounds, edit best: Bounds) {
-  for lane in 0..max_lanes { sum[lane] = outer[lane] + larger(best[lane], sum[lane]) }
-  outer = [F32(0); max_lanes]
-  best = [F32(0); max_lanes]
-}
+  claim every lane: Lane {
+    sum[lane] == (old outer)[lane] +% max((old best)[lane], (old sum)[lane])
+  }
 
-inline fn larger(a: F32, b: F32) -> F32 {
-  if a > b { a } else { b }
+  claim outer == no_bounds and best == no_bounds
+
+  for lane in 0..max_lanes { sum[lane] = outer[lane] +% max(best[lane], sum[lane]) }
+  outer = no_bounds
+  best = no_bounds
 }
