@@ -28,10 +28,14 @@ pub type Fields {
   claim @top_bits | @other_bits == low_bits(end_of(@list))
   claim every field in @list { field.lies_in(@top_bits, @other_bits) }
 
-// Each open square has one field, which is wide enough for its letters.
+// The fields suit the family, and each open square has one.
 pub spec fn Fields.is_for(self, members: Family) -> Bool {
-  members.are_open(@list.map(field => field.square))
-    and every field in @list { field.suits(members) }
+  members.are_open(@list.map(field => field.square)) and @suit(members)
+}
+
+// Each field is for a square of its own, and is wide enough for its letters.
+pub spec fn Fields.suit(self, members: Family) -> Bool {
+  @list.all_distinct(field => field.square) and every field in @list { field.suits(members) }
 }
 
 pub spec fn Field.suits(self, members: Family) -> Bool {
@@ -102,16 +106,24 @@ fn Fields.of_list(take list: List<Field>) -> Fields {
 
 pub fn Fields.bit_count(self) -> Size { @top_bits.bit_width() }
 
+// Says whether these are what's left of some fields without the lowest `count`.
+pub spec fn Fields.follow(self, all: Fields, count: Int) -> Bool {
+  if not 0 < count <= all.list.size or all.list[count - 1].end >= 64 { return false }
+  shift = all.list[count - 1].end
+  @top_bits == all.top_bits >> shift
+    and @other_bits == all.other_bits >> shift
+    and @list.size == all.list.size - count
+    and every i, field in @list {
+      field.square == all.list[count + i].square
+        and field.start == all.list[count + i].start - shift
+        and field.end == all.list[count + i].end - shift
+    }
+}
+
 // Drops some fields, and moves the others down into their bits.
 pub fn Fields.without_lowest(self, count: Size) -> Fields {
-  spec dropped = @list[count - 1].end
-  proved require 0 < count <= @list.size and dropped < 64
-  claim result.top_bits == @top_bits >> dropped and result.other_bits == @other_bits >> dropped
-  claim result.list.size == @list.size - count and every i, field in result.list {
-    field.square == @list[count + i].square
-      and field.start == @list[count + i].start - dropped
-      and field.end == @list[count + i].end - dropped
-  }
+  proved require 0 < count <= @list.size and @list[count - 1].end < 64
+  claim result.follow(self, count)
 
   shift = @list[count - 1].end
   list = @list[count..].map(field => Field {

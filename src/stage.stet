@@ -2,10 +2,10 @@
 // one in each lane of a vector.
 //
 // A lane's bound is the one that src/bound.stet describes, for the terms that agree with the lane.
-part proofs/stack
+part proofs/stack, proofs/stage
 
 import ./family { Family }
-import ./grid { Letter }
+import ./grid { Grid, Letter }
 import ./placement { Field, Fields, Placement, is_whole, tops, up_to, whole }
 import ./row
 import ./shape { Square, has_square }
@@ -32,7 +32,30 @@ const max_levels = 33
 // One of a stage's squares. Lane n gives it the letter at `n / stride % letters.size`.
 pub data Digit { square: Square, letters: List<Letter>, stride: Size }
 
-pub fn Digit.position_in(self, lane: Lane) -> Size { lane / @stride % @letters.size }
+pub fn Digit.position_in(self, lane: Lane) -> Size {
+  claim result == @position(lane)
+
+  lane / @stride % @letters.size
+}
+
+pub spec fn Digit.position(self, lane: Int) -> Int {
+  opaque
+  if @stride > 0 and @letters.size > 0 { lane / @stride % @letters.size } else { 0 }
+}
+
+// Returns the lane that gives this square the letter at `position`, and the others what `lane`
+// does.
+pub spec fn Digit.lane_with(self, lane: Int, position: Int) -> Int {
+  lane + (position - @position(lane)) * @stride
+}
+
+// Says whether a lane gives each of the squares the grid's letter.
+pub spec fn gives(digits: [Digit], lane: Int, board: Grid) -> Bool {
+  every digit in digits {
+    digit.letters.get(digit.position(lane)) is some(letter)
+      and board.letters.get(digit.square) == letter
+  }
+}
 
 // A stage has the lowest fields that the earlier ones left, which take `bit_count` bits.
 pub type Stage {
@@ -41,13 +64,44 @@ pub type Stage {
   bit_count: Int where 0 <= it < 64,
   agreeing: List<Lanes>,  // For each value of those bits, it has the lanes with the letters needed.
   pub readonly later: Fields,  // These are the fields that are left, moved down to the lowest bits.
+  pub readonly fields: ProofOnly<Fields>,
+  pub readonly members: ProofOnly<Family>,
+}
+  claim @fields.suit(@members) and @later.follow(@fields, @digits.size)
+  claim @bit_count == @fields.list[@digits.size - 1].end
+  claim are_for(@digits, @fields, @members)
+  claim @lane_count <= max_lanes and count_lanes(@digits, @lane_count, @members)
+  claim is_table(@agreeing, @fields, @digits, @digits.size, @lane_count)
+    and @agreeing.size == 1 << @bit_count
+
+// Each stage has the fields that the one before it leaves, and the last leaves none.
+pub spec fn are_chained(stages: [Stage], members: Family) -> Bool {
+  every level, each in stages {
+    each.members == members
+      and if level + 1 < stages.size {
+        stages[level + 1].fields == each.later
+      } else {
+        each.later.list.is_empty()
+      }
+  }
 }
 
 // Groups a family's fields into stages, from the lowest up.
 pub fn all_for(members: Family, fields: Fields, lane_limit: Size = max_lanes) -> List<Stage> {
+  proved require fields.suit(members) and placement.end_of(fields.list) < 64
+  claim are_chained(result, members) and (result.is_empty() or result[0].fields == fields)
+
   var stages = List<Stage>(), left = fields
   while not left.list.is_empty() {
+    invariant left.suit(members) and placement.end_of(left.list) < 64
+    invariant if stages.is_empty() { left == fields } else { stages[0].fields == fields }
+    invariant every level, each in stages {
+      each.members == members
+        and each.later == if level + 1 < stages.size { stages[level + 1].fields } else { left }
+    }
+
     next = Stage.new(members, left, lane_limit)
+    proof later_fields_suit(next)
     left = next.later
     stages.push(next)
   }
@@ -56,27 +110,118 @@ pub fn all_for(members: Family, fields: Fields, lane_limit: Size = max_lanes) ->
 }
 
 fn Stage.new(members: Family, fields: Fields, lane_limit: Size) -> Stage {
+  require lane_limit <= max_lanes
+  proved require fields.suit(members) and placement.end_of(fields.list) < 64
+  claim result.fields == fields and result.members == members
+
+  (digits, lane_count) = digits_for(members, fields, lane_limit)
+  bit_count = fields.list[digits.size - 1].end
+  proof placement.fields_are_apart(fields.list, digits.size - 1, fields.list.size - 1)
+  Stage {
+    lane_count,
+    bit_count,
+    agreeing: agreeing_lanes(fields, digits, lane_count, proof_only(members)),
+    later: fields.without_lowest(digits.size),
+    digits,
+    fields: proof_only(fields),
+    members: proof_only(members),
+  }
+}
+
+// Takes as many of the lowest fields as there are lanes for, and returns how many lanes they use.
+fn digits_for(members: Family, fields: Fields, lane_limit: Size) -> (List<Digit>, Size) {
+  proved require fields.suit(members) and lane_limit <= max_lanes
+  claim are_for(result.0, fields, members)
+  claim result.1 <= max_lanes and count_lanes(result.0, result.1, members)
+
   var digits = List<Digit>(), lane_count = 1
-  for field in fields.list {
+  proof one_lane_at_first(members)
+  for done, field in fields.list {
+    invariant digits.size == done and are_for(digits, fields, members)
+    invariant 1 <= lane_count <= max_lanes and count_lanes(digits, lane_count, members)
+
     letters = grid.list_letters(members.allowed[field.square])
+    proof letters_are_few(members.allowed[field.square])
     if lane_count > 1 and lane_count * letters.size > lane_limit { break }
+    spec (before, lanes_before) = (digits, lane_count)
     for edit digit in digits { digit.stride *= letters.size }
     lane_count *= letters.size
     digits.push(Digit { square: field.square, letters, stride: 1 })
+    proof digit_is_added(before, lanes_before, digits, members)
   }
 
+  (digits, lane_count)
+}
+
+fn agreeing_lanes(
+  fields: Fields,
+  digits: [Digit],
+  lane_count: Size,
+  members: ProofOnly<Family>,
+) -> List<Lanes> {
+  proved require are_for(digits, fields, members)
+    and lane_count <= max_lanes
+    and placement.end_of(fields.list) < 64
+  claim is_table(result, fields, digits, digits.size, lane_count)
+  claim result.size == 1 << placement.end_of(fields.list[..digits.size])
+
   var agreeing: List<Lanes> = [every_lane]
+  proof table_starts(fields, digits, lane_count)
   for index, digit in digits {
-    var with_letter = [u64(0); 32]
-    for lane in 0..lane_count { with_letter[1 + digit.position_in(lane)] |= u64(1) << lane }
+    invariant is_table(agreeing, fields, digits, index, lane_count)
+    invariant agreeing.size == 1 << placement.end_of(fields.list[..index])
+
+    with_letter = digit.lanes_by_value(lane_count)
     field = fields.list[index]
+    proof placement.fields_are_apart(fields.list, index, fields.list.size - 1)
+    proof table_widens(agreeing, fields, digits, index, lane_count)
+    proof shift_of_sum(field.start, field.end - field.start)
     for code in 1..1 << (field.end - field.start) {
-      for lower in 0..1 << field.start { agreeing.push(agreeing[lower] & with_letter[code]) }
+      invariant is_table(agreeing, fields, digits, index + 1, lane_count)
+        and agreeing.size == code * (1 << field.start)
+
+      for lower in 0..1 << field.start {
+        invariant is_table(agreeing, fields, digits, index + 1, lane_count)
+          and agreeing.size == code * (1 << field.start) + lower
+
+        proof table_grows(
+          agreeing,
+          fields,
+          digits,
+          index,
+          lane_count,
+          code,
+          lower,
+          with_letter[code],
+        )
+        agreeing.push(agreeing[lower] & with_letter[code])
+      }
     }
   }
 
-  bit_count = fields.list[digits.size - 1].end
-  Stage { lane_count, bit_count, agreeing, later: fields.without_lowest(digits.size), digits }
+  agreeing
+}
+
+// For each value of the square's field, returns the lanes that give it that letter.
+fn Digit.lanes_by_value(self, lane_count: Size) -> [Lanes; 32] {
+  claim every value in 0..32 {
+    every lane: Lane {
+      has_square(result[value], lane) == (lane < lane_count and value == 1 + @position(lane))
+    }
+  }
+
+  var with_letter = [u64(0); 32]
+  for done in 0..lane_count {
+    invariant every value in 0..32 {
+      every lane: Lane {
+        has_square(with_letter[value], lane) == (lane < done and value == 1 + @position(lane))
+      }
+    }
+
+    with_letter[1 + @position_in(done)] |= u64(1) << done
+  }
+
+  with_letter
 }
 
 // Terms as a stage sees them. Each has the lanes that agree with it, and what it needs of the later
@@ -114,10 +259,48 @@ spec fn StageTerms.total_before(self, end: Int, later: Fields, lane: Lane, code:
 
 pub fn StageTerms.new() -> StageTerms { StageTerms { size: 0, lanes: [], rests: [], weights: [] } }
 
+// Adds up a member's terms, if it has the lane's letters in this stage's squares.
+pub spec fn Stage.total(self, terms: StageTerms, lane: Lane, board: Grid) -> Int {
+  terms.total(@later, lane, @later.code_of(@members, board))
+}
+
+pub spec fn Stage.has(self, lane: Lane, board: Grid) -> Bool {
+  lane < @lane_count and @members.has(board) and gives(@digits, lane, board)
+}
+
+// Says whether these are the same terms as some that still have this stage's fields.
+pub spec fn Stage.has_split(
+  self,
+  terms: StageTerms,
+  placements: [Placement],
+  weights: [i32],
+) -> Bool {
+  opaque
+  every lane: Lane {
+    every board: Grid {
+      if @has(lane, board) {
+        @total(terms, lane, board)
+          == term.total_of(@fields, placements, weights, @fields.code_of(@members, board))
+      }
+    }
+  }
+}
+
+pub spec fn StageTerms.treat_alike(self, lanes: Lanes) -> Bool {
+  opaque
+  every index in 0..min(@size, @lanes.size) {
+    @lanes[index] == every_lane or @lanes[index] & lanes == 0
+  }
+}
+
 // Returns the lanes that some term needs a letter of. All the others have the very same terms.
 pub simd fn StageTerms.particular_lanes(self) -> Lanes {
+  claim @treat_alike(~result)
+
   var found: Lanes = 0
-  for lanes in @lanes[..@size] {
+  for done, lanes in @lanes[..@size] {
+    invariant every index in 0..done { @lanes[index] == every_lane or @lanes[index] & ~found == 0 }
+
     found |= if lanes == every_lane { 0 } else { lanes }
   }
 
@@ -126,69 +309,157 @@ pub simd fn StageTerms.particular_lanes(self) -> Lanes {
 
 // Takes a family's terms, for its first stage. Returns none if they're too heavy to add up exactly.
 pub fn Stage.take_terms(self, take terms: Terms) -> StageTerms? {
+  proved require terms.weights.size == terms.placements.size
+    and term.are_tidy(@fields, terms.placements)
+  claim if result is some(made) {
+    made.suit(@later) and @has_split(made, (old terms).placements, (old terms).weights)
+  }
+
   if terms.weights.sum(weight => Int(weight).abs()) > max_weight { return none }
 
   Terms { placements, weights } = take terms
   size = weights.size
   var made = StageTerms { size, lanes: [], rests: placements, weights }
+  prove made.rests[..size] == (old terms).placements and made.weights[..size] == (old terms).weights
   @split(edit made)
   made
 }
 
 // Moves this stage's fields out of the terms' rests.
 inline fn Stage.split(self, edit terms: StageTerms) {
+  spec placements = (old terms).rests[..(old terms).size]
+  spec weights = (old terms).weights[..(old terms).size]
+  proved require terms.size <= min(terms.rests.size, terms.weights.size)
+  proved require term.are_tidy(@fields, placements) and heft(weights) <= max_weight
+  claim terms.suit(@later) and @has_split(terms, placements, weights)
+
   terms.lanes.grow_to(terms.size.round_up(row.lane_count), 0)
   (agreeing, bit_count) = (@agreeing[..], @bit_count)
   own_bits = (u64(1) << bit_count) - 1
   edit lanes = terms.lanes[..]
-  for index, edit rest in terms.rests[..terms.size] {
-    lanes[index] = agreeing[Int(rest & own_bits)]
-    rest >>= bit_count
+  edit rests = terms.rests[..terms.size]
+  for index in 0..rests.size {
+    invariant every done in 0..index { @splits(placements[done], lanes[done], rests[done]) }
+    invariant every later in index..rests.size { rests[later] == placements[later] }
+
+    lanes[index] = agreeing[Int(rests[index] & own_bits)]
+    rests[index] >>= bit_count
   }
 
   lanes[terms.size..terms.size.round_up(row.lane_count)].fill(0)
+  proof terms_are_split(self, terms, placements, weights)
 }
 
 // Sets `narrowed` to this stage's terms, for one lane of the stage before it. Those that have
 // become the same are next to each other, and are added up.
 pub simd fn Stage.narrow(self, earlier: StageTerms, lane: Lane, edit narrowed: StageTerms) {
+  proved require earlier.suit(@fields)
+  claim narrowed.suit(@later)
+  claim every own: Lane {
+    every board: Grid {
+      if @has(own, board) {
+        @total(narrowed, own, board)
+          == earlier.total(@fields, lane, @fields.code_of(@members, board))
+      }
+    }
+  }
+
   bit = u64(1) << lane
   var end = 0, last: Placement = 0, weight: i32 = 0, picks = [u32(0); batch_size + row.lane_count]
+  spec source = Source { terms: earlier, fields: @fields, lane }
+  spec var seen = 0
+  proof narrowing_starts(source)
   for start in 0..earlier.size by batch_size {
+    invariant 0 <= seen <= min(start, earlier.size) and source.skips(seen, start)
+    invariant is_kept(narrowed.rests, narrowed.weights, end, last, weight)
+    invariant source.gives(seen, Narrowed {
+      placements: narrowed.rests[..end],
+      weights: narrowed.weights[..end],
+      last,
+      weight,
+    })
+
     count = pick(
       earlier.lanes[start..min(start + batch_size, earlier.size.round_up(row.lane_count))],
       bit,
       edit picks,
     )
+    spec (rests_before, weights_before) = (narrowed.rests[..end], narrowed.weights[..end])
     narrowed.rests.grow_to(end + count + 1, 0)
     narrowed.weights.grow_to(end + count + 1, 0)
+    prove narrowed.rests[..end] == rests_before and narrowed.weights[..end] == weights_before
     edit new_rests = narrowed.rests[..]
     edit new_weights = narrowed.weights[..new_rests.size]
     (rests, weights) = (earlier.rests[start..earlier.size], earlier.weights[start..earlier.size])
-    for index in picks[..count] {
+    proof gaps_are_skipped(source, start, picks[..count])
+    for done, index in picks[..count] {
+      invariant 0 <= seen <= min(start + reached(picks[..count], done), earlier.size)
+      invariant source.skips(seen, start + reached(picks[..count], done))
+      invariant is_kept(new_rests, new_weights, end, last, weight)
+      invariant source.gives(seen, Narrowed {
+        placements: new_rests[..end],
+        weights: new_weights[..end],
+        last,
+        weight,
+      })
+
+      spec was = Narrowed {
+        placements: new_rests[..end],
+        weights: new_weights[..end],
+        last,
+        weight,
+      }
+
       is_new = rests[index] != last
       end += Int(is_new & (weight != 0))
       weight = (weight & (i32(Int(is_new)) - 1)) + weights[index]
       last = rests[index]
       (new_rests[end], new_weights[end]) = (last, weight)
+      proof term_is_taken(source, seen, start + index, was, Narrowed {
+        placements: new_rests[..end],
+        weights: new_weights[..end],
+        last,
+        weight,
+      })
+
+      spec seen = start + index + 1
     }
   }
 
   narrowed.size = end + Int(weight != 0)
+  spec (placements, weights) = (narrowed.rests[..narrowed.size], narrowed.weights[..narrowed.size])
+  proof narrowing_ends(
+    source,
+    seen,
+    Narrowed { placements: narrowed.rests[..end], weights: narrowed.weights[..end], last, weight },
+    placements,
+    weights,
+  )
   @split(edit narrowed)
+  proof unfold @has_split(narrowed, placements, weights)
 }
 
 const batch_size = 2048
 
 // Lists the positions of the sets that have this bit, and returns how many there are.
 inline fn pick(sets: [Lanes], bit: Lanes, edit picks: [u32]) -> Size {
-  var count = 0
-  for first in 0..sets.size by row.lane_count {
+  claim result <= picks.size and are_picked(picks[..result], sets, bit, sets.size)
+
+  var count = 0, first = 0
+  proof nothing_is_picked(sets, bit)
+  while first < sets.size {
+    invariant 0 <= count <= picks.size and first % row.lane_count == 0
+    invariant 0 <= first <= sets.size and are_picked(picks[..count], sets, bit, first)
+
     var these = [u64(0); row.lane_count]
     these.copy_from(sets[first..first + row.lane_count])
     for i in 0..row.lane_count { these[i] &= bit }
     has_bit = row.lanes_where(i => these[i] != 0)
+    spec before = picks[..count]
     count = row.put_positions(edit picks, count, first, has_bit)
+    prove picks[..count] == before + picks[before.size..count]
+    proof row_is_picked(before, picks[before.size..count], sets, bit, first, has_bit)
+    first += row.lane_count
   }
 
   count

@@ -352,7 +352,7 @@ pub proof fn letter_is_in_range(field: Field, members: Family, letter: Letter) {
 }
 
 proof fn code_is_built(fields: Fields, members: Family, board: Grid, count: Int) {
-  require fields.is_for(members), members.has(board), 0 <= count <= fields.list.size
+  require fields.suit(members), members.has(board), 0 <= count <= fields.list.size
   decreases count
   claim every i, field in fields.list {
     field.value_in(code_in(fields.list[..count], members, board))
@@ -374,7 +374,7 @@ proof fn code_is_built(fields: Fields, members: Family, board: Grid, count: Int)
 }
 
 pub proof fn code_has_letters(fields: Fields, members: Family, board: Grid) {
-  require fields.is_for(members), members.has(board)
+  require fields.suit(members), members.has(board)
   claim every field in fields.list {
     field.value_in(fields.code_of(members, board)) == field.value_for(members, board)
   }
@@ -486,4 +486,85 @@ proof fn tops_are_masked(top: u64, other: u64, mask: u64, needed: Placement) {
 proof fn spread_is_masked(other: u64, mask: u64, bits: u64) {
   require is_whole(other, mask)
   claim spread(bits & mask, other, 4) == spread(bits, other, 4) & mask by bits
+}
+
+pub proof fn value_is_shifted(start: Int, end: Int, needed: Placement) {
+  require 0 <= start < end <= 64, end - start <= 5
+  claim (needed & (low_bits(end) & ~low_bits(start))) >> start
+    == (needed >> start) & low_bits(end - start)
+}
+
+pub proof fn shifts_add_up(bits: u64, first: Int, next: Int) {
+  require first >= 0, next >= 0, first + next < 64
+  decreases next
+  claim (bits >> first) >> next == bits >> (first + next)
+
+  if next > 0 {
+    shifts_add_up(bits, first, next - 1)
+    shifts_once_more(bits >> first, next)
+    shifts_once_more(bits, first + next)
+  }
+}
+
+pub proof fn values_move_down(later: Fields, fields: Fields, count: Int, needed: Placement) {
+  spec shift = fields.list[count - 1].end
+
+  require later.follow(fields, count)
+
+  claim every i, field in later.list {
+    field.value_in(needed >> shift) == fields.list[count + i].value_in(needed)
+  } by {
+    value_is_shifted(field.start, field.end, needed >> shift)
+    value_is_shifted(field.start + shift, field.end + shift, needed)
+    shifts_add_up(needed, shift, field.start)
+  }
+
+  claim if fields.hold(needed) { later.hold(needed >> shift) } by {
+    held_bits_move_down(fields.top_bits, fields.other_bits, needed, shift)
+  }
+}
+
+proof fn held_bits_move_down(top: u64, other: u64, needed: u64, shift: Int) {
+  require 0 <= shift < 64, needed & ~(top | other) == 0
+  decreases shift
+  claim (needed >> shift) & ~((top >> shift) | (other >> shift)) == 0
+
+  if shift > 0 {
+    held_bits_move_down(top, other, needed, shift - 1)
+    shifts_once_more(top, shift)
+    shifts_once_more(other, shift)
+    shifts_once_more(needed, shift)
+    held_bits_move_once(top >> (shift - 1), other >> (shift - 1), needed >> (shift - 1))
+  }
+}
+
+proof fn held_bits_move_once(top: u64, other: u64, needed: u64) {
+  require needed & ~(top | other) == 0
+  claim (needed >> 1) & ~((top >> 1) | (other >> 1)) == 0 by bits
+}
+
+pub proof fn higher_bits_are_ignored(field: Field, needed: Placement, end: Int) {
+  require field.end <= end <= 64
+  claim field.value_in(needed & low_bits(end)) == field.value_in(needed)
+
+  prove low_bits(end) & field.bits() == field.bits() by bits
+  prove (needed & low_bits(end)) & field.bits() == needed & field.bits()
+}
+
+// Says what a number has in a field, and below it.
+pub proof fn number_has_parts(start: Int, end: Int, value: Int, lower: Int) {
+  spec number = value * (1 << start) + lower
+
+  require 0 <= start < end < 64,
+    end - start <= 5,
+    0 <= value < 1 << (end - start),
+    0 <= lower < 1 << start
+
+  claim 0 <= number < 1 << end
+  claim u64(number) & low_bits(start) == lower
+    and (u64(number) >> start) & low_bits(end - start) == value
+
+  shift_of_sum(start, end - start)
+  scaling_keeps_order(value, 1 << (end - start), 1 << start)
+  division_is_unique(number, 1 << start, value, lower)
 }

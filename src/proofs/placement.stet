@@ -695,7 +695,7 @@ proof fn covered_trail_is_recorded(
 }
 
 pub proof fn code_agrees(fields: Fields, members: Family, board: Grid, needed: Placement) {
-  require fields.is_for(members), members.has(board), fields.hold(needed)
+  require fields.suit(members), members.has(board), fields.hold(needed)
   claim fields.agree(fields.code_of(members, board), needed)
     == has_letters(fields, members, board, needed)
 
