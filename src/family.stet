@@ -79,6 +79,15 @@ pub spec fn Family.is_within(self, whole: Family) -> Bool {
 }
 
 pub fn Family.first_member(self) -> Grid {
+  claim @has(result)
+
+  prove every choices in @allowed {
+    choices.trailing_zeros() < alphabet_size
+      and grid.has_letter(choices, Letter(choices.trailing_zeros()))
+  } by {
+    grid.lowest_letter(choices)
+  }
+
   Grid { shape: @shape, letters: @allowed.map(choices => Letter(choices.trailing_zeros())) }
 }
 

@@ -268,6 +268,27 @@ pub spec fn Stage.has(self, lane: Lane, board: Grid) -> Bool {
   lane < @lane_count and @members.has(board) and gives(@digits, lane, board)
 }
 
+// Says whether two grids only differ in these fields' squares.
+pub spec fn differ_within(fields: Fields, a: Grid, b: Grid) -> Bool {
+  a.shape == b.shape and every square, letter in a.letters {
+    b.letters.get(square) == letter or any field in fields.list { field.square == square }
+  }
+}
+
+// Puts a lane's letters in this stage's squares.
+pub inline fn Stage.give_letters(self, lane: Lane, edit board: Grid) {
+  proved require lane < @lane_count and @members.has(board)
+  claim @has(lane, board) and differ_within(@fields, old board, board)
+
+  for done, digit in @digits {
+    invariant @members.has(board) and gives(@digits[..done], lane, board)
+    invariant differ_within(@fields, old board, board)
+
+    prove every i in 0..done { @digits[i].square != digit.square }
+    board.letters[digit.square] = digit.letters[digit.position_in(lane)]
+  }
+}
+
 // Says whether these are the same terms as some that still have this stage's fields.
 pub spec fn Stage.has_split(
   self,

@@ -429,7 +429,7 @@ proof fn cover_is_kept(
   }
 }
 
-proof fn one_choice(choices: family.Choices, a: Letter, b: Letter) {
+pub proof fn one_choice(choices: family.Choices, a: Letter, b: Letter) {
   require choices.is_power_of_two(), grid.has_letter(choices, a), grid.has_letter(choices, b)
   claim a == b
 }
