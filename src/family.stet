@@ -3,6 +3,7 @@
 // [a-m], or the letters outside a set, as in [^qxz].
 import big { Nat }
 import ./grid { Grid, Letter, Letters, NotALetter, all_letters, alphabet_size }
+import ./rules { spells }
 import ./shape { Shape, Square }
 
 // No family is empty, since every square allows a letter.
@@ -101,25 +102,63 @@ pub fn Family.member_count(self) -> Nat {
 pub type Room { size: Size, squares_for: [u8; alphabet_size] }
 
 pub fn Family.room(self) -> Room {
+  claim result.is_for(self)
+
   var squares_for = [u8(0); alphabet_size]
-  for choices in @allowed {
-    grid.each_letter(choices, letter => squares_for[letter] += 1)
+  for letter in 0..alphabet_size {
+    invariant every done in 0..letter {
+      squares_for[done] == @allowed.count(choices => grid.has_letter(choices, Letter(done)))
+    }
+
+    squares_for[letter] = u8(@allowed.count(choices => grid.has_letter(choices, Letter(letter))))
   }
 
   Room { size: @allowed.size, squares_for }
 }
 
-// A quick test that rules out a word if too few squares allow its letters. It never rules out one
-// that a member spells.
+pub spec fn Room.is_for(self, members: Family) -> Bool {
+  @size == members.allowed.size and every letter: Letter {
+    @squares_for[letter] == members.allowed.count(choices => grid.has_letter(choices, letter))
+  }
+}
+
+// A quick test that rules out a word if too few squares allow its letters.
 pub fn Room.fits(self, word: [Letter]) -> Bool {
+  // It never rules out one that a member spells.
+  claim every members: Family {
+    every board: Grid {
+      if @is_for(members) and members.has(board) and spells(board, word) { result }
+    }
+  } by {
+    member_has_room(self, members, board, word)
+  }
+
   if word.size > @size { return false }
   var left = @squares_for
-  for letter in word {
+  for done, letter in word {
+    invariant every other: Letter {
+      left[other] + word[..done].count_of(other) == @squares_for[other]
+    }
+
+    prove word.count_of(letter) > word[..done].count_of(letter)
     if left[letter] == 0 { return false }
     left[letter] -= 1
   }
 
   true
+}
+
+proof fn member_has_room(room: Room, members: Family, board: Grid, word: [Letter]) {
+  require room.is_for(members), members.has(board), spells(board, word)
+  claim word.size <= room.size
+  claim every letter: Letter { word.count_of(letter) <= room.squares_for[letter] } by {
+    prove every end in 0..board.letters.size + 1 {
+      board.letters[..end].count_of(letter)
+        <= members.allowed[..end].count(choices => grid.has_letter(choices, letter))
+    }
+  }
+
+  rules.word_is_made_from_grid(board, word)
 }
 
 pub spec fn Family.are_open(self, squares: [Square]) -> Bool {

@@ -225,3 +225,53 @@ proof fn walk_finds_only_words(
     walk_finds_only_words(words, board, longer, spelled, next, target)
   }
 }
+
+// Says whether there are enough of each letter to make a word.
+pub spec fn is_made_from(word: [Letter], letters: [Letter]) -> Bool {
+  every letter: Letter { word.count_of(letter) <= letters.count_of(letter) }
+}
+
+pub spec fn picks(letters: [Letter], squares: [Int], word: [Letter]) -> Bool {
+  squares.all_distinct(square => square)
+    and word.size == squares.size
+    and every i, square in squares { letters.get(square) == word[i] }
+}
+
+pub proof fn picks_are_made_from(letters: [Letter], squares: [Int], word: [Letter]) {
+  require picks(letters, squares, word)
+  claim word.size <= letters.size by {
+    pigeonhole_in_range(squares, square => square, 0, letters.size)
+  }
+
+  claim is_made_from(word, letters)
+
+  prove every letter: Letter { word.count_of(letter) <= letters.count_of(letter) } by {
+    (used, holding) = (positions_of(word, letter), positions_of(letters, letter))
+    prove every i in used { holding.has(squares[i]) }
+    pigeonhole(used, i => squares.get(i) else 0, holding)
+  }
+}
+
+spec fn positions_of(letters: [Letter], letter: Letter) -> [Int] {
+  claim result.size == letters.count_of(letter) and result.all_distinct(at => at)
+  claim every at in result { letters.get(at) == letter }
+  claim every at, each in letters { each != letter or result.has(at) }
+
+  last = letters.last() else return []
+  positions_of(letters[..letters.size - 1], letter)
+    + if last == letter { [letters.size - 1] } else { [] }
+}
+
+pub proof fn word_is_made_from_grid(board: Grid, word: [Letter]) {
+  require spells(board, word)
+  claim word.size <= board.letters.size and is_made_from(word, board.letters)
+
+  unfold spells(board, word)
+  prove every path: Path {
+    if traces(board, path.squares, word) {
+      word.size <= board.letters.size and is_made_from(word, board.letters)
+    }
+  } by {
+    picks_are_made_from(board.letters, path.squares, word)
+  }
+}
