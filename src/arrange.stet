@@ -4,10 +4,13 @@
 // touch that don't. So each pair of tiles has a set of the words that need it, with a bit for each
 // word, and a branch's bound is the number of words that are in none of the sets of its parted
 // pairs.
+part proofs/place
+
 import masks
 import ./grid { Letter }
 import ./mirror
-import ./shape { Shape, Square }
+import ./placement
+import ./shape { Shape, Square, has_square }
 
 pub const max_tiles = 9
 
@@ -30,7 +33,13 @@ pub inline fn code_of(letter: Letter, times_before: Size) -> u8 {
 const max_planes = 24
 
 const count_bits = 20
-const max_words = 1 << count_bits
+const max_count = (1 << count_bits) - 1
+
+// A count of words, with their blocks' padding, has to fit in `count_bits`.
+const max_words = 1 << (count_bits - 1)
+
+// Three tiles share a number for their counts.
+type Group = Int where 0 <= it < 3
 
 const block_size = 512
 
@@ -84,9 +93,9 @@ pub fn Plan.new(outline: Shape) -> Plan {
 }
 
 // Each of the tiles' grids is counted once. `hopeful` has those that weren't ruled out or mirrored,
-// one after another. `work` is the number of blocks that it took.
+// with a letter for each square. `work` is the number of blocks that it took.
 pub data Arrangements {
-  hopeful: List<Letter> = [],
+  hopeful: List<[Letter; max_tiles]> = [],
   ruled_out: Int = 0,
   mirrored: Int = 0,
   work: Int = 0,
@@ -97,6 +106,7 @@ pub type Arranger {
   tiles: [Letter; max_tiles] = [0; max_tiles],
   alike: [u32; max_tiles] = [0; max_tiles],  // For each tile, it has those with the same letter.
   plane_count: Size = 0,
+  block_count: Size = 0,
   // A set of words takes this many blocks: each plane of one, and then the next's.
   width: Size = 0,
   // For each of those blocks and each tile, this has the words that need it to touch each other
@@ -119,7 +129,7 @@ pub fn Arranger.arrange(
   words: [Coded],
   score_to_beat: Int,
 ) -> Arrangements {
-  require tiles.size == @plan.steps.size, words.size < max_words
+  require tiles.size == @plan.steps.size, words.size <= max_words
 
   @tiles[..tiles.size].copy_from(tiles)
   var codes = [u8(0); max_tiles], order_count = 1, first = 0
@@ -131,7 +141,7 @@ pub fn Arranger.arrange(
   }
 
   block_count = if order_count <= max_planes { words.size.ceil_div(block_size) } else { 0 }
-  @plane_count = order_count
+  (@plane_count, @block_count) = (order_count, block_count)
   @width = block_count * order_count
   @needing.grow_to(max_tiles * @width, [[0; 8]; max_tiles])
   @lost.grow_to((max_tiles + 1) * @width, [0; 8])
@@ -214,74 +224,179 @@ pub const factorials = [1, 1, 2, 6, 24, 120, 720, 5040, 40_320, 362_880]
 // Tries each free tile at a step. Of tiles that are alike, only the lowest is tried, and the branch
 // so far stands for `copies` of the ways to place the tiles themselves.
 simd fn Arranger.place(edit self, index: Size, free: u32, copies: Int) {
-  if free == 0 { return @keep_grid() }
+  spec table = (old self).table()
+  spec order = (old @placed)[..index]
+  proved require index <= @plan.steps.size <= max_tiles
+    and table.is_tidy()
+    and table.leaves_free(order, free)
+  proved require table.has_lost(order, @lost)
+  claim @is_inside(old self, index)
+  claim table.has_tried(order, 0, @found.hopeful)
 
-  step = @plan.steps[index]
-  var least = 0, parted: u32 = 0
-  shape.each_square(step.lesser, earlier => least = max(least, @placed[earlier]))
-  shape.each_square(step.parted, earlier => parted |= u32(1) << @placed[earlier])
+  if free == 0 {
+    @keep_grid()
+    proof order_is_complete(table, order, @placed[..@plan.steps.size], @found.hopeful)
+    return
+  }
 
+  (least, parted) = (@least_at(index), @parted_at(index))
   mirrored = free & ((u32(1) << least) - 1)
-  var hopeful = free & ~mirrored & @tiles_that_keep_enough(index, parted)
+  enough = @tiles_that_keep_enough(index, parted)
+  var hopeful = free & ~mirrored & enough
   copies_each = copies * factorials[free.count_ones() - 1]
   @found.mirrored += copies_each * mirrored.count_ones()
   @found.ruled_out += copies_each * (free & ~mirrored & ~hopeful).count_ones()
   @found.work += max_tiles * (@width + 1)
 
+  proof other_tiles_are_dropped(table, order, free, least, enough, @found.hopeful)
   while hopeful != 0 {
+    invariant @is_inside(old self, index) and hopeful & ~free == 0
+    invariant table.has_tried(order, hopeful, @found.hopeful)
+
+    spec (was_hopeful, grids_before) = (hopeful, @found.hopeful)
+    proof tile_is_taken(table, order, free, hopeful)
     tile = hopeful.trailing_zeros()
     tile_copies = copies * (hopeful & @alike[tile]).count_ones()
     hopeful &= ~@alike[tile]
     @placed[index] = tile
-    for at in 0..@width {
-      var lost = @lost[index * @width + at]
-      sets = @needing[at * max_tiles + tile]
-      shape.each_square(parted, other => add_all(edit lost, sets[other]))
-      @lost[(index + 1) * @width + at] = lost
+    prove @placed[..index + 1] == order + [tile]
+    proof lost_is_kept(table, order, old @lost, @lost)
+    @part_from(index, tile, parted)
+    spec before = self
+    @place(index + 1, free ^ (u32(1) << tile), tile_copies)
+    prove @placed[..index] == before.placed[..index + 1][..index]
+    proof scaling_keeps_order(index + 1, index + 2, @width)
+    proof tile_is_tried(table, order, free, was_hopeful, grids_before, @found.hopeful)
+  }
+}
+
+// Returns the lowest tile that a step can have, unless a mirror image stands in for the grid.
+inline fn Arranger.least_at(self, index: Size) -> Index {
+  claim result == 0 or any earlier in 0..max_tiles {
+    has_square(@plan.steps[index].lesser, earlier) and @placed[earlier] == result
+  }
+
+  var least: Index = 0
+  shape.each_square(@plan.steps[index].lesser, earlier => {
+    invariant least == 0 or any done in 0..max_tiles {
+      has_square(@plan.steps[index].lesser, done) and @placed[done] == least
     }
 
-    @place(index + 1, free ^ (u32(1) << tile), tile_copies)
+    least = max(least, @placed[earlier])
+  })
+
+  least
+}
+
+// Returns the tiles so far that a step's tile won't touch.
+inline fn Arranger.parted_at(self, index: Size) -> u32 {
+  proved require index < @plan.steps.size <= max_tiles and @table().is_tidy()
+  claim @table().are_parted(@placed[..index], result)
+
+  var parted: u32 = 0
+  shape.each_square(@plan.steps[index].parted, earlier => {
+    invariant @table().are_parted(@placed[..index], parted)
+
+    parted |= u32(1) << @placed[earlier]
+  })
+
+  parted
+}
+
+// Works out which words are lost once a step's tile has been parted from these ones.
+inline fn Arranger.part_from(edit self, index: Size, tile: Index, parted: u32) {
+  spec table = (old self).table()
+  spec order = (old @placed)[..index]
+  proved require index < max_tiles
+    and table.are_parted(order, parted)
+    and table.has_lost(order, @lost)
+  claim @is_inside(old self, index) and @placed == old @placed and @found == old @found
+  claim table.has_lost(order + [tile], @lost)
+
+  proof unfold table.has_lost(order, @lost)
+  for at in 0..@width {
+    invariant @lost.size == (old @lost).size
+    invariant every i in 0..min((index + 1) * @width, @lost.size) { @lost[i] == (old @lost)[i] }
+    invariant every done in 0..at { table.has_lost_at(order + [tile], done, @lost) }
+
+    var lost = @lost[index * @width + at]
+    sets = @needing[at * max_tiles + tile]
+    proof lost_stays_lost(table, order, tile, at, lost)
+    shape.each_square(parted, other => {
+      invariant table.are_lost(order + [tile], at, lost)
+
+      proof parted_words_are_lost(table, order, parted, tile, other, at)
+      add_all(edit lost, sets[other])
+    })
+
+    @lost[(index + 1) * @width + at] = lost
   }
+
+  proof unfold table.has_lost(order + [tile], @lost)
 }
 
 // Returns the tiles that wouldn't lose too many words at a step, by being parted from these ones.
 // Working that out for every tile is quicker than picking out the free ones.
 inline fn Arranger.tiles_that_keep_enough(self, index: Size, parted: u32) -> u32 {
-  var counts = [[u64(0); 8]; 3], at = 0  // Each number has three tiles' counts.
-  while at < @width {
-    var everywhere = [[u64.max_value(); 8]; max_tiles]
-    for _ in 0..@plane_count {
-      var lost = [@lost[index * @width + at]; max_tiles]
-      shape.each_square(parted, other => {
-        sets = @needing[at * max_tiles + other]
-        for tile in 0..max_tiles { add_all(edit lost[tile], sets[tile]) }
-      })
+  spec table = @table()
+  spec order = @placed[..index]
+  proved require index < max_tiles
+    and table.is_tidy()
+    and table.are_parted(order, parted)
+    and table.has_lost(order, @lost)
+  claim every tile: Index {
+    has_square(result, tile) or table.lost_count(order + [tile]) > @may_lose
+  }
 
-      for tile in 0..max_tiles {
-        for i in 0..8 { everywhere[tile][i] &= lost[tile][i] }
+  var counts = [[u64(0); 8]; 3]  // Each number has three tiles' counts.
+  for block in 0..@block_count {
+    invariant every group in 0..3 {
+      every part in 0..8 {
+        table.has_counts(order, group, part, block, counts[group][part])
       }
-
-      at += 1
     }
 
+    everywhere = @lost_in_every_plane(index, parted, block)
     for group in 0..3 {
-      var these = [u64(0); 8]
-      for n in 0..3 {
-        for i in 0..8 {
-          these[i] |= u64(everywhere[3 * group + n][i].count_ones()) << (count_bits * n)
+      invariant every done in 0..3 {
+        every part in 0..8 {
+          table.has_counts(order, done, part, block + Int(done < group), counts[done][part])
         }
       }
 
-      for i in 0..8 { counts[group][i] += these[i] }
+      spec before = counts[group]
+      add_counts(edit counts[group], everywhere, group)
+      prove every part in 0..8 {
+        table.has_counts(order, group, part, block + 1, counts[group][part])
+      } by {
+        counts_grow(table, order, group, part, block, before[part], everywhere)
+      }
     }
   }
 
   var enough: u32 = 0
   for group in 0..3 {
+    invariant every tile: Index {
+      tile >= 3 * group or has_square(enough, tile) or table.lost_count(order + [tile]) > @may_lose
+    }
+
     var total: u64 = 0
-    for i in 0..8 { total += counts[group][i] }
+    for i in 0..8 {
+      invariant total == counts[group][..i].sum()
+
+      total += counts[group][i]
+    }
+
+    proof counts_add_up(table, order, group, counts[group], total)
     for n in 0..3 {
-      lost_count = Int((total >> (count_bits * n)) & (max_words - 1))
+      invariant every tile: Index {
+        tile >= 3 * group + n
+          or has_square(enough, tile)
+          or table.lost_count(order + [tile]) > @may_lose
+      }
+
+      lost_count = Int((total >> (count_bits * n)) & max_count)
+      prove lost_count == count_in(total, n) by { cases n }
       enough |= u32(Int(lost_count <= @may_lose)) << (3 * group + n)
     }
   }
@@ -289,12 +404,117 @@ inline fn Arranger.tiles_that_keep_enough(self, index: Size, parted: u32) -> u32
   enough
 }
 
+// For each tile that a step could have, returns the words of a block that would then be lost.
+inline fn Arranger.lost_in_every_plane(
+  self,
+  index: Size,
+  parted: u32,
+  block: Size,
+) -> [Block; max_tiles] {
+  spec table = @table()
+  spec order = @placed[..index]
+  proved require index < max_tiles and table.is_tidy() and block < @block_count
+  proved require table.are_parted(order, parted) and table.has_lost(order, @lost)
+  claim every tile: Index {
+    table.are_lost_in(order + [tile], block, @plane_count, result[tile])
+  }
+
+  var everywhere = [[u64.max_value(); 8]; max_tiles]
+  proof unfold table.has_lost(order, @lost)
+  proof scaling_keeps_order(block, @block_count, @plane_count)
+  for plane in 0..@plane_count {
+    invariant every tile: Index {
+      table.are_lost_in(order + [tile], block, plane, everywhere[tile])
+    }
+
+    at = block * @plane_count + plane
+    var lost = [@lost[index * @width + at]; max_tiles]
+    prove every tile: Index { table.are_lost(order + [tile], at, lost[tile]) } by {
+      lost_stays_lost(table, order, tile, at, lost[tile])
+    }
+
+    shape.each_square(parted, other => {
+      invariant every tile: Index { table.are_lost(order + [tile], at, lost[tile]) }
+
+      add_each(edit lost, @needing[at * max_tiles + other])
+      prove every tile: Index { table.are_lost(order + [tile], at, lost[tile]) } by {
+        parted_words_are_lost(table, order, parted, tile, other, at)
+      }
+    })
+
+    keep_common(edit everywhere, lost)
+  }
+
+  everywhere
+}
+
 inline fn add_all(edit words: Block, others: Block) {
+  claim every i in 0..8 { words[i] == (old words)[i] | others[i] }
+
   for i in 0..8 { words[i] |= others[i] }
 }
 
+inline fn add_each(edit sets: [Block; max_tiles], others: [Block; max_tiles]) {
+  claim every tile: Index {
+    every i in 0..8 { sets[tile][i] == (old sets)[tile][i] | others[tile][i] }
+  }
+
+  for tile in 0..max_tiles { add_all(edit sets[tile], others[tile]) }
+}
+
+inline fn keep_common(edit sets: [Block; max_tiles], others: [Block; max_tiles]) {
+  claim every tile: Index {
+    every i in 0..8 { sets[tile][i] == (old sets)[tile][i] & others[tile][i] }
+  }
+
+  for tile in 0..max_tiles {
+    invariant every each: Index {
+      every i in 0..8 {
+        sets[each][i]
+          == if each < tile { (old sets)[each][i] & others[each][i] } else { (old sets)[each][i] }
+      }
+    }
+
+    keep_all(edit sets[tile], others[tile])
+  }
+}
+
+inline fn keep_all(edit words: Block, others: Block) {
+  claim every i in 0..8 { words[i] == (old words)[i] & others[i] }
+
+  for i in 0..8 { words[i] &= others[i] }
+}
+
+// Adds the sizes of three tiles' sets, a part of a block at a time.
+inline fn add_counts(edit counts: [u64; 8], sets: [Block; max_tiles], group: Group) {
+  claim every i in 0..8 { counts[i] == (old counts)[i] + packed_sizes(sets, group, i) }
+
+  for i in 0..8 {
+    invariant every part in 0..8 {
+      counts[part]
+        == (old counts)[part] + if part < i { packed_sizes(sets, group, part) } else { 0 }
+    }
+
+    counts[i] += u64(sets[3 * group][i].count_ones())
+      + (u64(sets[3 * group + 1][i].count_ones()) << count_bits)
+      + (u64(sets[3 * group + 2][i].count_ones()) << (2 * count_bits))
+  }
+}
+
 fn Arranger.keep_grid(edit self) {
-  start = @found.hopeful.size
-  @found.hopeful.grow_by(@plan.steps.size, 0)
-  for index, step in @plan.steps { @found.hopeful[start + step.square] = @tiles[@placed[index]] }
+  proved require @plan.steps.size <= max_tiles and @table().is_tidy()
+  claim @is_inside(old self, @plan.steps.size) and @lost == old @lost and @placed == old @placed
+  claim @table().has_grid(@placed[..@plan.steps.size], @found.hopeful)
+
+  var letters = [Letter(0); max_tiles]
+  for index, step in @plan.steps {
+    invariant every done in 0..index {
+      letters.get(@plan.steps[done].square) == @tiles[@placed[done]]
+    }
+
+    letters[step.square] = @tiles[@placed[index]]
+  }
+
+  @found.hopeful.push(letters)
+  prove @table().is_grid(@placed[..@plan.steps.size], letters)
 }

@@ -31,7 +31,8 @@ fn check_tiles(tiles: Str, columns: Size, words: [Text], seed: u32) {
   plan = Plan.new(outline)
   var arranger = Arranger.new(plan)
   found = arranger.arrange(Grid.parse(tiles).letters, words.map(word => coded(word)), score_to_beat)
-  hopeful = found.hopeful.chunks(tiles.size).map(letters => Grid { shape: outline, letters }.text())
+  hopeful =
+    found.hopeful.map(letters => Grid { shape: outline, letters: letters[..tiles.size] }.text())
   expect hopeful.size + found.ruled_out + found.mirrored == grids.size
 
   // The bound of a whole grid is its score, or with too many planes, the number of words.
@@ -68,7 +69,7 @@ test "words can fill several blocks" {
   (plan, tiles) = (Plan.new(Shape { rows: 2, columns: 3 }), Grid.parse("abcdez").letters)
   score = model.score(words, "abc/dez")  // Every grid has the same.
   var arranger = Arranger.new(plan)
-  expect arranger.arrange(tiles, words.map(word => coded(word)), score - 1).hopeful.size == 180 * 6
+  expect arranger.arrange(tiles, words.map(word => coded(word)), score - 1).hopeful.size == 180
   expect arranger.arrange(tiles, words.map(word => coded(word)), score).hopeful.is_empty()
 }
 

@@ -320,8 +320,8 @@ fn Job.lay_out(edit self, rack: Rack) {
   @progress.ruled_out += found.ruled_out
   @progress.mirrored += found.mirrored
   @progress.work += found.work + rack.made.size
-  for letters in found.hopeful.chunks(rack.size) {
-    board = Grid { shape: @leaders.family.shape, letters }
+  for letters in found.hopeful {
+    board = Grid { shape: @leaders.family.shape, letters: letters[..rack.size] }
     score = @counter.score(board)
     @progress.scored += 1
     @progress.work += 100 + 5 * score

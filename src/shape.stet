@@ -91,6 +91,10 @@ pub proof fn lowest_square(squares: Squares) {
 pub inline fn each_square(squares: Squares, visit: fn(Square)) {
   var remaining = squares
   while remaining != 0 {
+    invariant remaining & ~squares == 0
+
+    proof lowest_square(remaining)
+    prove has_square(squares, remaining.trailing_zeros())
     visit(remaining.trailing_zeros())
     remaining &= remaining - 1
   }
