@@ -4,13 +4,15 @@
 // touch that don't. So each pair of tiles has a set of the words that need it, with a bit for each
 // word, and a branch's bound is the number of words that are in none of the sets of its parted
 // pairs.
-part proofs/place
+part proofs/arrange, proofs/place, proofs/planes
 
 import masks
-import ./grid { Letter }
-import ./mirror
+import ./grid { Grid, Letter }
+import ./mirror { Turn, same_puzzle }
 import ./placement
+import ./rules { Path, Word, is_made_from, spells }
 import ./shape { Shape, Square, has_square }
+import ./stage
 
 pub const max_tiles = 9
 
@@ -25,6 +27,50 @@ pub type Coded = u64
 
 pub inline fn code_of(letter: Letter, times_before: Size) -> u8 {
   u8(1 + letter + 32 * min(times_before, 3))
+}
+
+pub spec fn code_at(coded: Coded, position: Int) -> Int {
+  if 0 <= position < max_tiles { Int((coded >> (7 * position)) & 127) } else { 0 }
+}
+
+pub spec fn is_code(coded: Coded, word: [Letter]) -> Bool {
+  opaque
+  word.size <= max_tiles and every position in 0..max_tiles {
+    code_at(coded, position)
+      == if position < word.size {
+        1 + word[position] + 32 * min(times_before(word, position), 3)
+      } else {
+        0
+      }
+  }
+}
+
+pub spec fn times_before(word: [Letter], position: Int) -> Int {
+  claim result >= 0
+
+  if 0 <= position < word.size { word[..position].count_of(word[position]) } else { 0 }
+}
+
+pub spec fn is_spelled(board: Grid, coded: Coded) -> Bool {
+  opaque
+  any word: Word { is_code(coded, word.letters) and spells(board, word.letters) }
+}
+
+pub spec fn count_spelled(board: Grid, words: [Coded]) -> Int {
+  words.count(coded => is_spelled(board, coded))
+}
+
+// Says whether tiles with the same letter are next to each other.
+pub spec fn are_grouped(tiles: [Letter]) -> Bool {
+  every j in 1..tiles.size {
+    every i in 0..j { tiles[i] != tiles[j] or tiles[j - 1] == tiles[j] }
+  }
+}
+
+pub spec fn has_puzzle(grids: [[Letter; max_tiles]], board: Grid) -> Bool {
+  board.letters.size <= max_tiles and any letters in grids {
+    same_puzzle(board, Grid { shape: board.shape, letters: letters[..board.letters.size] })
+  }
 }
 
 // A word could use tiles that have the same letter in any order. Each order is a plane, with sets
@@ -51,11 +97,51 @@ type Block = [u64; block_size / 64]
 // grid.
 type Step { square: Square, parted: u32, lesser: u32 }
 
-pub type Plan { steps: List<Step> }
+pub type Plan { steps: List<Step>, pub readonly outline: ProofOnly<Shape> }
+  claim @steps.size <= max_tiles and fill(@steps, @outline) and have_mirrors(@steps, @outline)
 
-// Each step takes the square that's apart from the most so far, so that bounds fall soon.
 pub fn Plan.new(outline: Shape) -> Plan {
   require outline.size() <= max_tiles
+  claim result.outline == outline
+
+  var steps = steps_for(outline)
+  spec squares = squares_of(steps)
+
+  // The mirrors that leave the earlier squares alone can bring the lowest tile of a square's images
+  // to that square.
+  var mirrors = mirror.all_for(outline)
+  proof unfold mirror.are_all_for(mirrors, outline)
+  for index in 0..steps.size {
+    invariant squares_of(steps) == squares and fill(steps, outline) and have_mirrors(steps, outline)
+    invariant every each in mirrors {
+      each.is_for(outline)
+        and every done in 0..index { each.sources.get(squares[done]) == squares[done] }
+    }
+
+    square = steps[index].square
+    for later in index + 1..steps.size {
+      invariant squares_of(steps) == squares
+        and fill(steps, outline)
+        and have_mirrors(steps, outline)
+
+      if mirrors.any(each => each.source_of(square) == steps[later].square) {
+        proof mirror_brings_square(mirrors, outline, squares, index, later)
+        spec before = steps
+        steps[later].lesser |= u32(1) << index
+        proof step_is_marked(before, steps, outline, index, later)
+      }
+    }
+
+    mirrors.retain(each => each.source_of(square) == square)
+  }
+
+  Plan { steps, outline: proof_only(outline) }
+}
+
+// Each step takes the square that's apart from the most so far, so that bounds fall soon.
+fn steps_for(outline: Shape) -> List<Step> {
+  proved require outline.size() <= max_tiles
+  claim fill(result, outline) and every step in result { step.lesser == 0 }
 
   var steps = List<Step>(), left = List.filled_by(outline.size(), square => Square(square))
   var filled: u64 = 0
@@ -65,31 +151,37 @@ pub fn Plan.new(outline: Shape) -> Plan {
       outline.neighbors(square).count_ones(),
     )
   ) is some(position) {
-    square = left.remove(position)
-    var parted: u32 = 0
-    for index, step in steps {
-      if outline.neighbors(square) & shape.only(step.square) == 0 { parted |= u32(1) << index }
+    invariant steps.size + left.size == outline.size() and left.all_distinct(square => square)
+    invariant every square in left {
+      square < outline.size() and every step in steps { step.square != square }
     }
 
-    steps.push(Step { square, parted, lesser: 0 })
+    invariant are_steps(steps, outline) and every step in steps { step.lesser == 0 }
+
+    square = left.remove(position)
+    steps.push(Step { square, parted: steps_apart(steps, outline, square), lesser: 0 })
     filled |= shape.only(square)
   }
 
-  // The mirrors that leave the earlier squares alone can bring the lowest tile of a square's images
-  // to that square.
-  var mirrors = mirror.all_for(outline)
-  for index in 0..steps.size {
-    square = steps[index].square
-    for edit later in steps[index + 1..] {
-      if mirrors.any(each => each.source_of(square) == later.square) {
-        later.lesser |= u32(1) << index
-      }
-    }
+  steps
+}
 
-    mirrors.retain(each => each.source_of(square) == square)
+fn steps_apart(steps: [Step], outline: Shape, square: Square) -> u32 {
+  claim every i in 0..64 {
+    not has_square(result, i) or (i < steps.size and not outline.touches(square, steps[i].square))
   }
 
-  Plan { steps }
+  var parted: u32 = 0
+  neighbors = outline.neighbors(square)
+  for index, step in steps {
+    invariant every i in 0..64 {
+      not has_square(parted, i) or (i < steps.size and not has_square(neighbors, steps[i].square))
+    }
+
+    if (neighbors >> step.square) & 1 == 0 { parted |= u32(1) << index }
+  }
+
+  parted
 }
 
 // Each of the tiles' grids is counted once. `hopeful` has those that weren't ruled out or mirrored,
@@ -102,7 +194,7 @@ pub data Arrangements {
 }
 
 pub type Arranger {
-  plan: read Plan,
+  pub readonly plan: read Plan,
   tiles: [Letter; max_tiles] = [0; max_tiles],
   alike: [u32; max_tiles] = [0; max_tiles],  // For each tile, it has those with the same letter.
   plane_count: Size = 0,
@@ -118,7 +210,11 @@ pub type Arranger {
   found: Arrangements = Arrangements {},
 }
 
-pub fn Arranger.new(plan: Plan) -> Arranger { Arranger { plan } }
+pub fn Arranger.new(plan: Plan) -> Arranger {
+  claim result.plan == plan
+
+  Arranger { plan }
+}
 
 // Finds the grids of these tiles that may spell more than `score_to_beat`, apart from mirror
 // images. `words` has to have all that can be made from the tiles, and tiles with the same letter
@@ -130,14 +226,27 @@ pub fn Arranger.arrange(
   score_to_beat: Int,
 ) -> Arrangements {
   require tiles.size == @plan.steps.size, words.size <= max_words
+  proved require are_grouped(tiles)
+  claim @plan == old @plan
+  claim every board: Grid {
+    if board.shape == @plan.outline and is_made_from(board.letters, tiles) {
+      count_spelled(board, words) <= score_to_beat or has_puzzle(result.hopeful, board)
+    }
+  }
 
   @tiles[..tiles.size].copy_from(tiles)
-  var codes = [u8(0); max_tiles], order_count = 1, first = 0
+  var codes = [u8(0); max_tiles], order_count = 1
   for tile, letter in tiles {
-    if letter != tiles[first] { first = tile }
+    invariant order_count == orders_of(tiles, tile)
+    invariant every done in 0..tile {
+      are_alike(tiles, tiles[done], @alike[done]) and codes[done] == tile_code(tiles, done)
+    }
+
+    @alike[tile] = tiles_with(tiles, letter)
+    first = @alike[tile].trailing_zeros()
+    proof first_is_lowest(tiles, tile, @alike[tile])
     codes[tile] = code_of(letter, tile - first)
     order_count *= 1 + tile - first
-    for same in first..=tile { @alike[same] = (u32(2) << tile) - (u32(1) << first) }
   }
 
   block_count = if order_count <= max_planes { words.size.ceil_div(block_size) } else { 0 }
@@ -146,12 +255,29 @@ pub fn Arranger.arrange(
   @needing.grow_to(max_tiles * @width, [[0; 8]; max_tiles])
   @lost.grow_to((max_tiles + 1) * @width, [0; 8])
   @lost[..@width].fill([0; 8])
+  @may_lose = words.size - score_to_beat - 1
+  spec unfilled = self
   for block in 0..block_count {
-    @fill_block(block, words[block * block_size..].first_items(block_size), codes)
+    invariant @is_refilled(unfilled)
+      and are_filled(@needing, tiles, words, codes, @plane_count, block * @plane_count)
+
+    @fill_block(block, words, codes, proof_only(tiles))
   }
 
-  @may_lose = words.size - score_to_beat - 1
+  spec table = @table()
+  proof placing_starts(table, @plan.outline, @lost)
   @place(0, (u32(1) << tiles.size) - 1, 1)
+  prove every board: Grid {
+    if board.shape == @plan.outline and is_made_from(board.letters, tiles) {
+      count_spelled(board, words) <= score_to_beat or has_puzzle(@found.hopeful, board)
+    }
+  } by {
+    grid_is_dealt_with(
+      Layout { table, outline: @plan.outline, tiles, words, codes },
+      @found.hopeful,
+      board,
+    )
+  }
 
   // Each grid has been counted once for each order of the tiles that are alike.
   found = replace(edit @found, Arrangements {})
@@ -162,55 +288,153 @@ pub fn Arranger.arrange(
   }
 }
 
+fn tiles_with(tiles: [Letter], letter: Letter) -> u32 {
+  claim are_alike(tiles, letter, result)
+
+  var found: u32 = 0
+  for tile, each in tiles {
+    invariant are_alike(tiles[..tile], letter, found)
+
+    if each == letter { found |= u32(1) << tile }
+  }
+
+  found
+}
+
 // Works out which of a block's words need each pair of tiles, in each plane.
-simd fn Arranger.fill_block(edit self, block: Size, words: [Coded], codes: [u8; max_tiles]) {
+simd fn Arranger.fill_block(
+  edit self,
+  block: Size,
+  words: [Coded],
+  codes: [u8; max_tiles],
+  tiles: ProofOnly<List<Letter>>,
+) {
+  proved require @plane_count >= 1 and tiles.size == @plan.steps.size <= max_tiles
+  proved require every tile, letter in tiles { are_alike(tiles, letter, @alike[tile]) }
+  proved require are_filled(@needing, tiles, words, codes, @plane_count, block * @plane_count)
+  claim @is_refilled(old self)
+    and are_filled(@needing, tiles, words, codes, @plane_count, (block + 1) * @plane_count)
+
+  own = words[block * block_size..].first_items(block_size)
   var padded = [u64(0); block_size]
-  padded[..words.size].copy_from(words)
+  padded[..own.size].copy_from(own)
+  prove every i in 0..block_size { padded[i] == (words.get(block * block_size + i) else 0) }
+  var pairs = [[[u64(0); 8]; max_tiles]; max_tiles]
+  find_pairs(padded, own.size.ceil_div(64), codes, edit pairs)
+
+  size = @plan.steps.size
+  for plane in 0..@plane_count {
+    invariant @is_refilled(old self)
+      and are_filled(@needing, tiles, words, codes, @plane_count, block * @plane_count + plane)
+
+    role = @roles_in(plane, tiles)
+    at = block * @plane_count + plane
+    spec before = @needing
+    for a in 0..size {
+      invariant @needing.size == before.size
+        and every i in 0..min(at * max_tiles, before.size) { @needing[i] == before[i] }
+      invariant every done in 0..a {
+        @needing.get(at * max_tiles + done) is some(sets)
+          and every b in 0..size { sets[b] == pairs[role[done]][role[b]] }
+      }
+
+      edit sets = @needing[at * max_tiles + a]
+      for b in 0..size { sets[b] = pairs[role[a]][role[b]] }
+    }
+
+    proof plane_is_filled(
+      before, @needing, tiles, words, codes, @plane_count, block, plane, padded, pairs, role,
+    )
+  }
+}
+
+// Adds each word to the sets of the pairs of tiles that it has next to each other.
+inline fn find_pairs(
+  words: [Coded; block_size],
+  part_count: Size,
+  codes: [u8; max_tiles],
+  edit pairs: [[Block; max_tiles]; max_tiles],
+) {
+  proved require pairs == [[[u64(0); 8]; max_tiles]; max_tiles]
+  claim are_pairs(pairs, words, codes)
 
   // For each position in a word and each tile, this has the words that have that tile there.
   var having = [[[u64(0); 8]; max_tiles]; max_tiles]
-  for part in 0..words.size.ceil_div(64) {
-    these = padded[64 * part..64 * part + 64]
+  for part in 0..part_count {
+    invariant are_having(having, words, codes)
+
+    these = words[64 * part..64 * part + 64]
     for position in 0..max_tiles {
+      invariant are_having(having, words, codes)
+
       var there = [u8(0); 64]
       for i in 0..64 { there[i] = u8((these[i] >> (7 * position)) & 127) }
       for tile in 0..max_tiles {
+        invariant are_having(having, words, codes)
+
         code = codes[tile]
         having[position][tile][part] = masks.bitmask_x64(i => there[i] == code)
       }
     }
   }
 
-  var pairs = [[[u64(0); 8]; max_tiles]; max_tiles]
   for a in 0..max_tiles {
+    invariant are_pairs(pairs, words, codes)
+
     for b in 0..a {
+      invariant are_pairs(pairs, words, codes)
+
       var either = [u64(0); 8]
       for next in 1..max_tiles {
-        for i in 0..8 {
-          either[i] |= (having[next - 1][a][i] & having[next][b][i])
-            | (having[next - 1][b][i] & having[next][a][i])
-        }
+        invariant are_joined(either, words, codes[a], codes[b])
+
+        spec before = either
+        add_joined(
+          edit either,
+          having[next - 1][a],
+          having[next][b],
+          having[next - 1][b],
+          having[next][a],
+        )
+        proof words_are_joined(having, words, codes, a, b, next, before, either)
       }
 
+      proof joining_is_mutual(either, words, codes[a], codes[b])
       (pairs[a][b], pairs[b][a]) = (either, either)
-    }
-  }
-
-  size = @plan.steps.size
-  for plane in 0..@plane_count {
-    role = @roles_in(plane)
-    for a in 0..size {
-      edit sets = @needing[(block * @plane_count + plane) * max_tiles + a]
-      for b in 0..size { sets[b] = pairs[role[a]][role[b]] }
     }
   }
 }
 
+inline fn add_joined(
+  edit words: Block,
+  a_first: Block,
+  b_next: Block,
+  b_first: Block,
+  a_next: Block,
+) {
+  claim every i in 0..8 {
+    words[i] == (old words)[i] | ((a_first[i] & b_next[i]) | (b_first[i] & a_next[i]))
+  }
+
+  for i in 0..8 {
+    words[i] |= (a_first[i] & b_next[i]) | (b_first[i] & a_next[i])
+  }
+}
+
 // Returns one of the ways to reorder the tiles that are alike. The plane's digits choose the swaps.
-fn Arranger.roles_in(self, plane: Size) -> [Index; max_tiles] {
+fn Arranger.roles_in(self, plane: Size, tiles: ProofOnly<List<Letter>>) -> [Index; max_tiles] {
+  proved require tiles.size == @plan.steps.size <= max_tiles
+  proved require every tile, letter in tiles { are_alike(tiles, letter, @alike[tile]) }
+  claim every tile: Index { result[tile] == roles_of(tiles, plane, tiles.size)[tile] }
+
   var role: [Index; max_tiles] = [0, 1, 2, 3, 4, 5, 6, 7, 8], digits = plane
   for tile in 0..@plan.steps.size {
+    invariant digits == plane / orders_of(tiles, tile)
+    invariant every each: Index { role[each] == roles_of(tiles, plane, tile)[each] }
+
     choice_count = 1 + tile - @alike[tile].trailing_zeros()
+    proof first_is_lowest(tiles, tile, @alike[tile])
+    proof roles_take_a_digit(tiles, plane, tile)
     if choice_count == 1 { continue }
     role.swap(tile, tile - digits % choice_count)
     digits /= choice_count

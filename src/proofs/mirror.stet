@@ -61,7 +61,7 @@ pub proof fn turn_is_undone(turn: Turn, outline: Shape, square: Int) {
   no_turn_moves_nothing(outline, square)
 }
 
-proof fn turn_keeps_neighbors(turn: Turn, outline: Shape, a: Int, b: Int) {
+pub proof fn turn_keeps_neighbors(turn: Turn, outline: Shape, a: Int, b: Int) {
   require turn.suits(outline), 0 <= a < outline.size(), 0 <= b < outline.size()
   claim (a == b) == (turn.source_of(outline, a) == turn.source_of(outline, b))
   claim outline.touches(a, b)
@@ -151,7 +151,7 @@ pub proof fn each_image_has_a_mirror(mirrors: [Mirror], board: Grid, image: Grid
   unfold same_puzzle(board, image)
 }
 
-proof fn image_spells_no_more(board: Grid, image: Grid, word: [Letter]) {
+pub proof fn image_spells_no_more(board: Grid, image: Grid, word: [Letter]) {
   require same_puzzle(board, image)
   claim if spells(image, word) { spells(board, word) }
 

@@ -54,7 +54,7 @@ proof fn letters_are_few(choices: family.Choices) {
   claim 1 <= (choices & grid.all_letters).count_ones() <= grid.alphabet_size by bits
 }
 
-proof fn divisions_combine(number: Int, a: Int, b: Int) {
+pub proof fn divisions_combine(number: Int, a: Int, b: Int) {
   require number >= 0, a > 0, b > 0
   claim number / (b * a) == number / a / b
 
