@@ -13,6 +13,8 @@ pub spec fn has_lane(lanes: Lanes, lane: Int) -> Bool {
 }
 
 pub inline fn of(value: fn(Lane) -> u32) -> Row {
+  claim every lane: Lane { result[lane] == value(lane) }
+
   var made = [u32(0); lane_count]
   for lane in 0..lane_count { made[lane] = value(lane) }
   made

@@ -866,3 +866,24 @@ proof fn grid_is_dealt_with(layout: Layout, grids: [[Letter; max_tiles]], board:
     image_spells_as_many(board, image, layout.words)
   }
 }
+
+pub proof fn code_has_one_word(coded: Coded, a: [Letter], b: [Letter]) {
+  require is_code(coded, a), is_code(coded, b)
+  claim a == b
+
+  unfold is_code(coded, a)
+  unfold is_code(coded, b)
+  prove every position in 0..max_tiles {
+    (position < a.size) == (code_at(coded, position) != 0)
+      and (position < b.size) == (code_at(coded, position) != 0)
+  }
+
+  prove a.size == b.size by {
+    prove a.size == max_tiles or code_at(coded, a.size) == 0
+    prove b.size == max_tiles or code_at(coded, b.size) == 0
+  }
+
+  prove every position in 0..a.size { a[position] == b[position] } by {
+    prove code_at(coded, position) % 32 == 1 + a[position]
+  }
+}

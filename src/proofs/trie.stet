@@ -69,3 +69,14 @@ pub proof fn one_word_per_node(words: Trie, a: [Letter], b: [Letter]) {
     one_word_per_node(words, a_start, b_start)
   }
 }
+
+// Each start of a word has a node, which allows the word's next letter.
+pub proof fn start_has_node(words: Trie, word: [Letter], end: Int) {
+  require words.node_of(word) >= 0, 0 <= end <= word.size
+  decreases word.size - end
+  claim words.node_of(word[..end]) >= 0
+  claim end == word.size
+    or words.after(words.node_of(word[..end]), word[end]) == words.node_of(word[..end + 1]) >= 0
+
+  if end < word.size { start_has_node(words, word, end + 1) } else { prove word[..end] == word }
+}
