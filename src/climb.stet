@@ -74,20 +74,22 @@ pub fn run(
 // place. Climbs often end on the same few grids, and a search rules out far more if the last place
 // is high.
 pub fn fill_places(words: Trie, edit leaders: Leaderboard, should_stop: fn() -> Bool) {
+  claim leaders.includes(old leaders)
+
   swaps = possible_swaps(leaders.family)
   var tried = List<Entry>()
+  proof leaderboard.includes_itself(leaders)
   while leaders.places > 1 and tried.size < max_leaders_tried and not should_stop() {
+    invariant leaders.includes(old leaders)
+
     starts = leaders.entries.first_items(max_leaders_tried).filter(entry => not tried.has(entry))
     batch = starts.first_items(leaders_at_once)
     if batch.is_empty() { return }
     tried.extend(batch)
-    for finds in parallel.map(
-      batch,
-      start => neighbors_that_place(words, leaders, start.grid, swaps),
-    ) {
-      // allow(slow-guard): Few grids are offered, and each should be checked against the family.
-      for find in finds { _ = leaders.offer(find.grid, find.score) }
-    }
+    finds = parallel.map(batch, start => neighbors_that_place(words, leaders, start.grid, swaps))
+    spec before = leaders
+    leaders.offer_all(finds.flat_map(each => each))
+    proof leaderboard.includes_chain(leaders, before, old leaders)
   }
 }
 

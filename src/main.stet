@@ -163,8 +163,8 @@ fn improve(file: cli.File, min_length: Int, members: Family, effort: Effort) -> 
 fn find_best(file: cli.File, min_length: Int, members: Family, effort: Effort) -> u8 {
   words = read_words_for(members, file, min_length)
   until_stopped(effort.time_limit, stopper => {
-    var rivals = Search.new(climbed(words, members, effort, stopper))
-    rivals.run(words, () => stopper.should_stop())
+    var rivals = Search.new(words, climbed(words, members, effort, stopper))
+    rivals.run(() => stopper.should_stop())
     Stdout.write(report.verdict(rivals))
     Stdout.write(report.leaders_with_paths(words, rivals.leaders))
     if rivals.is_complete() { 0 } else { 1 }

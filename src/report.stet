@@ -3,6 +3,7 @@ import big { Nat }
 import ./grid { Grid }
 import ./leaderboard { Leaderboard }
 import ./paths
+import ./rules { score_of }
 import ./search { Search }
 import ./trie { Trie }
 
@@ -13,6 +14,11 @@ pub fn count_of_words(count: Int) -> Text {
 // Says how good the leaders are known to be, and what became of every allowed grid.
 pub fn verdict(rivals: Search) -> Text {
   claim result.starts_with("Best possible") == rivals.is_complete()
+  claim if rivals.is_complete() {
+    result.starts_with(
+      "Best possible: no allowed grid spells more than {count_of_words(rivals.leaders.entries[0].score)}."
+    )
+  }
 
   if not rivals.is_complete() {
     return "Stopped early, so another grid may spell more than the best found.\n{accounts(rivals)}"
@@ -38,8 +44,15 @@ fn accounts(rivals: Search) -> Text {
 fn with_commas(count: Nat) -> Text { count.decimal().with_commas() }
 
 pub fn leaders_with_paths(words: Trie, leaders: Leaderboard) -> Text {
+  // So a leader's score needn't be trusted, even if a climb offered it.
+  claim every entry in leaders.entries { entry.score == score_of(words, entry.grid) }
+
   var text = ""
   for index, entry in leaders.entries {
+    invariant every earlier in leaders.entries[..index] {
+      earlier.score == score_of(words, earlier.grid)
+    }
+
     text.add("\n{index + 1}. {grid_with_paths(words, entry.grid, entry.score)}")
   }
 
@@ -49,6 +62,8 @@ pub fn leaders_with_paths(words: Trie, leaders: Leaderboard) -> Text {
 // Draws the grid beside its squares' numbers, which start at 1, and lists every word with its path.
 // The longest words come first.
 pub fn grid_with_paths(words: Trie, board: Grid, score: Size) -> Text {
+  claim score == score_of(words, board)
+
   spellings = paths.find_all(words, board)
   if spellings.size != score { panic("the scorer and the path finder disagree") }
 

@@ -3,15 +3,20 @@
 //
 // The work goes in rounds. Every family in a round starts from the same leaderboard, and their
 // finds are offered in order afterward, so the answer doesn't depend on the number of cores.
+part proofs/search
+
 import big { Nat }
 import parallel
-import ./branch { Limits, Outcome }
+import ./branch { Limits, Outcome, are_accounted_for }
 import ./climb
 import ./family { Family }
+import ./grid { Grid }
 import ./leaderboard { Entry, Leaderboard }
+import ./mirror { same_puzzle }
 import ./rack
+import ./rules { score_of }
 import ./scorer { Scorer }
-import ./split
+import ./split { have_puzzle }
 import ./tally { Tally }
 import ./trie { Trie }
 
@@ -22,21 +27,44 @@ const short_round_divisor = 32
 
 // Each grid of the leaderboard's family is either in the tally or in one of the `open` families.
 pub type Search {
+  pub readonly words: read Trie,
   pub readonly leaders: Leaderboard,
   pub readonly tally: Tally,
   open: List<Family>,
   limits: Limits,
 }
+  // A grid is only dropped once it's settled, or if a mirror image of it is still open.
+  claim are_accounted_for(@words, @leaders.family, @leaders, @open)
 
 // The better the grids that are already on the leaderboard, the more can be ruled out.
-pub fn Search.new(take leaders: Leaderboard, limits: Limits = Limits {}) -> Search {
-  Search { open: [leaders.family], leaders, tally: Tally {}, limits }
+pub fn Search.new(words: Trie, take leaders: Leaderboard, limits: Limits = Limits {}) -> Search {
+  claim result.words == words and result.leaders == old leaders
+
+  proof whole_family_is_open(words, leaders)
+  Search { words, open: [leaders.family], leaders, tally: Tally {}, limits }
 }
 
 // Says whether every grid has been dealt with, which makes the leaders the best possible.
 pub fn Search.is_complete(self) -> Bool {
+  claim result == @open.is_empty()
+  claim if result { @tally.total() == @leaders.family.member_count() }
+
+  // No allowed grid spells more words than the leader.
   claim if result {
-    @open.is_empty() and @tally.total() == @leaders.family.member_count()
+    @leaders.entries.size > 0 and every board: Grid {
+      if @leaders.family.has(board) { score_of(@words, board) <= @leaders.entries[0].score }
+    }
+  }
+
+  // A puzzle is only left out if all the places are taken, and it beats none of them.
+  claim if result {
+    every board: Grid {
+      if @leaders.family.has(board)
+          and not @leaders.entries.any(entry => same_puzzle(entry.grid, board)) {
+        @leaders.entries.size == @leaders.places
+          and every entry in @leaders.entries { score_of(@words, board) <= entry.score }
+      }
+    }
   }
 
   if not @open.is_empty() { return false }
@@ -44,50 +72,86 @@ pub fn Search.is_complete(self) -> Bool {
     panic("the search lost count of the grids")
   }
 
+  proof leaders_are_best(@words, @leaders)
   true
 }
 
 pub fn Search.open_count(self) -> Nat { member_count(@open) }
 
 // Runs rounds until the search is complete, or `should_stop` says so between two of them.
-pub fn Search.run(edit self, words: Trie, should_stop: fn() -> Bool) {
+pub fn Search.run(edit self, should_stop: fn() -> Bool) {
+  claim @words == old @words
+    and @leaders.family == old @leaders.family
+    and @leaders.places == old @leaders.places
+
   if should_stop() { return }
-  @advance(words)
+  @advance()
   if @is_complete() { return }
 
   // These are only worth their time for a family that takes more than a round.
-  climb.fill_places(words, edit @leaders, should_stop)
-  if rack.search(words, edit @leaders, rack.Limits {}, should_stop) is some(tally) {
+  spec before = @leaders
+  climb.fill_places(@words, edit @leaders, should_stop)
+  spec filled = @leaders
+  proof leaders_go_on(@words, before, filled, @open)
+  if rack.search(@words, edit @leaders, rack.Limits {}, should_stop) is some(tally) {
     (@tally, @open) = (tally, [])
   }
 
-  while not @is_complete() and not should_stop() { @advance(words) }
-}
+  proof leaders_go_on(@words, filled, @leaders, @open)
+  while not @is_complete() and not should_stop() {
+    invariant @words == old @words
+      and @leaders.family == old @leaders.family
+      and @leaders.places == old @leaders.places
 
-// Runs a round. Taking the newest families first keeps the list short.
-fn Search.advance(edit self, words: Trie) {
-  round = @open.split_off(max(@open.size - families_per_round, 0))
-  var limits = copy @limits
-  if round.size < families_per_round { limits.max_steps /= short_round_divisor }
-  outcomes = parallel.map(round, members => examine(words, members, @leaders, limits))
-  for outcome in take outcomes {
-    // allow(slow-guard): Few grids are offered, and each should be checked against the family.
-    for find in outcome.finds { _ = @leaders.offer(find.grid, find.score) }
-    @tally.add(outcome.tally)
-    @open.extend(outcome.unfinished)
+    @advance()
   }
 }
 
+// Runs a round. Taking the newest families first keeps the list short.
+fn Search.advance(edit self) {
+  claim @words == old @words
+    and @leaders.family == old @leaders.family
+    and @leaders.places == old @leaders.places
+
+  round = @open.split_off(max(@open.size - families_per_round, 0))
+  var limits = copy @limits
+  if round.size < families_per_round { limits.max_steps /= short_round_divisor }
+  outcomes = parallel.map(round, members => examine(@words, members, @leaders, limits))
+  proof leaderboard.includes_itself(@leaders)
+  prove @open + round[0..] == old @open
+  for done, outcome in take outcomes {
+    invariant @leaders.includes(old @leaders)
+      and @leaders.family == old @leaders.family
+      and @leaders.places == old @leaders.places
+    invariant are_accounted_for(@words, @leaders.family, @leaders, @open + round[done..])
+
+    spec (earlier, was_open, ended) = (@leaders, @open, outcome)
+    @leaders.offer_all(outcome.finds)
+    @tally.add(outcome.tally)
+    @open.extend(outcome.unfinished)
+    proof family_is_done(@words, old @leaders, earlier, @leaders, was_open, round, done, ended)
+  }
+
+  prove @open + round[round.size..] == @open
+}
+
 fn examine(words: Trie, members: Family, leaders: Leaderboard, limits: Limits) -> Outcome {
+  claim result.loses_nothing(words, members, leaders)
+
+  proof open_puzzles_are_not_lost(words, members, leaders)
   if words.word_count <= leaders.score_to_beat() {
-    return Outcome { tally: Tally { ruled_out: members.member_count() } }
+    outcome = Outcome { tally: Tally { ruled_out: members.member_count() } }
+    proof words_are_too_few(words, members, leaders, outcome)
+    return outcome
   }
 
   if members.allowed.all(choices => choices.is_power_of_two()) {
     var counter = Scorer.new(words)
     board = members.first_member()
     find = Entry { grid: board, score: counter.score(board) }
-    return Outcome { finds: [find], tally: Tally { scored: Nat.from_u64(1) } }
+    outcome = Outcome { finds: [find], tally: Tally { scored: Nat.from_u64(1) } }
+    proof only_member_is_found(words, members, leaders, outcome)
+    return outcome
   }
 
   outcome = branch.explore(words, members, leaders, limits) else return divided(members)
@@ -98,6 +162,10 @@ fn examine(words: Trie, members: Family, leaders: Leaderboard, limits: Limits) -
 }
 
 fn divided(members: Family) -> Outcome {
+  claim every board: Grid {
+    if members.has(board) { have_puzzle(result.unfinished, board) }
+  }
+
   parts = split.divide(members)
   Outcome { tally: Tally { mirrored: member_count(parts.mirrored) }, unfinished: parts.kept }
 }

@@ -2,12 +2,17 @@ import random
 import ./model
 import ./word_list { WordList }
 
-fn complete_search(words: [Text], pattern: Str, places: Size, limits: Limits) -> Search {
+fn complete_search(
+  words: [Text],
+  pattern: Str,
+  places: Size,
+  limits: Limits,
+) -> (Leaderboard, Tally) {
   members = Family.parse(pattern)
   prefixes = Trie.new(WordList.parse(words.join("\n")), word => members.room().fits(word))
-  var search = Search.new(Leaderboard.new(members, places), limits)
-  while not search.is_complete() { search.advance(prefixes) }
-  search
+  var search = Search.new(prefixes, Leaderboard.new(members, places), limits)
+  while not search.is_complete() { search.advance() }
+  (search.leaders, search.tally)
 }
 
 // Small limits send small puzzles down the paths that large ones take.
@@ -23,7 +28,7 @@ type Top = Int where 1 <= it <= 6
 
 test "it finds the same best scores as trying every grid" (seed: u32, room: Room, places: Top) {
   puzzle = model.random_puzzle(seed, 300)
-  entries = complete_search(puzzle.words, puzzle.pattern(), places, room.limits).leaders.entries
+  entries = complete_search(puzzle.words, puzzle.pattern(), places, room.limits).0.entries
   expect entries.map(entry => Int(entry.score)) == puzzle.best_scores(places)
   for entry in entries {
     expect puzzle.grids().has(entry.grid.text())
@@ -33,13 +38,13 @@ test "it finds the same best scores as trying every grid" (seed: u32, room: Room
 
 test "a grid with many paths for a few words doesn't win" {
   words: List<Text> = ["aa", "aaa", "ab", "bc", "bd", "cd"]
-  search = complete_search(words, "[ab][ab]/[ac][ad]", 1, Limits {})
-  expect search.leaders.entries.map(entry => (entry.grid.text(), entry.score)) == [("ab/cd", 4)]
+  (leaders, _) = complete_search(words, "[ab][ab]/[ac][ad]", 1, Limits {})
+  expect leaders.entries.map(entry => (entry.grid.text(), entry.score)) == [("ab/cd", 4)]
 }
 
 test "ties don't have to be tried one by one" {
-  search = complete_search([], "..../..../..../....", 3, Limits {})
-  expect search.leaders.entries.size == 3 and search.tally.total() == Nat.from_u64(26).pow(16)
+  (leaders, tally) = complete_search([], "..../..../..../....", 3, Limits {})
+  expect leaders.entries.size == 3 and tally.total() == Nat.from_u64(26).pow(16)
 }
 
 test "skipping mirror images loses no leader" (seed: u32) {
@@ -48,18 +53,18 @@ test "skipping mirror images loses no leader" (seed: u32) {
   words = model.random_words(edit rng, 30, letters)
   puzzle = model.Puzzle { words, columns, squares: List.filled(size, letters) }
   limits = each(Limits { max_steps: 0 }, Limits { max_work: 0, max_lanes: 4 })
-  search = complete_search(words, puzzle.pattern(), 8, limits)
-  expect search.leaders.entries.map(entry => Int(entry.score)) == puzzle.best_scores(8)
-  expect not search.tally.mirrored.is_zero()
+  (leaders, tally) = complete_search(words, puzzle.pattern(), 8, limits)
+  expect leaders.entries.map(entry => Int(entry.score)) == puzzle.best_scores(8)
+  expect not tally.mirrored.is_zero()
 }
 
 test "after every round, each grid is either counted or still open" (seed: u32, room: Room) {
   puzzle = model.random_puzzle(seed, 300)
   members = Family.parse(puzzle.pattern())
   prefixes = Trie.new(WordList.parse(puzzle.words.join("\n")), _ => true)
-  var search = Search.new(Leaderboard.new(members, 2), room.limits)
+  var search = Search.new(prefixes, Leaderboard.new(members, 2), room.limits)
   while not search.is_complete() {
-    search.advance(prefixes)
+    search.advance()
     expect search.tally.total().add(search.open_count()) == Nat.from_u64(u64(puzzle.grids().size))
   }
 }
@@ -75,8 +80,8 @@ test "climbing first, or letters that no word has, don't change the best scores"
   prefixes = Trie.new(WordList.parse(words.join("\n")), _ => true)
   var leaders = Leaderboard.new(Family.parse(puzzle.pattern()), places)
   climb.run(prefixes, edit leaders, seed, 2, () => true)
-  var search = Search.new(leaders, room.limits)
-  search.run(prefixes, () => false)
+  var search = Search.new(prefixes, leaders, room.limits)
+  search.run(() => false)
   expect search.is_complete()
   expect search.leaders.entries.map(entry => Int(entry.score)) == puzzle.best_scores(places)
 }

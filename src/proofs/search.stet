@@ -1,0 +1,226 @@
+// Why every grid that can win stays open, from one round to the next, until it's settled.
+part of search
+
+proof fn whole_family_is_open(words: Trie, leaders: Leaderboard) {
+  spec open = [leaders.family]
+  claim are_accounted_for(words, leaders.family, leaders, open)
+
+  prove open[0] == leaders.family
+  prove every board: Grid {
+    if leaders.family.has(board) { have_puzzle(open, board) }
+  } by {
+    mirror.puzzle_has_itself(board)
+    unfold have_puzzle(open, board)
+  }
+
+  unfold are_accounted_for(words, leaders.family, leaders, open)
+}
+
+proof fn leaders_are_best(words: Trie, leaders: Leaderboard) {
+  require are_accounted_for(words, leaders.family, leaders, [])
+  claim leaders.entries.size > 0
+  claim every board: Grid {
+    if leaders.family.has(board) {
+      score_of(words, board) <= leaders.entries[0].score
+        and (leaders.entries.any(entry => same_puzzle(entry.grid, board))
+          or (leaders.entries.size == leaders.places
+            and every entry in leaders.entries { score_of(words, board) <= entry.score }))
+    }
+  } by {
+    unfold leaders.settles(board, score_of(words, board))
+  }
+
+  prove every board: Grid {
+    if leaders.family.has(board) { leaders.settles(board, score_of(words, board)) }
+  } by {
+    unfold are_accounted_for(words, leaders.family, leaders, [])
+    unfold have_puzzle([], board)
+  }
+
+  first = leaders.family.first_member()
+  unfold leaders.settles(first, score_of(words, first))
+}
+
+proof fn leaders_go_on(words: Trie, earlier: Leaderboard, later: Leaderboard, open: [Family]) {
+  require later.includes(earlier)
+  claim later.family == earlier.family and later.places == earlier.places
+  claim if are_accounted_for(words, earlier.family, earlier, open) {
+    are_accounted_for(words, later.family, later, open)
+  }
+
+  unfold later.includes(earlier)
+  prove every board: Grid {
+    if earlier.settles(board, score_of(words, board)) {
+      later.settles(board, score_of(words, board))
+    }
+  } by {
+    leaderboard.stays_settled(later, earlier, board, score_of(words, board))
+  }
+
+  unfold are_accounted_for(words, earlier.family, earlier, open)
+  unfold are_accounted_for(words, later.family, later, open)
+}
+
+proof fn families_are_joined(a: [Family], b: [Family], board: Grid) {
+  claim have_puzzle(a + b, board) == (have_puzzle(a, board) or have_puzzle(b, board))
+
+  prove every i, each in a { (a + b)[i] == each }
+  prove every i, each in b { (a + b)[a.size + i] == each }
+
+  unfold have_puzzle(a, board)
+  unfold have_puzzle(b, board)
+  unfold have_puzzle(a + b, board)
+}
+
+proof fn image_is_accounted_for(
+  words: Trie,
+  members: Family,
+  leaders: Leaderboard,
+  open: [Family],
+  board: Grid,
+  image: Grid,
+) {
+  require are_accounted_for(words, members, leaders, open),
+    members.has(image),
+    same_puzzle(board, image)
+  claim leaders.settles(board, score_of(words, board)) or have_puzzle(open, board)
+
+  unfold are_accounted_for(words, members, leaders, open)
+  mirror.images_score_alike(words, board, image)
+  if leaders.settles(image, score_of(words, image)) {
+    leaderboard.image_is_settled(leaders, board, image, score_of(words, image))
+  } else {
+    prove every other: Grid {
+      if same_puzzle(image, other) { same_puzzle(board, other) }
+    } by {
+      mirror.puzzles_chain(board, image, other)
+    }
+
+    unfold have_puzzle(open, image)
+    unfold have_puzzle(open, board)
+  }
+}
+
+proof fn family_is_done(
+  words: Trie,
+  start: Leaderboard,
+  earlier: Leaderboard,
+  later: Leaderboard,
+  open: [Family],
+  round: [Family],
+  at: Int,
+  ended: Outcome,
+) {
+  spec (before, after) = (open + round[at..], open + ended.unfinished + round[at + 1..])
+
+  require 0 <= at < round.size, earlier.includes(start), later.includes(earlier)
+  require every find in ended.finds { later.settles(find.grid, find.score) }
+  require are_accounted_for(words, earlier.family, earlier, before),
+    ended.loses_nothing(words, round[at], start)
+
+  claim are_accounted_for(words, later.family, later, after)
+  claim later.includes(start) and later.family == earlier.family and later.places == earlier.places
+
+  leaderboard.includes_chain(later, earlier, start)
+  leaders_go_on(words, earlier, later, before)
+  prove are_accounted_for(words, round[at], later, ended.unfinished) by {
+    unfold ended.loses_nothing(words, round[at], start)
+  }
+
+  prove before == open + [round[at]] + round[at + 1..]
+  prove every board: Grid {
+    if have_puzzle(before, board) {
+      later.settles(board, score_of(words, board)) or have_puzzle(after, board)
+    }
+  } by {
+    families_are_joined(open + [round[at]], round[at + 1..], board)
+    families_are_joined(open, [round[at]], board)
+    families_are_joined(open + ended.unfinished, round[at + 1..], board)
+    families_are_joined(open, ended.unfinished, board)
+    prove every image: Grid {
+      if round[at].has(image) and same_puzzle(board, image) {
+        later.settles(board, score_of(words, board)) or have_puzzle(ended.unfinished, board)
+      }
+    } by {
+      image_is_accounted_for(words, round[at], later, ended.unfinished, board, image)
+    }
+
+    unfold have_puzzle([round[at]], board)
+  }
+
+  unfold are_accounted_for(words, later.family, later, before)
+  unfold are_accounted_for(words, later.family, later, after)
+}
+
+proof fn open_puzzles_are_not_lost(words: Trie, members: Family, start: Leaderboard) {
+  claim every outcome: Outcome {
+    if every board: Grid {
+      if members.has(board) { have_puzzle(outcome.unfinished, board) }
+    } {
+      outcome.loses_nothing(words, members, start)
+    }
+  } by {
+    prove every later: Leaderboard {
+      are_accounted_for(words, members, later, outcome.unfinished)
+    } by {
+      unfold are_accounted_for(words, members, later, outcome.unfinished)
+    }
+
+    unfold outcome.loses_nothing(words, members, start)
+  }
+}
+
+proof fn words_are_too_few(words: Trie, members: Family, start: Leaderboard, outcome: Outcome) {
+  require words.word_count <= start.score_to_beat()
+  claim outcome.loses_nothing(words, members, start)
+
+  prove every later: Leaderboard {
+    if later.includes(start) { are_accounted_for(words, members, later, outcome.unfinished) }
+  } by {
+    prove every board: Grid { later.settles(board, score_of(words, board)) } by {
+      rules.score_is_in_range(words, board)
+      leaderboard.loser_is_settled(start, board, score_of(words, board))
+      leaderboard.stays_settled(later, start, board, score_of(words, board))
+    }
+
+    unfold are_accounted_for(words, members, later, outcome.unfinished)
+  }
+
+  unfold outcome.loses_nothing(words, members, start)
+}
+
+proof fn one_letter_is_allowed(choices: grid.Letters, a: grid.Letter, b: grid.Letter) {
+  require choices.is_power_of_two(), grid.has_letter(choices, a), grid.has_letter(choices, b)
+  claim a == b
+}
+
+proof fn only_member_is_found(words: Trie, members: Family, start: Leaderboard, outcome: Outcome) {
+  spec found = outcome.finds[0]
+
+  require every choices in members.allowed { choices.is_power_of_two() }
+  require outcome.finds.size == 1,
+    members.has(found.grid),
+    found.score == score_of(words, found.grid)
+
+  claim outcome.loses_nothing(words, members, start)
+
+  prove every board: Grid {
+    if members.has(board) { board == found.grid }
+  } by {
+    prove every square, letter in board.letters { letter == found.grid.letters[square] } by {
+      one_letter_is_allowed(members.allowed[square], letter, found.grid.letters[square])
+    }
+
+    prove board.letters == found.grid.letters
+  }
+
+  prove every later: Leaderboard {
+    if later.settles(found.grid, found.score) {
+      are_accounted_for(words, members, later, outcome.unfinished)
+    }
+  } by {
+    unfold are_accounted_for(words, members, later, outcome.unfinished)
+  }
+
+  unfold outcome.loses_nothing(words, members, start)
+}
