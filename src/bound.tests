@@ -41,3 +41,7 @@ test "fields can fill all 64 bits of a placement" {
   expect bound_of("a b", "[ab]".repeat(32)) == 2
   expect bound_of("{"a".repeat(32)} {"b".repeat(32)}", "[ab]".repeat(32), max_steps: 9999) == 1
 }
+
+test "a family whose fields don't fit in 64 bits is bounded by the words that it has room for" {
+  expect bound_of("{"a".repeat(33)} {"b".repeat(33)} c", "[ab]".repeat(33), max_steps: 9999) == 2
+}

@@ -42,6 +42,24 @@ pub fn random_words(edit rng: random.Rng, count: Size, letters: Str = few_letter
   List.filled_by(count, _ => random_text(edit rng, rng.between(1, 6), letters))
 }
 
+// As in a real list, some letters are far more common than others, and many words start alike.
+// They have up to nine letters.
+pub fn uneven_words(edit rng: random.Rng, count: Size, letters: Str) -> List<Text> {
+  var bag = ""
+  for letter in letters.chars {
+    for _ in 0..rng.between(1, 5) { bag.push_char(letter) }
+  }
+
+  var words = List<Text>()
+  while words.size < count {
+    start = if words.is_empty() or rng.below(2) == 0 { "" } else { words[rng.below(words.size)] }
+    word = "{start}{random_text(edit rng, rng.between(1, 5), bag)}"
+    if word.size <= 9 { words.push(word) }
+  }
+
+  words
+}
+
 pub fn random_grid(edit rng: random.Rng, rows: Size, columns: Size) -> Text {
   List.filled_by(rows, _ => random_text(edit rng, columns)).join("/")
 }

@@ -1,4 +1,5 @@
 import random
+import ./climb
 import ./model
 import ./word_list { WordList }
 
@@ -38,6 +39,47 @@ test "it finds the same best scores as trying every grid, and counts them all" (
   tally = search(trie_of(words), edit leaders, limits, () => false) else panic("it gave up")
   expect tally.total() == leaders.family.member_count()
   expect leaders.entries.map(entry => Int(entry.score)) == puzzle.best_scores(places)
+}
+
+// Scores each grid in turn, with no bounds and no skipping.
+fn best_of_every_grid(words: Trie, members: Family, places: Size) -> Leaderboard {
+  var leaders = Leaderboard.new(members, places), counter = Scorer.new(words)
+  letters = grid.list_letters(members.allowed[0])
+  var board = members.first_member()
+  for number in 0..letters.size.pow(board.letters.size) {
+    var rest = number
+    for square in 0..board.letters.size {
+      board.letters[square] = letters[rest % letters.size]
+      rest /= letters.size
+    }
+
+    score = counter.score(board)
+    if score > leaders.score_to_beat() { _ = leaders.offer(board, score) }
+  }
+
+  leaders
+}
+
+test "with hundreds of words on eight or nine squares, it finds each of the best grids" {
+  set_time_limit(120s)
+  (size, columns) = each((8, 4), (8, 2), (9, 3), (9, 9))
+  seed = each(1, 2, 3)
+  var rng = random.new(seed)
+  words = trie_of(model.uneven_words(edit rng, 300 * seed, "aehz"))
+  members =
+    Family.parse(model.Puzzle { words: [], columns, squares: List.filled(size, "aehz") }.pattern())
+  expected = best_of_every_grid(words, members, 10 * seed)
+
+  // With a free place, every rack would have to be laid out.
+  var leaders = Leaderboard.new(members, expected.places)
+  climb.run(words, edit leaders, seed, 1, () => true)
+  climb.fill_places(words, edit leaders, () => false)
+  tally = search(words, edit leaders, patient, () => false) else panic("it gave up")
+  expect tally.total() == members.member_count() and not tally.ruled_out.is_zero()
+  expect leaders.entries.map(entry => entry.score) == expected.entries.map(entry => entry.score)
+  for entry in expected.entries {
+    expect leaders.entries.has(entry) or entry.score == expected.score_to_beat()
+  }
 }
 
 test "every grid of any nine letters is counted" {

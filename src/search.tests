@@ -85,3 +85,32 @@ test "climbing first, or letters that no word has, don't change the best scores"
   expect search.is_complete()
   expect search.leaders.entries.map(entry => Int(entry.score)) == puzzle.best_scores(places)
 }
+
+test "racks and placements agree on eight or nine squares of up to eight letters" (
+  seed: u32,
+  places: Top,
+  is_short: Bool,
+) {
+  set_time_limit(120s)
+  var rng = random.new(seed)
+  (size, columns) = [(8, 4), (8, 2), (9, 3)][rng.below(3)]
+  letters = "aehimoyz"[..rng.between(4, 8)]
+  words = model.uneven_words(edit rng, rng.between(50, 400), letters)
+  pattern = model.Puzzle { words, columns, squares: List.filled(size, letters) }.pattern()
+  prefixes = Trie.new(WordList.parse(words.join("\n")), _ => true)
+  var by_racks = Leaderboard.new(Family.parse(pattern), places)
+  climb.run(prefixes, edit by_racks, seed, places, () => true)
+
+  var by_placements = Search.new(prefixes, by_racks)
+  while not by_placements.is_complete() { by_placements.advance() }
+  limits = rack.Limits {
+    max_looseness: 1 << 20,
+    max_work_per_word: 1 << 40,
+    max_job_work: if is_short { 1000 } else { 1 << 30 },
+  }
+
+  tally = rack.search(prefixes, edit by_racks, limits, () => false) else panic("it gave up")
+  expect tally.total() == by_racks.family.member_count()
+  expect by_racks.entries.map(entry => entry.score)
+    == by_placements.leaders.entries.map(entry => entry.score)
+}

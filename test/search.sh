@@ -19,6 +19,9 @@ awk 'BEGIN {
 # Prints the scores of the grids in a report.
 scores() { sed -n 's/^[0-9]*\. .* spells \([0-9,]*\) word.*/\1/p' "$1" | tr -d ,; }
 
+# Prints a report's count of the grids with this label.
+tally() { sed -n "s/^ *\([0-9,]*\) $2.*/\1/p" "$1" | tr -d ,; }
+
 # Runs a command that has to exit with the given code, and saves what it prints in `out`.
 expect_exit() {
   expected=$1
@@ -57,12 +60,45 @@ for middle in "$row" '[a-j][a-k][a-j]'; do
   grep -q ' [1-9][0-9,]* skipped as mirror images' out
 done
 
-echo 'Searching by racks agrees with searching by placements, which an odd square calls for.'
+echo 'Searching a family by racks agrees with searching its two halves by placements.'
+
+# Racks are given up for words that are all random. So most short ones come from paths in 40 grids.
+awk 'length($0) > 5' words > clustered
+awk '
+  function draw(limit) { state = state * 16807 % 2147483647; return state % limit }
+  BEGIN {
+    letters = "aaabcddeeeefghiiijkllmnnoop"
+    state = 1
+    for (count = 0; count < 20000; count++) {
+      for (square = 0; square < 9 && count % 500 == 0; square++) {
+        hidden[square] = substr(letters, 1 + draw(length(letters)), 1)
+      }
+      word = ""; split("", used); row = draw(3); column = draw(3)
+      for (tries = 4 + draw(30); tries > 0; tries--) {
+        r = row + draw(3) - 1; c = column + draw(3) - 1
+        if (r < 0 || r > 2 || c < 0 || c > 2 || (r, c) in used) continue
+        row = r; column = c; used[r, c]
+        word = word hidden[3 * r + c]
+      }
+      print word
+    }
+  }
+' >> clustered
 row='[a-p][a-p][a-p]'
-expect_exit 0 "$PROGRAM" best words "$row/$row/$row" --top 20 --climbs 1
-mv out by_racks
-expect_exit 0 "$PROGRAM" best words "$row/[a-p][a-q][a-p]/$row" --top 20 --climbs 1
-test "$(scores by_racks)" = "$(scores out)"
+expect_exit 0 "$PROGRAM" best clustered "$row/$row/$row" --top 20 --climbs 1
+mv out whole
+
+# Racks rule out most grids before any is seen as a mirror image, and placements do the opposite.
+test "$(tally whole 'ruled out')" -gt "$(tally whole skipped)"
+
+# The middle square stays put in a mirror, so no puzzle is in both halves.
+for middle in a-h i-p; do
+  expect_exit 0 "$PROGRAM" best clustered "$row/[a-p][$middle][a-p]/$row" --top 20 --climbs 1
+  test "$(tally out 'ruled out')" -lt "$(tally out skipped)"
+  test "$((2 * $(tally out allowed)))" -eq "$(tally whole allowed)"
+  scores out >> halves
+done
+test "$(scores whole)" = "$(sort -rn halves | head -n 20)"
 
 echo 'Grids on standard input score the same as each does alone, whatever their shapes.'
 awk 'BEGIN {
@@ -85,6 +121,39 @@ awk 'BEGIN {
 "$PROGRAM" score words $(cat grids) > alone
 test "$(wc -l < together)" -eq 6000
 cmp together alone
+
+echo 'For every shape, those scores agree with a walk that shares no code with the program.'
+awk 'NR % 50 == 0' together > sample
+awk '
+  function walk(row, column, start,   r, c) {
+    if (!((row, column) in letter) || (row, column) in used) return
+    start = start letter[row, column]
+    if (!(start in starts)) return
+    if (start in listed && !(start in found)) { found[start]; count++ }
+    used[row, column]
+    for (r = row - 1; r <= row + 1; r++) {
+      for (c = column - 1; c <= column + 1; c++) walk(r, c, start)
+    }
+    delete used[row, column]
+  }
+  NR == FNR {
+    listed[$0]
+    for (size = length($0); size > 0; size--) starts[substr($0, 1, size)]
+    next
+  }
+  {
+    split("", letter); split("", found); count = 0
+    rows = split($1, lines, "/")
+    for (y = 1; y <= rows; y++) {
+      for (x = 1; x <= length(lines[y]); x++) letter[y, x] = substr(lines[y], x, 1)
+    }
+    for (y = 1; y <= rows; y++) {
+      for (x = 1; x <= length(lines[y]); x++) walk(y, x, "")
+    }
+    print $1, count
+  }
+' words sample > walked
+cmp sample walked
 
 echo 'The largest grid stops at its time limit, with a path for every word.'
 row=........
