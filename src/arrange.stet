@@ -7,10 +7,10 @@
 part proofs/arrange, proofs/place, proofs/planes
 
 import masks
-import ./grid { Grid, Letter }
+import ./grid { Grid, Letter, Word }
 import ./mirror { Turn, same_puzzle }
 import ./placement
-import ./rules { Path, Word, is_made_from, spells }
+import ./rules { Path, is_made_from, spells }
 import ./shape { Shape, Square, has_square }
 import ./stage
 

@@ -2,7 +2,7 @@ import ./model
 import ./word_list { WordList }
 
 fn trie_for(words: [Text], members: Family) -> Trie {
-  Trie.new(WordList.parse(words.join("\n")), word => members.room().fits(word))
+  members.possible_words(WordList.parse(words.join("\n")))
 }
 
 fn bound_of(words: Str, pattern: Str, max_steps: Size = 1000) -> Int {

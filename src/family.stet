@@ -5,6 +5,8 @@ import big { Nat }
 import ./grid { Grid, Letter, Letters, NotALetter, all_letters, alphabet_size }
 import ./rules { spells }
 import ./shape { Shape, Square }
+import ./trie { Trie }
+import ./word_list { WordList }
 
 // No family is empty, since every square allows a letter.
 pub type Choices = Letters where it != 0 and it <= all_letters
@@ -96,6 +98,21 @@ pub fn Family.member_count(self) -> Nat {
   var count = Nat.from_u64(1)
   for choices in @allowed { count = count.mul(Nat.from_u64(u64(choices.count_ones()))) }
   count
+}
+
+// Builds a tree of the words that the family has room for.
+pub fn Family.possible_words(self, list: WordList) -> Trie {
+  // So a member scores just what it would with the whole list.
+  claim every board: Grid {
+    every word: grid.Word {
+      if @has(board) and spells(board, word.letters) {
+        result.has(word.letters) == list.has(word.letters)
+      }
+    }
+  }
+
+  room = @room()
+  Trie.new(list, word => room.fits(word))
 }
 
 // The number of a family's squares, and how many of them allow each letter.

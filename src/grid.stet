@@ -11,6 +11,9 @@ pub type Letters = u32
 
 pub const all_letters: Letters = (1 << alphabet_size) - 1
 
+// This lets a claim speak of every word, however long.
+pub spec data Word { letters: List<Letter> }
+
 pub data Grid { shape: Shape, letters: List<Letter> } where letters.size == shape.size()
 
 pub type NotALetter { pub found: Char }

@@ -8,7 +8,7 @@ import ./bound
 import ./bulk
 import ./climb
 import ./family { Family }
-import ./grid { Grid, Letter }
+import ./grid { Grid }
 import ./leaderboard { Leaderboard }
 import ./report
 import ./scorer { Scorer }
@@ -63,19 +63,22 @@ fn parse_family(text: Str) -> Family {
   Family.parse(text) catch e { fail BadInput { text, problem: "{e}" } }
 }
 
-fn read_words(file: cli.File, min_length: Int, keep: fn([Letter]) -> Bool) -> Trie {
+fn read_list(file: cli.File, min_length: Int) -> WordList {
   list = WordList.parse(io.read(file.path()), min_length)
   if list.unspellable_count > 0 {
     lines = list.unspellable_count.with_noun("line", "lines")
     io.print_error("richest: ignoring {lines} of the word list with characters other than A to Z")
   }
 
-  Trie.new(list, keep)
+  list
+}
+
+fn read_words(file: cli.File, min_length: Int) -> Trie {
+  Trie.new(read_list(file, min_length), _ => true)
 }
 
 fn read_words_for(members: Family, file: cli.File, min_length: Int) -> Trie {
-  room = members.room()
-  read_words(file, min_length, word => room.fits(word))
+  members.possible_words(read_list(file, min_length))
 }
 
 // Reads the grids from standard input if none is given.
@@ -125,7 +128,7 @@ fn Input.next_lines(edit self) -> List<u8>? {
 }
 
 fn show_grid(file: cli.File, min_length: Int, shown: Grid) {
-  words = read_words(file, min_length, _ => true)
+  words = read_words(file, min_length)
   var counter = Scorer.new(words)
   Stdout.write(report.grid_with_paths(words, shown, counter.score(shown)))
 }
@@ -180,7 +183,7 @@ fn print_bound(file: cli.File, min_length: Int, members: Family) {
 fn run(options: Options) -> u8 {
   min_length = options.min_length
   match options.command {
-    :score(file, texts) => score_grids(read_words(file, min_length, _ => true), texts)
+    :score(file, texts) => score_grids(read_words(file, min_length), texts)
     :show(file, text) => show_grid(file, min_length, parse_grid(text))
     :improve(file, text, effort) => return improve(file, min_length, parse_family(text), effort)
     :best(file, text, effort) => return find_best(file, min_length, parse_family(text), effort)

@@ -2,8 +2,8 @@
 // a mirror image spells the same words. "Mirror" covers turns too.
 part proofs/mirror
 
-import ./grid { Grid, Letter }
-import ./rules { Path, Word, score_of, scores_for, spells, traces }
+import ./grid { Grid, Letter, Word }
+import ./rules { Path, score_of, scores_for, spells, traces }
 import ./shape { Shape, Square }
 import ./trie { Trie }
 

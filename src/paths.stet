@@ -1,7 +1,7 @@
 // Finds a path for each word in a grid. This walk only runs for the grids that are printed, so it's
 // a plain recursive one.
-import ./grid { Grid, Letter }
-import ./rules { Word, leads_to, score_of, spells, squares_of, traces }
+import ./grid { Grid, Letter, Word }
+import ./rules { leads_to, score_of, spells, squares_of, traces }
 import ./shape { Square }
 import ./trie { Node, Trie }
 

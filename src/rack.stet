@@ -11,11 +11,11 @@ import parallel
 import ./arrange { Arranger, Coded, Plan, code_at, count_spelled, is_code, is_spelled, max_tiles }
 import ./branch { are_accounted_for }
 import ./family { Family }
-import ./grid { Grid, Letter, Letters, alphabet_size }
+import ./grid { Grid, Letter, Letters, Word, alphabet_size }
 import ./leaderboard { Entry, Leaderboard }
 import ./mirror
 import ./row
-import ./rules { Word, is_made_from, score_of, spells }
+import ./rules { is_made_from, score_of, spells }
 import ./scorer { Scorer }
 import ./shape { has_square }
 import ./tally { Tally }

@@ -1,7 +1,7 @@
 // What the words of SPEC.md mean, for claims to use. Nothing here runs.
 part proofs/rules
 
-import ./grid { Grid, Letter }
+import ./grid { Grid, Letter, Word }
 import ./shape { Squares, has_square, max_squares }
 import ./trie { Node, Trie }
 
@@ -20,9 +20,8 @@ pub spec fn traces(board: Grid, path: [Int], word: [Letter]) -> Bool {
     and every i in 0..path.size { word[i] == board.letters[path[i]] }
 }
 
-// These let a claim speak of every path or every word, however long.
+// This lets a claim speak of every path, however long.
 pub spec data Path { squares: List<Int> }
-pub spec data Word { letters: List<Letter> }
 
 pub spec fn spells(board: Grid, word: [Letter]) -> Bool {
   opaque

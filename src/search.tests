@@ -9,7 +9,7 @@ fn complete_search(
   limits: Limits,
 ) -> (Leaderboard, Tally) {
   members = Family.parse(pattern)
-  prefixes = Trie.new(WordList.parse(words.join("\n")), word => members.room().fits(word))
+  prefixes = members.possible_words(WordList.parse(words.join("\n")))
   var search = Search.new(prefixes, Leaderboard.new(members, places), limits)
   while not search.is_complete() { search.advance() }
   (search.leaders, search.tally)

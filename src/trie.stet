@@ -1,8 +1,8 @@
 // A prefix tree in one list, at eight bytes a node. A node's children are next to each other, in
 // alphabetical order, so counting the bits below a letter in the node's mask finds that child.
-part proofs/trie
+part proofs/trie, proofs/building
 
-import ./grid { Letter, Letters, all_letters }
+import ./grid { Letter, Letters, Word, all_letters }
 import ./shape { max_squares }
 import ./word_list { WordList }
 
@@ -66,47 +66,103 @@ pub fn Trie.root(self) -> Node { @nodes[0] }
 
 // Builds the tree of the words that `keep` accepts. The nodes are in order of depth, which keeps
 // the short prefixes, where walks spend most of their time, together in the processor's cache.
-pub fn Trie.new(list: WordList, keep: fn([Letter]) -> Bool) -> Trie {
+pub fn Trie.new(list: WordList, keep: pure fn([Letter]) -> Bool) -> Trie {
+  claim every word: Word {
+    result.has(word.letters) == (list.has(word.letters) and keep(word.letters))
+  }
+
   // A word needs a node for each letter after those that it shares with the last one that was kept.
   var shared_sizes = List<u8>(), change_at = [0; max_squares + 2], word_count = 0
-  var last = [Letter(0); max_squares], last_size = 0
-  list.each_word(word => {
-    if not keep(word) { return shared_sizes.push(u8(word.size)) }
+  var last = [Letter(0); max_squares], last_size = 0, at = 0
+  for index, size in list.sizes {
+    invariant at == list.start_of(index) and shared_sizes.size == index
+    invariant 0 <= last_size <= max_squares and last[..last_size] == last_kept(list, keep, index)
+    invariant every done, shared in shared_sizes { is_shared_size(list, keep, done, shared) }
+
+    word = list.letters[at..at + size]
+    at += size
+    prove word == list.word(index)
+    if not keep(word) {
+      proof unfold is_shared_size(list, keep, index, size)
+      shared_sizes.push(size)
+      continue
+    }
+
     var shared = 0
-    while shared < last_size and last[shared] == word[shared] { shared += 1 }
+    while shared < last_size and last[shared] == word[shared] {
+      invariant 0 <= shared <= min(last_size, size) and every i in 0..shared { last[i] == word[i] }
+
+      shared += 1
+    }
+
+    if shared == size or (shared < last_size and word[shared] < last[shared]) {
+      panic("the words are out of order")
+    }
+
+    spec earlier = last[..last_size]
     shared_sizes.push(u8(shared))
     change_at[shared + 1] += 1
     change_at[word.size + 1] -= 1
     last[..word.size].copy_from(word)
+    prove parts_at(earlier, word, shared)
+    proof unfold is_shared_size(list, keep, index, shared)
     last_size = word.size
     word_count += 1
-  })
-
-  var next_at = [1; max_squares + 2], count = 0  // It has the next free node at each depth.
-  for depth in 1..=max_squares {
-    count += change_at[depth]
-    next_at[depth + 1] = next_at[depth] + count
   }
 
-  var nodes = List.filled(next_at[max_squares + 1], leaf), index = 0
-  nodes[0].first_child = 1
-  list.each_word(word => {
-    shared = shared_sizes[index]
-    index += 1
-    if shared == word.size { return }
+  var starts = [1; max_squares + 2], count = 0  // It has the first node at each depth.
+  starts[0] = 0
+  for depth in 1..=max_squares {
+    invariant starts[0] == 0 and starts[1] == 1
+
+    count += change_at[depth]
+    starts[depth + 1] = starts[depth] + count
+  }
+
+  var nodes = List.filled(starts[max_squares + 1], leaf)
+  var next_at = copy starts  // It has the next free node at each depth.
+  (nodes[0].first_child, next_at[0], at) = (1, 1, 0)
+  proof building_starts(list, keep, Building { nodes, starts, next_at })
+  for index, size in list.sizes {
+    invariant at == list.start_of(index)
+      and Building { nodes, starts, next_at }.is_built_to(list, keep, index)
+
+    spec before = Building { nodes, starts, next_at }
+    (word, shared) = (list.letters[at..at + size], shared_sizes[index])
+    at += size
+    prove word == list.word(index)
+    proof size_is_shared(list, keep, index, shared)
+    if shared == size {
+      proof word_is_skipped(list, keep, index, before)
+      continue
+    }
+
     nodes[next_at[shared] - 1].bits |= u32(1) << word[shared]
-    for depth in shared + 1..=word.size {
-      bits = if depth < word.size { u32(1) << word[depth] } else { word_flag }
+    proof branch_starts(before, Building { nodes, starts, next_at }, word, shared)
+    for depth in shared + 1..size + 1 {
+      invariant Building { nodes, starts, next_at }.has_branch(before, word, shared, depth)
+
+      spec shorter = Building { nodes, starts, next_at }
+      bits = if depth < size { u32(1) << word[depth] } else { word_flag }
       nodes[next_at[depth]] = Node { bits, first_child: u32(next_at[depth + 1]) }
       next_at[depth] += 1
+      proof branch_grows(before, shorter, Building { nodes, starts, next_at }, word, shared, depth)
     }
-  })
 
-  if not is_sound(nodes, word_count) { panic("the prefix tree is malformed") }
-  Trie { nodes, word_count }
+    proof word_is_added(list, keep, index, before, Building { nodes, starts, next_at }, shared)
+  }
+
+  spec built = Building { nodes, starts, next_at }
+  if next_at[..max_squares + 1] != starts[1..] or not is_sound(nodes, word_count) {
+    panic("the prefix tree is malformed")
+  }
+
+  words = Trie { nodes, word_count }
+  proof building_ends(list, keep, built, words)
+  words
 }
 
-// Every proof about words rests on this check, and not on how the nodes were laid out.
+// That no node has two parents rests on this check, and not on how the nodes were laid out.
 simd fn is_sound(nodes: [Node], word_count: Size) -> Bool {
   claim if result {
     is_tree(nodes) and word_count == nodes.count(node => node.is_word())

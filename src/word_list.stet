@@ -5,8 +5,8 @@ import ./shape { max_squares }
 // The words are in alphabetical order, with no repeats. A line is unspellable if it has something
 // other than the letters A to Z, since no square can hold that.
 pub type WordList {
-  letters: List<Letter>,  // It has one word after another.
-  sizes: List<u8>,
+  pub readonly letters: List<Letter>,  // It has one word after another.
+  pub readonly sizes: List<u8>,
   pub readonly unspellable_count: Size,
 }
 
@@ -46,12 +46,19 @@ pub fn WordList.parse(contents: [u8], min_length: Int = 1) -> WordList {
 
 simd fn letters_of(spelled: [u8]) -> List<Letter> { spelled.map(byte => Letter(byte - 'a')) }
 
-pub inline fn WordList.each_word(self, visit: fn([Letter])) {
-  var at = 0
-  for size in @sizes {
-    visit(@letters[at..at + size])
-    at += size
-  }
+pub spec fn WordList.start_of(self, index: Int) -> Int {
+  decreases index
+  claim result >= 0
+
+  if index <= 0 { 0 } else { @start_of(index - 1) + (@sizes.get(index - 1) else 0) }
+}
+
+pub spec fn WordList.word(self, index: Int) -> [Letter] {
+  @letters.slice(@start_of(index), @start_of(index + 1)) else []
+}
+
+pub spec fn WordList.has(self, word: [Letter]) -> Bool {
+  any index in 0..@sizes.size { @word(index) == word }
 }
 
 // Most lists come sorted, and finding that out is far quicker than sorting them.

@@ -1,6 +1,11 @@
 fn spelled(list: WordList) -> List<Text> {
   var words = List<Text>()
-  list.each_word(word => words.push(grid.spell(word)))
+  var at = 0
+  for size in list.sizes {
+    words.push(grid.spell(list.letters[at..at + size]))
+    at += size
+  }
+
   words
 }
 
