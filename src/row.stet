@@ -1,4 +1,5 @@
 // Sixteen numbers that the processor handles as one vector, each in its own lane.
+part proofs/row
 
 pub const lane_count = 16
 
@@ -21,11 +22,17 @@ pub inline fn of(value: fn(Lane) -> u32) -> Row {
 }
 
 pub inline fn load(items: [u32], at: Size) -> Row {
+  claim at + lane_count <= items.size and every lane: Lane { result[lane] == items[at + lane] }
+
   part = items[at..at + lane_count]
   of(lane => part[lane])
 }
 
 pub inline fn store(edit items: [u32], at: Size, values: Row) {
+  claim at + lane_count <= items.size and every i, item in items {
+    item == if at <= i < at + lane_count { values[i - at] } else { (old items)[i] }
+  }
+
   edit part = items[at..at + lane_count]
   for lane in 0..lane_count { part[lane] = values[lane] }
 }
@@ -46,12 +53,31 @@ pub inline fn lanes_where(is_wanted: fn(Lane) -> Bool) -> Lanes {
 }
 
 // Returns the lanes that are in use when this many items are left.
-pub inline fn first_lanes(count: Size) -> Lanes { u16((1 << min(count, lane_count)) - 1) }
+pub inline fn first_lanes(count: Size) -> Lanes {
+  claim every lane in 0..lane_count { has_lane(result, lane) == (lane < count) }
+
+  u16((1 << min(count, lane_count)) - 1)
+}
+
+// Counts the lanes of a set that come before this one.
+pub spec fn place_of(lanes: Lanes, lane: Int) -> Int {
+  (u32(lanes) & ((u32(1) << lane.clamp(0, lane_count)) - 1)).count_ones()
+}
 
 // For each set of eight lanes, this lists their numbers in four bits each.
-const lane_numbers: [u32; 256] = list_lane_numbers()
+// The build checks that, and proofs rely on it.
+type LaneNumbers = [u32; 256] where every lanes in 0..256 { numbers_set(it[lanes], u16(lanes)) }
 
-fn list_lane_numbers() -> [u32; 256] {
+const lane_numbers: LaneNumbers = list_lane_numbers()
+
+fn numbers_set(numbers: u32, lanes: Lanes) -> Bool {
+  u64(numbers) >> (4 * min(lanes.count_ones(), 8)) == 0 and every lane in 0..8 {
+    (lanes >> lane) & 1 == 0
+      or (numbers >> (4 * min((lanes & ((u16(1) << lane) - 1)).count_ones(), 7))) & 15 == lane
+  }
+}
+
+fn list_lane_numbers() -> LaneNumbers {
   var lists = [u32(0); 256]
   for lanes in 1..256 {
     lists[lanes] = (lists[lanes & (lanes - 1)] << 4) | u32(lanes.trailing_zeros())
@@ -63,17 +89,45 @@ fn list_lane_numbers() -> [u32; 256] {
 // Moves some lanes to the front of a row, and keeps their order. That filters with no branches.
 pub type Packing { sources: Row }
 
+pub spec fn Packing.keeps(self, kept: Lanes) -> Bool {
+  opaque
+  every lane in 0..lane_count {
+    if has_lane(kept, lane) {
+      place_of(kept, lane) < lane_count and @sources[place_of(kept, lane)] & 15 == lane
+    }
+  }
+}
+
 pub inline fn Packing.new(kept: Lanes) -> Packing {
+  claim result.keeps(kept)
+
   (low, high) = (kept & 255, kept >> 8)
   listed =
     u64(lane_numbers[low]) | (u64(lane_numbers[high] | 0x8888_8888) << (4 * low.count_ones()))
   (first, second) = (u32(listed & 0xffff_ffff), u32(listed >> 32))
-  Packing { sources: of(lane => (if lane < 8 { first } else { second }) >> (4 * (lane % 8))) }
+  packing = Packing {
+    sources: of(lane => (if lane < 8 { first } else { second }) >> (4 * (lane % 8))),
+  }
+
+  proof lanes_are_packed(packing, kept, listed)
+  packing
 }
 
 // The lanes after the kept ones are left with some of the row's other values.
 pub inline fn Packing.apply(self, values: Row) -> Row {
+  claim every kept: Lanes {
+    if @keeps(kept) { are_packed(result, values, kept) }
+  } by {
+    unfold @keeps(kept)
+  }
+
   of(lane => values[Int(@sources[lane] & 15)])
+}
+
+pub spec fn are_packed<T: Exact>(packed: [T], items: [T], kept: Lanes) -> Bool {
+  every lane, item in items {
+    if has_lane(kept, lane) { packed.get(place_of(kept, lane)) == item }
+  }
 }
 
 // This is `lane_numbers` with a byte for each number. The build checks it, and proofs rely on that.
@@ -98,11 +152,6 @@ fn lists_set(list: [u8; 8], lanes: Lanes) -> Bool {
     and every lane in 0..8 {
       (lanes >> lane) & 1 == 0 or any i in 0..count { list[i] == lane }
     }
-}
-
-proof fn set_is_listed(lanes: Lanes) {
-  require lanes < 256
-  claim lists_set(lane_lists[lanes], lanes)
 }
 
 pub spec fn are_rising(positions: [u32]) -> Bool {
@@ -132,83 +181,4 @@ pub inline fn put_positions(edit positions: [u32], at: Size, first: Size, kept: 
   proof if first % lane_count == 0 { halves_are_listed(room, start, kept) }
   prove positions[at..at + kept.count_ones()] == room[..kept.count_ones()]
   at + kept.count_ones()
-}
-
-proof fn halves_are_listed(room: [u32], start: u32, kept: Lanes) {
-  spec (low, high) = (lane_lists[kept & 255], lane_lists[kept >> 8])
-  spec middle = (kept & 255).count_ones()
-
-  require room.size == lane_count, start % 16 == 0, middle <= 8
-  require every i in 0..middle { room[i] == start | u32(low[i]) }
-  require every i in 0..8 { room[middle + i] == start | 8 | u32(high[i]) }
-
-  claim are_positions(room[..kept.count_ones()], start, kept)
-
-  set_is_listed(kept & 255)
-  set_is_listed(kept >> 8)
-  lanes_are_halved(kept)
-  prove every i in 0..middle { room[i] == start + low[i] } by { lane_is_added(start, low[i]) }
-  prove every i in middle..kept.count_ones() { room[i] == start + 8 + high[i - middle] } by {
-    lane_is_added(start, high[i - middle])
-    prove room[middle + (i - middle)] == start | 8 | u32(high[i - middle])
-  }
-
-  halves_join(room[..kept.count_ones()], start, low, high, kept & 255, kept >> 8, kept)
-}
-
-proof fn lane_is_added(start: u32, lane: u8) {
-  require start % 16 == 0, lane < 8
-  claim start | u32(lane) == start + lane and start | 8 | u32(lane) == start + 8 + lane by bits
-}
-
-spec fn are_halves(low: Lanes, high: Lanes, kept: Lanes) -> Bool {
-  low.count_ones() <= 8 and high.count_ones() <= 8 and every lane in 0..lane_count {
-    has_lane(kept, lane) == if lane < 8 { has_lane(low, lane) } else { has_lane(high, lane - 8) }
-  }
-}
-
-proof fn lanes_are_halved(kept: Lanes) {
-  claim kept.count_ones() == (kept & 255).count_ones() + (kept >> 8).count_ones() by bits
-  claim are_halves(kept & 255, kept >> 8, kept)
-
-  prove (kept & 255).count_ones() <= 8 and (kept >> 8).count_ones() <= 8 by bits
-}
-
-proof fn halves_join(
-  positions: [u32],
-  start: Int,
-  low: [u8; 8],
-  high: [u8; 8],
-  low_lanes: Lanes,
-  high_lanes: Lanes,
-  kept: Lanes,
-) {
-  spec middle = low_lanes.count_ones()
-
-  require are_halves(low_lanes, high_lanes, kept),
-    lists_set(low, low_lanes),
-    lists_set(high, high_lanes)
-  require positions.size == middle + high_lanes.count_ones()
-  require every i, position in positions {
-    position == if i < middle { start + low[i] } else { start + 8 + high[i - middle] }
-  }
-
-  claim are_positions(positions, start, kept)
-
-  prove every i in 0..middle { positions[i] == start + low[i] }
-  prove every i in 0..high_lanes.count_ones() { positions[middle + i] == start + 8 + high[i] }
-  prove are_rising(positions)
-  prove every position in positions { has_lane(kept, position - start) }
-  prove every lane in 0..lane_count {
-    not has_lane(kept, lane) or any position in positions { position == start + lane }
-  } by {
-    if lane < 8 {
-      prove any i in 0..middle { low[i] == lane }
-    } else {
-      prove any i in 0..high_lanes.count_ones() { high[i] == lane - 8 }
-      if range_list(0, high_lanes.count_ones()).first_where(i => high[i] == lane - 8) is some(i) {
-        prove positions[middle + i] == start + lane
-      }
-    }
-  }
 }

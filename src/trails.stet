@@ -19,11 +19,45 @@ pub data Trails {
 
 pub data TrailRow { bits: Row, first_child: Row, visited: Row, reach: Row }
 
+pub spec data Trail { bits: u32, first_child: u32, visited: u32, reach: u32 }
+
+pub spec fn Trails.at(self, i: Int) -> Trail {
+  Trail {
+    bits: @bits.get(i) else 0,
+    first_child: @first_child.get(i) else 0,
+    visited: @visited.get(i) else 0,
+    reach: @reach.get(i) else 0,
+  }
+}
+
+pub spec fn Trails.between(self, start: Int, end: Int) -> [Trail] {
+  opaque
+
+  claim result.size == max(end - start, 0) and every i, trail in result { trail == @at(start + i) }
+
+  range_list(0, max(end - start, 0)).map(i => @at(start + i))
+}
+
+pub spec fn Trails.list(self) -> [Trail] { @between(0, @size) }
+
+pub spec fn TrailRow.at(self, lane: row.Lane) -> Trail {
+  Trail {
+    bits: @bits[lane],
+    first_child: @first_child[lane],
+    visited: @visited[lane],
+    reach: @reach[lane],
+  }
+}
+
 pub inline fn Trails.make_room(edit self, extra: Size) {
+  claim @size == old @size and @list() == (old self).list()
+
   if @size + extra + lane_count > @bits.size { @grow(@size + extra + lane_count) }
 }
 
 fn Trails.grow(edit self, room: Size) {
+  claim @size == old @size and every i in 0..@size { @at(i) == (old self).at(i) }
+
   @bits.grow_to(room, 0)
   @first_child.grow_to(room, 0)
   @visited.grow_to(room, 0)
@@ -31,6 +65,8 @@ fn Trails.grow(edit self, room: Size) {
 }
 
 pub inline fn Trails.row_at(self, at: Size) -> TrailRow {
+  claim every lane: row.Lane { result.at(lane) == @at(at + lane) }
+
   TrailRow {
     bits: row.load(@bits, at),
     first_child: row.load(@first_child, at),
@@ -41,6 +77,15 @@ pub inline fn Trails.row_at(self, at: Size) -> TrailRow {
 
 // Writes the kept trails from `at` on, and returns where they end.
 pub inline fn Trails.put(edit self, at: Size, some_trails: TrailRow, kept: Lanes) -> Size {
+  claim result == at + kept.count_ones() and @size == old @size
+  claim every i: Int { at <= i < at + lane_count or @at(i) == (old self).at(i) }
+  claim every lane: row.Lane {
+    if row.has_lane(kept, lane) {
+      row.place_of(kept, lane) < lane_count
+        and @at(at + row.place_of(kept, lane)) == some_trails.at(lane)
+    }
+  }
+
   packing = Packing.new(kept)
   row.store(edit @bits, at, packing.apply(some_trails.bits))
   row.store(edit @first_child, at, packing.apply(some_trails.first_child))

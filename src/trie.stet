@@ -51,6 +51,8 @@ pub spec fn Trie.has(self, word: [Letter]) -> Bool {
 
 pub const leaf = Node { bits: 0, first_child: 0 }
 
+pub spec fn Node.of(bits: u32, first_child: u32) -> Node { Node { bits, first_child } }
+
 pub inline fn Node.is_word(self) -> Bool { @bits >= word_flag }
 pub inline fn Node.next_letters(self) -> Letters { @bits & all_letters }
 pub inline fn Node.has(self, letter: Letter) -> Bool { (@bits >> letter) & 1 == 1 }
