@@ -168,8 +168,11 @@ fn find_best(file: cli.File, min_length: Int, members: Family, effort: Effort) -
   until_stopped(effort.time_limit, stopper => {
     var rivals = Search.new(words, climbed(words, members, effort, stopper))
     rivals.run(() => stopper.should_stop())
+
+    // Listing the leaders checks their scores, so it comes before any verdict is printed.
+    listing = report.leaders_with_paths(words, rivals.leaders)
     Stdout.write(report.verdict(rivals))
-    Stdout.write(report.leaders_with_paths(words, rivals.leaders))
+    Stdout.write(listing)
     if rivals.is_complete() { 0 } else { 1 }
   })
 }
