@@ -67,31 +67,55 @@ follows every path that starts a word, so a word of 25 As on a 5 by 5 grid of As
 them, and the time limit doesn't interrupt the scoring of one grid.
 
 ## What's proved, checked and tested
-Proved:
-- A square's neighbors are exactly those that share a side or a corner with it.
-- Each path that's found for a word spells it, steps between touching squares and uses none twice.
-  That every word is found, and the printing of its path, are only tested.
-- Halving a square's letters puts each of a family's grids in just one half.
-- The leaderboard keeps its best grids first, and the score needed to get on it never falls.
+src/rules.stet says what a path, a spelled word and a score are, and the claims are stated in those
+terms.
 
-Checked on every run, which panics if one fails:
-- Each grid on the leaderboard has an allowed letter in every square.
-- "Best possible" is only printed when no family is left, and the grids that were scored, ruled out
-  or skipped as mirror images add up to exactly the number allowed.
-- A second, plain walk finds as many words in each grid that's printed with paths as the scorer did.
+Proved, for every word list and grid:
+- **A word counts once.** A grid's score is the number of different listed words that it spells,
+  whether it's scored alone or sixteen at a time, as `score` does with its standard input.
+- **Every word is found.** Each listed word that a grid spells gets one path, which spells it, steps
+  between touching squares and uses none twice. No other word gets one.
+- **The bound is never too low.** No allowed grid spells more words than the `bound` command's answer.
+- **"Best possible" is true.** When it's printed, no allowed grid spells more words than it says. With
+  `--top N`, a puzzle is only left out if all N places are taken and it beats none of them. This
+  covers each way of dropping grids (branches, racks, orders of tiles and mirror images), and the
+  merging of the cores' finds. It doesn't rest on the counts of grids that are printed.
+- The leaders are best first, and have an allowed letter in each square.
+- The prefix tree has just the words that were read. Where it's cut down for a family, it keeps all
+  that an allowed grid spells.
 
-Only tested, against a slow model that tries every word in every grid (src/model.tests):
-- A grid's score counts each of its words once, when it's scored alone, in bulk or after a swap.
-- A bound is never below the score of a grid that it covers.
-- Dropping branches, racks and mirror images never loses a better grid.
+The proofs stop at these places:
+- They start from the words, grids and allowed letters as they were read, and end at the numbers and
+  paths to print. The verdict's first sentence is the only text that they cover.
+- They're about runs that finish without a panic. They don't say that a search ends, how fast, or how
+  close a bound is.
+- They assume Stet's own libraries, and that work on several cores gives a plain loop's result.
 
-Reading word lists and grids, and annealing, are tested against plain versions. test/search.sh runs
-the built program at full size, and compares its different methods there.
+Checked on every run, which panics if one fails. The proofs rely on the first three:
+- The words reach the prefix tree in order, its nodes fill just the room that was set aside, and each
+  has one parent.
+- A grid that's offered to the leaderboard has an allowed letter in each square.
+- Each leader's score is the number of words that the proved path finder lists. So the climbs' own
+  way of scoring a swap, which isn't proved, can't put a wrong score in a report.
+- In a complete search, the grids that were scored, ruled out or skipped add up to the number allowed.
+
+Only tested:
+- Reading word lists, grids and allowed letters, and printing. That includes putting each of `score`'s
+  numbers beside its own grid.
+- Climbing, and scoring just what a swap changes. A slip there could only give poorer grids, a slower
+  search or a panic.
+- That searches finish, that they stop when asked, and that any number of cores prints the same.
+
+Most tests compare with a slow model that tries every word in every grid (src/model.tests). On eight
+and nine squares, racks are compared with scoring every grid of four letters, and with the other
+search for up to eight. test/search.sh runs the built program on 200,000 words. It compares `score`
+with a walk written in awk, and `best` with scoring every grid, and racks with placements.
 
 ## Where things are
 | In src/ | What it has |
 |-|-|
 | shape, grid, family, mirror | Squares and their neighbors, grids, sets of grids, and symmetries |
+| rules | What the claims mean by a path, a spelled word and a score |
 | word_list, trie | The words, as a prefix tree of eight bytes a node |
 | scorer, paths | The walk that counts any one grid's words, and the plain one that finds their paths |
 | row, trails, bulk | Vectors, walks that take sixteen steps at once, and scoring many grids together |
@@ -101,3 +125,4 @@ the built program at full size, and compares its different methods there.
 | rack, arrange | Branch and bound over the letters of a small grid, and then over their order |
 | split, search, tally | Dividing large families, and the whole search |
 | report, main | Output, and the command line |
+| proofs/ | The lemmas behind the modules' claims, none of which runs |
