@@ -110,13 +110,8 @@ pub fn Plan.new(outline: Shape) -> Plan {
   // The mirrors that leave the earlier squares alone can bring the lowest tile of a square's images
   // to that square.
   var mirrors = mirror.all_for(outline)
-  proof unfold mirror.are_all_for(mirrors, outline)
   for index in 0..steps.size {
     invariant squares_of(steps) == squares and fill(steps, outline) and have_mirrors(steps, outline)
-    invariant every each in mirrors {
-      each.is_for(outline)
-        and every done in 0..index { each.sources.get(squares[done]) == squares[done] }
-    }
 
     square = steps[index].square
     for later in index + 1..steps.size {
@@ -156,8 +151,6 @@ fn steps_for(outline: Shape) -> List<Step> {
       square < outline.size() and every step in steps { step.square != square }
     }
 
-    invariant are_steps(steps, outline) and every step in steps { step.lesser == 0 }
-
     square = left.remove(position)
     steps.push(Step { square, parted: steps_apart(steps, outline, square), lesser: 0 })
     filled |= shape.only(square)
@@ -174,10 +167,6 @@ fn steps_apart(steps: [Step], outline: Shape, square: Square) -> u32 {
   var parted: u32 = 0
   neighbors = outline.neighbors(square)
   for index, step in steps {
-    invariant every i in 0..64 {
-      not has_square(parted, i) or (i < steps.size and not has_square(neighbors, steps[i].square))
-    }
-
     if (neighbors >> step.square) & 1 == 0 { parted |= u32(1) << index }
   }
 
@@ -256,16 +245,9 @@ pub fn Arranger.arrange(
   @lost.grow_to((max_tiles + 1) * @width, [0; 8])
   @lost[..@width].fill([0; 8])
   @may_lose = words.size - score_to_beat - 1
-  spec unfilled = self
-  for block in 0..block_count {
-    invariant @is_refilled(unfilled)
-      and are_filled(@needing, tiles, words, codes, @plane_count, block * @plane_count)
-
-    @fill_block(block, words, codes, proof_only(tiles))
-  }
+  for block in 0..block_count { @fill_block(block, words, codes, proof_only(tiles)) }
 
   spec table = @table()
-  proof placing_starts(table, @plan.outline, @lost)
   @place(0, (u32(1) << tiles.size) - 1, 1)
   prove every board: Grid {
     if board.shape == @plan.outline and is_made_from(board.letters, tiles) {
@@ -293,8 +275,6 @@ fn tiles_with(tiles: [Letter], letter: Letter) -> u32 {
 
   var found: u32 = 0
   for tile, each in tiles {
-    invariant are_alike(tiles[..tile], letter, found)
-
     if each == letter { found |= u32(1) << tile }
   }
 
@@ -318,26 +298,15 @@ simd fn Arranger.fill_block(
   own = words[block * block_size..].first_items(block_size)
   var padded = [u64(0); block_size]
   padded[..own.size].copy_from(own)
-  prove every i in 0..block_size { padded[i] == (words.get(block * block_size + i) else 0) }
   var pairs = [[[u64(0); 8]; max_tiles]; max_tiles]
   find_pairs(padded, own.size.ceil_div(64), codes, edit pairs)
 
   size = @plan.steps.size
   for plane in 0..@plane_count {
-    invariant @is_refilled(old self)
-      and are_filled(@needing, tiles, words, codes, @plane_count, block * @plane_count + plane)
-
     role = @roles_in(plane, tiles)
     at = block * @plane_count + plane
     spec before = @needing
     for a in 0..size {
-      invariant @needing.size == before.size
-        and every i in 0..min(at * max_tiles, before.size) { @needing[i] == before[i] }
-      invariant every done in 0..a {
-        @needing.get(at * max_tiles + done) is some(sets)
-          and every b in 0..size { sets[b] == pairs[role[done]][role[b]] }
-      }
-
       edit sets = @needing[at * max_tiles + a]
       for b in 0..size { sets[b] = pairs[role[a]][role[b]] }
     }
@@ -361,17 +330,11 @@ inline fn find_pairs(
   // For each position in a word and each tile, this has the words that have that tile there.
   var having = [[[u64(0); 8]; max_tiles]; max_tiles]
   for part in 0..part_count {
-    invariant are_having(having, words, codes)
-
     these = words[64 * part..64 * part + 64]
     for position in 0..max_tiles {
-      invariant are_having(having, words, codes)
-
       var there = [u8(0); 64]
       for i in 0..64 { there[i] = u8((these[i] >> (7 * position)) & 127) }
       for tile in 0..max_tiles {
-        invariant are_having(having, words, codes)
-
         code = codes[tile]
         having[position][tile][part] = masks.bitmask_x64(i => there[i] == code)
       }
@@ -382,12 +345,8 @@ inline fn find_pairs(
     invariant are_pairs(pairs, words, codes)
 
     for b in 0..a {
-      invariant are_pairs(pairs, words, codes)
-
       var either = [u64(0); 8]
       for next in 1..max_tiles {
-        invariant are_joined(either, words, codes[a], codes[b])
-
         spec before = either
         add_joined(
           edit either,
@@ -459,7 +418,6 @@ simd fn Arranger.place(edit self, index: Size, free: u32, copies: Int) {
 
   if free == 0 {
     @keep_grid()
-    proof order_is_complete(table, order, @placed[..@plan.steps.size], @found.hopeful)
     return
   }
 
@@ -475,7 +433,6 @@ simd fn Arranger.place(edit self, index: Size, free: u32, copies: Int) {
   proof other_tiles_are_dropped(table, order, free, least, enough, @found.hopeful)
   while hopeful != 0 {
     invariant @is_inside(old self, index) and hopeful & ~free == 0
-    invariant table.has_tried(order, hopeful, @found.hopeful)
 
     spec (was_hopeful, grids_before) = (hopeful, @found.hopeful)
     proof tile_is_taken(table, order, free, hopeful)
@@ -486,10 +443,7 @@ simd fn Arranger.place(edit self, index: Size, free: u32, copies: Int) {
     prove @placed[..index + 1] == order + [tile]
     proof lost_is_kept(table, order, old @lost, @lost)
     @part_from(index, tile, parted)
-    spec before = self
     @place(index + 1, free ^ (u32(1) << tile), tile_copies)
-    prove @placed[..index] == before.placed[..index + 1][..index]
-    proof scaling_keeps_order(index + 1, index + 2, @width)
     proof tile_is_tried(table, order, free, was_hopeful, grids_before, @found.hopeful)
   }
 }
@@ -501,13 +455,7 @@ inline fn Arranger.least_at(self, index: Size) -> Index {
   }
 
   var least: Index = 0
-  shape.each_square(@plan.steps[index].lesser, earlier => {
-    invariant least == 0 or any done in 0..max_tiles {
-      has_square(@plan.steps[index].lesser, done) and @placed[done] == least
-    }
-
-    least = max(least, @placed[earlier])
-  })
+  shape.each_square(@plan.steps[index].lesser, earlier => { least = max(least, @placed[earlier]) })
 
   least
 }
@@ -518,11 +466,7 @@ inline fn Arranger.parted_at(self, index: Size) -> u32 {
   claim @table().are_parted(@placed[..index], result)
 
   var parted: u32 = 0
-  shape.each_square(@plan.steps[index].parted, earlier => {
-    invariant @table().are_parted(@placed[..index], parted)
-
-    parted |= u32(1) << @placed[earlier]
-  })
+  shape.each_square(@plan.steps[index].parted, earlier => { parted |= u32(1) << @placed[earlier] })
 
   parted
 }
@@ -537,26 +481,18 @@ inline fn Arranger.part_from(edit self, index: Size, tile: Index, parted: u32) {
   claim @is_inside(old self, index) and @placed == old @placed and @found == old @found
   claim table.has_lost(order + [tile], @lost)
 
-  proof unfold table.has_lost(order, @lost)
   for at in 0..@width {
-    invariant @lost.size == (old @lost).size
-    invariant every i in 0..min((index + 1) * @width, @lost.size) { @lost[i] == (old @lost)[i] }
-    invariant every done in 0..at { table.has_lost_at(order + [tile], done, @lost) }
-
     var lost = @lost[index * @width + at]
     sets = @needing[at * max_tiles + tile]
     proof lost_stays_lost(table, order, tile, at, lost)
     shape.each_square(parted, other => {
       invariant table.are_lost(order + [tile], at, lost)
 
-      proof parted_words_are_lost(table, order, parted, tile, other, at)
       add_all(edit lost, sets[other])
     })
 
     @lost[(index + 1) * @width + at] = lost
   }
-
-  proof unfold table.has_lost(order + [tile], @lost)
 }
 
 // Returns the tiles that wouldn't lose too many words at a step, by being parted from these ones.
@@ -582,12 +518,6 @@ inline fn Arranger.tiles_that_keep_enough(self, index: Size, parted: u32) -> u32
 
     everywhere = @lost_in_every_plane(index, parted, block)
     for group in 0..3 {
-      invariant every done in 0..3 {
-        every part in 0..8 {
-          table.has_counts(order, done, part, block + Int(done < group), counts[done][part])
-        }
-      }
-
       spec before = counts[group]
       add_counts(edit counts[group], everywhere, group)
       prove every part in 0..8 {
@@ -600,16 +530,8 @@ inline fn Arranger.tiles_that_keep_enough(self, index: Size, parted: u32) -> u32
 
   var enough: u32 = 0
   for group in 0..3 {
-    invariant every tile: Index {
-      tile >= 3 * group or has_square(enough, tile) or table.lost_count(order + [tile]) > @may_lose
-    }
-
     var total: u64 = 0
-    for i in 0..8 {
-      invariant total == counts[group][..i].sum()
-
-      total += counts[group][i]
-    }
+    for i in 0..8 { total += counts[group][i] }
 
     proof counts_add_up(table, order, group, counts[group], total)
     for n in 0..3 {
@@ -620,7 +542,7 @@ inline fn Arranger.tiles_that_keep_enough(self, index: Size, parted: u32) -> u32
       }
 
       lost_count = Int((total >> (count_bits * n)) & max_count)
-      prove lost_count == count_in(total, n) by { cases n }
+      prove lost_count == count_in(total, n)
       enough |= u32(Int(lost_count <= @may_lose)) << (3 * group + n)
     }
   }
@@ -644,7 +566,6 @@ inline fn Arranger.lost_in_every_plane(
   }
 
   var everywhere = [[u64.max_value(); 8]; max_tiles]
-  proof unfold table.has_lost(order, @lost)
   proof scaling_keeps_order(block, @block_count, @plane_count)
   for plane in 0..@plane_count {
     invariant every tile: Index {
@@ -661,9 +582,6 @@ inline fn Arranger.lost_in_every_plane(
       invariant every tile: Index { table.are_lost(order + [tile], at, lost[tile]) }
 
       add_each(edit lost, @needing[at * max_tiles + other])
-      prove every tile: Index { table.are_lost(order + [tile], at, lost[tile]) } by {
-        parted_words_are_lost(table, order, parted, tile, other, at)
-      }
     })
 
     keep_common(edit everywhere, lost)
@@ -691,16 +609,7 @@ inline fn keep_common(edit sets: [Block; max_tiles], others: [Block; max_tiles])
     every i in 0..8 { sets[tile][i] == (old sets)[tile][i] & others[tile][i] }
   }
 
-  for tile in 0..max_tiles {
-    invariant every each: Index {
-      every i in 0..8 {
-        sets[each][i]
-          == if each < tile { (old sets)[each][i] & others[each][i] } else { (old sets)[each][i] }
-      }
-    }
-
-    keep_all(edit sets[tile], others[tile])
-  }
+  for tile in 0..max_tiles { keep_all(edit sets[tile], others[tile]) }
 }
 
 inline fn keep_all(edit words: Block, others: Block) {
@@ -714,11 +623,6 @@ inline fn add_counts(edit counts: [u64; 8], sets: [Block; max_tiles], group: Gro
   claim every i in 0..8 { counts[i] == (old counts)[i] + packed_sizes(sets, group, i) }
 
   for i in 0..8 {
-    invariant every part in 0..8 {
-      counts[part]
-        == (old counts)[part] + if part < i { packed_sizes(sets, group, part) } else { 0 }
-    }
-
     counts[i] += u64(sets[3 * group][i].count_ones())
       + (u64(sets[3 * group + 1][i].count_ones()) << count_bits)
       + (u64(sets[3 * group + 2][i].count_ones()) << (2 * count_bits))
@@ -731,14 +635,7 @@ fn Arranger.keep_grid(edit self) {
   claim @table().has_grid(@placed[..@plan.steps.size], @found.hopeful)
 
   var letters = [Letter(0); max_tiles]
-  for index, step in @plan.steps {
-    invariant every done in 0..index {
-      letters.get(@plan.steps[done].square) == @tiles[@placed[done]]
-    }
-
-    letters[step.square] = @tiles[@placed[index]]
-  }
+  for index, step in @plan.steps { letters[step.square] = @tiles[@placed[index]] }
 
   @found.hopeful.push(letters)
-  prove @table().is_grid(@placed[..@plan.steps.size], letters)
 }

@@ -25,9 +25,7 @@ pub fn of_family(words: Trie, members: Family, max_steps: Size) -> Size {
     if members.has(board) { score_of(words, board) <= result }
   }
 
-  prove every board: Grid { score_of(words, board) <= words.word_count } by {
-    rules.score_is_in_range(words, board)
-  }
+  prove every board: Grid { score_of(words, board) <= words.word_count }
 
   // The squares with the most neighbors get the highest bits, which puts them nearest the root.
   fields = Fields.new(members, members.open_squares().reversed()) else return words.word_count
@@ -48,6 +46,7 @@ fn of_sum(placements: [Placement], fields: Fields, undecided: u64) -> Size {
 
   var total = at
   while at < placements.size {
+    // No member has more of the placements so far than the total.
     invariant 0 <= at <= placements.size
     invariant every code: Placement {
       count_had(placements[..at], fields, undecided, code) <= total
@@ -61,9 +60,6 @@ fn of_sum(placements: [Placement], fields: Fields, undecided: u64) -> Size {
     proof choice_starts(placements, fields, choice, start, choice_end)
     var best = 0
     while at < choice_end {
-      invariant start <= at <= choice_end and best >= 0
-      invariant choice.is_bounded(placements, fields, start, at, choice_end, best)
-
       end = run_end(placements, at, below)
       proof child_is_sum(placements, fields, choice, start, at, end, choice_end)
       spec best_before = best

@@ -235,8 +235,6 @@ fn Descent.descend(edit self, level: Size) {
 
     proof lane_is_done(branch, at_first, before, @state(), lane, losing_before, losing, alike)
   }
-
-  proof branch_ends(branch, at_first, @state(), losing)
 }
 
 // If no word needs a lane's letter in some square, any other letter there would spell all the same
@@ -273,7 +271,6 @@ fn Descent.score_board(edit self) {
   score = @counter.score(@board)
   @work_left -= work_per_branch + score * work_per_scored_word
   proof leaderboard.includes_itself(@leaders)
-  proof leaderboard.loser_is_settled(@leaders, @board, score)
   if score <= @leaders.score_to_beat() {
     @misses_left -= 1
     return

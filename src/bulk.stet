@@ -104,7 +104,6 @@ fn Group.new(words: Trie) -> Group {
   claim result.words == words and result.size == 0 and result.is_ready()
 
   group = Group { words }
-  proof unfold group.tables().are_filled()
   group
 }
 
@@ -121,21 +120,12 @@ fn Group.add(edit self, outline: Shape, letters: [Letter]) {
       invariant every done in 0..square { are_neighbors(@neighbors[done], outline, done) }
 
       @neighbors[square] = u32(outline.neighbors(square))
-      proof unfold are_neighbors(@neighbors[square], outline, square)
     }
   }
 
-  proof unfold before.are_filled()
-  for four in 0..max_squares / 4 {
-    invariant are_alike_but(@letter_bytes, before.letter_bytes, @size)
-      and every done in 0..four { @letter_bytes[done][@size] == 0 }
-
-    @letter_bytes[four][@size] = 0
-  }
+  for four in 0..max_squares / 4 { @letter_bytes[four][@size] = 0 }
 
   for square, letter in letters {
-    invariant are_alike_but(@letter_bytes, before.letter_bytes, @size)
-      and are_alike_but(@letter_bits, before.letter_bits, @size)
     invariant every done in 0..square { @letter_bits[done][@size] == u32(1) << letters[done] }
     invariant every each in 0..max_squares {
       byte_of(@letter_bytes[each / 4][@size], each % 4)
@@ -164,10 +154,6 @@ fn Group.scores(edit self) -> [Int; lane_count] {
 
   // Each grid starts with the trail that has no squares.
   for number in 0..lane_count {
-    invariant every done in 0..number {
-      @arrival(done) == first_arrival(done) and @nodes[done] == @words.root()
-    }
-
     (@keys[number], @nodes[number]) = (u32(number), @words.root())
     (@visited[number], @reach[number]) = (0, u32.max_value())
   }
@@ -175,11 +161,8 @@ fn Group.scores(edit self) -> [Int; lane_count] {
   spec (tables, firsts) = (@tables(), @arrivals(@size))
   _ = @arrive(@size)
   proof walks_start(tables, firsts, @spelled_in)
-  prove @found[..0] == []
   var found_count = 0
   while @waiting.size > 0 {
-    invariant @tables() == tables and @size == old @size and 0 <= found_count <= @found.size
-    invariant is_listed(@spelled_in, @found[..found_count])
     invariant tables.is_under_way(@waiting.list(), [], @found[..found_count])
 
     spec (trails, earlier) = (@waiting.list(), @found[..found_count])
@@ -195,7 +178,6 @@ fn Group.scores(edit self) -> [Int; lane_count] {
       edit @found[found_count..],
       proof_only(earlier),
     )
-    prove @found[..found_count + new_count] == earlier + @found[found_count..][..new_count]
     found_count += new_count
     proof trails_arrive(tables, left, arrivals, earlier, @found[..found_count])
   }
@@ -208,12 +190,10 @@ fn Group.scores(edit self) -> [Int; lane_count] {
       grids == 0 or any i in done..found_count { keys[i] / lane_count == at }
     }
 
-    proof key_is_counted(keys, done)
     scores[key % lane_count] += 1
     @spelled_in[key >> number_bits] = 0
   }
 
-  prove keys[..found_count] == keys
   (@size, @grids) = (0, proof_only([]))
   proof tables_are_emptied(tables, @tables())
   scores
@@ -311,15 +291,6 @@ inline fn Group.fours_at(self, numbers: Row, squares: Row) -> Row {
 
     (four, wanted) = (@letter_bytes[index], u32(index))
     for lane in 0..lane_count {
-      invariant every each: row.Lane {
-        fours[each]
-          == if squares[each] / 4 < index + Int(each < lane) {
-            @tables().four_at(Int(numbers[each] & 15), squares[each])
-          } else {
-            0
-          }
-      }
-
       these = four[Int(numbers[lane] & 15)]
       fours[lane] = if squares[lane] >> 2 == wanted { these } else { fours[lane] }
     }
@@ -373,9 +344,7 @@ simd fn Group.arrive(edit self, count: Size) -> Size {
       keys[lane] == each.key and nodes[lane] == tables.node(each.key)
     }
 
-    prove every lane, each in these { arrived.at(lane) == tables.arrived(each) } by {
-      unfold tables.arrived(each)
-    }
+    prove every lane, each in these { arrived.at(lane) == tables.arrived(each) }
 
     goes_on = row.lanes_where(lane => arrived.reach[lane] != 0)
     kept = @waiting.put(kept, arrived, goes_on & in_use)
@@ -384,8 +353,6 @@ simd fn Group.arrive(edit self, count: Size) -> Size {
     packed = row.Packing.new(ends_word).apply(keys)
     row.store(edit @word_keys, word_count, packed)
     proof {
-      row.lanes_are_shared(goes_on, in_use)
-      row.lanes_are_shared(is_word, in_use)
       row_is_put(
         before,
         @waiting,
@@ -404,9 +371,7 @@ simd fn Group.arrive(edit self, count: Size) -> Size {
     at += lane_count
   }
 
-  spec ended = @waiting
   @waiting.size = kept
-  prove @waiting.list() == ended.between(0, kept) and arrivals[..count] == arrivals
   word_count
 }
 
@@ -418,17 +383,8 @@ inline fn Group.squares_allowed(self, keys: Row, letters: Row) -> Row {
 
   var allowed = [u32(0); lane_count]
   for square in 0..@square_count {
-    invariant every lane: row.Lane {
-      allowed[lane] == @tables().allowed(Int(keys[lane] & 15), letters[lane], square)
-    }
-
     (letter_bits, bit) = (@letter_bits[square], u32(1) << square)
     for lane in 0..lane_count {
-      invariant every each: row.Lane {
-        allowed[each]
-          == @tables().allowed(Int(keys[each] & 15), letters[each], square + Int(each < lane))
-      }
-
       has_letter = letters[lane] & letter_bits[Int(keys[lane] & 15)] != 0
       allowed[lane] = if has_letter { allowed[lane] | bit } else { allowed[lane] }
     }
@@ -451,22 +407,14 @@ simd fn keep_new(
   }
 
   var count = 0
-  prove earlier + found[..0] == earlier
-  for done, key in keys {
-    invariant 0 <= count <= found.size and is_listed(spelled_in, earlier + found[..count])
-    invariant every each: u32 {
-      (earlier + found[..count]).has(each) == (earlier.has(each) or keys[..done].has(each))
-    }
-
+  for key in keys {
     spec (marked, listed) = (spelled_in, earlier + found[..count])
     (grids, bit) = (spelled_in[key >> number_bits], u16(1) << Int(key % lane_count))
     spelled_in[key >> number_bits] = grids | bit
     found[count] = key
     count += Int(grids & bit == 0)
     proof key_is_listed(marked, listed, key, spelled_in, earlier + found[..count])
-    prove keys[..done + 1] == keys[..done] + [key]
   }
 
-  prove keys[..keys.size] == keys
   count
 }

@@ -80,8 +80,6 @@ pub fn fill_places(words: Trie, edit leaders: Leaderboard, should_stop: fn() -> 
   var tried = List<Entry>()
   proof leaderboard.includes_itself(leaders)
   while leaders.places > 1 and tried.size < max_leaders_tried and not should_stop() {
-    invariant leaders.includes(old leaders)
-
     starts = leaders.entries.first_items(max_leaders_tried).filter(entry => not tried.has(entry))
     batch = starts.first_items(leaders_at_once)
     if batch.is_empty() { return }

@@ -84,13 +84,6 @@ pub spec fn Family.is_within(self, whole: Family) -> Bool {
 pub fn Family.first_member(self) -> Grid {
   claim @has(result)
 
-  prove every choices in @allowed {
-    choices.trailing_zeros() < alphabet_size
-      and grid.has_letter(choices, Letter(choices.trailing_zeros()))
-  } by {
-    grid.lowest_letter(choices)
-  }
-
   Grid { shape: @shape, letters: @allowed.map(choices => Letter(choices.trailing_zeros())) }
 }
 
@@ -123,10 +116,6 @@ pub fn Family.room(self) -> Room {
 
   var squares_for = [u8(0); alphabet_size]
   for letter in 0..alphabet_size {
-    invariant every done in 0..letter {
-      squares_for[done] == @allowed.count(choices => grid.has_letter(choices, Letter(done)))
-    }
-
     squares_for[letter] = u8(@allowed.count(choices => grid.has_letter(choices, Letter(letter))))
   }
 
@@ -157,7 +146,6 @@ pub fn Room.fits(self, word: [Letter]) -> Bool {
       left[other] + word[..done].count_of(other) == @squares_for[other]
     }
 
-    prove word.count_of(letter) > word[..done].count_of(letter)
     if left[letter] == 0 { return false }
     left[letter] -= 1
   }

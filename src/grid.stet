@@ -71,9 +71,6 @@ pub fn list_letters(letters: Letters) -> List<Letter> {
   var listed = List<Letter>()
   for number in 0..alphabet_size {
     invariant listed.size == (letters & ((u32(1) << number) - 1)).count_ones()
-    invariant every i, letter in listed {
-      has_letter(letters, letter) and position_of(letters, letter) == i
-    }
 
     invariant every letter: Letter {
       if letter < number and has_letter(letters, letter) {

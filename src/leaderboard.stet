@@ -92,8 +92,6 @@ pub fn Leaderboard.offer(edit self, board: Grid, score: Size) -> Bool {
   claim if (old @entries).size > 0 { @entries[0].score >= (old @entries)[0].score }
 
   spec before = self
-  proof includes_itself(self)
-  proof loser_is_settled(self, board, score)
   if score <= @score_to_beat() { return false }
   entry = Entry { grid: @first_image(board), score }
   proof mirror.puzzle_is_shared(board, entry.grid)
@@ -112,14 +110,10 @@ pub fn Leaderboard.offer_all(edit self, finds: [Entry]) {
 
   proof includes_itself(self)
   for done, find in finds {
-    invariant @includes(old self)
-    invariant every earlier in finds[..done] { @settles(earlier.grid, earlier.score) }
-
     spec before = self
 
     // allow(slow-guard): Few grids are offered, and each should be checked against the family.
     _ = @offer(find.grid, find.score)
-    proof includes_chain(self, before, old self)
     prove every earlier in finds[..done] { @settles(earlier.grid, earlier.score) } by {
       stays_settled(self, before, earlier.grid, earlier.score)
     }
@@ -132,9 +126,7 @@ fn Leaderboard.first_image(self, board: Grid) -> Grid {
   claim @family.has(result) and same_puzzle(board, result) and is_first_image(@family, result)
 
   var first = board
-  proof mirror.puzzle_has_itself(board)
   for done, each in @mirrors {
-    invariant @family.has(first) and same_puzzle(board, first)
     invariant every earlier in @mirrors[..done] { is_no_earlier(@family, earlier, board, first) }
 
     image = Grid { shape: board.shape, letters: each.image(board.letters) }

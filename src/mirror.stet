@@ -46,18 +46,11 @@ pub proof fn images_score_alike(words: Trie, a: Grid, b: Grid) {
   puzzle_is_shared(a, b)
   prove every word: Word { spells(a, word.letters) == spells(b, word.letters) } by {
     image_spells_no_more(a, b, word.letters)
-    image_spells_no_more(b, a, word.letters)
   }
 
   prove every node in 0..words.nodes.size {
     scores_for(words, a, node) == scores_for(words, b, node)
-  } by {
-    unfold scores_for(words, a, node)
-    unfold scores_for(words, b, node)
   }
-
-  unfold score_of(words, a)
-  unfold score_of(words, b)
 }
 
 // `sources` has the square that each square of the image is taken from.
@@ -95,17 +88,6 @@ pub fn all_for(outline: Shape) -> List<Mirror> {
   mirrors = List.filled_by(if outline.rows == outline.columns { 8 } else { 4 }, number => {
     Mirror.new(outline, number / 2 % 2 == 1, number % 2 == 1, number >= 4)
   })
-
-  prove every number, each in mirrors {
-    each.makes(
-      Turn {
-        flips_rows: number / 2 % 2 == 1,
-        flips_columns: number % 2 == 1,
-        transposes: number >= 4,
-      },
-      outline,
-    )
-  }
 
   prove every turn: Turn {
     if turn.suits(outline) {

@@ -68,17 +68,11 @@ fn extend(words: Trie, board: Grid, node: Node, path: [Square], edit found: Map<
 
   allowed = if path.last() is some(last) { board.shape.neighbors(last) } else { u64.max_value() }
   for square, letter in board.letters {
-    invariant are_right(found, words, board)
-    invariant every target in 0..words.nodes.size {
-      found.has(target) or not (old found).has(target)
-    }
-
     invariant every next in 0..square { has_all_past(found, words, board, node, path, next) }
 
     if (allowed >> square) & 1 == 0 or not node.has(letter) or path.has(square) { continue }
     longer = path + [Square(square)]
     child = node.child(letter)
-    prove letters_on(board, longer) == prefix + [letter]
     prove squares_of(longer) == squares_of(path) | shape.only(square)
     if words.nodes[child].is_word() and not found.has(child) {
       found[child] = Spelling { word: longer.map(step => board.letters[step]), path: longer }

@@ -323,10 +323,6 @@ fn squares_allowing(members: Family, letter: Letter) -> Squares {
 
   var found: Squares = 0
   for square in 0..members.allowed.size {
-    invariant every other in 0..max_squares {
-      has_square(found, other) == (other < square and members.allows(other, letter))
-    }
-
     if members.allows(square, letter) { found |= shape.only(square) }
   }
 
@@ -381,7 +377,6 @@ simd fn Walker.walk(edit self, node: Node, first: Size, end: Size, reach: Square
     }
 
     spec listed_before = @listed
-    proof grid.lowest_letter(letters)
     letter = Letter(letters.trailing_zeros())
     letters &= letters - 1
     targets = @allowing[letter] & reach
@@ -434,10 +429,8 @@ inline fn Walker.extend(edit self, first: Size, end: Size, letter: Letter) -> (S
   edit trails = @trails[..]
   var new_end = end, next_reach: Squares = 0
   spec earlier = trails[..end]
-  proof nothing_is_queued(stepper)
   for from in first..end {
     invariant end <= new_end <= trails.size and trails[..end] == earlier
-    invariant stepper.is_midway(earlier[first..from], [], trails[end..new_end])
 
     spec waiting = trails[end..new_end]
     untried = trails[from].reach & targets
@@ -454,8 +447,6 @@ inline fn Walker.extend(edit self, first: Size, end: Size, letter: Letter) -> (S
 
   var at = end
   while at < new_end {
-    invariant end <= at <= new_end <= trails.size and trails[..end] == earlier
-    invariant stepper.is_midway(own, trails[end..at], trails[at..new_end])
     invariant every done in end..at { trails[done].reach & ~next_reach == 0 }
 
     spec (stepped, waiting) = (trails[end..at], trails[at..new_end])
@@ -510,7 +501,6 @@ inline fn Walker.add_word(edit self, first: Size, end: Size, node: ProofOnly<Int
     node,
     @found[start..],
   )
-  prove @found == old @found + @found[start..]
 }
 
 // Sorts a word's placements, moves those that matter to the front, and returns how many do.
@@ -522,22 +512,16 @@ inline fn keep_different(edit placements: [Placement]) -> Size {
 
   numbers.sort_u64s(edit placements)
   spec sorted = placements
-  proof permutation_has_same_items(sorted, old placements)
 
   // A word with an empty placement is in every member, so its other placements add nothing.
   if placements[0] == 0 { return 1 }
   var kept = 1
   for index in 1..placements.size {
-    invariant 1 <= kept <= index and placements.size == sorted.size
     invariant every later in index..sorted.size { placements[later] == sorted[later] }
-    invariant every needed in placements[..kept] { sorted.has(needed) }
     invariant every needed in sorted[..index] { placements[..kept].has(needed) }
 
-    spec before = placements[..kept]
     placements[kept] = placements[index]
     kept += Int(placements[kept] != placements[kept - 1])
-    prove placements[..kept] == before + [sorted[index]]
-      or (placements[..kept] == before and before.has(sorted[index]))
   }
 
   kept

@@ -101,6 +101,7 @@ pub fn search(
   var total = Progress {}, open = context.branches_of(empty, leaders.score_to_beat(), edit total)
   proof first_branches_have_all(context, root, leaders, open)
   while not open.is_empty() {
+    // Each grid is either settled or in an open branch.
     invariant leaders.includes(old leaders) and leaders.family == context.members
     invariant context.are_sound(open) and context.has_all(leaders, open)
 
@@ -163,7 +164,6 @@ fn start(words: Trie, members: Family) -> (Context, Rack) {
 
   size = members.allowed.size
   var coded = List<Coded>(), times = [0; alphabet_size]
-  proof nothing_is_coded()
   list_words(
     words,
     words.root(),
@@ -178,12 +178,7 @@ fn start(words: Trie, members: Family) -> (Context, Rack) {
 
   by_rank = ranked_letters(members, coded)
   var rank_of = [u32(0); 32]
-  for index, letter in by_rank {
-    invariant rank_of[0] == 0 and every rank in rank_of { rank < 32 }
-    invariant every done in 0..index { rank_of[1 + by_rank[done]] == 1 + done }
-
-    rank_of[1 + letter] = u32(1 + index)
-  }
+  for index, letter in by_rank { rank_of[1 + letter] = u32(1 + index) }
 
   needs = needs_of(coded, rank_of)
   context = Context {
@@ -221,9 +216,7 @@ fn ranked_letters(members: Family, coded: [Coded]) -> List<Letter> {
   }
 
   letters = grid.list_letters(members.allowed[0])
-  spec listed = letters
   by_rank = letters.sorted_by(letter => -uses[1 + letter])
-  proof letters_are_ranked(members, listed, by_rank)
   by_rank
 }
 
@@ -253,7 +246,6 @@ fn list_words(
     invariant times == old times
       and (old coded).is_prefix_of(coded)
       and letters & ~node.next_letters() == 0
-    invariant listing.has_all(coded, spelled, letters)
 
     spec (before, letters_before) = (coded, letters)
     proof grid.lowest_letter(letters)
@@ -264,7 +256,6 @@ fn list_words(
     proof letter_is_coded(prefix, spelled, letter, longer)
     prove node.has(letter) and words.node_of(spelled + [letter]) == node.child(letter)
     if child.is_word() { coded.push(longer) }
-    prove not child.is_word() or coded[before.size] == longer
     if depth + 1 < size and child.next_letters() != 0 {
       times[letter] += 1
       list_words(
@@ -281,7 +272,6 @@ fn list_words(
       times[letter] -= 1
     }
 
-    prove not child.is_word() or coded[before.size] == longer
     proof letter_is_listed(listing, before, coded, spelled, letters_before, letters, letter, longer)
   }
 }
@@ -294,9 +284,6 @@ simd fn needs_of(coded: [Coded], rank_of: [u32; 32]) -> List<Need> {
   var needs = List<Need>()
   needs.reserve(coded.size)
   while needs.size < coded.size {
-    invariant needs.size <= coded.size
-      and every number, need in needs { is_need(need, number, coded[number], rank_of) }
-
     spec first = needs.size
     words = coded[needs.size..].first_items(row.lane_count)
     var padded = [u64(0); row.lane_count], ranks = [[u32(0); row.lane_count]; max_tiles]
@@ -309,9 +296,6 @@ simd fn needs_of(coded: [Coded], rank_of: [u32; 32]) -> List<Need> {
       }
 
       ranks[position] = row.of(lane => rank_of[Int((padded[lane] >> (7 * position)) & 31)])
-      prove every lane: row.Lane {
-        ranks[position][lane] == rank_of[code_at(padded[lane], position) % 32]
-      }
     }
 
     prove every lane: row.Lane { column(ranks, lane) == ranks_in(padded[lane], rank_of) }
@@ -322,7 +306,6 @@ simd fn needs_of(coded: [Coded], rank_of: [u32; 32]) -> List<Need> {
 
       proof ranks_are_small(column(ranks, lane), padded[lane], rank_of)
       need = packed_ranks(ranks, lane) | (u64(needs.size) << (5 * max_tiles))
-      proof need_is_made(need, needs.size, padded[lane], rank_of, column(ranks, lane))
       needs.push(need)
     }
   }
@@ -337,28 +320,12 @@ inline fn sort_lanes(edit ranks: [row.Row; max_tiles]) {
     is_sorted_from(column(ranks, lane), column(old ranks, lane), max_tiles - 1, 0)
   }
 
-  prove every lane: row.Lane {
-    is_sorted_from(column(ranks, lane), column(ranks, lane), 0, 0)
-  } by {
-    unfold is_sorted_from(column(ranks, lane), column(ranks, lane), 0, 0)
-  }
-
   for sorted_count in 1..max_tiles {
     invariant every lane: row.Lane {
       is_sorted_from(column(ranks, lane), column(old ranks, lane), sorted_count - 1, 0)
     }
 
-    prove every lane: row.Lane {
-      is_sorted_from(column(ranks, lane), column(old ranks, lane), sorted_count, sorted_count)
-    } by {
-      next_rank_is_taken(column(ranks, lane), column(old ranks, lane), sorted_count)
-    }
-
     for at in reverse 0..sorted_count {
-      invariant every lane: row.Lane {
-        is_sorted_from(column(ranks, lane), column(old ranks, lane), sorted_count, at)
-      }
-
       spec before = ranks
       (a, b) = (ranks[at], ranks[at + 1])
       ranks[at] = row.of(lane => max(a[lane], b[lane]))
@@ -387,7 +354,6 @@ inline fn packed_ranks(ranks: [row.Row; max_tiles], lane: row.Lane) -> Need {
     invariant need == packed(column(ranks, lane), position)
 
     rank = ranks[position][lane]
-    prove rank == column(ranks, lane)[position]
     need = (need << (5 * Int(rank != 0))) | u64(rank)
   }
 
@@ -449,7 +415,6 @@ fn Context.branches_of(
   shared = Frozen.of(rack)
   var branches = List<Branch>()
   while ranks != 0 {
-    invariant every each in branches { each.rack == shared and whole.can_take(self, each.rank) }
     invariant every rank in 0..64 {
       if has_square(ranks, rank) {
         whole.can_take(self, rank)
@@ -458,15 +423,11 @@ fn Context.branches_of(
       }
     }
 
-    proof shape.lowest_square(ranks)
     branches.push(Branch { rack: shared, rank: ranks.trailing_zeros() })
-    prove branches[branches.size - 1].rank == ranks.trailing_zeros()
     ranks &= ranks - 1
   }
 
-  spec rising = branches
   branches.reverse()
-  prove every i, each in rising { branches[rising.size - 1 - i] == each }
   proof branches_divide_rack(self, whole, branches, score_to_beat)
   branches
 }
@@ -484,7 +445,6 @@ fn Context.next_jobs(
     and @keeps_winners(old open, open + result, score_to_beat)
 
   var jobs = List<Branch>()
-  proof nothing_has_moved(self, open, score_to_beat)
   while jobs.size < jobs_per_round and open.pop() is some(branch) {
     invariant @are_sound(open)
       and @are_sound(jobs)
@@ -528,7 +488,6 @@ fn Context.run_job(self, branch: Branch, leaders: Leaderboard, max_work: Int) ->
   proved require leaders.family == @members and branch.is_sound(self)
   claim @are_sound(result.unfinished) and result.loses_nothing(self, branch, leaders)
 
-  proof leaderboard.includes_itself(leaders)
   var job = Job {
     leaders,
     arranger: Arranger.new(@plan),
@@ -555,6 +514,7 @@ fn Context.descend(self, take rack: Rack, edit job: Job) {
   branches = @branches_of(rack, job.leaders.score_to_beat(), edit job.progress)
   proof descent_starts(self, whole, branches, job.leaders, job.progress.unfinished)
   for at, branch in reverse branches {
+    // Each of the rack's grids is settled, given back, or in a branch that's still to come.
     invariant job.is_for(self) and job.goes_on_from(old job)
     invariant whole.is_dealt(self, job.leaders, job.progress.unfinished, branches[..at])
 
@@ -562,7 +522,6 @@ fn Context.descend(self, take rack: Rack, edit job: Job) {
     proof leaderboard.includes_itself(earlier)
     if job.progress.work > job.max_work {
       job.progress.unfinished.push(branch)
-      proof branch_is_left(self, job.leaders, job.progress.unfinished, branch)
     } else {
       @descend(@with_tile(branch.rack, branch.rank), edit job)
     }
@@ -572,8 +531,6 @@ fn Context.descend(self, take rack: Rack, edit job: Job) {
     )
     proof leaderboard.includes_chain(job.leaders, earlier, old job.leaders)
   }
-
-  proof descent_ends(self, whole, job.leaders, job.progress.unfinished)
 }
 
 fn Job.lay_out(edit self, rack: Rack, context: ProofOnly<Context>) {
@@ -693,9 +650,6 @@ inline fn count_cells(needs: [Need], to_come: Size) -> [u32; 32 * 32] {
   (needs_all, needs_most) = (u64(1) << (5 * (to_come - 1)), u64(1) << (5 * max(to_come - 2, 0)))
   var counts = [u32(0); 32 * 32], cells = [u16(0); 256], first = 0
   while first < needs.size {
-    invariant 0 <= first <= needs.size
-      and every cell in 0..32 * 32 { counts[cell] == count_in_cell(needs[..first], to_come, cell) }
-
     batch = needs[first..].first_items(256)
     for i, need in batch {
       invariant every done in 0..i { cells[done] == cell_of(needs[first + done], to_come) }
@@ -710,7 +664,6 @@ inline fn count_cells(needs: [Need], to_come: Size) -> [u32; 32 * 32] {
       }
 
       cells[i] = u16(32 * (ranks & 31) + kind)
-      proof unfold cell_of(need, to_come)
     }
 
     for i, cell in cells[..batch.size] {
@@ -718,7 +671,6 @@ inline fn count_cells(needs: [Need], to_come: Size) -> [u32; 32 * 32] {
         counts[each] == count_in_cell(needs[..first + i], to_come, each)
       }
 
-      proof need_is_counted(needs, to_come, first + i)
       counts[cell] += 1
     }
 
@@ -777,17 +729,13 @@ simd fn Context.with_tile(self, rack: Rack, rank: Size) -> Rack {
       needs.push(batch[index])
     }
 
-    prove rack.needs[..start + batch.size] == rack.needs[..start] + batch
-    proof batch_is_added(self, tile, rack.needs[..start], batch)
     start += batch.size
   }
 
-  spec kept = needs
   for edit need in needs {
     need = if need & 31 == wanted { (need & ~rank_bits) | ((need & rank_bits) >> 5) } else { need }
   }
 
-  prove needs == kept.map(need => tile.after(need)) and rack.needs[..start] == rack.needs
   var tiles = rack.tiles
   tiles[rack.size] = letter
   longer = Rack {
@@ -834,14 +782,11 @@ inline fn sort_out(
       for i, need in batch[first..] { block[i] = need }
     }
 
-    prove every i in 0..row.lane_count { block[i] == (batch.get(first + i) else 0) }
-
     // A word is kept if it needs this tile next, or if it can do without it.
     uses_tile = row.lanes_where(i => block[i] & 31 == wanted)
     can_skip = row.lanes_where(i => (block[i] & 31 > wanted) & (block[i] & rank_bits < needs_all))
     is_made = row.lanes_where(i => block[i] & rank_bits == wanted)
     waits = (uses_tile | can_skip) & ~is_made
-    proof lanes_are_combined(uses_tile, can_skip, is_made)
     spec (waiting_before, finished_before) = (waiting[..waiting_count], finished[..finished_count])
     waiting_count = row.put_positions(edit waiting, waiting_count, first, waits)
     finished_count = row.put_positions(edit finished, finished_count, first, is_made)

@@ -49,10 +49,6 @@ pub fn leaders_with_paths(words: Trie, leaders: Leaderboard) -> Text {
 
   var text = ""
   for index, entry in leaders.entries {
-    invariant every earlier in leaders.entries[..index] {
-      earlier.score == score_of(words, earlier.grid)
-    }
-
     text.add("\n{index + 1}. {grid_with_paths(words, entry.grid, entry.score)}")
   }
 

@@ -117,8 +117,6 @@ pub inline fn Packing.new(kept: Lanes) -> Packing {
 pub inline fn Packing.apply(self, values: Row) -> Row {
   claim every kept: Lanes {
     if @keeps(kept) { are_packed(result, values, kept) }
-  } by {
-    unfold @keeps(kept)
   }
 
   of(lane => values[Int(@sources[lane] & 15)])
@@ -179,6 +177,5 @@ pub inline fn put_positions(edit positions: [u32], at: Size, first: Size, kept: 
   for i in 0..8 { room[i] = start | u32(low[i]) }
   for i in 0..8 { room[middle + i] = start | 8 | u32(high[i]) }
   proof if first % lane_count == 0 { halves_are_listed(room, start, kept) }
-  prove positions[at..at + kept.count_ones()] == room[..kept.count_ones()]
   at + kept.count_ones()
 }

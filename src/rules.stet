@@ -59,14 +59,8 @@ pub proof fn each_word_counts_once(words: Trie, board: Grid, spelled: [List<Lett
     trie.one_word_per_node(words, spelled[i], spelled[j])
   }
 
-  prove every i in 0..nodes.size { scores_for(words, board, nodes[i]) } by {
-    word_scores(words, board, spelled[i])
-  }
-
   prove every node in 0..words.nodes.size {
     if scores_for(words, board, node) { nodes.has(node) }
-  } by {
-    unfold scores_for(words, board, node)
   }
 
   score_is_size(words, board, nodes)

@@ -32,8 +32,6 @@ inline fn SquareIndex.fill(edit self, letters: [Letter]) {
   }
 
   for group in 0..4 {
-    invariant every done in 0..group { is_table(@tables[done], 128, letters, done) }
-
     @tables[group][0] = 0
     for bit in 0..7 {
       invariant every done in 0..group { is_table(@tables[done], 128, letters, done) }
@@ -41,7 +39,6 @@ inline fn SquareIndex.fill(edit self, letters: [Letter]) {
 
       squares = holding[7 * group + bit]
       for set in 0..1 << bit {
-        invariant every done in 0..group { is_table(@tables[done], 128, letters, done) }
         invariant is_table(@tables[group], (1 << bit) + set, letters, group)
 
         proof table_grows(@tables[group], letters, group, bit, set, squares)

@@ -97,14 +97,7 @@ pub fn Search.run(edit self, should_stop: fn() -> Bool) {
     (@tally, @open) = (tally, [])
   }
 
-  proof leaders_go_on(@words, filled, @leaders, @open)
-  while not @is_complete() and not should_stop() {
-    invariant @words == old @words
-      and @leaders.family == old @leaders.family
-      and @leaders.places == old @leaders.places
-
-    @advance()
-  }
+  while not @is_complete() and not should_stop() { @advance() }
 }
 
 // Runs a round. Taking the newest families first keeps the list short.
@@ -118,21 +111,13 @@ fn Search.advance(edit self) {
   if round.size < families_per_round { limits.max_steps /= short_round_divisor }
   outcomes = parallel.map(round, members => examine(@words, members, @leaders, limits))
   proof leaderboard.includes_itself(@leaders)
-  prove @open + round[0..] == old @open
   for done, outcome in take outcomes {
-    invariant @leaders.includes(old @leaders)
-      and @leaders.family == old @leaders.family
-      and @leaders.places == old @leaders.places
-    invariant are_accounted_for(@words, @leaders.family, @leaders, @open + round[done..])
-
     spec (earlier, was_open, ended) = (@leaders, @open, outcome)
     @leaders.offer_all(outcome.finds)
     @tally.add(outcome.tally)
     @open.extend(outcome.unfinished)
     proof family_is_done(@words, old @leaders, earlier, @leaders, was_open, round, done, ended)
   }
-
-  prove @open + round[round.size..] == @open
 }
 
 fn examine(words: Trie, members: Family, leaders: Leaderboard, limits: Limits) -> Outcome {

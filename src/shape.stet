@@ -93,8 +93,6 @@ pub inline fn each_square(squares: Squares, visit: fn(Square)) {
   while remaining != 0 {
     invariant remaining & ~squares == 0
 
-    proof lowest_square(remaining)
-
     // Callers' proofs rely on this, since the function is inline.
     prove has_square(squares, remaining.trailing_zeros())
     visit(remaining.trailing_zeros())

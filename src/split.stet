@@ -41,8 +41,6 @@ pub fn divide(members: Family) -> Parts {
   least = parts.filter(part => symmetries.all(each => part.allowed <= each.image(part.allowed)))
   var sorted = Parts { kept: least, mirrored: [] }
   for done, part in parts {
-    invariant every kept in least { sorted.kept.has(kept) }
-    invariant every kept in sorted.kept { kept.is_within(members) }
     invariant every earlier in parts[..done] {
       sorted.kept.has(earlier) or has_image_in(least, earlier)
     }
@@ -56,8 +54,6 @@ pub fn divide(members: Family) -> Parts {
   } by {
     mirror.puzzle_has_itself(board)
     prove have_puzzle(least, board) or any kept in sorted.kept { kept.has(board) }
-    unfold have_puzzle(least, board)
-    unfold have_puzzle(sorted.kept, board)
   }
 
   sorted
@@ -96,7 +92,6 @@ fn has_image_in(families: [Family], part: Family) -> Bool {
 
         mirror.mirror_keeps_puzzle(mirrors, each, board, moved)
         prove image.has(moved)
-        unfold have_puzzle(families, board)
       }
 
       return true
@@ -124,11 +119,7 @@ fn all_halves(parts: [Family], square: Square) -> List<Family> {
   }
 
   var found = List<Family>()
-  for done, part in parts {
-    invariant every board: Grid {
-      (any half in found { half.has(board) }) == any earlier in parts[..done] { earlier.has(board) }
-    }
-
+  for part in parts {
     (first, second) = halves(part, square)
     found.push(first)
     found.push(second)

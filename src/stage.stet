@@ -101,7 +101,6 @@ pub fn all_for(members: Family, fields: Fields, lane_limit: Size = max_lanes) ->
     }
 
     next = Stage.new(members, left, lane_limit)
-    proof later_fields_suit(next)
     left = next.later
     stages.push(next)
   }
@@ -116,7 +115,6 @@ fn Stage.new(members: Family, fields: Fields, lane_limit: Size) -> Stage {
 
   (digits, lane_count) = digits_for(members, fields, lane_limit)
   bit_count = fields.list[digits.size - 1].end
-  proof placement.fields_are_apart(fields.list, digits.size - 1, fields.list.size - 1)
   Stage {
     lane_count,
     bit_count,
@@ -135,13 +133,8 @@ fn digits_for(members: Family, fields: Fields, lane_limit: Size) -> (List<Digit>
   claim result.1 <= max_lanes and count_lanes(result.0, result.1, members)
 
   var digits = List<Digit>(), lane_count = 1
-  proof one_lane_at_first(members)
-  for done, field in fields.list {
-    invariant digits.size == done and are_for(digits, fields, members)
-    invariant 1 <= lane_count <= max_lanes and count_lanes(digits, lane_count, members)
-
+  for field in fields.list {
     letters = grid.list_letters(members.allowed[field.square])
-    proof letters_are_few(members.allowed[field.square])
     if lane_count > 1 and lane_count * letters.size > lane_limit { break }
     spec (before, lanes_before) = (digits, lane_count)
     for edit digit in digits { digit.stride *= letters.size }
@@ -166,14 +159,11 @@ fn agreeing_lanes(
   claim result.size == 1 << placement.end_of(fields.list[..digits.size])
 
   var agreeing: List<Lanes> = [every_lane]
-  proof table_starts(fields, digits, lane_count)
   for index, digit in digits {
-    invariant is_table(agreeing, fields, digits, index, lane_count)
     invariant agreeing.size == 1 << placement.end_of(fields.list[..index])
 
     with_letter = digit.lanes_by_value(lane_count)
     field = fields.list[index]
-    proof placement.fields_are_apart(fields.list, index, fields.list.size - 1)
     proof table_widens(agreeing, fields, digits, index, lane_count)
     proof shift_of_sum(field.start, field.end - field.start)
     for code in 1..1 << (field.end - field.start) {
@@ -181,9 +171,6 @@ fn agreeing_lanes(
         and agreeing.size == code * (1 << field.start)
 
       for lower in 0..1 << field.start {
-        invariant is_table(agreeing, fields, digits, index + 1, lane_count)
-          and agreeing.size == code * (1 << field.start) + lower
-
         proof table_grows(
           agreeing,
           fields,
@@ -211,15 +198,7 @@ fn Digit.lanes_by_value(self, lane_count: Size) -> [Lanes; 32] {
   }
 
   var with_letter = [u64(0); 32]
-  for done in 0..lane_count {
-    invariant every value in 0..32 {
-      every lane: Lane {
-        has_square(with_letter[value], lane) == (lane < done and value == 1 + @position(lane))
-      }
-    }
-
-    with_letter[1 + @position_in(done)] |= u64(1) << done
-  }
+  for done in 0..lane_count { with_letter[1 + @position_in(done)] |= u64(1) << done }
 
   with_letter
 }
@@ -282,7 +261,6 @@ pub inline fn Stage.give_letters(self, lane: Lane, edit board: Grid) {
 
   for done, digit in @digits {
     invariant @members.has(board) and gives(@digits[..done], lane, board)
-    invariant differ_within(@fields, old board, board)
 
     prove every i in 0..done { @digits[i].square != digit.square }
     board.letters[digit.square] = digit.letters[digit.position_in(lane)]
@@ -319,9 +297,7 @@ pub simd fn StageTerms.particular_lanes(self) -> Lanes {
   claim @treat_alike(~result)
 
   var found: Lanes = 0
-  for done, lanes in @lanes[..@size] {
-    invariant every index in 0..done { @lanes[index] == every_lane or @lanes[index] & ~found == 0 }
-
+  for lanes in @lanes[..@size] {
     found |= if lanes == every_lane { 0 } else { lanes }
   }
 
@@ -341,7 +317,6 @@ pub fn Stage.take_terms(self, take terms: Terms) -> StageTerms? {
   Terms { placements, weights } = take terms
   size = weights.size
   var made = StageTerms { size, lanes: [], rests: placements, weights }
-  prove made.rests[..size] == (old terms).placements and made.weights[..size] == (old terms).weights
   @split(edit made)
   made
 }
@@ -361,7 +336,6 @@ inline fn Stage.split(self, edit terms: StageTerms) {
   edit rests = terms.rests[..terms.size]
   for index in 0..rests.size {
     invariant every done in 0..index { @splits(placements[done], lanes[done], rests[done]) }
-    invariant every later in index..rests.size { rests[later] == placements[later] }
 
     lanes[index] = agreeing[Int(rests[index] & own_bits)]
     rests[index] >>= bit_count
@@ -389,7 +363,6 @@ pub simd fn Stage.narrow(self, earlier: StageTerms, lane: Lane, edit narrowed: S
   var end = 0, last: Placement = 0, weight: i32 = 0, picks = [u32(0); batch_size + row.lane_count]
   spec source = Source { terms: earlier, fields: @fields, lane }
   spec var seen = 0
-  proof narrowing_starts(source)
   for start in 0..earlier.size by batch_size {
     invariant 0 <= seen <= min(start, earlier.size) and source.skips(seen, start)
     invariant is_kept(narrowed.rests, narrowed.weights, end, last, weight)
@@ -405,10 +378,8 @@ pub simd fn Stage.narrow(self, earlier: StageTerms, lane: Lane, edit narrowed: S
       bit,
       edit picks,
     )
-    spec (rests_before, weights_before) = (narrowed.rests[..end], narrowed.weights[..end])
     narrowed.rests.grow_to(end + count + 1, 0)
     narrowed.weights.grow_to(end + count + 1, 0)
-    prove narrowed.rests[..end] == rests_before and narrowed.weights[..end] == weights_before
     edit new_rests = narrowed.rests[..]
     edit new_weights = narrowed.weights[..new_rests.size]
     (rests, weights) = (earlier.rests[start..earlier.size], earlier.weights[start..earlier.size])
@@ -416,13 +387,6 @@ pub simd fn Stage.narrow(self, earlier: StageTerms, lane: Lane, edit narrowed: S
     for done, index in picks[..count] {
       invariant 0 <= seen <= min(start + reached(picks[..count], done), earlier.size)
       invariant source.skips(seen, start + reached(picks[..count], done))
-      invariant is_kept(new_rests, new_weights, end, last, weight)
-      invariant source.gives(seen, Narrowed {
-        placements: new_rests[..end],
-        weights: new_weights[..end],
-        last,
-        weight,
-      })
 
       spec was = Narrowed {
         placements: new_rests[..end],
@@ -457,7 +421,6 @@ pub simd fn Stage.narrow(self, earlier: StageTerms, lane: Lane, edit narrowed: S
     weights,
   )
   @split(edit narrowed)
-  proof unfold @has_split(narrowed, placements, weights)
 }
 
 const batch_size = 2048
@@ -467,19 +430,14 @@ inline fn pick(sets: [Lanes], bit: Lanes, edit picks: [u32]) -> Size {
   claim result <= picks.size and are_picked(picks[..result], sets, bit, sets.size)
 
   var count = 0, first = 0
-  proof nothing_is_picked(sets, bit)
   while first < sets.size {
     invariant 0 <= count <= picks.size and first % row.lane_count == 0
-    invariant 0 <= first <= sets.size and are_picked(picks[..count], sets, bit, first)
 
     var these = [u64(0); row.lane_count]
     these.copy_from(sets[first..first + row.lane_count])
     for i in 0..row.lane_count { these[i] &= bit }
     has_bit = row.lanes_where(i => these[i] != 0)
-    spec before = picks[..count]
     count = row.put_positions(edit picks, count, first, has_bit)
-    prove picks[..count] == before + picks[before.size..count]
-    proof row_is_picked(before, picks[before.size..count], sets, bit, first, has_bit)
     first += row.lane_count
   }
 
@@ -507,7 +465,6 @@ pub simd fn Stage.bounds(self, terms: StageTerms) -> Bounds {
   for index, rest in terms.rests[..terms.size] {
     invariant last == if index == 0 { 0 } else { terms.rests[index - 1] }
     invariant last_used == fields.tops_of(last) and depth == last_used.count_ones()
-    invariant Stacks { outer, best, sum, depth }.cover(terms, fields, index, last)
 
     if rest != last {
       // The highest field that differs is where the two terms' ways part.
@@ -516,7 +473,6 @@ pub simd fn Stage.bounds(self, terms: StageTerms) -> Bounds {
       proof placement.width_finds_highest(fields.tops_of(rest ^ last))
       for closed in 0..(last_used & (parting - 1)).count_ones() {
         invariant depth == last_used.count_ones() - closed
-        invariant Stacks { outer, best, sum, depth }.cover(terms, fields, index, last)
 
         spec open = Stacks { outer, best, sum, depth }
         depth -= 1
@@ -552,8 +508,6 @@ pub simd fn Stage.bounds(self, terms: StageTerms) -> Bounds {
   }
 
   for level in reverse 0..depth {
-    invariant Stacks { outer, best, sum, depth: level }.cover(terms, fields, terms.size, last)
-
     spec open = Stacks { outer, best, sum, depth: level + 1 }
     close(edit sum, edit outer[level], edit best[level])
     proof stacks_close(

@@ -57,13 +57,11 @@ pub fn from_placements(found: Placements) -> Terms {
   var signed = List<u64>(), earlier = Earlier {}
   proof fields_leave_a_bit(found.fields)
   for word in 0..found.word_ends.size {
-    invariant are_held(found.fields, signed)
     invariant every code: Placement {
       range_list(0, word).count(done => found.has_word(code, done))
         <= value_of(found.fields, signed, code)
     }
 
-    proof word_has_placements(found, word)
     add_word(found.of_word(word), found.fields, edit earlier, edit signed)
   }
 
@@ -88,10 +86,6 @@ fn add_up(take signed: List<u64>, fields: ProofOnly<Fields>) -> Terms {
     invariant every i in at..sorted.size { signed[i] == sorted[i] }
     invariant are_tidy(fields, signed[..count])
       and (count == 0 or at == sorted.size or signed[count - 1] <= sorted[at] >> 1)
-    invariant every code: Placement {
-      total_of(fields, signed[..count], weights[..count], code)
-        == value_of(fields, sorted[..at], code)
-    }
 
     spec (start, placements_before, weights_before) = (at, signed[..count], weights[..count])
     needed = signed[at] >> 1
@@ -109,7 +103,6 @@ fn add_up(take signed: List<u64>, fields: ProofOnly<Fields>) -> Terms {
     }
 
     (signed[count], weights[count]) = (needed, weight)
-    prove signed[..count] == placements_before and weights[..count] == weights_before
     proof term_is_added(
       fields,
       signed[..count + 1],
@@ -167,7 +160,6 @@ simd fn add_word(
     var close = earlier.close_to(needed, mask, fields), taken = mask
     spec all_close = close
     proof product_starts(fields, seen, needed)
-    prove signed[start..] == [needed << 1]
     while close != 0 {
       invariant start <= signed.size and signed[..start] == before and close & ~all_close == 0
       invariant is_product(fields, seen, needed, taken, signed[start..])
@@ -180,7 +172,6 @@ simd fn add_word(
       if earlier.masks[other] & ~mask == 0 {
         signed.truncate(start)  // It needs nothing more, so this one is always canceled.
         proof product_is_canceled(fields, seen, needed, taken, factor, earlier.placements[other])
-        prove signed[start..] == []
         break
       }
 
@@ -197,7 +188,6 @@ simd fn add_word(
         signed.push((signed[index] | (blocker << 1)) ^ 1)
       }
 
-      prove signed[start..] == factor + blocked(factor, blocker)
       proof product_grows(fields, seen, needed, taken_before, factor, earlier.placements[other])
     }
 
@@ -221,19 +211,12 @@ inline fn Earlier.close_to(self, needed: Placement, mask: u64, fields: Fields) -
   other_squares = fields.top_bits & ~mask
   var close: u64 = 0
   for first in 0..count by 16 {
-    invariant every i in 0..64 {
-      if shape.has_square(close, i) {
-        i < count and is_close(fields, needed, mask, @placements[i], @masks[i])
-      }
-    }
-
     (others, masks) = (@placements[first..first + 16], @masks[first..first + 16])
     these = row.lanes_where(i => {
       ((others[i] ^ needed) & mask & masks[i] == 0)
         & (u64((masks[i] & other_squares).count_ones()) <= 1)
     })
 
-    proof lanes_are_shifted(close, these, count, first)
     close |= u64(these & row.first_lanes(count - first)) << first
   }
 

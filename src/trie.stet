@@ -85,7 +85,6 @@ pub fn Trie.new(list: WordList, keep: pure fn([Letter]) -> Bool) -> Trie {
     at += size
     prove word == list.word(index)
     if not keep(word) {
-      proof unfold is_shared_size(list, keep, index, size)
       shared_sizes.push(size)
       continue
     }
@@ -107,7 +106,6 @@ pub fn Trie.new(list: WordList, keep: pure fn([Letter]) -> Bool) -> Trie {
     change_at[word.size + 1] -= 1
     last[..word.size].copy_from(word)
     prove parts_at(earlier, word, shared)
-    proof unfold is_shared_size(list, keep, index, shared)
     last_size = word.size
     word_count += 1
   }
@@ -134,16 +132,10 @@ pub fn Trie.new(list: WordList, keep: pure fn([Letter]) -> Bool) -> Trie {
     at += size
     prove word == list.word(index)
     proof size_is_shared(list, keep, index, shared)
-    if shared == size {
-      proof word_is_skipped(list, keep, index, before)
-      continue
-    }
+    if shared == size { continue }
 
     nodes[next_at[shared] - 1].bits |= u32(1) << word[shared]
-    proof branch_starts(before, Building { nodes, starts, next_at }, word, shared)
     for depth in shared + 1..size + 1 {
-      invariant Building { nodes, starts, next_at }.has_branch(before, word, shared, depth)
-
       spec shorter = Building { nodes, starts, next_at }
       bits = if depth < size { u32(1) << word[depth] } else { word_flag }
       nodes[next_at[depth]] = Node { bits, first_child: u32(next_at[depth + 1]) }
@@ -175,7 +167,6 @@ simd fn is_sound(nodes: [Node], word_count: Size) -> Bool {
     invariant children_end == if at == 0 { 1 } else { nodes[at - 1].children_end() }
     invariant at == 0 or nodes[0].first_child == 1
     invariant every i in 1..at { nodes[i].first_child == nodes[i - 1].children_end() }
-    invariant words_seen == nodes[..at].count(each => each.is_word())
 
     if node.first_child != children_end { return false }
     children_end = node.children_end()

@@ -53,14 +53,6 @@ proof fn mirror_brings_square(
 
   require any each in mirrors { each.sources.get(squares[earlier]) == squares[later] }
   claim can_bring(outline, squares, earlier, later)
-
-  unfold can_bring(outline, squares, earlier, later)
-  if mirrors.first_where(each => each.sources.get(squares[earlier]) == squares[later])
-      is some(used) {
-    prove every turn: Turn {
-      if used.makes(turn, outline) { brings(turn, outline, squares, earlier, later) }
-    }
-  }
 }
 
 proof fn step_is_marked(before: [Step], after: [Step], outline: Shape, earlier: Index, later: Int) {
@@ -76,26 +68,6 @@ proof fn step_is_marked(before: [Step], after: [Step], outline: Shape, earlier: 
   claim squares_of(after) == squares_of(before)
     and fill(after, outline)
     and have_mirrors(after, outline)
-
-  prove squares_of(after) == squares_of(before)
-  prove every j in 0..64 {
-    has_square(after[later].lesser, j) == (j == earlier or has_square(before[later].lesser, j))
-  }
-}
-
-proof fn placing_starts(table: Table, outline: Shape, lost: [Block]) {
-  require fill(table.steps, outline),
-    have_mirrors(table.steps, outline),
-    table.steps.size <= max_tiles
-  require table.plane_count >= 1,
-    0 <= table.block_count <= max_words / block_size,
-    table.width == table.block_count * table.plane_count
-  require table.width <= lost.size, every at in 0..table.width { lost[at] == [u64(0); 8] }
-  claim table.is_tidy()
-    and table.has_lost([], lost)
-    and table.leaves_free([], (u32(1) << table.steps.size) - 1)
-
-  unfold table.has_lost([], lost)
 }
 
 spec data Layout {
@@ -200,9 +172,6 @@ proof fn turn_lowers_key(layout: Layout, board: Grid, turn: Turn, earlier: Int, 
   }
 
   sources = range_list(0, board.letters.size).map(square => turn.source_of(board.shape, square))
-  prove every i, source in sources { 0 <= source < board.letters.size } by {
-    mirror.turn_moves_square(turn, board.shape, i)
-  }
 
   prove every i in 0..sources.size {
     every j in 0..i { sources[i] != sources[j] }
@@ -218,9 +187,6 @@ proof fn turn_lowers_key(layout: Layout, board: Grid, turn: Turn, earlier: Int, 
   mirror.turn_keeps_puzzle(turn, board, image)
   rules.picks_are_made_from(board.letters, sources, image.letters)
   squares = squares_of(layout.table.steps)
-  prove every i in 0..earlier { layout.letters_of(image)[i] == layout.letters_of(board)[i] } by {
-    prove sources[squares[i]] == squares[i]
-  }
 
   prove sources[squares[earlier]] == squares[later]
   key_is_lower(
@@ -230,7 +196,6 @@ proof fn turn_lowers_key(layout: Layout, board: Grid, turn: Turn, earlier: Int, 
     earlier,
     squares.size,
   )
-  prove layout.fits(image) and layout.key(image) < layout.key(board)
 }
 
 proof fn least_image_exists(layout: Layout, board: Grid) {
@@ -240,7 +205,6 @@ proof fn least_image_exists(layout: Layout, board: Grid) {
 
   if layout.is_least(board) {
     mirror.puzzle_has_itself(board)
-    unfold layout.has_least_image(board)
   } else {
     lower_image_exists(layout, board)
     prove every image: Grid {
@@ -256,9 +220,6 @@ proof fn least_image_exists(layout: Layout, board: Grid) {
       } by {
         mirror.puzzles_chain(board, image, least)
       }
-
-      unfold layout.has_least_image(image)
-      unfold layout.has_least_image(board)
     }
   }
 }
@@ -272,7 +233,6 @@ proof fn lower_image_exists(layout: Layout, board: Grid) {
     same_puzzle(board, image) and layout.fits(image) and layout.key(image) < layout.key(board)
   }
 
-  unfold layout.is_least(board)
   prove every later in 0..squares.size {
     every earlier in 0..later {
       if layout.is_out_of_order(board, earlier, later) {
@@ -312,19 +272,12 @@ proof fn group_is_counted(tiles: [Letter], letter: Letter, end: Int) {
 
   claim tiles[..end].count_of(letter) <= max(end - first, 0)
 
-  if end > 0 {
-    group_is_counted(tiles, letter, end - 1)
-    prove tiles[..end].count_of(letter)
-      == tiles[..end - 1].count_of(letter) + Int(tiles[end - 1] == letter)
-    if tiles[end - 1] == letter and end - 1 > first { prove tiles[end - 2] == letter }
-  }
+  if end > 0 { group_is_counted(tiles, letter, end - 1) }
 }
 
 proof fn times_grow(letters: [Letter], position: Int, end: Int) {
   require 0 <= position < end <= letters.size
   claim times_before(letters, position) < letters[..end].count_of(letters[position])
-
-  prove letters[..end] == letters[..position] + [letters[position]] + letters[position + 1..end]
 }
 
 proof fn earlier_time_exists(letters: [Letter], letter: Letter, end: Int, times: Int) {
@@ -334,13 +287,8 @@ proof fn earlier_time_exists(letters: [Letter], letter: Letter, end: Int, times:
     letters[position] == letter and times_before(letters, position) == times
   }
 
-  prove letters[..end].count_of(letter)
-    == letters[..end - 1].count_of(letter) + Int(letters[end - 1] == letter)
-
   if times < letters[..end - 1].count_of(letter) {
     earlier_time_exists(letters, letter, end - 1, times)
-  } else {
-    prove times_before(letters, end - 1) == times
   }
 }
 
@@ -348,9 +296,7 @@ proof fn step_has_tile(tiles: [Letter], letters: [Letter], step: Int) {
   require are_grouped(tiles), is_made_from(letters, tiles), 0 <= step < letters.size
   claim tiles.get(role_at(tiles, letters, step)) == letters[step]
 
-  times_grow(letters, step, letters.size)
   group_is_counted(tiles, letters[step], tiles.size)
-  prove letters[..letters.size] == letters and tiles[..tiles.size] == tiles
 }
 
 proof fn tiles_keep_order(tiles: [Letter], letters: [Letter], earlier: Int, later: Int) {
@@ -361,7 +307,6 @@ proof fn tiles_keep_order(tiles: [Letter], letters: [Letter], earlier: Int, late
   claim a != b and (first_of(tiles, letters[earlier]) > first_of(tiles, letters[later]) or a < b)
 
   step_has_tile(tiles, letters, earlier)
-  step_has_tile(tiles, letters, later)
   times_grow(letters, earlier, later)
   group_is_unbroken(tiles, a)
 }
@@ -375,7 +320,6 @@ proof fn order_is_wanted(layout: Layout, board: Grid) {
   claim layout.table.is_wanted(order) and rules.picks(tiles, order, letters)
 
   rules.picks_are_made_from(board.letters, squares_of(layout.table.steps), letters)
-  prove is_made_from(letters, tiles)
   prove every i, tile in order { tiles.get(tile) == letters[i] } by {
     step_has_tile(tiles, letters, i)
   }
@@ -387,7 +331,6 @@ proof fn order_is_wanted(layout: Layout, board: Grid) {
     }
   } by {
     tiles_keep_order(tiles, letters, j, i)
-    prove not layout.is_out_of_order(board, j, i) by { unfold layout.is_least(board) }
   }
 
   prove every i, tile in order {
@@ -395,15 +338,12 @@ proof fn order_is_wanted(layout: Layout, board: Grid) {
       not layout.table.are_alike(lower, tile) or order[..i].has(lower)
     }
   } by {
-    prove tiles[lower] == letters[i]
     times = lower - first_of(tiles, letters[i])
     earlier_time_exists(letters, letters[i], i, times)
     prove every j in 0..i {
       if letters[j] == letters[i] and times_before(letters, j) == times { order[..i][j] == lower }
     }
   }
-
-  unfold layout.table.is_wanted(order)
 }
 
 // Returns the step that fills a square.
@@ -447,8 +387,6 @@ proof fn path_picks_tiles(layout: Layout, order: [Int], board: Grid, path: [Int]
   } by {
     square_has_step(steps, layout.outline, square)
   }
-
-  prove every position, square in path { used[position] == order[step_of(steps, square)] }
 }
 
 // In the plane that casts a word's tiles, a code that the word has is that of its own tile there.
@@ -475,7 +413,6 @@ proof fn code_shows_tile(
     position < word.size and used[position] == tile
   }
 
-  unfold is_code(coded, word)
   groups_are_small(tiles, roles[tile])
   if position < word.size { groups_are_small(tiles, roles[used[position]]) }
 }
@@ -546,25 +483,7 @@ proof fn needed_tiles_are_joined(
     )
   }
 
-  scaling_keeps_order(block, table.block_count, table.plane_count)
   division_is_unique(at, table.plane_count, block, plane)
-  unfold are_filled(
-    table.needing,
-    tiles,
-    layout.words,
-    layout.codes,
-    table.plane_count,
-    table.block_count * table.plane_count,
-  )
-  unfold is_filled(
-    table.needing[at * max_tiles + a],
-    tiles,
-    layout.words,
-    layout.codes,
-    block,
-    plane,
-    a,
-  )
 }
 
 // A word's place in the sets.
@@ -607,8 +526,6 @@ proof fn word_is_kept_in_plane(
     needed_tiles_are_joined(layout, spot.block, plane, order[i], order[j], spot.part, spot.bit)
     joined_tiles_touch(layout, order, board, path, layout.word_at(spot), word, roles, i, j)
   }
-
-  unfold table.is_lost(order[..end], at, spot.part, spot.bit)
 }
 
 proof fn traced_word_is_kept(
@@ -660,11 +577,7 @@ proof fn lost_word_is_not_spelled(layout: Layout, order: [Int], end: Int, board:
     prove every path: Path { not rules.traces(board, path.squares, word.letters) } by {
       traced_word_is_kept(layout, order, end, board, path.squares, word.letters, spot)
     }
-
-    unfold spells(board, word.letters)
   }
-
-  unfold is_spelled(board, coded)
 }
 
 // Padding is the code of a word with no letters, which every grid spells.
@@ -672,8 +585,6 @@ proof fn padding_is_spelled(board: Grid) {
   claim is_spelled(board, 0)
 
   rules.path_spells(board, [], [])
-  prove is_code(0, Word { letters: [] }.letters) by { unfold is_code(0, []) }
-  unfold is_spelled(board, 0)
 }
 
 // Counts the words before `end` that the grid doesn't spell.
@@ -753,7 +664,6 @@ proof fn lost_parts_are_missed(
   if parts > 0 {
     lost_parts_are_missed(layout, order, end, board, block, parts - 1)
     lost_bits_are_missed(layout, order, end, board, block, parts - 1, 64)
-    unfold table.lost_of(order[..end], block, parts - 1)
   }
 }
 
@@ -768,8 +678,6 @@ proof fn lost_blocks_are_missed(layout: Layout, order: [Int], end: Int, board: G
   if blocks > 0 {
     lost_blocks_are_missed(layout, order, end, board, blocks - 1)
     lost_parts_are_missed(layout, order, end, board, blocks - 1, 8)
-  } else {
-    prove every parts in 0..9 { layout.table.lost_in_parts(order[..end], 0, parts) == 0 }
   }
 }
 
@@ -780,11 +688,8 @@ proof fn lost_words_are_missed(layout: Layout, order: [Int], end: Int, board: Gr
 
   claim table.lost_count(order[..end]) + count_spelled(board, words) <= words.size
 
-  unfold table.lost_count(order[..end])
   lost_blocks_are_missed(layout, order, end, board, table.block_count)
   missed_are_counted(layout, board, table.block_count * block_size)
-  covered = min(table.block_count * block_size, words.size)
-  prove words == words[..covered] + words[covered..]
 }
 
 proof fn least_grid_is_dealt_with(layout: Layout, grids: [[Letter; max_tiles]], board: Grid) {
@@ -802,10 +707,6 @@ proof fn least_grid_is_dealt_with(layout: Layout, grids: [[Letter; max_tiles]], 
 
   order = order_for(layout.tiles, layout.letters_of(board))
   order_is_wanted(layout, board)
-  prove table.loses_too_many(order) or table.has_grid(order, grids) by {
-    prove table.is_wanted(Order { tiles: order }.tiles)
-    unfold table.has_tried([], 0, grids)
-  }
 
   prove every end in 0..order.size + 1 {
     table.lost_count(order[..end]) + count_spelled(board, layout.words) <= layout.words.size
@@ -820,10 +721,6 @@ proof fn least_grid_is_dealt_with(layout: Layout, grids: [[Letter; max_tiles]], 
   } by {
     square_has_step(table.steps, layout.outline, square)
   }
-
-  prove every letters in grids {
-    if table.is_grid(order, letters) { letters[..board.letters.size] == board.letters }
-  }
 }
 
 proof fn image_spells_as_many(board: Grid, image: Grid, words: [Coded]) {
@@ -835,13 +732,6 @@ proof fn image_spells_as_many(board: Grid, image: Grid, words: [Coded]) {
     if spells(board, word.letters) { spells(image, word.letters) }
   } by {
     mirror.image_spells_no_more(image, board, word.letters)
-  }
-
-  prove every coded in words {
-    if is_spelled(board, coded) { is_spelled(image, coded) }
-  } by {
-    unfold is_spelled(board, coded)
-    unfold is_spelled(image, coded)
   }
 }
 
@@ -855,7 +745,6 @@ proof fn grid_is_dealt_with(layout: Layout, grids: [[Letter; max_tiles]], board:
     or has_puzzle(grids, board)
 
   least_image_exists(layout, board)
-  unfold layout.has_least_image(board)
   prove every image: Grid {
     if same_puzzle(board, image) and layout.fits(image) and layout.is_least(image) {
       count_spelled(board, layout.words) < layout.words.size - layout.table.may_lose
@@ -871,19 +760,8 @@ pub proof fn code_has_one_word(coded: Coded, a: [Letter], b: [Letter]) {
   require is_code(coded, a), is_code(coded, b)
   claim a == b
 
-  unfold is_code(coded, a)
-  unfold is_code(coded, b)
   prove every position in 0..max_tiles {
     (position < a.size) == (code_at(coded, position) != 0)
       and (position < b.size) == (code_at(coded, position) != 0)
-  }
-
-  prove a.size == b.size by {
-    prove a.size == max_tiles or code_at(coded, a.size) == 0
-    prove b.size == max_tiles or code_at(coded, b.size) == 0
-  }
-
-  prove every position in 0..a.size { a[position] == b[position] } by {
-    prove code_at(coded, position) % 32 == 1 + a[position]
   }
 }

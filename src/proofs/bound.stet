@@ -43,13 +43,6 @@ proof fn words_are_had(found: Placements, code: Placement, count: Int) {
     words_are_had(found, code, count - 1)
     start = placement.start_of(found.word_ends, count - 1)
     prove found.all[..end] == found.all[..start] + found.all[start..end]
-    prove if found.has_word(code, count - 1) {
-      any needed in found.all[start..end] { found.fields.agree(code, needed) }
-    } by {
-      unfold found.has_word(code, count - 1)
-    }
-
-    count_range(found.all[start..end], needed => found.fields.agree(code, needed))
   }
 }
 
@@ -64,9 +57,7 @@ proof fn placements_cover_words(
   require found.is_tidy(), found.cover(words, members), is_permutation(sorted, found.all)
   require every i in 1..sorted.size { sorted[i - 1] <= sorted[i] }
 
-  claim is_sum(sorted, fields, u64.max_value()) by {
-    unfold is_sum(sorted, fields, u64.max_value())
-  }
+  claim is_sum(sorted, fields, u64.max_value())
 
   claim every board: Grid {
     if members.has(board) {
@@ -77,15 +68,8 @@ proof fn placements_cover_words(
     }
   } by {
     code = fields.code_of(members, board)
-    unfold found.cover(words, members)
     words_are_had(found, code, found.word_ends.size)
     prove found.words_had(code) <= found.all.count(needed => fields.agree(code, needed))
-    prove every needed in sorted {
-      fields.agree(code, needed) == is_had(fields, u64.max_value(), code, needed)
-    } by {
-      unfold fields.agree(code, needed)
-      unfold is_had(fields, u64.max_value(), code, needed)
-    }
 
     count_same(
       sorted,
@@ -222,9 +206,6 @@ proof fn choice_starts(
   prove every i in start..end { choice.has(placements[i]) } by {
     run_is_in_choice(fields.top_bits, fields.other_bits, choice, placements[start], placements[i])
   }
-
-  unfold choice.is_over(placements, fields, start, end)
-  unfold choice.is_bounded(placements, fields, start, start, end, 0)
 }
 
 proof fn run_is_in_child(
@@ -243,8 +224,6 @@ proof fn run_is_in_child(
 
   claim if first | choice.below < later <= first | choice.up_to() {
     choice.letter_of(first) < choice.letter_of(later)
-  } by {
-    letters_are_in_order(choice.up_to(), choice.below, first, later)
   }
 }
 
@@ -283,11 +262,9 @@ proof fn child_is_sum(
   claim end <= choice_end and is_sum(placements[at..end], fields, choice.below)
   claim choice.has_child(placements, fields, at, end, choice_end)
 
-  unfold choice.is_over(placements, fields, start, choice_end)
   unfold is_sum(placements, fields, choice.undecided)
   run_is_in_choice(top_bits, other_bits, choice, placements[start], placements[at])
   run_is_in_child(top_bits, other_bits, choice, placements[at], placements[at])
-  prove end <= choice_end
   prove every i in at..end {
     placements[i] & ~choice.below == placements[at] & ~choice.below
       and choice.letter_of(placements[i]) == choice.letter_of(placements[at])
@@ -298,9 +275,6 @@ proof fn child_is_sum(
   if end < choice_end {
     run_is_in_child(top_bits, other_bits, choice, placements[at], placements[end])
   }
-
-  unfold is_sum(placements[at..end], fields, choice.below)
-  unfold choice.has_child(placements, fields, at, end, choice_end)
 }
 
 proof fn had_needs_letter(
@@ -331,12 +305,6 @@ proof fn part_agrees(code: Placement, mask: u64, part: u64) {
   claim (code & mask) & part == code & (mask & part)
 }
 
-proof fn letters_are_in_order(up_to: u64, below: u64, first: Placement, later: Placement) {
-  require up_to & (up_to +% 1) == 0, below & (below +% 1) == 0, below & ~up_to == 0
-  require first | below < later <= first | up_to
-  claim first & up_to & ~below < later & up_to & ~below by bits
-}
-
 proof fn child_is_added(
   placements: [Placement],
   fields: Fields,
@@ -357,12 +325,6 @@ proof fn child_is_added(
 
   claim choice.is_bounded(placements, fields, start, end, choice_end, new_best)
 
-  prove at < end <= choice_end <= placements.size
-      and (end == choice_end
-        or choice.letter_of(placements[at]) < choice.letter_of(placements[end])) by {
-    unfold choice.has_child(placements, fields, at, end, choice_end)
-  }
-
   prove every code: Placement {
     count = count_had(placements[start..end], fields, choice.undecided, code)
     count <= new_best
@@ -371,11 +333,7 @@ proof fn child_is_added(
         or choice.letter_of(code) < choice.letter_of(placements[end]))
   } by {
     child_is_had(placements, fields, choice, at, end, choice_end, code)
-    prove placements[start..end] == placements[start..at] + child
-    unfold choice.is_bounded(placements, fields, start, at, choice_end, best)
   }
-
-  unfold choice.is_bounded(placements, fields, start, end, choice_end, new_best)
 }
 
 proof fn child_is_had(
@@ -397,7 +355,6 @@ proof fn child_is_had(
   claim count_had(child, fields, choice.undecided, code) == 0
     or choice.letter_of(code) == choice.letter_of(placements[at])
 
-  unfold choice.has_child(placements, fields, at, end, choice_end)
   prove every needed in child {
     if is_had(fields, choice.undecided, code, needed) {
       is_had(fields, choice.below, code, needed)
@@ -405,7 +362,6 @@ proof fn child_is_had(
     }
   } by {
     unfold is_had(fields, choice.undecided, code, needed)
-    unfold is_had(fields, choice.below, code, needed)
     had_needs_letter(fields.top_bits, fields.other_bits, choice, code, needed)
   }
 }
@@ -424,7 +380,4 @@ proof fn choice_ends(
     count_had(placements[..end], fields, choice.undecided, code)
       <= count_had(placements[..start], fields, choice.undecided, code) + best
   }
-
-  unfold choice.is_bounded(placements, fields, start, end, end, best)
-  prove placements[..end] == placements[..start] + placements[start..end]
 }

@@ -222,29 +222,11 @@ spec fn Branch.is_done(self, first: State, now: State) -> Bool {
   }
 }
 
-proof fn branch_begins(branch: Branch, first: State) {
-  claim branch.is_midway(first, first, 0, 0)
-
-  leaderboard.includes_itself(first.leaders)
-  unfold branch.is_midway(first, first, 0, 0)
-}
-
-proof fn branch_ends(branch: Branch, first: State, now: State, losing: Lanes) {
-  require branch.is_midway(first, now, branch.stage.lane_count, losing)
-  claim branch.is_done(first, now)
-
-  unfold branch.is_midway(first, now, branch.stage.lane_count, losing)
-  unfold branch.is_done(first, now)
-}
+proof fn branch_begins(branch: Branch, first: State) { claim branch.is_midway(first, first, 0, 0) }
 
 proof fn member_has_lane(used: Stage, board: Grid) {
   require used.members.has(board)
   claim any lane: Lane { used.has(lane, board) }
-
-  unfold stage.count_lanes(used.digits, used.lane_count, used.members)
-  prove every lane in 0..used.lane_count {
-    if stage.gives(used.digits, lane, board) { used.has(lane, board) }
-  }
 }
 
 // A stage's fields are those of its digits, and the later ones.
@@ -266,8 +248,6 @@ proof fn fields_are_shared_out(used: Stage) {
   prove every i in count..used.fields.list.size {
     used.later.list[i - count].square == used.fields.list[i].square
   }
-
-  prove every i in 0..count { used.digits[i].square == used.fields.list[i].square }
 }
 
 proof fn lane_is_kept(used: Stage, lane: Lane, board: Grid, other: Grid) {
@@ -278,35 +258,13 @@ proof fn lane_is_kept(used: Stage, lane: Lane, board: Grid, other: Grid) {
   fields_are_shared_out(used)
 }
 
-proof fn rival_is_low(branch: Branch, board: Grid, rival: Grid, lane: Lane, limit: Int) {
-  require branch.stands_in(branch.stage.fields, board, rival),
-    branch.stage.has(lane, rival),
-    branch.is_low(lane, rival, limit)
-  claim branch.has_low_rival(board, limit)
-
-  unfold branch.has_low_rival(board, limit)
-}
-
-proof fn rival_scores_as_much(branch: Branch, fields: Fields, board: Grid, rival: Grid) {
-  require branch.has_true_limits(),
-    branch.stage.members.has(board),
-    branch.stands_in(fields, board, rival)
-  claim score_of(branch.words, board) <= score_of(branch.words, rival) <= branch.word_count
-  claim differ_within(fields, board, rival)
-
-  unfold branch.has_true_limits()
-  unfold branch.stands_in(fields, board, rival)
-}
-
 proof fn out_lane_loses(branch: Branch, lane: Lane, limit: Int) {
   require branch.is_sound(), branch.is_out(lane, limit)
   claim branch.loses(lane, limit)
 
-  unfold branch.is_out(lane, limit)
   prove every board: Grid {
     if branch.holds(lane, board) { score_of(branch.words, board) <= limit }
   } by {
-    unfold branch.has_low_rival(board, limit)
     prove every rival: Grid {
       every own: Lane {
         if branch.stands_in(branch.stage.fields, board, rival)
@@ -316,20 +274,15 @@ proof fn out_lane_loses(branch: Branch, lane: Lane, limit: Int) {
         }
       }
     } by {
-      rival_scores_as_much(branch, branch.stage.fields, board, rival)
       prove branch.holds(own, rival)
-      unfold branch.has_true_terms()
     }
   }
-
-  unfold branch.loses(lane, limit)
 }
 
 proof fn lone_lane_is_out(branch: Branch, lane: Lane, limit: Int) {
   require branch.is_out_alone(lane, limit)
   claim branch.is_out(lane, limit)
 
-  unfold branch.is_out_alone(lane, limit)
   prove every board: Grid {
     every rival: Grid {
       if branch.stage.has(lane, board)
@@ -339,13 +292,8 @@ proof fn lone_lane_is_out(branch: Branch, lane: Lane, limit: Int) {
       }
     }
   } by {
-    unfold branch.stands_in(branch.stage.later, board, rival)
-    unfold branch.stands_in(branch.stage.fields, board, rival)
     lane_is_kept(branch.stage, lane, board, rival)
-    rival_is_low(branch, board, rival, lane, limit)
   }
-
-  unfold branch.is_out(lane, limit)
 }
 
 proof fn low_lane_is_out(branch: Branch, lane: Lane, bound: Int, limit: Int) {
@@ -355,12 +303,7 @@ proof fn low_lane_is_out(branch: Branch, lane: Lane, bound: Int, limit: Int) {
 
   prove every board: Grid {
     if branch.stage.has(lane, board) { branch.has_low_rival(board, limit) }
-  } by {
-    unfold branch.stands_in(branch.stage.fields, board, board)
-    rival_is_low(branch, board, board, lane, limit)
   }
-
-  unfold branch.is_out(lane, limit)
 }
 
 proof fn alike_lane_is_out(branch: Branch, alike: Lanes, lane: Lane, other: Lane, limit: Int) {
@@ -387,8 +330,6 @@ proof fn alike_lane_is_out(branch: Branch, alike: Lanes, lane: Lane, other: Lane
     )
   }
 
-  unfold branch.is_out_alone(lane, limit)
-  unfold branch.is_out_alone(other, limit)
   lone_lane_is_out(branch, other, limit)
   out_lane_loses(branch, other, limit)
 }
@@ -442,7 +383,6 @@ proof fn other_letter_stands_in(
   }
 
   prove every i, other in used.digits { (i == at) == (other.square == digit.square) }
-  prove used.members.has(rival)
   prove stage.gives(used.digits, digit.lane_with(lane, position), rival)
   prove branch.stands_in(used.fields, board, rival) by {
     unfold branch.stands_in(used.fields, board, rival)
@@ -458,14 +398,7 @@ proof fn rival_passes_on(branch: Branch, board: Grid, rival: Grid, limit: Int) {
 
   prove every next: Grid {
     if branch.stands_in(fields, rival, next) { branch.stands_in(fields, board, next) }
-  } by {
-    unfold branch.stands_in(fields, board, rival)
-    unfold branch.stands_in(fields, rival, next)
-    unfold branch.stands_in(fields, board, next)
   }
-
-  unfold branch.has_low_rival(rival, limit)
-  unfold branch.has_low_rival(board, limit)
 }
 
 proof fn outdone_lane_is_lost(
@@ -496,9 +429,7 @@ proof fn outdone_lane_is_lost(
         score_of(branch.words, board) <= limit
       }
     } by {
-      rival_scores_as_much(branch, fields, board, rival)
       prove branch.holds(other, rival)
-      unfold branch.loses(other, limit)
     }
   }
 
@@ -507,34 +438,19 @@ proof fn outdone_lane_is_lost(
       branch.has_low_rival(board, limit)
     }
   } by {
-    other_letter_stands_in(branch, lane, losing, at, position, board)
     prove every rival: Grid {
       if branch.stands_in(fields, board, rival) and branch.stage.has(other, rival) {
         branch.has_low_rival(board, limit)
       }
     } by {
       rival_passes_on(branch, board, rival, limit)
-      unfold branch.is_out(other, limit)
     }
   }
-
-  unfold branch.loses(lane, limit)
-  unfold branch.is_out(lane, limit)
 }
 
 proof fn losing_lane_is_settled(branch: Branch, lane: Lane, state: State) {
   require branch.loses(lane, state.leaders.score_to_beat())
   claim branch.is_settled(lane, state)
-
-  unfold branch.loses(lane, state.leaders.score_to_beat())
-  prove every board: Grid {
-    if branch.holds(lane, board) { state.has(branch.words, board) }
-  } by {
-    rules.score_is_in_range(branch.words, board)
-    leaderboard.loser_is_settled(state.leaders, board, score_of(branch.words, board))
-  }
-
-  unfold branch.is_settled(lane, state)
 }
 
 proof fn lanes_are_joined(lanes: Lanes, more: Lanes, added: Lane) {
@@ -569,8 +485,6 @@ proof fn lane_is_dropped(
 
   claim branch.is_midway(first, now, lane + 1, losing | (u64(1) << lane))
 
-  unfold branch.is_midway(first, now, lane, losing)
-  lanes_are_joined(losing, 0, lane)
   if min(bound, branch.word_count) <= limit {
     low_lane_is_out(branch, lane, bound, limit)
     out_lane_loses(branch, lane, limit)
@@ -587,7 +501,6 @@ proof fn lane_is_dropped(
   }
 
   losing_lane_is_settled(branch, lane, now)
-  unfold branch.is_midway(first, now, lane + 1, losing | (u64(1) << lane))
 }
 
 proof fn lane_stays_as_it_is(
@@ -604,33 +517,17 @@ proof fn lane_stays_as_it_is(
   claim if branch.is_lost(lane, first, before) { branch.is_lost(lane, first, after) }
   claim if branch.is_settled(lane, before) { branch.is_settled(lane, after) }
 
-  leaderboard.includes_chain(after.leaders, before.leaders, first.leaders)
-  prove if branch.loses(lane, limit) { branch.loses(lane, higher) } by {
-    unfold branch.loses(lane, limit)
-    unfold branch.loses(lane, higher)
-  }
-
   prove if branch.is_out(lane, limit) { branch.is_out(lane, higher) } by {
     prove every board: Grid {
       if branch.has_low_rival(board, limit) { branch.has_low_rival(board, higher) }
-    } by {
-      unfold branch.has_low_rival(board, limit)
-      unfold branch.has_low_rival(board, higher)
     }
-
-    unfold branch.is_out(lane, limit)
-    unfold branch.is_out(lane, higher)
   }
 
-  prove every i, rest in before.unfinished { after.unfinished[i] == rest }
   prove every board: Grid {
     if before.has(branch.words, board) { after.has(branch.words, board) }
   } by {
     leaderboard.stays_settled(after.leaders, before.leaders, board, score_of(branch.words, board))
   }
-
-  unfold branch.is_settled(lane, before)
-  unfold branch.is_settled(lane, after)
 }
 
 proof fn lane_is_done(
@@ -660,9 +557,6 @@ proof fn lane_is_done(
 
   claim branch.is_midway(first, after, lane + 1, now_losing)
 
-  unfold branch.is_midway(first, before, lane, losing)
-  leaderboard.includes_chain(after.leaders, before.leaders, first.leaders)
-  prove after.follows(first)
   lanes_are_joined(losing, alike, lane)
   if after.has_scored_none_since(before) { lone_lane_is_out(branch, lane, limit) }
   prove every other: Lane {
@@ -678,11 +572,7 @@ proof fn lane_is_done(
 
   prove every other: Lane {
     if other <= lane { branch.is_settled(other, after) }
-  } by {
-    lane_stays_as_it_is(branch, first, before, after, other)
   }
-
-  unfold branch.is_midway(first, after, lane + 1, now_losing)
 }
 
 proof fn grid_is_scored(branch: Branch, lane: Lane, board: Grid, before: State, after: State) {
@@ -701,9 +591,6 @@ proof fn grid_is_scored(branch: Branch, lane: Lane, board: Grid, before: State, 
   } by {
     lane_is_kept(branch.stage, lane, board, other)
   }
-
-  unfold branch.is_settled(lane, after)
-  unfold branch.loses(lane, after.leaders.score_to_beat())
 }
 
 proof fn lane_is_given_back(branch: Branch, lane: Lane, board: Grid, before: State, after: State) {
@@ -727,8 +614,6 @@ proof fn lane_is_given_back(branch: Branch, lane: Lane, board: Grid, before: Sta
   } by {
     lane_is_kept(branch.stage, lane, board, other)
   }
-
-  unfold branch.is_settled(lane, after)
 }
 
 spec fn Branch.is_child_of(self, parent: Branch, lane: Lane) -> Bool {
@@ -755,13 +640,6 @@ proof fn child_is_sound(branch: Branch, lane: Lane, child: Branch) {
     if differ_within(child.stage.fields, child.anchor, board) {
       differ_within(branch.stage.fields, branch.anchor, board)
     }
-  } by {
-    fields_are_shared_out(branch.stage)
-  }
-
-  prove child.has_true_limits() by {
-    unfold branch.has_true_limits()
-    unfold child.has_true_limits()
   }
 
   prove every own: Lane {
@@ -773,10 +651,7 @@ proof fn child_is_sound(branch: Branch, lane: Lane, child: Branch) {
   } by {
     lane_is_kept(branch.stage, lane, child.anchor, board)
     prove branch.holds(lane, board)
-    unfold branch.has_true_terms()
   }
-
-  unfold child.has_true_terms()
 }
 
 proof fn done_branch_has_member(branch: Branch, before: State, after: State, board: Grid) {
@@ -791,15 +666,7 @@ proof fn done_branch_has_member(branch: Branch, before: State, after: State, boa
 
   claim if after.has_scored_none_since(before) { branch.has_low_rival(board, limit) }
 
-  unfold branch.is_done(before, after)
   member_has_lane(branch.stage, board)
-  if range_list(0, stage.max_lanes)
-        .first_where(lane => 0 <= lane < stage.max_lanes and branch.stage.has(lane, board))
-      is some(lane) {
-    unfold branch.is_settled(lane, after)
-    unfold branch.loses(lane, limit)
-    unfold branch.is_out(lane, limit)
-  }
 }
 
 proof fn child_is_done(branch: Branch, lane: Lane, child: Branch, before: State, after: State) {
@@ -809,7 +676,6 @@ proof fn child_is_done(branch: Branch, lane: Lane, child: Branch, before: State,
 
   claim branch.has_dealt_with(lane, before, after)
 
-  prove after.follows(before) by { unfold child.is_done(before, after) }
   prove every board: Grid {
     if branch.holds(lane, board) {
       after.has(branch.words, board)
@@ -831,17 +697,8 @@ proof fn child_is_done(branch: Branch, lane: Lane, child: Branch, before: State,
     prove every rival: Grid {
       child.stands_in(child.stage.fields, board, rival)
         == branch.stands_in(branch.stage.later, board, rival)
-    } by {
-      unfold child.stands_in(child.stage.fields, board, rival)
-      unfold branch.stands_in(branch.stage.later, board, rival)
     }
-
-    unfold child.has_low_rival(board, limit)
   }
-
-  unfold branch.is_settled(lane, after)
-  unfold branch.loses(lane, limit)
-  unfold branch.is_out_alone(lane, limit)
 }
 
 proof fn first_branch_is_sound(
@@ -871,11 +728,7 @@ proof fn first_branch_is_sound(
 
   claim branch.is_sound()
 
-  unfold found.cover(words, members)
-  prove branch.has_true_terms() by {
-    unfold branch.stage.has_split(branch.terms, placements, weights)
-    unfold branch.has_true_terms()
-  }
+  prove branch.has_true_terms()
 
   prove every board: Grid {
     every rival: Grid {
@@ -890,13 +743,8 @@ proof fn first_branch_is_sound(
       }
     } by {
       unfold placement.has_letters(fields, members, board, each)
-      unfold placement.has_letters(fields, members, rival, each)
     }
-
-    unfold found.explain(words, members)
   }
-
-  unfold branch.has_true_limits()
 }
 
 proof fn members_differ_in_fields(fields: Fields, members: Family, a: Grid, b: Grid) {
@@ -942,11 +790,6 @@ proof fn nothing_is_lost(
       done_branch_has_member(branch, first, last, board)
       leaderboard.stays_settled(later, last.leaders, board, score_of(words, board))
       mirror.puzzle_has_itself(board)
-      unfold have_puzzle(outcome.unfinished, board)
     }
-
-    unfold are_accounted_for(words, members, later, outcome.unfinished)
   }
-
-  unfold outcome.loses_nothing(words, members, start)
 }

@@ -38,8 +38,6 @@ proof fn size_is_shared(list: WordList, keep: pure fn([Letter]) -> Bool, index: 
   } else {
     shared == list.word(index).size
   }
-
-  unfold is_shared_size(list, keep, index, shared)
 }
 
 // The nodes of each depth are written from `starts` on, and have come as far as `next_at`.
@@ -120,7 +118,6 @@ proof fn kept_word_is_listed(
   claim is_kept(list, keep, end, word)
     == ((any index in 0..end { list.word(index) == word }) and keep(word))
 
-  unfold is_kept(list, keep, end, word)
   if end > 0 { kept_word_is_listed(list, keep, end - 1, word) }
 }
 
@@ -147,7 +144,6 @@ proof fn root_has_no_children(empty: Building, prefix: [Letter]) {
   decreases prefix.size
   claim empty.node_of(prefix) == if prefix.size == 0 { 0 } else { -1 }
 
-  unfold empty.node_of(prefix)
   if prefix.size > 0 { root_has_no_children(empty, prefix[..prefix.size - 1]) }
 }
 
@@ -162,35 +158,7 @@ proof fn building_starts(list: WordList, keep: pure fn([Letter]) -> Bool, empty:
     empty.is_in_place([], word.letters) and not empty.has(word.letters)
   } by {
     root_has_no_children(empty, word.letters)
-    unfold empty.is_in_place([], word.letters)
   }
-
-  prove every word: Word { not is_kept(list, keep, 0, word.letters) } by {
-    unfold is_kept(list, keep, 0, word.letters)
-  }
-
-  unfold empty.is_built_to(list, keep, 0)
-}
-
-proof fn word_is_skipped(
-  list: WordList,
-  keep: pure fn([Letter]) -> Bool,
-  index: Int,
-  building: Building,
-) {
-  require index >= 0, building.is_built_to(list, keep, index), not keep(list.word(index))
-  claim building.is_built_to(list, keep, index + 1)
-
-  prove last_kept(list, keep, index + 1) == last_kept(list, keep, index)
-
-  prove every word: Word {
-    is_kept(list, keep, index + 1, word.letters) == is_kept(list, keep, index, word.letters)
-  } by {
-    unfold is_kept(list, keep, index + 1, word.letters)
-  }
-
-  unfold building.is_built_to(list, keep, index)
-  unfold building.is_built_to(list, keep, index + 1)
 }
 
 spec fn Building.new_node(self, word: [Letter], depth: Int) -> Node {
@@ -244,25 +212,7 @@ proof fn depths_are_apart(building: Building, depth: Int) {
       and (other <= depth or building.next_at[depth] <= building.starts[other])
   } by {
     if other < depth { starts_rise(building, other + 1, depth) }
-    if other > depth { starts_rise(building, depth + 1, other) }
   }
-
-  starts_rise(building, 0, depth)
-  starts_rise(building, depth + 1, max_squares + 1)
-}
-
-proof fn branch_starts(before: Building, after: Building, word: [Letter], shared: Int) {
-  spec at = before.next_at[shared] - 1
-
-  require 0 <= shared < word.size <= max_squares,
-    0 <= at < before.nodes.size,
-    after.starts == before.starts,
-    after.next_at == before.next_at
-  require after.nodes == before.nodes.with_item_at(at, with_letter(before.nodes[at], word[shared]))
-
-  claim after.has_branch(before, word, shared, shared + 1)
-
-  unfold after.has_branch(before, word, shared, shared + 1)
 }
 
 proof fn branch_grows(
@@ -284,14 +234,6 @@ proof fn branch_grows(
   claim after.has_branch(before, word, shared, depth + 1)
 
   unfold shorter.has_branch(before, word, shared, depth)
-  prove shorter.new_node(word, depth) == before.new_node(word, depth)
-  if before.is_under_way() and after.fits() {
-    prove shorter.fits()
-    depths_are_apart(after, depth)
-    prove every other in shared + 1..depth { before.next_at[other] < before.next_at[depth] }
-  }
-
-  unfold after.has_branch(before, word, shared, depth + 1)
 }
 
 proof fn later_letter_is_added(node: Node, added: Letter, letter: Letter) {
@@ -305,21 +247,7 @@ proof fn later_letter_is_added(node: Node, added: Letter, letter: Letter) {
   claim not wider.has(letter)
     or wider.child(letter) == if letter == added { node.children_end() } else { node.child(letter) }
 
-  later = (node.bits & all_letters) >> added
-  if later != 0 {
-    highest_letter(node.bits, added)
-    prove node.has(Letter((node.bits & all_letters).bit_width() - 1))
-  }
-
   bit_is_added(node.bits, added, letter)
-}
-
-proof fn highest_letter(bits: u32, added: Letter) {
-  spec highest = (bits & all_letters).bit_width() - 1
-
-  require (bits & all_letters) >> added != 0
-
-  claim added <= highest < 26 and (bits >> highest) & 1 == 1 by bits
 }
 
 proof fn bit_is_added(bits: u32, added: Letter, letter: Letter) {
@@ -343,8 +271,6 @@ proof fn new_node_has_one_child(building: Building, word: [Letter], depth: Int, 
   claim node.has(letter) == (word.get(depth) == letter) and node.is_word() == (depth == word.size)
   claim node.children_end() == building.next_at[depth + 1] + Int(depth < word.size)
   claim not node.has(letter) or node.child(letter) == building.next_at[depth + 1]
-
-  if depth < word.size { bit_is_added(0, word[depth], letter) }
 }
 
 // The step from a tree that ends with `last` to one that also has `word`.
@@ -374,16 +300,12 @@ proof fn counts_go_up(step: Insertion) {
   claim every depth, next in step.after.next_at {
     next == step.before.next_at[depth] + Int(step.shared < depth <= step.word.size)
   }
-
-  unfold step.after.has_branch(step.before, step.word, step.shared, step.word.size + 1)
 }
 
 proof fn new_node_is_written(step: Insertion, depth: Int) {
   require step.is_made(), step.shared < depth <= step.word.size
   claim step.after.nodes.get(step.before.next_at[depth]) == step.before.new_node(step.word, depth)
   claim 0 <= step.before.next_at[depth + 1] <= u32.max_value()
-
-  unfold step.after.has_branch(step.before, step.word, step.shared, step.word.size + 1)
 }
 
 proof fn old_node_is_kept(step: Insertion, prefix: [Letter]) {
@@ -404,20 +326,13 @@ proof fn old_node_is_kept(step: Insertion, prefix: [Letter]) {
         }
   }
 
-  counts_go_up(step)
   prove step.before.is_in_place(step.last, Word { letters: prefix }.letters)
   prove step.before.is_in_place(step.last, Word { letters: fork }.letters)
   prove fork.is_prefix_of(step.last)
-  prove step.before.starts[step.shared] < step.before.next_at[step.shared] by {
-    unfold step.before.is_in_place(step.last, fork)
-  }
 
-  unfold step.before.is_in_place(step.last, prefix)
   if at != -1 {
     depths_are_apart(step.after, prefix.size)
-    prove every depth in step.shared + 1..step.word.size + 1 { at != step.before.next_at[depth] }
     prove (at == step.before.next_at[step.shared] - 1) == (prefix == fork)
-    unfold step.after.has_branch(step.before, step.word, step.shared, step.word.size + 1)
   }
 }
 
@@ -431,8 +346,6 @@ proof fn node_is_found(step: Insertion, prefix: [Letter]) {
     step.after.node_of(prefix) == step.before.node_of(prefix)
   }
 
-  unfold step.before.node_of(prefix)
-  unfold step.after.node_of(prefix)
   letter = prefix.last() else return
   start = prefix[..prefix.size - 1]
   node_is_found(step, start)
@@ -441,7 +354,6 @@ proof fn node_is_found(step: Insertion, prefix: [Letter]) {
     == (start.is_prefix_of(step.word) and step.word.get(start.size) == letter)
   if step.is_new(prefix) { new_node_is_written(step, prefix.size) }
   if step.is_new(start) {
-    new_node_is_written(step, start.size)
     new_node_has_one_child(step.before, step.word, start.size, letter)
     return
   }
@@ -455,8 +367,6 @@ proof fn node_is_found(step: Insertion, prefix: [Letter]) {
       step.word[step.shared],
       letter,
     )
-  } else {
-    prove not step.is_new(prefix)
   }
 }
 
@@ -467,31 +377,20 @@ proof fn node_is_in_place(step: Insertion, prefix: [Letter]) {
 
   node_is_found(step, prefix)
   counts_go_up(step)
-  unfold step.after.is_in_place(step.word, prefix)
   if step.is_new(prefix) {
-    node = step.before.new_node(step.word, prefix.size)
     new_node_is_written(step, prefix.size)
     new_node_has_one_child(step.before, step.word, prefix.size, 0)
-    prove every letter: Letter { node.has(letter) == (step.word.get(prefix.size) == letter) } by {
-      new_node_has_one_child(step.before, step.word, prefix.size, letter)
-    }
 
     return
   }
 
   old_node_is_kept(step, prefix)
-  unfold step.before.is_in_place(step.last, prefix)
   prove prefix.is_prefix_of(step.word)
     == (prefix.size <= step.shared and prefix.is_prefix_of(step.last))
-  prove every i in 0..step.shared { step.last[i] == step.word[i] }
   if prefix == step.word[..step.shared] {
     (node, added) = (step.before.nodes[step.before.node_of(prefix)], step.word[step.shared])
     later_letter_is_added(node, added, 0)
-    prove every letter: Letter { not with_letter(node, added).has(letter) or letter <= added } by {
-      later_letter_is_added(node, added, letter)
-    }
-  } else {
-    prove not prefix.is_prefix_of(step.word) or prefix.size < step.shared
+    prove every letter: Letter { not with_letter(node, added).has(letter) or letter <= added }
   }
 }
 
@@ -519,23 +418,14 @@ proof fn word_is_added(
 
   claim after.is_built_to(list, keep, index + 1)
 
-  unfold before.is_built_to(list, keep, index)
-  prove after.is_under_way() and (before.fits() or not after.fits()) by {
-    unfold after.has_branch(before, step.word, shared, step.word.size + 1)
-  }
-
-  prove last_kept(list, keep, index + 1) == step.word
   if after.fits() {
     prove every word: Word {
       after.is_in_place(step.word, word.letters)
         and after.has(word.letters) == is_kept(list, keep, index + 1, word.letters)
     } by {
       node_is_in_place(step, word.letters)
-      unfold is_kept(list, keep, index + 1, word.letters)
     }
   }
-
-  unfold after.is_built_to(list, keep, index + 1)
 }
 
 proof fn nodes_are_the_same(built: Building, words: Trie, prefix: [Letter]) {
@@ -543,7 +433,6 @@ proof fn nodes_are_the_same(built: Building, words: Trie, prefix: [Letter]) {
   decreases prefix.size
   claim words.node_of(prefix) == built.node_of(prefix)
 
-  unfold built.node_of(prefix)
   if prefix.size > 0 { nodes_are_the_same(built, words, prefix[..prefix.size - 1]) }
 }
 
@@ -564,6 +453,4 @@ proof fn building_ends(
   }
 
   unfold built.is_built_to(list, keep, list.sizes.size)
-  prove every depth in 0..max_squares + 1 { built.next_at[depth] == built.starts[depth + 1] }
-  prove built.fits()
 }

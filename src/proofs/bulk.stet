@@ -98,11 +98,6 @@ proof fn byte_is_added(four: u32, letter: Letter, place: Int) {
 
   claim every each in 0..4 {
     byte_of(fuller, each) == if each == place { letter } else { byte_of(four, each) }
-  } by {
-    unfold byte_of(four, place)
-    unfold byte_of(four, each)
-    unfold byte_of(fuller, each)
-    cases place, each
   }
 }
 
@@ -126,21 +121,12 @@ proof fn grid_is_added(before: Tables, after: Tables, board: Grid) {
 
   claim after.are_filled()
 
-  unfold before.are_filled()
-  prove every number, each in after.grids { after.has_grid(number, each) } by {
-    unfold before.has_grid(number, each)
-    unfold after.has_grid(number, each)
-  }
-
-  unfold after.are_filled()
+  prove every number, each in after.grids { after.has_grid(number, each) }
 }
 
 proof fn tables_are_emptied(before: Tables, after: Tables) {
   require before.are_filled(), after == Tables { ..before, grids: [] }
   claim after.are_filled()
-
-  unfold before.are_filled()
-  unfold after.are_filled()
 }
 
 spec fn number_of(trail: Trail) -> row.Lane { Int((trail.bits >> number_shift) & 15) }
@@ -238,8 +224,6 @@ proof fn row_is_put(
 
   packed = after.between(at, at + lane_count)
   row.packing_filters(packed, trails, kept, trail => trail.reach != 0)
-  prove after.between(0, at + kept.count_ones())
-    == before.between(0, at) + packed[..kept.count_ones()]
 }
 
 proof fn word_keys_are_packed(
@@ -269,13 +253,6 @@ proof fn word_keys_are_packed(
 proof fn more_are_left(trails: [Trail], start: Int, middle: Int, end: Int) {
   require 0 <= start <= middle <= end <= trails.size
   claim left_of(trails[start..end]) == left_of(trails[start..middle]) + left_of(trails[middle..end])
-
-  (a, b) = (
-    trails[start..middle].map(trail => skipped(trail)),
-    trails[middle..end].map(trail => skipped(trail)),
-  )
-  prove trails[start..end].map(trail => skipped(trail)) == a + b
-  filter_join(a, b, trail => trail.reach != 0)
 }
 
 proof fn more_have_arrived(tables: Tables, arrivals: [Arrival], middle: Int, end: Int) {
@@ -285,13 +262,6 @@ proof fn more_have_arrived(tables: Tables, arrivals: [Arrival], middle: Int, end
 
   claim tables.going_on(all) == tables.going_on(earlier) + tables.going_on(later)
   claim tables.word_keys(all) == tables.word_keys(earlier) + tables.word_keys(later)
-
-  (a, b) = (earlier.map(each => tables.arrived(each)), later.map(each => tables.arrived(each)))
-  prove all.map(each => tables.arrived(each)) == a + b
-  filter_join(a, b, trail => trail.reach != 0)
-  (c, d) = (earlier.map(each => each.key), later.map(each => each.key))
-  prove all.map(each => each.key) == c + d
-  filter_join(c, d, key => tables.node(key).is_word())
 }
 
 // `found` has each key whose bit is set, once.
@@ -317,15 +287,6 @@ proof fn key_is_listed(spelled_in: [u16], found: [u32], key: u32, marked: [u16],
 
   claim is_listed(marked, longer)
     and every each: u32 { longer.has(each) == (found.has(each) or each == key) }
-
-  unfold is_listed(spelled_in, found)
-  prove (grids & bit != 0) == row.has_lane(grids, number)
-  prove row.has_lane(grids, number) == found.has(key)
-  prove every lane in 0..lane_count {
-    row.has_lane(grids | bit, lane) == (row.has_lane(grids, lane) or lane == number)
-  }
-
-  unfold is_listed(marked, longer)
 }
 
 // Says whether a walk at this node can enter one of the squares, and come to `target`.
@@ -474,37 +435,17 @@ proof fn trail_divides(tables: Tables, trail: Trail, number: Int, target: Int) {
 
   step_finds_child(tables, trail)
   first_square_is_taken(trail)
-  unfold skipped(trail)
-  prove rest.reach == 0 or tables.is_open(rest) by {
-    unfold tables.is_open(trail)
-    unfold tables.is_open(rest)
-  }
 
-  unfold tables.trail_reaches(trail, number, target)
-  unfold tables.trail_reaches(rest, number, target)
-  unfold tables.arrival_reaches(next, number, target)
   if number != number_of(trail) { return }
   (board, node, square) = (tables.grids[number], node_of(trail), next_square(trail))
-  prove next.key / lane_count < tables.words.nodes.size by { unfold tables.is_valid(next) }
+  prove next.key / lane_count < tables.words.nodes.size
   prove leads_to(tables.words, board, node, trail.visited, square, target)
       == (target == next.key / lane_count
         or tables.leads_on(number, tables.node(next.key), next.visited, next.reach, target)) by {
-    unfold leads_to(tables.words, board, node, trail.visited, square, target)
     rules.only_allowed_steps_lead(tables.words, board, tables.node(next.key), next.visited, target)
-    unfold tables.leads_on(number, tables.node(next.key), next.visited, next.reach, target)
   }
 
-  unfold tables.leads_on(number, node, trail.visited, trail.reach, target)
   unfold tables.leads_on(number, node, trail.visited, rest.reach, target)
-}
-
-proof fn square_is_allowed(earlier: u32, square: Int, letters: u32, letter: Letter) {
-  require 0 <= square < max_squares
-  claim (letters & (u32(1) << letter) != 0) == grid.has_letter(letters, letter) by bits
-  claim every other in 0..shape.max_squares {
-    has_square(earlier | (u32(1) << square), other)
-      == (has_square(earlier, other) or other == square)
-  }
 }
 
 proof fn squares_are_allowed(
@@ -522,14 +463,7 @@ proof fn squares_are_allowed(
   }
 
   if end == 0 { return }
-  unfold tables.has_grid(number, board)
   squares_are_allowed(tables, number, board, letters, end - 1)
-  square_is_allowed(
-    tables.allowed(number, letters, end - 1),
-    end - 1,
-    letters,
-    board.letters[end - 1],
-  )
 }
 
 proof fn number_is_kept(bits: u32, key: u32, letter: Letter) {
@@ -549,16 +483,10 @@ proof fn arrival_goes_on(tables: Tables, arrival: Arrival, number: Int, target: 
     == ((number == arrival.key % lane_count and target == arrival.key / lane_count)
       or (trail.reach != 0 and tables.trail_reaches(trail, number, target)))
 
-  unfold tables.is_valid(arrival)
   (own, index, node) =
     (Int(arrival.key) % lane_count, Int(arrival.key) / lane_count, tables.node(arrival.key))
   board = tables.grids[own]
-  prove tables.has_grid(own, board) and tables.square_count == board.letters.size by {
-    unfold tables.are_filled()
-    unfold tables.has_grid(own, board)
-  }
 
-  unfold tables.arrived(arrival)
   number_is_kept(node.bits, arrival.key, 0)
   prove number_of(trail) == own
   prove every letter: Letter {
@@ -579,41 +507,21 @@ proof fn arrival_goes_on(tables: Tables, arrival: Arrival, number: Int, target: 
   }
 
   prove trail.reach == 0 or tables.is_open(trail) by {
-    squares_are_masked(arrival.reach, arrival.visited)
     prove every letter: Letter {
       if node.has(letter) { node.child(letter) < tables.words.nodes.size }
     } by {
       trie.child_exists(tables.words, index, letter)
     }
-
-    unfold tables.is_open(trail)
   }
 
   prove every square in 0..shape.max_squares {
     leads_to(tables.words, board, node_of(trail), trail.visited, square, target)
       == leads_to(tables.words, board, node, trail.visited, square, target)
-  } by {
-    unfold leads_to(tables.words, board, node_of(trail), trail.visited, square, target)
-    unfold leads_to(tables.words, board, node, trail.visited, square, target)
   }
 
   rules.only_allowed_steps_lead(tables.words, board, node, trail.visited, target)
-  unfold tables.leads_on(own, node, trail.visited, arrival.reach, target)
   unfold tables.leads_on(own, node_of(trail), trail.visited, trail.reach, target)
   unfold tables.arrival_reaches(arrival, number, target)
-  unfold tables.trail_reaches(trail, number, target)
-}
-
-proof fn ahead_of_both(tables: Tables, a: [Trail], b: [Trail], number: Int, target: Int) {
-  claim tables.is_ahead(a + b, number, target)
-    == (tables.is_ahead(a, number, target) or tables.is_ahead(b, number, target))
-
-  prove every i, each in a { (a + b)[i] == each }
-  prove every i, each in b { (a + b)[a.size + i] == each }
-
-  unfold tables.is_ahead(a + b, number, target)
-  unfold tables.is_ahead(a, number, target)
-  unfold tables.is_ahead(b, number, target)
 }
 
 proof fn ahead_of_those_with_squares(tables: Tables, trails: [Trail], number: Int, target: Int) {
@@ -622,9 +530,6 @@ proof fn ahead_of_those_with_squares(tables: Tables, trails: [Trail], number: In
   claim tables.is_ahead(with_squares(trails), number, target) == any trail in trails {
     trail.reach != 0 and tables.trail_reaches(trail, number, target)
   }
-
-  filter_is(trails, trail => trail.reach != 0)
-  unfold tables.is_ahead(with_squares(trails), number, target)
 }
 
 proof fn trails_divide(
@@ -656,10 +561,6 @@ proof fn trails_divide(
   } by {
     trail_divides(tables, trails[i], number, target)
   }
-
-  ahead_of_those_with_squares(tables, rests, number, target)
-  unfold tables.is_ahead(trails, number, target)
-  unfold tables.is_coming(arrivals, number, target)
 }
 
 proof fn trails_step(
@@ -678,11 +579,6 @@ proof fn trails_step(
 
   claim tables.is_under_way(left, arrivals, found)
 
-  prove every trail in trails { tables.is_open(trail) } by {
-    unfold tables.is_under_way(trails, [], found)
-  }
-
-  prove trails == trails[..start] + trails[start..]
   trails_divide(tables, trails[start..], arrivals, 0, 0)
   prove every number in 0..tables.grids.size {
     every target in 0..tables.words.nodes.size {
@@ -692,13 +588,7 @@ proof fn trails_step(
     }
   } by {
     trails_divide(tables, trails[start..], arrivals, number, target)
-    ahead_of_both(tables, trails[..start], trails[start..], number, target)
-    ahead_of_both(tables, trails[..start], left_of(trails[start..]), number, target)
-    unfold tables.is_coming([], number, target)
   }
-
-  unfold tables.is_under_way(trails, [], found)
-  unfold tables.is_under_way(left, arrivals, found)
 }
 
 proof fn arrivals_go_on(tables: Tables, arrivals: [Arrival], number: row.Lane, target: Int) {
@@ -726,19 +616,11 @@ proof fn arrivals_go_on(tables: Tables, arrivals: [Arrival], number: row.Lane, t
 
   ahead_of_those_with_squares(tables, trails, number, target)
   filter_is(keys, key => tables.node(key).is_word())
-  prove has_key(tables.word_keys(arrivals), number, target)
-    == (is_word and has_key(keys, number, target))
-  unfold tables.is_coming(arrivals, number, target)
 }
 
 proof fn keys_are_joined(a: [u32], b: [u32], both: [u32], number: Int, node: Int) {
   require every key: u32 { both.has(key) == (a.has(key) or b.has(key)) }
   claim has_key(both, number, node) == (has_key(a, number, node) or has_key(b, number, node))
-
-  if 0 <= lane_count * node + number <= u32.max_value() {
-    key = u32(lane_count * node + number)
-    prove both.has(key) == (a.has(key) or b.has(key))
-  }
 }
 
 proof fn trails_arrive(
@@ -755,7 +637,6 @@ proof fn trails_arrive(
 
   claim tables.is_under_way(more, [], found)
 
-  prove tables.grids.size <= lane_count by { unfold tables.are_filled() }
   prove every each in arrivals { tables.is_valid(each) } by {
     unfold tables.is_under_way(trails, arrivals, earlier)
   }
@@ -774,16 +655,9 @@ proof fn trails_arrive(
   } by {
     arrivals_go_on(tables, arrivals, number, target)
     keys_are_joined(earlier, keys, found, number, target)
-    ahead_of_both(tables, trails, tables.going_on(arrivals), number, target)
-    unfold tables.is_coming([], number, target)
   }
 
-  unfold tables.is_under_way(trails, arrivals, earlier)
-  prove every key in found { key / lane_count < tables.words.nodes.size } by {
-    prove found.has(key)
-  }
-
-  unfold tables.is_under_way(more, [], found)
+  prove every key in found { key / lane_count < tables.words.nodes.size }
 }
 
 spec fn first_arrival(number: row.Lane) -> Arrival {
@@ -799,14 +673,9 @@ proof fn first_arrival_reaches_words(tables: Tables, own: row.Lane, number: Int,
       and tables.arrival_reaches(first_arrival(own), number, target))
 
   (board, root) = (tables.grids[number], tables.words.nodes[0])
-  unfold tables.are_filled()
   unfold tables.has_grid(number, board)
-  trie.root_is_no_word(tables.words)
   rules.walk_follows_the_rules(tables.words, board, target)
   rules.only_allowed_steps_lead(tables.words, board, root, 0, target)
-  prove every square in 0..max_squares { has_square(u32.max_value(), square) }
-  unfold tables.leads_on(number, root, 0, u32.max_value(), target)
-  unfold tables.arrival_reaches(first_arrival(own), number, target)
 }
 
 proof fn walks_start(tables: Tables, firsts: [Arrival], spelled_in: [u16]) {
@@ -816,8 +685,6 @@ proof fn walks_start(tables: Tables, firsts: [Arrival], spelled_in: [u16]) {
   require every grids in spelled_in { grids == 0 }
   claim is_listed(spelled_in, []) and tables.is_under_way(tables.going_on(firsts), [], [])
 
-  unfold is_listed(spelled_in, [])
-  prove every each in firsts { tables.is_valid(each) } by { unfold tables.is_valid(each) }
   prove every number, board in tables.grids {
     every target, node in tables.words.nodes {
       not tables.is_ahead([], number, target)
@@ -831,29 +698,14 @@ proof fn walks_start(tables: Tables, firsts: [Arrival], spelled_in: [u16]) {
     } by {
       first_arrival_reaches_words(tables, own, number, target)
     }
-
-    prove firsts[number] == first_arrival(number)
-    unfold tables.is_coming(firsts, number, target)
-    unfold tables.is_ahead([], number, target)
   }
 
-  prove tables.is_under_way([], firsts, []) by { unfold tables.is_under_way([], firsts, []) }
   trie.root_is_no_word(tables.words)
-  filter_is(firsts.map(each => each.key), key => tables.node(key).is_word())
   prove every _key in tables.word_keys(firsts) { false }
   trails_arrive(tables, [], firsts, [], [])
-  prove [] + tables.going_on(firsts) == tables.going_on(firsts)
 }
 
 spec fn count_for(keys: [u32], number: Int) -> Int { keys.count(key => key % lane_count == number) }
-
-proof fn key_is_counted(keys: [u32], at: Int) {
-  require 0 <= at < keys.size
-  claim every number in 0..lane_count {
-    count_for(keys[..at + 1], number)
-      == count_for(keys[..at], number) + Int(keys[at] % lane_count == number)
-  }
-}
 
 proof fn keys_are_score(words: Trie, board: Grid, found: [u32], number: row.Lane) {
   require found.all_distinct(key => key), every key in found { key / lane_count < words.nodes.size }
@@ -864,17 +716,10 @@ proof fn keys_are_score(words: Trie, board: Grid, found: [u32], number: row.Lane
   claim count_for(found, number) == score_of(words, board)
 
   own = found.filter(key => key % lane_count == number)
-  filter_is(found, key => key % lane_count == number)
-  prove own.all_distinct(key => key)
   nodes = own.map(key => Int(key) / lane_count)
-  prove every i, key in own {
-    key == lane_count * nodes[i] + number and has_key(found, number, nodes[i])
-  }
 
   prove every target in 0..words.nodes.size {
     if has_key(found, number, target) { nodes.has(target) }
-  } by {
-    prove has_key(own, number, target)
   }
 
   rules.score_is_size(words, board, nodes)
@@ -888,23 +733,11 @@ proof fn walks_end(tables: Tables, spelled_in: [u16], found: [u32]) {
     count_for(found, number) == score_of(tables.words, board)
   } by {
     unfold tables.is_under_way([], [], found)
-    prove every target in 0..tables.words.nodes.size {
-      scores_for(tables.words, board, target) == has_key(found, number, target)
-    } by {
-      unfold tables.is_ahead([], number, target)
-      unfold tables.is_coming([], number, target)
-    }
 
     keys_are_score(tables.words, board, found, number)
   }
 
   claim every node, grids in spelled_in {
     grids == 0 or any key in found { key / lane_count == node }
-  } by {
-    if grids != 0 {
-      prove grids.trailing_zeros() < lane_count and row.has_lane(grids, grids.trailing_zeros())
-    }
   }
-
-  unfold is_listed(spelled_in, found)
 }

@@ -90,10 +90,8 @@ proof fn field_is_added(top: u64, other: u64, field: Field, earlier: [Field]) {
   require every each in earlier { each.lies_in(top, other) }
 
   claim are_packed(new_top, new_other) and new_top | new_other == low_bits(field.end)
-  claim field.lies_in(new_top, new_other) by { unfold field.lies_in(new_top, new_other) }
+  claim field.lies_in(new_top, new_other)
   claim every each in earlier { each.lies_in(new_top, new_other) } by {
-    unfold each.lies_in(top, other)
-    unfold each.lies_in(new_top, new_other)
     field_stays(top, other, new_top, new_other, each.bits())
   }
 
@@ -173,8 +171,6 @@ proof fn fields_move_down(fields: Fields, count: Int, list: [Field]) {
     field_moves_down(fields.top_bits, fields.other_bits, fields.list[count + i], field, shift)
   }
 
-  fields_are_apart(fields.list, count - 1, fields.list.size - 1)
-  prove end_of(list) == end_of(fields.list) - shift
   packing_moves_down(fields.top_bits, fields.other_bits, end_of(fields.list), shift)
 }
 
@@ -187,7 +183,6 @@ proof fn packing_moves_down(top: u64, other: u64, end: Int, shift: Int) {
   if shift > 0 {
     packing_moves_down(top, other, end, shift - 1)
     shifts_once_more(top, shift)
-    shifts_once_more(other, shift)
     packing_moves_once(top >> (shift - 1), other >> (shift - 1), end - shift)
   }
 }
@@ -208,12 +203,9 @@ proof fn field_moves_down(top: u64, other: u64, field: Field, moved: Field, shif
   decreases shift
   claim moved.lies_in(top >> shift, other >> shift)
 
-  unfold field.lies_in(top, other)
-  unfold moved.lies_in(top >> shift, other >> shift)
   if shift > 0 {
     nearly = Field { ..moved, start: moved.start + 1, end: moved.end + 1 }
     field_moves_down(top, other, field, nearly, shift - 1)
-    unfold nearly.lies_in(top >> (shift - 1), other >> (shift - 1))
     shifts_once_more(top, shift)
     shifts_once_more(other, shift)
     field_moves_once(top >> (shift - 1), other >> (shift - 1), moved.start, moved.end)
@@ -232,13 +224,11 @@ pub proof fn fields_agree_one_by_one(fields: Fields, code: Placement, needed: Pl
       field.value_in(needed) == 0 or field.value_in(needed) == field.value_in(code)
     })
 
-  unfold fields.agree(code, needed)
   wrong = (code & fields.bits_of(needed)) ^ needed
   prove every field in fields.list {
     (wrong & field.bits() == 0)
       == (field.value_in(needed) == 0 or field.value_in(needed) == field.value_in(code))
   } by {
-    unfold field.lies_in(fields.top_bits, fields.other_bits)
     field_agrees(fields.top_bits, fields.other_bits, field.bits(), code, needed)
     value_stands_for_bits(field, needed, code)
     value_stands_for_bits(field, needed, 0)
@@ -257,7 +247,6 @@ proof fn field_agrees(top: u64, other: u64, bits: u64, code: Placement, needed: 
 proof fn value_stands_for_bits(field: Field, a: Placement, b: Placement) {
   claim (field.value_in(a) == field.value_in(b)) == (a & field.bits() == b & field.bits())
 
-  shift_loses_nothing(a, field.start, field.end)
   shift_loses_nothing(b, field.start, field.end)
 }
 
@@ -306,7 +295,6 @@ pub proof fn value_is_placed(fields: Fields, at: Int, value: Int, needed: Placem
     other_field_is_left(field, other, value, needed)
   }
 
-  fields_are_apart(fields.list, at, fields.list.size - 1)
   value_fits_field(field, u64(value), needed, end_of(fields.list))
 }
 
@@ -330,9 +318,7 @@ proof fn other_field_is_left(field: Field, other: Field, value: Int, needed: Pla
   require field.end <= other.start or other.end <= field.start
   claim other.value_in(needed | field.with_value(value)) == other.value_in(needed)
 
-  unfold field.with_value(value)
   prove field.bits() & other.bits() == 0 by bits
-  value_stands_for_bits(other, needed | field.with_value(value), needed)
 }
 
 spec fn code_in(list: [Field], members: Family, board: Grid) -> Placement {
@@ -346,9 +332,6 @@ pub proof fn letter_is_in_range(field: Field, members: Family, letter: Letter) {
   require field.suits(members), members.allows(field.square, letter)
 
   claim 0 <= grid.position_of(choices, letter) < choices.count_ones()
-
-  grid.positions_are_in_order(choices, letter, 0)
-  prove choices & grid.all_letters == choices
 }
 
 proof fn code_is_built(fields: Fields, members: Family, board: Grid, count: Int) {
@@ -363,7 +346,6 @@ proof fn code_is_built(fields: Fields, members: Family, board: Grid, count: Int)
     code_is_built(fields, members, board, count - 1)
     field = fields.list[count - 1]
     letter_is_in_range(field, members, board.letters[field.square])
-    prove fields.list[..count][..count - 1] == fields.list[..count - 1]
     value_is_placed(
       fields,
       count - 1,
@@ -379,9 +361,7 @@ pub proof fn code_has_letters(fields: Fields, members: Family, board: Grid) {
     field.value_in(fields.code_of(members, board)) == field.value_for(members, board)
   }
 
-  unfold fields.code_of(members, board)
   code_is_built(fields, members, board, fields.list.size)
-  prove fields.list[..fields.list.size] == fields.list
 }
 
 pub spec fn is_one_bit(bit: u64) -> Bool { bit != 0 and bit & (bit -% 1) == 0 }
@@ -457,7 +437,6 @@ pub proof fn masks_join(top: u64, other: u64, a: Placement, b: Placement) {
   claim whole(top, other, a | b) == whole(top, other, a) | whole(top, other, b)
 
   tops_join(top, other, a, b)
-  spreads_join(other, tops(top, other, a), tops(top, other, b))
 }
 
 proof fn tops_join(top: u64, other: u64, a: Placement, b: Placement) {
@@ -465,22 +444,12 @@ proof fn tops_join(top: u64, other: u64, a: Placement, b: Placement) {
   claim tops(top, other, a | b) == tops(top, other, a) | tops(top, other, b) by bits
 }
 
-proof fn spreads_join(other: u64, a: u64, b: u64) {
-  claim spread(a | b, other, 4) == spread(a, other, 4) | spread(b, other, 4) by bits
-}
-
 pub proof fn mask_keeps_fields(top: u64, other: u64, mask: u64, needed: Placement) {
   require top & other == 0, is_whole(other, mask)
   claim tops(top, other, needed & mask) == tops(top, other, needed) & mask
   claim whole(top, other, needed & mask) == whole(top, other, needed) & mask
 
-  tops_are_masked(top, other, mask, needed)
   spread_is_masked(other, mask, tops(top, other, needed))
-}
-
-proof fn tops_are_masked(top: u64, other: u64, mask: u64, needed: Placement) {
-  require top & other == 0, is_whole(other, mask)
-  claim tops(top, other, needed & mask) == tops(top, other, needed) & mask by bits
 }
 
 proof fn spread_is_masked(other: u64, mask: u64, bits: u64) {
@@ -499,11 +468,7 @@ pub proof fn shifts_add_up(bits: u64, first: Int, next: Int) {
   decreases next
   claim (bits >> first) >> next == bits >> (first + next)
 
-  if next > 0 {
-    shifts_add_up(bits, first, next - 1)
-    shifts_once_more(bits >> first, next)
-    shifts_once_more(bits, first + next)
-  }
+  if next > 0 { shifts_add_up(bits, first, next - 1) }
 }
 
 pub proof fn values_move_down(later: Fields, fields: Fields, count: Int, needed: Placement) {
@@ -529,25 +494,13 @@ proof fn held_bits_move_down(top: u64, other: u64, needed: u64, shift: Int) {
   decreases shift
   claim (needed >> shift) & ~((top >> shift) | (other >> shift)) == 0
 
-  if shift > 0 {
-    held_bits_move_down(top, other, needed, shift - 1)
-    shifts_once_more(top, shift)
-    shifts_once_more(other, shift)
-    shifts_once_more(needed, shift)
-    held_bits_move_once(top >> (shift - 1), other >> (shift - 1), needed >> (shift - 1))
-  }
-}
-
-proof fn held_bits_move_once(top: u64, other: u64, needed: u64) {
-  require needed & ~(top | other) == 0
-  claim (needed >> 1) & ~((top >> 1) | (other >> 1)) == 0 by bits
+  if shift > 0 { held_bits_move_down(top, other, needed, shift - 1) }
 }
 
 pub proof fn higher_bits_are_ignored(field: Field, needed: Placement, end: Int) {
   require field.end <= end <= 64
   claim field.value_in(needed & low_bits(end)) == field.value_in(needed)
 
-  prove low_bits(end) & field.bits() == field.bits() by bits
   prove (needed & low_bits(end)) & field.bits() == needed & field.bits()
 }
 
@@ -564,7 +517,6 @@ pub proof fn number_has_parts(start: Int, end: Int, value: Int, lower: Int) {
   claim u64(number) & low_bits(start) == lower
     and (u64(number) >> start) & low_bits(end - start) == value
 
-  shift_of_sum(start, end - start)
   scaling_keeps_order(value, 1 << (end - start), 1 << start)
   division_is_unique(number, 1 << start, value, lower)
 }

@@ -49,30 +49,6 @@ spec fn Context.keeps_winners(self, before: [Branch], after: [Branch], limit: In
 proof fn branches_are_joined(context: Context, deal: Deal, a: [Branch], b: [Branch]) {
   claim context.is_waiting(deal, a + b)
     == (context.is_waiting(deal, a) or context.is_waiting(deal, b))
-
-  prove every i, each in a { (a + b)[i] == each }
-  prove every i, each in b { (a + b)[a.size + i] == each }
-
-  unfold context.is_waiting(deal, a)
-  unfold context.is_waiting(deal, b)
-  unfold context.is_waiting(deal, a + b)
-}
-
-proof fn branch_is_added(context: Context, deal: Deal, branches: [Branch], branch: Branch) {
-  claim context.is_waiting(deal, branches + [branch])
-    == (context.is_waiting(deal, branches) or branch.holds(context, deal))
-
-  branches_are_joined(context, deal, branches, [branch])
-  prove [branch][0] == branch
-  unfold context.is_waiting(deal, [branch])
-}
-
-proof fn low_score_is_settled(context: Context, deal: Deal, leaders: Leaderboard) {
-  claim context.score(deal) > leaders.score_to_beat()
-    or leaders.settles(deal.board, context.score(deal))
-
-  rules.score_is_in_range(context.words, deal.board)
-  leaderboard.loser_is_settled(leaders, deal.board, context.score(deal))
 }
 
 proof fn branches_divide_rack(context: Context, rack: Rack, branches: [Branch], limit: Int) {
@@ -88,16 +64,8 @@ proof fn branches_divide_rack(context: Context, rack: Rack, branches: [Branch], 
       context.score(deal) <= limit or context.is_waiting(deal, branches)
     }
   } by {
-    prove deal.ranks.size == context.size and 1 <= deal.ranks[rack.size] < 64 by {
-      unfold context.has(deal)
-    }
-
-    prove rack.goes_on(context, deal.ranks[rack.size], deal)
-    unfold rack.loses(context, deal.ranks[rack.size], limit)
-    unfold context.is_waiting(deal, branches)
+    prove deal.ranks.size == context.size and 1 <= deal.ranks[rack.size] < 64
   }
-
-  unfold rack.is_divided(context, branches, limit)
 }
 
 proof fn first_branches_have_all(
@@ -108,22 +76,6 @@ proof fn first_branches_have_all(
 ) {
   require empty.size == 0, empty.is_divided(context, open, leaders.score_to_beat())
   claim context.has_all(leaders, open)
-
-  prove every deal: Deal {
-    if context.has(deal) { context.is_dealt(deal, leaders, open) }
-  } by {
-    prove empty.holds(context, deal)
-    unfold empty.is_divided(context, open, leaders.score_to_beat())
-    low_score_is_settled(context, deal, leaders)
-  }
-
-  unfold context.has_all(leaders, open)
-}
-
-proof fn nothing_has_moved(context: Context, open: [Branch], limit: Int) {
-  claim context.keeps_winners(open, open, limit)
-
-  unfold context.keeps_winners(open, open, limit)
 }
 
 proof fn branch_is_moved(
@@ -139,18 +91,6 @@ proof fn branch_is_moved(
   require context.keeps_winners(start, before, limit)
 
   claim context.keeps_winners(start, after, limit)
-
-  prove every deal: Deal {
-    context.is_waiting(deal, before) == context.is_waiting(deal, after)
-  } by {
-    branches_are_joined(context, deal, open + [branch], jobs)
-    branches_are_joined(context, deal, open, jobs + [branch])
-    branch_is_added(context, deal, open, branch)
-    branch_is_added(context, deal, jobs, branch)
-  }
-
-  unfold context.keeps_winners(start, before, limit)
-  unfold context.keeps_winners(start, after, limit)
 }
 
 proof fn branch_is_divided(
@@ -170,21 +110,6 @@ proof fn branch_is_divided(
     rack.is_divided(context, parts, limit)
 
   claim context.keeps_winners(start, after, limit)
-
-  prove every deal: Deal {
-    if context.is_waiting(deal, before) {
-      context.score(deal) <= limit or context.is_waiting(deal, after)
-    }
-  } by {
-    branches_are_joined(context, deal, open + [branch], jobs)
-    branches_are_joined(context, deal, open + parts, jobs)
-    branches_are_joined(context, deal, open, parts)
-    branch_is_added(context, deal, open, branch)
-    unfold rack.is_divided(context, parts, limit)
-  }
-
-  unfold context.keeps_winners(start, before, limit)
-  unfold context.keeps_winners(start, after, limit)
 }
 
 proof fn round_starts(
@@ -198,16 +123,6 @@ proof fn round_starts(
     context.keeps_winners(before, open + jobs, leaders.score_to_beat())
   claim context.has_all(leaders, open + jobs[0..]) and leaders.includes(leaders)
 
-  prove jobs[0..] == jobs
-  prove every deal: Deal {
-    if context.has(deal) { context.is_dealt(deal, leaders, open + jobs) }
-  } by {
-    unfold context.has_all(leaders, before)
-    unfold context.keeps_winners(before, open + jobs, leaders.score_to_beat())
-    low_score_is_settled(context, deal, leaders)
-  }
-
-  unfold context.has_all(leaders, open + jobs)
   leaderboard.includes_itself(leaders)
 }
 
@@ -255,8 +170,6 @@ proof fn job_loses_nothing(
       leaderboard.stays_settled(later, copied, deal.board, context.score(deal))
     }
   }
-
-  unfold progress.loses_nothing(context, branch, start)
 }
 
 proof fn job_is_done(
@@ -280,23 +193,12 @@ proof fn job_is_done(
   claim context.has_all(later, after) and later.includes(start) and later.family == earlier.family
 
   leaderboard.includes_chain(later, earlier, start)
-  prove open + jobs[at..] == open + [jobs[at]] + jobs[at + 1..]
   prove every deal: Deal {
     if context.has(deal) { context.is_dealt(deal, later, after) }
   } by {
-    prove context.is_dealt(deal, earlier, open + jobs[at..]) by {
-      unfold context.has_all(earlier, open + jobs[at..])
-    }
-
     leaderboard.stays_settled(later, earlier, deal.board, context.score(deal))
-    branches_are_joined(context, deal, open + [jobs[at]], jobs[at + 1..])
     branches_are_joined(context, deal, open + ended.unfinished, jobs[at + 1..])
-    branches_are_joined(context, deal, open, ended.unfinished)
-    branch_is_added(context, deal, open, jobs[at])
-    unfold ended.loses_nothing(context, jobs[at], start)
   }
-
-  unfold context.has_all(later, after)
 }
 
 spec fn Job.is_for(self, context: Context) -> Bool {
@@ -340,27 +242,7 @@ proof fn descent_starts(
   claim rack.is_dealt(context, leaders, open, branches[..branches.size])
     and leaders.includes(leaders)
 
-  prove branches[..branches.size] == branches
-  prove every deal: Deal {
-    if rack.holds(context, deal) {
-      context.is_dealt(deal, leaders, open) or context.is_waiting(deal, branches)
-    }
-  } by {
-    unfold rack.is_divided(context, branches, leaders.score_to_beat())
-    low_score_is_settled(context, deal, leaders)
-  }
-
-  unfold rack.is_dealt(context, leaders, open, branches)
   leaderboard.includes_itself(leaders)
-}
-
-proof fn branch_is_left(context: Context, leaders: Leaderboard, open: [Branch], branch: Branch) {
-  require open.last() == branch
-  claim every deal: Deal {
-    if branch.holds(context, deal) { context.is_dealt(deal, leaders, open) }
-  } by {
-    unfold context.is_waiting(deal, open)
-  }
 }
 
 proof fn branch_is_dealt(
@@ -383,29 +265,12 @@ proof fn branch_is_dealt(
 
   claim rack.is_dealt(context, later, open, branches[..at])
 
-  prove branches[..at + 1] == branches[..at] + [branches[at]]
-    and open == was_open + open[was_open.size..]
   prove every deal: Deal {
     if rack.holds(context, deal) {
       context.is_dealt(deal, later, open) or context.is_waiting(deal, branches[..at])
     }
   } by {
-    unfold rack.is_dealt(context, earlier, was_open, branches[..at + 1])
-    branch_is_added(context, deal, branches[..at], branches[at])
-    branches_are_joined(context, deal, was_open, open[was_open.size..])
     leaderboard.stays_settled(later, earlier, deal.board, context.score(deal))
-  }
-
-  unfold rack.is_dealt(context, later, open, branches[..at])
-}
-
-proof fn descent_ends(context: Context, rack: Rack, leaders: Leaderboard, open: [Branch]) {
-  require rack.is_dealt(context, leaders, open, [])
-  claim every deal: Deal {
-    if rack.holds(context, deal) { context.is_dealt(deal, leaders, open) }
-  } by {
-    unfold rack.is_dealt(context, leaders, open, [])
-    unfold context.is_waiting(deal, [])
   }
 }
 
@@ -415,12 +280,6 @@ proof fn tiles_are_grouped(context: Context, rack: Rack) {
   require rack.is_tidy(context)
 
   claim arrange.are_grouped(tiles)
-
-  prove every j in 1..tiles.size {
-    every i in 0..j {
-      tiles[i] != tiles[j] or context.rank(tiles[j - 1]) == context.rank(tiles[j])
-    }
-  }
 }
 
 spec fn Context.is_laid_out(self, letters: [Letter; max_tiles], leaders: Leaderboard) -> Bool {
@@ -451,26 +310,20 @@ proof fn full_rack_makes_grid(context: Context, rack: Rack, deal: Deal) {
   claim context.members.has(deal.board) and is_made_from(deal.board.letters, tiles)
   claim context.score(deal) <= count_spelled(deal.board, rack.made)
 
-  unfold context.has(deal)
   prove deal.ranks == context.ranks_of(tiles)
   prove every letter: Letter {
     deal.board.letters.count_of(letter) <= tiles.count_of(letter)
   } by {
-    count_of_positive(deal.board.letters, letter)
     if deal.board.letters.has(letter) {
       rank = context.rank(letter)
-      prove rank >= 1
       ranks_are_counted(context, tiles, rank)
       ranks_are_counted(context, deal.board.letters, rank)
-      permutation_count_of(deal.ranks, context.ranks_of(deal.board.letters), rank)
     }
   }
 
-  prove context.score(deal) <= rack.limit_for(context, deal) by { unfold rack.has_words(context) }
+  prove context.score(deal) <= rack.limit_for(context, deal)
   to_come = deal.ranks[rack.size..]
-  prove every need in rack.needs { not context.is_due(need, deal.board, to_come) } by {
-    unfold context.is_due(need, deal.board, to_come)
-  }
+  prove every need in rack.needs { not context.is_due(need, deal.board, to_come) }
 
   prove rack.needs.count(need => context.is_due(need, deal.board, to_come)) == 0
 }
@@ -496,8 +349,6 @@ proof fn rack_is_laid_out(
     if rack.holds(context, deal) { context.is_dealt(deal, later, open) }
   } by {
     full_rack_makes_grid(context, rack, deal)
-    low_score_is_settled(context, deal, earlier)
-    leaderboard.stays_settled(later, earlier, deal.board, context.score(deal))
     prove every letters in grids {
       if mirror.same_puzzle(deal.board, Grid {
         shape: context.members.shape,
@@ -522,15 +373,8 @@ proof fn members_are_settled(context: Context, leaders: Leaderboard) {
   } by {
     unsorted = context.ranks_of(board.letters)
     deal = Deal { board, ranks: unsorted.sorted() }
-    prove every i, letter in board.letters { context.rank(letter) >= 1 } by {
-      prove grid.has_letter(context.members.allowed[i], letter)
-    }
+    prove every i, letter in board.letters { context.rank(letter) >= 1 }
 
-    permutation_all(deal.ranks, unsorted, rank => 1 <= rank <= context.by_rank.size)
-    prove context.has(deal) by { unfold context.has(deal) }
-    unfold context.has_all(leaders, [])
-    unfold context.is_waiting(deal, [])
+    prove context.has(deal)
   }
-
-  unfold are_accounted_for(context.words, context.members, leaders, [])
 }

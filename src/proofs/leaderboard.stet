@@ -3,16 +3,12 @@ part of leaderboard
 
 pub proof fn loser_is_settled(leaders: Leaderboard, board: Grid, score: Int) {
   claim if 0 <= score <= leaders.score_to_beat() { leaders.settles(board, score) }
-
-  unfold leaders.settles(board, score)
 }
 
 pub proof fn image_is_settled(leaders: Leaderboard, board: Grid, image: Grid, score: Int) {
   require same_puzzle(board, image), leaders.settles(image, score)
   claim leaders.settles(board, score)
 
-  unfold leaders.settles(board, score)
-  unfold leaders.settles(image, score)
   mirror.puzzle_is_shared(board, image)
   prove every entry in leaders.entries {
     if same_puzzle(entry.grid, image) { same_puzzle(entry.grid, board) }
@@ -23,29 +19,18 @@ pub proof fn image_is_settled(leaders: Leaderboard, board: Grid, image: Grid, sc
 
 pub proof fn includes_itself(leaders: Leaderboard) {
   claim leaders.includes(leaders) and leaders.came_from(leaders, [])
-
-  unfold leaders.includes(leaders)
-  unfold leaders.came_from(leaders, [])
-  prove every entry in leaders.entries { leaders.settles(entry.grid, entry.score) } by {
-    mirror.puzzle_has_itself(entry.grid)
-    unfold leaders.settles(entry.grid, entry.score)
-  }
 }
 
 pub proof fn stays_settled(later: Leaderboard, earlier: Leaderboard, board: Grid, score: Int) {
   require later.includes(earlier)
   claim if earlier.settles(board, score) { later.settles(board, score) }
 
-  unfold later.includes(earlier)
-  unfold earlier.settles(board, score)
   prove every entry in earlier.entries {
     if entry.score == score and same_puzzle(entry.grid, board) { later.settles(board, score) }
   } by {
     mirror.puzzle_is_shared(entry.grid, board)
     image_is_settled(later, board, entry.grid, score)
   }
-
-  unfold later.settles(board, score)
 }
 
 pub proof fn includes_chain(last: Leaderboard, middle: Leaderboard, first: Leaderboard) {
@@ -54,9 +39,6 @@ pub proof fn includes_chain(last: Leaderboard, middle: Leaderboard, first: Leade
   claim last.family == middle.family == first.family
   claim last.score_to_beat() >= middle.score_to_beat()
 
-  unfold last.includes(middle)
-  unfold middle.includes(first)
-  unfold last.includes(first)
   prove every entry in first.entries { last.settles(entry.grid, entry.score) } by {
     stays_settled(last, middle, entry.grid, entry.score)
   }
@@ -80,16 +62,10 @@ proof fn place_is_won(
   claim after.includes(before)
   claim after.came_from(before, [Entry { grid: board, score: entry.score }])
 
-  prove after.entries[place] == entry
   prove every i, other in before.entries { after.settles(other.grid, other.score) } by {
     mirror.puzzle_has_itself(other.grid)
     prove all[if i < place { i } else { i + 1 }] == other
-    unfold after.settles(other.grid, other.score)
   }
-
-  unfold after.settles(board, entry.score)
-  unfold after.includes(before)
-  unfold after.came_from(before, [Entry { grid: board, score: entry.score }])
 }
 
 spec fn is_no_earlier(members: Family, used: Mirror, board: Grid, first: Grid) -> Bool {
@@ -103,7 +79,6 @@ proof fn every_image_is_tried(members: Family, mirrors: [Mirror], board: Grid, f
   require every each in mirrors { is_no_earlier(members, each, board, first) }
   claim is_first_image(members, first)
 
-  unfold is_first_image(members, first)
   prove every image: Grid {
     if same_puzzle(first, image) and members.has(image) { not image.letters < first.letters }
   } by {
@@ -117,8 +92,6 @@ proof fn first_image_is_unique(members: Family, a: Grid, b: Grid) {
   claim if same_puzzle(a, b) { a == b }
 
   mirror.puzzle_is_shared(a, b)
-  unfold is_first_image(members, a)
-  unfold is_first_image(members, b)
 }
 
 pub proof fn finds_add_up(
@@ -130,12 +103,6 @@ pub proof fn finds_add_up(
 ) {
   require after.came_from(before, [find]), before.came_from(start, finds)
   claim after.came_from(start, finds + [find])
-
-  unfold after.came_from(before, [find])
-  unfold before.came_from(start, finds)
-  unfold after.came_from(start, finds + [find])
-  prove (finds + [find])[finds.size] == find
-  prove every i, each in finds { (finds + [find])[i] == each }
 }
 
 // A core drops grids by its own copy's score to beat. Once its finds have been offered, the real
@@ -150,8 +117,6 @@ pub proof fn copy_is_included(
   require every find in finds { real.settles(find.grid, find.score) }
   claim real.includes(copied)
 
-  unfold real.includes(start)
-  unfold copied.came_from(start, finds)
   prove every entry in copied.entries {
     every find in finds {
       if find.score == entry.score and same_puzzle(entry.grid, find.grid) {
@@ -162,14 +127,11 @@ pub proof fn copy_is_included(
     image_is_settled(real, entry.grid, find.grid, entry.score)
   }
 
-  prove every entry in copied.entries { real.settles(entry.grid, entry.score) }
   if real.score_to_beat() < copied.score_to_beat() {
     better = real.entries[..min(real.entries.size, real.places - 1)]
     prove every entry in copied.entries { better.has(entry) } by { winner_is_listed(real, entry) }
     pigeonhole(copied.entries, entry => entry, better)
   }
-
-  unfold real.includes(copied)
 }
 
 proof fn winner_is_listed(leaders: Leaderboard, entry: Entry) {
@@ -177,7 +139,6 @@ proof fn winner_is_listed(leaders: Leaderboard, entry: Entry) {
   require leaders.family.has(entry.grid), is_first_image(leaders.family, entry.grid)
   claim leaders.entries[..min(leaders.entries.size, leaders.places - 1)].has(entry)
 
-  unfold leaders.settles(entry.grid, entry.score)
   prove every other in leaders.entries {
     if same_puzzle(other.grid, entry.grid) { other.grid == entry.grid }
   } by {

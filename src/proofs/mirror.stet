@@ -9,12 +9,6 @@ pub proof fn turn_moves_square(turn: Turn, outline: Shape, square: Int) {
   claim 0 <= source < outline.size()
   claim (source / outline.columns, source % outline.columns)
     == turn.moved(outline, square / outline.columns, square % outline.columns)
-
-  unfold turn.source_of(outline, square)
-  prove 0 <= square / outline.columns < outline.rows
-  (row, column) = turn.moved(outline, square / outline.columns, square % outline.columns)
-  scaling_keeps_order(row, outline.rows, outline.columns)
-  division_is_unique(source, outline.columns, row, column)
 }
 
 pub spec fn Turn.undone(self) -> Turn {
@@ -37,8 +31,6 @@ pub spec fn no_turn() -> Turn {
 
 pub proof fn no_turn_moves_nothing(outline: Shape, square: Int) {
   claim no_turn().source_of(outline, square) == square
-
-  unfold no_turn().source_of(outline, square)
 }
 
 pub proof fn turns_combine(first: Turn, next: Turn, outline: Shape, square: Int) {
@@ -47,8 +39,6 @@ pub proof fn turns_combine(first: Turn, next: Turn, outline: Shape, square: Int)
     == next.source_of(outline, first.source_of(outline, square))
 
   turn_moves_square(first, outline, square)
-  turn_moves_square(next, outline, first.source_of(outline, square))
-  turn_moves_square(first.then(next), outline, square)
 }
 
 pub proof fn turn_is_undone(turn: Turn, outline: Shape, square: Int) {
@@ -57,8 +47,6 @@ pub proof fn turn_is_undone(turn: Turn, outline: Shape, square: Int) {
   claim turn.source_of(outline, turn.undone().source_of(outline, square)) == square
 
   turns_combine(turn, turn.undone(), outline, square)
-  turns_combine(turn.undone(), turn, outline, square)
-  no_turn_moves_nothing(outline, square)
 }
 
 pub proof fn turn_keeps_neighbors(turn: Turn, outline: Shape, a: Int, b: Int) {
@@ -69,33 +57,18 @@ pub proof fn turn_keeps_neighbors(turn: Turn, outline: Shape, a: Int, b: Int) {
 
   turn_moves_square(turn, outline, a)
   turn_moves_square(turn, outline, b)
-  turn_is_undone(turn, outline, a)
-  turn_is_undone(turn, outline, b)
 }
 
 pub proof fn turn_keeps_puzzle(turn: Turn, board: Grid, image: Grid) {
   require turn.gives(board, image)
   claim same_puzzle(board, image)
-
-  unfold same_puzzle(board, image)
 }
 
-pub proof fn puzzle_has_itself(board: Grid) {
-  claim same_puzzle(board, board)
-
-  prove every square in 0..board.letters.size {
-    no_turn().source_of(board.shape, square) == square
-  } by {
-    no_turn_moves_nothing(board.shape, square)
-  }
-
-  turn_keeps_puzzle(no_turn(), board, board)
-}
+pub proof fn puzzle_has_itself(board: Grid) { claim same_puzzle(board, board) }
 
 pub proof fn puzzle_is_shared(a: Grid, b: Grid) {
   claim if same_puzzle(a, b) { same_puzzle(b, a) }
 
-  unfold same_puzzle(a, b)
   prove every turn: Turn {
     if turn.gives(a, b) { same_puzzle(b, a) }
   } by {
@@ -103,18 +76,13 @@ pub proof fn puzzle_is_shared(a: Grid, b: Grid) {
       b.letters.get(turn.undone().source_of(b.shape, square)) == letter
     } by {
       turn_moves_square(turn.undone(), a.shape, square)
-      turn_is_undone(turn, a.shape, square)
     }
-
-    turn_keeps_puzzle(turn.undone(), b, a)
   }
 }
 
 pub proof fn puzzles_chain(a: Grid, b: Grid, c: Grid) {
   claim if same_puzzle(a, b) and same_puzzle(b, c) { same_puzzle(a, c) }
 
-  unfold same_puzzle(a, b)
-  unfold same_puzzle(b, c)
   prove every first: Turn {
     every second: Turn {
       if first.gives(a, b) and second.gives(b, c) { same_puzzle(a, c) }
@@ -123,7 +91,6 @@ pub proof fn puzzles_chain(a: Grid, b: Grid, c: Grid) {
     prove every square, letter in c.letters {
       a.letters.get(second.then(first).source_of(a.shape, square)) == letter
     } by {
-      turn_moves_square(second, a.shape, square)
       turns_combine(second, first, a.shape, square)
     }
 
@@ -134,29 +101,17 @@ pub proof fn puzzles_chain(a: Grid, b: Grid, c: Grid) {
 pub proof fn mirror_keeps_puzzle(mirrors: [Mirror], used: Mirror, board: Grid, image: Grid) {
   require are_all_for(mirrors, board.shape), mirrors.has(used), used.gives(board, image)
   claim same_puzzle(board, image)
-
-  unfold are_all_for(mirrors, board.shape)
-  prove every turn: Turn {
-    if used.makes(turn, board.shape) { same_puzzle(board, image) }
-  } by {
-    turn_keeps_puzzle(turn, board, image)
-  }
 }
 
 pub proof fn each_image_has_a_mirror(mirrors: [Mirror], board: Grid, image: Grid) {
   require are_all_for(mirrors, board.shape), same_puzzle(board, image)
   claim any each in mirrors { each.gives(board, image) }
-
-  unfold are_all_for(mirrors, board.shape)
-  unfold same_puzzle(board, image)
 }
 
 pub proof fn image_spells_no_more(board: Grid, image: Grid, word: [Letter]) {
   require same_puzzle(board, image)
   claim if spells(image, word) { spells(board, word) }
 
-  unfold same_puzzle(board, image)
-  unfold spells(image, word)
   prove every turn: Turn {
     every path: Path {
       if turn.gives(board, image) and traces(image, path.squares, word) { spells(board, word) }

@@ -9,17 +9,6 @@ spec fn are_ranked(by_rank: [Letter], members: Family) -> Bool {
     }
 }
 
-proof fn letters_are_ranked(members: Family, letters: [Letter], by_rank: [Letter]) {
-  require suits(members), grid.lists(letters, members.allowed[0]), is_permutation(by_rank, letters)
-  claim are_ranked(by_rank, members)
-
-  prove letters.all_distinct(letter => letter)
-
-  permutation_distinct(by_rank, letters, letter => letter)
-  permutation_has_same_items(by_rank, letters)
-  pigeonhole_in_range(by_rank, letter => letter, 0, alphabet_size)
-}
-
 spec fn Context.rank(self, letter: Letter) -> Int {
   opaque
 
@@ -132,18 +121,10 @@ spec fn Listing.has_all(self, coded: [Coded], prefix: [Letter], left: Letters) -
   }
 }
 
-proof fn nothing_is_coded() {
-  claim is_code(0, [])
-
-  unfold is_code(0, [])
-}
-
 proof fn code_is_placed(prefix: Coded, code: u8, depth: Int, position: Int) {
   require code < 128, 0 <= depth < max_tiles, 0 <= position < max_tiles, code_at(prefix, depth) == 0
   claim code_at(prefix | (u64(code) << (7 * depth)), position)
-      == if position == depth { Int(code) } else { code_at(prefix, position) } by {
-    cases depth, position
-  }
+    == if position == depth { Int(code) } else { code_at(prefix, position) }
 }
 
 proof fn letter_is_coded(prefix: Coded, spelled: [Letter], letter: Letter, longer: Coded) {
@@ -157,7 +138,6 @@ proof fn letter_is_coded(prefix: Coded, spelled: [Letter], letter: Letter, longe
 
   unfold is_code(prefix, spelled)
   word = spelled + [letter]
-  prove word[..spelled.size] == spelled
   prove every position in 0..max_tiles {
     code_at(longer, position)
       == if position < word.size {
@@ -167,10 +147,7 @@ proof fn letter_is_coded(prefix: Coded, spelled: [Letter], letter: Letter, longe
       }
   } by {
     code_is_placed(prefix, code, spelled.size, position)
-    if position < spelled.size { prove word[..position] == spelled[..position] }
   }
-
-  unfold is_code(longer, word)
 }
 
 proof fn next_letter_is_allowed(words: Trie, word: [Letter], prefix: [Letter]) {
@@ -179,7 +156,6 @@ proof fn next_letter_is_allowed(words: Trie, word: [Letter], prefix: [Letter]) {
     and grid.has_letter(node.next_letters(), word[prefix.size])
 
   trie.start_has_node(words, word, prefix.size)
-  prove word[..prefix.size] == prefix
 }
 
 proof fn other_letters_start_nothing(
@@ -201,8 +177,6 @@ proof fn other_letters_start_nothing(
   } by {
     next_letter_is_allowed(listing.words, word.letters, prefix)
   }
-
-  unfold listing.has_all(coded, prefix, letters)
 }
 
 proof fn letter_is_listed(
@@ -232,7 +206,6 @@ proof fn letter_is_listed(
 
   claim listing.has_all(coded, prefix, left)
 
-  prove every i, each in before { coded[i] == each }
   prove every word: Word {
     if listing.wants(word.letters)
         and prefix.size < word.letters.size
@@ -241,19 +214,12 @@ proof fn letter_is_listed(
         or any each in coded { is_code(each, word.letters) }
     }
   } by {
-    unfold listing.has_all(before, prefix, was_left)
     if word.letters[prefix.size] == letter {
-      prove longer.is_prefix_of(word.letters)
-      if word.letters.size == longer.size {
-        prove word.letters == longer
-      } else {
+      if word.letters.size == longer.size {} else {
         next_letter_is_allowed(listing.words, word.letters, longer)
-        unfold listing.has_all(coded, longer, 0)
       }
     }
   }
-
-  unfold listing.has_all(coded, prefix, left)
 }
 
 spec fn column(ranks: [row.Row; max_tiles], lane: row.Lane) -> [Int] {
@@ -283,14 +249,6 @@ spec fn is_sorted_from(ranks: [Int], unsorted: [Int], last: Int, moving: Int) ->
   }
 }
 
-proof fn next_rank_is_taken(ranks: [Int], unsorted: [Int], last: Int) {
-  require is_sorted_from(ranks, unsorted, last - 1, 0)
-  claim is_sorted_from(ranks, unsorted, last, last)
-
-  unfold is_sorted_from(ranks, unsorted, last - 1, 0)
-  unfold is_sorted_from(ranks, unsorted, last, last)
-}
-
 proof fn rank_moves_up(before: [Int], after: [Int], unsorted: [Int], last: Int, at: Int) {
   require is_sorted_from(before, unsorted, last, at + 1),
     0 <= at < last < before.size,
@@ -300,11 +258,7 @@ proof fn rank_moves_up(before: [Int], after: [Int], unsorted: [Int], last: Int, 
   require every i, rank in after { i == at or i == at + 1 or rank == before[i] }
   claim is_sorted_from(after, unsorted, last, at)
 
-  unfold is_sorted_from(before, unsorted, last, at + 1)
   prove after == if before[at] >= before[at + 1] { before } else { before.swapped(at, at + 1) }
-  permutation_swapped(before, at, at + 1)
-  permutation_transitive(after, before, unsorted)
-  unfold is_sorted_from(after, unsorted, last, at)
 }
 
 spec fn power_of_32(count: Int) -> Int { 1 << (5 * count.clamp(0, max_tiles)) }
@@ -317,24 +271,6 @@ spec fn packed(ranks: [Int], end: Int) -> Int {
   if end <= 0 { return 0 }
   rank = ranks.get(end - 1) else 0
   if rank <= 0 { packed(ranks, end - 1) } else { 32 * packed(ranks, end - 1) + rank }
-}
-
-proof fn power_grows(count: Int) {
-  require 0 <= count < max_tiles
-  claim power_of_32(count + 1) == 32 * power_of_32(count) and power_of_32(count) >= 1 by {
-    cases count
-  }
-}
-
-proof fn packed_is_small(ranks: [Int], end: Int) {
-  require 0 <= end <= max_tiles, every rank in ranks { rank < 32 }
-  decreases end
-  claim packed(ranks, end) < power_of_32(end)
-
-  if end > 0 {
-    packed_is_small(ranks, end - 1)
-    power_grows(end - 1)
-  }
 }
 
 spec data Ranks { list: List<Int> }
@@ -355,29 +291,6 @@ proof fn ranks_are_small(ranks: [Int], coded: Coded, rank_of: [u32; 32]) {
   claim every j in 0..max_tiles {
     every i in 0..j { ranks[i] >= ranks[j] }
   }
-
-  unfold is_sorted_from(ranks, ranks_in(coded, rank_of), max_tiles - 1, 0)
-  permutation_size(ranks, ranks_in(coded, rank_of))
-  permutation_all(ranks, ranks_in(coded, rank_of), rank => 0 <= rank < 32)
-  packed_is_small(ranks, max_tiles)
-}
-
-proof fn number_is_added(ranks: u64, number: u64) {
-  require ranks <= rank_bits, number < max_words
-  claim (ranks | (number << (5 * max_tiles))) >> (5 * max_tiles) == number by bits
-  claim (ranks | (number << (5 * max_tiles))) & rank_bits == ranks by bits
-}
-
-proof fn need_is_made(need: Need, number: Int, coded: Coded, rank_of: [u32; 32], ranks: [Int]) {
-  require is_sorted_from(ranks, ranks_in(coded, rank_of), max_tiles - 1, 0),
-    packed(ranks, max_tiles) <= rank_bits,
-    0 <= number < max_words
-  require need == u64(packed(ranks, max_tiles)) | (u64(number) << (5 * max_tiles))
-  claim is_need(need, number, coded, rank_of)
-
-  number_is_added(u64(packed(ranks, max_tiles)), u64(number))
-  prove ranks_needed(need) == packed(Ranks { list: ranks }.list, max_tiles)
-  unfold is_need(need, number, coded, rank_of)
 }
 
 proof fn packed_ranks_fit(ranks: [Int], end: Int, tiles: [Int]) {
@@ -402,17 +315,10 @@ proof fn packed_ranks_fit(ranks: [Int], end: Int, tiles: [Int]) {
   }
 
   count_of_positive(tiles, last)
-  prove tiles.size > 0 and tiles[0] <= last
-  prove tiles == [tiles[0]] + tiles[1..]
-  prove every rank in 1..32 {
-    tiles.count_of(rank) == tiles[1..].count_of(rank) + Int(rank == tiles[0])
-  }
 
-  prove packed(ranks, end) % 32 == last and packed(ranks, end) / 32 == packed(ranks, end - 1)
   if last == tiles[0] {
     packed_ranks_fit(ranks, end - 1, tiles[1..])
   } else {
-    count_of_positive(ranks[..end], tiles[0])
     packed_ranks_fit(ranks, end, tiles[1..])
   }
 }
@@ -451,7 +357,6 @@ proof fn word_has_allowed_letters(context: Context, board: Grid, word: [Letter])
   claim every letter in word {
     any choices in context.members.allowed { grid.has_letter(choices, letter) }
   } by {
-    count_of_positive(word, letter)
     count_of_positive(board.letters, letter)
   }
 
@@ -467,18 +372,9 @@ proof fn word_has_ranks(context: Context, rank_of: [u32; 32], coded: Coded, word
 
   claim every rank in 1..32 {
     ranks.count_of(rank) == context.ranks_of(word).count_of(rank)
-  } by {
-    count_of_positive(ranks[word.size..], rank)
   }
 
   claim word.size == 0 or ranks[0] > 0
-
-  unfold is_code(coded, word)
-  prove every position, rank in ranks {
-    rank == if position < word.size { context.rank(word[position]) } else { 0 }
-  } by {
-    if position < word.size { prove code_at(coded, position) % 32 == 1 + word[position] }
-  }
 
   prove ranks == context.ranks_of(word) + ranks[word.size..]
 }
@@ -507,8 +403,6 @@ proof fn spelled_word_is_due(
   unsorted = ranks_in(coded, rank_of)
   prove every rank in 1..32 { unsorted.count_of(rank) <= deal.ranks.count_of(rank) } by {
     ranks_are_counted(context, word, rank)
-    ranks_are_counted(context, deal.board.letters, rank)
-    permutation_count_of(deal.ranks, context.ranks_of(deal.board.letters), rank)
   }
 
   prove every ranks: Ranks {
@@ -518,14 +412,6 @@ proof fn spelled_word_is_due(
   } by {
     sorted_ranks_fit(ranks.list, coded, rank_of, deal.ranks)
   }
-
-  prove is_spelled(deal.board, coded) by {
-    prove is_code(coded, Word { letters: word }.letters)
-    unfold is_spelled(deal.board, coded)
-  }
-
-  unfold is_need(need, number, coded, rank_of)
-  unfold context.is_due(need, deal.board, deal.ranks)
 }
 
 proof fn sorted_ranks_fit(ranks: [Int], coded: Coded, rank_of: [u32; 32], tiles: [Int]) {
@@ -539,16 +425,7 @@ proof fn sorted_ranks_fit(ranks: [Int], coded: Coded, rank_of: [u32; 32], tiles:
   claim packed(ranks, max_tiles) > 0 and fits(packed(ranks, max_tiles), tiles)
 
   ranks_are_small(ranks, coded, rank_of)
-  prove is_permutation(ranks, unsorted) by {
-    unfold is_sorted_from(ranks, unsorted, max_tiles - 1, 0)
-  }
 
-  prove ranks[..max_tiles] == ranks
-  prove every rank in 1..32 { ranks.count_of(rank) <= tiles.count_of(rank) } by {
-    permutation_count_of(ranks, unsorted, rank)
-  }
-
-  permutation_has_same_items(ranks, unsorted)
   packed_has_a_rank(ranks, max_tiles)
   packed_ranks_fit(ranks, max_tiles, tiles)
 }
@@ -584,27 +461,10 @@ proof fn scoring_word_is_due(
       and context.is_word_at(context.word_of(need), context.words.node_of(word))
   }
 
-  listing = Listing {
-    words: context.words,
-    allowed: context.members.allowed[0],
-    size: context.size,
-  }
-
-  prove context.members.has(deal.board) by { unfold context.has(deal) }
   word_has_allowed_letters(context, deal.board, word)
-  trie.root_is_no_word(context.words)
-  prove word.size > 0 and listing.wants(Word { letters: word }.letters)
-  prove any each in context.coded { is_code(each, word) } by {
-    unfold listing.has_all(context.coded, [], 0)
-  }
 
   if context.coded.find_where(each => is_code(each, word)) is some(number) {
     spelled_word_is_due(context, rank_of, deal, needs[number], number, word)
-    prove context.word_of(needs[number]) == context.coded[number] by {
-      unfold is_need(needs[number], number, context.coded[number], rank_of)
-    }
-
-    unfold context.is_word_at(context.coded[number], context.words.node_of(word))
   }
 }
 
@@ -621,9 +481,6 @@ proof fn need_has_one_node(context: Context, coded: Coded, a: Int, b: Int) {
   } by {
     arrange.code_has_one_word(coded, first.letters, second.letters)
   }
-
-  unfold context.is_word_at(coded, a)
-  unfold context.is_word_at(coded, b)
 }
 
 spec fn Context.need_for(self, needs: [Need], node: Int) -> Need {
@@ -637,7 +494,6 @@ proof fn scoring_words_are_due(context: Context, needs: [Need], rank_of: [u32; 3
 
   nodes = rules.scoring_nodes(context.words, deal.board)
   due = needs.filter(need => context.is_due(need, deal.board, deal.ranks))
-  filter_is(needs, need => context.is_due(need, deal.board, deal.ranks))
   prove every node in nodes {
     any need in due { context.is_word_at(context.word_of(need), node) }
   } by {
@@ -650,13 +506,6 @@ proof fn scoring_words_are_due(context: Context, needs: [Need], rank_of: [u32; 3
     } by {
       scoring_word_is_due(context, needs, rank_of, deal, word.letters)
     }
-
-    unfold rules.scores_for(context.words, deal.board, node)
-  }
-
-  prove every node in nodes {
-    due.has(context.need_for(due, node))
-      and context.is_word_at(context.word_of(context.need_for(due, node)), node)
   }
 
   prove every i in 0..nodes.size {
@@ -680,8 +529,5 @@ proof fn empty_rack_is_sound(context: Context, empty: Rack, rank_of: [u32; 32]) 
     }
   } by {
     scoring_words_are_due(context, empty.needs, rank_of, deal)
-    prove deal.ranks[0..] == deal.ranks
   }
-
-  unfold empty.has_words(context)
 }

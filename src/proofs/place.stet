@@ -157,47 +157,11 @@ proof fn lost_is_kept(table: Table, order: [Int], before: [Block], after: [Block
   require table.has_lost(order, before), after.size == before.size, table.width >= 0
   require every i in 0..min((order.size + 1) * table.width, after.size) { after[i] == before[i] }
   claim table.has_lost(order, after)
-
-  unfold table.has_lost(order, before)
-  unfold table.has_lost(order, after)
 }
 
 proof fn lost_stays_lost(table: Table, order: [Int], tile: Int, at: Int, words: Block) {
   require table.are_lost(order, at, words)
   claim table.are_lost(order + [tile], at, words)
-
-  prove every i, each in order { (order + [tile])[i] == each }
-  prove every part in 0..8 {
-    every bit in 0..64 {
-      if table.is_lost(order, at, part, bit) { table.is_lost(order + [tile], at, part, bit) }
-    }
-  } by {
-    unfold table.is_lost(order, at, part, bit)
-    unfold table.is_lost(order + [tile], at, part, bit)
-  }
-}
-
-proof fn parted_words_are_lost(
-  table: Table,
-  order: [Int],
-  parted: u32,
-  tile: Int,
-  other: Int,
-  at: Int,
-) {
-  require table.are_parted(order, parted), has_square(parted, other)
-  claim every part in 0..8 {
-    every bit in 0..64 {
-      if table.needs(at, tile, other, part, bit) or table.needs(at, other, tile, part, bit) {
-        table.is_lost(order + [tile], at, part, bit)
-      }
-    }
-  } by {
-    unfold table.is_lost(order + [tile], at, part, bit)
-  }
-
-  prove (order + [tile])[order.size] == tile
-  prove any j in 0..order.size { (order + [tile])[j] == other and table.parts(order.size, j) }
 }
 
 // Returns one of the three counts that a number has.
@@ -256,10 +220,6 @@ proof fn counts_are_packed(first: Int, second: Int, third: Int) {
   claim count_in(counts, 0) == first
     and count_in(counts, 1) == second
     and count_in(counts, 2) == third
-
-  division_is_unique(counts, 1 << count_bits, second + third * (1 << count_bits), first)
-  division_is_unique(counts, 1 << (2 * count_bits), third, first + second * (1 << count_bits))
-  division_is_unique(second + third * (1 << count_bits), 1 << count_bits, third, second)
 }
 
 proof fn counts_are_unpacked(counts: Int) {
@@ -320,11 +280,6 @@ proof fn counts_grow(
   set_is_counted(table, order + [b], block, part, sets[b])
   set_is_counted(table, order + [c], block, part, sets[c])
   counts_are_unpacked(counts)
-  counts_are_packed(
-    count_in(counts, 0) + sets[a][part].count_ones(),
-    count_in(counts, 1) + sets[b][part].count_ones(),
-    count_in(counts, 2) + sets[c][part].count_ones(),
-  )
 }
 
 proof fn parts_add_up(table: Table, order: [Int], group: Int, counts: [u64; 8], end: Int) {
@@ -345,10 +300,7 @@ proof fn parts_add_up(table: Table, order: [Int], group: Int, counts: [u64; 8], 
   if end > 0 {
     parts_add_up(table, order, group, counts, end - 1)
     (sum, last) = (counts[..end - 1].sum(), Int(counts[end - 1]))
-    prove counts[..end].sum() == sum + last
-      and table.has_counts(order, group, end - 1, blocks, last)
     counts_are_unpacked(sum)
-    counts_are_unpacked(last)
     counts_are_packed(
       count_in(sum, 0) + count_in(last, 0),
       count_in(sum, 1) + count_in(last, 1),
@@ -366,9 +318,6 @@ proof fn counts_add_up(table: Table, order: [Int], group: Int, counts: [u64; 8],
 
   claim every n in 0..3 {
     count_in(total, n) <= table.lost_count(order + [3 * group + n])
-  } by {
-    unfold table.lost_count(order + [3 * group + n])
-    cases n
   }
 
   parts_add_up(table, order, group, counts, 8)
@@ -426,33 +375,6 @@ proof fn next_tile_is_free(table: Table, start: [Int], free: u32, order: [Int]) 
     start.is_prefix_of(order)
   claim order.size == table.steps.size
     and (start.size == order.size or has_square(free, order[start.size]))
-
-  unfold table.is_wanted(order)
-  prove every i, tile in start { order[i] == tile }
-}
-
-proof fn order_is_complete(
-  table: Table,
-  start: [Int],
-  placed: [Int],
-  grids: [[Letter; max_tiles]],
-) {
-  require table.is_tidy(), table.leaves_free(start, 0), table.has_grid(placed, grids)
-  require placed.size == table.steps.size, start.is_prefix_of(placed)
-  claim table.has_tried(start, 0, grids)
-
-  prove every order: Order {
-    if table.is_wanted(order.tiles) and start.is_prefix_of(order.tiles) { order.tiles == placed }
-  } by {
-    next_tile_is_free(table, start, 0, order.tiles)
-  }
-
-  unfold table.has_tried(start, 0, grids)
-}
-
-proof fn tile_stays_hopeful(free: u32, least: Index, enough: u32, tile: Index) {
-  require has_square(free, tile), has_square(enough, tile), least <= tile
-  claim has_square(free & ~(free & ((u32(1) << least) - 1)) & enough, tile) by bits
 }
 
 proof fn other_tiles_are_dropped(
@@ -482,25 +404,6 @@ proof fn other_tiles_are_dropped(
     }
   } by {
     next_tile_is_free(table, start, free, order.tiles)
-    tile = order.tiles[start.size]
-    prove order.tiles[..start.size + 1] == start + [tile]
-    prove every i, each in start { order.tiles[i] == each }
-    prove least <= tile by { unfold table.is_wanted(order.tiles) }
-    if has_square(enough, tile) { tile_stays_hopeful(free, least, enough, tile) }
-  }
-
-  unfold table.has_tried(start, hopeful, grids)
-}
-
-proof fn lowest_tile(tiles: u32, free: u32) {
-  spec lowest = tiles.trailing_zeros()
-
-  require tiles != 0, tiles & ~free == 0
-
-  claim lowest < 32 and has_square(free, lowest)
-  claim every tile in 0..64 { not has_square(tiles, tile) or lowest <= tile }
-  claim every tile in 0..64 {
-    has_square(free ^ (u32(1) << lowest), tile) == (has_square(free, tile) and tile != lowest)
   }
 }
 
@@ -510,8 +413,6 @@ proof fn tile_is_taken(table: Table, start: [Int], free: u32, hopeful: u32) {
   require table.leaves_free(start, free), hopeful != 0, hopeful & ~free == 0
 
   claim tile < 32 and table.leaves_free(start + [tile], free ^ (u32(1) << tile))
-
-  lowest_tile(hopeful, free)
 }
 
 proof fn tile_is_tried(
@@ -535,25 +436,4 @@ proof fn tile_is_tried(
     table.has_tried(start + [tile], 0, grids)
 
   claim table.has_tried(start, left, grids)
-
-  lowest_tile(hopeful, free)
-  prove every i, letters in before { grids[i] == letters }
-  prove every order: Order {
-    if table.is_wanted(order.tiles) and start.is_prefix_of(order.tiles) {
-      has_square(left, order.tiles.get(start.size) else -1)
-        or table.loses_too_many(order.tiles)
-        or table.has_grid(order.tiles, grids)
-    }
-  } by {
-    next = order.tiles.get(start.size) else -1
-    unfold table.has_tried(start, hopeful, before)
-    if has_square(hopeful, next) and table.are_alike(tile, next) {
-      prove order.tiles[..start.size] == start
-      prove next == tile by { unfold table.is_wanted(order.tiles) }
-      prove (start + [tile]).is_prefix_of(order.tiles)
-      unfold table.has_tried(start + [tile], 0, grids)
-    }
-  }
-
-  unfold table.has_tried(start, left, grids)
 }

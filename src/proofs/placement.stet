@@ -101,12 +101,6 @@ spec fn Trail.with_reach(self, reach: Squares) -> [Trail] {
   if reach == 0 { [] } else { [Trail { ..self, reach }] }
 }
 
-proof fn nothing_is_queued(stepper: Stepper) {
-  claim stepper.is_midway([], [], [])
-
-  unfold stepper.is_midway([], [], [])
-}
-
 proof fn reach_is_narrowed(
   stepper: Stepper,
   trail: Trail,
@@ -117,12 +111,6 @@ proof fn reach_is_narrowed(
   claim (any each in waiting + trail.with_reach(reach) { stepper.turns(each, each.reach, longer) })
     == (stepper.turns(trail, reach, longer)
       or any each in waiting { stepper.turns(each, each.reach, longer) })
-
-  prove stepper.turns(trail, reach, longer)
-      == (reach != 0 and stepper.turns(Trail { ..trail, reach }, reach, longer)) by {
-    unfold stepper.turns(trail, reach, longer)
-    unfold stepper.turns(Trail { ..trail, reach }, reach, longer)
-  }
 }
 
 proof fn trail_is_queued(
@@ -141,9 +129,6 @@ proof fn trail_is_queued(
 
   claim stepper.is_midway(own, [], waiting_after)
 
-  unfold stepper.is_midway(earlier, [], waiting)
-  unfold stepper.is_midway(own, [], waiting_after)
-  prove own == earlier + [trail]
   prove every longer: Trail {
     (any each in own { stepper.turns(each, each.reach & stepper.targets, longer) })
       == any each in waiting_after { stepper.turns(each, each.reach, longer) }
@@ -172,7 +157,6 @@ proof fn trail_steps(
   claim stepper.is_midway(own, stepped_after, waiting_after)
 
   shape.lowest_square(trail.reach)
-  prove waiting == [trail] + waiting[1..]
   prove every longer: Trail {
     (stepped.has(longer) or any each in waiting { stepper.turns(each, each.reach, longer) })
       == (stepped_after.has(longer)
@@ -180,15 +164,11 @@ proof fn trail_steps(
   } by {
     reach_is_narrowed(stepper, trail, others, waiting[1..], longer)
     prove stepper.turns(trail, trail.reach, longer)
-        == (stepper.turns(trail, others, longer)
-          or longer == stepper.step(trail, trail.reach.trailing_zeros())) by {
-      unfold stepper.turns(trail, trail.reach, longer)
-      unfold stepper.turns(trail, others, longer)
-    }
+      == (stepper.turns(trail, others, longer)
+        or longer == stepper.step(trail, trail.reach.trailing_zeros()))
   }
 
   unfold stepper.is_midway(own, stepped, waiting)
-  unfold stepper.is_midway(own, stepped_after, waiting_after)
 }
 
 spec fn Context.fits(self, board: Grid, needed: Placement) -> Bool {
@@ -236,8 +216,6 @@ spec fn Context.has_spellings(self, listed: [Listed], trails: [Trail], node: Int
 
 proof fn empty_placement_fits(fields: Fields, members: Family, board: Grid) {
   claim has_letters(fields, members, board, 0)
-
-  unfold has_letters(fields, members, board, 0)
 }
 
 proof fn word_is_listed(
@@ -267,18 +245,7 @@ proof fn word_is_listed(
     }
   } by {
     empty_placement_fits(context.fields, context.members, board)
-    prove longer[listed.size].placements == kept
-    unfold context.is_recorded(longer, board, node)
   }
-
-  prove every needed in kept {
-    context.fields.hold(needed) and context.is_spelling(needed, node)
-  } by {
-    unfold context.is_spelling(needed, node)
-  }
-
-  unfold context.has_listed(listed, found, word_ends)
-  unfold context.has_listed(longer, found + kept, ends)
 }
 
 // Says whether a trail goes on to a word by way of this square, in this member.
@@ -341,8 +308,6 @@ proof fn walk_starts(context: Context) {
   } by {
     rules.walk_follows_the_rules(context.words, case.board, case.target)
   }
-
-  unfold first_trail.is_sound(context, context.words.nodes[0])
 }
 
 proof fn other_letters_are_covered(
@@ -353,18 +318,6 @@ proof fn other_letters_are_covered(
 ) {
   claim every letter: Letter {
     grid.has_letter(node.next_letters(), letter) or context.covers(listed, trails, node, letter)
-  } by {
-    prove not node.has(letter)
-    prove every trail in trails {
-      every case: Case {
-        not trail.leads(context, node, case.board, case.square, case.target)
-          or case.board.letters.get(case.square) != letter
-      }
-    } by {
-      rules.only_allowed_steps_lead(context.words, case.board, node, trail.visited, case.target)
-    }
-
-    unfold context.covers(listed, trails, node, letter)
   }
 }
 
@@ -379,12 +332,6 @@ proof fn unreachable_letter_is_covered(
 ) {
   require stepper.is_for(context, letter), every trail in trails { trail.reach & ~reach == 0 }
   claim if stepper.targets & reach == 0 { context.covers(listed, trails, node, letter) } by {
-    prove every trail in trails {
-      every square in 0..max_squares {
-        not has_square(trail.reach, square) or not has_square(stepper.targets, square)
-      }
-    }
-
     unfold stepper.is_for(context, letter)
     unfold context.covers(listed, trails, node, letter)
   }
@@ -399,10 +346,6 @@ proof fn record_is_kept(
 ) {
   require listed.is_prefix_of(longer)
   claim if context.is_recorded(listed, board, target) { context.is_recorded(longer, board, target) }
-
-  unfold context.is_recorded(listed, board, target)
-  unfold context.is_recorded(longer, board, target)
-  prove every i, word in listed { longer[i] == word }
 }
 
 proof fn cover_is_kept(
@@ -420,12 +363,7 @@ proof fn cover_is_kept(
       if context.is_recorded(listed, case.board, case.target) {
         context.is_recorded(longer, case.board, case.target)
       }
-    } by {
-      record_is_kept(context, listed, longer, case.board, case.target)
     }
-
-    unfold context.covers(listed, trails, node, letter)
-    unfold context.covers(longer, trails, node, letter)
   }
 }
 
@@ -521,9 +459,6 @@ proof fn step_leads_on(
   prove every next in 0..max_squares {
     has_square(longer.reach, next)
       == (context.members.shape.touches(case.square, next) and not has_square(longer.visited, next))
-  } by {
-    unfold stepper.is_for(context, letter)
-    unfold context.members.shape.has_neighbors(stepper.neighbors)
   }
 
   rules.only_allowed_steps_lead(context.words, case.board, child, longer.visited, case.target)
@@ -556,7 +491,6 @@ proof fn step_is_sound(
     }
   } by {
     step_leads_on(context, stepper, trail, node, letter, Case { ..case, square })
-    sound_trail_scores(context, trail, node, Case { ..case, square })
   }
 
   prove every board: Grid {
@@ -569,20 +503,7 @@ proof fn step_is_sound(
       square,
       target: node.child(letter),
     })
-
-    sound_trail_scores(context, trail, node, Case { board, square, target: node.child(letter) })
   }
-
-  unfold longer.is_sound(context, child)
-  unfold context.is_spelling(longer.placement, node.child(letter))
-}
-
-proof fn sound_trail_scores(context: Context, trail: Trail, node: Node, case: Case) {
-  require trail.is_sound(context, node),
-    trail.leads(context, node, case.board, case.square, case.target)
-  claim scores_for(context.words, case.board, case.target)
-
-  unfold trail.is_sound(context, node)
 }
 
 proof fn longer_trails_are_sound(
@@ -603,7 +524,6 @@ proof fn longer_trails_are_sound(
     each.is_sound(context, child)
       and (not child.is_word() or context.is_spelling(each.placement, node.child(letter)))
   } by {
-    unfold stepper.is_midway(own, longer, [])
     prove every trail in own {
       if stepper.turns(trail, trail.reach & stepper.targets, each) {
         each.is_sound(context, child)
@@ -651,14 +571,9 @@ proof fn letter_is_covered(
       }
     }
   } by {
-    prove has_square(trail.reach & stepper.targets, case.square) by {
-      unfold stepper.is_for(context, letter)
-    }
-
     step_leads_on(context, stepper, trail, node, letter, case)
     stepped = stepper.step(trail, case.square)
     prove longer.has(stepped) by {
-      unfold stepper.is_midway(own, longer, [])
       unfold stepper.turns(trail, trail.reach & stepper.targets, stepped)
     }
 
@@ -674,8 +589,6 @@ proof fn letter_is_covered(
       })
     }
   }
-
-  unfold context.covers(listed, own, node, letter)
 }
 
 proof fn covered_trail_is_recorded(
@@ -689,9 +602,6 @@ proof fn covered_trail_is_recorded(
   require every letter: Letter { context.covers(listed, trails, node, letter) }
   require trails.has(trail), trail.leads(context, node, case.board, case.square, case.target)
   claim context.is_recorded(listed, case.board, case.target)
-
-  rules.only_allowed_steps_lead(context.words, case.board, node, trail.visited, case.target)
-  unfold context.covers(listed, trails, node, case.board.letters[case.square])
 }
 
 pub proof fn code_agrees(fields: Fields, members: Family, board: Grid, needed: Placement) {
@@ -701,7 +611,6 @@ pub proof fn code_agrees(fields: Fields, members: Family, board: Grid, needed: P
 
   code_has_letters(fields, members, board)
   fields_agree_one_by_one(fields, fields.code_of(members, board), needed)
-  unfold has_letters(fields, members, board, needed)
 }
 
 spec fn Context.has_all(self, listed: [Listed], found: Placements) -> Bool {
@@ -737,9 +646,7 @@ proof fn word_is_had(
     context.fits(board, needed) and context.is_spelling(needed, node)
   }
 
-  rules.only_words_score(context.words, board, node)
   rules.walk_follows_the_rules(context.words, board, node)
-  empty_placement_fits(context.fields, context.members, board)
   root = context.words.nodes[0]
   prove every square in 0..max_squares {
     if leads_to(context.words, board, root, 0, square, node) {
@@ -753,14 +660,10 @@ proof fn word_is_had(
     })
   }
 
-  unfold context.is_recorded(listed, board, node)
   unfold context.has_listed(listed, found.all, found.word_ends)
-  prove number >= 0
   if listed[number].placements.find_where(needed => context.fits(board, needed)) is some(at) {
     needed = found.all[start_of(found.word_ends, number) + at]
-    prove needed == listed[number].placements[at]
     code_agrees(context.fields, context.members, board, needed)
-    unfold found.has_word(context.fields.code_of(context.members, board), number)
   }
 }
 
@@ -774,7 +677,6 @@ proof fn member_is_covered(context: Context, listed: [Listed], found: Placements
   nodes = rules.scoring_nodes(context.words, board)
   numbers = range_list(0, found.word_ends.size)
   had = numbers.filter(word => found.has_word(code, word))
-  filter_is(numbers, word => found.has_word(code, word))
   prove every node in nodes {
     had.has(context.number_of(listed, board, node))
       and listed.get(context.number_of(listed, board, node))?.node == node
@@ -791,9 +693,7 @@ proof fn walk_ends(context: Context, listed: [Listed], found: Placements) {
 
   require context.has_all(listed, found)
 
-  claim found.is_tidy() by {
-    unfold context.has_listed(listed, found.all, found.word_ends)
-  }
+  claim found.is_tidy()
 
   claim found.cover(words, members)
   claim found.explain(words, members)
@@ -821,15 +721,7 @@ proof fn walk_ends(context: Context, listed: [Listed], found: Placements) {
         if context.fits(board, needed) and context.is_spelling(needed, node) {
           scores_for(words, rival, node)
         }
-      } by {
-        unfold context.is_spelling(needed, node)
       }
     }
-
-    unfold score_of(words, board)
-    unfold score_of(words, rival)
   }
-
-  unfold found.cover(words, members)
-  unfold found.explain(words, members)
 }

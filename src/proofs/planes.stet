@@ -36,10 +36,6 @@ spec fn orders_of(tiles: [Letter], end: Int) -> Int {
 proof fn first_is_lowest(tiles: [Letter], tile: Int, alike: u32) {
   require 0 <= tile < tiles.size <= max_tiles, are_alike(tiles, tiles[tile], alike)
   claim alike.trailing_zeros() == first_of(tiles, tiles[tile]) <= tile
-
-  prove has_square(alike, tile) and has_square(alike, first_of(tiles, tiles[tile]))
-
-  lowest_tile(alike, alike)
 }
 
 spec fn roles_of(tiles: [Letter], plane: Int, end: Int) -> [Int] {
@@ -61,9 +57,6 @@ proof fn roles_take_a_digit(tiles: [Letter], plane: Int, tile: Int) {
   claim digits >= 0 and plane / orders_of(tiles, tile + 1) == digits / choices_at(tiles, tile)
   claim roles_of(tiles, plane, tile + 1)
     == roles_of(tiles, plane, tile).swapped(tile, tile - digits % choices_at(tiles, tile))
-
-  stage.divisions_combine(plane, orders_of(tiles, tile), choices_at(tiles, tile))
-  unfold roles_of(tiles, plane, tile + 1)
 }
 
 proof fn later_digits_are_ignored(tiles: [Letter], plane: Int, end: Int, extra: Int) {
@@ -71,20 +64,10 @@ proof fn later_digits_are_ignored(tiles: [Letter], plane: Int, end: Int, extra: 
   decreases end
   claim roles_of(tiles, plane + orders_of(tiles, end) * extra, end) == roles_of(tiles, plane, end)
 
-  larger = plane + orders_of(tiles, end) * extra
-  scaling_keeps_order(orders_of(tiles, end), 0, extra)
   if end > 0 {
     (count, choices) = (orders_of(tiles, end - 1), choices_at(tiles, end - 1))
-    scaling_keeps_order(choices, 0, extra)
-    prove larger == plane + count * (choices * extra)
     later_digits_are_ignored(tiles, plane, end - 1, choices * extra)
     multiple_is_added(plane, count, choices * extra)
-    multiple_is_added(plane / count, choices, extra)
-    roles_take_a_digit(tiles, plane, end - 1)
-    roles_take_a_digit(tiles, larger, end - 1)
-  } else {
-    unfold roles_of(tiles, plane, end)
-    unfold roles_of(tiles, larger, end)
   }
 }
 
@@ -93,8 +76,6 @@ proof fn multiple_is_added(number: Int, divisor: Int, times: Int) {
   claim number / divisor >= 0
   claim (number + divisor * times) / divisor == number / divisor + times
     and (number + divisor * times) % divisor == number % divisor
-
-  division_is_unique(number + divisor * times, divisor, number / divisor + times, number % divisor)
 }
 
 // Says whether the roles reorder the tiles before `end`, each among those with its letter.
@@ -127,16 +108,11 @@ proof fn shuffle_has_a_plane(tiles: [Letter], roles: [Int], end: Int) {
   decreases end
   claim any plane in 0..orders_of(tiles, end) { roles_of(tiles, plane, end) == roles }
 
-  if end == 0 {
-    prove roles_of(tiles, 0, 0) == roles by { unfold roles_of(tiles, 0, 0) }
-  } else {
+  if end == 0 {} else {
     (tile, holder) = (end - 1, holder_of(roles, end - 1))
     role_is_held(tiles, roles, end, tile)
-    swap_is_shuffle(tiles, roles, end, tile, holder)
     fewer = roles.swapped(tile, holder)
-    prove fewer[tile] == tile and is_shuffle(tiles, fewer, tile)
     shuffle_has_a_plane(tiles, fewer, tile)
-    prove fewer.swapped(tile, holder) == roles and 0 <= tile - holder < choices_at(tiles, tile)
     if range_list(0, orders_of(tiles, tile))
           .first_where(plane => roles_of(tiles, plane, tile) == fewer)
         is some(plane) {
@@ -156,11 +132,8 @@ proof fn digit_is_added(tiles: [Letter], plane: Int, tile: Int, digit: Int) {
   claim roles_of(tiles, larger, tile + 1)
     == roles_of(tiles, plane, tile).swapped(tile, tile - digit)
 
-  scaling_keeps_order(digit, choices_at(tiles, tile), orders_of(tiles, tile))
   division_is_unique(larger, orders_of(tiles, tile), digit, plane)
-  division_is_unique(digit, choices_at(tiles, tile), 0, digit)
   later_digits_are_ignored(tiles, plane, tile, digit)
-  roles_take_a_digit(tiles, larger, tile)
 }
 
 proof fn group_is_unbroken(tiles: [Letter], tile: Int) {
@@ -198,25 +171,10 @@ proof fn one_more_is_cast(tiles: [Letter], word: [Letter], used: [Int], roles: [
   (tile, letter, role) = (used[end], word[end], role_at(tiles, word, end))
   prove not used[..end].has(tile) and tiles[tile] == letter
   prove role <= roles[tile]
-  group_is_unbroken(tiles, roles[tile])
-  prove tiles[role] == letter
   holder = holder_of(roles, role)
   role_is_held(tiles, roles, tiles.size, role)
-  prove tiles[holder] == letter and not used[..end].has(holder)
   swap_is_shuffle(tiles, roles, tiles.size, tile, holder)
-  next = roles.swapped(tile, holder)
   prove used[..end + 1] == used[..end] + [tile] and word[..end + 1] == word[..end] + [letter]
-  prove every position in 0..end + 1 { next.get(used[position]) == role_at(tiles, word, position) }
-  prove every other, own in tiles {
-    used[..end + 1].has(other)
-      == (next[other] < first_of(tiles, own) + word[..end + 1].count_of(own))
-  } by {
-    prove word[..end + 1].count_of(own) == word[..end].count_of(own) + Int(own == letter)
-    prove used[..end + 1].has(other) == (other == tile or used[..end].has(other))
-    prove other == holder or roles[other] != role
-  }
-
-  prove is_cast(tiles, word, used, Order { tiles: next }.tiles, end + 1)
 }
 
 proof fn word_is_cast(tiles: [Letter], word: [Letter], used: [Int], end: Int) {
@@ -257,12 +215,7 @@ proof fn groups_are_small(tiles: [Letter], tile: Int) {
   if choices_at(tiles, tile) > 4 {
     group_is_unbroken(tiles, tile)
     first = first_of(tiles, tiles[tile])
-    prove choices_at(tiles, first + 2) == 3
-      and choices_at(tiles, first + 3) == 4
-      and choices_at(tiles, first + 4) == 5
     prove orders_of(tiles, first + 3) >= 3
-    prove orders_of(tiles, first + 4) >= 12
-    prove orders_of(tiles, first + 5) >= 60
     orders_grow(tiles, first + 5, tiles.size)
   }
 }
@@ -343,21 +296,11 @@ proof fn words_are_joined(
       or (has_square(having[next - 1][b][part], bit) and has_square(having[next][a][part], bit))
     unfold joins(words[64 * part + bit], codes[a], codes[b])
   }
-
-  unfold are_joined(after, words, codes[a], codes[b])
 }
 
 proof fn joining_is_mutual(set: Block, words: [Coded; block_size], a: Int, b: Int) {
   require are_joined(set, words, a, b)
   claim are_joined(set, words, b, a)
-
-  prove every coded in words { joins(coded, a, b) == joins(coded, b, a) } by {
-    unfold joins(coded, a, b)
-    unfold joins(coded, b, a)
-  }
-
-  unfold are_joined(set, words, a, b)
-  unfold are_joined(set, words, b, a)
 }
 
 spec fn Arranger.is_refilled(self, earlier: Arranger) -> Bool {
@@ -440,7 +383,6 @@ proof fn plane_is_filled(
 
   claim are_filled(after, tiles, words, codes, plane_count, at + 1)
 
-  division_is_unique(at, plane_count, block, plane)
   prove every a in 0..tiles.size {
     is_filled(after[at * max_tiles + a], tiles, words, codes, block, plane, a)
   } by {
@@ -454,10 +396,5 @@ proof fn plane_is_filled(
     } by {
       unfold are_joined(pairs[role[a]][role[b]], padded, codes[role[a]], codes[role[b]])
     }
-
-    unfold is_filled(after[at * max_tiles + a], tiles, words, codes, block, plane, a)
   }
-
-  unfold are_filled(before, tiles, words, codes, plane_count, at)
-  unfold are_filled(after, tiles, words, codes, plane_count, at + 1)
 }

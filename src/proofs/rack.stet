@@ -22,21 +22,6 @@ spec fn picked(needs: [Need], positions: [u32]) -> [Need] {
   positions.map(position => needs.get(position) else 0)
 }
 
-proof fn lanes_are_combined(a: row.Lanes, b: row.Lanes, c: row.Lanes) {
-  claim every lane in 0..row.lane_count {
-    row.has_lane((a | b) & ~c, lane)
-      == ((row.has_lane(a, lane) or row.has_lane(b, lane)) and not row.has_lane(c, lane))
-  }
-}
-
-proof fn last_position_is_highest(positions: [u32], at: Int) {
-  require row.are_rising(positions), 0 <= at < positions.size - 1
-  decreases positions.size - at
-  claim positions[at] < positions[positions.size - 1]
-
-  if at < positions.size - 2 { last_position_is_highest(positions, at + 1) }
-}
-
 proof fn positions_pick_filter(
   needs: [Need],
   first: Int,
@@ -53,25 +38,13 @@ proof fn positions_pick_filter(
   decreases end
   claim picked(needs, positions) == needs[first..end].filter(is_kept)
 
-  if first == end {
-    prove positions.size == 0 by {
-      if positions.size > 0 { prove first <= positions[0] < end }
-    }
+  if first == end { return }
 
-    return
-  }
-
-  prove needs[first..end] == needs[first..end - 1] + [needs[end - 1]]
-  filter_join(needs[first..end - 1], [needs[end - 1]], is_kept)
   if is_kept(needs[end - 1]) {
     last = positions.size - 1
-    prove every at in 0..last { positions[at] < positions[last] } by {
-      last_position_is_highest(positions, at)
-    }
 
     prove positions[last] == end - 1
     positions_pick_filter(needs, first, end - 1, positions[..last], is_kept)
-    prove picked(needs, positions) == picked(needs, positions[..last]) + [needs[end - 1]]
   } else {
     positions_pick_filter(needs, first, end - 1, positions, is_kept)
   }
@@ -99,11 +72,7 @@ proof fn row_is_filtered(
   claim picked(needs, after) == needs[..end].filter(is_kept)
 
   more = after[before.size..]
-  prove every at in first..end { row.has_lane(kept, at - first) == is_kept(needs[at]) }
   positions_pick_filter(needs, first, end, more, is_kept)
-  prove after == before + more and needs[..end] == needs[..first] + needs[first..end]
-  filter_join(needs[..first], needs[first..end], is_kept)
-  prove picked(needs, after) == picked(needs, before) + picked(needs, more)
 }
 
 proof fn batch_is_added(context: Context, tile: Tile, needs: [Need], batch: [Need]) {
@@ -112,7 +81,6 @@ proof fn batch_is_added(context: Context, tile: Tile, needs: [Need], batch: [Nee
     == context.words_of(tile.finished(needs)) + context.words_of(tile.finished(batch))
 
   filter_join(needs, batch, need => tile.leaves_waiting(need))
-  filter_join(needs, batch, need => tile.finishes(need))
 }
 
 proof fn fitting_ranks_are_few(ranks: Int, tiles: [Int]) {
@@ -121,17 +89,9 @@ proof fn fitting_ranks_are_few(ranks: Int, tiles: [Int]) {
   claim ranks < power_of_32(tiles.size)
   claim ranks == 0 or tiles.has(ranks % 32)
 
-  if tiles.size > 0 { power_grows(tiles.size - 1) }
   if ranks > 0 {
     fitting_ranks_are_few(if ranks % 32 == tiles[0] { ranks / 32 } else { ranks }, tiles[1..])
   }
-}
-
-proof fn need_is_read(need: Need) {
-  spec shorter = (need & ~rank_bits) | ((need & rank_bits) >> 5)
-  claim need & 31 == (need & rank_bits) & 31 by bits
-  claim shorter & rank_bits == (need & rank_bits) >> 5
-    and shorter >> (5 * max_tiles) == need >> (5 * max_tiles) by bits
 }
 
 proof fn due_word_is_kept(context: Context, need: Need, board: Grid, tiles: [Int]) {
@@ -145,16 +105,8 @@ proof fn due_word_is_kept(context: Context, need: Need, board: Grid, tiles: [Int
     tile.leaves_waiting(need) and context.is_due(tile.after(need), board, tiles[1..])
   }
 
-  unfold context.is_due(need, board, tiles)
-  unfold context.is_due(tile.after(need), board, tiles[1..])
-  need_is_read(need)
   ranks = ranks_needed(need)
-  prove need & 31 == ranks % 32
-  if ranks % 32 != tiles[0] {
-    fitting_ranks_are_few(ranks, tiles[1..])
-  } else {
-    prove ranks_needed(tile.after(need)) == ranks / 32
-  }
+  if ranks % 32 != tiles[0] { fitting_ranks_are_few(ranks, tiles[1..]) }
 }
 
 proof fn due_words_are_kept(context: Context, needs: [Need], board: Grid, tiles: [Int]) {
@@ -210,23 +162,16 @@ proof fn tile_is_added(context: Context, rack: Rack, rank: Int, longer: Rack) {
 
   claim longer.is_sound(context) and longer.follows(context, rack, rank)
 
-  prove context.rank(longer.tiles[rack.size]) == rank
   prove longer.is_tidy(context) and longer.follows(context, rack, rank)
   prove every deal: Deal {
     if longer.holds(context, deal) {
       score_of(context.words, deal.board) <= longer.limit_for(context, deal)
     }
   } by {
-    prove deal.ranks.size == context.size by { unfold context.has(deal) }
-    prove score_of(context.words, deal.board) <= rack.limit_for(context, deal) by {
-      unfold rack.has_words(context)
-    }
+    prove score_of(context.words, deal.board) <= rack.limit_for(context, deal)
 
     due_words_are_kept(context, rack.needs, deal.board, deal.ranks[rack.size..])
-    prove deal.ranks[rack.size..][1..] == deal.ranks[longer.size..]
   }
-
-  unfold longer.has_words(context)
 }
 
 spec fn cell_of(need: Need, to_come: Int) -> Int {
@@ -252,14 +197,6 @@ spec fn is_among_fewer(cell: Int, first: Int, last: Int) -> Bool {
 
 spec fn count_fewer(needs: [Need], to_come: Int, first: Int, last: Int) -> Int {
   needs.count(need => is_among_fewer(cell_of(need, to_come), first, last))
-}
-
-proof fn need_is_counted(needs: [Need], to_come: Int, at: Int) {
-  require 0 <= at < needs.size
-  claim every cell in 0..32 * 32 {
-    count_in_cell(needs[..at + 1], to_come, cell)
-      == count_in_cell(needs[..at], to_come, cell) + Int(cell_of(needs[at], to_come) == cell)
-  }
 }
 
 proof fn fewer_are_added(needs: [Need], to_come: Int, first: Int, last: Int) {
@@ -290,15 +227,9 @@ proof fn open_word_has_cell(need: Need, tiles: [Int], last: Int) {
     or (second > first and cell == 32 * second + all_but_one)
     or is_among_fewer(cell, first, last)
 
-  unfold cell_of(need, tiles.size)
   ranks = ranks_needed(need)
-  fitting_ranks_are_few(ranks, tiles)
-  prove first <= ranks % 32 <= last
   rest = if ranks % 32 == first { ranks / 32 } else { ranks }
-  prove fits(rest, tiles[1..])
-  fitting_ranks_are_few(rest, tiles[1..])
   if tiles.size >= 2 {
-    power_grows(tiles.size - 2)
     if rest >= power_of_32(tiles.size - 2) and rest % 32 != second {
       fitting_ranks_are_few(rest, tiles[1..][1..])
     }
@@ -327,7 +258,6 @@ proof fn due_words_have_cells(
 
   if needs.last() is some(need) {
     due_words_have_cells(context, needs[..needs.size - 1], board, tiles, last)
-    unfold context.is_due(need, board, tiles)
     if is_open(need, tiles) { open_word_has_cell(need, tiles, last) }
   }
 }
@@ -344,9 +274,6 @@ proof fn other_ranks_are_empty(context: Context, rack: Rack, limit: Int) {
   require rack.is_tidy(context)
   claim every rank in 0..64 {
     rack.last_rank <= rank <= context.by_rank.size or rack.loses(context, rank, limit)
-  } by {
-    prove every deal: Deal { not rack.goes_on(context, rank, deal) } by { unfold context.has(deal) }
-    unfold rack.loses(context, rank, limit)
   }
 }
 
@@ -378,19 +305,9 @@ proof fn rank_loses(
   } by {
     tiles = deal.ranks[rack.size..]
     prove tiles.size == to_come
-        and are_ascending(tiles)
-        and every each in tiles { 1 <= each <= last } by {
-      unfold context.has(deal)
-    }
-
-    prove score_of(context.words, deal.board) <= rack.limit_for(context, deal) by {
-      unfold rack.has_words(context)
-    }
+      and are_ascending(tiles)
+      and every each in tiles { 1 <= each <= last }
 
     due_words_have_cells(context, rack.needs, deal.board, tiles, last)
-    prove counts[32 * rank + second_of(tiles)] + later_all[second_of(tiles)] <= most
-    prove count_spelled(deal.board, rack.made) <= rack.made.size
   }
-
-  unfold rack.loses(context, rank, limit)
 }

@@ -1,11 +1,6 @@
 // Why packing a row keeps just the wanted lanes, in order.
 part of row
 
-proof fn set_is_listed(lanes: Lanes) {
-  require lanes < 256
-  claim lists_set(lane_lists[lanes], lanes)
-}
-
 proof fn halves_are_listed(room: [u32], start: u32, kept: Lanes) {
   spec (low, high) = (lane_lists[kept & 255], lane_lists[kept >> 8])
   spec middle = (kept & 255).count_ones()
@@ -16,13 +11,10 @@ proof fn halves_are_listed(room: [u32], start: u32, kept: Lanes) {
 
   claim are_positions(room[..kept.count_ones()], start, kept)
 
-  set_is_listed(kept & 255)
-  set_is_listed(kept >> 8)
   lanes_are_halved(kept)
   prove every i in 0..middle { room[i] == start + low[i] } by { lane_is_added(start, low[i]) }
   prove every i in middle..kept.count_ones() { room[i] == start + 8 + high[i - middle] } by {
     lane_is_added(start, high[i - middle])
-    prove room[middle + (i - middle)] == start | 8 | u32(high[i - middle])
   }
 
   halves_join(room[..kept.count_ones()], start, low, high, kept & 255, kept >> 8, kept)
@@ -42,8 +34,6 @@ spec fn are_halves(low: Lanes, high: Lanes, kept: Lanes) -> Bool {
 proof fn lanes_are_halved(kept: Lanes) {
   claim kept.count_ones() == (kept & 255).count_ones() + (kept >> 8).count_ones() by bits
   claim are_halves(kept & 255, kept >> 8, kept)
-
-  prove (kept & 255).count_ones() <= 8 and (kept >> 8).count_ones() <= 8 by bits
 }
 
 proof fn halves_join(
@@ -67,9 +57,6 @@ proof fn halves_join(
 
   claim are_positions(positions, start, kept)
 
-  prove every i in 0..middle { positions[i] == start + low[i] }
-  prove every i in 0..high_lanes.count_ones() { positions[middle + i] == start + 8 + high[i] }
-  prove are_rising(positions)
   prove every position in positions { has_lane(kept, position - start) }
   prove every lane in 0..lane_count {
     not has_lane(kept, lane) or any position in positions { position == start + lane }
@@ -92,18 +79,14 @@ proof fn numbers_are_joined(low: u32, high: u32, count: Int, place: Int) {
 
   require 0 <= count <= 8, u64(low) >> (4 * count) == 0, 0 <= place < 8
 
-  claim place >= count or number_at(listed, place) == (low >> (4 * place)) & 15 by {
-    cases count, place
-  }
+  claim place >= count or number_at(listed, place) == (low >> (4 * place)) & 15
 
-  claim number_at(listed, count + place) == ((high >> (4 * place)) & 15) | 8 by {
-    cases count, place
-  }
+  claim number_at(listed, count + place) == ((high >> (4 * place)) & 15) | 8
 }
 
 proof fn number_is_read(listed: u64, place: Lane) {
   spec half = if place < 8 { u32(listed & 0xffff_ffff) } else { u32(listed >> 32) }
-  claim (half >> (4 * (place % 8))) & 15 == number_at(listed, place) by { cases place }
+  claim (half >> (4 * (place % 8))) & 15 == number_at(listed, place)
 }
 
 proof fn place_is_in_a_half(kept: Lanes, lane: Lane) {
@@ -180,8 +163,6 @@ proof fn first_lanes_are_filtered<T: Exact>(
   first_lanes_are_filtered(packed, items, kept, is_kept, end - 1)
   if end <= items.size {
     last = items[end - 1]
-    prove items[..end] == items[..end - 1] + [last]
-    filter_join(items[..end - 1], [last], is_kept)
     if is_kept(last) {
       prove packed[..place_of(kept, end)] == packed[..place_of(kept, end - 1)] + [last]
     }
@@ -202,9 +183,7 @@ pub proof fn packing_filters<T: Exact>(
   claim kept.count_ones() <= min(packed.size, items.size)
     and packed[..kept.count_ones()] == items.filter(is_kept)
 
-  one_more_lane(kept, 0)
   first_lanes_are_filtered(packed, items, kept, is_kept, lane_count)
-  prove items[..items.size] == items
 }
 
 pub proof fn lanes_are_shared(a: Lanes, b: Lanes) {

@@ -4,26 +4,17 @@ part of rules
 pub proof fn path_spells(board: Grid, path: [Int], word: [Letter]) {
   require traces(board, path, word)
   claim spells(board, word)
-
-  unfold spells(board, word)
-  prove traces(board, Path { squares: path }.squares, word)
 }
 
 pub proof fn word_scores(words: Trie, board: Grid, word: [Letter]) {
   require words.has(word), spells(board, word)
   claim scores_for(words, board, words.node_of(word))
-
-  unfold scores_for(words, board, words.node_of(word))
-  prove spells(board, Word { letters: word }.letters)
 }
 
 pub proof fn only_words_score(words: Trie, board: Grid, node: Int) {
   claim if scores_for(words, board, node) {
     0 < node < words.nodes.size and words.nodes[node].is_word()
   }
-
-  unfold scores_for(words, board, node)
-  trie.root_is_no_word(words)
 }
 
 // A list that has each scoring node once is as long as the score.
@@ -57,15 +48,10 @@ pub spec fn scoring_nodes(words: Trie, board: Grid) -> [Int] {
 pub proof fn score_is_in_range(words: Trie, board: Grid) {
   claim 0 <= score_of(words, board) <= words.word_count
 
-  unfold score_of(words, board)
   indexes = range_list(0, words.nodes.size)
   prove every node in indexes {
     if scores_for(words, board, node) { words.nodes[node].is_word() }
-  } by {
-    only_words_score(words, board, node)
   }
-
-  prove indexes.count(node => words.nodes[node].is_word()) == words.word_count
 }
 
 // Says whether a walk that has come to `node` by the `visited` squares can enter `square`, and
@@ -105,8 +91,6 @@ pub proof fn only_allowed_steps_lead(
         and node.has(board.letters[square])
         and not has_square(visited, square)
     }
-  } by {
-    unfold leads_to(words, board, node, visited, square, target)
   }
 }
 
@@ -130,7 +114,6 @@ pub proof fn walk_follows_the_rules(words: Trie, board: Grid, target: Int) {
       leads_to(words, board, words.nodes[0], 0, square, target)
     })
 
-  only_words_score(words, board, target)
   prove every square in 0..max_squares {
     if words.nodes[target].is_word() and leads_to(words, board, words.nodes[0], 0, square, target) {
       scores_for(words, board, target)
@@ -148,8 +131,6 @@ pub proof fn walk_follows_the_rules(words: Trie, board: Grid, target: Int) {
   } by {
     walk_finds_word(words, board, word.letters)
   }
-
-  unfold scores_for(words, board, target)
 }
 
 proof fn walk_finds_word(words: Trie, board: Grid, word: [Letter]) {
@@ -158,8 +139,6 @@ proof fn walk_finds_word(words: Trie, board: Grid, word: [Letter]) {
     leads_to(words, board, words.nodes[0], 0, square, words.node_of(word))
   }
 
-  trie.root_is_no_word(words)
-  unfold spells(board, word)
   prove every path: Path {
     if traces(board, path.squares, word) {
       leads_to(words, board, words.nodes[0], 0, path.squares[0], words.node_of(word))
@@ -210,11 +189,7 @@ proof fn walk_finds_only_words(
   child = node.child(board.letters[square])
   prove traces(board, longer, spelled) and words.node_of(spelled) == child
   prove squares_of(longer) == squares_of(path) | shape.only(square)
-  visiting_leaves_fewer(squares_of(path), square)
-  if child == target {
-    path_spells(board, longer, spelled)
-    word_scores(words, board, spelled)
-  }
+  if child == target { path_spells(board, longer, spelled) }
 
   prove every next in 0..max_squares {
     if board.shape.touches(square, next)
@@ -247,7 +222,6 @@ pub proof fn picks_are_made_from(letters: [Letter], squares: [Int], word: [Lette
 
   prove every letter: Letter { word.count_of(letter) <= letters.count_of(letter) } by {
     (used, holding) = (positions_of(word, letter), positions_of(letters, letter))
-    prove every i in used { holding.has(squares[i]) }
     pigeonhole(used, i => squares.get(i) else 0, holding)
   }
 }
@@ -266,7 +240,6 @@ pub proof fn word_is_made_from_grid(board: Grid, word: [Letter]) {
   require spells(board, word)
   claim word.size <= board.letters.size and is_made_from(word, board.letters)
 
-  unfold spells(board, word)
   prove every path: Path {
     if traces(board, path.squares, word) {
       word.size <= board.letters.size and is_made_from(word, board.letters)

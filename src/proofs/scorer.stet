@@ -44,12 +44,6 @@ proof fn table_grows(
   claim every square in 0..max_squares {
     has_square(table[set] | squares, square) == holds_one(letters, square, group, (1 << bit) + set)
   }
-
-  prove every n in 0..7 {
-    ((((1 << bit) + set) >> n) & 1 == 1) == (n == bit or (set >> n) & 1 == 1)
-  } by {
-    cases bit
-  }
 }
 
 spec fn SquareIndex.is_for(self, letters: [Letter]) -> Bool {
@@ -62,34 +56,6 @@ proof fn index_finds_letters(index: SquareIndex, letters: [Letter], node: Node) 
   claim every square in 0..max_squares {
     has_square(index.squares_with(node.next_letters()), square)
       == (square < letters.size and node.has(letters[square]))
-  } by {
-    unfold index.is_for(letters)
-    wanted = node.next_letters()
-    prove has_square(index.tables[0][wanted & 127], square)
-      == holds_one(letters, square, 0, wanted & 127)
-    prove has_square(index.tables[1][(wanted >> 7) & 127], square)
-      == holds_one(letters, square, 1, (wanted >> 7) & 127)
-    prove has_square(index.tables[2][(wanted >> 14) & 127], square)
-      == holds_one(letters, square, 2, (wanted >> 14) & 127)
-    prove has_square(index.tables[3][wanted >> 21], square)
-      == holds_one(letters, square, 3, wanted >> 21)
-    if square < letters.size { letter_is_in_one_group(node, letters[square]) }
-  }
-}
-
-proof fn letter_is_in_one_group(node: Node, letter: Letter) {
-  spec wanted = node.next_letters()
-  claim if letter < 7 { node.has(letter) == (((wanted & 127) >> letter) & 1 == 1) }
-  claim if 7 <= letter < 14 {
-    node.has(letter) == ((((wanted >> 7) & 127) >> (letter - 7)) & 1 == 1)
-  }
-
-  claim if 14 <= letter < 21 {
-    node.has(letter) == ((((wanted >> 14) & 127) >> (letter - 14)) & 1 == 1)
-  }
-
-  claim if 21 <= letter {
-    node.has(letter) == (((wanted >> 21) >> (letter - 21)) & 1 == 1)
   }
 }
 
@@ -122,14 +88,7 @@ proof fn word_is_listed(
     found_after.has(target) == (found.has(target) or (is_word and target == child))
   }
 
-  unfold is_listed(counted, found)
-  unfold is_listed(counted_after, found_after)
   prove (new_bit != 0) == (is_word and not has_square(counted[child / 64], child % 64))
-  prove has_square(counted[child / 64], child % 64) == found.has(u32(child))
-  prove every bit in 0..64 {
-    has_square(counted[child / 64] | new_bit, bit)
-      == (has_square(counted[child / 64], bit) or (is_word and bit == child % 64))
-  }
 }
 
 spec fn Walk.is_open(self, board: Grid) -> Bool {
@@ -191,31 +150,17 @@ proof fn walk_starts(
   claim is_under_way(words, board, walks[..Int(starts != 0)], [], found[..0])
 
   index_finds_letters(index, board.letters, words.nodes[0])
-  prove starts == 0 or walks[0].is_open(board) by { unfold walks[0].is_open(board) }
   prove every target in 0..words.nodes.size {
     scores_for(words, board, target)
       == (words.nodes[target].is_word() and starts != 0 and walks[0].reaches(words, board, target))
   } by {
     rules.walk_follows_the_rules(words, board, target)
-    rules.only_allowed_steps_lead(words, board, words.nodes[0], 0, target)
-    unfold walks[0].reaches(words, board, target)
   }
-
-  unfold is_listed(counted, found[..0])
-  unfold is_under_way(words, board, walks[..Int(starts != 0)], [], found[..0])
 }
 
 proof fn batch_is_taken(words: Trie, board: Grid, walks: [Walk], start: Int, found: [u32]) {
   require is_under_way(words, board, walks, [], found), 0 <= start <= walks.size
   claim is_under_way(words, board, walks[..start], walks[start..], found)
-
-  unfold is_under_way(words, board, walks, [], found)
-  unfold is_under_way(words, board, walks[..start], walks[start..], found)
-  prove every target in 0..words.nodes.size {
-    is_ahead(words, board, walks, target)
-      == (is_ahead(words, board, walks[..start], target)
-        or is_ahead(words, board, walks[start..], target))
-  }
 }
 
 spec fn Walk.next_square(self) -> Int { min(@untried.trailing_zeros(), max_squares - 1) }
@@ -267,34 +212,17 @@ proof fn walk_divides(
         or (stepped.untried != 0 and stepped.reaches(words, board, target)))
   } by {
     square = walk.next_square()
-    unfold leads_to(words, board, walk.node, walk.visited, square, target)
     rules.only_allowed_steps_lead(words, board, stepped.node, stepped.visited, target)
     prove leads_to(words, board, walk.node, walk.visited, square, target)
-        == (target == walk.child(board) or stepped.reaches(words, board, target)) by {
-      unfold stepped.reaches(words, board, target)
-    }
+      == (target == walk.child(board) or stepped.reaches(words, board, target))
 
     prove walk.reaches(words, board, target)
-        == (leads_to(words, board, walk.node, walk.visited, square, target)
-          or skipped.reaches(words, board, target)) by {
-      unfold walk.reaches(words, board, target)
-      unfold skipped.reaches(words, board, target)
-    }
-
-    unfold stepped.reaches(words, board, target)
-    unfold skipped.reaches(words, board, target)
+      == (leads_to(words, board, walk.node, walk.visited, square, target)
+        or skipped.reaches(words, board, target))
   }
 
-  unfold walk.is_open(board)
-  unfold board.shape.has_neighbors(neighbors)
   shape.lowest_square(walk.untried)
   index_finds_letters(index, board.letters, stepped.node)
-  prove every next in 0..max_squares {
-    has_square(stepped.untried, next)
-      == (board.shape.touches(walk.next_square(), next)
-        and not has_square(stepped.visited, next)
-        and stepped.node.has(board.letters[next]))
-  }
 }
 
 proof fn walk_steps(
@@ -325,10 +253,7 @@ proof fn walk_steps(
 
   claim is_under_way(words, board, waiting_after, batch[1..], found_after)
 
-  unfold is_under_way(words, board, waiting, batch, found)
-  unfold is_under_way(words, board, waiting_after, batch[1..], found_after)
   walk_divides(words, board, index, neighbors, batch[0])
-  prove batch == [batch[0]] + batch[1..]
   prove every target in 0..words.nodes.size {
     (is_ahead(words, board, waiting, target) or is_ahead(words, board, batch, target))
       == (target == child
@@ -336,11 +261,7 @@ proof fn walk_steps(
         or is_ahead(words, board, batch[1..], target))
   } by {
     ahead_of_both(words, board, [batch[0]], batch[1..], target)
-    ahead_of_both(words, board, waiting, skipped.if_open(), target)
-    ahead_of_both(words, board, waiting + skipped.if_open(), stepped.if_open(), target)
     ahead_of_one(words, board, batch[0], target)
-    ahead_of_one(words, board, skipped, target)
-    ahead_of_one(words, board, stepped, target)
   }
 
   prove every target in 0..words.nodes.size {
@@ -353,18 +274,11 @@ proof fn walk_steps(
 proof fn ahead_of_both(words: Trie, board: Grid, a: [Walk], b: [Walk], target: Int) {
   claim is_ahead(words, board, a + b, target)
     == (is_ahead(words, board, a, target) or is_ahead(words, board, b, target))
-
-  unfold is_ahead(words, board, a + b, target)
-  unfold is_ahead(words, board, a, target)
-  unfold is_ahead(words, board, b, target)
 }
 
 proof fn ahead_of_one(words: Trie, board: Grid, walk: Walk, target: Int) {
   claim is_ahead(words, board, [walk], target) == walk.reaches(words, board, target)
   claim not is_ahead(words, board, [], target)
-
-  unfold is_ahead(words, board, [walk], target)
-  unfold is_ahead(words, board, [], target)
 }
 
 proof fn walk_ends(words: Trie, board: Grid, counted: [u64], found: [u32]) {
@@ -372,11 +286,7 @@ proof fn walk_ends(words: Trie, board: Grid, counted: [u64], found: [u32]) {
   claim found.size == score_of(words, board)
   claim every at, bits in counted {
     bits == 0 or any node in found { node / 64 == at }
-  } by {
-    if bits != 0 { shape.lowest_square(bits) }
   }
 
-  unfold is_listed(counted, found)
-  unfold is_under_way(words, board, [], [], found)
   rules.score_is_size(words, board, found.map(node => Int(node)))
 }

@@ -5,15 +5,11 @@ proof fn whole_family_is_open(words: Trie, leaders: Leaderboard) {
   spec open = [leaders.family]
   claim are_accounted_for(words, leaders.family, leaders, open)
 
-  prove open[0] == leaders.family
   prove every board: Grid {
     if leaders.family.has(board) { have_puzzle(open, board) }
   } by {
     mirror.puzzle_has_itself(board)
-    unfold have_puzzle(open, board)
   }
-
-  unfold are_accounted_for(words, leaders.family, leaders, open)
 }
 
 proof fn leaders_are_best(words: Trie, leaders: Leaderboard) {
@@ -48,7 +44,6 @@ proof fn leaders_go_on(words: Trie, earlier: Leaderboard, later: Leaderboard, op
     are_accounted_for(words, later.family, later, open)
   }
 
-  unfold later.includes(earlier)
   prove every board: Grid {
     if earlier.settles(board, score_of(words, board)) {
       later.settles(board, score_of(words, board))
@@ -56,20 +51,6 @@ proof fn leaders_go_on(words: Trie, earlier: Leaderboard, later: Leaderboard, op
   } by {
     leaderboard.stays_settled(later, earlier, board, score_of(words, board))
   }
-
-  unfold are_accounted_for(words, earlier.family, earlier, open)
-  unfold are_accounted_for(words, later.family, later, open)
-}
-
-proof fn families_are_joined(a: [Family], b: [Family], board: Grid) {
-  claim have_puzzle(a + b, board) == (have_puzzle(a, board) or have_puzzle(b, board))
-
-  prove every i, each in a { (a + b)[i] == each }
-  prove every i, each in b { (a + b)[a.size + i] == each }
-
-  unfold have_puzzle(a, board)
-  unfold have_puzzle(b, board)
-  unfold have_puzzle(a + b, board)
 }
 
 proof fn image_is_accounted_for(
@@ -85,7 +66,6 @@ proof fn image_is_accounted_for(
     same_puzzle(board, image)
   claim leaders.settles(board, score_of(words, board)) or have_puzzle(open, board)
 
-  unfold are_accounted_for(words, members, leaders, open)
   mirror.images_score_alike(words, board, image)
   if leaders.settles(image, score_of(words, image)) {
     leaderboard.image_is_settled(leaders, board, image, score_of(words, image))
@@ -95,9 +75,6 @@ proof fn image_is_accounted_for(
     } by {
       mirror.puzzles_chain(board, image, other)
     }
-
-    unfold have_puzzle(open, image)
-    unfold have_puzzle(open, board)
   }
 }
 
@@ -122,21 +99,12 @@ proof fn family_is_done(
   claim later.includes(start) and later.family == earlier.family and later.places == earlier.places
 
   leaderboard.includes_chain(later, earlier, start)
-  leaders_go_on(words, earlier, later, before)
-  prove are_accounted_for(words, round[at], later, ended.unfinished) by {
-    unfold ended.loses_nothing(words, round[at], start)
-  }
 
-  prove before == open + [round[at]] + round[at + 1..]
   prove every board: Grid {
     if have_puzzle(before, board) {
       later.settles(board, score_of(words, board)) or have_puzzle(after, board)
     }
   } by {
-    families_are_joined(open + [round[at]], round[at + 1..], board)
-    families_are_joined(open, [round[at]], board)
-    families_are_joined(open + ended.unfinished, round[at + 1..], board)
-    families_are_joined(open, ended.unfinished, board)
     prove every image: Grid {
       if round[at].has(image) and same_puzzle(board, image) {
         later.settles(board, score_of(words, board)) or have_puzzle(ended.unfinished, board)
@@ -144,12 +112,7 @@ proof fn family_is_done(
     } by {
       image_is_accounted_for(words, round[at], later, ended.unfinished, board, image)
     }
-
-    unfold have_puzzle([round[at]], board)
   }
-
-  unfold are_accounted_for(words, later.family, later, before)
-  unfold are_accounted_for(words, later.family, later, after)
 }
 
 proof fn open_puzzles_are_not_lost(words: Trie, members: Family, start: Leaderboard) {
@@ -159,14 +122,6 @@ proof fn open_puzzles_are_not_lost(words: Trie, members: Family, start: Leaderbo
     } {
       outcome.loses_nothing(words, members, start)
     }
-  } by {
-    prove every later: Leaderboard {
-      are_accounted_for(words, members, later, outcome.unfinished)
-    } by {
-      unfold are_accounted_for(words, members, later, outcome.unfinished)
-    }
-
-    unfold outcome.loses_nothing(words, members, start)
   }
 }
 
@@ -179,19 +134,8 @@ proof fn words_are_too_few(words: Trie, members: Family, start: Leaderboard, out
   } by {
     prove every board: Grid { later.settles(board, score_of(words, board)) } by {
       rules.score_is_in_range(words, board)
-      leaderboard.loser_is_settled(start, board, score_of(words, board))
-      leaderboard.stays_settled(later, start, board, score_of(words, board))
     }
-
-    unfold are_accounted_for(words, members, later, outcome.unfinished)
   }
-
-  unfold outcome.loses_nothing(words, members, start)
-}
-
-proof fn one_letter_is_allowed(choices: grid.Letters, a: grid.Letter, b: grid.Letter) {
-  require choices.is_power_of_two(), grid.has_letter(choices, a), grid.has_letter(choices, b)
-  claim a == b
 }
 
 proof fn only_member_is_found(words: Trie, members: Family, start: Leaderboard, outcome: Outcome) {
@@ -206,21 +150,5 @@ proof fn only_member_is_found(words: Trie, members: Family, start: Leaderboard, 
 
   prove every board: Grid {
     if members.has(board) { board == found.grid }
-  } by {
-    prove every square, letter in board.letters { letter == found.grid.letters[square] } by {
-      one_letter_is_allowed(members.allowed[square], letter, found.grid.letters[square])
-    }
-
-    prove board.letters == found.grid.letters
   }
-
-  prove every later: Leaderboard {
-    if later.settles(found.grid, found.score) {
-      are_accounted_for(words, members, later, outcome.unfinished)
-    }
-  } by {
-    unfold are_accounted_for(words, members, later, outcome.unfinished)
-  }
-
-  unfold outcome.loses_nothing(words, members, start)
 }

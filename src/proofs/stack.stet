@@ -104,30 +104,18 @@ spec fn Stacks.cover(self, terms: StageTerms, fields: Fields, end: Int, last: Pl
 proof fn stacks_start(stacks: Stacks, terms: StageTerms, fields: Fields) {
   require stacks.depth == 0, stacks.is_clear(), stacks.sum == no_bounds
   claim stacks.cover(terms, fields, 0, 0) and fields.tops_of(0) == 0
-
-  prove every lane: Lane { stacks.at(lane).covers(terms, fields, 0, 0, lane) } by {
-    unfold stacks.at(lane).covers(terms, fields, 0, 0, lane)
-  }
-
-  unfold stacks.cover(terms, fields, 0, 0)
 }
 
 proof fn stacks_end(stacks: Stacks, terms: StageTerms, fields: Fields, last: Placement) {
   require stacks.depth == 0, stacks.cover(terms, fields, terms.size, last)
   claim every lane: Lane {
     every code: Placement { terms.total(fields, lane, code) <= stacks.sum[lane] }
-  } by {
-    unfold stacks.cover(terms, fields, terms.size, last)
-    unfold stacks.at(lane).covers(terms, fields, terms.size, last, lane)
   }
 }
 
 proof fn heft_grows(weights: [i32], end: Int, later: Int) {
   require 0 <= end <= later <= weights.size
   claim 0 <= heft(weights[..end]) <= heft(weights[..later])
-
-  prove weights[..later] == weights[..end] + weights[end..later]
-  prove heft(weights[end..later]) >= 0
 }
 
 proof fn stack_is_light(
@@ -145,32 +133,13 @@ proof fn stack_is_light(
       <= max_weight
   }
 
-  unfold stack.covers(terms, fields, end, last, lane)
-  heft_grows(terms.weights, end, terms.size)
   prove stack.best.sum() >= 0 and stack.outer.sum(each => each.abs()) >= 0
-  if stack.outer.size > 0 {
-    top = stack.outer.size - 1
-    prove stack.best[..top].sum() >= 0 and stack.outer[..top].sum(each => each.abs()) >= 0
-  }
 }
 
 spec fn Stack.closed(self) -> Stack {
   if @outer.size == 0 or @best.size != @outer.size { return self }
   top = @outer.size - 1
   Stack { outer: @outer[..top], best: @best[..top], sum: @outer[top] + max(@best[top], @sum) }
-}
-
-proof fn closing_keeps_credit(stack: Stack, count: Int, has_gone: Bool) {
-  require stack.is_tidy(), stack.outer.size > 0, count >= 0
-  claim stack.credit(count, has_gone) <= stack.closed().credit(count, has_gone)
-
-  top = stack.outer.size - 1
-  prove stack.outer.sum() == stack.outer[..top].sum() + stack.outer[top]
-  if count < top {
-    prove stack.outer[..top][..count + 1] == stack.outer[..count + 1]
-  }
-
-  if count == top { prove stack.outer[..count + 1] == stack.outer }
 }
 
 proof fn stack_closes(
@@ -184,16 +153,10 @@ proof fn stack_closes(
   require stack.outer.size > 0, stack.covers(terms, fields, end, last, lane)
   claim stack.closed().covers(terms, fields, end, last, lane)
 
-  unfold stack.covers(terms, fields, end, last, lane)
-  prove stack.closed().heft() <= stack.heft()
   prove every code: Placement {
     terms.total_before(end, fields, lane, code)
       <= stack.closed().credit(matched(fields, code, last), has_gone_by(fields, code, last))
-  } by {
-    closing_keeps_credit(stack, matched(fields, code, last), has_gone_by(fields, code, last))
   }
-
-  unfold stack.closed().covers(terms, fields, end, last, lane)
 }
 
 proof fn stacks_close(
@@ -219,16 +182,10 @@ proof fn stacks_close(
 
   claim after.cover(terms, fields, end, last)
 
-  unfold before.cover(terms, fields, end, last)
   prove every lane: Lane { after.at(lane).covers(terms, fields, end, last, lane) } by {
     stack_is_light(before.at(lane), terms, fields, end, last, lane)
     stack_closes(before.at(lane), terms, fields, end, last, lane)
-    prove after.at(lane).outer == before.at(lane).outer[..top]
-      and after.at(lane).best == before.at(lane).best[..top]
-    prove after.at(lane) == before.at(lane).closed()
   }
-
-  unfold after.cover(terms, fields, end, last)
 }
 
 proof fn fewer_bits(some_bits: u64, all: u64) {
@@ -297,16 +254,12 @@ proof fn stack_adds(stack: Stack, terms: StageTerms, fields: Fields, index: Int,
   claim more.covers(terms, fields, index + 1, rest, lane)
 
   unfold stack.covers(terms, fields, index, rest, lane)
-  prove heft(terms.weights[..index + 1])
-    == heft(terms.weights[..index]) + Int(terms.weights[index]).abs()
   prove every code: Placement {
     terms.total_before(index + 1, fields, lane, code)
       <= more.credit(matched(fields, code, rest), has_gone_by(fields, code, rest))
   } by {
     member_matches_all(fields, code, rest)
   }
-
-  unfold more.covers(terms, fields, index + 1, rest, lane)
 }
 
 proof fn stacks_add(before: Stacks, after: Stacks, terms: StageTerms, fields: Fields, index: Int) {
@@ -335,10 +288,7 @@ proof fn stacks_add(before: Stacks, after: Stacks, terms: StageTerms, fields: Fi
     }
 
     stack_is_light(more, terms, fields, index + 1, rest, lane)
-    prove after.at(lane) == more
   }
-
-  unfold after.cover(terms, fields, index + 1, rest)
 }
 
 // Two terms' ways part at the field with this top bit.
@@ -478,8 +428,6 @@ proof fn member_meets_term(
   }
 
   wrong = fields.tops_of(wrong_bits(fields, code, needed))
-  unfold matched(fields, code, needed)
-  unfold has_gone_by(fields, code, needed)
   wrong_above(fields, code, needed, high)
   wrong_in_field(fields, code, needed, parting, bits)
   wrong_bits_are_used(fields, code, needed)
@@ -551,11 +499,7 @@ proof fn match_is_counted(parting: u64, used: u64, wrong: u64, mask: u64) {
   claim if wrong & high == 0 and wrong & parting != 0 { count == shared }
 
   match_is_placed(parting, used, wrong, mask)
-  if wrong & high != 0 {
-    fewer_bits(used & ~mask, used & high)
-  } else {
-    fewer_bits(used & high, used & ~mask)
-  }
+  if wrong & high != 0 { fewer_bits(used & ~mask, used & high) }
 }
 
 // A member either leaves both terms' ways at the same choice, before they part, or follows both
@@ -598,8 +542,6 @@ proof fn member_meets_both(
       next_wrong,
       smear(next_wrong),
     )
-    unfold matched(fields, code, last)
-    unfold matched(fields, code, rest)
   }
 }
 
@@ -650,14 +592,6 @@ proof fn turning_keeps_credit(
   prove turned.outer == kept + zeros(extra)
     and turned.outer.sum() == kept.sum()
     and turned.is_tidy()
-  if before < shared {
-    prove turned.outer[..after + 1] == stack.outer[..before + 1]
-  } else if after < turned.outer.size {
-    prove turned.outer[..after + 1] == kept + zeros(after - shared)
-    prove turned.outer[..after + 1].sum() == kept.sum()
-  }
-
-  prove stack.outer[..stack.outer.size] == stack.outer
 }
 
 proof fn stack_turns(
@@ -699,16 +633,12 @@ proof fn stack_turns(
       has_gone_by(fields, code, rest),
     )
   }
-
-  unfold turned.covers(terms, fields, end, rest, lane)
 }
 
 proof fn turning_adds_no_heft(stack: Stack, is_sibling: Bool, extra: Int) {
   require stack.is_tidy()
   claim stack.turned(is_sibling, extra).is_tidy()
     and stack.turned(is_sibling, extra).heft() <= stack.heft()
-
-  prove zeros(extra).sum() == 0 and zeros(extra).sum(each => each.abs()) == 0
 }
 
 proof fn stacks_turn(
@@ -745,13 +675,10 @@ proof fn stacks_turn(
   ways_part(fields, last, rest, parting)
   count_is_split(last_used, parting)
   count_is_split(used, parting)
-  unfold before.cover(terms, fields, index, last)
   prove every lane: Lane { after.at(lane).covers(terms, fields, index, rest, lane) } by {
     stack_turns(before.at(lane), terms, fields, index, last, rest, parting, extra, lane)
     turned = before.at(lane).turned(is_sibling, extra)
     prove after.at(lane).outer == turned.outer
     prove after.at(lane).best == turned.best
   }
-
-  unfold after.cover(terms, fields, index, rest)
 }

@@ -42,26 +42,9 @@ pub spec fn steps_alone(
   }
 }
 
-proof fn one_lane_at_first(members: Family) {
-  claim count_lanes([], 1, members)
-
-  prove every board: Grid { gives([], 0, board) }
-
-  unfold count_lanes([], 1, members)
-}
-
-proof fn letters_are_few(choices: family.Choices) {
-  claim 1 <= (choices & grid.all_letters).count_ones() <= grid.alphabet_size by bits
-}
-
 pub proof fn divisions_combine(number: Int, a: Int, b: Int) {
   require number >= 0, a > 0, b > 0
   claim number / (b * a) == number / a / b
-
-  (quotient, rest) = (number / a / b, number / a % b)
-  prove number == quotient * (b * a) + (rest * a + number % a)
-  scaling_keeps_order(rest, b, a)
-  division_is_unique(number, b * a, quotient, rest * a + number % a)
 }
 
 spec fn is_longer(before: [Digit], digits: [Digit]) -> Bool {
@@ -89,19 +72,11 @@ proof fn lane_is_divided(
   require is_longer(before, digits), 0 <= lane < lane_count, 0 <= position < size
 
   claim 0 <= longer < lane_count * size
-  claim digits[before.size].position(longer) == position by {
-    unfold digits[before.size].position(longer)
-  }
+  claim digits[before.size].position(longer) == position
 
   claim every i, digit in before { digits[i].position(longer) == digit.position(lane) } by {
-    unfold digits[i].position(longer)
-    unfold digit.position(lane)
     divisions_combine(longer, size, digit.stride)
-    scaling_keeps_order(0, digit.stride, size)
   }
-
-  scaling_keeps_order(lane, lane_count, size)
-  division_is_unique(longer, size, lane, position)
 }
 
 proof fn step_stays_alone(
@@ -127,15 +102,9 @@ proof fn step_stays_alone(
     lane_is_divided(before, lane_count, digits, high, position)
     prove digits[at].lane_with(lane, position) == high * size + position
   } else {
-    unfold steps_alone(before, lane_count, high, at, position)
     next = before[at].lane_with(high, position)
     lane_is_divided(before, lane_count, digits, next, low)
-    prove digits[at].position(lane) == before[at].position(high)
-      and digits[at].stride == before[at].stride * size
-    prove digits[at].lane_with(lane, position) == next * size + low
   }
-
-  unfold steps_alone(digits, lane_count * size, lane, at, position)
 }
 
 proof fn member_keeps_a_lane(
@@ -154,9 +123,7 @@ proof fn member_keeps_a_lane(
   claim any longer in 0..lane_count * added.letters.size { gives(digits, longer, board) }
 
   position = grid.position_of(members.allowed[added.square], board.letters[added.square])
-  prove added.letters.get(position) == board.letters[added.square]
   lane_is_divided(before, lane_count, digits, lane, position)
-  prove gives(digits, lane * added.letters.size + position, board)
 }
 
 proof fn digit_is_added(before: [Digit], lane_count: Int, digits: [Digit], members: Family) {
@@ -172,8 +139,6 @@ proof fn digit_is_added(before: [Digit], lane_count: Int, digits: [Digit], membe
 
   claim count_lanes(digits, lane_count * size, members)
 
-  unfold count_lanes(before, lane_count, members)
-  prove is_longer(before, digits)
   prove every board: Grid {
     every lane in 0..lane_count {
       if members.has(board) and gives(before, lane, board) {
@@ -191,15 +156,8 @@ proof fn digit_is_added(before: [Digit], lane_count: Int, digits: [Digit], membe
       }
     }
   } by {
-    prove 0 <= lane / size < lane_count
     step_stays_alone(before, lane_count, digits, lane, i, position)
   }
-
-  prove every i, digit in before { digits[i].stride > 0 } by {
-    scaling_keeps_order(0, digit.stride, size)
-  }
-
-  unfold count_lanes(digits, lane_count * size, members)
 }
 
 // Says whether a lane has the letters that a placement needs in the first `count` fields.
@@ -231,13 +189,6 @@ spec fn is_table(
   }
 }
 
-proof fn table_starts(fields: Fields, digits: [Digit], lane_count: Int) {
-  require lane_count <= max_lanes
-  claim is_table([every_lane], fields, digits, 0, lane_count)
-
-  unfold is_table([every_lane], fields, digits, 0, lane_count)
-}
-
 proof fn table_widens(
   agreeing: [Lanes],
   fields: Fields,
@@ -255,10 +206,7 @@ proof fn table_widens(
   unfold is_table(agreeing, fields, digits, at, lane_count)
   prove every needed in 0..agreeing.size { field.value_in(u64(needed)) == 0 } by {
     placement.number_has_parts(field.start, field.end, 0, needed)
-    placement.value_is_shifted(field.start, field.end, u64(needed))
   }
-
-  unfold is_table(agreeing, fields, digits, at + 1, lane_count)
 }
 
 proof fn table_grows(
@@ -284,7 +232,6 @@ proof fn table_grows(
   claim lower < agreeing.size
   claim is_table(agreeing + [agreeing[lower] & with_letter], fields, digits, at + 1, lane_count)
 
-  scaling_keeps_order(0, value, 1 << field.start)
   placement.number_has_parts(field.start, field.end, value, lower)
   placement.number_has_parts(field.start, field.end, 0, lower)
   needed = u64(agreeing.size)
@@ -302,9 +249,6 @@ proof fn table_grows(
     lane_agrees(fields, digits, at + 1, lane, needed)
       == (lane_agrees(fields, digits, at + 1, lane, u64(lower)) and has_square(with_letter, lane))
   }
-
-  unfold is_table(agreeing, fields, digits, at + 1, lane_count)
-  unfold is_table(agreeing + [agreeing[lower] & with_letter], fields, digits, at + 1, lane_count)
 }
 
 pub proof fn later_fields_suit(used: Stage) {
@@ -397,25 +341,6 @@ proof fn totals_are_split(
       terms.lanes[end - 1],
       terms.rests[end - 1],
     )
-    term.term_is_added(
-      used.fields,
-      placements[..end],
-      weights[..end],
-      placements[..end - 1],
-      weights[..end - 1],
-    )
-  }
-}
-
-proof fn shift_keeps_order(a: u64, b: u64, shift: Int) {
-  require a <= b, 0 <= shift < 64
-  decreases shift
-  claim a >> shift <= b >> shift
-
-  if shift > 0 {
-    shift_keeps_order(a, b, shift - 1)
-    placement.shifts_once_more(a, shift)
-    placement.shifts_once_more(b, shift)
   }
 }
 
@@ -429,11 +354,8 @@ proof fn terms_are_split(used: Stage, terms: StageTerms, placements: [Placement]
     placement.values_move_down(used.later, used.fields, used.digits.size, placements[i])
   }
 
-  prove every i in 1..terms.size { terms.rests[i - 1] <= terms.rests[i] } by {
-    shift_keeps_order(placements[i - 1], placements[i], used.bit_count)
-  }
+  prove every i in 1..terms.size { terms.rests[i - 1] <= terms.rests[i] }
 
-  prove placements[..terms.size] == placements and weights[..terms.size] == weights
   prove every lane: Lane {
     every board: Grid {
       if used.has(lane, board) {
@@ -448,8 +370,6 @@ proof fn terms_are_split(used: Stage, terms: StageTerms, placements: [Placement]
   } by {
     totals_are_split(used, terms, placements, weights, lane, board, terms.size)
   }
-
-  unfold used.has_split(terms, placements, weights)
 }
 
 pub proof fn alike_lanes_add_up_alike(
@@ -463,13 +383,8 @@ pub proof fn alike_lanes_add_up_alike(
   require terms.suit(later), terms.treat_alike(lanes), has_square(lanes, a), has_square(lanes, b)
   claim terms.total(later, a, code) == terms.total(later, b, code)
 
-  unfold terms.treat_alike(lanes)
   prove every i in 0..terms.size {
     has_square(terms.lanes[i], a) == has_square(terms.lanes[i], b)
-  }
-
-  prove every end in 0..terms.size + 1 {
-    terms.total_before(end, later, a, code) == terms.total_before(end, later, b, code)
   }
 }
 
@@ -482,43 +397,6 @@ spec fn are_picked(picks: [u32], sets: [Lanes], bit: Lanes, end: Int) -> Bool {
     and every i in 0..end {
       sets[i] & bit == 0 or any position in picks { position == i }
     }
-}
-
-proof fn nothing_is_picked(sets: [Lanes], bit: Lanes) {
-  claim are_picked([], sets, bit, 0)
-
-  unfold are_picked([], sets, bit, 0)
-}
-
-proof fn row_is_picked(
-  picks: [u32],
-  more: [u32],
-  sets: [Lanes],
-  bit: Lanes,
-  first: Int,
-  kept: row.Lanes,
-) {
-  require are_picked(picks, sets, bit, first),
-    row.are_positions(more, first, kept),
-    0 <= first <= sets.size - row.lane_count
-  require every lane in 0..row.lane_count {
-    row.has_lane(kept, lane) == (sets[first + lane] & bit != 0)
-  }
-
-  claim are_picked(picks + more, sets, bit, first + row.lane_count)
-
-  unfold are_picked(picks, sets, bit, first)
-  prove every i in first..first + row.lane_count {
-    sets[i] & bit == 0 or any position in more { position == i }
-  } by {
-    prove row.has_lane(kept, i - first) == (sets[i] & bit != 0)
-  }
-
-  prove every i in 0..first + row.lane_count {
-    sets[i] & bit == 0 or any position in picks + more { position == i }
-  }
-
-  unfold are_picked(picks + more, sets, bit, first + row.lane_count)
 }
 
 // The terms of one lane, which are being narrowed.
@@ -557,12 +435,6 @@ spec fn Source.gives(self, end: Int, made: Narrowed) -> Bool {
     }
 }
 
-proof fn narrowing_starts(source: Source) {
-  claim source.gives(0, Narrowed { placements: [], weights: [], last: 0, weight: 0 })
-
-  unfold source.gives(0, Narrowed { placements: [], weights: [], last: 0, weight: 0 })
-}
-
 // Returns the position after the first `count` picks.
 spec fn reached(picks: [u32], count: Int) -> Int {
   picks.get(count - 1).map(last => Int(last) + 1) else 0
@@ -595,23 +467,7 @@ proof fn gaps_are_skipped(source: Source, start: Int, picks: [u32]) {
     }
   }
 
-  claim source.skips(start + reached(picks, picks.size), start + batch_size) by {
-    prove every j in 0..picks.size { picks[j] < reached(picks, picks.size) } by {
-      picks_rise(picks, j, picks.size - 1)
-    }
-  }
-
-  sets = source.terms.lanes[start..end]
-  unfold are_picked(picks, sets, u64(1) << source.lane, end - start)
-  prove every i in start..end {
-    has_square(source.terms.lanes[i], source.lane)
-      == (sets[i - start] & (u64(1) << source.lane) != 0)
-  }
-
-  prove every i in start..end {
-    not has_square(source.terms.lanes[i], source.lane)
-      or any position in picks { position == i - start }
-  }
+  claim source.skips(start + reached(picks, picks.size), start + batch_size)
 }
 
 proof fn skipping_adds_nothing(source: Source, start: Int, end: Int, code: Placement) {
@@ -649,14 +505,8 @@ proof fn term_is_taken(source: Source, seen: Int, index: Int, was: Narrowed, now
 
   claim source.gives(index + 1, now)
 
-  unfold source.gives(seen, was)
   if seen > 0 { rests_rise(terms, fields, seen - 1, index) }
   heft_grows(terms.weights, seen, index)
-  prove heft(terms.weights[..index + 1])
-    == heft(terms.weights[..index]) + Int(terms.weights[index]).abs()
-  if is_new and was.weight != 0 {
-    term.term_is_added(fields, now.placements, now.weights, was.placements, was.weights)
-  }
 
   prove every code: Placement {
     terms.total_before(index + 1, fields, source.lane, code)
@@ -665,9 +515,6 @@ proof fn term_is_taken(source: Source, seen: Int, index: Int, was: Narrowed, now
   } by {
     skipping_adds_nothing(source, seen, index, code)
   }
-
-  prove term.are_tidy(fields, now.placements + [now.last])
-  unfold source.gives(index + 1, now)
 }
 
 proof fn narrowing_ends(
@@ -693,9 +540,5 @@ proof fn narrowing_ends(
     skipping_adds_nothing(source, seen, terms.size, code)
   }
 
-  unfold source.gives(seen, made)
   heft_grows(terms.weights, seen, terms.size)
-  if made.weight != 0 {
-    term.term_is_added(fields, placements, weights, made.placements, made.weights)
-  }
 }

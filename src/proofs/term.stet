@@ -27,20 +27,6 @@ proof fn fields_leave_a_bit(fields: Fields) {
   claim leave_a_bit(fields)
 
   placement.width_finds_highest(fields.top_bits)
-  prove fields.top_bits >> max_field_bits == 0
-  prove fields.other_bits >> max_field_bits == 0
-}
-
-proof fn word_has_placements(found: Placements, word: Int) {
-  spec (start, end) = (placement.start_of(found.word_ends, word), found.word_ends[word])
-
-  require found.is_tidy(), 0 <= word < found.word_ends.size
-
-  claim every code: Placement {
-    if found.has_word(code, word) { has_any(found.fields, found.all[start..end], code) }
-  } by {
-    unfold found.has_word(code, word)
-  }
 }
 
 proof fn order_is_ignored(fields: Fields, sorted: [u64], signed: [u64]) {
@@ -90,17 +76,6 @@ spec fn is_close(
     and (other_mask & (fields.top_bits & ~mask)).count_ones() <= 1
 }
 
-proof fn lanes_are_shifted(close: u64, these: row.Lanes, count: Int, first: Int) {
-  require first == 0 or first == 16, first < count <= max_compared
-  claim every i in 0..64 {
-    if shape.has_square(close | (u64(these & row.first_lanes(count - first)) << first), i) {
-      shape.has_square(close, i) or (i < count and row.has_lane(these, i - first))
-    }
-  } by {
-    cases first == 0
-  }
-}
-
 // These terms only use the `taken` fields, and they stand for the placement.
 spec fn is_product(
   fields: Fields,
@@ -134,7 +109,6 @@ proof fn product_starts(fields: Fields, seen: [Placement], needed: Placement) {
   mask = fields.bits_of(needed)
   covered_bits(fields.top_bits | fields.other_bits, needed, mask)
   prove (needed <<% 1) >> 1 == needed and (needed <<% 1) & 1 == 0
-  unfold is_product(fields, seen, needed, mask, [needed <<% 1])
 }
 
 proof fn covered_bits(all: u64, needed: Placement, mask: u64) {
@@ -156,13 +130,10 @@ proof fn blocker_completes(fields: Fields, needed: Placement, other: Placement, 
 
   (top, rest) = (fields.top_bits, fields.other_bits)
   placement.mask_is_whole(top, rest, needed)
-  placement.mask_is_whole(top, rest, other)
   covered_bits(top | rest, other, other_mask)
   outside_is_whole(rest, mask)
   placement.mask_keeps_fields(top, rest, ~mask, other)
-  unfold fields.agree(code, needed)
   unfold fields.agree(code, other & ~mask)
-  unfold fields.agree(code, other)
   parts_agree(code, needed, mask, other, other_mask)
 }
 
@@ -200,9 +171,6 @@ proof fn product_is_canceled(
   } by {
     blocker_completes(fields, needed, other, code)
   }
-
-  unfold is_product(fields, seen, needed, taken, terms)
-  unfold is_product(fields, seen, needed, taken, [])
 }
 
 proof fn one_field_is_free(top: u64, other_bits: u64, mask: u64, other_mask: u64, taken: u64) {
@@ -213,10 +181,6 @@ proof fn one_field_is_free(top: u64, other_bits: u64, mask: u64, other_mask: u64
     (other_mask & (top & ~mask)).count_ones() <= 1
   claim other_mask & ~mask & taken == 0
 
-  (free, used) = (other_mask & ~taken, other_mask & ~mask & taken)
-  parts_are_whole(other_bits, mask, other_mask, taken)
-  whole_field_has_top(top, other_bits, free)
-  whole_field_has_top(top, other_bits, used)
   one_top_is_in_one_part(top, mask, other_mask, taken)
 }
 
@@ -225,11 +189,6 @@ proof fn parts_are_whole(other_bits: u64, mask: u64, other_mask: u64, taken: u64
   claim is_whole(other_bits, other_mask & ~taken) by bits
   claim is_whole(other_bits, other_mask & ~mask & taken) by bits
   claim is_whole(other_bits, taken | other_mask) by bits
-}
-
-proof fn whole_field_has_top(top: u64, other_bits: u64, mask: u64) {
-  require is_whole(other_bits, mask), mask & ~(top | other_bits) == 0
-  claim mask == 0 or mask & top != 0 by bits
 }
 
 proof fn one_top_is_in_one_part(top: u64, mask: u64, other_mask: u64, taken: u64) {
@@ -355,8 +314,6 @@ proof fn product_grows(
       blocker_completes(fields, needed, other, code)
     }
   }
-
-  unfold is_product(fields, seen, needed, taken | other_mask, more)
 }
 
 proof fn product_is_added(
@@ -373,6 +330,4 @@ proof fn product_is_added(
     value_of(fields, before + terms, code) - Int(has_any(fields, seen + [needed], code))
       >= value_of(fields, before, code) - Int(has_any(fields, seen, code))
   }
-
-  unfold is_product(fields, seen, needed, taken, terms)
 }

@@ -8,9 +8,6 @@ proof fn children_are_in_order(node: Node, a: Letter, b: Letter) {
 
   prove (node.bits & ((u32(1) << a) - 1)).count_ones()
     < (node.bits & all_letters).count_ones() by bits
-  prove if a < b {
-    (node.bits & ((u32(1) << a) - 1)).count_ones() < (node.bits & ((u32(1) << b) - 1)).count_ones()
-  } by bits
 }
 
 proof fn parents_are_in_order(nodes: [Node], a: Int, b: Int) {
@@ -30,15 +27,10 @@ pub proof fn child_exists(words: Trie, index: Int, letter: Letter) {
 
   unfold is_tree(words.nodes)
   children_are_in_order(words.nodes[index], letter, letter)
-  parents_are_in_order(words.nodes, 0, index)
   parents_are_in_order(words.nodes, index, words.nodes.size - 1)
 }
 
-pub proof fn root_is_no_word(words: Trie) {
-  claim not words.nodes[0].is_word()
-
-  unfold is_tree(words.nodes)
-}
+pub proof fn root_is_no_word(words: Trie) { claim not words.nodes[0].is_word() }
 
 proof fn one_parent(words: Trie, a: Int, a_letter: Letter, b: Int, b_letter: Letter) {
   require words.after(a, a_letter) == words.after(b, b_letter) >= 0
@@ -55,14 +47,6 @@ pub proof fn one_word_per_node(words: Trie, a: [Letter], b: [Letter]) {
   decreases a.size
   claim a == b
 
-  if a.size > 0 {
-    child_exists(words, words.node_of(a[..a.size - 1]), a[a.size - 1])
-  }
-
-  if b.size > 0 {
-    child_exists(words, words.node_of(b[..b.size - 1]), b[b.size - 1])
-  }
-
   if a.size > 0 and b.size > 0 {
     (a_start, b_start) = (a[..a.size - 1], b[..b.size - 1])
     one_parent(words, words.node_of(a_start), a[a.size - 1], words.node_of(b_start), b[b.size - 1])
@@ -78,5 +62,5 @@ pub proof fn start_has_node(words: Trie, word: [Letter], end: Int) {
   claim end == word.size
     or words.after(words.node_of(word[..end]), word[end]) == words.node_of(word[..end + 1]) >= 0
 
-  if end < word.size { start_has_node(words, word, end + 1) } else { prove word[..end] == word }
+  if end < word.size { start_has_node(words, word, end + 1) }
 }
