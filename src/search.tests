@@ -101,6 +101,10 @@ test "racks and placements agree on eight or nine squares of up to eight letters
   var by_racks = Leaderboard.new(Family.parse(pattern), places)
   climb.run(prefixes, edit by_racks, seed, places, () => true)
 
+  // Climbs may end on the same grid, and racks are given up while a place is free.
+  climb.fill_places(prefixes, edit by_racks, () => false)
+  expect by_racks.entries.size == places
+
   var by_placements = Search.new(prefixes, by_racks)
   while not by_placements.is_complete() { by_placements.advance() }
   limits = rack.Limits {
