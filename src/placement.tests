@@ -47,3 +47,15 @@ test "a sample tells a family that's far too large from a small one" {
   expect seems_too_large(prefixes, members, fields, 1000)
   expect not seems_too_large(prefixes, members, fields, 4000)
 }
+
+test "giving up on a family doesn't first take room for all of its paths" {
+  words = Trie.new(WordList.parse("a".repeat(25)), _ => true)
+  members = Family.parse("aaaaa/aaaaa/aa.aa/aaaaa/aaaaa")
+  fields = Fields.new(members, members.open_squares()) else panic("too large")
+  var walker = Walker.new(words, members, fields, 1000)
+  walker.walk(words.root(), 0, 1, u64.max_value(), 0)
+  expect walker.steps_left < 0
+
+  // The list also has the empty path, and a spare item at its end.
+  expect walker.trails.size <= 1000 + 2
+}
