@@ -366,6 +366,9 @@ simd fn Walker.walk(edit self, node: Node, first: Size, end: Size, reach: Square
     every letter: Letter { @context.covers(@listed, own, node, letter) }
   }
 
+  // The limit on steps is also one on memory, even for a family that's given up.
+  claim @is_sampling or @trails.size <= max(old @trails.size, end + old @steps_left + 1)
+
   var letters = node.next_letters()
   proof other_letters_are_covered(@context, @listed, own, node)
   while letters != 0 and @steps_left >= 0 {

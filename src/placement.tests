@@ -1,3 +1,5 @@
+import random
+import ./model
 import ./word_list { WordList }
 
 fn placements_of(words: Str, pattern: Str, max_steps: Size = 1000) -> Placements? {
@@ -58,4 +60,20 @@ test "giving up on a family doesn't first take room for all of its paths" {
 
   // The list also has the empty path, and a spare item at its end.
   expect walker.trails.size <= 1000 + 2
+}
+
+test "a walk or a sample keeps no more paths than its limit allows" (seed: u32, is_sampling: Bool) {
+  var rng = random.new(seed)
+  puzzle = model.random_puzzle(seed, 100_000)
+  members = Family.parse(puzzle.pattern())
+  fields = Fields.new(members, members.open_squares()) else panic("too large")
+  words = Trie.new(WordList.parse(puzzle.words.join("\n")), _ => true)
+  max_steps = rng.below(500)
+  var walker = Walker.new(words, members, fields, max_steps)
+  walker.is_sampling = is_sampling
+  walker.walk(words.root(), 0, 1, u64.max_value(), 0)
+
+  // A sample doesn't count the paths of one or two letters.
+  uncounted = if is_sampling { 9 * members.allowed.size } else { 0 }
+  expect walker.trails.size <= max_steps + uncounted + 2
 }
