@@ -397,11 +397,13 @@ simd fn Walker.walk(edit self, node: Node, first: Size, end: Size, reach: Square
 
     child = @nodes[index]
     @nodes.prefetch(child.first_child)
+    is_counted = depth >= 2 or not @is_sampling
+    if not @make_room(first, end, letter, is_counted) { return }
     (new_end, next_reach) = @extend(first, end, letter)
     spec longer = @trails[end..new_end]
     spec stepper = @stepper(letter)
     proof longer_trails_are_sound(@context, stepper, own, longer, node, letter)
-    if depth >= 2 or not @is_sampling { @steps_left -= new_end - end }
+    if is_counted { @steps_left -= new_end - end }
     if child.is_word() and not @is_sampling { @add_word(end, new_end, proof_only(index)) }
     spec listed_between = @listed
     proof other_letters_are_covered(@context, @listed, longer, child)
@@ -411,6 +413,29 @@ simd fn Walker.walk(edit self, node: Node, first: Size, end: Size, reach: Square
       cover_is_kept(@context, listed_before, @listed, own, node)
     }
   }
+}
+
+// Makes room for `extend`. If that would take more steps than are left, it gives up the walk
+// instead and returns false.
+inline fn Walker.make_room(
+  edit self,
+  first: Size,
+  end: Size,
+  letter: Letter,
+  is_counted: Bool,
+) -> Bool {
+  // Only the empty path can go on to more than eight squares.
+  if first > 0 and end + 8 * (end - first) < @trails.size { return true }
+
+  targets = @allowing[letter]
+  count = @trails[first..end].sum(trail => (trail.reach & targets).count_ones())
+  if is_counted and count > @steps_left {
+    @steps_left -= count
+    return false
+  }
+
+  @trails.grow_to(end + count + 1, no_trail)
+  true
 }
 
 // Adds each way to continue the trails in `first..end` with a letter. Returns where the new trails
@@ -425,10 +450,9 @@ inline fn Walker.extend(edit self, first: Size, end: Size, letter: Letter) -> (S
   claim @goes_on_from(old self, end) and @listed == old @listed and @steps_left == old @steps_left
   claim end <= result.0 <= @trails.size and stepper.is_midway(own, @trails[end..result.0], [])
   claim every trail in @trails[end..result.0] { trail.reach & ~result.1 == 0 }
+  claim @trails.size == old @trails.size
 
   targets = @allowing[letter]
-  most_each = if first == 0 { targets.count_ones() } else { min(targets.count_ones(), 8) }
-  @trails.grow_to(end + (end - first) * most_each + 1, no_trail)
   edit trails = @trails[..]
   var new_end = end, next_reach: Squares = 0
   spec earlier = trails[..end]
