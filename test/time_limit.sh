@@ -17,4 +17,25 @@ expect_to_stop() {
 # With so few words, nearly all grids tie.
 printf 'at\ncat\ncore\nrat\ntoe\n' > few
 
-expect_to_stop few s../.../... --top 1000000
+# With these, a new leader may belong anywhere in the list.
+awk 'BEGIN {
+  letters = "eeeeaaaiiiooottnnssrrlldchumpgb"
+  state = 1
+  for (count = 0; count < 3000; count++) {
+    word = ""
+    for (size = 2 + count % 5; size > 0; size--) {
+      state = state * 16807 % 2147483647
+      word = word substr(letters, 1 + state % length(letters), 1)
+    }
+    print word
+  }
+}' > many
+
+# The first family can be searched by racks, and the last has to be divided many times.
+for words in few many; do
+  for allowed in .../... s../.../... ..../..../..../....; do
+    for top in 30000 1000000; do
+      expect_to_stop "$words" "$allowed" --top "$top"
+    done
+  done
+done
