@@ -277,6 +277,7 @@ fn Descent.score_board(edit self) {
   }
 
   @contender_count += 1
+  @work_left -= @leaders.work_per_offer()
 
   // allow(slow-guard): Few grids are offered, and each should be checked against the family.
   if @leaders.offer(@board, score) {

@@ -76,6 +76,10 @@ pub fn Leaderboard.score_to_beat(self) -> Int {
   if @entries.size < @places { -1 } else { @entries[@places - 1].score }
 }
 
+// A grid that can win a place may be compared with every entry, or move them all. A search has to
+// count that, or its rounds get longer with the number of places. The unit is src/branch.stet's.
+pub fn Leaderboard.work_per_offer(self) -> Int { 4 * @entries.size }
+
 // Returns whether the grid won a new place. In a tie, the earlier grid keeps its place.
 pub fn Leaderboard.offer(edit self, board: Grid, score: Size) -> Bool {
   require @family.has(board)
@@ -95,9 +99,10 @@ pub fn Leaderboard.offer(edit self, board: Grid, score: Size) -> Bool {
   if score <= @score_to_beat() { return false }
   entry = Entry { grid: @first_image(board), score }
   proof mirror.puzzle_is_shared(board, entry.grid)
-  if @entries.has(entry) { return false }
+  place = @entries.partition_point(other => other.score >= score)
+  first_tie = @entries.partition_point(other => other.score > score)
+  if @entries[first_tie..place].has(entry) { return false }
 
-  place = @entries.find_where(other => other.score < score) else @entries.size
   spec placed = entry
   @entries.insert(place, entry)
   if @entries.size > @places { @entries.truncate(@places) }

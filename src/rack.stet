@@ -559,6 +559,7 @@ fn Job.lay_out(edit self, rack: Rack, context: ProofOnly<Context>) {
     // allow(slow-guard): Few grids are offered, and each should be checked against the family.
     if @leaders.offer(board, score) {
       @progress.finds.push(Entry { grid: board, score })
+      @progress.work += @leaders.work_per_offer()
       proof leaderboard.finds_add_up(@leaders, before, @start, finds, Entry {
         grid: offered,
         score,
