@@ -50,6 +50,8 @@ pub fn run(
   count: Int,
   should_stop: fn() -> Bool,
 ) {
+  claim leaders.family == old leaders.family and leaders.places == old leaders.places
+
   members = leaders.family
   swaps = possible_swaps(members)
   for first in 0..count by climbs_at_once {

@@ -11,6 +11,7 @@ import ./family { Family }
 import ./grid { Grid }
 import ./leaderboard { Leaderboard }
 import ./report
+import ./rules
 import ./scorer { Scorer }
 import ./search { Search }
 import ./trie { Trie }
@@ -147,6 +148,8 @@ fn Stopper.should_stop(self) -> Bool {
 }
 
 fn climbed(words: Trie, members: Family, effort: Effort, stopper: Stopper) -> Leaderboard {
+  claim result.family == members and result.places == effort.top
+
   var leaders = Leaderboard.new(members, effort.top)
   climb.run(words, edit leaders, effort.seed, effort.climbs, () => stopper.should_stop())
   leaders
@@ -164,6 +167,15 @@ fn improve(file: cli.File, min_length: Int, members: Family, effort: Effort) -> 
 
 // Exits with 1 if it was stopped while some rivals were left.
 fn find_best(file: cli.File, min_length: Int, members: Family, effort: Effort) -> u8 {
+  // The verdict is about the search that was asked for, and its leaders really have their scores.
+  claim before report.verdict(judged) {
+    judged.leaders.family == members
+      and judged.leaders.places == effort.top
+      and every entry in judged.leaders.entries {
+        entry.score == rules.score_of(judged.words, entry.grid)
+      }
+  }
+
   words = read_words_for(members, file, min_length)
   until_stopped(effort.time_limit, stopper => {
     var rivals = Search.new(words, climbed(words, members, effort, stopper))

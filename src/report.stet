@@ -8,6 +8,8 @@ import ./search { Search }
 import ./trie { Trie }
 
 pub fn count_of_words(count: Int) -> Text {
+  claim result == "{count.with_commas()} word" or result == "{count.with_commas()} words"
+
   "{count.with_commas()} {if count == 1 { "word" } else { "words" }}"
 }
 
