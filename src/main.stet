@@ -100,7 +100,10 @@ fn score_grids(words: Trie, texts: [Text]) {
     (edit _, take scores) => {
       Stdout.write(scores.output)
       _ = Stdout.flush()
-      if scores.unread is some(text) { _ = parse_grid(text) }
+      if scores.unread is some(text) {
+        _ = parse_grid(text)  // This fails with the reason.
+        panic("the two ways of reading a grid disagree")
+      }
     },
   )
 }

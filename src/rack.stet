@@ -396,7 +396,7 @@ fn Context.count_made(self, empty: Rack, board: Grid) -> Size {
     }
   }
 
-  rack?.made.size else 0
+  rack?.made.size else panic("the grid has none of its family's letters")
 }
 
 // Returns the branches that could have a winning grid, with the most common letter's last.
