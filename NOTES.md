@@ -7,6 +7,10 @@
   neighbors.
 - **Which alphabet?** A to Z, with capitals read as small letters. A word with any other character,
   such as an accent or an apostrophe, can't be spelled by any grid.
+- **Should a grid that takes too long to score be refused?** It isn't here, since every score is
+  exact. A word of 25 As on a 5 by 5 grid of As has billions of paths, and the time limit and the
+  first Ctrl-C wait for them all. The alternative is a limit on one grid's paths, past which the
+  command fails and gives no score.
 
 ## Rules that must always hold
 1. A grid's score is the number of different words that it spells. A word counts once, however many
@@ -34,4 +38,5 @@
   the squares' numbers.
 - For a very large family, `bound` only counts the words that the squares have enough letters for.
 - `score` answers each line of its input as it comes, and stops at the first grid that it can't read.
-- After Ctrl-C or SIGTERM, `best` and `improve` print what they have, and then end by that signal.
+- After Ctrl-C or SIGTERM, `best` and `improve` print what they have, and then end by that signal. A
+  second Ctrl-C ends them at once with no report, and so does a round that goes on for a minute more.

@@ -43,8 +43,9 @@ or a set such as `[aeiou]`, `[a-m]` or `[^qxz]`.
 | Get a count that no allowed grid is above | `./richest bound example/words.txt 's../[aeiou].t'` |
 
 `--min-length N` ignores shorter words. `best` and `improve` also take `--top N`, `--climbs N`,
-`--seed N` and `--time-limit 90s`. At the time limit or Ctrl-C they print the best grids so far. The
-exit code is 1 if `best` ran out of time, and 2 for bad input.
+`--seed N` and `--time-limit 90s`. At the time limit or Ctrl-C they finish their round of work, which
+can take several seconds, and print the best grids so far. The exit code is 1 if `best` ran out of
+time, 2 for bad input, and 101 if the output couldn't be written.
 
 ## Speed
 These are for a list of 170,000 English-like words, on four cores with AVX-512. With only AVX2, they
@@ -60,7 +61,8 @@ take up to twice as long.
 | `best --top 10`, 2 by 5 with any letters | 40 s | 330 MB |
 
 `best` has a much quicker method for up to nine squares that all allow the same letters. `improve` and
-`score` have quicker ones for up to 32 squares, so `improve` takes over a minute on 8 by 8.
+`score` have quicker ones for up to 32 squares, so `improve` takes over a minute on 8 by 8. With a
+list of random strings, `best` gives its quicker method up, and 3 by 3 takes up to a minute.
 
 `best` can't finish a 4 by 4 grid with any letters, so narrow the squares or set a time limit. Scoring
 follows every path that starts a word, so a word of 25 As on a 5 by 5 grid of As means billions of
@@ -79,7 +81,8 @@ Proved, for every word list and grid:
 - **"Best possible" is true.** When it's printed, no allowed grid spells more words than it says. With
   `--top N`, a puzzle is only left out if all N places are taken and it beats none of them. This
   covers each way of dropping grids (branches, racks, orders of tiles and mirror images), and the
-  merging of the cores' finds. It doesn't rest on the counts of grids that are printed.
+  merging of the cores' finds. It doesn't rest on the counts of grids that are printed. No verdict
+  comes before the leaders' scores have been checked.
 - The leaders are best first, and have an allowed letter in each square.
 - The prefix tree has just the words that were read. Where it's cut down for a family, it keeps all
   that an allowed grid spells.
@@ -101,7 +104,7 @@ Checked on every run, which panics if one fails. The proofs rely on the first th
 
 Only tested:
 - Reading word lists, grids and allowed letters, and printing. That includes putting each of `score`'s
-  numbers beside its own grid.
+  numbers beside its own grid, and giving each command the tree for its own word list and family.
 - Climbing, and scoring just what a swap changes. A slip there could only give poorer grids, a slower
   search or a panic.
 - That searches finish, that they stop when asked, and that any number of cores prints the same.
@@ -110,6 +113,7 @@ Most tests compare with a slow model that tries every word in every grid (src/mo
 and nine squares, racks are compared with scoring every grid of four letters, and with the other
 search for up to eight. test/search.sh runs the built program on 200,000 words. It compares `score`
 with a walk written in awk, and `best` with scoring every grid, and racks with placements.
+test/time_limit.sh checks that `best` stops in time with up to a million places.
 
 ## Where things are
 | In src/ | What it has |
