@@ -1,16 +1,9 @@
 # Notes
 
 ## Open questions
-- **Does a long word count for more than a short one?** SPEC.md says "as many words as possible", so
-  every word scores 1.
-- **Do squares that meet only at a corner touch?** They do here, so a square has up to eight
-  neighbors.
-- **Which alphabet?** A to Z, with capitals read as small letters. A word with any other character,
-  such as an accent or an apostrophe, can't be spelled by any grid.
-- **Should a grid that takes too long to score be refused?** It isn't here, since every score is
-  exact. A word of 25 As on a 5 by 5 grid of As has billions of paths, and the time limit and the
-  first Ctrl-C wait for them all. The alternative is a limit on one grid's paths, past which the
-  command fails and gives no score.
+- **Should `improve` ever give up on placing a theme?** It searches every way to lay the theme words
+  out, which can take hours when many of them only just fit, or only just don't. Here it gives up
+  after several seconds' work, and says that a grid may still exist. `best` never gives up.
 
 ## Rules that must always hold
 1. A grid's score is the number of different words that it spells. A word counts once, however many
@@ -20,16 +13,22 @@
 3. Every grid that's offered has an allowed letter in each square.
 4. The bound for a family of grids is never below the real score of any of its members.
 5. A grid is called the best possible only when every rival has been scored or ruled out.
+6. Every grid that `best` or `improve` offers fits: it spells every theme word and no banned word.
+7. "Best possible" means that no allowed grid that fits spells more words. With `--top N`, no puzzle
+   that fits and is left out beats one that's printed.
+8. "No allowed grid fits" is only printed when that's true.
 
 ## Other rules
+- Each word scores 1, and squares that meet only at a corner touch.
+- The alphabet is A to Z, with capitals read as small letters.
+- A grid that's slow to score isn't refused. The time limit and the first Ctrl-C wait for it.
 - Every listed word counts, even one of a single letter, unless `--min-length` says otherwise. Q is a
   letter by itself, and not "Qu".
 - Blank lines and the spaces around a word are ignored. Lines with a character other than A to Z are
   left out, and standard error says how many there were.
 - Grids that are turns or flips of each other are one puzzle, and share a place. The alphabetically
   first that's allowed is printed.
-- "Best possible" means that no allowed grid has more words. Others may tie, and the one that was
-  found first keeps its place. With `--top N`, no puzzle that's left out beats one that's printed.
+- Other grids may tie with the best possible. The one that was found first keeps its place.
 - Which of two tied grids `best` finds first, and how many grids it scores, rules out or skips, depend
   on how it searches. They may change from one version to the next, but the scores don't.
 - `improve` prints only the best grid of each climb, so it may print fewer than `--top` asks for.
@@ -40,3 +39,14 @@
 - `score` answers each line of its input as it comes, and stops at the first grid that it can't read.
 - After Ctrl-C or SIGTERM, `best` and `improve` print what they have, and then end by that signal. A
   second Ctrl-C ends them at once with no report, and so does a round that goes on for a minute more.
+- Theme words and banned words apply whether or not they're listed, and whatever `--min-length` is.
+  They change no score and no list of words. A theme word that's given twice is one.
+- Each ban file is read like a word list, and gets a note of its own about ignored lines. An empty one
+  bans nothing, but `best` still words its report as it does for `--ban`.
+- A theme word is bad input if it's empty, has a character other than A to Z (even a space around
+  it), or contains a banned word forwards or backwards. One that's too long for the grid is only missing.
+- The block of theme words and banned words has a blank line before it, and one after it if any words
+  follow. `show` exits with 3 if the grid doesn't fit.
+- `best` counts grids that don't fit as ruled out, unless it scored them first. If the theme words need
+  more letters than there are squares, it says that none fits even with a time limit of 0s.
+- If `improve` is stopped before it has a grid that fits, it prints that none was found.
