@@ -66,6 +66,11 @@ fn parse_set(inside: [Char]) -> Choices {
 
 fn parse_letter(found: Char) -> Letter { grid.letter_of(found) else fail NotALetter { found } }
 
+// Returns the family that has just this grid.
+pub fn Family.of(board: Grid) -> Family {
+  Family { shape: board.shape, allowed: board.letters.map(letter => u32(1) << letter) }
+}
+
 pub inline fn Family.allows(self, square: Size, letter: Letter) -> Bool {
   grid.has_letter(@allowed[square], letter)
 }

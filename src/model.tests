@@ -69,6 +69,36 @@ test "the model finds words along touching squares, and reuses none" {
   expect words_in(words, "cat/ore") == ["cat", "core", "rat"]
 }
 
+pub data Wishes { theme: List<Text> = [], banned: List<Text> = [] }
+
+// A grid fits if it spells every theme word and no banned word.
+pub fn Wishes.fit(self, grid: Str) -> Bool {
+  @theme.all(word => score([word], grid) == 1) and score(@banned, grid) == 0
+}
+
+// Most of the theme words are from paths in the grid, so it often has them all.
+pub fn random_wishes(edit rng: random.Rng, grid: Str) -> Wishes {
+  theme = List.filled_by(rng.below(4), _ => {
+    if rng.below(8) == 0 { return random_text(edit rng, rng.between(1, 4)) }
+    random_path(edit rng, grid)
+  })
+
+  Wishes { theme, banned: random_words(edit rng, rng.below(8)) }
+}
+
+// Returns the letters along a random path.
+pub fn random_path(edit rng: random.Rng, grid: Str) -> Text {
+  rows = grid.split('/').list()
+  var path: List<(Int, Int)> = [(rng.below(rows.size), rng.below(rows[0].size))]
+  for _ in 0..rng.below(20) {
+    (row, column) = path[path.size - 1]
+    next = (row + rng.between(-1, 1), column + rng.between(-1, 1))
+    if 0 <= next.0 < rows.size and 0 <= next.1 < rows[0].size { path.push_unique(next) }
+  }
+
+  path.map(((row, column)) => rows[row][column]).utf8_lossy()
+}
+
 // A family of grids, with the letters that each square allows.
 pub data Puzzle { words: List<Text>, columns: Size, squares: List<Text> }
 

@@ -318,7 +318,7 @@ fn Walker.new(words: Trie, members: Family, fields: Fields, max_steps: Size) -> 
   }
 }
 
-fn squares_allowing(members: Family, letter: Letter) -> Squares {
+pub fn squares_allowing(members: Family, letter: Letter) -> Squares {
   claim are_allowing(members, letter, result)
 
   var found: Squares = 0

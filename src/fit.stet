@@ -1,0 +1,137 @@
+// The theme words that a grid has to spell, and the banned words that it mustn't.
+//
+// The walks here work on families, so that one test can rule out many grids. A square is fixed if
+// it allows only one letter, and a grid is a family whose squares are all fixed.
+import ./family { Family }
+import ./grid { Grid, Letter, Word }
+import ./placement
+import ./rules { spells }
+import ./shape { Shape, Squares, max_squares }
+import ./trie { Node, Trie }
+import ./word_list { WordList }
+
+// They're for grids of one shape. `are_given` is false if the user gave neither option.
+pub type Demands {
+  pub readonly outline: Shape,
+  pub readonly are_given: Bool,
+  pub readonly theme: List<List<Letter>>,
+  pub readonly banned: Trie,
+  neighbors: [Squares; max_squares],
+}
+  claim @outline.has_neighbors(@neighbors)
+
+// A grid fits if it spells every theme word and no banned word.
+pub spec fn Demands.fit(self, board: Grid) -> Bool {
+  opaque
+  every word in @theme { spells(board, word) } and every word: Word {
+    if @banned.has(word.letters) { not spells(board, word.letters) }
+  }
+}
+
+pub fn Demands.new(outline: Shape, take theme: List<List<Letter>>, banned: WordList) -> Demands {
+  claim result.outline == outline and result.are_given and result.theme == old theme
+  claim every word: Word { result.banned.has(word.letters) == banned.has(word.letters) }
+
+  Demands {
+    outline,
+    are_given: true,
+    theme,
+    banned: Trie.new(banned, _ => true),
+    neighbors: outline.neighbor_table(),
+  }
+}
+
+pub fn Demands.nothing(outline: Shape) -> Demands {
+  claim result.outline == outline and not result.are_given
+
+  Demands { ..Demands.new(outline, [], WordList.parse("")), are_given: false }
+}
+
+pub fn Demands.are_met_by(self, board: Grid) -> Bool {
+  require board.shape == @outline
+  claim result == @fit(board)
+
+  if not @are_given { return true }
+  alone = Family.of(board)
+  @theme.all(word => @lead_for(word, alone, 0) is not none) and not @force_banned(alone, 0)
+}
+
+// A start of a theme word that fixed squares spell, with the open squares that it can go on to.
+pub data Lead { letters_left: Size, squares: Squares }
+
+// Returns the longest start of a word that could be finished, which is the whole word if the fixed
+// squares spell it. Returns none only if no member spells it.
+pub fn Demands.lead_for(self, word: [Letter], members: Family, open: Squares) -> Lead? {
+  if word.size > max_squares { return none }
+
+  // A letter's place has to touch one of the next letter's.
+  var places = [u64(0); max_squares], reach = u64.max_value()
+  for at, letter in reverse word {
+    places[at] = placement.squares_allowing(members, letter) & reach
+    reach = @around(places[at])
+  }
+
+  @follow(places[..word.size], open, u64.max_value(), 0)
+}
+
+fn Demands.around(self, squares: Squares) -> Squares {
+  var found: Squares = 0
+  shape.each_square(squares, square => { found |= @neighbors[square] })
+
+  found
+}
+
+// `places` has the squares that each of the remaining letters could be in.
+fn Demands.follow(
+  self,
+  places: [Squares],
+  open: Squares,
+  reach: Squares,
+  visited: Squares,
+) -> Lead? {
+  if places.is_empty() { return Lead { letters_left: 0, squares: 0 } }
+  next = places[0] & reach & ~visited
+  var best: Lead? = none, untried = next & ~open
+  if next & open != 0 {
+    best = Lead { letters_left: places.size, squares: next & open }
+  }
+
+  while untried != 0 {
+    square = untried.trailing_zeros()
+    untried &= untried - 1
+    lead =
+      @follow(places[1..], open, @neighbors[square], visited | shape.only(square)) else continue
+    if lead.letters_left == 0 { return lead }
+    if best is not some(other) or lead.letters_left < other.letters_left { best = lead }
+  }
+
+  best
+}
+
+// Says whether the fixed squares spell a banned word.
+pub fn Demands.force_banned(self, members: Family, open: Squares) -> Bool {
+  @reach_banned(members, @banned.root(), u64.max_value(), open)
+}
+
+fn Demands.reach_banned(
+  self,
+  members: Family,
+  node: Node,
+  reach: Squares,
+  visited: Squares,
+) -> Bool {
+  var untried = reach & ~visited
+  while untried != 0 {
+    square = untried.trailing_zeros()
+    untried &= untried - 1
+    letter = Letter((members.allowed.get(square) else break).trailing_zeros())
+    if not node.has(letter) { continue }
+    child = @banned.nodes[node.child(letter)]
+    if child.is_word()
+        or @reach_banned(members, child, @neighbors[square], visited | shape.only(square)) {
+      return true
+    }
+  }
+
+  false
+}

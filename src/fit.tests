@@ -1,0 +1,32 @@
+import random
+import ./helpers { demands_for }
+import ./model { Wishes }
+
+fn fits(text: Str, wishes: Wishes) -> Bool {
+  board = Grid.parse(text)
+  demands_for(board.shape, wishes).are_met_by(board)
+}
+
+test "theme words may share squares, but one word can't use a square twice" {
+  expect fits("win/ret", Wishes { theme: ["winter", "wet", "ire"] })
+  expect not fits("win/ret", Wishes { theme: ["winter", each("tent", "wt", "snow")] })
+}
+
+test "a banned word counts in any direction, and even with one letter" {
+  expect fits("win/ret", Wishes { banned: ["wrt", "tent", "winters"] })
+  expect not fits("win/ret", Wishes { banned: [each("niw", "t", "winter")] })
+}
+
+test "a theme word can fill the largest grid, and no more" {
+  word = "abcdefgh".repeat(8)
+  expect fits(word, Wishes { theme: [word] }) and not fits(word, Wishes { theme: ["{word}a"] })
+}
+
+test "a grid fits just when the model says so" (seed: u32) {
+  var rng = random.new(seed)
+  text = model.random_grid(edit rng, rng.between(1, 8), rng.between(1, 8))
+  wishes = model.random_wishes(edit rng, text)
+  for tried in [wishes, Wishes { theme: wishes.theme }, Wishes { banned: wishes.banned }] {
+    expect fits(text, tried) == tried.fit(text)
+  }
+}
