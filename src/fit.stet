@@ -135,3 +135,21 @@ fn Demands.reach_banned(
 
   false
 }
+
+// Returns a banned word that this one contains, forwards or backwards.
+pub fn Demands.banned_within(self, word: [Letter]) -> List<Letter>? {
+  @banned_part(word) else @banned_part(word.reversed())
+}
+
+fn Demands.banned_part(self, word: [Letter]) -> List<Letter>? {
+  for start in 0..word.size {
+    var node = @banned.root()
+    for at in start..word.size {
+      if not node.has(word[at]) { break }
+      node = @banned.nodes[node.child(word[at])]
+      if node.is_word() { return copy word[start..at + 1] }
+    }
+  }
+
+  none
+}

@@ -30,3 +30,14 @@ test "a grid fits just when the model says so" (seed: u32) {
     expect fits(text, tried) == tried.fit(text)
   }
 }
+
+test "a banned word is found in a word just when it's there, forwards or backwards" (seed: u32) {
+  var rng = random.new(seed)
+  banned = model.random_words(edit rng, rng.below(12))
+  word = Grid.parse(model.random_text(edit rng, rng.between(1, 9)))
+  inside = banned.filter(part => model.images(word.text()).any(image => image.contains(part)))
+  match demands_for(word.shape, Wishes { banned }).banned_within(word.letters) {
+    some(found) => expect inside.has(grid.spell(found))
+    none => expect inside.is_empty()
+  }
+}

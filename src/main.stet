@@ -8,12 +8,14 @@ import ./bound
 import ./bulk
 import ./climb
 import ./family { Family }
-import ./grid { Grid }
+import ./fit { Demands }
+import ./grid { Grid, Letter, NotALetter }
 import ./leaderboard { Leaderboard }
 import ./report
 import ./rules
 import ./scorer { Scorer }
 import ./search { Search }
+import ./shape { Shape }
 import ./trie { Trie }
 import ./word_list { WordList }
 
@@ -27,7 +29,7 @@ data Options {
 
 type Command =
   | score(words: cli.File, grids: List<Text>)  // count each grid's words, or each input line's
-  | show(words: cli.File, grid: Text)  // list a grid's words with their paths
+  | show(words: cli.File, grid: Text, Wishes)  // list a grid's words with their paths
   | improve(words: cli.File, allowed: Text, Effort)  // find rich grids by swapping letters
   | best(words: cli.File, allowed: Text, Effort)  // improve, and then rule out every other grid
   | bound(words: cli.File, allowed: Text)  // print a count of words that no allowed grid is above
@@ -39,10 +41,16 @@ data Effort {
   time_limit: Duration?,  // stop after about this long, as Ctrl-C does, and print the best so far
 }
 
+data Wishes {
+  theme: List<Text>,    // a word that a grid must spell
+  ban: List<cli.File>,  // a list of words that a grid mustn't spell
+}
+
 type Positive = Int where it >= 1
 
 Options is cli.Cli { command as "COMMAND" }
 Effort is cli.Cli
+Wishes is cli.Cli { theme as "--theme WORD" }
 
 // The bound command gives a looser bound in place of listing more paths than this, which take about
 // a second and a few hundred megabytes.
@@ -53,7 +61,7 @@ const stop_grace = 1m
 
 type Stopper { start: MonotonicTime, time_limit: Duration? }
 
-// The user wrote something that isn't a grid or a family.
+// The user wrote something that isn't a grid, a family or a possible theme word.
 type BadInput { text: Text, problem: LogLine }
 
 fn parse_grid(text: Str) -> Grid {
@@ -64,14 +72,56 @@ fn parse_family(text: Str) -> Family {
   Family.parse(text) catch e { fail BadInput { text, problem: "{e}" } }
 }
 
-fn read_list(file: cli.File, min_length: Int) -> WordList {
-  list = WordList.parse(io.read(file.path()), min_length)
-  if list.unspellable_count > 0 {
-    lines = list.unspellable_count.with_noun("line", "lines")
-    io.print_error("richest: ignoring {lines} of the word list with characters other than A to Z")
+fn parse_theme_word(text: Str) -> List<Letter> {
+  if text.is_empty() {
+    fail BadInput { text, problem: "a theme word can't be empty" }
   }
 
+  text.char_list().map(found => {
+    grid.letter_of(found)
+      else fail BadInput { text, problem: "in this theme word, {NotALetter { found }}" }
+  })
+}
+
+fn note_ignored_lines(list: WordList, source: Str) {
+  if list.unspellable_count == 0 { return }
+  lines = list.unspellable_count.with_noun("line", "lines")
+  io.print_error("richest: ignoring {lines} of {source} with characters other than A to Z")
+}
+
+fn read_list(file: cli.File, min_length: Int) -> WordList {
+  list = WordList.parse(io.read(file.path()), min_length)
+  note_ignored_lines(list, "the word list")
   list
+}
+
+fn read_bans(files: [cli.File]) -> WordList {
+  var lines = List<u8>()
+  for file in files {
+    contents = io.read(file.path())
+    note_ignored_lines(WordList.parse(contents), "the ban file {file}")
+    lines.push('\n')
+    lines.extend(contents.strip_prefix(word_list.byte_order_mark) else contents)
+  }
+
+  WordList.parse(lines)
+}
+
+fn read_demands(outline: Shape, wishes: Wishes) -> Demands {
+  if wishes.theme.is_empty() and wishes.ban.is_empty() { return Demands.nothing(outline) }
+  var theme = List<List<Letter>>()
+  for text in wishes.theme { theme.push_unique(parse_theme_word(text)) }
+
+  demands = Demands.new(outline, theme, read_bans(wishes.ban))
+  for word in demands.theme {
+    banned = grid.spell(demands.banned_within(word) else continue)
+    fail BadInput {
+      text: grid.spell(word),
+      problem: "this theme word contains the banned word {banned}, forwards or backwards",
+    }
+  }
+
+  demands
 }
 
 fn read_words(file: cli.File, min_length: Int) -> Trie {
@@ -131,10 +181,13 @@ fn Input.next_lines(edit self) -> List<u8>? {
   lines
 }
 
-fn show_grid(file: cli.File, min_length: Int, shown: Grid) {
+// Exits with 3 if the grid doesn't fit.
+fn show_grid(file: cli.File, min_length: Int, shown: Grid, wishes: Wishes) -> u8 {
+  demands = read_demands(shown.shape, wishes)
   words = read_words(file, min_length)
   var counter = Scorer.new(words)
-  Stdout.write(report.grid_with_paths(words, shown, counter.score(shown)))
+  Stdout.write(report.grid_with_paths(words, demands, shown, counter.score(shown)))
+  if demands.are_met_by(shown) { 0 } else { 3 }
 }
 
 // Runs work that asks between its steps whether to stop, and that prints what it has either way.
@@ -202,7 +255,7 @@ fn run(options: Options) -> u8 {
   min_length = options.min_length
   match options.command {
     :score(file, texts) => score_grids(read_words(file, min_length), texts)
-    :show(file, text) => show_grid(file, min_length, parse_grid(text))
+    :show(file, text, wishes) => return show_grid(file, min_length, parse_grid(text), wishes)
     :improve(file, text, effort) => return improve(file, min_length, parse_family(text), effort)
     :best(file, text, effort) => return find_best(file, min_length, parse_family(text), effort)
     :bound(file, text) => print_bound(file, min_length, parse_family(text))

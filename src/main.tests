@@ -148,3 +148,96 @@ test "the largest numbers that the options take are handled" with scenarios {
     expect run_command("best words [ab] --top 0").exit_code == 2
   })
 }
+
+const common_words = """
+  ant ants are art arts ate ear ears east eat eats net nets new news now one ore own owns ran rant
+  rat rate rates rats sat sea seat sew son star stare tan tar tea tear ten ton tone two wet win wine
+  winter wit won
+  """
+
+// The scene has the ticket's word list, and a ban file with these lines.
+fn with_bans(lines: Str, scene: fn()) {
+  with_tool(() => {
+    scenarios.write_file("words", common_words.replace(" ", "\n"))
+    scenarios.write_file("ban", lines)
+    scene()
+  })
+}
+
+const winter_words = """
+    winter  1-2-3-6-5-4
+    wine    1-2-3-5
+    net     3-5-6
+    new     3-5-1
+    ten     6-5-3
+    wet     1-5-6
+    win     1-2-3
+    wit     1-2-6
+
+  """
+
+test "show lists the theme words, and the banned words of every file" with scenarios {
+  expected = """
+    win/ret spells 8 words
+
+      W I N    1 2 3
+      R E T    4 5 6
+
+      Theme word winter: 1-2-3-6-5-4
+      Theme word snow: missing
+      Banned word ire: 2-4-5
+      Banned word wet: 1-5-6
+
+    {winter_words}
+    """
+  with_bans("wet\nrat\n", () => {
+    scenarios.write_file("more", "twit\nire\nwet\n")
+    expect run_command("show words win/ret --theme winter --theme snow --ban ban --ban more")
+      == CommandResult { exit_code: 3, stdout: expected }
+  })
+}
+
+test "show exits with 3 only if the grid doesn't fit, and prints no empty block" with scenarios {
+  plain = "xy spells 0 words\n\n  X Y    1 2\n"
+  with_bans("y\n", () => {
+    expect run_command("show words xz --ban ban") == run_command("show words xz")
+    expect run_command("show words xy --theme YX --theme yx --min-length 3")
+      == CommandResult { stdout: "{plain}\n  Theme word yx: 2-1\n" }
+    expect run_command("show words xy --ban ban --min-length 3")
+      == CommandResult { exit_code: 3, stdout: "{plain}\n  Banned word y: 2\n" }
+    long = "xy".repeat(40)
+    expect run_command("show words xy --theme {long}")
+      == CommandResult { exit_code: 3, stdout: "{plain}\n  Theme word {long}: missing\n" }
+  })
+}
+
+test "each ban file is read like a word list, with its own note" with scenarios {
+  with_bans("don't\n\n X", () => {
+    scenarios.write_file("more", "\u{feff}y\r\n")
+    shown = run_command("show words xy --ban ban --ban more")
+    expect shown.stdout.ends_with("\n\n  Banned word x: 1\n  Banned word y: 2\n")
+    expect shown.stderr
+      == "richest: ignoring 1 line of the ban file ban with characters other than A to Z\n"
+  })
+}
+
+test "a bad theme word or a missing ban file is refused" with scenarios {
+  command = "show words cat"
+  with_bans("rat\n", () => {
+    expect run_command("{command} --theme=") == refusal(`"": a theme word can't be empty`)
+    expect run_command("{command} --theme a1")
+      == refusal("a1: in this theme word, expected a letter from A to Z, but found 1")
+    expect run_command("{command} --ban ban --ban gone")
+      == refusal(`"gone": no such file or folder`)
+    word = each("star", "crate", "rat")
+    expect run_command("{command} --theme cat --theme {word} --ban ban")
+      == refusal("{word}: this theme word contains the banned word rat, forwards or backwards")
+  })
+}
+
+test "score and bound take neither option" with scenarios {
+  with_bans("rat\n", () => {
+    command = "{each("score", "bound")} words cat {each("--theme cat", "--ban ban")}"
+    expect run_command(command).exit_code == 2
+  })
+}

@@ -1,11 +1,14 @@
 // Writes results for a person to read.
 import big { Nat }
+import ./fit { Demands }
 import ./grid { Grid }
 import ./leaderboard { Leaderboard }
 import ./paths
 import ./rules { score_of }
 import ./search { Search }
+import ./shape { Square }
 import ./trie { Trie }
+import ./word_list { WordList }
 
 pub fn count_of_words(count: Int) -> Text {
   claim result == "{count.with_commas()} word" or result == "{count.with_commas()} words"
@@ -49,9 +52,10 @@ pub fn leaders_with_paths(words: Trie, leaders: Leaderboard) -> Text {
   // So a leader's score needn't be trusted, even if a climb offered it.
   claim every entry in leaders.entries { entry.score == score_of(words, entry.grid) }
 
+  demands = Demands.nothing(leaders.family.shape)
   var text = ""
   for index, entry in leaders.entries {
-    text.add("\n{index + 1}. {grid_with_paths(words, entry.grid, entry.score)}")
+    text.add("\n{index + 1}. {grid_with_paths(words, demands, entry.grid, entry.score)}")
   }
 
   text
@@ -59,22 +63,41 @@ pub fn leaders_with_paths(words: Trie, leaders: Leaderboard) -> Text {
 
 // Draws the grid beside its squares' numbers, which start at 1, and lists every word with its path.
 // The longest words come first.
-pub fn grid_with_paths(words: Trie, board: Grid, score: Size) -> Text {
+pub fn grid_with_paths(words: Trie, demands: Demands, board: Grid, score: Size) -> Text {
   claim score == score_of(words, board)
 
   spellings = paths.find_all(words, board)
   if spellings.size != score { panic("the scorer and the path finder disagree") }
 
   var text = "{board.text()} spells {count_of_words(score)}\n\n{drawing(board)}"
+  block = demand_lines(demands, board)
+  if not block.is_empty() { text.add("\n{block}") }
   if score > 0 { text.add("\n") }
   width = spellings.map(spelling => spelling.word.size).max() else 0
   for spelling in spellings.sorted_by(spelling => (-spelling.word.size, spelling.word[..])) {
-    path = spelling.path.map(square => "{square + 1}").join("-")
-    text.add("  {grid.spell(spelling.word).pad_end(width)}  {path}\n")
+    text.add("  {grid.spell(spelling.word).pad_end(width)}  {numbered(spelling.path)}\n")
   }
 
   text
 }
+
+// Lists every theme word, and then the banned words that the grid spells.
+fn demand_lines(demands: Demands, board: Grid) -> Text {
+  var text = ""
+  for word in demands.theme.map(letters => grid.spell(letters)) {
+    found = paths.find_all(Trie.new(WordList.parse(word), _ => true), board)
+    path = found.first().map(spelling => numbered(spelling.path)) else "missing"
+    text.add("  Theme word {word}: {path}\n")
+  }
+
+  for spelling in paths.find_all(demands.banned, board).sorted_by(spelling => spelling.word[..]) {
+    text.add("  Banned word {grid.spell(spelling.word)}: {numbered(spelling.path)}\n")
+  }
+
+  text
+}
+
+fn numbered(path: [Square]) -> Text { path.map(square => "{square + 1}").join("-") }
 
 fn drawing(board: Grid) -> Text {
   columns = board.shape.columns
