@@ -50,7 +50,9 @@ pub fn run(
   count: Int,
   should_stop: fn() -> Bool,
 ) {
-  claim leaders.family == old leaders.family and leaders.places == old leaders.places
+  claim leaders.family == old leaders.family
+    and leaders.demands == old leaders.demands
+    and leaders.places == old leaders.places
 
   members = leaders.family
   swaps = possible_swaps(members)

@@ -1,8 +1,9 @@
-// The best grids that have been found in a family. Mirror images are one puzzle, so they share a
-// place.
+// The best grids that fit, of those that have been found in a family. Mirror images are one puzzle,
+// so they share a place.
 part proofs/leaderboard
 
 import ./family { Family }
+import ./fit { Demands }
 import ./grid { Grid }
 import ./mirror { Mirror, Turn, same_puzzle }
 
@@ -12,12 +13,16 @@ pub type Places = Int where it >= 1
 
 pub type Leaderboard {
   pub readonly family: Family,
+  pub readonly demands: Frozen<Demands>,
   pub readonly places: Places,
   pub readonly entries: List<Entry>,
   mirrors: List<Mirror>,
 }
   // Every grid has an allowed letter in each square.
   claim every entry in @entries { @family.has(entry.grid) }
+
+  // Every grid spells each theme word and no banned word.
+  claim every entry in @entries { @demands.fit(entry.grid) }
 
   // The best come first.
   claim every i in 0..@entries.size {
@@ -33,16 +38,19 @@ pub type Leaderboard {
   // A grid that has been settled stays so, whatever is offered later.
   claim every method { @includes(old self) }
 
-// A grid is settled if its puzzle has a place, or if all the places are taken and it beats none.
+// A grid is settled if it doesn't fit, if its puzzle has a place, or if all the places are taken
+// and it beats none.
 pub spec fn Leaderboard.settles(self, board: Grid, score: Int) -> Bool {
   opaque
-  (@entries.size == @places and every entry in @entries { score <= entry.score })
+  not @demands.fit(board)
+    or (@entries.size == @places and every entry in @entries { score <= entry.score })
     or any entry in @entries { entry.score == score and same_puzzle(entry.grid, board) }
 }
 
 pub spec fn Leaderboard.includes(self, earlier: Leaderboard) -> Bool {
   opaque
   @family == earlier.family
+    and @demands == earlier.demands
     and @places == earlier.places
     and @score_to_beat() >= earlier.score_to_beat()
     and every entry in earlier.entries { @settles(entry.grid, entry.score) }
@@ -51,11 +59,14 @@ pub spec fn Leaderboard.includes(self, earlier: Leaderboard) -> Bool {
 // Says whether this could be a copy of `start` that has only been offered the `finds`.
 pub spec fn Leaderboard.came_from(self, start: Leaderboard, finds: [Entry]) -> Bool {
   opaque
-  @family == start.family and @places == start.places and every entry in @entries {
-    start.entries.has(entry) or any find in finds {
-      find.score == entry.score and same_puzzle(entry.grid, find.grid)
+  @family == start.family
+    and @demands == start.demands
+    and @places == start.places
+    and every entry in @entries {
+      start.entries.has(entry) or any find in finds {
+        find.score == entry.score and same_puzzle(entry.grid, find.grid)
+      }
     }
-  }
 }
 
 spec fn is_first_image(members: Family, board: Grid) -> Bool {
@@ -65,10 +76,21 @@ spec fn is_first_image(members: Family, board: Grid) -> Bool {
   }
 }
 
-pub fn Leaderboard.new(take members: Family, places: Places) -> Leaderboard {
+pub fn Leaderboard.new(
+  take members: Family,
+  places: Places,
+  take demands: Demands? = none,
+) -> Leaderboard {
   claim result.family == old members and result.places == places
+  claim if old demands is some(given) { result.demands == given }
 
-  Leaderboard { mirrors: mirror.all_for(members.shape), family: members, places, entries: [] }
+  Leaderboard {
+    mirrors: mirror.all_for(members.shape),
+    demands: Frozen.of(demands else Demands.nothing(members.shape)),
+    family: members,
+    places,
+    entries: [],
+  }
 }
 
 // A grid needs more words than this to win a place. While a place is free, even 0 is enough.
@@ -85,18 +107,18 @@ pub fn Leaderboard.offer(edit self, board: Grid, score: Size) -> Bool {
   require @family.has(board)
 
   claim @settles(board, score)
-  claim @family == old @family
+  claim @family == old @family and @demands == old @demands
   claim if result { @came_from(old self, [Entry { grid: board, score }]) } else { self == old self }
 
   // So a grid that has been ruled out can never deserve a place later.
   claim @score_to_beat() >= (old self).score_to_beat()
 
-  // No grid that was offered is better than the leader.
-  claim @entries.size > 0 and @entries[0].score >= score
+  // No grid that fits and was offered is better than the leader.
+  claim if @demands.fit(board) { @entries.size > 0 and @entries[0].score >= score }
   claim if (old @entries).size > 0 { @entries[0].score >= (old @entries)[0].score }
 
   spec before = self
-  if score <= @score_to_beat() { return false }
+  if score <= @score_to_beat() or not @demands.are_met_by(board) { return false }
   entry = Entry { grid: @first_image(board), score }
   proof mirror.puzzle_is_shared(board, entry.grid)
   place = @entries.partition_point(other => other.score >= score)

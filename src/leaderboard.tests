@@ -1,3 +1,6 @@
+import ./helpers { demands_for }
+import ./model { Wishes }
+
 fn Leaderboard.add(edit self, text: Str, score: Size) -> Bool { @offer(Grid.parse(text), score) }
 
 fn Leaderboard.texts(self) -> List<Text> { @entries.map(entry => entry.grid.text()) }
@@ -22,6 +25,14 @@ test "a grid isn't turned into an image that the family doesn't allow" {
   var leaders = Leaderboard.new(Family.parse("[^a].."), 5)
   expect leaders.add("cba", 1) and leaders.add("dcb", 1) and not leaders.add("bcd", 1)
   expect leaders.texts() == ["cba", "bcd"]
+}
+
+test "a grid that doesn't fit wins no place, even a free one" {
+  members = Family.parse("...")
+  demands = demands_for(members.shape, Wishes { theme: ["at"], banned: ["ca"] })
+  var leaders = Leaderboard.new(members, 5, demands)
+  expect not leaders.add(each("cat", "tac", "abt"), 9) and leaders.add("tab", 0)
+  expect leaders.texts() == ["bat"]
 }
 
 type Offer { first: u8, second: u8 }

@@ -31,7 +31,7 @@ type Command =
   | score(words: cli.File, grids: List<Text>)  // count each grid's words, or each input line's
   | show(words: cli.File, grid: Text, Wishes)  // list a grid's words with their paths
   | improve(words: cli.File, allowed: Text, Effort)  // find rich grids by swapping letters
-  | best(words: cli.File, allowed: Text, Effort)  // improve, and then rule out every other grid
+  | best(words: cli.File, allowed: Text, Effort, Wishes)  // improve, then rule out every other grid
   | bound(words: cli.File, allowed: Text)  // print a count of words that no allowed grid is above
 
 data Effort {
@@ -203,10 +203,16 @@ fn Stopper.should_stop(self) -> Bool {
   is_interrupted or (@time_limit is some(limit) and Clock.monotonic() - @start >= limit)
 }
 
-fn climbed(words: Trie, members: Family, effort: Effort, stopper: Stopper) -> Leaderboard {
-  claim result.family == members and result.places == effort.top
+fn climbed(
+  words: Trie,
+  members: Family,
+  demands: Demands,
+  effort: Effort,
+  stopper: Stopper,
+) -> Leaderboard {
+  claim result.family == members and result.demands == demands and result.places == effort.top
 
-  var leaders = Leaderboard.new(members, effort.top)
+  var leaders = Leaderboard.new(members, effort.top, demands)
   climb.run(words, edit leaders, effort.seed, effort.climbs, () => stopper.should_stop())
   leaders
 }
@@ -214,18 +220,25 @@ fn climbed(words: Trie, members: Family, effort: Effort, stopper: Stopper) -> Le
 fn improve(file: cli.File, min_length: Int, members: Family, effort: Effort) -> u8 {
   words = read_words_for(members, file, min_length)
   until_stopped(effort.time_limit, stopper => {
-    leaders = climbed(words, members, effort, stopper)
+    leaders = climbed(words, members, Demands.nothing(members.shape), effort, stopper)
     Console.print("Best found by swapping letters. Another grid may spell more.")
     Stdout.write(report.leaders_with_paths(words, leaders))
     0
   })
 }
 
-// Exits with 1 if it was stopped while some rivals were left.
-fn find_best(file: cli.File, min_length: Int, members: Family, effort: Effort) -> u8 {
+// Exits with 1 if it was stopped while some rivals were left, and with 3 if no grid fits.
+fn find_best(
+  file: cli.File,
+  min_length: Int,
+  members: Family,
+  demands: Demands,
+  effort: Effort,
+) -> u8 {
   // The verdict is about the search that was asked for, and its leaders really have their scores.
   claim before report.verdict(judged) {
     judged.leaders.family == members
+      and judged.leaders.demands == demands
       and judged.leaders.places == effort.top
       and every entry in judged.leaders.entries {
         entry.score == rules.score_of(judged.words, entry.grid)
@@ -234,14 +247,14 @@ fn find_best(file: cli.File, min_length: Int, members: Family, effort: Effort) -
 
   words = read_words_for(members, file, min_length)
   until_stopped(effort.time_limit, stopper => {
-    var rivals = Search.new(words, climbed(words, members, effort, stopper))
+    var rivals = Search.new(words, climbed(words, members, demands, effort, stopper))
     rivals.run(() => stopper.should_stop())
 
     // Listing the leaders checks their scores, so it comes before any verdict is printed.
     listing = report.leaders_with_paths(words, rivals.leaders)
     Stdout.write(report.verdict(rivals))
     Stdout.write(listing)
-    if rivals.is_complete() { 0 } else { 1 }
+    if not rivals.is_complete() { 1 } else if rivals.leaders.entries.is_empty() { 3 } else { 0 }
   })
 }
 
@@ -257,7 +270,10 @@ fn run(options: Options) -> u8 {
     :score(file, texts) => score_grids(read_words(file, min_length), texts)
     :show(file, text, wishes) => return show_grid(file, min_length, parse_grid(text), wishes)
     :improve(file, text, effort) => return improve(file, min_length, parse_family(text), effort)
-    :best(file, text, effort) => return find_best(file, min_length, parse_family(text), effort)
+    :best(file, text, effort, wishes) => {
+      members = parse_family(text)
+      return find_best(file, min_length, members, read_demands(members.shape, wishes), effort)
+    }
     :bound(file, text) => print_bound(file, min_length, parse_family(text))
   }
 

@@ -241,3 +241,56 @@ test "score and bound take neither option" with scenarios {
     expect run_command(command).exit_code == 2
   })
 }
+
+test "best ranks only the grids that fit, even if that leaves places free" with scenarios {
+  with_bans("tew\n", () => {
+    command = "best words [sw][ai][nr]/[rs]e[tw] --theme winter --top 5"
+    found = run_command(command)
+    expect found.exit_code == 0
+    expect found.stdout.starts_with(
+      "Best possible: no allowed grid that fits spells more than 8 words.\n  32 allowed\n"
+    )
+    expect found.stdout.contains(" ruled out\n") and found.stdout.ends_with("""
+       skipped as mirror images
+
+      1. win/ret spells 8 words
+
+        W I N    1 2 3
+        R E T    4 5 6
+
+        Theme word winter: 1-2-3-6-5-4
+
+      {winter_words}
+      """)
+    expect run_command("{command} --ban ban") == none_fits
+  })
+}
+
+const none_fits = CommandResult { exit_code: 3, stdout: "No allowed grid fits.\n" }
+
+test "best says so if no grid fits, or if it's stopped before it finds one" with scenarios {
+  stopped = """
+    Stopped early, before any grid that fits was found.
+      456,976 allowed
+            0 scored
+            0 ruled out
+            0 skipped as mirror images
+      456,976 not yet examined
+
+    """
+  with_bans("rat\n", () => {
+    command = "best words .... --theme cat --theme cot"
+    expect run_command(command) == none_fits
+    expect run_command("{command} --time-limit 0s")
+      == CommandResult { exit_code: 1, stdout: stopped }
+    expect run_command("best words .../.../... --theme star --ban ban")
+      == refusal("star: this theme word contains the banned word rat, forwards or backwards")
+  })
+}
+
+test "an empty ban file still changes how best words its report" with scenarios {
+  with_bans("", () => {
+    expect run_command("best words cat --ban ban").stdout
+      .starts_with("Best possible: no allowed grid that fits spells more than 0 words.")
+  })
+}

@@ -128,6 +128,12 @@ fn grid_count(squares: [Text]) -> Int {
   count
 }
 
+pub fn Puzzle.random_wishes(self, seed: u32) -> Wishes {
+  var rng = random.stream(seed, 1)
+  grids = @grids()
+  random_wishes(edit rng, grids[rng.below(grids.size)])
+}
+
 pub fn Puzzle.pattern(self) -> Text {
   @squares.chunks(@columns).map(row => row.map(letters => "[{letters}]").join("")).join("/")
 }
@@ -157,11 +163,12 @@ pub fn images(grid: Str) -> List<Text> {
   found
 }
 
-// Scores every grid, and returns the best `count` scores. Mirror images count as one grid.
-pub fn Puzzle.best_scores(self, count: Size) -> List<Int> {
+// Scores every grid that fits, and returns the best `count` scores. Mirror images count as one
+// grid.
+pub fn Puzzle.best_scores(self, count: Size, wishes: Wishes = Wishes {}) -> List<Int> {
   var seen = Set<Text>(), scores = List<Int>()
   for grid in @grids() {
-    if seen.has(grid) { continue }
+    if seen.has(grid) or not wishes.fit(grid) { continue }
     seen.extend(images(grid))
     scores.push(score(@words, grid))
   }

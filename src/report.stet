@@ -18,26 +18,38 @@ pub fn count_of_words(count: Int) -> Text {
 
 // Says how good the leaders are known to be, and what became of every allowed grid.
 pub fn verdict(rivals: Search) -> Text {
-  claim result.starts_with("Best possible") == rivals.is_complete()
-  claim if rivals.is_complete() {
-    result.starts_with(
-      "Best possible: no allowed grid spells more than {count_of_words(rivals.leaders.entries[0].score)}."
-    )
+  spec leaders = rivals.leaders
+  spec is_complete = rivals.is_complete()
+  claim result.starts_with("Best possible") == (is_complete and leaders.entries.size > 0)
+  claim result.starts_with("No allowed grid fits") == (is_complete and leaders.entries.size == 0)
+  claim if is_complete and leaders.entries.first() is some(best) {
+    most = count_of_words(best.score)
+    if leaders.demands.are_given {
+      result.starts_with("Best possible: no allowed grid that fits spells more than {most}.")
+    } else {
+      result.starts_with("Best possible: no allowed grid spells more than {most}.")
+    }
+  }
+
+  leader = rivals.leaders.entries.first() else {
+    if rivals.is_complete() { return "No allowed grid fits.\n" }
+    return "Stopped early, before any grid that fits was found.\n{accounts(rivals)}"
   }
 
   if not rivals.is_complete() {
     return "Stopped early, so another grid may spell more than the best found.\n{accounts(rivals)}"
   }
 
-  best = rivals.leaders.entries[0].score
-  "Best possible: no allowed grid spells more than {count_of_words(best)}.\n{accounts(rivals)}"
+  grids = if rivals.leaders.demands.are_given { "allowed grid that fits" } else { "allowed grid" }
+  "Best possible: no {grids} spells more than {count_of_words(leader.score)}.\n{accounts(rivals)}"
 }
 
 fn accounts(rivals: Search) -> Text {
+  ruled_out = if rivals.leaders.demands.are_given { "ruled out" } else { "ruled out by a bound" }
   var rows: List<(Nat, Str)> = [
     (rivals.leaders.family.member_count(), "allowed"),
     (rivals.tally.scored, "scored"),
-    (rivals.tally.ruled_out, "ruled out by a bound"),
+    (rivals.tally.ruled_out, ruled_out),
     (rivals.tally.mirrored, "skipped as mirror images"),
   ]
 
@@ -52,10 +64,9 @@ pub fn leaders_with_paths(words: Trie, leaders: Leaderboard) -> Text {
   // So a leader's score needn't be trusted, even if a climb offered it.
   claim every entry in leaders.entries { entry.score == score_of(words, entry.grid) }
 
-  demands = Demands.nothing(leaders.family.shape)
   var text = ""
   for index, entry in leaders.entries {
-    text.add("\n{index + 1}. {grid_with_paths(words, demands, entry.grid, entry.score)}")
+    text.add("\n{index + 1}. {grid_with_paths(words, leaders.demands, entry.grid, entry.score)}")
   }
 
   text

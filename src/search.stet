@@ -49,17 +49,23 @@ pub fn Search.is_complete(self) -> Bool {
   claim result == @open.is_empty()
   claim if result { @tally.total() == @leaders.family.member_count() }
 
-  // No allowed grid spells more words than the leader.
+  // If any allowed grid fits, there's a leader, and that grid spells no more words.
   claim if result {
-    @leaders.entries.size > 0 and every board: Grid {
-      if @leaders.family.has(board) { score_of(@words, board) <= @leaders.entries[0].score }
+    every board: Grid {
+      if @leaders.family.has(board) and @leaders.demands.fit(board) {
+        @leaders.entries.size > 0 and score_of(@words, board) <= @leaders.entries[0].score
+      }
     }
   }
 
-  // A puzzle is only left out if all the places are taken, and it beats none of them.
+  // With no theme and no bans, there's always a leader.
+  claim if result and not @leaders.demands.are_given { @leaders.entries.size > 0 }
+
+  // A puzzle that fits is only left out if all the places are taken, and it beats none of them.
   claim if result {
     every board: Grid {
       if @leaders.family.has(board)
+          and @leaders.demands.fit(board)
           and not @leaders.entries.any(entry => same_puzzle(entry.grid, board)) {
         @leaders.entries.size == @leaders.places
           and every entry in @leaders.entries { score_of(@words, board) <= entry.score }
@@ -82,6 +88,7 @@ pub fn Search.open_count(self) -> Nat { member_count(@open) }
 pub fn Search.run(edit self, should_stop: fn() -> Bool) {
   claim @words == old @words
     and @leaders.family == old @leaders.family
+    and @leaders.demands == old @leaders.demands
     and @leaders.places == old @leaders.places
 
   if should_stop() { return }
@@ -104,6 +111,7 @@ pub fn Search.run(edit self, should_stop: fn() -> Bool) {
 fn Search.advance(edit self) {
   claim @words == old @words
     and @leaders.family == old @leaders.family
+    and @leaders.demands == old @leaders.demands
     and @leaders.places == old @leaders.places
 
   round = @open.split_off(max(@open.size - families_per_round, 0))

@@ -1,5 +1,6 @@
 import random
-import ./model
+import ./helpers { demands_for }
+import ./model { Wishes }
 import ./word_list { WordList }
 
 fn complete_search(
@@ -32,6 +33,28 @@ test "it finds the same best scores as trying every grid" (seed: u32, room: Room
   expect entries.map(entry => Int(entry.score)) == puzzle.best_scores(places)
   for entry in entries {
     expect puzzle.grids().has(entry.grid.text())
+    expect entry.score == model.score(puzzle.words, entry.grid.text())
+  }
+}
+
+test "it finds the same best scores as trying every grid that fits" (
+  seed: u32,
+  room: Room,
+  places: Top,
+  climbs: Bool,
+) {
+  puzzle = model.random_puzzle(seed, 300)
+  (members, wishes) = (Family.parse(puzzle.pattern()), puzzle.random_wishes(seed))
+  prefixes = members.possible_words(WordList.parse(puzzle.words.join("\n")))
+  var leaders = Leaderboard.new(members, places, demands_for(members.shape, wishes))
+  if climbs { climb.run(prefixes, edit leaders, seed, 2, () => true) }
+  var search = Search.new(prefixes, leaders, room.limits)
+  search.run(() => false)
+  expect search.is_complete()
+  entries = search.leaders.entries
+  expect entries.map(entry => Int(entry.score)) == puzzle.best_scores(places, wishes)
+  for entry in entries {
+    expect puzzle.grids().has(entry.grid.text()) and wishes.fit(entry.grid.text())
     expect entry.score == model.score(puzzle.words, entry.grid.text())
   }
 }
