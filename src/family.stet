@@ -4,7 +4,7 @@
 import big { Nat }
 import ./grid { Grid, Letter, Letters, NotALetter, all_letters, alphabet_size }
 import ./rules { spells }
-import ./shape { Shape, Square }
+import ./shape { Shape, Square, Squares }
 import ./trie { Trie }
 import ./word_list { WordList }
 
@@ -188,4 +188,14 @@ pub fn Family.open_squares(self) -> List<Square> {
     .filled_by(@allowed.size, square => Square(square))
     .filter(square => not @allowed[square].is_power_of_two())
     .sorted_by(square => -@shape.neighbors(square).count_ones())
+}
+
+// Returns the same squares as a set.
+pub fn Family.open_set(self) -> Squares {
+  var open: Squares = 0
+  for square, choices in @allowed {
+    if not choices.is_power_of_two() { open |= shape.only(square) }
+  }
+
+  open
 }

@@ -3,7 +3,7 @@
 // The walks here work on families, so that one test can rule out many grids. A square is fixed if
 // it allows only one letter, and a grid is a family whose squares are all fixed.
 import ./family { Family }
-import ./grid { Grid, Letter, Word }
+import ./grid { Grid, Letter, Word, alphabet_size }
 import ./placement
 import ./rules { spells }
 import ./shape { Shape, Squares, max_squares }
@@ -16,6 +16,8 @@ pub type Demands {
   pub readonly are_given: Bool,
   pub readonly theme: List<List<Letter>>,
   pub readonly banned: Trie,
+  // For each letter, it has the most times that one theme word uses it.
+  pub readonly letter_counts: [Int; alphabet_size],
   neighbors: [Squares; max_squares],
 }
   claim @outline.has_neighbors(@neighbors)
@@ -32,11 +34,19 @@ pub fn Demands.new(outline: Shape, take theme: List<List<Letter>>, banned: WordL
   claim result.outline == outline and result.are_given and result.theme == old theme
   claim every word: Word { result.banned.has(word.letters) == banned.has(word.letters) }
 
+  var letter_counts = [0; alphabet_size]
+  for word in theme {
+    for letter in 0..alphabet_size {
+      letter_counts[letter] = max(letter_counts[letter], word.count(other => other == letter))
+    }
+  }
+
   Demands {
     outline,
     are_given: true,
     theme,
     banned: Trie.new(banned, _ => true),
+    letter_counts,
     neighbors: outline.neighbor_table(),
   }
 }

@@ -294,3 +294,20 @@ test "an empty ban file still changes how best words its report" with scenarios 
       .starts_with("Best possible: no allowed grid that fits spells more than 0 words.")
   })
 }
+
+test "best knows at once if the theme has more letters than there are squares" with scenarios {
+  command = "best words ..../..../..../.... --theme jumping --theme blackout --theme frozen"
+  with_bans("", () => {
+    expect run_command("{command}{each("", " --time-limit 0s")}") == none_fits
+  })
+}
+
+test "best rules out large families that can't fit without trying each grid" with scenarios {
+  with_bans("abcdefghijklmnopqrstuvwxyz".char_list().map(letter => "{letter}\n").join(""), () => {
+    expect run_command("best words ..../..../..../.... --ban ban") == none_fits
+
+    // A and B would both need all the other squares as neighbors.
+    theme = "cad eaf gah iab cbd ebf gbh ib".split(' ').map(word => "--theme {word}").join(" ")
+    expect run_command("best words .../.../... {theme}") == none_fits
+  })
+}

@@ -1,5 +1,6 @@
 // Searches a whole family for its best grids. Families that are too large are divided, and the rest
-// are searched by branch and bound, on all cores.
+// are searched by branch and bound, on all cores. A family is also divided until its fixed squares
+// spell the theme.
 //
 // The work goes in rounds. Every family in a round starts from the same leaderboard, and their
 // finds are offered in order afterward, so the answer doesn't depend on the number of cores.
@@ -13,10 +14,11 @@ import ./family { Family }
 import ./grid { Grid }
 import ./leaderboard { Entry, Leaderboard }
 import ./mirror { same_puzzle }
+import ./pin
 import ./rack
 import ./rules { score_of }
 import ./scorer { Scorer }
-import ./split { have_puzzle }
+import ./split { Cut, have_puzzle }
 import ./tally { Tally }
 import ./trie { Trie }
 
@@ -39,6 +41,11 @@ pub type Search {
 // The better the grids that are already on the leaderboard, the more can be ruled out.
 pub fn Search.new(words: Trie, take leaders: Leaderboard, limits: Limits = Limits {}) -> Search {
   claim result.words == words and result.leaders == old leaders
+
+  if pin.advise(leaders.demands, leaders.family) is :rule_out {
+    tally = Tally { ruled_out: leaders.family.member_count() }
+    return Search { words, open: [], leaders, tally, limits }
+  }
 
   proof whole_family_is_open(words, leaders)
   Search { words, open: [leaders.family], leaders, tally: Tally {}, limits }
@@ -138,6 +145,19 @@ fn examine(words: Trie, members: Family, leaders: Leaderboard, limits: Limits) -
     return outcome
   }
 
+  match pin.advise(leaders.demands, members) {
+    :rule_out => return Outcome { tally: Tally { ruled_out: members.member_count() } }
+    :narrow(fewer) => {
+      ruled_out = members.member_count().checked_sub(fewer.member_count())
+        else panic("a narrowed family has grown")
+      return Outcome { tally: Tally { ruled_out }, unfinished: [fewer] }
+    }
+    :pin(letter, squares) => {
+      return divided(members, Cut { square: squares.trailing_zeros(), letters: u32(1) << letter })
+    }
+    :search => {}
+  }
+
   if members.allowed.all(choices => choices.is_power_of_two()) {
     var counter = Scorer.new(words)
     board = members.first_member()
@@ -147,19 +167,20 @@ fn examine(words: Trie, members: Family, leaders: Leaderboard, limits: Limits) -
     return outcome
   }
 
-  outcome = branch.explore(words, members, leaders, limits) else return divided(members)
+  outcome = branch.explore(words, members, leaders, limits)
+    else return divided(members, split.even_cut(members))
   if outcome.unfinished.is_empty() or split.mirrored_square(members) is none { return outcome }
 
   // It's a long search, so starting again without the mirror images is quicker than finishing it.
-  Outcome { ..divided(members), finds: outcome.finds }
+  Outcome { ..divided(members, split.even_cut(members)), finds: outcome.finds }
 }
 
-fn divided(members: Family) -> Outcome {
+fn divided(members: Family, cut: Cut) -> Outcome {
   claim every board: Grid {
     if members.has(board) { have_puzzle(result.unfinished, board) }
   }
 
-  parts = split.divide(members)
+  parts = split.divide(members, cut)
   Outcome { tally: Tally { mirrored: member_count(parts.mirrored) }, unfinished: parts.kept }
 }
 

@@ -11,9 +11,22 @@ const vowels: Letters = 0b01_0001_0000_0100_0001_0001_0001
 // image of one that's `kept`, so it has the same puzzles and needn't be searched.
 pub data Parts { kept: List<Family>, mirrored: List<Family> }
 
-// Halves a square's letters. If the family is symmetrical, this also halves those of the square's
-// images, so that the image of each part is another part.
-pub fn divide(members: Family) -> Parts {
+// Parts the grids that have one of these letters in a square from those that have another. There
+// have to be some of each.
+pub data Cut { square: Square, letters: Letters }
+
+// Halves the letters of a square. A path that avoids the square is listed again for each part, so
+// the busiest wastes least.
+pub fn even_cut(members: Family) -> Cut {
+  busiest = mirrored_square(members)
+    else members.open_squares().first()
+    else panic("a single grid can't be divided")
+  Cut { square: busiest, letters: half_of(members.allowed[busiest]) }
+}
+
+// If the family is symmetrical, this makes the same cut in the square's images, so that the image
+// of each part is another part.
+pub fn divide(members: Family, cut: Cut) -> Parts {
   // No puzzle is lost with the mirrored parts, and no grid is added.
   claim every board: Grid {
     if members.has(board) { have_puzzle(result.kept, board) }
@@ -22,19 +35,14 @@ pub fn divide(members: Family) -> Parts {
   claim every part in result.kept { part.is_within(members) }
 
   symmetries = symmetries_of(members)
-
-  // A path that avoids the square is listed again for each part, so the busiest wastes least.
-  busiest = mirrored_square(members)
-    else members.open_squares().first()
-    else panic("a single grid can't be divided")
   var squares: Squares = 0
-  for each in symmetries { squares |= shape.only(each.source_of(busiest)) }
+  for each in symmetries { squares |= shape.only(each.source_of(cut.square)) }
 
   var parts: List<Family> = [members]
   shape.each_square(squares, square => {
     invariant make_up(parts, members)
 
-    parts = all_halves(parts, square)
+    parts = all_halves(parts, Cut { ..cut, square })
   })
 
   // Of the parts that are each other's images, the least is kept.
@@ -113,14 +121,14 @@ fn symmetries_of(members: Family) -> List<Mirror> {
   mirror.all_for(members.shape).filter(each => each.image(members.allowed) == members.allowed)
 }
 
-fn all_halves(parts: [Family], square: Square) -> List<Family> {
+fn all_halves(parts: [Family], cut: Cut) -> List<Family> {
   claim every board: Grid {
     (any half in result { half.has(board) }) == any part in parts { part.has(board) }
   }
 
   var found = List<Family>()
   for part in parts {
-    (first, second) = halves(part, square)
+    (first, second) = halves(part, cut)
     found.push(first)
     found.push(second)
   }
@@ -129,17 +137,16 @@ fn all_halves(parts: [Family], square: Square) -> List<Family> {
 }
 
 // Shares out one square's letters.
-fn halves(members: Family, square: Square) -> (Family, Family) {
+pub fn halves(members: Family, cut: Cut) -> (Family, Family) {
   // Each member is in just one half, and the halves have nothing else.
   claim every board: Grid {
     Int(result.0.has(board)) + Int(result.1.has(board)) == Int(members.has(board))
   }
 
-  choices = members.allowed[square]
-  half = half_of(choices)
+  choices = members.allowed[cut.square]
   var first = members, second = members
-  first.allowed[square] = choices & half
-  second.allowed[square] = choices & ~half
+  first.allowed[cut.square] = choices & cut.letters
+  second.allowed[cut.square] = choices & ~cut.letters
   (first, second)
 }
 

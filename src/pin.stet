@@ -1,0 +1,93 @@
+// Works out the next step toward the grids of a family that fit. The theme is pinned a letter at a
+// time, by parting the grids that have the letter in some square from those that don't.
+import ./family { Choices, Family }
+import ./fit { Demands, Lead }
+import ./grid { Grid, Letter, Letters, alphabet_size }
+import ./shape { Squares }
+
+pub type Advice =
+  | rule_out  // No member fits.
+  | narrow(Family)  // This smaller family has all the members that fit.
+  | pin(Letter, Squares)  // A theme word could go on with this letter in any of these open squares.
+  | search  // The fixed squares spell the theme, and no one letter more would spell a banned word.
+
+pub fn advise(demands: Demands, members: Family) -> Advice {
+  require members.shape == demands.outline
+  claim every board: Grid {
+    if members.has(board) and demands.fit(board) {
+      result is not :rule_out and if result is :narrow(fewer) { fewer.has(board) }
+    }
+  }
+
+  if not demands.are_given { return :search }
+  open = members.open_set()
+  (missing, missing_count) = missing_letters(demands, members)
+  if missing_count > open.count_ones() or demands.force_banned(members, open) { return :rule_out }
+  if missing_count == open.count_ones() {
+    fewer = limited_to(members, missing) else return :rule_out
+    if fewer != members { return :narrow(fewer) }
+  }
+
+  // The word with the fewest ways to go on is the soonest to show a dead end.
+  var next: (Letter, Lead)? = none
+  for word in demands.theme {
+    lead = demands.lead_for(word, members, open) else return :rule_out
+    if lead.letters_left > 0 and (next is not some((_, other)) or urgency(lead) > urgency(other)) {
+      next = (word[word.size - lead.letters_left], lead)
+    }
+  }
+
+  if next is some((letter, lead)) { return :pin(letter, lead.squares) }
+  fewer = without_banned(demands, members) else return :rule_out
+  if fewer != members { :narrow(fewer) } else { :search }
+}
+
+fn urgency(lead: Lead) -> (Int, Int) { (-lead.squares.count_ones(), lead.letters_left) }
+
+// Returns the letters that the theme needs more of than the fixed squares have, and how many open
+// squares those would take.
+fn missing_letters(demands: Demands, members: Family) -> (Letters, Int) {
+  var left = demands.letter_counts
+  for choices in members.allowed {
+    if choices.is_power_of_two() { left[choices.trailing_zeros()] -= 1 }
+  }
+
+  var missing: Letters = 0, count = 0
+  for letter in 0..alphabet_size {
+    if left[letter] <= 0 { continue }
+    missing |= u32(1) << letter
+    count += left[letter]
+  }
+
+  (missing, count)
+}
+
+// Returns the members that have one of these letters in each open square, if there are any.
+fn limited_to(members: Family, letters: Letters) -> Family? {
+  var fewer = members
+  for square, choices in members.allowed {
+    if not choices.is_power_of_two() { fewer.allowed[square] = try Choices.of(choices & letters) }
+  }
+
+  fewer
+}
+
+// Drops each letter that would spell a banned word with the fixed squares. Returns none if a square
+// has no other.
+fn without_banned(demands: Demands, members: Family) -> Family? {
+  var fewer = members, tried = members
+  open = members.open_set()
+  for square, choices in members.allowed {
+    if choices.is_power_of_two() { continue }
+    var kept: Letters = 0
+    grid.each_letter(choices, letter => {
+      tried.allowed[square] = u32(1) << letter
+      if not demands.force_banned(tried, open & ~shape.only(square)) { kept |= u32(1) << letter }
+    })
+
+    tried.allowed[square] = choices
+    fewer.allowed[square] = try Choices.of(kept)
+  }
+
+  fewer
+}
