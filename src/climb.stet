@@ -1,11 +1,14 @@
-// Improves random grids by swapping letters. This soon finds rich grids, but proves nothing.
+// Improves random grids by swapping letters. This soon finds rich grids, but proves nothing. A
+// climb starts on a grid that fits, and only moves to others that do.
 import parallel
 import random { Rng }
 import ./family { Family }
+import ./fit { Demands }
 import ./grid { Grid, Letter }
 import ./leaderboard { Entry, Leaderboard }
 import ./scorer { Scorer }
 import ./shape { Square }
+import ./start
 import ./tracker { Tracker }
 import ./trie { Trie }
 
@@ -41,8 +44,8 @@ type Climber {
 const unknown = u32.max_value()
 
 // Runs `count` climbs on all cores, and offers each one's best grid. `should_stop` is asked after
-// each round of sweeps, so at least one grid is offered. A climb depends only on the seed and its
-// number.
+// each round of sweeps, so at least one grid is offered, unless none that fits is found to start
+// from. A climb depends only on the seed and its number.
 pub fn run(
   words: Trie,
   edit leaders: Leaderboard,
@@ -54,16 +57,28 @@ pub fn run(
     and leaders.demands == old leaders.demands
     and leaders.places == old leaders.places
 
-  members = leaders.family
+  (members, demands) = (leaders.family, leaders.demands)
   swaps = possible_swaps(members)
   for first in 0..count by climbs_at_once {
     var climbers = List.filled_by(
       min(climbs_at_once, count - first),
       i => Climber.new(words, members, seed, first + i),
     )
+
+    if demands.are_given {
+      rngs = List.filled_by(climbs_at_once, i => random.stream(seed, first + i))
+      grids = start.grids_that_fit(demands, members, rngs, should_stop)
+      if grids.is_empty() { return }
+      for i, edit climber in climbers {
+        climber = Climber.at(words, grids[i % grids.size], climber.rng)
+      }
+    }
+
     var is_stopped = false, max_work = 0
     while not is_stopped and climbers.any(climber => not climber.is_at_peak) {
-      climbers.parallel_each((_, edit climber) => climber.sweep(words, members, swaps, max_work))
+      climbers.parallel_each(
+        (_, edit climber) => climber.sweep(words, members, demands, swaps, max_work)
+      )
       is_stopped = should_stop()
       max_work = work_per_round
     }
@@ -123,22 +138,34 @@ fn neighbors_that_place(
 }
 
 fn Climber.new(words: Trie, members: Family, seed: Int, number: Int) -> Climber {
-  var rng = random.stream(seed, number), counter = Scorer.new(words)
+  var rng = random.stream(seed, number)
   board = random_member(members, edit rng)
+  Climber.at(words, board, rng)
+}
+
+fn Climber.at(words: Trie, board: Grid, rng: Rng) -> Climber {
+  var counter = Scorer.new(words)
   score = counter.score(board)
   Climber { rng, board, best: Entry { grid: board, score }, sweeps_done: 0, is_at_peak: false }
 }
 
 // Makes sweeps, each with as many tries as there are swaps, until one ends past `max_work`. At its
 // peak, no single swap improves `best`.
-fn Climber.sweep(edit self, words: Trie, members: Family, swaps: [Swap], max_work: Size) {
+fn Climber.sweep(
+  edit self,
+  words: Trie,
+  members: Family,
+  demands: Demands,
+  swaps: [Swap],
+  max_work: Size,
+) {
   if @is_at_peak { return }
   var tracker = Tracker.new(words, @board)
   loop {
     if @sweeps_done < annealing_sweeps {
-      @anneal(members, swaps, edit tracker)
+      @anneal(members, demands, swaps, edit tracker)
     } else {
-      @is_at_peak = not @polish(members, swaps, edit tracker)
+      @is_at_peak = not @polish(members, demands, swaps, edit tracker)
     }
 
     @sweeps_done += 1
@@ -148,7 +175,13 @@ fn Climber.sweep(edit self, words: Trie, members: Family, swaps: [Swap], max_wor
 
 // Simulated annealing: keeping some swaps that lose words lets the climb leave a low peak. Each
 // sweep keeps fewer of them.
-fn Climber.anneal(edit self, members: Family, swaps: [Swap], edit tracker: Tracker) {
+fn Climber.anneal(
+  edit self,
+  members: Family,
+  demands: Demands,
+  swaps: [Swap],
+  edit tracker: Tracker,
+) {
   share_left = 1.0 - F64(@sweeps_done) / F64(annealing_sweeps)
   for _ in 0..swaps.size {
     index = @rng.below(swaps.size)
@@ -161,7 +194,7 @@ fn Climber.anneal(edit self, members: Family, swaps: [Swap], edit tracker: Track
     // Knowing its luck in advance lets the tracker turn down most swaps by a bound. The number is
     // only used up if the swap loses words.
     var rng_after = @rng
-    is_kept = @keeps(index, least_kept(before, heat, rng_after.float()), edit tracker)
+    is_kept = @keeps(demands, index, least_kept(before, heat, rng_after.float()), edit tracker)
     if not is_kept or tracker.score < before { @rng = rng_after }
     if not is_kept { _ = apply(undo, members, edit @board) }
     if tracker.score > @best.score { @best = Entry { grid: @board, score: tracker.score } }
@@ -179,7 +212,13 @@ fn least_kept(before: Size, heat: F64, luck: F64) -> Size {
 }
 
 // Goes back to `best` and keeps each swap that gains a word. Returns whether any did.
-fn Climber.polish(edit self, members: Family, swaps: [Swap], edit tracker: Tracker) -> Bool {
+fn Climber.polish(
+  edit self,
+  members: Family,
+  demands: Demands,
+  swaps: [Swap],
+  edit tracker: Tracker,
+) -> Bool {
   score_before = @best.score
   if @board != @best.grid {
     @board = @best.grid
@@ -189,17 +228,26 @@ fn Climber.polish(edit self, members: Family, swaps: [Swap], edit tracker: Track
 
   for index, each in swaps {
     undo = apply(each, members, edit @board) else continue
-    if not @keeps(index, tracker.score + 1, edit tracker) { _ = apply(undo, members, edit @board) }
+    if not @keeps(demands, index, tracker.score + 1, edit tracker) {
+      _ = apply(undo, members, edit @board)
+    }
   }
 
   @best = Entry { grid: @board, score: tracker.score }
   @best.score > score_before
 }
 
-// `board` has just had this swap. If it spells at least `least` words, the tracker follows it.
-fn Climber.keeps(edit self, swap_index: Size, least: Size, edit tracker: Tracker) -> Bool {
+// `board` has just had this swap. If it fits and spells at least `least` words, the tracker follows
+// it.
+fn Climber.keeps(
+  edit self,
+  demands: Demands,
+  swap_index: Size,
+  least: Size,
+  edit tracker: Tracker,
+) -> Bool {
   @ceilings.grow_to(swap_index + 1, unknown)
-  if @ceilings[swap_index] < least { return false }
+  if @ceilings[swap_index] < least or not demands.are_met_by(@board) { return false }
   ceiling = tracker.move_to(@board, least)
   if ceiling >= least { @ceilings.clear() } else { @ceilings[swap_index] = u32(ceiling) }
   ceiling >= least

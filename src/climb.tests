@@ -1,3 +1,4 @@
+import ./helpers { demands_for }
 import ./model
 import ./word_list { WordList }
 
@@ -21,13 +22,32 @@ test "a climb ends on a member that no swap improves, with its real score" (seed
   }
 }
 
+test "if any member fits, a climb ends on one that no swap that fits improves" (seed: u32) {
+  puzzle = model.random_puzzle(seed, 300)
+  (members, wishes) = (Family.parse(puzzle.pattern()), puzzle.random_wishes(seed))
+  var leaders = Leaderboard.new(members, 1, demands_for(members.shape, wishes))
+  run(trie_of(puzzle.words), edit leaders, seed, 1, () => false)
+  fitting = puzzle.grids().filter(text => wishes.fit(text))
+  expect leaders.entries.is_empty() == fitting.is_empty()
+  peak = leaders.entries.first() else return
+  text = peak.grid.text()
+  expect fitting.has(text) and peak.score == model.score(puzzle.words, text)
+  for rival in fitting.filter(rival => is_one_swap_apart(text, rival)) {
+    expect model.score(puzzle.words, rival) <= peak.score
+  }
+}
+
 test "polishing goes on while a swap gains a word" {
   members = Family.parse("...")
   words = trie_of(["ab", "zb", "zbc", "bc", "c"])
+  nothing = Demands.nothing(members.shape)
   var climber = Climber.new(words, members, 1, 0)
   (climber.best, climber.sweeps_done) =
     (Entry { grid: Grid.parse("axx"), score: 0 }, annealing_sweeps)
-  while not climber.is_at_peak { climber.sweep(words, members, possible_swaps(members), 1) }
+  while not climber.is_at_peak {
+    climber.sweep(words, members, nothing, possible_swaps(members), 1)
+  }
+
   expect climber.best.score == 4
 }
 
@@ -72,7 +92,7 @@ test "annealing takes the same steps as it would by scoring every grid" (seed: u
   var plain = copy fast
   var tracker = Tracker.new(words, fast.board)
   for _ in 0..3 {
-    fast.anneal(members, possible_swaps(members), edit tracker)
+    fast.anneal(members, Demands.nothing(members.shape), possible_swaps(members), edit tracker)
     fast.sweeps_done += 1
     plain.plain_anneal(words, members, possible_swaps(members))
     plain.sweeps_done += 1
@@ -96,8 +116,12 @@ test "with no luck at all, a swap is kept for as long as its chance isn't 0" {
 test "how a climb is cut into rounds doesn't change it" (seed: u32) {
   puzzle = model.random_puzzle(seed, 30)
   (words, members) = (trie_of(puzzle.words), Family.parse(puzzle.pattern()))
+  nothing = Demands.nothing(members.shape)
   var whole = Climber.new(words, members, seed, 0), cut = Climber.new(words, members, seed, 0)
-  whole.sweep(words, members, possible_swaps(members), 1 << 40)
-  while not cut.is_at_peak { cut.sweep(words, members, possible_swaps(members), 0) }
+  whole.sweep(words, members, nothing, possible_swaps(members), 1 << 40)
+  while not cut.is_at_peak {
+    cut.sweep(words, members, nothing, possible_swaps(members), 0)
+  }
+
   expect whole.is_at_peak and whole.best == cut.best and whole.sweeps_done == cut.sweeps_done
 }

@@ -30,7 +30,7 @@ data Options {
 type Command =
   | score(words: cli.File, grids: List<Text>)  // count each grid's words, or each input line's
   | show(words: cli.File, grid: Text, Wishes)  // list a grid's words with their paths
-  | improve(words: cli.File, allowed: Text, Effort)  // find rich grids by swapping letters
+  | improve(words: cli.File, allowed: Text, Effort, Wishes)  // find rich grids by swapping letters
   | best(words: cli.File, allowed: Text, Effort, Wishes)  // improve, then rule out every other grid
   | bound(words: cli.File, allowed: Text)  // print a count of words that no allowed grid is above
 
@@ -217,10 +217,22 @@ fn climbed(
   leaders
 }
 
-fn improve(file: cli.File, min_length: Int, members: Family, effort: Effort) -> u8 {
+// Exits with 1 if it found no grid that fits.
+fn improve(
+  file: cli.File,
+  min_length: Int,
+  members: Family,
+  demands: Demands,
+  effort: Effort,
+) -> u8 {
   words = read_words_for(members, file, min_length)
   until_stopped(effort.time_limit, stopper => {
-    leaders = climbed(words, members, Demands.nothing(members.shape), effort, stopper)
+    leaders = climbed(words, members, demands, effort, stopper)
+    if leaders.entries.is_empty() {
+      Console.print("No grid that fits was found by swapping letters. One may still exist.")
+      return 1
+    }
+
     Console.print("Best found by swapping letters. Another grid may spell more.")
     Stdout.write(report.leaders_with_paths(words, leaders))
     0
@@ -269,7 +281,10 @@ fn run(options: Options) -> u8 {
   match options.command {
     :score(file, texts) => score_grids(read_words(file, min_length), texts)
     :show(file, text, wishes) => return show_grid(file, min_length, parse_grid(text), wishes)
-    :improve(file, text, effort) => return improve(file, min_length, parse_family(text), effort)
+    :improve(file, text, effort, wishes) => {
+      members = parse_family(text)
+      return improve(file, min_length, members, read_demands(members.shape, wishes), effort)
+    }
     :best(file, text, effort, wishes) => {
       members = parse_family(text)
       return find_best(file, min_length, members, read_demands(members.shape, wishes), effort)

@@ -311,3 +311,71 @@ test "best rules out large families that can't fit without trying each grid" wit
     expect run_command("best words .../.../... {theme}") == none_fits
   })
 }
+
+const improved = "Best found by swapping letters. Another grid may spell more.\n\n1. "
+
+test "improve places the theme" with scenarios {
+  winter = """
+    win/ret spells 8 words
+
+      W I N    1 2 3
+      R E T    4 5 6
+
+      Theme word winter: 1-2-3-6-5-4
+
+    {winter_words}
+    """
+  snow = """
+    sno/wew spells 8 words
+
+      S N O    1 2 3
+      W E W    4 5 6
+
+      Theme word snow: 1-2-3-6
+      Theme word we: 4-5
+
+      news  2-5-4-1
+      owns  3-6-2-1
+      new   2-5-4
+      now   2-3-6
+      one   3-2-5
+      own   3-6-2
+      sew   1-5-4
+      won   6-3-2
+
+    """
+  with_bans("", () => {
+    expect run_command("improve words [sw][ai][nr]/[rs]e[tw] --theme winter")
+      == CommandResult { stdout: "{improved}{winter}" }
+    options = "--theme Snow --theme we --theme SNOW --min-length 3"
+    expect run_command("improve words s[an][or]/[ew]e[tw] {options}")
+      == CommandResult { stdout: "{improved}{snow}" }
+  })
+}
+
+test "improve avoids a banned word that's unlisted and too short to score" with scenarios {
+  expected = """
+    san/tew spells 4 words
+
+      S A N    1 2 3
+      T E W    4 5 6
+
+      east  5-2-1-4
+      eats  5-2-4-1
+      nets  3-5-4-1
+      seat  1-5-2-4
+
+    """
+  with_bans("\n ERA \n", () => {
+    expect run_command("improve words sa[nr]/[et]ew --ban ban --min-length 4")
+      == CommandResult { stdout: "{improved}{expected}" }
+  })
+}
+
+test "improve says so if it finds no grid that fits" with scenarios {
+  expected = "No grid that fits was found by swapping letters. One may still exist.\n"
+  with_bans("art\n", () => {
+    expect run_command("improve words ../.. --theme star --ban ban")
+      == CommandResult { exit_code: 1, stdout: expected }
+  })
+}

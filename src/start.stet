@@ -1,0 +1,95 @@
+// Finds grids that fit, for climbs to start from. This is a backtracking search through every way
+// to place the theme and fill the other squares, so luck only decides which grid it comes to first.
+import random { Rng }
+import ./family { Family }
+import ./fit { Demands }
+import ./grid { Grid, Letter, alphabet_size }
+import ./pin
+import ./shape { Square, Squares }
+import ./split { Cut }
+
+// The unit of work is about as long as looking at one square for one letter. A round takes some
+// tens of milliseconds, and the search is given up after several seconds.
+const work_per_round = 10_000_000
+const max_rounds = 150
+const first_patience = 100_000
+
+// One search, which begins again in another order whenever its patience runs out. Then it has twice
+// as much, so it's sure to finish in the end.
+type Seeker {
+  rng: Rng,
+  open: List<Family>,  // Every grid that fits is in one of these.
+  found: Grid? = none,
+  patience: Int = first_patience,
+  work: Int = 0,
+  keeps_to_edges: Bool = false,
+}
+
+// Runs a search for each generator on all cores, until a round ends in which some have found a
+// grid. Returns none of them if no grid fits, the work runs out or `should_stop` says so after a
+// round.
+pub fn grids_that_fit(
+  demands: Demands,
+  members: Family,
+  rngs: [Rng],
+  should_stop: fn() -> Bool,
+) -> List<Grid> {
+  var seekers = rngs.map(rng => Seeker { rng, open: [members] })
+  for _ in 0..max_rounds {
+    seekers.parallel_each((_, edit seeker) => seeker.run_round(demands, members))
+    found = seekers.filter_map(seeker => seeker.found)
+    if not found.is_empty() { return found }
+    if seekers.any(seeker => seeker.open.is_empty()) or should_stop() { break }
+  }
+
+  []
+}
+
+fn Seeker.run_round(edit self, demands: Demands, whole: Family) {
+  end = @work + work_per_round
+  while @found is none and @work < end and @open.pop() is some(members) {
+    @step(demands, members)
+    if @work >= @patience and not @open.is_empty() {
+      (@open, @patience, @keeps_to_edges) = ([whole], 2 * @patience, not @keeps_to_edges)
+    }
+  }
+}
+
+fn Seeker.step(edit self, demands: Demands, members: Family) {
+  size = members.allowed.size
+  @work += size * (1 + demands.theme.sum(word => word.size))
+  match pin.advise(demands, members) {
+    :rule_out => {}
+    :narrow(fewer) => @open.push(fewer)
+    :pin(letter, squares) => @try_first(members, @square_from(squares, members), letter)
+    :search => {
+      square = members.open_squares().min_by(open => members.allowed[open].count_ones()) else {
+        @found = members.first_member()
+        return
+      }
+
+      letters = grid.list_letters(members.allowed[square])
+      @try_first(members, square, letters[@rng.below(letters.size)])
+    }
+  }
+}
+
+fn Seeker.try_first(edit self, members: Family, square: Square, letter: Letter) {
+  (with_letter, without) = split.halves(members, Cut { square, letters: u32(1) << letter })
+  @open.push(without)
+  @open.push(with_letter)
+}
+
+// A word that nearly fills the grid has to take the squares with the fewest open neighbors first,
+// or it cuts them off.
+fn Seeker.square_from(edit self, squares: Squares, members: Family) -> Square {
+  var listed = List<Square>()
+  shape.each_square(squares, square => listed.push(square))
+  @rng.shuffle(edit listed)
+  if @keeps_to_edges {
+    open = members.open_set()
+    listed.sort_by(square => (members.shape.neighbors(square) & open).count_ones())
+  }
+
+  listed[0]
+}
