@@ -26,7 +26,7 @@ const max_leaders_tried = 24
 const starting_heat = 0.035
 
 // Either a square gets another of its letters, or two squares trade theirs.
-type Swap = replace(Square, Letter) | trade(Square, Square)
+pub type Swap = replace(Square, Letter) | trade(Square, Square)
 
 // `board` is where the climb is now, and `best` is the highest that it has been.
 type Climber {
@@ -255,7 +255,7 @@ fn Climber.keeps(
 
 // Makes the swap, and returns the one that undoes it. Returns none, and leaves the grid alone, if
 // the swap isn't allowed or would change nothing.
-fn apply(change: Swap, members: Family, edit board: Grid) -> Swap? {
+pub fn apply(change: Swap, members: Family, edit board: Grid) -> Swap? {
   claim if members.has(old board) { members.has(board) }
 
   match change {
@@ -272,7 +272,7 @@ fn apply(change: Swap, members: Family, edit board: Grid) -> Swap? {
   }
 }
 
-fn possible_swaps(members: Family) -> List<Swap> {
+pub fn possible_swaps(members: Family) -> List<Swap> {
   var swaps = List<Swap>()
   for square, choices in members.allowed {
     if choices.is_power_of_two() { continue }
@@ -285,7 +285,7 @@ fn possible_swaps(members: Family) -> List<Swap> {
   swaps
 }
 
-fn random_member(members: Family, edit rng: Rng) -> Grid {
+pub fn random_member(members: Family, edit rng: Rng) -> Grid {
   letters = members.allowed.map(choices => {
     listed = grid.list_letters(choices)
     listed[rng.below(listed.size)]

@@ -66,6 +66,24 @@ pub fn Demands.are_met_by(self, board: Grid) -> Bool {
   @theme.all(word => @lead_for(word, alone, 0) is not none) and not @force_banned(alone, 0)
 }
 
+// Says roughly how far a grid is from spelling the theme, which guides a search back to it. Each
+// word is cut into as few pieces as it takes to find them all. A piece may reuse a square here.
+pub fn Demands.gap_count(self, board: Grid) -> Size {
+  var holding = [u64(0); alphabet_size], count = 0
+  for square, letter in board.letters { holding[letter] |= shape.only(square) }
+  for letter, wanted in @letter_counts { count += max(wanted - holding[letter].count_ones(), 0) }
+  for word in @theme {
+    var reach = u64.max_value()
+    for letter in word {
+      ends = holding[letter] & reach
+      count += Int(ends == 0)
+      reach = @around(if ends == 0 { holding[letter] } else { ends })
+    }
+  }
+
+  count
+}
+
 // A start of a theme word that fixed squares spell, with the open squares that it can go on to.
 pub data Lead { letters_left: Size, squares: Squares }
 

@@ -41,3 +41,8 @@ test "a banned word is found in a word just when it's there, forwards or backwar
     none => expect inside.is_empty()
   }
 }
+
+test "a grid that spells the theme has no gaps, and one that's further off has more" {
+  demands = demands_for(Grid.parse("abcd").shape, Wishes { theme: ["snow"] })
+  expect ["snow", "snwo", "nwso"].map(text => demands.gap_count(Grid.parse(text))) == [0, 1, 3]
+}

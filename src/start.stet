@@ -1,6 +1,7 @@
 // Finds grids that fit, for climbs to start from. This is a backtracking search through every way
 // to place the theme and fill the other squares, so luck only decides which grid it comes to first.
 import random { Rng }
+import ./climb
 import ./family { Family }
 import ./fit { Demands }
 import ./grid { Grid, Letter, alphabet_size }
@@ -11,7 +12,7 @@ import ./split { Cut }
 // The unit of work is about as long as looking at one square for one letter. A round takes some
 // tens of milliseconds, and the search is given up after several seconds.
 const work_per_round = 10_000_000
-const max_rounds = 150
+const max_rounds = 100
 const first_patience = 100_000
 
 // One search, which begins again in another order whenever its patience runs out. Then it has twice
@@ -53,6 +54,30 @@ fn Seeker.run_round(edit self, demands: Demands, whole: Family) {
       (@open, @patience, @keeps_to_edges) = ([whole], 2 * @patience, not @keeps_to_edges)
     }
   }
+
+  if @found is none and not @open.is_empty() { @found = annealed(demands, whole, edit @rng) }
+}
+
+// Backtracking is slow to mend an early mistake among many words that share their squares. So each
+// round ends by trying swaps that close the theme's gaps, which often gets there sooner.
+fn annealed(demands: Demands, members: Family, edit rng: Rng) -> Grid? {
+  swaps = climb.possible_swaps(members)
+  var board = climb.random_member(members, edit rng), gap_count = demands.gap_count(board)
+  tries = work_per_round / (members.allowed.size + 4 * demands.theme.sum(word => word.size))
+  for done in 0..tries {
+    undo = climb.apply(try rng.choice(swaps), members, edit board) else continue
+    heat = 0.6 - 0.4 * F64(done) / F64(tries)
+    new_count = demands.gap_count(board)
+    if new_count > gap_count and not rng.chance((F64(gap_count - new_count) / heat).exp()) {
+      _ = climb.apply(undo, members, edit board)
+      continue
+    }
+
+    gap_count = new_count
+    if gap_count == 0 and demands.are_met_by(board) { return board }
+  }
+
+  none
 }
 
 fn Seeker.step(edit self, demands: Demands, members: Family) {

@@ -24,3 +24,13 @@ test "it places a word that takes every square" {
   found = starts_for(open_square(side), Wishes { theme: [word] }, each(1, 2, 3))
   expect not found.is_empty() and found.all(text => model.score([word], text) == 1)
 }
+
+test "it places words that only fit by sharing most of their squares" {
+  var rng = random.new(each(0..10))
+  wishes = Wishes {
+    theme: List.filled_by(8, _ => model.random_path(edit rng, "abcd/efgh/ijkl/mnop")),
+  }
+
+  found = starts_for(open_square(4), wishes, 1)
+  expect not found.is_empty() and found.all(text => wishes.fit(text))
+}
