@@ -1,5 +1,5 @@
 // Improves random grids by swapping letters. This soon finds rich grids, but proves nothing. A
-// climb starts on a grid that fits, and only moves to others that do.
+// climb starts on a grid that fits, and may cross others on its way to a better one.
 import parallel
 import random { Rng }
 import ./family { Family }
@@ -25,10 +25,14 @@ const max_leaders_tried = 24
 // At first, a swap that loses this share of the words is kept about a third of the time.
 const starting_heat = 0.035
 
+// At first, a step further from fitting is as bad as losing this share of the words. A climb that
+// never took one could seldom move a theme word, or get past a banned one.
+const starting_fault_cost = 0.05
+
 // Either a square gets another of its letters, or two squares trade theirs.
 pub type Swap = replace(Square, Letter) | trade(Square, Square)
 
-// `board` is where the climb is now, and `best` is the highest that it has been.
+// `board` is where the climb is now, and `best` is the highest grid that fits that it has been on.
 type Climber {
   rng: Rng,
   board: Grid,
@@ -183,6 +187,7 @@ fn Climber.anneal(
   edit tracker: Tracker,
 ) {
   share_left = 1.0 - F64(@sweeps_done) / F64(annealing_sweeps)
+  var bans = Scorer.new(demands.banned), faults = fault_count(demands, @board, edit bans)
   for _ in 0..swaps.size {
     index = @rng.below(swaps.size)
     undo = apply(swaps[index], members, edit @board) else continue
@@ -191,14 +196,32 @@ fn Climber.anneal(
     // The half word keeps a climb moving while its score is tiny.
     heat = (starting_heat * F64(before) + 0.5) * share_left
 
+    // Faults cost more and more, which brings the climb back to grids that fit.
+    new_faults = fault_count(demands, @board, edit bans)
+    fault_cost = (starting_fault_cost * F64(before) + 0.5) / share_left
+    toll = if new_faults == faults {
+      0
+    } else {
+      (fault_cost * F64(new_faults - faults)).to_int() else panic("the toll is out of range")
+    }
+
     // Knowing its luck in advance lets the tracker turn down most swaps by a bound. The number is
     // only used up if the swap loses words.
     var rng_after = @rng
-    is_kept = @keeps(demands, index, least_kept(before, heat, rng_after.float()), edit tracker)
-    if not is_kept or tracker.score < before { @rng = rng_after }
-    if not is_kept { _ = apply(undo, members, edit @board) }
-    if tracker.score > @best.score { @best = Entry { grid: @board, score: tracker.score } }
+    is_kept = @keeps(index, least_kept(before, heat, rng_after.float()) + toll, edit tracker)
+    if not is_kept or tracker.score < before + toll { @rng = rng_after }
+    if is_kept { faults = new_faults } else { _ = apply(undo, members, edit @board) }
+    if faults == 0 and tracker.score > @best.score {
+      @best = Entry { grid: @board, score: tracker.score }
+    }
   }
+}
+
+// Counts the theme's gaps and the banned words. That's 0 just when the grid fits.
+inline fn fault_count(demands: Demands, board: Grid, edit bans: Scorer) -> Size {
+  if not demands.are_given { return 0 }
+  count = demands.gap_count(board) + bans.score(board)
+  if count > 0 { count } else { Int(not demands.are_met_by(board)) }
 }
 
 // Returns the lowest score that a swap is kept for, with luck from 0 to 1.
@@ -211,7 +234,7 @@ fn least_kept(before: Size, heat: F64, luck: F64) -> Size {
   least
 }
 
-// Goes back to `best` and keeps each swap that gains a word. Returns whether any did.
+// Goes back to `best` and keeps each swap that fits and gains a word. Returns whether any did.
 fn Climber.polish(
   edit self,
   members: Family,
@@ -228,7 +251,7 @@ fn Climber.polish(
 
   for index, each in swaps {
     undo = apply(each, members, edit @board) else continue
-    if not @keeps(demands, index, tracker.score + 1, edit tracker) {
+    if not demands.are_met_by(@board) or not @keeps(index, tracker.score + 1, edit tracker) {
       _ = apply(undo, members, edit @board)
     }
   }
@@ -237,17 +260,10 @@ fn Climber.polish(
   @best.score > score_before
 }
 
-// `board` has just had this swap. If it fits and spells at least `least` words, the tracker follows
-// it.
-fn Climber.keeps(
-  edit self,
-  demands: Demands,
-  swap_index: Size,
-  least: Size,
-  edit tracker: Tracker,
-) -> Bool {
+// `board` has just had this swap. If it spells at least `least` words, the tracker follows it.
+fn Climber.keeps(edit self, swap_index: Size, least: Int, edit tracker: Tracker) -> Bool {
   @ceilings.grow_to(swap_index + 1, unknown)
-  if @ceilings[swap_index] < least or not demands.are_met_by(@board) { return false }
+  if @ceilings[swap_index] < least { return false }
   ceiling = tracker.move_to(@board, least)
   if ceiling >= least { @ceilings.clear() } else { @ceilings[swap_index] = u32(ceiling) }
   ceiling >= least

@@ -37,6 +37,19 @@ test "if any member fits, a climb ends on one that no swap that fits improves" (
   }
 }
 
+test "a climb can move its theme by way of grids that don't fit" {
+  // Every way to take "abc" from one end to the other breaks it or spells "cab".
+  members = Family.parse("[ax][by][cz][ax][by][cz]")
+  demands = demands_for(members.shape, model.Wishes { theme: ["abc"], banned: ["cab"] })
+  words = trie_of(["x", "y", "z", "xy", "yz", "za", "yza", "zab", "xyzabc"])
+  var climbers = List.filled_by(8, i => Climber.at(words, Grid.parse("abcxyz"), random.new(i)))
+  for edit climber in climbers {
+    climber.sweep(words, members, demands, possible_swaps(members), 1 << 40)
+  }
+
+  expect climbers.any(climber => climber.best.grid.text() == "xyzabc")
+}
+
 test "polishing goes on while a swap gains a word" {
   members = Family.parse("...")
   words = trie_of(["ab", "zb", "zbc", "bc", "c"])
