@@ -164,6 +164,23 @@ fn Demands.reach_banned(
   false
 }
 
+// Builds a tree of the words that a member that fits might spell. Leaving out those with a banned
+// word inside them makes the bounds tighter.
+pub fn Demands.possible_words(self, members: Family, list: WordList) -> Trie {
+  // So a member that fits scores just what it would with the whole list.
+  claim every board: Grid {
+    every word: Word {
+      if members.has(board) and @fit(board) and spells(board, word.letters) {
+        result.has(word.letters) == list.has(word.letters)
+      }
+    }
+  }
+
+  if @banned.word_count == 0 { return members.possible_words(list) }
+  room = members.room()
+  Trie.new(list, word => room.fits(word) and @banned_within(word) is none)
+}
+
 // Returns a banned word that this one contains, forwards or backwards.
 pub fn Demands.banned_within(self, word: [Letter]) -> List<Letter>? {
   @banned_part(word) else @banned_part(word.reversed())

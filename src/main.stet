@@ -128,10 +128,6 @@ fn read_words(file: cli.File, min_length: Int) -> Trie {
   Trie.new(read_list(file, min_length), _ => true)
 }
 
-fn read_words_for(members: Family, file: cli.File, min_length: Int) -> Trie {
-  members.possible_words(read_list(file, min_length))
-}
-
 // Reads the grids from standard input if none is given.
 fn score_grids(words: Trie, texts: [Text]) {
   var counter = Scorer.new(words)
@@ -225,7 +221,7 @@ fn improve(
   demands: Demands,
   effort: Effort,
 ) -> u8 {
-  words = read_words_for(members, file, min_length)
+  words = demands.possible_words(members, read_list(file, min_length))
   until_stopped(effort.time_limit, stopper => {
     leaders = climbed(words, members, demands, effort, stopper)
     if leaders.entries.is_empty() {
@@ -257,7 +253,7 @@ fn find_best(
       }
   }
 
-  words = read_words_for(members, file, min_length)
+  words = demands.possible_words(members, read_list(file, min_length))
   until_stopped(effort.time_limit, stopper => {
     var rivals = Search.new(words, climbed(words, members, demands, effort, stopper))
     rivals.run(() => stopper.should_stop())
@@ -271,7 +267,7 @@ fn find_best(
 }
 
 fn print_bound(file: cli.File, min_length: Int, members: Family) {
-  words = read_words_for(members, file, min_length)
+  words = members.possible_words(read_list(file, min_length))
   limit = bound.of_family(words, members, max_bound_steps)
   Console.print("No allowed grid spells more than {report.count_of_words(limit)}.")
 }

@@ -379,3 +379,11 @@ test "improve says so if it finds no grid that fits" with scenarios {
       == CommandResult { exit_code: 1, stdout: expected }
   })
 }
+
+test "best doesn't look for a listed word that a ban rules out" with scenarios {
+  with_bans("ta\n", () => {
+    scenarios.write_file("words", "cat\ndog\n")
+    expect run_command("best words ..../..../..../.... --ban ban").stdout
+      .starts_with("Best possible: no allowed grid that fits spells more than 1 word.")
+  })
+}

@@ -45,8 +45,9 @@ test "it finds the same best scores as trying every grid that fits" (
 ) {
   puzzle = model.random_puzzle(seed, 300)
   (members, wishes) = (Family.parse(puzzle.pattern()), puzzle.random_wishes(seed))
-  prefixes = members.possible_words(WordList.parse(puzzle.words.join("\n")))
-  var leaders = Leaderboard.new(members, places, demands_for(members.shape, wishes))
+  demands = demands_for(members.shape, wishes)
+  prefixes = demands.possible_words(members, WordList.parse(puzzle.words.join("\n")))
+  var leaders = Leaderboard.new(members, places, demands)
   if climbs { climb.run(prefixes, edit leaders, seed, 2, () => true) }
   var search = Search.new(prefixes, leaders, room.limits)
   search.run(() => false)
