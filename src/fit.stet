@@ -5,8 +5,8 @@
 import ./family { Family }
 import ./grid { Grid, Letter, Word, alphabet_size }
 import ./placement
-import ./rules { spells }
-import ./shape { Shape, Squares, max_squares }
+import ./rules { spells, traces }
+import ./shape { Shape, Square, Squares, max_squares }
 import ./trie { Node, Trie }
 import ./word_list { WordList }
 
@@ -62,8 +62,19 @@ pub fn Demands.are_met_by(self, board: Grid) -> Bool {
   claim result == @fit(board)
 
   if not @are_given { return true }
+  @theme.all(word => @first_path(word, board) is not none)
+    and not @force_banned(Family.of(board), 0)
+}
+
+// Returns a word's first path in the order of the squares, without looking for the others.
+pub fn Demands.first_path(self, word: [Letter], board: Grid) -> List<Square>? {
+  require board.shape == @outline
+  claim if result is some(path) { traces(board, path, word) } else { not spells(board, word) }
+
+  // A grid with one A too few for a word of many As has a great many paths that nearly spell it.
   alone = Family.of(board)
-  @theme.all(word => @lead_for(word, alone, 0) is not none) and not @force_banned(alone, 0)
+  if not alone.room().fits(word) { return none }
+  if @lead_for(word, alone, 0) is some(:spelled(path)) { path } else { none }
 }
 
 // Says roughly how far a grid is from spelling the theme, which guides a search back to it. Each
@@ -84,11 +95,15 @@ pub fn Demands.gap_count(self, board: Grid) -> Size {
   count
 }
 
-// A start of a theme word that fixed squares spell, with the open squares that it can go on to.
-pub data Lead { letters_left: Size, squares: Squares }
+// How far a family's fixed squares go toward spelling a word.
+pub type Lead = spelled(List<Square>) | started(Start)
 
-// Returns the longest start of a word that could be finished, which is the whole word if the fixed
-// squares spell it. Returns none only if no member spells it.
+// The fixed squares spell all but the last few letters, the first of which could be in any of these
+// open squares.
+pub data Start { letters_left: Size, squares: Squares }
+
+// Returns the word's first path through fixed squares, or else its longest start that could be
+// finished. Returns none only if no member spells it.
 pub fn Demands.lead_for(self, word: [Letter], members: Family, open: Squares) -> Lead? {
   if word.size > max_squares { return none }
 
@@ -117,23 +132,26 @@ fn Demands.follow(
   reach: Squares,
   visited: Squares,
 ) -> Lead? {
-  if places.is_empty() { return Lead { letters_left: 0, squares: 0 } }
+  if places.is_empty() { return :spelled([]) }
   next = places[0] & reach & ~visited
-  var best: Lead? = none, untried = next & ~open
+  var best: Start? = none, untried = next & ~open
   if next & open != 0 {
-    best = Lead { letters_left: places.size, squares: next & open }
+    best = Start { letters_left: places.size, squares: next & open }
   }
 
   while untried != 0 {
-    square = untried.trailing_zeros()
+    square: Square = untried.trailing_zeros()
     untried &= untried - 1
-    lead =
-      @follow(places[1..], open, @neighbors[square], visited | shape.only(square)) else continue
-    if lead.letters_left == 0 { return lead }
-    if best is not some(other) or lead.letters_left < other.letters_left { best = lead }
+    match @follow(places[1..], open, @neighbors[square], visited | shape.only(square)) {
+      some(:spelled(rest)) => return :spelled([square] + rest)
+      some(:started(start)) => {
+        if best is not some(other) or start.letters_left < other.letters_left { best = start }
+      }
+      none => {}
+    }
   }
 
-  best
+  :started(try best)
 }
 
 // Says whether the fixed squares spell a banned word.

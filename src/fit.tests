@@ -1,6 +1,7 @@
 import random
 import ./helpers { demands_for }
 import ./model { Wishes }
+import ./paths
 
 fn fits(text: Str, wishes: Wishes) -> Bool {
   board = Grid.parse(text)
@@ -45,4 +46,12 @@ test "a banned word is found in a word just when it's there, forwards or backwar
 test "a grid that spells the theme has no gaps, and one that's further off has more" {
   demands = demands_for(Grid.parse("abcd").shape, Wishes { theme: ["snow"] })
   expect ["snow", "snwo", "nwso"].map(text => demands.gap_count(Grid.parse(text))) == [0, 1, 3]
+}
+
+test "a theme word gets the same path as it would in a list of words" (seed: u32) {
+  var rng = random.new(seed)
+  board = Grid.parse(model.random_grid(edit rng, rng.between(1, 8), rng.between(1, 8)))
+  word = model.random_path(edit rng, board.text())
+  listed = paths.find_all(Trie.new(WordList.parse(word), _ => true), board)[0]
+  expect Demands.nothing(board.shape).first_path(listed.word, board) == listed.path
 }

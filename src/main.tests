@@ -387,3 +387,17 @@ test "best doesn't look for a listed word that a ban rules out" with scenarios {
       .starts_with("Best possible: no allowed grid that fits spells more than 1 word.")
   })
 }
+
+test "a theme word with billions of paths doesn't have them all followed" with scenarios {
+  (word, all_as) = ("a".repeat(25), List.filled(5, "aaaaa").join("/"))
+  with_bans("", () => {
+    for command in ["improve", "best"] {
+      found =
+        run_command("{command} words {all_as.replace("a", ".")} --theme {word} --top 2 --climbs 1")
+      expect found.exit_code == 0 and found.stdout.contains("1. {all_as} spells 0 words")
+    }
+
+    expect run_command("show words b{all_as[1..]} --theme {word}").stdout
+      .contains("{word}: missing")
+  })
+}

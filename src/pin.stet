@@ -1,7 +1,7 @@
 // Works out the next step toward the grids of a family that fit. The theme is pinned a letter at a
 // time, by parting the grids that have the letter in some square from those that don't.
 import ./family { Choices, Family }
-import ./fit { Demands, Lead }
+import ./fit { Demands, Start }
 import ./grid { Grid, Letter, Letters, alphabet_size }
 import ./shape { Squares }
 
@@ -29,20 +29,21 @@ pub fn advise(demands: Demands, members: Family) -> Advice {
   }
 
   // The word with the fewest ways to go on is the soonest to show a dead end.
-  var next: (Letter, Lead)? = none
+  var next: (Letter, Start)? = none
   for word in demands.theme {
     lead = demands.lead_for(word, members, open) else return :rule_out
-    if lead.letters_left > 0 and (next is not some((_, other)) or urgency(lead) > urgency(other)) {
-      next = (word[word.size - lead.letters_left], lead)
+    :started(start) = lead else continue
+    if next is not some((_, other)) or urgency(start) > urgency(other) {
+      next = (word[word.size - start.letters_left], start)
     }
   }
 
-  if next is some((letter, lead)) { return :pin(letter, lead.squares) }
+  if next is some((letter, start)) { return :pin(letter, start.squares) }
   fewer = without_banned(demands, members) else return :rule_out
   if fewer != members { :narrow(fewer) } else { :search }
 }
 
-fn urgency(lead: Lead) -> (Int, Int) { (-lead.squares.count_ones(), lead.letters_left) }
+fn urgency(start: Start) -> (Int, Int) { (-start.squares.count_ones(), start.letters_left) }
 
 // Returns the letters that the theme needs more of than the fixed squares have, and how many open
 // squares those would take.

@@ -8,7 +8,6 @@ import ./rules { score_of }
 import ./search { Search }
 import ./shape { Square }
 import ./trie { Trie }
-import ./word_list { WordList }
 
 pub fn count_of_words(count: Int) -> Text {
   claim result == "{count.with_commas()} word" or result == "{count.with_commas()} words"
@@ -95,10 +94,9 @@ pub fn grid_with_paths(words: Trie, demands: Demands, board: Grid, score: Size) 
 // Lists every theme word, and then the banned words that the grid spells.
 fn demand_lines(demands: Demands, board: Grid) -> Text {
   var text = ""
-  for word in demands.theme.map(letters => grid.spell(letters)) {
-    found = paths.find_all(Trie.new(WordList.parse(word), _ => true), board)
-    path = found.first().map(spelling => numbered(spelling.path)) else "missing"
-    text.add("  Theme word {word}: {path}\n")
+  for word in demands.theme {
+    path = demands.first_path(word, board).map(squares => numbered(squares)) else "missing"
+    text.add("  Theme word {grid.spell(word)}: {path}\n")
   }
 
   for spelling in paths.find_all(demands.banned, board).sorted_by(spelling => spelling.word[..]) {
