@@ -68,6 +68,11 @@ fn parse_letter(found: Char) -> Letter { grid.letter_of(found) else fail NotALet
 
 // Returns the family that has just this grid.
 pub fn Family.of(board: Grid) -> Family {
+  claim result.has(board) and result.is_fixed_outside(0)
+  claim every square, letter in board.letters {
+    every other: Letter { result.allows(square, other) == (other == letter) }
+  }
+
   Family { shape: board.shape, allowed: board.letters.map(letter => u32(1) << letter) }
 }
 
@@ -190,10 +195,23 @@ pub fn Family.open_squares(self) -> List<Square> {
     .sorted_by(square => -@shape.neighbors(square).count_ones())
 }
 
-// Returns the same squares as a set.
+pub spec fn Family.is_fixed_outside(self, squares: Squares) -> Bool {
+  every square, choices in @allowed {
+    shape.has_square(squares, square) or choices.is_power_of_two()
+  }
+}
+
+// Returns the open squares as a set.
 pub fn Family.open_set(self) -> Squares {
+  claim @is_fixed_outside(result)
+  claim result.count_ones() == @allowed.count(choices => not choices.is_power_of_two())
+
   var open: Squares = 0
   for square, choices in @allowed {
+    invariant square == 64 or open >> square == 0
+    invariant open.count_ones() == @allowed[..square].count(each => not each.is_power_of_two())
+
+    prove (open | shape.only(square)).count_ones() == open.count_ones() + 1 by bits
     if not choices.is_power_of_two() { open |= shape.only(square) }
   }
 

@@ -2,11 +2,14 @@
 //
 // The walks here work on families, so that one test can rule out many grids. A square is fixed if
 // it allows only one letter, and a grid is a family whose squares are all fixed.
+part proofs/fit
+
 import ./family { Family }
 import ./grid { Grid, Letter, Word, alphabet_size }
+import ./mirror
 import ./placement
-import ./rules { spells, traces }
-import ./shape { Shape, Square, Squares, max_squares }
+import ./rules { Path, is_path, leads_to, spells, traces }
+import ./shape { Shape, Square, Squares, has_square, max_squares }
 import ./trie { Node, Trie }
 import ./word_list { WordList }
 
@@ -21,46 +24,69 @@ pub type Demands {
   neighbors: [Squares; max_squares],
 }
   claim @outline.has_neighbors(@neighbors)
+  claim @are_given or (@theme.is_empty() and every word: Word { not @banned.has(word.letters) })
+  claim are_reached(@letter_counts, @theme)
 
 // A grid fits if it spells every theme word and no banned word.
 pub spec fn Demands.fit(self, board: Grid) -> Bool {
   opaque
-  every word in @theme { spells(board, word) } and every word: Word {
-    if @banned.has(word.letters) { not spells(board, word.letters) }
-  }
+  every word in @theme { spells(board, word) } and not @ban(board)
+}
+
+pub spec fn Demands.ban(self, board: Grid) -> Bool {
+  opaque
+  any word: Word { @banned.has(word.letters) and spells(board, word.letters) }
 }
 
 pub fn Demands.new(outline: Shape, take theme: List<List<Letter>>, banned: WordList) -> Demands {
   claim result.outline == outline and result.are_given and result.theme == old theme
   claim every word: Word { result.banned.has(word.letters) == banned.has(word.letters) }
 
-  var letter_counts = [0; alphabet_size]
-  for word in theme {
-    for letter in 0..alphabet_size {
-      letter_counts[letter] = max(letter_counts[letter], word.count(other => other == letter))
-    }
-  }
-
   Demands {
     outline,
     are_given: true,
+    letter_counts: most_uses(theme),
     theme,
     banned: Trie.new(banned, _ => true),
-    letter_counts,
     neighbors: outline.neighbor_table(),
   }
+}
+
+fn most_uses(theme: [List<Letter>]) -> [Int; alphabet_size] {
+  claim are_reached(result, theme)
+
+  var counts = [0; alphabet_size]
+  for word in theme {
+    invariant are_reached(counts, theme)
+
+    for letter in 0..alphabet_size {
+      invariant are_reached(counts, theme)
+
+      counts[letter] = max(counts[letter], word.count(other => other == letter))
+    }
+  }
+
+  counts
 }
 
 pub fn Demands.nothing(outline: Shape) -> Demands {
   claim result.outline == outline and not result.are_given
 
-  Demands { ..Demands.new(outline, [], WordList.parse("")), are_given: false }
+  Demands {
+    outline,
+    are_given: false,
+    theme: [],
+    banned: Trie.new(WordList.parse(""), _ => false),
+    letter_counts: [0; alphabet_size],
+    neighbors: outline.neighbor_table(),
+  }
 }
 
 pub fn Demands.are_met_by(self, board: Grid) -> Bool {
   require board.shape == @outline
   claim result == @fit(board)
 
+  proof what_fits(self, board)
   if not @are_given { return true }
   @theme.all(word => @first_path(word, board) is not none)
     and not @force_banned(Family.of(board), 0)
@@ -105,21 +131,46 @@ pub data Start { letters_left: Size, squares: Squares }
 // Returns the word's first path through fixed squares, or else its longest start that could be
 // finished. Returns none only if no member spells it.
 pub fn Demands.lead_for(self, word: [Letter], members: Family, open: Squares) -> Lead? {
-  if word.size > max_squares { return none }
+  require members.shape == @outline
+  claim every board: Grid {
+    if result is none and members.has(board) { not spells(board, word) }
+  }
+
+  claim if result is some(:spelled(path)) { can_trace(members, path, word) }
+  claim open != 0 or result is not some(:started(_))
+
+  if word.size > max_squares {
+    proof long_word_is_not_spelled(word)
+    return none
+  }
 
   // A letter's place has to touch one of the next letter's.
   var places = [u64(0); max_squares], reach = u64.max_value()
   for at, letter in reverse word {
+    invariant are_places(members, word, places, reach, at)
+
+    spec (places_before, reach_before) = (places, reach)
     places[at] = placement.squares_allowing(members, letter) & reach
     reach = @around(places[at])
+    proof place_is_added(members, word, places_before, reach_before, at, places, reach)
   }
 
-  @follow(places[..word.size], open, u64.max_value(), 0)
+  lead = @follow(places[..word.size], open, u64.max_value(), 0)
+  proof places_are_enough(members, word, places, reach)
+  lead
 }
 
 fn Demands.around(self, squares: Squares) -> Squares {
-  var found: Squares = 0
-  shape.each_square(squares, square => { found |= @neighbors[square] })
+  claim is_around(@outline, squares, result)
+
+  var found: Squares = 0, left = squares
+  while left != 0 {
+    invariant is_around(@outline, squares & ~left, found)
+
+    proof one_more_is_around(@outline, @neighbors, squares, left, found)
+    found |= @neighbors[left.trailing_zeros()]
+    left &= left - 1
+  }
 
   found
 }
@@ -132,6 +183,14 @@ fn Demands.follow(
   reach: Squares,
   visited: Squares,
 ) -> Lead? {
+  proved require are_inside(@outline, places)
+  claim if result is some(:spelled(path)) { goes_through(@outline, path, places, reach, visited) }
+  claim every path: Path {
+    result is not none or not goes_through(@outline, path.squares, places, reach, visited)
+  }
+
+  claim open != 0 or result is not some(:started(_))
+
   if places.is_empty() { return :spelled([]) }
   next = places[0] & reach & ~visited
   var best: Start? = none, untried = next & ~open
@@ -139,11 +198,19 @@ fn Demands.follow(
     best = Start { letters_left: places.size, squares: next & open }
   }
 
+  proof only_next_start(@outline, places, reach, visited, open)
   while untried != 0 {
+    invariant untried & ~next == 0 and (open != 0 or best is none)
+    invariant best is not none or only_start_in(@outline, places, reach, visited, untried)
+
     square: Square = untried.trailing_zeros()
+    proof paths_from_lowest(@outline, @neighbors, places, reach, visited, untried)
     untried &= untried - 1
     match @follow(places[1..], open, @neighbors[square], visited | shape.only(square)) {
-      some(:spelled(rest)) => return :spelled([square] + rest)
+      some(:spelled(rest)) => {
+        proof square_starts_path(@outline, @neighbors, places, reach, visited, square, rest)
+        return :spelled([square] + rest)
+      }
       some(:started(start)) => {
         if best is not some(other) or start.letters_left < other.letters_left { best = start }
       }
@@ -156,6 +223,13 @@ fn Demands.follow(
 
 // Says whether the fixed squares spell a banned word.
 pub fn Demands.force_banned(self, members: Family, open: Squares) -> Bool {
+  proved require members.shape == @outline and members.is_fixed_outside(open)
+  claim every board: Grid {
+    if members.has(board) and (result or open == 0) { result == @ban(board) }
+  } by {
+    walk_finds_bans(self, board, open)
+  }
+
   @reach_banned(members, @banned.root(), u64.max_value(), open)
 }
 
@@ -166,11 +240,21 @@ fn Demands.reach_banned(
   reach: Squares,
   visited: Squares,
 ) -> Bool {
+  proved require members.shape == @outline and members.is_fixed_outside(visited)
+  claim every board: Grid {
+    if members.has(board) { result == ends_word(@banned, board, node, reach, visited) }
+  }
+
   var untried = reach & ~visited
+  proof visited_are_skipped(@banned, members, node, reach, visited)
   while untried != 0 {
+    invariant untried & visited == 0
+    invariant are_alike(@banned, members, node, reach, untried, visited)
+
     square = untried.trailing_zeros()
+    proof lowest_is_walked(self, members, node, untried, visited)
     untried &= untried - 1
-    letter = Letter((members.allowed.get(square) else break).trailing_zeros())
+    letter = Letter((members.allowed.get(square) else continue).trailing_zeros())
     if not node.has(letter) { continue }
     child = @banned.nodes[node.child(letter)]
     if child.is_word()
@@ -194,6 +278,7 @@ pub fn Demands.possible_words(self, members: Family, list: WordList) -> Trie {
     }
   }
 
+  prove every board: Grid { not (@fit(board) and @ban(board)) }
   if @banned.word_count == 0 { return members.possible_words(list) }
   room = members.room()
   Trie.new(list, word => room.fits(word) and @banned_within(word) is none)
@@ -201,16 +286,35 @@ pub fn Demands.possible_words(self, members: Family, list: WordList) -> Trie {
 
 // Returns a banned word that this one contains, forwards or backwards.
 pub fn Demands.banned_within(self, word: [Letter]) -> List<Letter>? {
+  claim every board: Grid {
+    if result is not none and spells(board, word) { @ban(board) }
+  } by {
+    if spells(board, word) { rules.word_is_spelled_backwards(board, word) }
+  }
+
   @banned_part(word) else @banned_part(word.reversed())
 }
 
 fn Demands.banned_part(self, word: [Letter]) -> List<Letter>? {
+  claim never panics
+  claim every board: Grid {
+    if result is not none and spells(board, word) { @ban(board) }
+  }
+
   for start in 0..word.size {
     var node = @banned.root()
     for at in start..word.size {
+      invariant @banned.node_of(word[start..at]) >= 0
+        and node == @banned.nodes[@banned.node_of(word[start..at])]
+
       if not node.has(word[at]) { break }
+      proof trie.child_exists(@banned, @banned.node_of(word[start..at]), word[at])
       node = @banned.nodes[node.child(word[at])]
-      if node.is_word() { return copy word[start..at + 1] }
+      prove word[start..at + 1][..at - start] == word[start..at]
+      if node.is_word() {
+        proof part_is_banned(self, word, start, at + 1)
+        return copy word[start..at + 1]
+      }
     }
   }
 

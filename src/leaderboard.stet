@@ -121,6 +121,7 @@ pub fn Leaderboard.offer(edit self, board: Grid, score: Size) -> Bool {
   if score <= @score_to_beat() or not @demands.are_met_by(board) { return false }
   entry = Entry { grid: @first_image(board), score }
   proof mirror.puzzle_is_shared(board, entry.grid)
+  proof fit.images_fit_alike(@demands, board, entry.grid)
   place = @entries.partition_point(other => other.score >= score)
   first_tie = @entries.partition_point(other => other.score > score)
   if @entries[first_tie..place].has(entry) { return false }

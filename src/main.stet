@@ -221,6 +221,11 @@ fn improve(
   demands: Demands,
   effort: Effort,
 ) -> u8 {
+  // Every grid that's offered is allowed, and fits what was asked for.
+  claim before report.leaders_with_paths(_, offered) {
+    every entry in offered.entries { members.has(entry.grid) and demands.fit(entry.grid) }
+  }
+
   words = demands.possible_words(members, read_list(file, min_length))
   until_stopped(effort.time_limit, stopper => {
     leaders = climbed(words, members, demands, effort, stopper)
@@ -243,6 +248,11 @@ fn find_best(
   demands: Demands,
   effort: Effort,
 ) -> u8 {
+  // Every grid that's offered is allowed, and fits what was asked for.
+  claim before report.leaders_with_paths(_, offered) {
+    every entry in offered.entries { members.has(entry.grid) and demands.fit(entry.grid) }
+  }
+
   // The verdict is about the search that was asked for, and its leaders really have their scores.
   claim before report.verdict(judged) {
     judged.leaders.family == members

@@ -1,9 +1,12 @@
 // Works out the next step toward the grids of a family that fit. The theme is pinned a letter at a
 // time, by parting the grids that have the letter in some square from those that don't.
+part proofs/pin
+
 import ./family { Choices, Family }
 import ./fit { Demands, Start }
 import ./grid { Grid, Letter, Letters, alphabet_size }
-import ./shape { Squares }
+import ./rules
+import ./shape { Square, Squares }
 
 pub type Advice =
   | rule_out  // No member fits.
@@ -21,7 +24,9 @@ pub fn advise(demands: Demands, members: Family) -> Advice {
 
   if not demands.are_given { return :search }
   open = members.open_set()
+  prove every board: Grid { not (demands.fit(board) and demands.ban(board)) }
   (missing, missing_count) = missing_letters(demands, members)
+  proof open_squares_are_enough(members, open, missing)
   if missing_count > open.count_ones() or demands.force_banned(members, open) { return :rule_out }
   if missing_count == open.count_ones() {
     fewer = limited_to(members, missing) else return :rule_out
@@ -31,6 +36,12 @@ pub fn advise(demands: Demands, members: Family) -> Advice {
   // The word with the fewest ways to go on is the soonest to show a dead end.
   var next: (Letter, Start)? = none
   for word in demands.theme {
+    prove every board: Grid {
+      if demands.fit(board) { rules.spells(board, word) }
+    } by {
+      fit.what_fits(demands, board)
+    }
+
     lead = demands.lead_for(word, members, open) else return :rule_out
     :started(start) = lead else continue
     if next is not some((_, other)) or urgency(start) > urgency(other) {
@@ -48,13 +59,27 @@ fn urgency(start: Start) -> (Int, Int) { (-start.squares.count_ones(), start.let
 // Returns the letters that the theme needs more of than the fixed squares have, and how many open
 // squares those would take.
 fn missing_letters(demands: Demands, members: Family) -> (Letters, Int) {
+  claim every board: Grid {
+    if members.has(board) and demands.fit(board) {
+      result.1 <= count_open_with(members, board, result.0, members.allowed.size)
+    }
+  }
+
   var left = demands.letter_counts
-  for choices in members.allowed {
+  proof all_are_left(demands, members)
+  for square, choices in members.allowed {
+    invariant are_left(demands, members, left, square)
+
+    spec before = left
     if choices.is_power_of_two() { left[choices.trailing_zeros()] -= 1 }
+    proof square_is_counted(demands, members, before, left, square)
   }
 
   var missing: Letters = 0, count = 0
   for letter in 0..alphabet_size {
+    invariant missing >> letter == 0 and take_squares(demands, members, missing, count)
+
+    proof letter_is_missing(demands, members, left, missing, count, Letter(letter))
     if left[letter] <= 0 { continue }
     missing |= u32(1) << letter
     count += left[letter]
@@ -65,8 +90,18 @@ fn missing_letters(demands: Demands, members: Family) -> (Letters, Int) {
 
 // Returns the members that have one of these letters in each open square, if there are any.
 fn limited_to(members: Family, letters: Letters) -> Family? {
+  claim every board: Grid {
+    if members.has(board) and has_only(members, board, letters) {
+      result is some(kept) and kept.has(board)
+    }
+  }
+
   var fewer = members
   for square, choices in members.allowed {
+    invariant fewer.shape == members.shape and every board: Grid {
+      if members.has(board) and has_only(members, board, letters) { fewer.has(board) }
+    }
+
     if not choices.is_power_of_two() { fewer.allowed[square] = try Choices.of(choices & letters) }
   }
 
@@ -76,19 +111,53 @@ fn limited_to(members: Family, letters: Letters) -> Family? {
 // Drops each letter that would spell a banned word with the fixed squares. Returns none if a square
 // has no other.
 fn without_banned(demands: Demands, members: Family) -> Family? {
-  var fewer = members, tried = members
-  open = members.open_set()
-  for square, choices in members.allowed {
-    if choices.is_power_of_two() { continue }
-    var kept: Letters = 0
-    grid.each_letter(choices, letter => {
-      tried.allowed[square] = u32(1) << letter
-      if not demands.force_banned(tried, open & ~shape.only(square)) { kept |= u32(1) << letter }
-    })
+  proved require members.shape == demands.outline
+  claim every board: Grid {
+    if members.has(board) and not demands.ban(board) { result is some(kept) and kept.has(board) }
+  }
 
-    tried.allowed[square] = choices
-    fewer.allowed[square] = try Choices.of(kept)
+  var fewer = members
+  for square, choices in members.allowed {
+    invariant fewer.shape == members.shape and every board: Grid {
+      if members.has(board) and not demands.ban(board) { fewer.has(board) }
+    }
+
+    if choices.is_power_of_two() { continue }
+    fewer.allowed[square] = try Choices.of(safe_letters(demands, members, square))
   }
 
   fewer
+}
+
+fn safe_letters(demands: Demands, members: Family, square: Square) -> Letters {
+  proved require members.shape == demands.outline and square < members.allowed.size
+  claim result <= grid.all_letters and every board: Grid {
+    if members.has(board) and not demands.ban(board) {
+      grid.has_letter(result, board.letters[square])
+    }
+  }
+
+  var safe: Letters = members.allowed[square], tried = members
+  open = members.open_set() & ~shape.only(square)
+  for letter in 0..alphabet_size {
+    invariant tried.shape == members.shape and every other, choices in members.allowed {
+      other == square or tried.allowed[other] == choices
+    }
+
+    invariant safe <= grid.all_letters and every board: Grid {
+      if members.has(board) and not demands.ban(board) {
+        grid.has_letter(safe, board.letters[square])
+      }
+    }
+
+    if not members.allows(square, Letter(letter)) { continue }
+    tried.allowed[square] = u32(1) << letter
+    prove every board: Grid {
+      if members.has(board) and board.letters[square] == letter { tried.has(board) }
+    }
+
+    if demands.force_banned(tried, open) { safe &= ~(u32(1) << letter) }
+  }
+
+  safe
 }

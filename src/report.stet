@@ -30,6 +30,13 @@ pub fn verdict(rivals: Search) -> Text {
     }
   }
 
+  // Nobody is told to give up on a theme that some allowed grid has.
+  claim every board: Grid {
+    if leaders.family.has(board) and leaders.demands.fit(board) {
+      not result.starts_with("No allowed grid fits")
+    }
+  }
+
   leader = rivals.leaders.entries.first() else {
     if rivals.is_complete() { return "No allowed grid fits.\n" }
     return "Stopped early, before any grid that fits was found.\n{accounts(rivals)}"
@@ -39,8 +46,12 @@ pub fn verdict(rivals: Search) -> Text {
     return "Stopped early, so another grid may spell more than the best found.\n{accounts(rivals)}"
   }
 
-  grids = if rivals.leaders.demands.are_given { "allowed grid that fits" } else { "allowed grid" }
-  "Best possible: no {grids} spells more than {count_of_words(leader.score)}.\n{accounts(rivals)}"
+  most = count_of_words(leader.score)
+  if rivals.leaders.demands.are_given {
+    "Best possible: no allowed grid that fits spells more than {most}.\n{accounts(rivals)}"
+  } else {
+    "Best possible: no allowed grid spells more than {most}.\n{accounts(rivals)}"
+  }
 }
 
 fn accounts(rivals: Search) -> Text {

@@ -11,6 +11,7 @@ import parallel
 import ./branch { Limits, Outcome, are_accounted_for }
 import ./climb
 import ./family { Family }
+import ./fit
 import ./grid { Grid }
 import ./leaderboard { Entry, Leaderboard }
 import ./mirror { same_puzzle }
@@ -44,6 +45,7 @@ pub fn Search.new(words: Trie, take leaders: Leaderboard, limits: Limits = Limit
 
   if pin.advise(leaders.demands, leaders.family) is :rule_out {
     tally = Tally { ruled_out: leaders.family.member_count() }
+    proof fitting_members_are_open(words, leaders.family, leaders, [])
     return Search { words, open: [], leaders, tally, limits }
   }
 
@@ -145,13 +147,10 @@ fn examine(words: Trie, members: Family, leaders: Leaderboard, limits: Limits) -
     return outcome
   }
 
+  proof only_misfits_are_lost(words, members, leaders)
   match pin.advise(leaders.demands, members) {
-    :rule_out => return Outcome { tally: Tally { ruled_out: members.member_count() } }
-    :narrow(fewer) => {
-      ruled_out = members.member_count().checked_sub(fewer.member_count())
-        else panic("a narrowed family has grown")
-      return Outcome { tally: Tally { ruled_out }, unfinished: [fewer] }
-    }
+    :rule_out => return narrowed(members, [])
+    :narrow(fewer) => return narrowed(members, [fewer])
     :pin(letter, squares) => {
       return divided(members, Cut { square: squares.trailing_zeros(), letters: u32(1) << letter })
     }
@@ -173,6 +172,13 @@ fn examine(words: Trie, members: Family, leaders: Leaderboard, limits: Limits) -
 
   // It's a long search, so starting again without the mirror images is quicker than finishing it.
   Outcome { ..divided(members, split.even_cut(members)), finds: outcome.finds }
+}
+
+// Rules out the members that none of the `kept` families has.
+fn narrowed(members: Family, take kept: List<Family>) -> Outcome {
+  ruled_out =
+    members.member_count().checked_sub(member_count(kept)) else panic("a narrowed family has grown")
+  Outcome { tally: Tally { ruled_out }, unfinished: kept }
 }
 
 fn divided(members: Family, cut: Cut) -> Outcome {

@@ -5,11 +5,16 @@ pub proof fn loser_is_settled(leaders: Leaderboard, board: Grid, score: Int) {
   claim if 0 <= score <= leaders.score_to_beat() { leaders.settles(board, score) }
 }
 
+pub proof fn misfit_is_settled(leaders: Leaderboard, board: Grid, score: Int) {
+  claim leaders.demands.fit(board) or leaders.settles(board, score)
+}
+
 pub proof fn image_is_settled(leaders: Leaderboard, board: Grid, image: Grid, score: Int) {
   require same_puzzle(board, image), leaders.settles(image, score)
   claim leaders.settles(board, score)
 
   mirror.puzzle_is_shared(board, image)
+  fit.images_fit_alike(leaders.demands, board, image)
   prove every entry in leaders.entries {
     if same_puzzle(entry.grid, image) { same_puzzle(entry.grid, board) }
   } by {
@@ -37,6 +42,7 @@ pub proof fn includes_chain(last: Leaderboard, middle: Leaderboard, first: Leade
   require last.includes(middle), middle.includes(first)
   claim last.includes(first)
   claim last.family == middle.family == first.family
+  claim last.demands == middle.demands == first.demands
   claim last.score_to_beat() >= middle.score_to_beat()
 
   prove every entry in first.entries { last.settles(entry.grid, entry.score) } by {
@@ -56,6 +62,7 @@ proof fn place_is_won(
   require 0 <= place <= before.entries.size, entry.score > before.score_to_beat()
   require every i, other in before.entries { (other.score < entry.score) == (i >= place) }
   require after.family == before.family, after.places == before.places
+  require after.demands == before.demands
   require after.entries == all[..min(all.size, before.places)], same_puzzle(entry.grid, board)
 
   claim after.settles(board, entry.score)
@@ -137,6 +144,7 @@ pub proof fn copy_is_included(
 proof fn winner_is_listed(leaders: Leaderboard, entry: Entry) {
   require leaders.settles(entry.grid, entry.score), entry.score > leaders.score_to_beat()
   require leaders.family.has(entry.grid), is_first_image(leaders.family, entry.grid)
+  require leaders.demands.fit(entry.grid)
   claim leaders.entries[..min(leaders.entries.size, leaders.places - 1)].has(entry)
 
   prove every other in leaders.entries {

@@ -94,7 +94,7 @@ pub proof fn only_allowed_steps_lead(
   }
 }
 
-proof fn visiting_leaves_fewer(visited: Squares, square: shape.Square) {
+pub proof fn visiting_leaves_fewer(visited: Squares, square: shape.Square) {
   require not has_square(visited, square)
   claim (~(visited | shape.only(square))).count_ones() < (~visited).count_ones()
 }
@@ -246,5 +246,27 @@ pub proof fn word_is_made_from_grid(board: Grid, word: [Letter]) {
     }
   } by {
     picks_are_made_from(board.letters, path.squares, word)
+  }
+}
+
+pub proof fn word_is_spelled_backwards(board: Grid, word: [Letter]) {
+  require spells(board, word)
+  claim spells(board, word.reversed())
+
+  prove every path: Path {
+    if traces(board, path.squares, word) { spells(board, word.reversed()) }
+  } by {
+    path_spells(board, path.squares.reversed(), word.reversed())
+  }
+}
+
+pub proof fn part_is_spelled(board: Grid, word: [Letter], start: Int, end: Int) {
+  require spells(board, word), 0 <= start <= end <= word.size
+  claim spells(board, word[start..end])
+
+  prove every path: Path {
+    if traces(board, path.squares, word) { spells(board, word[start..end]) }
+  } by {
+    path_spells(board, path.squares[start..end], word[start..end])
   }
 }

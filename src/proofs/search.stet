@@ -14,10 +14,11 @@ proof fn whole_family_is_open(words: Trie, leaders: Leaderboard) {
 
 proof fn leaders_are_best(words: Trie, leaders: Leaderboard) {
   require are_accounted_for(words, leaders.family, leaders, [])
-  claim leaders.entries.size > 0
+  claim leaders.demands.are_given or leaders.entries.size > 0
   claim every board: Grid {
-    if leaders.family.has(board) {
-      score_of(words, board) <= leaders.entries[0].score
+    if leaders.family.has(board) and leaders.demands.fit(board) {
+      leaders.entries.size > 0
+        and score_of(words, board) <= leaders.entries[0].score
         and (leaders.entries.any(entry => same_puzzle(entry.grid, board))
           or (leaders.entries.size == leaders.places
             and every entry in leaders.entries { score_of(words, board) <= entry.score }))
@@ -34,12 +35,14 @@ proof fn leaders_are_best(words: Trie, leaders: Leaderboard) {
   }
 
   first = leaders.family.first_member()
+  fit.what_fits(leaders.demands, first)
   unfold leaders.settles(first, score_of(words, first))
 }
 
 proof fn leaders_go_on(words: Trie, earlier: Leaderboard, later: Leaderboard, open: [Family]) {
   require later.includes(earlier)
   claim later.family == earlier.family and later.places == earlier.places
+  claim later.demands == earlier.demands
   claim if are_accounted_for(words, earlier.family, earlier, open) {
     are_accounted_for(words, later.family, later, open)
   }
@@ -97,6 +100,7 @@ proof fn family_is_done(
 
   claim are_accounted_for(words, later.family, later, after)
   claim later.includes(start) and later.family == earlier.family and later.places == earlier.places
+  claim later.demands == earlier.demands
 
   leaderboard.includes_chain(later, earlier, start)
 
@@ -121,6 +125,48 @@ proof fn open_puzzles_are_not_lost(words: Trie, members: Family, start: Leaderbo
       if members.has(board) { have_puzzle(outcome.unfinished, board) }
     } {
       outcome.loses_nothing(words, members, start)
+    }
+  }
+}
+
+spec fn has_all_that_fit(open: [Family], members: Family, leaders: Leaderboard) -> Bool {
+  every board: Grid {
+    if members.has(board) and leaders.demands.fit(board) {
+      any rest in open { rest.has(board) }
+    }
+  }
+}
+
+proof fn fitting_members_are_open(
+  words: Trie,
+  members: Family,
+  leaders: Leaderboard,
+  open: [Family],
+) {
+  require has_all_that_fit(open, members, leaders)
+  claim are_accounted_for(words, members, leaders, open)
+
+  prove every board: Grid {
+    if members.has(board) {
+      leaders.settles(board, score_of(words, board)) or have_puzzle(open, board)
+    }
+  } by {
+    mirror.puzzle_has_itself(board)
+    leaderboard.misfit_is_settled(leaders, board, score_of(words, board))
+  }
+}
+
+proof fn only_misfits_are_lost(words: Trie, members: Family, start: Leaderboard) {
+  claim every outcome: Outcome {
+    if has_all_that_fit(outcome.unfinished, members, start) {
+      outcome.loses_nothing(words, members, start)
+    }
+  } by {
+    prove every later: Leaderboard {
+      if later.includes(start) { are_accounted_for(words, members, later, outcome.unfinished) }
+    } by {
+      unfold later.includes(start)
+      fitting_members_are_open(words, members, later, outcome.unfinished)
     }
   }
 }
