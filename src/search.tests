@@ -93,6 +93,22 @@ test "after every round, each grid is either counted or still open" (seed: u32, 
   }
 }
 
+test "with a theme and bans too, each grid is either counted or still open" (
+  seed: u32,
+  room: Room,
+) {
+  puzzle = model.random_puzzle(seed, 300)
+  members = Family.parse(puzzle.pattern())
+  leaders = Leaderboard.new(members, 2, demands_for(members.shape, puzzle.random_wishes(seed)))
+  prefixes = Trie.new(WordList.parse(puzzle.words.join("\n")), _ => true)
+  var search = Search.new(prefixes, leaders, room.limits)
+  loop {
+    expect search.tally.total().add(search.open_count()) == Nat.from_u64(u64(puzzle.grids().size))
+    if search.is_complete() { break }
+    search.advance()
+  }
+}
+
 test "climbing first, or letters that no word has, don't change the best scores" (
   seed: u32,
   room: Room,

@@ -1,0 +1,96 @@
+#!/bin/sh
+# Runs --theme and --ban at full size: a list of 170,000 words, and a few hundred banned ones.
+set -eu
+
+# The words are random, with letters about as common as they are in English.
+awk 'BEGIN {
+  letters = "eeeeeeeaaaaaiiiiooootttttnnnnssssrrrrlllddcchhuummppggbfywkvxzjq"
+  state = 1
+  for (count = 0; count < 170000; count++) {
+    word = ""
+    for (size = 3 + count % 10; size > 0; size--) {
+      state = state * 16807 % 2147483647
+      word = word substr(letters, 1 + state % length(letters), 1)
+    }
+    print word
+  }
+}' > words
+awk 'length($0) == 4 && count++ < 300' words > banned
+
+# Prints the scores of the grids in a report.
+scores() { sed -n 's/^[0-9]*\. .* spells \([0-9,]*\) word.*/\1/p' "$1" | tr -d ,; }
+
+# Runs a command that has to exit with the given code, and saves what it prints in `out`.
+expect_exit() {
+  expected=$1
+  shift
+  code=0
+  "$@" > out || code=$?
+  test "$code" = "$expected"
+}
+
+# Asks the score command whether the grids in `out` spell these words and no banned one.
+expect_to_fit() {
+  printf '%s\n' "$@" > theme
+  sed -n 's/^[0-9]*\. \([a-z/]*\) .*/\1/p' out > offered
+  test "$("$PROGRAM" score theme < offered | cut -d ' ' -f 2 | sort -u)" = $#
+  test "$("$PROGRAM" score banned < offered | cut -d ' ' -f 2 | sort -u)" = 0
+}
+
+echo 'The search agrees with scoring each of 262,144 grids, and dropping those that do not fit.'
+set -- dglp aeio nrst aeio nrst aeiu bcfm aeou hrtw
+printf '%s\n' "$@" | awk '
+  function choose(square, grid,   i) {
+    if (square > NR) { print grid; return }
+    if (square == 4 || square == 7) grid = grid "/"
+    for (i = 1; i <= length(allowed[square]); i++) {
+      choose(square + 1, grid substr(allowed[square], i, 1))
+    }
+  }
+  { allowed[NR] = $0 }
+  END { choose(1, "") }
+' > grids
+printf 'tea\nour\n' > theme
+for list in words theme banned; do "$PROGRAM" score $list < grids > $list.scores; done
+paste words.scores theme.scores banned.scores | awk '$4 == 2 && $6 == 0 { print $2 }' |
+  sort -rn > fitting
+expect_exit 0 "$PROGRAM" best words "[$1][$2][$3]/[$4][$5][$6]/[$7][$8][$9]" \
+  --theme tea --theme our --ban banned --top 50 --climbs 1
+test "$(scores out)" = "$(head -n 50 fitting)"
+expect_to_fit tea our
+
+echo 'An open 3 by 3 with a theme word is searched to the end.'
+expect_exit 0 "$PROGRAM" best words .../.../... --theme winter --ban banned --time-limit 2m
+expect_to_fit winter
+
+echo 'One core prints just what several do.'
+themes='--theme winter --theme snow --theme frost'
+for command in 'best words [a-n][e-s][k-w]/[a-w]e[n-w]/[a-i][n-t][a-w] --theme snow' \
+    "improve words ..../..../..../.... $themes"; do
+  set -f
+  expect_exit 0 env STET_CORES=1 "$PROGRAM" $command --ban banned --top 3
+  mv out one_core
+  expect_exit 0 "$PROGRAM" $command --ban banned --top 3
+  cmp one_core out
+done
+expect_to_fit winter snow frost
+
+echo 'With four theme words, a 5 by 5 has at least half the words of one with none.'
+row=.....
+expect_exit 0 "$PROGRAM" improve words "$row/$row/$row/$row/$row"
+free=$(scores out)
+expect_exit 0 "$PROGRAM" improve words "$row/$row/$row/$row/$row" $themes --theme sleigh --ban banned
+expect_to_fit winter snow frost sleigh
+test "$((2 * $(scores out)))" -ge "$free"
+
+echo 'The time limit and Ctrl-C stop a hopeless search for a grid that fits.'
+
+# The 25 letters leave no square for a second Z, and the one Z can't touch nine others.
+hopeless='--theme abcdefghijklmnopqrstuvwx --theme aze --theme izo --theme uzb --theme gzm --theme sz'
+set -- words "$row/$row/$row/$row/$row" $hopeless
+expect_exit 1 timeout -s KILL 30 "$PROGRAM" improve "$@" --time-limit 1s
+grep -q '^No grid that fits was found' out
+expect_exit 1 timeout -s KILL 30 "$PROGRAM" best "$@" --time-limit 1s
+grep -q '^Stopped early, before any grid that fits was found' out
+expect_exit 130 timeout --foreground --preserve-status -s INT 3 "$PROGRAM" best "$@"
+grep -q '^Stopped early, before any grid that fits was found' out
