@@ -218,7 +218,7 @@ fn Climber.anneal(
 }
 
 // Counts the theme's gaps and the banned words. That's 0 just when the grid fits.
-inline fn fault_count(demands: Demands, board: Grid, edit bans: Scorer) -> Size {
+pub inline fn fault_count(demands: Demands, board: Grid, edit bans: Scorer) -> Size {
   if not demands.are_given { return 0 }
   count = demands.gap_count(board) + bans.score(board)
   if count > 0 { count } else { Int(not demands.are_met_by(board)) }

@@ -6,6 +6,7 @@ import ./family { Family }
 import ./fit { Demands }
 import ./grid { Grid, Letter, alphabet_size }
 import ./pin
+import ./scorer { Scorer }
 import ./shape { Square, Squares }
 import ./split { Cut }
 
@@ -59,22 +60,22 @@ fn Seeker.run_round(edit self, demands: Demands, whole: Family) {
 }
 
 // Backtracking is slow to mend an early mistake among many words that share their squares. So each
-// round ends by trying swaps that close the theme's gaps, which often gets there sooner.
+// round ends by trying swaps that mend a grid's faults, which often gets there sooner.
 fn annealed(demands: Demands, members: Family, edit rng: Rng) -> Grid? {
   swaps = climb.possible_swaps(members)
-  var board = climb.random_member(members, edit rng), gap_count = demands.gap_count(board)
-  tries = work_per_round / (members.allowed.size + 4 * demands.theme.sum(word => word.size))
+  var board = climb.random_member(members, edit rng), bans = Scorer.new(demands.banned)
+  var faults = climb.fault_count(demands, board, edit bans)
+  tries = work_per_round / (4 * members.allowed.size + 2 * demands.theme.sum(word => word.size))
   for done in 0..tries {
+    if faults == 0 { return board }
     undo = climb.apply(try rng.choice(swaps), members, edit board) else continue
     heat = 0.6 - 0.4 * F64(done) / F64(tries)
-    new_count = demands.gap_count(board)
-    if new_count > gap_count and not rng.chance((F64(gap_count - new_count) / heat).exp()) {
+    new_faults = climb.fault_count(demands, board, edit bans)
+    if new_faults <= faults or rng.chance((F64(faults - new_faults) / heat).exp()) {
+      faults = new_faults
+    } else {
       _ = climb.apply(undo, members, edit board)
-      continue
     }
-
-    gap_count = new_count
-    if gap_count == 0 and demands.are_met_by(board) { return board }
   }
 
   none
@@ -83,7 +84,14 @@ fn annealed(demands: Demands, members: Family, edit rng: Rng) -> Grid? {
 fn Seeker.step(edit self, demands: Demands, members: Family) {
   size = members.allowed.size
   @work += size * (1 + demands.theme.sum(word => word.size))
-  match pin.advise(demands, members) {
+  advice = pin.advise(demands, members)
+
+  // Once the theme is pinned, each letter that's left is tried against the bans.
+  if advice is not :pin(_, _) and is_pinned(demands, members) {
+    @work += size * members.allowed.sum(choices => choices.count_ones())
+  }
+
+  match take advice {
     :rule_out => {}
     :narrow(fewer) => @open.push(fewer)
     :pin(letter, squares) => @try_first(members, @square_from(squares, members), letter)
@@ -97,6 +105,11 @@ fn Seeker.step(edit self, demands: Demands, members: Family) {
       @try_first(members, square, letters[@rng.below(letters.size)])
     }
   }
+}
+
+fn is_pinned(demands: Demands, members: Family) -> Bool {
+  open = members.open_set()
+  demands.theme.all(word => demands.lead_for(word, members, open) is some(:spelled(_)))
 }
 
 fn Seeker.try_first(edit self, members: Family, square: Square, letter: Letter) {

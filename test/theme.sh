@@ -94,3 +94,10 @@ expect_exit 1 timeout -s KILL 30 "$PROGRAM" best "$@" --time-limit 1s
 grep -q '^Stopped early, before any grid that fits was found' out
 expect_exit 130 timeout --foreground --preserve-status -s INT 3 "$PROGRAM" best "$@"
 grep -q '^Stopped early, before any grid that fits was found' out
+
+echo 'With no time limit, improve still gives up on bans that no grid can avoid.'
+
+# These part the alphabet in three, and any four squares that all touch have two from one part.
+awk 'BEGIN { for (a = 0; a < 26; a++) for (b = a; b < 26; b += 3) printf "%c%c\n", 97 + a, 97 + b }' > pairs
+expect_exit 1 timeout -s KILL 150 "$PROGRAM" improve words "$row/$row/$row/$row/$row" --ban pairs
+grep -q '^No grid that fits was found' out
