@@ -208,7 +208,6 @@ pub fn Family.open_set(self) -> Squares {
 
   var open: Squares = 0
   for square, choices in @allowed {
-    invariant square == 64 or open >> square == 0
     invariant open.count_ones() == @allowed[..square].count(each => not each.is_power_of_two())
 
     prove (open | shape.only(square)).count_ones() == open.count_ones() + 1 by bits

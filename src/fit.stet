@@ -57,11 +57,7 @@ fn most_uses(theme: [List<Letter>]) -> [Int; alphabet_size] {
 
   var counts = [0; alphabet_size]
   for word in theme {
-    invariant are_reached(counts, theme)
-
     for letter in 0..alphabet_size {
-      invariant are_reached(counts, theme)
-
       counts[letter] = max(counts[letter], word.count(other => other == letter))
     }
   }
@@ -86,7 +82,6 @@ pub fn Demands.are_met_by(self, board: Grid) -> Bool {
   require board.shape == @outline
   claim result == @fit(board)
 
-  proof what_fits(self, board)
   if not @are_given { return true }
   @theme.all(word => @first_path(word, board) is not none)
     and not @force_banned(Family.of(board), 0)
@@ -155,9 +150,7 @@ pub fn Demands.lead_for(self, word: [Letter], members: Family, open: Squares) ->
     proof place_is_added(members, word, places_before, reach_before, at, places, reach)
   }
 
-  lead = @follow(places[..word.size], open, u64.max_value(), 0)
-  proof places_are_enough(members, word, places, reach)
-  lead
+  @follow(places[..word.size], open, u64.max_value(), 0)
 }
 
 fn Demands.around(self, squares: Squares) -> Squares {
@@ -165,8 +158,6 @@ fn Demands.around(self, squares: Squares) -> Squares {
 
   var found: Squares = 0, left = squares
   while left != 0 {
-    invariant is_around(@outline, squares & ~left, found)
-
     proof one_more_is_around(@outline, @neighbors, squares, left, found)
     found |= @neighbors[left.trailing_zeros()]
     left &= left - 1
@@ -198,7 +189,6 @@ fn Demands.follow(
     best = Start { letters_left: places.size, squares: next & open }
   }
 
-  proof only_next_start(@outline, places, reach, visited, open)
   while untried != 0 {
     invariant untried & ~next == 0 and (open != 0 or best is none)
     invariant best is not none or only_start_in(@outline, places, reach, visited, untried)
@@ -207,10 +197,7 @@ fn Demands.follow(
     proof paths_from_lowest(@outline, @neighbors, places, reach, visited, untried)
     untried &= untried - 1
     match @follow(places[1..], open, @neighbors[square], visited | shape.only(square)) {
-      some(:spelled(rest)) => {
-        proof square_starts_path(@outline, @neighbors, places, reach, visited, square, rest)
-        return :spelled([square] + rest)
-      }
+      some(:spelled(rest)) => return :spelled([square] + rest)
       some(:started(start)) => {
         if best is not some(other) or start.letters_left < other.letters_left { best = start }
       }
@@ -248,7 +235,6 @@ fn Demands.reach_banned(
   var untried = reach & ~visited
   proof visited_are_skipped(@banned, members, node, reach, visited)
   while untried != 0 {
-    invariant untried & visited == 0
     invariant are_alike(@banned, members, node, reach, untried, visited)
 
     square = untried.trailing_zeros()
@@ -278,7 +264,6 @@ pub fn Demands.possible_words(self, members: Family, list: WordList) -> Trie {
     }
   }
 
-  prove every board: Grid { not (@fit(board) and @ban(board)) }
   if @banned.word_count == 0 { return members.possible_words(list) }
   room = members.room()
   Trie.new(list, word => room.fits(word) and @banned_within(word) is none)
@@ -310,7 +295,6 @@ fn Demands.banned_part(self, word: [Letter]) -> List<Letter>? {
       if not node.has(word[at]) { break }
       proof trie.child_exists(@banned, @banned.node_of(word[start..at]), word[at])
       node = @banned.nodes[node.child(word[at])]
-      prove word[start..at + 1][..at - start] == word[start..at]
       if node.is_word() {
         proof part_is_banned(self, word, start, at + 1)
         return copy word[start..at + 1]

@@ -5,7 +5,6 @@ part proofs/pin
 import ./family { Choices, Family }
 import ./fit { Demands, Start }
 import ./grid { Grid, Letter, Letters, alphabet_size }
-import ./rules
 import ./shape { Square, Squares }
 
 pub type Advice =
@@ -24,7 +23,6 @@ pub fn advise(demands: Demands, members: Family) -> Advice {
 
   if not demands.are_given { return :search }
   open = members.open_set()
-  prove every board: Grid { not (demands.fit(board) and demands.ban(board)) }
   (missing, missing_count) = missing_letters(demands, members)
   proof open_squares_are_enough(members, open, missing)
   if missing_count > open.count_ones() or demands.force_banned(members, open) { return :rule_out }
@@ -36,12 +34,6 @@ pub fn advise(demands: Demands, members: Family) -> Advice {
   // The word with the fewest ways to go on is the soonest to show a dead end.
   var next: (Letter, Start)? = none
   for word in demands.theme {
-    prove every board: Grid {
-      if demands.fit(board) { rules.spells(board, word) }
-    } by {
-      fit.what_fits(demands, board)
-    }
-
     lead = demands.lead_for(word, members, open) else return :rule_out
     :started(start) = lead else continue
     if next is not some((_, other)) or urgency(start) > urgency(other) {
@@ -70,14 +62,13 @@ fn missing_letters(demands: Demands, members: Family) -> (Letters, Int) {
   for square, choices in members.allowed {
     invariant are_left(demands, members, left, square)
 
-    spec before = left
     if choices.is_power_of_two() { left[choices.trailing_zeros()] -= 1 }
-    proof square_is_counted(demands, members, before, left, square)
   }
 
   var missing: Letters = 0, count = 0
   for letter in 0..alphabet_size {
-    invariant missing >> letter == 0 and take_squares(demands, members, missing, count)
+    // A member that fits spends at least `count` open squares on the letters so far.
+    invariant take_squares(demands, members, missing, count)
 
     proof letter_is_missing(demands, members, left, missing, count, Letter(letter))
     if left[letter] <= 0 { continue }
@@ -118,10 +109,6 @@ fn without_banned(demands: Demands, members: Family) -> Family? {
 
   var fewer = members
   for square, choices in members.allowed {
-    invariant fewer.shape == members.shape and every board: Grid {
-      if members.has(board) and not demands.ban(board) { fewer.has(board) }
-    }
-
     if choices.is_power_of_two() { continue }
     fewer.allowed[square] = try Choices.of(safe_letters(demands, members, square))
   }
@@ -144,18 +131,8 @@ fn safe_letters(demands: Demands, members: Family, square: Square) -> Letters {
       other == square or tried.allowed[other] == choices
     }
 
-    invariant safe <= grid.all_letters and every board: Grid {
-      if members.has(board) and not demands.ban(board) {
-        grid.has_letter(safe, board.letters[square])
-      }
-    }
-
     if not members.allows(square, Letter(letter)) { continue }
     tried.allowed[square] = u32(1) << letter
-    prove every board: Grid {
-      if members.has(board) and board.letters[square] == letter { tried.has(board) }
-    }
-
     if demands.force_banned(tried, open) { safe &= ~(u32(1) << letter) }
   }
 

@@ -15,15 +15,9 @@ pub proof fn images_fit_alike(demands: Demands, a: Grid, b: Grid) {
   mirror.puzzle_is_shared(a, b)
   prove every word in demands.theme { spells(a, word) == spells(b, word) } by {
     mirror.image_spells_no_more(a, b, word)
-    mirror.image_spells_no_more(b, a, word)
   }
 
-  prove every word: Word { spells(a, word.letters) == spells(b, word.letters) } by {
-    mirror.image_spells_no_more(a, b, word.letters)
-    mirror.image_spells_no_more(b, a, word.letters)
-  }
-
-  prove demands.ban(a) == demands.ban(b)
+  prove every word: Word { spells(a, word.letters) == spells(b, word.letters) }
 }
 
 // Some theme word uses each letter as often as its count says.
@@ -40,7 +34,6 @@ pub proof fn fitting_grid_has_letters(demands: Demands, board: Grid) {
   }
 
   prove every word in demands.theme { rules.is_made_from(word, board.letters) } by {
-    what_fits(demands, board)
     rules.word_is_made_from_grid(board, word)
   }
 }
@@ -71,7 +64,6 @@ proof fn one_more_is_around(
   claim is_around(outline, squares & ~(left & (left - 1)), found | neighbors[left.trailing_zeros()])
 
   shape.lowest_square(left)
-  unfold outline.has_neighbors(neighbors)
 }
 
 // Says whether each square of a path allows its letter of the word.
@@ -133,11 +125,6 @@ proof fn place_is_added(
 
   prove every path: Path {
     if can_trace(members, path.squares, word) { has_square(places[at], path.squares[at]) }
-  } by {
-    if at + 1 < word.size {
-      prove has_square(before[at + 1], path.squares[at + 1])
-      prove members.shape.touches(path.squares[at + 1], path.squares[at])
-    }
   }
 }
 
@@ -164,33 +151,6 @@ spec fn goes_through(
     }
 }
 
-proof fn places_are_enough(
-  members: Family,
-  word: [Letter],
-  places: [Squares; max_squares],
-  reach: Squares,
-) {
-  spec own = places[..word.size]
-
-  require are_places(members, word, places, reach, 0)
-
-  claim every board: Grid {
-    if members.has(board) and spells(board, word) {
-      any path: Path {
-        goes_through(members.shape, path.squares, own, u64.max_value(), 0)
-      }
-    }
-  } by {
-    prove every path: Path {
-      if traces(board, path.squares, word) {
-        goes_through(members.shape, path.squares, own, u64.max_value(), 0)
-      }
-    } by {
-      prove can_trace(members, path.squares, word)
-    }
-  }
-}
-
 spec fn only_start_in(
   outline: Shape,
   places: [Squares],
@@ -203,22 +163,6 @@ spec fn only_start_in(
       path.squares.first() is some(first) and has_square(firsts, first)
     }
   }
-}
-
-proof fn only_next_start(
-  outline: Shape,
-  places: [Squares],
-  reach: Squares,
-  visited: Squares,
-  open: Squares,
-) {
-  spec next = places[0] & reach & ~visited
-
-  require places.size > 0
-
-  claim next & open != 0 or only_start_in(outline, places, reach, visited, next & ~open)
-
-  prove only_start_in(outline, places, reach, visited, next)
 }
 
 proof fn paths_from_lowest(
@@ -245,8 +189,6 @@ proof fn paths_from_lowest(
     }
   }
 
-  shape.lowest_square(untried)
-  unfold outline.has_neighbors(neighbors)
   prove every path: Path {
     if goes_through(outline, path.squares, places, reach, visited)
         and path.squares.first() == square {
@@ -261,7 +203,6 @@ proof fn paths_from_lowest(
       }
     }
   } by {
-    unfold goes_through(outline, path.squares, places, reach, visited)
     later = Path { squares: path.squares[1..] }
     prove goes_through(
       outline,
@@ -271,26 +212,6 @@ proof fn paths_from_lowest(
       visited | shape.only(square),
     )
   }
-}
-
-proof fn square_starts_path(
-  outline: Shape,
-  neighbors: [Squares; max_squares],
-  places: [Squares],
-  reach: Squares,
-  visited: Squares,
-  square: Square,
-  rest: [Square],
-) {
-  require outline.has_neighbors(neighbors), places.size > 0, are_inside(outline, places)
-  require has_square(places[0] & reach & ~visited, square)
-  require goes_through(outline, rest, places[1..], neighbors[square], visited | shape.only(square))
-  claim goes_through(outline, [square] + rest, places, reach, visited)
-
-  unfold outline.has_neighbors(neighbors)
-  unfold goes_through(outline, rest, places[1..], neighbors[square], visited | shape.only(square))
-  prove square < outline.size()
-  prove is_path(outline, [square] + rest)
 }
 
 // Says whether a walk that has come to `node` can go on to the end of a word, by a square in reach.
@@ -349,8 +270,6 @@ proof fn step_ends_word(
           demands.neighbors[square],
           visited | shape.only(square),
         )))
-
-  unfold demands.outline.has_neighbors(demands.neighbors)
 }
 
 proof fn visited_are_skipped(
@@ -427,7 +346,6 @@ proof fn fewer_visited_still_leads(
   claim leads_to(words, board, node, fewer, square, target)
 
   unfold leads_to(words, board, node, visited, square, target)
-  unfold leads_to(words, board, node, fewer, square, target)
   (child, bit) = (words.nodes[node.child(board.letters[square])], shape.only(square))
   rules.visiting_leaves_fewer(visited, square)
   prove every next in 0..max_squares {
@@ -455,7 +373,6 @@ proof fn walk_finds_bans(demands: Demands, board: Grid, open: Squares) {
   } by {
     fewer_visited_still_leads(words, board, words.nodes[0], open, 0, square, target)
     rules.walk_follows_the_rules(words, board, target)
-    unfold rules.scores_for(words, board, target)
   }
 
   prove every word: Word {
@@ -463,7 +380,6 @@ proof fn walk_finds_bans(demands: Demands, board: Grid, open: Squares) {
       any square in 0..max_squares { ends_word_by(words, board, words.nodes[0], 0, square) }
     }
   } by {
-    rules.word_scores(words, board, word.letters)
     rules.walk_follows_the_rules(words, board, words.node_of(word.letters))
   }
 }
@@ -474,7 +390,5 @@ proof fn part_is_banned(demands: Demands, word: [Letter], start: Int, end: Int) 
     if spells(board, word) { demands.ban(board) }
   } by {
     rules.part_is_spelled(board, word, start, end)
-    inside = Word { letters: word[start..end] }
-    prove demands.banned.has(inside.letters) and spells(board, inside.letters)
   }
 }

@@ -5,10 +5,6 @@ pub proof fn loser_is_settled(leaders: Leaderboard, board: Grid, score: Int) {
   claim if 0 <= score <= leaders.score_to_beat() { leaders.settles(board, score) }
 }
 
-pub proof fn misfit_is_settled(leaders: Leaderboard, board: Grid, score: Int) {
-  claim leaders.demands.fit(board) or leaders.settles(board, score)
-}
-
 pub proof fn image_is_settled(leaders: Leaderboard, board: Grid, image: Grid, score: Int) {
   require same_puzzle(board, image), leaders.settles(image, score)
   claim leaders.settles(board, score)

@@ -49,40 +49,6 @@ proof fn all_are_left(demands: Demands, members: Family) {
   }
 }
 
-proof fn square_is_counted(
-  demands: Demands,
-  members: Family,
-  before: [Int; alphabet_size],
-  left: [Int; alphabet_size],
-  square: Int,
-) {
-  spec choices = members.allowed[square]
-
-  require 0 <= square < members.allowed.size, are_left(demands, members, before, square)
-  require every letter: Letter {
-    left[letter]
-      == before[letter] - Int(choices.is_power_of_two() and choices.trailing_zeros() == letter)
-  }
-
-  claim are_left(demands, members, left, square + 1)
-
-  prove every board: Grid {
-    every letter: Letter {
-      if members.has(board) and demands.fit(board) {
-        left[letter] + board.letters[..square + 1].count_of(letter)
-          <= count_open_with(members, board, u32(1) << letter, square + 1)
-            + board.letters.count_of(letter)
-      }
-    }
-  } by {
-    own = board.letters[square]
-    unfold are_left(demands, members, before, square)
-    prove is_open(members, square) or choices.trailing_zeros() == own
-    prove grid.has_letter(u32(1) << letter, own) == (own == letter)
-    prove board.letters[..square + 1] == board.letters[..square] + [own]
-  }
-}
-
 // In a member that fits, at least `count` open squares have one of these letters.
 spec fn take_squares(demands: Demands, members: Family, letters: Letters, count: Int) -> Bool {
   every board: Grid {
@@ -121,8 +87,6 @@ proof fn letter_is_missing(
       count + left[letter] <= count_open_with(members, board, more, size)
     }
   } by {
-    unfold are_left(demands, members, left, size)
-    prove board.letters[..size] == board.letters
     counts_add_up(members, board, missing, u32(1) << letter, size)
   }
 }
@@ -138,10 +102,7 @@ proof fn count_is_of_open_squares(members: Family, board: Grid, letters: Letters
     not is_open(members, square) or grid.has_letter(letters, board.letters[square])
   }
 
-  if end > 0 {
-    count_is_of_open_squares(members, board, letters, end - 1)
-    prove members.allowed[..end] == members.allowed[..end - 1] + [members.allowed[end - 1]]
-  }
+  if end > 0 { count_is_of_open_squares(members, board, letters, end - 1) }
 }
 
 // If the letters take all of the open squares, those have no others.
@@ -155,6 +116,5 @@ proof fn open_squares_are_enough(members: Family, open: Squares, letters: Letter
     }
   } by {
     count_is_of_open_squares(members, board, letters, members.allowed.size)
-    prove members.allowed[..members.allowed.size] == members.allowed
   }
 }

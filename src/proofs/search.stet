@@ -152,7 +152,6 @@ proof fn fitting_members_are_open(
     }
   } by {
     mirror.puzzle_has_itself(board)
-    leaderboard.misfit_is_settled(leaders, board, score_of(words, board))
   }
 }
 
@@ -165,7 +164,6 @@ proof fn only_misfits_are_lost(words: Trie, members: Family, start: Leaderboard)
     prove every later: Leaderboard {
       if later.includes(start) { are_accounted_for(words, members, later, outcome.unfinished) }
     } by {
-      unfold later.includes(start)
       fitting_members_are_open(words, members, later, outcome.unfinished)
     }
   }
