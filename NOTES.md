@@ -3,7 +3,7 @@
 ## Open questions
 - **Should `improve` ever give up on placing a theme?** It searches every way to lay the theme words
   out, which can take hours when many of them only just fit, or only just don't. Here it gives up
-  after several seconds' work, and says that a grid may still exist. `best` never gives up.
+  after about ten seconds' work, and says that a grid may still exist. `best` never gives up.
 
 ## Rules that must always hold
 1. A grid's score is the number of different words that it spells. A word counts once, however many
@@ -21,7 +21,8 @@
 ## Other rules
 - Each word scores 1, and squares that meet only at a corner touch.
 - The alphabet is A to Z, with capitals read as small letters.
-- A grid that's slow to score isn't refused. The time limit and the first Ctrl-C wait for it.
+- A grid that's slow to score, or to find a theme word in, isn't refused. The time limit and the first
+  Ctrl-C wait for it.
 - Every listed word counts, even one of a single letter, unless `--min-length` says otherwise. Q is a
   letter by itself, and not "Qu".
 - Blank lines and the spaces around a word are ignored. Lines with a character other than A to Z are

@@ -45,7 +45,19 @@ or a set such as `[aeiou]`, `[a-m]` or `[^qxz]`.
 `--min-length N` ignores shorter words. `best` and `improve` also take `--top N`, `--climbs N`,
 `--seed N` and `--time-limit 90s`. At the time limit or Ctrl-C they finish their round of work, which
 can take several seconds, and print the best grids so far. The exit code is 1 if `best` ran out of
-time, 2 for bad input, and 101 if the output couldn't be written.
+time or `improve` found no grid that fits, 2 for bad input, 3 if `best` showed that no grid fits or the
+one given to `show` doesn't, and 101 if the output couldn't be written.
+
+### Theme words and banned words
+`best`, `improve` and `show` take `--theme WORD` and `--ban FILE`, each as often as you like. A grid
+**fits** if it spells every theme word and no word of a ban file. Neither has to be in the word list,
+and neither changes a score.
+
+    ./richest best example/words.txt .../.../... --theme winter --ban unprintable.txt
+
+`best` and `improve` only offer grids that fit, and print each theme word's path below the drawing.
+`show` also says which theme words are missing, and which banned words are there. If `improve` finds
+no grid that fits, one may still exist, and `best` can settle that.
 
 ## Speed
 These are for a list of 170,000 English-like words, on four cores with AVX-512. With only AVX2, they
@@ -59,6 +71,8 @@ take up to twice as long.
 | `best --top 10`, 4 by 4 with four letters for each square | 0.2 to 0.3 s | 27 MB |
 | `best --top 10`, 3 by 3 with an S in one corner, and any letters elsewhere | 6 s | 200 MB |
 | `best --top 10`, 2 by 5 with any letters | 40 s | 330 MB |
+| `best`, 3 by 3 with any letters, WINTER or SNOW, and 300 banned words | 3 s | 30 MB |
+| `improve`, 5 by 5 with WINTER, SNOW, FROST, SLEIGH and 300 banned words | 1 to 2 s | 16 MB |
 
 `best` has a much quicker method for up to nine squares that all allow the same letters. `improve` and
 `score` have quicker ones for up to 32 squares, so `improve` takes over a minute on 8 by 8. With a
@@ -66,11 +80,15 @@ list of random strings, `best` gives its quicker method up, and 3 by 3 takes up 
 
 `best` can't finish a 4 by 4 grid with any letters, so narrow the squares or set a time limit. Scoring
 follows every path that starts a word, so a word of 25 As on a 5 by 5 grid of As means billions of
-them, and the time limit doesn't interrupt the scoring of one grid.
+them, and the time limit doesn't interrupt the scoring of one grid. A theme word with dozens of one
+letter can be as slow to look for.
+
+`improve` gives up on finding a grid that fits after 5 to 15 s. That happened to some themes that could
+have fitted, such as twelve words on 5 by 5 or eight on 6 by 6 that have to share most of their squares.
 
 ## What's proved, checked and tested
-src/rules.stet says what a path, a spelled word and a score are, and the claims are stated in those
-terms.
+src/rules.stet says what a path, a spelled word and a score are, and src/fit.stet says what it
+is to fit. The claims are stated in those terms. With no theme and no bans, every grid fits.
 
 Proved, for every word list and grid:
 - **A word counts once.** A grid's score is the number of different listed words that it spells,
@@ -78,18 +96,22 @@ Proved, for every word list and grid:
 - **Every word is found.** Each listed word that a grid spells gets one path, which spells it, steps
   between touching squares and uses none twice. No other word gets one.
 - **The bound is never too low.** No allowed grid spells more words than the `bound` command's answer.
-- **"Best possible" is true.** When it's printed, no allowed grid spells more words than it says. With
-  `--top N`, a puzzle is only left out if all N places are taken and it beats none of them. This
-  covers each way of dropping grids (branches, racks, orders of tiles and mirror images), and the
-  merging of the cores' finds. It doesn't rest on the counts of grids that are printed. No verdict
-  comes before the leaders' scores have been checked.
+- **Every grid that's offered fits.** Each that `best` or `improve` lists spells every theme word and
+  no banned word. The test that decides this, and `show`'s exit code, is right both ways.
+- **"Best possible" is true.** When it's printed, no allowed grid that fits spells more words than it
+  says. With `--top N`, a puzzle that fits is only left out if all N places are taken and it beats none
+  of them. This covers each way of dropping grids (branches, racks, orders of tiles, mirror images,
+  and families that can't fit), and the merging of the cores' finds. It doesn't rest on the counts of
+  grids that are printed. No verdict comes before the leaders' scores have been checked.
+- **"No allowed grid fits" is true** whenever it's the verdict.
+- A theme word's path spells it, and it only has none if the grid doesn't spell it.
 - The leaders are best first, and have an allowed letter in each square.
 - The prefix tree has just the words that were read. Where it's cut down for a family, it keeps all
-  that an allowed grid spells.
+  that an allowed grid that fits spells.
 
 The proofs stop at these places:
-- They start from the words, grids and allowed letters as they were read, and end at the numbers and
-  paths to print. The verdict's first sentence is the only text that they cover.
+- They start from the words, themes, bans, grids and allowed letters as they were read, and end at the
+  numbers and paths to print. The verdict's first sentence is the only text that they cover.
 - They're about runs that finish without a panic. They don't say that a search ends, how fast, or how
   close a bound is.
 - They assume Stet's own libraries, and that work on several cores gives a plain loop's result.
@@ -103,17 +125,20 @@ Checked on every run, which panics if one fails. The proofs rely on the first th
 - In a complete search, the grids that were scored, ruled out or skipped add up to the number allowed.
 
 Only tested:
-- Reading word lists, grids and allowed letters, and printing. That includes putting each of `score`'s
+- Reading word lists, theme words, ban files, grids and allowed letters, refusing a theme word that
+  contains a banned one, and printing. That includes putting each of `score`'s
   numbers beside its own grid, and giving each command the tree for its own word list and family.
 - Climbing, and scoring just what a swap changes. A slip there could only give poorer grids, a slower
   search or a panic.
+- That `improve` finds a grid that fits, and that a word's path is its first.
 - That searches finish, that they stop when asked, and that any number of cores prints the same.
 
 Most tests compare with a slow model that tries every word in every grid (src/model.tests). On eight
 and nine squares, racks are compared with scoring every grid of four letters, and with the other
 search for up to eight. test/search.sh runs the built program on 200,000 words. It compares `score`
 with a walk written in awk, and `best` with scoring every grid, and racks with placements.
-test/time_limit.sh checks that `best` stops in time with up to a million places.
+test/time_limit.sh checks that `best` stops in time with up to a million places. test/theme.sh tries
+themes and bans with 170,000 words, against scoring every grid, on one core, and with no way to fit.
 
 ## Where things are
 | In src/ | What it has |
@@ -123,6 +148,7 @@ test/time_limit.sh checks that `best` stops in time with up to a million places.
 | word_list, trie | The words, as a prefix tree of eight bytes a node |
 | scorer, paths | The walk that counts any one grid's words, and the plain one that finds their paths |
 | row, trails, bulk | Vectors, walks that take sixteen steps at once, and scoring many grids together |
+| fit, pin, start | Theme words and bans, narrowing a family to the grids that fit, and finding one to climb from |
 | climb, tracker, leaderboard | Simulated annealing, scoring just what a swap changes, and the best grids so far |
 | placement, bound | The letters that each word needs, and the bound that the `bound` command prints |
 | term, stage, branch | A tighter sum, its bounds for 64 branches at once, and branch and bound in one family |

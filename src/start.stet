@@ -11,7 +11,7 @@ import ./shape { Square, Squares }
 import ./split { Cut }
 
 // The unit of work is about as long as looking at one square for one letter. A round takes some
-// tens of milliseconds, and the search is given up after several seconds.
+// tens of milliseconds, and the search is given up after about ten seconds.
 const work_per_round = 10_000_000
 const max_rounds = 100
 const first_patience = 100_000
