@@ -126,8 +126,8 @@ Checked on every run, which panics if one fails. The proofs rely on the first th
 
 Only tested:
 - Reading word lists, theme words, ban files, grids and allowed letters, refusing a theme word that
-  contains a banned one, and printing. That includes putting each of `score`'s
-  numbers beside its own grid, and giving each command the tree for its own word list and family.
+  contains a banned one, and printing. That includes putting each of `score`'s numbers beside its own
+  grid, and giving each command the tree for its own word list and family.
 - Climbing, and scoring just what a swap changes. A slip there could only give poorer grids, a slower
   search or a panic.
 - That `improve` finds a grid that fits, and that a word's path is its first.
