@@ -1,9 +1,10 @@
 # Notes
 
 ## Open questions
-- **Should `improve` ever give up on placing a theme?** It searches every way to lay the theme words
-  out, which can take hours when many of them only just fit, or only just don't. Here it gives up
-  after about ten seconds' work, and says that a grid may still exist. `best` never gives up.
+- **What should become of a draft that isn't allowed, or doesn't fit?** The first grid is never to
+  spell fewer words than her draft, but such a draft may beat every grid that rules 3 and 6 let us
+  offer. Here those rules win: the draft isn't offered, its climb still runs, and standard error warns
+  that the grids may spell fewer words. The other choice is to refuse it as bad input.
 
 ## Rules that must always hold
 1. A grid's score is the number of different words that it spells. A word counts once, however many
@@ -17,6 +18,8 @@
 7. "Best possible" means that no allowed grid that fits spells more words. With `--top N`, no puzzle
    that fits and is left out beats one that's printed.
 8. "No allowed grid fits" is only printed when that's true.
+9. The first grid that's printed never spells fewer words than her draft, if the draft fits and it, or
+   a turn or flip of it, is allowed. Any other draft gives way to rules 3 and 6.
 
 ## Other rules
 - Each word scores 1, and squares that meet only at a corner touch.
@@ -32,7 +35,8 @@
 - Other grids may tie with the best possible. The one that was found first keeps its place.
 - Which of two tied grids `best` finds first, and how many grids it scores, rules out or skips, depend
   on how it searches. They may change from one version to the next, but the scores don't.
-- `improve` prints only the best grid of each climb, so it may print fewer than `--top` asks for.
+- `improve` prints only the draft and the best grid of each climb, so it may print fewer than `--top`
+  asks for.
 - The same command prints the same answer on any number of cores, unless it's stopped early.
 - Words are listed longest first and then alphabetically, each with its first path in the order of
   the squares' numbers.
@@ -51,3 +55,11 @@
 - `best` counts grids that don't fit as ruled out, unless it scored them first. If the theme words need
   more letters than there are squares, it says that none fits even with a time limit of 0s.
 - If `improve` is stopped before it has a grid that fits, it prints that none was found.
+- `improve` gives up on placing a theme after about ten seconds' work, and says that a grid may still
+  exist. If it has a draft that fits, it prints the draft or what the draft's climb found instead.
+  `best` never gives up.
+- A draft that's only allowed once it's turned or flipped counts as that image. A 3 by 2 draft for a
+  2 by 3 puzzle is still bad input.
+- If no image of the draft is allowed, its climb starts with an allowed letter in each square that
+  needs one.
+- The draft's climb leaves the other climbs as they were, and stays ahead of them in a tie.
