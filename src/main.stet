@@ -7,6 +7,7 @@ import tasks
 import ./bound
 import ./bulk
 import ./climb
+import ./draft
 import ./family { Family }
 import ./fit { Demands }
 import ./grid { Grid, Letter, NotALetter }
@@ -35,9 +36,10 @@ type Command =
   | bound(words: cli.File, allowed: Text)  // print a count of words that no allowed grid is above
 
 data Effort {
-  top: Positive = 1,      // print the best N grids
+  top: Positive = 1,  // print the best N grids
   climbs: Positive = 16,  // improve N random grids
-  seed: Int = 1,          // choose other random grids
+  seed: Int = 1,  // choose other random grids
+  draft: Text?,  // start from this grid of your own too, which stays ahead of any that it ties with
   time_limit: Duration?,  // stop after about this long, as Ctrl-C does, and print the best so far
 }
 
@@ -49,7 +51,7 @@ data Wishes {
 type Positive = Int where it >= 1
 
 Options is cli.Cli { command as "COMMAND" }
-Effort is cli.Cli
+Effort is cli.Cli { draft as "--from GRID" }
 Wishes is cli.Cli { theme as "--theme WORD" }
 
 // The bound command gives a looser bound in place of listing more paths than this, which take about
@@ -61,7 +63,7 @@ const stop_grace = 1m
 
 type Stopper { start: MonotonicTime, time_limit: Duration? }
 
-// The user wrote something that isn't a grid, a family or a possible theme word.
+// The user wrote something that isn't a grid, a family, or a possible theme word or draft.
 type BadInput { text: Text, problem: LogLine }
 
 fn parse_grid(text: Str) -> Grid {
@@ -122,6 +124,32 @@ fn read_demands(outline: Shape, wishes: Wishes) -> Demands {
   }
 
   demands
+}
+
+// Warns if the draft can't be offered.
+fn read_draft(members: Family, demands: Demands, written: Text?) -> Grid? {
+  text = try written
+  drafted = parse_grid(text)
+  if drafted.shape != members.shape {
+    (rows, columns) = (members.shape.rows, members.shape.columns)
+    fail BadInput {
+      text,
+      problem: "the draft has to be {rows} by {columns}, like the allowed letters",
+    }
+  }
+
+  fault = if draft.allowed_image(members, drafted) is none {
+    "has a letter that its square doesn't allow"
+  } else if not demands.are_met_by(drafted) {
+    "lacks a theme word or spells a banned word"
+  } else {
+    return drafted
+  }
+
+  io.print_error(
+    "richest: the draft {text} {fault}, so it isn't offered, and those that are may spell fewer words"
+  )
+  drafted
 }
 
 fn read_words(file: cli.File, min_length: Int) -> Trie {
@@ -203,12 +231,14 @@ fn climbed(
   words: Trie,
   members: Family,
   demands: Demands,
+  drafted: Grid?,
   effort: Effort,
   stopper: Stopper,
 ) -> Leaderboard {
   claim result.family == members and result.demands == demands and result.places == effort.top
 
   var leaders = Leaderboard.new(members, effort.top, demands)
+  if drafted is some(board) { draft.offer(words, edit leaders, board) }
   climb.run(words, edit leaders, effort.seed, effort.climbs, () => stopper.should_stop())
   leaders
 }
@@ -219,6 +249,7 @@ fn improve(
   min_length: Int,
   members: Family,
   demands: Demands,
+  drafted: Grid?,
   effort: Effort,
 ) -> u8 {
   // Every grid that's offered is allowed, and fits what was asked for.
@@ -228,7 +259,7 @@ fn improve(
 
   words = demands.possible_words(members, read_list(file, min_length))
   until_stopped(effort.time_limit, stopper => {
-    leaders = climbed(words, members, demands, effort, stopper)
+    leaders = climbed(words, members, demands, drafted, effort, stopper)
     if leaders.entries.is_empty() {
       Console.print("No grid that fits was found by swapping letters. One may still exist.")
       return 1
@@ -246,6 +277,7 @@ fn find_best(
   min_length: Int,
   members: Family,
   demands: Demands,
+  drafted: Grid?,
   effort: Effort,
 ) -> u8 {
   // Every grid that's offered is allowed, and fits what was asked for.
@@ -265,7 +297,7 @@ fn find_best(
 
   words = demands.possible_words(members, read_list(file, min_length))
   until_stopped(effort.time_limit, stopper => {
-    var rivals = Search.new(words, climbed(words, members, demands, effort, stopper))
+    var rivals = Search.new(words, climbed(words, members, demands, drafted, effort, stopper))
     rivals.run(() => stopper.should_stop())
 
     // Listing the leaders checks their scores, so it comes before any verdict is printed.
@@ -289,11 +321,15 @@ fn run(options: Options) -> u8 {
     :show(file, text, wishes) => return show_grid(file, min_length, parse_grid(text), wishes)
     :improve(file, text, effort, wishes) => {
       members = parse_family(text)
-      return improve(file, min_length, members, read_demands(members.shape, wishes), effort)
+      demands = read_demands(members.shape, wishes)
+      drafted = read_draft(members, demands, effort.draft)
+      return improve(file, min_length, members, demands, drafted, effort)
     }
     :best(file, text, effort, wishes) => {
       members = parse_family(text)
-      return find_best(file, min_length, members, read_demands(members.shape, wishes), effort)
+      demands = read_demands(members.shape, wishes)
+      drafted = read_draft(members, demands, effort.draft)
+      return find_best(file, min_length, members, demands, drafted, effort)
     }
     :bound(file, text) => print_bound(file, min_length, parse_family(text))
   }

@@ -401,3 +401,218 @@ test "a theme word with billions of paths doesn't have them all followed" with s
       .contains("{word}: missing")
   })
 }
+
+test "a draft that nothing beats is printed first" with scenarios {
+  expected = """
+    ran/tew spells 16 words
+
+      R A N    1 2 3
+      T E W    4 5 6
+
+      rate  1-2-4-5
+      tear  4-5-2-1
+      are   2-1-5
+      art   2-1-4
+      ate   2-4-5
+      ear   5-2-1
+      eat   5-2-4
+      net   3-5-4
+      new   3-5-6
+      ran   1-2-3
+      rat   1-2-4
+      tan   4-2-3
+      tar   4-2-1
+      tea   4-5-2
+      ten   4-5-3
+      wet   6-5-4
+
+    """
+  with_bans("", () => {
+    expect run_command("improve words [ors][aeo][nw]/[rt]e[nw] --from ran/tew")
+      == CommandResult { stdout: "{improved}{expected}" }
+  })
+}
+
+test "a draft stays ahead of its ties, and is turned like any other grid" with scenarios {
+  expected = """
+    eo/tn spells 5 words
+
+      E O    1 2
+      T N    3 4
+
+      tone  3-2-4-1
+      net   4-1-3
+      one   2-4-1
+      ten   3-1-4
+      ton   3-2-4
+
+    """
+  with_bans("", () => {
+    allowed = "[eont][eont]/[eont][eont]"
+    expect run_command("improve words {allowed} --from NT/OE")
+      == CommandResult { stdout: "{improved}{expected}" }
+
+    // These are the three puzzles with the same four letters, which all spell the same words.
+    for text in ["en/ot", "en/to", "eo/tn"] {
+      expect run_command("{each("improve", "best")} words {allowed} --from {text} --top 3").stdout
+        .contains("\n1. {text} spells 5 words")
+    }
+  })
+}
+
+test "a draft competes for a place" with scenarios {
+  expected = """
+    sar/tew spells 20 words
+
+      S A R    1 2 3
+      T E W    4 5 6
+
+      rates  3-2-4-5-1
+      stare  1-4-2-3-5
+      east   5-2-1-4
+      eats   5-2-4-1
+      rate   3-2-4-5
+      rats   3-2-4-1
+      seat   1-5-2-4
+      star   1-4-2-3
+      tear   4-5-2-3
+      are    2-3-5
+      ate    2-4-5
+      ear    5-2-3
+      eat    5-2-4
+      rat    3-2-4
+      sat    1-2-4
+      sea    1-5-2
+      sew    1-5-6
+      tar    4-2-3
+      tea    4-5-2
+      wet    6-5-4
+
+    2. sar/tet spells 19 words
+
+      S A R    1 2 3
+      T E T    4 5 6
+
+      rates  3-2-4-5-1
+      stare  1-4-2-3-5
+      east   5-2-1-4
+      eats   5-2-4-1
+      rate   3-2-4-5
+      rats   3-2-4-1
+      seat   1-5-2-4
+      star   1-4-2-3
+      tear   4-5-2-3
+      are    2-3-5
+      art    2-3-6
+      ate    2-4-5
+      ear    5-2-3
+      eat    5-2-4
+      rat    3-2-4
+      sat    1-2-4
+      sea    1-5-2
+      tar    4-2-3
+      tea    4-5-2
+
+    """
+  with_bans("", () => {
+    expect run_command("improve words [st][ae][nr]/[et]e[tw] --from sar/tet --top 2")
+      == CommandResult { stdout: "{improved}{expected}" }
+  })
+}
+
+test "a draft is there even if the run is stopped at once" with scenarios {
+  expected = """
+    cits/teri/cara/unch spells 1 word
+
+      C I T S     1  2  3  4
+      T E R I     5  6  7  8
+      C A R A     9 10 11 12
+      U N C H    13 14 15 16
+
+      uncharacteristic  13-14-15-16-12-7-10-9-5-6-11-8-4-3-2-1
+
+    """
+  with_bans("", () => {
+    scenarios.write_file("words", "uncharacteristic\n")
+    rest = "words ..../..../..../.... --from unch/cara/teri/cits --time-limit 0s"
+    expect run_command("improve {rest}") == CommandResult { stdout: "{improved}{expected}" }
+    stopped = run_command("best {rest}")
+    expect stopped.exit_code == 1 and stopped.stdout.ends_with("examined\n\n1. {expected}")
+  })
+}
+
+test "best rules grids out by the draft's score" with scenarios {
+  with_bans("", () => {
+    scenarios.write_file("words", "uncharacteristic\n")
+    found = run_command("best words ..../..../..../.... --from unch/cara/teri/cits --climbs 1")
+    expect found.exit_code == 0 and found.stdout.contains(" 0 scored\n")
+    expect found.stdout.contains(
+      " 0 skipped as mirror images\n\n1. cits/teri/cara/unch spells 1 word"
+    )
+  })
+}
+
+test "a draft that fits is printed with its theme" with scenarios {
+  expected = """
+    aten spells 3 words
+
+      A T E N    1 2 3 4
+
+      Theme word ten: 2-3-4
+
+      ate  1-2-3
+      net  4-3-2
+      ten  2-3-4
+
+    """
+  with_bans("wet\n", () => {
+    expect run_command("improve words .... --from neta --theme ten --ban ban")
+      == CommandResult { stdout: "{improved}{expected}" }
+  })
+}
+
+test "a draft that isn't a grid of the right shape is refused" with scenarios {
+  with_bans("", () => {
+    command = "{each("improve", "best")} words .../..."
+    for text in ["sa/te/nr", "sat", "sa/te"] {
+      expect run_command("{command} --from {text}")
+        == refusal("{text}: the draft has to be 2 by 3, like the allowed letters")
+    }
+
+    expect run_command("{command} --from s.t/ner")
+      == refusal("s.t/ner: expected a letter from A to Z, but found .")
+    expect run_command("{command} --from=") == refusal(`"": a grid needs at least one square`)
+  })
+}
+
+test "a draft that's only allowed once it's flipped still counts" with scenarios {
+  with_bans("", () => {
+    scenarios.write_file("words", "uncharacteristic\n")
+    found =
+      run_command("improve words c.../..../..../.... --from unch/cara/teri/cits --time-limit 0s")
+    expect found.stdout.contains("1. cits/teri/cara/unch spells 1 word") and found.stderr == ""
+  })
+}
+
+test "a draft that isn't allowed or doesn't fit is never offered, however rich" with scenarios {
+  (rest, fault) = each(
+    ("[st]a[nt]", "has a letter that its square doesn't allow"),
+    ("[rs]a[nt] --theme san", "lacks a theme word or spells a banned word"),
+    ("[rs]a[nt] --ban ban", "lacks a theme word or spells a banned word"),
+  )
+
+  with_bans("ar\n", () => {
+    found = run_command("{each("improve", "best")} words {rest} --from rat --top 9")
+    expect found.exit_code == 0 and found.stdout.contains("\n1. ")
+    expect not found.stdout.contains(". rat ") and not found.stdout.contains(". tar ")
+    expect found.stderr
+      == "richest: the draft rat {fault}, so it isn't offered, and those that are may spell fewer words\n"
+  })
+}
+
+test "only improve and best take a draft, and their help shows it" with scenarios {
+  with_tool(() => {
+    expect run_command("{each("score", "show", "bound")} words cat --from cat").exit_code == 2
+    expect run_command("{each("improve", "best")} --help").stdout.contains("  --from GRID ")
+  })
+}
