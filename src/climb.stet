@@ -1,5 +1,5 @@
-// Improves random grids by swapping letters. This soon finds rich grids, but proves nothing. A
-// climb starts on a grid that fits, and may cross others on its way to a better one.
+// Improves grids by swapping letters. This soon finds rich grids, but proves nothing. A climb
+// starts on the draft or on a random grid that fits, and may cross grids that don't on its way up.
 import parallel
 import random { Rng }
 import ./family { Family }
@@ -49,13 +49,15 @@ const unknown = u32.max_value()
 
 // Runs `count` climbs on all cores, and offers each one's best grid. `should_stop` is asked after
 // each round of sweeps, so at least one grid is offered, unless none that fits is found to start
-// from. A climb depends only on the seed and its number.
+// from. A climb depends only on the seed and its number. One more starts from `head_start`, which
+// has to be a member, alongside the first of them.
 pub fn run(
   words: Trie,
   edit leaders: Leaderboard,
   seed: Int,
   count: Int,
   should_stop: fn() -> Bool,
+  head_start: Grid? = none,
 ) {
   claim leaders.family == old leaders.family
     and leaders.demands == old leaders.demands
@@ -69,13 +71,19 @@ pub fn run(
       i => Climber.new(words, members, seed, first + i),
     )
 
+    var is_last = false
     if demands.are_given {
       rngs = List.filled_by(climbs_at_once, i => random.stream(seed, first + i))
       grids = start.grids_that_fit(demands, members, rngs, should_stop)
-      if grids.is_empty() { return }
+      is_last = grids.is_empty()
+      if is_last { climbers.clear() }
       for i, edit climber in climbers {
         climber = Climber.at(words, grids[i % grids.size], climber.rng)
       }
+    }
+
+    if first == 0 and head_start is some(board) {
+      climbers.insert(0, Climber.at_draft(words, demands, board, seed))
     }
 
     var is_stopped = false, max_work = 0
@@ -89,7 +97,7 @@ pub fn run(
 
     // allow(slow-guard): Few grids are offered, and each should be checked against the family.
     for climber in climbers { _ = leaders.offer(climber.best.grid, climber.best.score) }
-    if is_stopped { return }
+    if is_stopped or is_last { return }
   }
 }
 
@@ -151,6 +159,13 @@ fn Climber.at(words: Trie, board: Grid, rng: Rng) -> Climber {
   var counter = Scorer.new(words)
   score = counter.score(board)
   Climber { rng, board, best: Entry { grid: board, score }, sweeps_done: 0, is_at_peak: false }
+}
+
+// A draft that doesn't fit is only `best` until the climb comes to a grid that does.
+fn Climber.at_draft(words: Trie, demands: Demands, board: Grid, seed: Int) -> Climber {
+  var climber = Climber.at(words, board, random.stream(seed, -1))
+  if not demands.are_met_by(board) { climber.best.score = 0 }
+  climber
 }
 
 // Makes sweeps, each with as many tries as there are swaps, until one ends past `max_work`. At its

@@ -4,12 +4,6 @@ import ./word_list { WordList }
 
 fn trie_of(words: [Text]) -> Trie { Trie.new(WordList.parse(words.join("\n")), _ => true) }
 
-// Says whether two grids differ in one square, or by a trade between two.
-fn is_one_swap_apart(a: Str, b: Str) -> Bool {
-  changed = List.filled_by(a.size, i => i).filter(i => a[i] != b[i])
-  changed.size == 1 or (changed is [i, j] and a[i] == b[j] and a[j] == b[i])
-}
-
 test "a climb ends on a member that no swap improves, with its real score" (seed: u32) {
   puzzle = model.random_puzzle(seed, 300)
   var leaders = Leaderboard.new(Family.parse(puzzle.pattern()), 1)
@@ -17,7 +11,7 @@ test "a climb ends on a member that no swap improves, with its real score" (seed
   peak = leaders.entries[0]
   text = peak.grid.text()
   expect puzzle.grids().has(text) and peak.score == model.score(puzzle.words, text)
-  for rival in puzzle.grids().filter(rival => is_one_swap_apart(text, rival)) {
+  for rival in puzzle.grids().filter(rival => model.is_one_swap_apart(text, rival)) {
     expect model.score(puzzle.words, rival) <= peak.score
   }
 }
@@ -32,9 +26,29 @@ test "if any member fits, a climb ends on one that no swap that fits improves" (
   peak = leaders.entries.first() else return
   text = peak.grid.text()
   expect fitting.has(text) and peak.score == model.score(puzzle.words, text)
-  for rival in fitting.filter(rival => is_one_swap_apart(text, rival)) {
+  for rival in fitting.filter(rival => model.is_one_swap_apart(text, rival)) {
     expect model.score(puzzle.words, rival) <= peak.score
   }
+}
+
+test "a head start is one more climb, and leaves the others as they were" (seed: u32) {
+  members = Family.parse("..../....")
+  count = each(1, climbs_at_once, climbs_at_once + 1)
+  var plain = Leaderboard.new(members, 99), helped = Leaderboard.new(members, 99)
+
+  // With no words, each climb's best grid is the one that it starts on.
+  run(trie_of([]), edit plain, seed, count, () => false)
+  run(trie_of([]), edit helped, seed, count, () => false, Grid.parse("abcd/efgh"))
+  expect helped.entries == [Entry { grid: Grid.parse("abcd/efgh"), score: 0 }] + plain.entries
+}
+
+test "a climb from a draft that doesn't fit ends on a grid that does, even a poorer one" {
+  members = Family.parse("ca[bt]")
+  demands = demands_for(members.shape, model.Wishes { banned: ["at"] })
+  words = trie_of(["cat", "at", "cab"])
+  var climber = Climber.at_draft(words, demands, Grid.parse("cat"), 1)
+  climber.sweep(words, members, demands, possible_swaps(members), 1 << 40)
+  expect climber.best == Entry { grid: Grid.parse("cab"), score: 1 }
 }
 
 test "a climb can move its theme by way of grids that don't fit" {

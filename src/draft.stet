@@ -10,6 +10,8 @@ import ./trie { Trie }
 pub fn offer(words: Trie, edit leaders: Leaderboard, drafted: Grid) {
   board = allowed_image(leaders.family, drafted) else return
   var counter = Scorer.new(words)
+
+  // allow(slow-guard): Few grids are offered, and each should be checked against the family.
   _ = leaders.offer(board, counter.score(board))
 }
 
@@ -21,4 +23,19 @@ pub fn allowed_image(members: Family, drafted: Grid) -> Grid? {
   }
 
   none
+}
+
+// Returns where the draft's climb starts. If no image is allowed, each square that doesn't allow
+// its letter gets the first that it does.
+pub fn nearest_member(members: Family, drafted: Grid) -> Grid {
+  require drafted.shape == members.shape
+  claim members.has(result)
+
+  if allowed_image(members, drafted) is some(image) { return image }
+  var board = members.first_member()
+  for square, letter in drafted.letters {
+    if members.allows(square, letter) { board.letters[square] = letter }
+  }
+
+  board
 }

@@ -13,3 +13,9 @@ test "a draft counts as it's written if that's allowed, or else as any image tha
     if grids.has(text) { expect found == text }
   }
 }
+
+test "a draft's climb starts on its allowed image, or else keeps the letters that are allowed" {
+  members = Family.parse("[b-d].[st]")
+  (text, start) = each(("cat", "cat"), ("tac", "cat"), ("rot", "bot"), ("dog", "dos"))
+  expect nearest_member(members, Grid.parse(text)).text() == start
+}

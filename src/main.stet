@@ -239,7 +239,8 @@ fn climbed(
 
   var leaders = Leaderboard.new(members, effort.top, demands)
   if drafted is some(board) { draft.offer(words, edit leaders, board) }
-  climb.run(words, edit leaders, effort.seed, effort.climbs, () => stopper.should_stop())
+  start = drafted.map(board => draft.nearest_member(members, board))
+  climb.run(words, edit leaders, effort.seed, effort.climbs, () => stopper.should_stop(), start)
   leaders
 }
 

@@ -1,5 +1,7 @@
 // These tests run the real main on a simulated machine.
+import random
 import server/scenarios { CommandResult, run_command }
+import ./model
 
 fn with_tool(scene: fn()) {
   files = [("words", "a\nat\ncat\ncore\nrat\nCAT\ntoe\n".bytes), ("messy", "at\ndon't\n".bytes)]
@@ -614,5 +616,76 @@ test "only improve and best take a draft, and their help shows it" with scenario
   with_tool(() => {
     expect run_command("{each("score", "show", "bound")} words cat --from cat").exit_code == 2
     expect run_command("{each("improve", "best")} --help").stdout.contains("  --from GRID ")
+  })
+}
+
+test "a climb starts from the draft" with scenarios {
+  expected = """
+    citsiretcarahcnu spells 1 word
+
+      C I T S I R E T C A R A H C N U     1  2  3  4  5  6  7  8  9 10 11 12 13 14 15 16
+
+      uncharacteristic  16-15-14-13-12-11-10-9-8-7-6-5-4-3-2-1
+
+    """
+  with_bans("", () => {
+    scenarios.write_file("words", "uncharacteristic\n")
+    expect run_command("improve words ................ --from uncharacteristiq --climbs 1")
+      == CommandResult { stdout: "{improved}{expected}" }
+
+    // Q isn't allowed here, so the draft isn't offered, but its climb still runs.
+    expect run_command(
+      "improve words {"[^q]".repeat(16)} --from uncharacteristiq --climbs 1"
+    ).stdout == "{improved}{expected}"
+  })
+}
+
+// Returns the grids of a report, in order.
+fn offered_grids(printed: Str) -> List<Text> {
+  printed.lines().filter_map(line => {
+    if line.words().list() is [_, text, "spells", _, _] { "{text}" } else { none }
+  })
+}
+
+test "a draft is only beaten by a richer grid, and never gets a bad one offered" (
+  seed: u32,
+  is_best: Bool,
+  is_stopped: Bool,
+) with scenarios {
+  puzzle = model.random_puzzle(seed, 100)
+  var rng = random.stream(seed, 2)
+  (grids, rows) = (puzzle.grids(), puzzle.squares.size / puzzle.columns)
+  text = if rng.below(4) == 0 {
+    model.random_grid(edit rng, rows, puzzle.columns)
+  } else {
+    images = model.images(grids[rng.below(grids.size)])
+    images[rng.below(images.size)]
+  }
+
+  wishes = if rng.below(2) == 0 { model.Wishes {} } else { model.random_wishes(edit rng, text) }
+  var command = "{if is_best { "best" } else { "improve" }} words {puzzle.pattern()} --from {text}"
+  command += " --climbs 1 --top {rng.between(1, 3)}{if is_stopped { " --time-limit 0s" } else { "" }}"
+  for word in wishes.theme { command += " --theme {word}" }
+  if not wishes.banned.is_empty() { command += " --ban ban" }
+  with_bans(wishes.banned.join("\n"), () => {
+    scenarios.write_file("words", puzzle.words.join("\n"))
+    found = run_command(command)
+    if found.stderr.contains("contains the banned word") { return }
+    offered = offered_grids(found.stdout)
+    expect offered.all(each => grids.has(each) and wishes.fit(each))
+    counts = wishes.fit(text) and model.images(text).any(image => grids.has(image))
+    expect found.stderr.is_empty() == counts
+    if not counts { return }
+
+    score = model.score(puzzle.words, text)
+    is_first = model.images(text).has(offered[0])
+    expect is_first or model.score(puzzle.words, offered[0]) > score
+    if is_first and not is_stopped {
+      for rival in grids.filter(rival => model.is_one_swap_apart(text, rival)) {
+        if grids.has(text) and wishes.fit(rival) {
+          expect model.score(puzzle.words, rival) <= score
+        }
+      }
+    }
   })
 }

@@ -148,6 +148,12 @@ pub fn Puzzle.grids(self) -> List<Text> {
   starts
 }
 
+// Says whether two grids differ in one square, or by a trade between two.
+pub fn is_one_swap_apart(a: Str, b: Str) -> Bool {
+  changed = List.filled_by(a.size, i => i).filter(i => a[i] != b[i])
+  changed.size == 1 or (changed is [i, j] and a[i] == b[j] and a[j] == b[i])
+}
+
 // Returns every way to turn or flip a grid that keeps its shape. Some may be the same.
 pub fn images(grid: Str) -> List<Text> {
   var rows = grid.split('/').map(row => copy row.bytes), found = List<Text>()
