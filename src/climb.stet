@@ -62,7 +62,9 @@ pub fn run(
   claim leaders.family == old leaders.family
     and leaders.demands == old leaders.demands
     and leaders.places == old leaders.places
+  claim leaders.includes(old leaders)
 
+  proof leaderboard.includes_itself(leaders)
   (members, demands) = (leaders.family, leaders.demands)
   swaps = possible_swaps(members)
   for first in 0..count by climbs_at_once {
@@ -95,8 +97,9 @@ pub fn run(
       max_work = work_per_round
     }
 
-    // allow(slow-guard): Few grids are offered, and each should be checked against the family.
-    for climber in climbers { _ = leaders.offer(climber.best.grid, climber.best.score) }
+    spec before = leaders
+    leaders.offer_all(climbers.map(climber => climber.best))
+    proof leaderboard.includes_chain(leaders, before, old leaders)
     if is_stopped or is_last { return }
   }
 }

@@ -1,14 +1,42 @@
 // The user's own grid, which counts as found before any other.
 import ./family { Family }
+import ./fit
 import ./grid { Grid }
 import ./leaderboard { Leaderboard }
-import ./mirror
+import ./mirror { Mirror, same_puzzle }
+import ./rules { score_of }
 import ./scorer { Scorer }
 import ./trie { Trie }
 
+pub spec fn is_allowed(members: Family, drafted: Grid) -> Bool {
+  any image: Grid { same_puzzle(drafted, image) and members.has(image) }
+}
+
+// Says whether the first leader is no poorer than the draft, if that's allowed and fits.
+pub spec fn is_matched(words: Trie, leaders: Leaderboard, drafted: Grid?) -> Bool {
+  if drafted is some(board) and is_allowed(leaders.family, board) and leaders.demands.fit(board) {
+    leaders.entries.size > 0 and leaders.entries[0].score >= score_of(words, board)
+  } else {
+    true
+  }
+}
+
+pub proof fn stays_matched(words: Trie, earlier: Leaderboard, later: Leaderboard, drafted: Grid?) {
+  require later.includes(earlier), is_matched(words, earlier, drafted)
+  claim is_matched(words, later, drafted)
+
+  unfold later.includes(earlier)
+  if earlier.entries.first() is some(first) { unfold later.settles(first.grid, first.score) }
+}
+
 // Like any other grid, it wins no place unless it's allowed and fits.
 pub fn offer(words: Trie, edit leaders: Leaderboard, drafted: Grid) {
+  claim leaders.includes(old leaders) and is_matched(words, leaders, drafted)
+
+  proof leaderboard.includes_itself(leaders)
   board = allowed_image(leaders.family, drafted) else return
+  proof mirror.images_score_alike(words, drafted, board)
+  proof fit.images_fit_alike(leaders.demands, drafted, board)
   var counter = Scorer.new(words)
 
   // allow(slow-guard): Few grids are offered, and each should be checked against the family.
@@ -17,12 +45,35 @@ pub fn offer(words: Trie, edit leaders: Leaderboard, drafted: Grid) {
 
 // Returns the draft if it's a member, or else a turn or a flip of it that is.
 pub fn allowed_image(members: Family, drafted: Grid) -> Grid? {
-  for each in mirror.all_for(drafted.shape) {
+  claim (result is not none) == is_allowed(members, drafted)
+  claim if result is some(image) { same_puzzle(drafted, image) and members.has(image) }
+
+  mirrors = mirror.all_for(drafted.shape)
+  for done, each in mirrors {
+    invariant every earlier in mirrors[..done] { gives_no_member(earlier, drafted, members) }
+
     image = Grid { shape: drafted.shape, letters: each.image(drafted.letters) }
+    proof mirror.mirror_keeps_puzzle(mirrors, each, drafted, image)
+    prove every other: Grid {
+      if each.gives(drafted, other) { other == image }
+    }
+
     if members.has(image) { return image }
   }
 
+  prove every image: Grid {
+    if same_puzzle(drafted, image) { not members.has(image) }
+  } by {
+    mirror.each_image_has_a_mirror(mirrors, drafted, image)
+  }
+
   none
+}
+
+spec fn gives_no_member(used: Mirror, drafted: Grid, members: Family) -> Bool {
+  every image: Grid {
+    if used.gives(drafted, image) { not members.has(image) }
+  }
 }
 
 // Returns where the draft's climb starts. If no image is allowed, each square that doesn't allow

@@ -236,11 +236,14 @@ fn climbed(
   stopper: Stopper,
 ) -> Leaderboard {
   claim result.family == members and result.demands == demands and result.places == effort.top
+  claim draft.is_matched(words, result, drafted)
 
   var leaders = Leaderboard.new(members, effort.top, demands)
   if drafted is some(board) { draft.offer(words, edit leaders, board) }
+  spec before = leaders
   start = drafted.map(board => draft.nearest_member(members, board))
   climb.run(words, edit leaders, effort.seed, effort.climbs, () => stopper.should_stop(), start)
+  proof draft.stays_matched(words, before, leaders, drafted)
   leaders
 }
 
@@ -256,6 +259,21 @@ fn improve(
   // Every grid that's offered is allowed, and fits what was asked for.
   claim before report.leaders_with_paths(_, offered) {
     every entry in offered.entries { members.has(entry.grid) and demands.fit(entry.grid) }
+  }
+
+  // The first grid spells at least as many words as a draft that's allowed and fits.
+  claim before report.leaders_with_paths(counted, offered) {
+    offered.family == members
+      and offered.demands == demands
+      and draft.is_matched(counted, offered, drafted)
+  }
+
+  // With such a draft, there's always a first grid.
+  claim if succeeds
+      and drafted is some(board)
+      and draft.is_allowed(members, board)
+      and demands.fit(board) {
+    result == 0
   }
 
   words = demands.possible_words(members, read_list(file, min_length))
@@ -286,6 +304,13 @@ fn find_best(
     every entry in offered.entries { members.has(entry.grid) and demands.fit(entry.grid) }
   }
 
+  // The first grid spells at least as many words as a draft that's allowed and fits.
+  claim before report.leaders_with_paths(counted, offered) {
+    offered.family == members
+      and offered.demands == demands
+      and draft.is_matched(counted, offered, drafted)
+  }
+
   // The verdict is about the search that was asked for, and its leaders really have their scores.
   claim before report.verdict(judged) {
     judged.leaders.family == members
@@ -299,7 +324,9 @@ fn find_best(
   words = demands.possible_words(members, read_list(file, min_length))
   until_stopped(effort.time_limit, stopper => {
     var rivals = Search.new(words, climbed(words, members, demands, drafted, effort, stopper))
+    spec before = rivals.leaders
     rivals.run(() => stopper.should_stop())
+    proof draft.stays_matched(words, before, rivals.leaders, drafted)
 
     // Listing the leaders checks their scores, so it comes before any verdict is printed.
     listing = report.leaders_with_paths(words, rivals.leaders)

@@ -99,7 +99,9 @@ pub fn Search.run(edit self, should_stop: fn() -> Bool) {
     and @leaders.family == old @leaders.family
     and @leaders.demands == old @leaders.demands
     and @leaders.places == old @leaders.places
+  claim @leaders.includes(old @leaders)
 
+  proof leaderboard.includes_itself(@leaders)
   if should_stop() { return }
   @advance()
   if @is_complete() { return }
@@ -113,7 +115,13 @@ pub fn Search.run(edit self, should_stop: fn() -> Bool) {
     (@tally, @open) = (tally, [])
   }
 
-  while not @is_complete() and not should_stop() { @advance() }
+  proof leaderboard.includes_chain(filled, before, old @leaders)
+  proof leaderboard.includes_chain(@leaders, filled, old @leaders)
+  while not @is_complete() and not should_stop() {
+    spec earlier = @leaders
+    @advance()
+    proof leaderboard.includes_chain(@leaders, earlier, old @leaders)
+  }
 }
 
 // Runs a round. Taking the newest families first keeps the list short.
@@ -122,6 +130,7 @@ fn Search.advance(edit self) {
     and @leaders.family == old @leaders.family
     and @leaders.demands == old @leaders.demands
     and @leaders.places == old @leaders.places
+  claim @leaders.includes(old @leaders)
 
   round = @open.split_off(max(@open.size - families_per_round, 0))
   var limits = copy @limits
