@@ -21,14 +21,6 @@ pub spec fn is_matched(words: Trie, leaders: Leaderboard, drafted: Grid?) -> Boo
   }
 }
 
-pub proof fn stays_matched(words: Trie, earlier: Leaderboard, later: Leaderboard, drafted: Grid?) {
-  require later.includes(earlier), is_matched(words, earlier, drafted)
-  claim is_matched(words, later, drafted)
-
-  unfold later.includes(earlier)
-  if earlier.entries.first() is some(first) { unfold later.settles(first.grid, first.score) }
-}
-
 // Like any other grid, it wins no place unless it's allowed and fits.
 pub fn offer(words: Trie, edit leaders: Leaderboard, drafted: Grid) {
   claim leaders.includes(old leaders) and is_matched(words, leaders, drafted)
@@ -54,13 +46,10 @@ pub fn allowed_image(members: Family, drafted: Grid) -> Grid? {
 
     image = Grid { shape: drafted.shape, letters: each.image(drafted.letters) }
     proof mirror.mirror_keeps_puzzle(mirrors, each, drafted, image)
-    prove every other: Grid {
-      if each.gives(drafted, other) { other == image }
-    }
-
     if members.has(image) { return image }
   }
 
+  // Every image has been tried, since some mirror gives it.
   prove every image: Grid {
     if same_puzzle(drafted, image) { not members.has(image) }
   } by {

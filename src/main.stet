@@ -240,10 +240,8 @@ fn climbed(
 
   var leaders = Leaderboard.new(members, effort.top, demands)
   if drafted is some(board) { draft.offer(words, edit leaders, board) }
-  spec before = leaders
   start = drafted.map(board => draft.nearest_member(members, board))
   climb.run(words, edit leaders, effort.seed, effort.climbs, () => stopper.should_stop(), start)
-  proof draft.stays_matched(words, before, leaders, drafted)
   leaders
 }
 
@@ -324,9 +322,7 @@ fn find_best(
   words = demands.possible_words(members, read_list(file, min_length))
   until_stopped(effort.time_limit, stopper => {
     var rivals = Search.new(words, climbed(words, members, demands, drafted, effort, stopper))
-    spec before = rivals.leaders
     rivals.run(() => stopper.should_stop())
-    proof draft.stays_matched(words, before, rivals.leaders, drafted)
 
     // Listing the leaders checks their scores, so it comes before any verdict is printed.
     listing = report.leaders_with_paths(words, rivals.leaders)

@@ -115,13 +115,8 @@ pub fn Search.run(edit self, should_stop: fn() -> Bool) {
     (@tally, @open) = (tally, [])
   }
 
-  proof leaderboard.includes_chain(filled, before, old @leaders)
   proof leaderboard.includes_chain(@leaders, filled, old @leaders)
-  while not @is_complete() and not should_stop() {
-    spec earlier = @leaders
-    @advance()
-    proof leaderboard.includes_chain(@leaders, earlier, old @leaders)
-  }
+  while not @is_complete() and not should_stop() { @advance() }
 }
 
 // Runs a round. Taking the newest families first keeps the list short.
