@@ -43,10 +43,10 @@ or a set such as `[aeiou]`, `[a-m]` or `[^qxz]`.
 | Get a count that no allowed grid is above | `./richest bound example/words.txt 's../[aeiou].t'` |
 
 `--min-length N` ignores shorter words. `best` and `improve` also take `--top N`, `--climbs N`,
-`--seed N` and `--time-limit 90s`. At the time limit or Ctrl-C they finish their round of work, which
-can take several seconds, and print the best grids so far. The exit code is 1 if `best` ran out of
-time or `improve` found no grid that fits, 2 for bad input, 3 if `best` showed that no grid fits or the
-one given to `show` doesn't, and 101 if the output couldn't be written.
+`--seed N`, `--from GRID` and `--time-limit 90s`. At the time limit or Ctrl-C they finish their round
+of work, which can take several seconds, and print the best grids so far. The exit code is 1 if `best`
+ran out of time or `improve` found no grid that fits, 2 for bad input, 3 if `best` showed that no grid
+fits or the one given to `show` doesn't, and 101 if the output couldn't be written.
 
 ### Theme words and banned words
 `best`, `improve` and `show` take `--theme WORD` and `--ban FILE`, each as often as you like. A grid
@@ -58,6 +58,19 @@ and neither changes a score.
 `best` and `improve` only offer grids that fit, and print each theme word's path below the drawing.
 `show` also says which theme words are missing, and which banned words are there. If `improve` finds
 no grid that fits, one may still exist, and `best` can settle that.
+
+### Starting from your own draft
+`best` and `improve` take `--from GRID`, written as for `show`, with as many rows and columns as the
+allowed letters.
+
+    ./richest improve example/words.txt .../... --from sta/ner --top 3
+
+The draft counts as found before any other grid. So it stays ahead of its ties, it's there even if the
+run is stopped at once, and `best` rules out poorer grids by it from the start. One more climb starts
+from it, on top of `--climbs`. It's printed like any other grid, so it may come out turned or flipped.
+
+A draft is only offered if it fits, and it or a turn or flip of it is allowed. Any other draft still
+gets its climb, but standard error warns that the grids in the report may spell fewer words.
 
 ## Speed
 These are for a list of 170,000 English-like words, on four cores with AVX-512. With only AVX2, they
@@ -104,14 +117,16 @@ Proved, for every word list and grid:
   and families that can't fit), and the merging of the cores' finds. It doesn't rest on the counts of
   grids that are printed. No verdict comes before the leaders' scores have been checked.
 - **"No allowed grid fits" is true** whenever it's the verdict.
+- **The first grid is no poorer than the draft,** however early the run is stopped, if the draft fits
+  and it or a turn or flip of it is allowed. With such a draft, there's always a first grid.
 - A theme word's path spells it, and it only has none if the grid doesn't spell it.
 - The leaders are best first, and have an allowed letter in each square.
 - The prefix tree has just the words that were read. Where it's cut down for a family, it keeps all
   that an allowed grid that fits spells.
 
 The proofs stop at these places:
-- They start from the words, themes, bans, grids and allowed letters as they were read, and end at the
-  numbers and paths to print. The verdict's first sentence is the only text that they cover.
+- They start from the words, themes, bans, grids, drafts and allowed letters as they were read, and end
+  at the numbers and paths to print. The verdict's first sentence is the only text that they cover.
 - They're about runs that finish without a panic. They don't say that a search ends, how fast, or how
   close a bound is.
 - They assume Stet's own libraries, and that work on several cores gives a plain loop's result.
@@ -131,6 +146,8 @@ Only tested:
 - Climbing, and scoring just what a swap changes. A slip there could only give poorer grids, a slower
   search or a panic.
 - That `improve` finds a grid that fits, and that a word's path is its first.
+- That a draft stays ahead of its ties, that it doesn't stay first if one swap would improve it, and the
+  warning about one that can't be offered.
 - That searches finish, that they stop when asked, and that any number of cores prints the same.
 
 Most tests compare with a slow model that tries every word in every grid (src/model.tests). On eight
@@ -139,6 +156,7 @@ search for up to eight. test/search.sh runs the built program on 200,000 words. 
 with a walk written in awk, and `best` with scoring every grid, and racks with placements.
 test/time_limit.sh checks that `best` stops in time with up to a million places. test/theme.sh tries
 themes and bans with 170,000 words, against scoring every grid, on one core, and with no way to fit.
+test/draft.sh tries drafts with as many words, stopped at once, on one core, and on 8 by 8.
 
 ## Where things are
 | In src/ | What it has |
@@ -149,6 +167,7 @@ themes and bans with 170,000 words, against scoring every grid, on one core, and
 | scorer, paths | The walk that counts any one grid's words, and the plain one that finds their paths |
 | row, trails, bulk | Vectors, walks that take sixteen steps at once, and scoring many grids together |
 | fit, pin, start | Theme words and bans, narrowing a family to the grids that fit, and finding one to climb from |
+| draft | The user's own grid, as an entry and as the start of a climb |
 | climb, tracker, leaderboard | Simulated annealing, scoring just what a swap changes, and the best grids so far |
 | placement, bound | The letters that each word needs, and the bound that the `bound` command prints |
 | term, stage, branch | A tighter sum, its bounds for 64 branches at once, and branch and bound in one family |
