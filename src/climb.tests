@@ -32,14 +32,15 @@ test "if any member fits, a climb ends on one that no swap that fits improves" (
 }
 
 test "a head start is one more climb, and leaves the others as they were" (seed: u32) {
-  members = Family.parse("..../....")
+  members = Family.parse("[ab][cd][ef][gh]/[ij][kl][mn][op]")
+  drafted = Entry { grid: Grid.parse("aceg/ikmo"), score: 0 }
   count = each(1, climbs_at_once, climbs_at_once + 1)
   var plain = Leaderboard.new(members, 99), helped = Leaderboard.new(members, 99)
 
   // With no words, each climb's best grid is the one that it starts on.
   run(trie_of([]), edit plain, seed, count, () => false)
-  run(trie_of([]), edit helped, seed, count, () => false, Grid.parse("abcd/efgh"))
-  expect helped.entries == [Entry { grid: Grid.parse("abcd/efgh"), score: 0 }] + plain.entries
+  run(trie_of([]), edit helped, seed, count, () => false, drafted.grid)
+  expect helped.entries == [drafted] + plain.entries.filter(entry => entry != drafted)
 }
 
 test "a climb from a draft that doesn't fit ends on a grid that does, even a poorer one" {
