@@ -109,43 +109,46 @@ Proved, for every word list and grid:
 - **Every word is found.** Each listed word that a grid spells gets one path, which spells it, steps
   between touching squares and uses none twice. No other word gets one.
 - **The bound is never too low.** No allowed grid spells more words than the `bound` command's answer.
-- **Every grid that's offered fits.** Each that `best` or `improve` lists spells every theme word and
-  no banned word. The test that decides this, and `show`'s exit code, is right both ways.
+- **Every grid that's offered fits.** Each that `best` or `improve` lists has an allowed letter in each
+  square, and spells every theme word and no banned word. They're listed best first.
+- **The check of whether a grid fits is right.** It passes every grid that fits, and no other. A theme
+  word gets a path that spells it, unless the grid has none.
 - **"Best possible" is true.** When it's printed, no allowed grid that fits spells more words than it
-  says. With `--top N`, a puzzle that fits is only left out if all N places are taken and it beats none
-  of them. This covers each way of dropping grids (branches, racks, orders of tiles, mirror images,
-  and families that can't fit), and the merging of the cores' finds. It doesn't rest on the counts of
-  grids that are printed. No verdict comes before the leaders' scores have been checked.
-- **"No allowed grid fits" is true** whenever it's the verdict.
-- **The first grid is no poorer than the draft,** however early the run is stopped, if the draft fits
-  and it or a turn or flip of it is allowed. With such a draft, there's always a first grid.
-- A theme word's path spells it, and it only has none if the grid doesn't spell it.
-- The leaders are best first, and have an allowed letter in each square.
-- The prefix tree has just the words that were read. Where it's cut down for a family, it keeps all
-  that an allowed grid that fits spells.
+  says, and the first grid spells that many. With `--top N`, a grid that fits is only left out if a turn
+  or flip of it is listed, or all N places are taken and it beats none of them. This covers every
+  shortcut that the search takes.
+- **"No allowed grid fits" is true** whenever it's printed.
+- **The first grid is no poorer than your draft,** if the draft fits and it or a turn or flip of it is
+  allowed. The report then has a first grid, even if the run was stopped early.
+- **No word is lost to save time.** A search only sets a listed word aside if no allowed grid that fits
+  can spell it.
 
 The proofs stop at these places:
-- They start from the words, themes, bans, grids, drafts and allowed letters as they were read, and end
-  at the numbers and paths to print. The verdict's first sentence is the only text that they cover.
-- They're about runs that finish without a panic. They don't say that a search ends, how fast, or how
-  close a bound is.
-- They assume Stet's own libraries, and that work on several cores gives a plain loop's result.
+- They start from the words, themes, bans, grids, drafts and allowed letters as they were read. A line
+  of a word list or ban file with a character other than A to Z is skipped with a warning, so that word
+  is neither counted nor banned.
+- They end at the scores and paths to print. The first line of `best`'s report is the only text that
+  they cover. The counts of grids below it aren't proved, and nothing above rests on them.
+- They're about runs that get as far as a report. A panic or a second Ctrl-C leaves none. They don't
+  say that a search ends, how fast, or how close a bound is.
+- They assume that Stet's own libraries are right, and that work on several cores gives a plain loop's
+  result.
 
 Checked on every run, which panics if one fails. The proofs rely on the first three:
-- The words reach the prefix tree in order, its nodes fill just the room that was set aside, and each
-  has one parent.
-- A grid that's offered to the leaderboard has an allowed letter in each square.
-- Each leader's score is the number of words that the proved path finder lists. So the climbs' own
-  way of scoring a swap, which isn't proved, can't put a wrong score in a report.
+- The prefix tree, which holds the words, is built from them in order and is well formed.
+- A grid has an allowed letter in each square before it's ranked.
+- A grid's score in a report is the number of words that are listed with it. So the climbs' own way of
+  scoring a swap, which isn't proved, can't put a wrong score there.
 - In a complete search, the grids that were scored, ruled out or skipped add up to the number allowed.
 
 Only tested:
-- Reading word lists, theme words, ban files, grids and allowed letters, refusing a theme word that
-  contains a banned one, and printing. That includes putting each of `score`'s numbers beside its own
-  grid, and giving each command the tree for its own word list and family.
+- Reading word lists, theme words, ban files, grids, drafts and allowed letters, refusing a theme word
+  that contains a banned one, and printing. That includes putting each of `score`'s numbers beside its
+  own grid, and giving each command the tree for its own word list and allowed letters.
+- The exit codes, such as the one by which `show` says whether a grid fits.
 - Climbing, and scoring just what a swap changes. A slip there could only give poorer grids, a slower
   search or a panic.
-- That `improve` finds a grid that fits, and that a word's path is its first.
+- That `improve` finds a grid that fits, and that a word's path is its first in the order of the squares.
 - That a draft stays ahead of its ties, that it doesn't stay first if one swap would improve it, and the
   warning about one that can't be offered.
 - That searches finish, that they stop when asked, and that any number of cores prints the same.
