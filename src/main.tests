@@ -223,6 +223,51 @@ test "each ban file is read like a word list, with its own note" with scenarios 
   })
 }
 
+test "a ban file with a line that isn't a word is refused, by its name and that line"
+    with scenarios {
+  command = each("show words sta/ner", "improve words .../...", "best words .../...")
+  problem = "of this ban file has a character other than A to Z"
+  with_bans("wet\n\nrat\u{a0}\nf-word\n", () => {
+    scenarios.write_file("good", "wet\n")
+    scenarios.write_file("more.txt", "rat\nhot dog\n")
+    scenarios.write_file("utf16", concat([[0xff, 0xfe], "r\0a\0t\0\n\0"]))
+    expect run_command("{command} --ban ban") == refusal("ban: line 3 {problem}")
+    expect run_command("{command} --ban good --ban more.txt")
+      == refusal("more.txt: line 2 {problem}")
+    expect run_command("{command} --ban utf16") == refusal("utf16: line 1 {problem}")
+  })
+}
+
+test "a ban file may have capitals, blank lines, spaces, CR and a byte-order mark" with scenarios {
+  expected = """
+    ra/te spells 10 words
+
+      R A    1 2
+      T E    3 4
+
+      Banned word rat: 1-2-3
+      Banned word tea: 3-4-2
+
+      rate  1-2-3-4
+      tear  3-4-2-1
+      are   2-1-4
+      art   2-1-3
+      ate   2-3-4
+      ear   4-2-1
+      eat   4-2-3
+      rat   1-2-3
+      tar   3-2-1
+      tea   3-4-2
+
+    """
+  warning = "richest: ignoring 1 line of the word list with characters other than A to Z\n"
+  with_bans("\u{feff}RAT\r\n\r\n  tea \r\n", () => {
+    scenarios.write_file("words", "{common_words} don't".replace(" ", "\n"))
+    expect run_command("show words ra/te --ban ban")
+      == CommandResult { exit_code: 3, stdout: expected, stderr: warning }
+  })
+}
+
 test "a bad theme word or a missing ban file is refused" with scenarios {
   command = "show words cat"
   with_bans("rat\n", () => {
