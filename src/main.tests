@@ -268,6 +268,56 @@ test "a ban file may have capitals, blank lines, spaces, CR and a byte-order mar
   })
 }
 
+// Returns a line with no end. Its letters are among those of "ab/cd", which spells any two of them.
+fn random_ban_line(edit rng: random.Rng) -> List<u8> {
+  word = ["a", "B", "cd", "Da", "bc", "AC", ""][rng.below(7)]
+  var line = concat([" ".repeat(rng.below(2)), word, "\t".repeat(rng.below(2))])
+  if rng.below(6) == 0 {
+    stray = u8(rng.below(256))
+    if not stray.is_letter() and stray is not '\n' | '\r' {
+      line.insert(rng.below(line.size + 1), stray)
+    }
+  }
+
+  line
+}
+
+test "each line of a ban file is blank or applied, or the first that isn't is named" (seed: u32)
+    with scenarios {
+  var rng = random.new(seed)
+  with_tool(() => {
+    var command = "show words ab/cd", banned = Set<Text>(), first_bad: Text? = none
+    for name in ["one", "two", "three"].first_items(rng.between(1, 3)) {
+      var contents = concat([["", "\u{feff}"][rng.below(2)]])
+      for index in 0..rng.below(5) {
+        line = random_ban_line(edit rng)
+
+        // A CR and then an LF are one line end.
+        ends = if line.is_empty() { ["\r", "\r\n"][..] } else { ["\n", "\r", "\r\n"][..] }
+        contents.extend(concat([line, ends[rng.below(ends.size)]]))
+        if line.trim().all(byte => byte.is_letter()) {
+          if not line.trim().is_empty() { banned.add(line.trim().lower_ascii().utf8_lossy()) }
+        } else if first_bad is none {
+          first_bad = "richest: {name}: line {index + 1} "
+        }
+      }
+
+      if rng.below(2) == 0 and contents.last() == '\n' { _ = contents.pop() }
+      scenarios.write_file(name, contents)
+      command += " --ban {name}"
+    }
+
+    shown = run_command(command)
+    if first_bad is some(start) {
+      expect shown.exit_code == 2 and shown.stdout == "" and shown.stderr.starts_with(start)
+    } else {
+      expect shown.exit_code == (if banned.is_empty() { 0 } else { 3 }) and shown.stderr == ""
+      expect shown.stdout.count("Banned word ") == banned.size
+      expect banned.all(word => shown.stdout.contains("Banned word {word}: "))
+    }
+  })
+}
+
 test "a bad theme word or a missing ban file is refused" with scenarios {
   command = "show words cat"
   with_bans("rat\n", () => {
