@@ -20,6 +20,7 @@
 8. "No allowed grid fits" is only printed when that's true.
 9. The first grid that's printed never spells fewer words than her draft, if the draft fits and it, or
    a turn or flip of it, is allowed. Any other draft gives way to rules 3 and 6.
+10. No line of a ban file is skipped: it's blank, it's applied, or the run is refused.
 
 ## Other rules
 - Each word scores 1, and squares that meet only at a corner touch.
@@ -28,8 +29,8 @@
   Ctrl-C wait for it.
 - Every listed word counts, even one of a single letter, unless `--min-length` says otherwise. Q is a
   letter by itself, and not "Qu".
-- Blank lines and the spaces around a word are ignored. Lines with a character other than A to Z are
-  left out, and standard error says how many there were.
+- Blank lines and the spaces around a word are ignored. A word list's lines with a character other than
+  A to Z are left out, and standard error says how many there were.
 - Grids that are turns or flips of each other are one puzzle, and share a place. The alphabetically
   first that's allowed is printed.
 - Other grids may tie with the best possible. The one that was found first keeps its place.
@@ -46,8 +47,9 @@
   second Ctrl-C ends them at once with no report, and so does a round that goes on for a minute more.
 - Theme words and banned words apply whether or not they're listed, and whatever `--min-length` is.
   They change no score and no list of words. A theme word that's given twice is one.
-- Each ban file is read like a word list, and gets a note of its own about ignored lines. An empty one
-  bans nothing, but `best` still words its report as it does for `--ban`.
+- In the number of a ban file's bad line, LF, CR and CR LF each end one line. A banned word that's too
+  long for any grid isn't bad input, since every grid obeys it.
+- An empty ban file bans nothing, but `best` still words its report as it does for `--ban`.
 - A theme word is bad input if it's empty, has a character other than A to Z (even a space around
   it), or contains a banned word forwards or backwards. One that's too long for the grid is only missing.
 - The block of theme words and banned words has a blank line before it, and one after it if any words

@@ -55,6 +55,10 @@ and neither changes a score.
 
     ./richest best example/words.txt .../.../... --theme winter --ban unprintable.txt
 
+A ban file has a word on each line. Capitals, blank lines, spaces around a word, CR and a UTF-8
+byte-order mark are fine. A line with any other character outside A to Z, such as a no-break space, is
+bad input, and so is UTF-16. The message names the file and the first such line.
+
 `best` and `improve` only offer grids that fit, and print each theme word's path below the drawing.
 `show` also says which theme words are missing, and which banned words are there. If `improve` finds
 no grid that fits, one may still exist, and `best` can settle that.
@@ -125,8 +129,8 @@ Proved, for every word list and grid:
 
 The proofs stop at these places:
 - They start from the words, themes, bans, grids, drafts and allowed letters as they were read. A line
-  of a word list or ban file with a character other than A to Z is skipped with a warning, so that word
-  is neither counted nor banned.
+  of a word list with a character other than A to Z is skipped with a warning, so that word isn't
+  counted. That no line of a ban file is skipped is only tested.
 - They end at the scores and paths to print. The first line of `best`'s report is the only text that
   they cover. The counts of grids below it aren't proved, and nothing above rests on them.
 - They're about runs that get as far as a report. A panic or a second Ctrl-C leaves none. They don't

@@ -63,7 +63,8 @@ const stop_grace = 1m
 
 type Stopper { start: MonotonicTime, time_limit: Duration? }
 
-// The user wrote something that isn't a grid, a family, or a possible theme word or draft.
+// The user wrote something that isn't a grid, a family, a ban file, or a possible theme word or
+// draft.
 type BadInput { text: Text, problem: LogLine }
 
 fn parse_grid(text: Str) -> Grid {
@@ -85,23 +86,28 @@ fn parse_theme_word(text: Str) -> List<Letter> {
   })
 }
 
-fn note_ignored_lines(list: WordList, source: Str) {
-  if list.unspellable_count == 0 { return }
-  lines = list.unspellable_count.with_noun("line", "lines")
-  io.print_error("richest: ignoring {lines} of {source} with characters other than A to Z")
-}
-
 fn read_list(file: cli.File, min_length: Int) -> WordList {
   list = WordList.parse(io.read(file.path()), min_length)
-  note_ignored_lines(list, "the word list")
+  if list.unspellable_count > 0 {
+    lines = list.unspellable_count.with_noun("line", "lines")
+    io.print_error("richest: ignoring {lines} of the word list with characters other than A to Z")
+  }
+
   list
 }
 
+// Skipping a line could let the word that it was meant to ban into a puzzle.
 fn read_bans(files: [cli.File]) -> WordList {
   var lines = List<u8>()
   for file in files {
     contents = io.read(file.path())
-    note_ignored_lines(WordList.parse(contents), "the ban file {file}")
+    if WordList.parse(contents).first_unspellable_line is some(number) {
+      fail BadInput {
+        text: "{file}",
+        problem: "line {number} of this ban file has a character other than A to Z",
+      }
+    }
+
     lines.push('\n')
     lines.extend(contents.strip_prefix(word_list.byte_order_mark) else contents)
   }

@@ -213,13 +213,12 @@ test "show exits with 3 only if the grid doesn't fit, and prints no empty block"
   })
 }
 
-test "each ban file is read like a word list, with its own note" with scenarios {
-  with_bans("don't\n\n X", () => {
+test "each ban file has its own last line and byte-order mark" with scenarios {
+  with_bans("\n X", () => {
     scenarios.write_file("more", "\u{feff}y\r\n")
     shown = run_command("show words xy --ban ban --ban more")
     expect shown.stdout.ends_with("\n\n  Banned word x: 1\n  Banned word y: 2\n")
-    expect shown.stderr
-      == "richest: ignoring 1 line of the ban file ban with characters other than A to Z\n"
+    expect shown.stderr == ""
   })
 }
 

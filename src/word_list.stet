@@ -8,6 +8,7 @@ pub type WordList {
   pub readonly letters: List<Letter>,  // It has one word after another.
   pub readonly sizes: List<u8>,
   pub readonly unspellable_count: Size,
+  pub readonly first_unspellable_line: Int?,  // Lines count from 1, blank ones included.
 }
 
 pub const byte_order_mark = "\u{feff}"
@@ -19,6 +20,7 @@ const line_ends = ascii_set("\n\r")
 pub fn WordList.parse(contents: [u8], min_length: Int = 1) -> WordList {
   text = contents.strip_prefix(byte_order_mark) else contents
   var spelled = List<u8>(), sizes = List<u8>(), unspellable_count = 0, at = 0
+  var first_unspellable_line: Int? = none
   spelled.reserve(text.size)
   while at < text.size {
     var end = text.skip(at, alphabet), word = text[at..end]
@@ -26,6 +28,7 @@ pub fn WordList.parse(contents: [u8], min_length: Int = 1) -> WordList {
       end = at + (text[at..].find_in(line_ends) else text.size - at)
       word = text[at..end].trim()
       if word.skip(0, alphabet) < word.size {
+        if unspellable_count == 0 { first_unspellable_line = 1 + line_end_count(text[..at]) }
         unspellable_count += 1
         word = word[..0]
       }
@@ -41,7 +44,12 @@ pub fn WordList.parse(contents: [u8], min_length: Int = 1) -> WordList {
 
   for edit byte in spelled { byte = byte.lower_ascii() }
   if not is_in_order(spelled, sizes) { put_in_order(edit spelled, edit sizes) }
-  WordList { letters: letters_of(spelled), sizes, unspellable_count }
+  WordList { letters: letters_of(spelled), sizes, unspellable_count, first_unspellable_line }
+}
+
+// A line ends with LF, CR or CR LF.
+fn line_end_count(text: [u8]) -> Size {
+  text.replace("\r\n", "\n").count(byte => line_ends.has(byte))
 }
 
 simd fn letters_of(spelled: [u8]) -> List<Letter> { spelled.map(byte => Letter(byte - 'a')) }
