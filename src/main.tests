@@ -734,6 +734,36 @@ test "a climb starts from the draft" with scenarios {
   })
 }
 
+test "a draft that one swap would mend isn't lost" with scenarios {
+  changed = """
+    uncharacteristicz spells 2 words
+
+      U N C H A R A C T E R I S T I C Z     1  2  3  4  5  6  7  8  9 10 11 12 13 14 15 16 17
+
+      uncharacteristic  1-2-3-4-5-6-7-8-9-10-11-12-13-14-15-16
+      cz                16-17
+
+    """
+  traded = """
+    uncharacteristiczq spells 2 words
+
+      U N C H A R A C T E R I S T I C Z Q     1  2  3  4  5  6  7  8  9 10 11 12 13 14 15 16 17 18
+
+      uncharacteristic  1-2-3-4-5-6-7-8-9-10-11-12-13-14-15-16
+      czq               16-17-18
+
+    """
+  (word, squares, ending, expected) =
+    each(("cz", "[qz]", "q", changed), ("czq", "[qz][qz]", "qz", traded))
+  with_bans("cq\n", () => {
+    scenarios.write_file("words", "uncharacteristic\n{word}\n")
+    rest = "................{squares} --from uncharacteristic{ending} --ban ban --climbs 1"
+    found = run_command("improve words {rest}")
+    expect found.exit_code == 0 and found.stdout == "{improved}{expected}"
+    expect found.stderr.contains("the draft uncharacteristic{ending} lacks a theme word or spells")
+  })
+}
+
 // Returns the grids of a report, in order.
 fn offered_grids(printed: Str) -> List<Text> {
   printed.lines().filter_map(line => {
