@@ -1,6 +1,6 @@
 // The user's own grid, which counts as found before any other.
 import ./family { Family }
-import ./fit
+import ./fit { Demands }
 import ./grid { Grid }
 import ./leaderboard { Leaderboard }
 import ./mirror { Mirror, same_puzzle }
@@ -12,12 +12,40 @@ pub spec fn is_allowed(members: Family, drafted: Grid) -> Bool {
   any image: Grid { same_puzzle(drafted, image) and members.has(image) }
 }
 
-// Says whether the first leader is no poorer than the draft, if that's allowed and fits.
+spec fn can_be_offered(members: Family, demands: Demands, board: Grid) -> Bool {
+  is_allowed(members, board) and demands.fit(board)
+}
+
+// A swap changes one square's letter, or trades two squares' letters.
+spec fn is_one_swap(before: Grid, after: Grid) -> Bool {
+  opaque
+  after.shape == before.shape and any a in 0..before.letters.size {
+    any b in 0..before.letters.size {
+      (a == b or (after.letters[a] == before.letters[b] and after.letters[b] == before.letters[a]))
+        and every square, letter in before.letters {
+          square == a or square == b or after.letters[square] == letter
+        }
+    }
+  }
+}
+
+// The user can count on her draft if it can be offered, and otherwise on each grid that can be and
+// is one swap from it.
+pub spec fn is_promised(members: Family, demands: Demands, drafted: Grid, board: Grid) -> Bool {
+  can_be_offered(members, demands, board)
+    and if can_be_offered(members, demands, drafted) {
+      board == drafted
+    } else {
+      is_one_swap(drafted, board)
+    }
+}
+
+// Says whether the first leader is no poorer than any grid that the draft promises.
 pub spec fn is_matched(words: Trie, leaders: Leaderboard, drafted: Grid?) -> Bool {
-  if drafted is some(board) and is_allowed(leaders.family, board) and leaders.demands.fit(board) {
-    leaders.entries.size > 0 and leaders.entries[0].score >= score_of(words, board)
-  } else {
-    true
+  every board: Grid {
+    if drafted is some(own) and is_promised(leaders.family, leaders.demands, own, board) {
+      leaders.entries.size > 0 and leaders.entries[0].score >= score_of(words, board)
+    }
   }
 }
 

@@ -265,19 +265,19 @@ fn improve(
     every entry in offered.entries { members.has(entry.grid) and demands.fit(entry.grid) }
   }
 
-  // The first grid spells at least as many words as a draft that's allowed and fits.
+  // The first grid spells at least as many words as a draft that's allowed and fits. With any other
+  // draft, that goes for each such grid that's one swap from it.
   claim before report.leaders_with_paths(counted, offered) {
     offered.family == members
       and offered.demands == demands
       and draft.is_matched(counted, offered, drafted)
   }
 
-  // With such a draft, there's always a first grid.
-  claim if succeeds
-      and drafted is some(board)
-      and draft.is_allowed(members, board)
-      and demands.fit(board) {
-    result == 0
+  // If there's such a grid, there's always a first one.
+  claim every board: Grid {
+    if succeeds and drafted is some(own) and draft.is_promised(members, demands, own, board) {
+      result == 0
+    }
   }
 
   words = demands.possible_words(members, read_list(file, min_length))
@@ -308,7 +308,8 @@ fn find_best(
     every entry in offered.entries { members.has(entry.grid) and demands.fit(entry.grid) }
   }
 
-  // The first grid spells at least as many words as a draft that's allowed and fits.
+  // The first grid spells at least as many words as a draft that's allowed and fits. With any other
+  // draft, that goes for each such grid that's one swap from it.
   claim before report.leaders_with_paths(counted, offered) {
     offered.family == members
       and offered.demands == demands

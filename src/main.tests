@@ -813,3 +813,49 @@ test "a draft is only beaten by a richer grid, and never gets a bad one offered"
     }
   })
 }
+
+// Returns the letters of a grid along a path that winds through every square.
+fn winding_word(text: Str) -> Text {
+  rows = text.split('/').map(row => copy row.bytes)
+  List
+    .filled_by(rows.size, i => if i % 2 == 0 { copy rows[i] } else { rows[i].reversed() })
+    .flatten()
+    .utf8_lossy()
+}
+
+test "a draft is mended by any swap, whatever is wrong with it and however it's turned" (seed: u32)
+    with scenarios {
+  var rng = random.new(seed)
+  (rows, columns) = [(4, 4), (2, 7), (1, 14)][rng.below(3)]
+  mended = List.filled_by(rows, _ => model.random_text(edit rng, columns, "abcdefgh")).join("/")
+  squares = List.filled_by(mended.size, i => i).filter(i => mended[i] != '/')
+  (a, b) = (squares[rng.below(squares.size)], squares[rng.below(squares.size)])
+  var letters = copy mended.bytes
+  if letters[a] == letters[b] { letters[a] = 'z' } else { letters.swap(a, b) }
+  images = model.images(letters.utf8_lossy())
+  text = images[rng.below(images.size)]
+
+  // Either a square doesn't allow its letter, or the draft spells a banned word.
+  is_banned = rng.below(2) == 0
+  allowed = List.filled_by(mended.size, i => {
+    if mended[i] == '/' or (i == a and not is_banned) { "{Char(mended[i])}" } else { "[a-hz]" }
+  })
+
+  // The ban may happen to catch the mended grid too, or another image of the draft may be allowed.
+  is_beside_the_point = if is_banned {
+    model.score([winding_word(text)], mended) > 0
+  } else {
+    images.any(image => image[a] == mended[a])
+  }
+
+  if is_beside_the_point { return }
+
+  // The short word draws a climb away, and it would never come upon the long one by chance.
+  words: List<Text> = [winding_word(mended), "{mended[..1]}"]
+  with_bans(if is_banned { winding_word(text) } else { "" }, () => {
+    scenarios.write_file("words", words.join("\n"))
+    found = run_command("improve words {allowed.join("")} --from {text} --ban ban --climbs 1")
+    expect found.stderr.contains("so it isn't offered")
+    expect model.score(words, offered_grids(found.stdout)[0]) == 2
+  })
+}
