@@ -1,10 +1,7 @@
 # Notes
 
 ## Open questions
-- **What should become of a draft that isn't allowed, or doesn't fit?** The first grid is never to
-  spell fewer words than her draft, but such a draft may beat every grid that rules 3 and 6 let us
-  offer. Here those rules win: the draft isn't offered, its climb still runs, and standard error warns
-  that the grids may spell fewer words. The other choice is to refuse it as bad input.
+None.
 
 ## Rules that must always hold
 1. A grid's score is the number of different words that it spells. A word counts once, however many
@@ -21,6 +18,8 @@
 9. The first grid that's printed never spells fewer words than her draft, if the draft fits and it, or
    a turn or flip of it, is allowed. Any other draft gives way to rules 3 and 6.
 10. No line of a ban file is skipped: it's blank, it's applied, or the run is refused.
+11. Unless the run is stopped early, the first grid is no poorer than any grid that's allowed, fits, and
+    is one swap from a draft that can't be offered.
 
 ## Other rules
 - Each word scores 1, and squares that meet only at a corner touch.
@@ -58,10 +57,12 @@
   more letters than there are squares, it says that none fits even with a time limit of 0s.
 - If `improve` is stopped before it has a grid that fits, it prints that none was found.
 - `improve` gives up on placing a theme after about ten seconds' work, and says that a grid may still
-  exist. If it has a draft that fits, it prints the draft or what the draft's climb found instead.
-  `best` never gives up.
+  exist. If it has a draft that can be offered or mended, it prints that or what its climb found
+  instead. `best` never gives up.
 - A draft that's only allowed once it's turned or flipped counts as that image. A 3 by 2 draft for a
   2 by 3 puzzle is still bad input.
-- If no image of the draft is allowed, its climb starts with an allowed letter in each square that
-  needs one.
+- A mended draft may be one that's only allowed once it's turned or flipped. Only the richest is
+  offered, and in a tie it's the one whose swap ends at the earliest square.
+- If no swap mends the draft and no image of it is allowed, its climb starts with an allowed letter in
+  each square that needs one.
 - The draft's climb leaves the other climbs as they were, and stays ahead of them in a tie.

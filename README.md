@@ -73,8 +73,10 @@ The draft counts as found before any other grid. So it stays ahead of its ties, 
 run is stopped at once, and `best` rules out poorer grids by it from the start. One more climb starts
 from it, on top of `--climbs`. It's printed like any other grid, so it may come out turned or flipped.
 
-A draft is only offered if it fits, and it or a turn or flip of it is allowed. Any other draft still
-gets its climb, but standard error warns that the grids in the report may spell fewer words.
+A draft is only offered if it fits, and it or a turn or flip of it is allowed. With any other draft,
+standard error warns that the grids in the report may spell fewer words. If one swap **mends** it, by
+changing a square's letter or trading two squares' letters, the richest such grid stands in for the
+draft. Otherwise the draft only gets its climb.
 
 ## Speed
 These are for a list of 170,000 English-like words, on four cores with AVX-512. With only AVX2, they
@@ -123,7 +125,8 @@ Proved, for every word list and grid:
   shortcut that the search takes.
 - **"No allowed grid fits" is true** whenever it's printed.
 - **The first grid is no poorer than your draft,** if the draft fits and it or a turn or flip of it is
-  allowed. The report then has a first grid, even if the run was stopped early.
+  allowed. With any other draft, it's no poorer than any such grid that's one swap from the draft. In
+  both cases the report has a first grid, even if the run was stopped early.
 - **No word is lost to save time.** A search only sets a listed word aside if no allowed grid that fits
   can spell it.
 
@@ -164,6 +167,7 @@ with a walk written in awk, and `best` with scoring every grid, and racks with p
 test/time_limit.sh checks that `best` stops in time with up to a million places. test/theme.sh tries
 themes and bans with 170,000 words, against scoring every grid, on one core, and with no way to fit.
 test/draft.sh tries drafts with as many words, stopped at once, on one core, and on 8 by 8.
+test/mend.sh bans a word of a draft with a tight theme.
 
 ## Where things are
 | In src/ | What it has |
@@ -174,7 +178,7 @@ test/draft.sh tries drafts with as many words, stopped at once, on one core, and
 | scorer, paths | The walk that counts any one grid's words, and the plain one that finds their paths |
 | row, trails, bulk | Vectors, walks that take sixteen steps at once, and scoring many grids together |
 | fit, pin, start | Theme words and bans, narrowing a family to the grids that fit, and finding one to climb from |
-| draft | The user's own grid, as an entry and as the start of a climb |
+| draft | The user's own grid, or its best mend, as an entry and as the start of a climb |
 | climb, tracker, leaderboard | Simulated annealing, scoring just what a swap changes, and the best grids so far |
 | placement, bound | The letters that each word needs, and the bound that the `bound` command prints |
 | term, stage, branch | A tighter sum, its bounds for 64 branches at once, and branch and bound in one family |

@@ -1,14 +1,16 @@
-// The user's own grid, which counts as found before any other.
+// The user's own grid, which counts as found before any other. If it can't be offered, the richest
+// grid that can and is one swap from it stands in for it.
+import parallel
 import ./family { Family }
 import ./fit { Demands }
-import ./grid { Grid }
-import ./leaderboard { Leaderboard }
+import ./grid { Grid, Letter, alphabet_size }
+import ./leaderboard { Entry, Leaderboard }
 import ./mirror { Mirror, same_puzzle }
 import ./rules { score_of }
 import ./scorer { Scorer }
 import ./trie { Trie }
 
-pub spec fn is_allowed(members: Family, drafted: Grid) -> Bool {
+spec fn is_allowed(members: Family, drafted: Grid) -> Bool {
   any image: Grid { same_puzzle(drafted, image) and members.has(image) }
 }
 
@@ -19,12 +21,20 @@ spec fn can_be_offered(members: Family, demands: Demands, board: Grid) -> Bool {
 // A swap changes one square's letter, or trades two squares' letters.
 spec fn is_one_swap(before: Grid, after: Grid) -> Bool {
   opaque
-  after.shape == before.shape and any a in 0..before.letters.size {
-    any b in 0..before.letters.size {
-      (a == b or (after.letters[a] == before.letters[b] and after.letters[b] == before.letters[a]))
-        and every square, letter in before.letters {
-          square == a or square == b or after.letters[square] == letter
-        }
+  any a in 0..before.letters.size {
+    any b in 0..a + 1 { swaps(before, after, a, b) }
+  }
+}
+
+// Says whether two squares trade their letters, or if they're one square, whether only it changes.
+spec fn swaps(before: Grid, after: Grid, a: Int, b: Int) -> Bool {
+  after.shape == before.shape and every square, letter in after.letters {
+    if square == a {
+      a == b or before.letters.get(b) == letter
+    } else if square == b {
+      before.letters.get(a) == letter
+    } else {
+      before.letters[square] == letter
     }
   }
 }
@@ -49,18 +59,92 @@ pub spec fn is_matched(words: Trie, leaders: Leaderboard, drafted: Grid?) -> Boo
   }
 }
 
-// Like any other grid, it wins no place unless it's allowed and fits.
-pub fn offer(words: Trie, edit leaders: Leaderboard, drafted: Grid) {
+// Offers the draft, or if it can't be offered, the richest grid one swap from it that can. Returns
+// the member for the draft's climb to start on.
+pub fn offer(words: Trie, edit leaders: Leaderboard, drafted: Grid) -> Grid {
+  require drafted.shape == leaders.family.shape
   claim leaders.includes(old leaders) and is_matched(words, leaders, drafted)
 
   proof leaderboard.includes_itself(leaders)
-  board = allowed_image(leaders.family, drafted) else return
-  proof mirror.images_score_alike(words, drafted, board)
-  proof fit.images_fit_alike(leaders.demands, drafted, board)
-  var counter = Scorer.new(words)
+  entry = entry_for(words, leaders.family, leaders.demands, drafted)
+    else richest_mend(words, leaders.family, leaders.demands, drafted)
+    else return nearest_member(leaders.family, drafted)
 
   // allow(slow-guard): Few grids are offered, and each should be checked against the family.
-  _ = leaders.offer(board, counter.score(board))
+  _ = leaders.offer(entry.grid, entry.score)
+  entry.grid
+}
+
+// Returns an allowed image of the grid with its score, if the grid can be offered.
+fn entry_for(words: Trie, members: Family, demands: Demands, board: Grid) -> Entry? {
+  claim (result is not none) == can_be_offered(members, demands, board)
+  claim if result is some(entry) {
+    demands.fit(entry.grid) and entry.score == score_of(words, board)
+  }
+
+  image = try allowed_image(members, board)
+  proof mirror.images_score_alike(words, board, image)
+  proof fit.images_fit_alike(demands, board, image)
+  if not demands.are_met_by(image) { return none }
+  var counter = Scorer.new(words)
+  Entry { grid: image, score: counter.score(image) }
+}
+
+fn richest_mend(words: Trie, members: Family, demands: Demands, drafted: Grid) -> Entry? {
+  claim if result is some(entry) { demands.fit(entry.grid) }
+  claim every board: Grid {
+    if is_one_swap(drafted, board) and can_be_offered(members, demands, board) {
+      result is some(entry) and entry.score >= score_of(words, board)
+    }
+  }
+
+  entries =
+    parallel.map(after_each_swap(drafted), board => entry_for(words, members, demands, board))
+  entries.filter_map(entry => entry).max_by(entry => entry.score)
+}
+
+// A climb's swaps wouldn't do, since they take the grid to be a member.
+fn after_each_swap(drafted: Grid) -> List<Grid> {
+  claim every board: Grid {
+    if is_one_swap(drafted, board) { result.has(board) }
+  }
+
+  var boards = List<Grid>()
+  for square in 0..drafted.letters.size {
+    invariant every board: Grid {
+      every a in 0..square {
+        every b in 0..a + 1 {
+          if swaps(drafted, board, a, b) { boards.has(board) }
+        }
+      }
+    }
+
+    changed = List.filled_by(alphabet_size, letter => with_letter(drafted, square, Letter(letter)))
+    traded = List.filled_by(square, other => with_trade(drafted, square, other))
+    prove every board: Grid {
+      if swaps(drafted, board, square, square) { changed[board.letters[square]] == board }
+    }
+
+    prove every board: Grid {
+      every other in 0..square {
+        if swaps(drafted, board, square, other) { traded[other] == board }
+      }
+    }
+
+    boards.extend(changed + traded)
+  }
+
+  boards
+}
+
+fn with_letter(take board: Grid, square: Size, letter: Letter) -> Grid {
+  board.letters[square] = letter
+  board
+}
+
+fn with_trade(take board: Grid, a: Size, b: Size) -> Grid {
+  board.letters.swap(a, b)
+  board
 }
 
 // Returns the draft if it's a member, or else a turn or a flip of it that is.
@@ -93,9 +177,8 @@ spec fn gives_no_member(used: Mirror, drafted: Grid, members: Family) -> Bool {
   }
 }
 
-// Returns where the draft's climb starts. If no image is allowed, each square that doesn't allow
-// its letter gets the first that it does.
-pub fn nearest_member(members: Family, drafted: Grid) -> Grid {
+// If no image is allowed, each square that doesn't allow its letter gets the first that it does.
+fn nearest_member(members: Family, drafted: Grid) -> Grid {
   require drafted.shape == members.shape
   claim members.has(result)
 

@@ -245,8 +245,7 @@ fn climbed(
   claim draft.is_matched(words, result, drafted)
 
   var leaders = Leaderboard.new(members, effort.top, demands)
-  if drafted is some(board) { draft.offer(words, edit leaders, board) }
-  start = drafted.map(board => draft.nearest_member(members, board))
+  start = if drafted is some(board) { draft.offer(words, edit leaders, board) } else { none }
   climb.run(words, edit leaders, effort.seed, effort.climbs, () => stopper.should_stop(), start)
   leaders
 }
