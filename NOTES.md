@@ -56,9 +56,9 @@ None.
 - `best` counts grids that don't fit as ruled out, unless it scored them first. If the theme words need
   more letters than there are squares, it says that none fits even with a time limit of 0s.
 - If `improve` is stopped before it has a grid that fits, it prints that none was found.
-- `improve` gives up on placing a theme after about ten seconds' work, and says that a grid may still
-  exist. If it has a draft that can be offered or mended, it prints that or what its climb found
-  instead. `best` never gives up.
+- `improve` gives up on finding a grid that fits after about ten seconds' work, however long the ban
+  files are, and says that one may still exist. If it has a draft that can be offered or mended, it
+  prints that or what its climb found instead. `best` never gives up.
 - A draft that's only allowed once it's turned or flipped counts as that image. A 3 by 2 draft for a
   2 by 3 puzzle is still bad input.
 - A mended draft may be one that's only allowed once it's turned or flipped. Only the richest is

@@ -102,8 +102,9 @@ follows every path that starts a word, so a word of 25 As on a 5 by 5 grid of As
 them, and the time limit doesn't interrupt the scoring of one grid. A theme word with dozens of one
 letter can be as slow to look for.
 
-`improve` gives up on finding a grid that fits after 5 to 15 s. That happened to some themes that could
-have fitted, such as twelve words on 5 by 5 or eight on 6 by 6 that have to share most of their squares.
+`improve` gives up on finding a grid that fits after 5 to 15 s, however long the ban files are. That
+happened to some themes that could have fitted, such as twelve words on 5 by 5 or eight on 6 by 6 that
+have to share most of their squares. Bans make each try slower, so it gets through fewer with them.
 
 ## What's proved, checked and tested
 src/rules.stet says what a path, a spelled word and a score are, and src/fit.stet says what it
@@ -167,7 +168,8 @@ with a walk written in awk, and `best` with scoring every grid, and racks with p
 test/time_limit.sh checks that `best` stops in time with up to a million places. test/theme.sh tries
 themes and bans with 170,000 words, against scoring every grid, on one core, and with no way to fit.
 test/draft.sh tries drafts with as many words, stopped at once, on one core, and on 8 by 8.
-test/mend.sh bans a word of a draft with a tight theme.
+test/mend.sh bans a word of a draft with a tight theme. test/give_up.sh times giving up with short and
+long ban files, and slow/give_up.sh, which is run by hand, does so with up to two million bans.
 
 ## Where things are
 | In src/ | What it has |

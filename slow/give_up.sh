@@ -42,7 +42,7 @@ seconds_used() { awk -F '[ms]' 'NR == 2 { print int(60 * $1 + $2) + 1 }' used; }
 
 expect_to_give_up_soon() {
   (ulimit -t $((2 * plain)); expect_to_give_up "$@"; times > used)
-  echo "$(seconds_used) s with $(wc -l < bans) bans on $1"
+  echo "$(seconds_used) s with $(wc -l < bans) bans"
 }
 
 draw 1 12 7 7 $english > theme
@@ -66,9 +66,10 @@ done <<END
 END
 
 # With no theme, there are too many bans to avoid. Each line has the side, the letters, and the
-# number of bans with their size.
+# number of bans with their size. A grid of one letter would often fit, so that's banned too.
 while read -r side letters count size; do
   draw 4 "$count" "$size" "$size" "$letters" > bans
+  for letter in $(echo "$letters" | fold -w 1); do draw 1 1 "$size" "$size" "$letter" >> bans; done
   expect_to_give_up_soon "$(allowed "$side" "$side" "[$letters]")" --ban bans
 done <<END
 5 abcdefghijklmnopqrstuvwxyz 60000 3

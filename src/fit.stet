@@ -83,8 +83,9 @@ pub fn Demands.are_met_by(self, board: Grid) -> Bool {
   claim result == @fit(board)
 
   if not @are_given { return true }
+  var steps = 0
   @theme.all(word => @first_path(word, board) is not none)
-    and not @force_banned(Family.of(board), 0)
+    and not @force_banned(Family.of(board), 0, edit steps)
 }
 
 // Returns a word's first path in the order of the squares, without looking for the others.
@@ -208,8 +209,8 @@ fn Demands.follow(
   :started(try best)
 }
 
-// Says whether the fixed squares spell a banned word.
-pub fn Demands.force_banned(self, members: Family, open: Squares) -> Bool {
+// Says whether the fixed squares spell a banned word. Adds the squares that it tried to `steps`.
+pub fn Demands.force_banned(self, members: Family, open: Squares, edit steps: Int) -> Bool {
   proved require members.shape == @outline and members.is_fixed_outside(open)
   claim every board: Grid {
     if members.has(board) and (result or open == 0) { result == @ban(board) }
@@ -217,7 +218,7 @@ pub fn Demands.force_banned(self, members: Family, open: Squares) -> Bool {
     walk_finds_bans(self, board, open)
   }
 
-  @reach_banned(members, @banned.root(), u64.max_value(), open)
+  @reach_banned(members, @banned.root(), u64.max_value(), open, edit steps)
 }
 
 fn Demands.reach_banned(
@@ -226,6 +227,7 @@ fn Demands.reach_banned(
   node: Node,
   reach: Squares,
   visited: Squares,
+  edit steps: Int,
 ) -> Bool {
   proved require members.shape == @outline and members.is_fixed_outside(visited)
   claim every board: Grid {
@@ -240,11 +242,18 @@ fn Demands.reach_banned(
     square = untried.trailing_zeros()
     proof lowest_is_walked(self, members, node, untried, visited)
     untried &= untried - 1
+    steps += 1
     letter = Letter((members.allowed.get(square) else continue).trailing_zeros())
     if not node.has(letter) { continue }
     child = @banned.nodes[node.child(letter)]
     if child.is_word()
-        or @reach_banned(members, child, @neighbors[square], visited | shape.only(square)) {
+        or @reach_banned(
+          members,
+          child,
+          @neighbors[square],
+          visited | shape.only(square),
+          edit steps,
+        ) {
       return true
     }
   }

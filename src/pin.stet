@@ -13,7 +13,8 @@ pub type Advice =
   | pin(Letter, Squares)  // A theme word could go on with this letter in any of these open squares.
   | search  // The fixed squares spell the theme, and no one letter more would spell a banned word.
 
-pub fn advise(demands: Demands, members: Family) -> Advice {
+// Adds the steps of its walks through the banned words to `ban_steps`.
+pub fn advise(demands: Demands, members: Family, edit ban_steps: Int) -> Advice {
   require members.shape == demands.outline
   claim every board: Grid {
     if members.has(board) and demands.fit(board) {
@@ -25,7 +26,10 @@ pub fn advise(demands: Demands, members: Family) -> Advice {
   open = members.open_set()
   (missing, missing_count) = missing_letters(demands, members)
   proof open_squares_are_enough(members, open, missing)
-  if missing_count > open.count_ones() or demands.force_banned(members, open) { return :rule_out }
+  if missing_count > open.count_ones() or demands.force_banned(members, open, edit ban_steps) {
+    return :rule_out
+  }
+
   if missing_count == open.count_ones() {
     fewer = limited_to(members, missing) else return :rule_out
     if fewer != members { return :narrow(fewer) }
@@ -42,7 +46,7 @@ pub fn advise(demands: Demands, members: Family) -> Advice {
   }
 
   if next is some((letter, start)) { return :pin(letter, start.squares) }
-  fewer = without_banned(demands, members) else return :rule_out
+  fewer = without_banned(demands, members, edit ban_steps) else return :rule_out
   if fewer != members { :narrow(fewer) } else { :search }
 }
 
@@ -101,7 +105,7 @@ fn limited_to(members: Family, letters: Letters) -> Family? {
 
 // Drops each letter that would spell a banned word with the fixed squares. Returns none if a square
 // has no other.
-fn without_banned(demands: Demands, members: Family) -> Family? {
+fn without_banned(demands: Demands, members: Family, edit ban_steps: Int) -> Family? {
   proved require members.shape == demands.outline
   claim every board: Grid {
     if members.has(board) and not demands.ban(board) { result is some(kept) and kept.has(board) }
@@ -110,13 +114,13 @@ fn without_banned(demands: Demands, members: Family) -> Family? {
   var fewer = members
   for square, choices in members.allowed {
     if choices.is_power_of_two() { continue }
-    fewer.allowed[square] = try Choices.of(safe_letters(demands, members, square))
+    fewer.allowed[square] = try Choices.of(safe_letters(demands, members, square, edit ban_steps))
   }
 
   fewer
 }
 
-fn safe_letters(demands: Demands, members: Family, square: Square) -> Letters {
+fn safe_letters(demands: Demands, members: Family, square: Square, edit ban_steps: Int) -> Letters {
   proved require members.shape == demands.outline and square < members.allowed.size
   claim result <= grid.all_letters and every board: Grid {
     if members.has(board) and not demands.ban(board) {
@@ -133,7 +137,7 @@ fn safe_letters(demands: Demands, members: Family, square: Square) -> Letters {
 
     if not members.allows(square, Letter(letter)) { continue }
     tried.allowed[square] = u32(1) << letter
-    if demands.force_banned(tried, open) { safe &= ~(u32(1) << letter) }
+    if demands.force_banned(tried, open, edit ban_steps) { safe &= ~(u32(1) << letter) }
   }
 
   safe

@@ -58,6 +58,7 @@ inline fn SquareIndex.squares_with(self, letters: Letters) -> Squares {
 // Holds the working memory for scoring one grid after another.
 pub type Scorer {
   pub readonly trie: read Trie,
+  pub readonly steps: Int = 0,  // This is how many steps all of its walks have taken.
   last_shape: Shape?,
   neighbors: [Squares; max_squares],  // These are last_shape's.
   index: SquareIndex,
@@ -111,6 +112,7 @@ pub simd fn Scorer.score(edit self, scored: Grid) -> Size {
     spec waiting = @walks[..walk_count]
     size = min(walk_count, batch_size)
     walk_count -= size
+    @steps += size
     @batch[..size].copy_from(@walks[walk_count..walk_count + size])
     @walks.grow_to(walk_count + 2 * size, no_walk)
     @found.grow_to(word_count + size, 0)

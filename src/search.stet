@@ -43,7 +43,8 @@ pub type Search {
 pub fn Search.new(words: Trie, take leaders: Leaderboard, limits: Limits = Limits {}) -> Search {
   claim result.words == words and result.leaders == old leaders
 
-  if pin.advise(leaders.demands, leaders.family) is :rule_out {
+  var ban_steps = 0
+  if pin.advise(leaders.demands, leaders.family, edit ban_steps) is :rule_out {
     tally = Tally { ruled_out: leaders.family.member_count() }
     proof fitting_members_are_open(words, leaders.family, leaders, [])
     return Search { words, open: [], leaders, tally, limits }
@@ -152,7 +153,8 @@ fn examine(words: Trie, members: Family, leaders: Leaderboard, limits: Limits) -
   }
 
   proof only_misfits_are_lost(words, members, leaders)
-  match pin.advise(leaders.demands, members) {
+  var ban_steps = 0
+  match pin.advise(leaders.demands, members, edit ban_steps) {
     :rule_out => return narrowed(members, [])
     :narrow(fewer) => return narrowed(members, [fewer])
     :pin(letter, squares) => {

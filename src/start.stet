@@ -10,11 +10,18 @@ import ./scorer { Scorer }
 import ./shape { Square, Squares }
 import ./split { Cut }
 
-// The unit of work is about as long as looking at one square for one letter. A round takes some
-// tens of milliseconds, and the search is given up after about ten seconds.
+// The unit of work is about as long as looking at one square for one letter. Rounds and patience go
+// by an estimate that leaves out how many words are banned. With few, a round takes some tens of
+// milliseconds.
 const work_per_round = 10_000_000
 const max_rounds = 100
 const first_patience = 100_000
+
+// Effort is in the same unit, but counts each step through the banned words. A search is given up
+// when its rounds or its effort run out, which takes about ten seconds.
+const max_effort = 2_100_000_000
+const effort_per_scorer_step = 5
+const effort_per_advice_step = 2
 
 // One search, which begins again in another order whenever its patience runs out. Then it has twice
 // as much, so it's sure to finish in the end.
@@ -24,6 +31,7 @@ type Seeker {
   found: Grid? = none,
   patience: Int = first_patience,
   work: Int = 0,
+  effort_left: Int = max_effort,
   keeps_to_edges: Bool = false,
 }
 
@@ -42,6 +50,7 @@ pub fn grids_that_fit(
     found = seekers.filter_map(seeker => seeker.found)
     if not found.is_empty() { return found }
     if seekers.any(seeker => seeker.open.is_empty()) or should_stop() { break }
+    if seekers.all(seeker => seeker.effort_left <= 0) { break }
   }
 
   []
@@ -49,29 +58,33 @@ pub fn grids_that_fit(
 
 fn Seeker.run_round(edit self, demands: Demands, whole: Family) {
   end = @work + work_per_round
-  while @found is none and @work < end and @open.pop() is some(members) {
+  while @found is none and @work < end and @effort_left > 0 and @open.pop() is some(members) {
     @step(demands, members)
     if @work >= @patience and not @open.is_empty() {
       (@open, @patience, @keeps_to_edges) = ([whole], 2 * @patience, not @keeps_to_edges)
     }
   }
 
-  if @found is none and not @open.is_empty() { @found = annealed(demands, whole, edit @rng) }
+  if @found is none and not @open.is_empty() { @found = @annealed(demands, whole) }
 }
 
 // Backtracking is slow to mend an early mistake among many words that share their squares. So each
 // round ends by trying swaps that mend a grid's faults, which often gets there sooner.
-fn annealed(demands: Demands, members: Family, edit rng: Rng) -> Grid? {
+fn Seeker.annealed(edit self, demands: Demands, members: Family) -> Grid? {
   swaps = climb.possible_swaps(members)
-  var board = climb.random_member(members, edit rng), bans = Scorer.new(demands.banned)
+  var board = climb.random_member(members, edit @rng), bans = Scorer.new(demands.banned)
   var faults = climb.fault_count(demands, board, edit bans)
-  tries = work_per_round / (4 * members.allowed.size + 2 * demands.theme.sum(word => word.size))
+  work_per_try = 4 * members.allowed.size + 2 * demands.theme.sum(word => word.size)
+  tries = work_per_round / work_per_try
   for done in 0..tries {
     if faults == 0 { return board }
-    undo = climb.apply(try rng.choice(swaps), members, edit board) else continue
+    if @effort_left <= 0 { break }
+    undo = climb.apply(try @rng.choice(swaps), members, edit board) else continue
     heat = 0.6 - 0.4 * F64(done) / F64(tries)
+    steps_before = bans.steps
     new_faults = climb.fault_count(demands, board, edit bans)
-    if new_faults <= faults or rng.chance((F64(faults - new_faults) / heat).exp()) {
+    @effort_left -= work_per_try + effort_per_scorer_step * (bans.steps - steps_before)
+    if new_faults <= faults or @rng.chance((F64(faults - new_faults) / heat).exp()) {
       faults = new_faults
     } else {
       _ = climb.apply(undo, members, edit board)
@@ -83,8 +96,11 @@ fn annealed(demands: Demands, members: Family, edit rng: Rng) -> Grid? {
 
 fn Seeker.step(edit self, demands: Demands, members: Family) {
   size = members.allowed.size
-  @work += size * (1 + demands.theme.sum(word => word.size))
-  advice = pin.advise(demands, members)
+  theme_work = size * (1 + demands.theme.sum(word => word.size))
+  var ban_steps = 0
+  advice = pin.advise(demands, members, edit ban_steps)
+  @work += theme_work
+  @effort_left -= theme_work + effort_per_advice_step * ban_steps
 
   // Once the theme is pinned, each letter that's left is tried against the bans.
   if advice is not :pin(_, _) and is_pinned(demands, members) {
