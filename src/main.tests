@@ -408,6 +408,50 @@ test "best rules out large families that can't fit without trying each grid" wit
   })
 }
 
+test "with a theme, best still sees that the bans leave no grid" with scenarios {
+  // In the second, only trying letters shows that two of the three squares have to be alike.
+  (lines, corner) = each(("rat\nrot\n", "r[ao]t../....."), ("aa\nbb\n", "[ab][ab].../[ab]...."))
+  with_bans(lines, () => {
+    command = "best words {corner}/...../...../..... --ban ban"
+    expect run_command("{command}{each("", " --theme winter")}") == none_fits
+  })
+}
+
+test "best sees that the theme's letters can't each have a square" with scenarios {
+  (plain, mixed) = ("[^aeiou]".repeat(5), "[^aeiou][aeiou][^aeiou][aeiou][^aeiou]")
+  theme = "--theme winter --theme spring --theme summer --theme fall --theme snow"
+  with_bans("", () => {
+    expect run_command("best words {plain}/{mixed}/{plain}/{mixed}/{plain} {theme}") == none_fits
+  })
+}
+
+test "theme words may share the squares of their letters" with scenarios {
+  expected = """
+    ta/es spells 8 words
+
+      T A    1 2
+      E S    3 4
+
+      Theme word tea: 1-3-2
+      Theme word eat: 3-2-1
+      Theme word seat: 4-3-2-1
+
+      east  3-2-4-1
+      eats  3-2-1-4
+      seat  4-3-2-1
+      ate   2-1-3
+      eat   3-2-1
+      sat   4-2-1
+      sea   4-3-2
+      tea   1-3-2
+
+    """
+  with_bans("", () => {
+    expect run_command("improve words [at][ae]/[ae]s --theme tea --theme eat --theme seat")
+      == CommandResult { stdout: "{improved}{expected}" }
+  })
+}
+
 const improved = "Best found by swapping letters. Another grid may spell more.\n\n1. "
 
 test "improve places the theme" with scenarios {
