@@ -76,6 +76,13 @@ pub fn Wishes.fit(self, grid: Str) -> Bool {
   @theme.all(word => score([word], grid) == 1) and score(@banned, grid) == 0
 }
 
+// Says whether the grid has enough of each letter for each theme word, wherever they are.
+pub fn Wishes.has_letters(self, grid: Str) -> Bool {
+  @theme.all(word => word.bytes.all(letter => {
+    word.bytes.count(each => each == letter) <= grid.bytes.count(each => each == letter)
+  }))
+}
+
 // Most of the theme words are from paths in the grid, so it often has them all.
 pub fn random_wishes(edit rng: random.Rng, grid: Str) -> Wishes {
   theme = List.filled_by(rng.below(4), _ => {
