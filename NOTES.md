@@ -53,8 +53,8 @@ None.
   it), or contains a banned word forwards or backwards. One that's too long for the grid is only missing.
 - The block of theme words and banned words has a blank line before it, and one after it if any words
   follow. `show` exits with 3 if the grid doesn't fit.
-- `best` counts grids that don't fit as ruled out, unless it scored them first. If the theme words need
-  more letters than there are squares, it says that none fits even with a time limit of 0s.
+- `best` counts grids that don't fit as ruled out, unless it scored them first. If the theme's letters
+  can't each have a square, or the bans plainly leave no grid, it says so even with a time limit of 0s.
 - If `improve` is stopped before it has a grid that fits, it prints that none was found.
 - `improve` gives up on finding a grid that fits after about ten seconds' work, however long the ban
   files are, and says that one may still exist. If it has a draft that can be offered or mended, it

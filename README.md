@@ -61,7 +61,12 @@ bad input, and so is UTF-16. The message names the file and the first such line.
 
 `best` and `improve` only offer grids that fit, and print each theme word's path below the drawing.
 `show` also says which theme words are missing, and which banned words are there. If `improve` finds
-no grid that fits, one may still exist, and `best` can settle that.
+no grid that fits, one may still exist, and `best` can settle that, though it may take long.
+
+`best` says "No allowed grid fits." within seconds if it would say so at once with the theme left out,
+or if the letters that the theme needs can't each have a square of their own that allows them. Theme
+words may share squares, so a letter is needed as often as it's in the word that has it most. **Other
+impossible themes may still take long,** so set a time limit.
 
 ### Starting from your own draft
 `best` and `improve` take `--from GRID`, written as for `show`, with as many rows and columns as the
@@ -159,6 +164,8 @@ Only tested:
 - That `improve` finds a grid that fits, and that a word's path is its first in the order of the squares.
 - That a draft stays ahead of its ties, that it doesn't stay first if one swap would improve it, and the
   warning about one that can't be offered.
+- That `best` is quick to see that the bans or the theme's letters leave no grid, and that `improve`
+  gives up in time.
 - That searches finish, that they stop when asked, and that any number of cores prints the same.
 
 Most tests compare with a slow model that tries every word in every grid (src/model.tests). On eight
@@ -180,6 +187,7 @@ long ban files, and slow/give_up.sh, which is run by hand, does so with up to tw
 | scorer, paths | The walk that counts any one grid's words, and the plain one that finds their paths |
 | row, trails, bulk | Vectors, walks that take sixteen steps at once, and scoring many grids together |
 | fit, pin, start | Theme words and bans, narrowing a family to the grids that fit, and finding one to climb from |
+| seating | Whether each letter of the theme can have a square |
 | draft | The user's own grid, or its best mend, as an entry and as the start of a climb |
 | climb, tracker, leaderboard | Simulated annealing, scoring just what a swap changes, and the best grids so far |
 | placement, bound | The letters that each word needs, and the bound that the `bound` command prints |

@@ -78,6 +78,15 @@ pub fn Demands.nothing(outline: Shape) -> Demands {
   }
 }
 
+pub fn Demands.without_theme(self) -> Demands {
+  claim result.outline == @outline
+  claim every board: Grid {
+    if @fit(board) { result.fit(board) }
+  }
+
+  Demands { ..self, theme: [], letter_counts: [0; alphabet_size] }
+}
+
 pub fn Demands.are_met_by(self, board: Grid) -> Bool {
   require board.shape == @outline
   claim result == @fit(board)

@@ -20,6 +20,7 @@ import ./rack
 import ./rules { score_of }
 import ./scorer { Scorer }
 import ./split { Cut, have_puzzle }
+import ./start
 import ./tally { Tally }
 import ./trie { Trie }
 
@@ -44,7 +45,8 @@ pub fn Search.new(words: Trie, take leaders: Leaderboard, limits: Limits = Limit
   claim result.words == words and result.leaders == old leaders
 
   var ban_steps = 0
-  if pin.advise(leaders.demands, leaders.family, edit ban_steps) is :rule_out {
+  if pin.advise(leaders.demands, leaders.family, edit ban_steps) is :rule_out
+      or (leaders.entries.is_empty() and start.is_hopeless(leaders.demands, leaders.family)) {
     tally = Tally { ruled_out: leaders.family.member_count() }
     proof fitting_members_are_open(words, leaders.family, leaders, [])
     return Search { words, open: [], leaders, tally, limits }

@@ -7,6 +7,7 @@ import ./fit { Demands }
 import ./grid { Grid, Letter, alphabet_size }
 import ./pin
 import ./scorer { Scorer }
+import ./seating
 import ./shape { Square, Squares }
 import ./split { Cut }
 
@@ -22,6 +23,9 @@ const first_patience = 100_000
 const max_effort = 2_100_000_000
 const effort_per_scorer_step = 5
 const effort_per_advice_step = 2
+
+// One search spends this in about a second. A run with no theme would take three to get as far.
+const max_effort_without_theme = max_effort / 3
 
 // One search, which begins again in another order whenever its patience runs out. Then it has twice
 // as much, so it's sure to finish in the end.
@@ -56,9 +60,47 @@ pub fn grids_that_fit(
   []
 }
 
+// Says whether the theme's letters alone, or the bans alone, plainly leave no member that fits. A
+// search for both is slow to see that, since it finds it out again for each way to place the theme.
+pub fn is_hopeless(demands: Demands, members: Family) -> Bool {
+  claim every board: Grid {
+    if result and members.has(board) { not demands.fit(board) }
+  }
+
+  if seating.is_impossible(demands, members) { return true }
+  if demands.banned.word_count == 0 { return false }
+
+  bans = demands.without_theme()
+  var seeker = Seeker { rng: random.new(0), open: [members], effort_left: max_effort_without_theme }
+  for _ in 0..max_rounds {
+    invariant seeker.has_lost_nothing(bans, members)
+
+    seeker.run_round(bans, members)
+    if seeker.found is not none or seeker.effort_left <= 0 { break }
+    if seeker.open.is_empty() { return true }
+  }
+
+  false
+}
+
+// Until a grid is found, each member that fits is still open.
+spec fn Seeker.has_lost_nothing(self, demands: Demands, whole: Family) -> Bool {
+  @found is not none or every board: Grid {
+    if whole.has(board) and demands.fit(board) { @has_open(board) }
+  }
+}
+
+spec fn Seeker.has_open(self, board: Grid) -> Bool {
+  any members in @open { members.has(board) }
+}
+
 fn Seeker.run_round(edit self, demands: Demands, whole: Family) {
+  claim if (old self).has_lost_nothing(demands, whole) { @has_lost_nothing(demands, whole) }
+
   end = @work + work_per_round
   while @found is none and @work < end and @effort_left > 0 and @open.pop() is some(members) {
+    invariant if (old self).has_lost_nothing(demands, whole) { @has_lost_nothing(demands, whole) }
+
     @step(demands, members)
     if @work >= @patience and not @open.is_empty() {
       (@open, @patience, @keeps_to_edges) = ([whole], 2 * @patience, not @keeps_to_edges)
@@ -95,6 +137,12 @@ fn Seeker.annealed(edit self, demands: Demands, members: Family) -> Grid? {
 }
 
 fn Seeker.step(edit self, demands: Demands, members: Family) {
+  claim @found is not none or every board: Grid {
+    if (old self).has_open(board) or (members.has(board) and demands.fit(board)) {
+      @has_open(board)
+    }
+  }
+
   size = members.allowed.size
   theme_work = size * (1 + demands.theme.sum(word => word.size))
   var ban_steps = 0

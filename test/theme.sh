@@ -101,3 +101,14 @@ echo 'With no time limit, improve still gives up on bans that no grid can avoid.
 awk 'BEGIN { for (a = 0; a < 26; a++) for (b = a; b < 26; b += 3) printf "%c%c\n", 97 + a, 97 + b }' > pairs
 expect_exit 1 timeout -s KILL 150 "$PROGRAM" improve words "$row/$row/$row/$row/$row" --ban pairs
 grep -q '^No grid that fits was found' out
+
+echo 'On the largest grid, best soon sees that the bans or the squares leave no room for a theme.'
+row=........
+rest=$row/$row/$row/$row/$row/$row
+{ awk 'length($0) >= 7' words; printf 'aa\nbb\n'; } > long
+expect_exit 3 timeout -s KILL 30 "$PROGRAM" best words "$rest/......[ab][ab]/.......[ab]" \
+  --theme winter --theme snow --ban long
+grep -qx 'No allowed grid fits.' out
+expect_exit 3 timeout -s KILL 30 "$PROGRAM" best words "$(echo "$rest/$row/" | sed 's/\./[^aeiou]/g')....xxxx" \
+  --theme winter --theme summer --theme fall --theme snow
+grep -qx 'No allowed grid fits.' out
