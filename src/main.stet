@@ -222,6 +222,10 @@ fn show_grid(file: cli.File, min_length: Int, shown: Grid, wishes: Wishes) -> u8
 
 // Runs work that asks between its steps whether to stop, and that prints what it has either way.
 fn until_stopped(time_limit: Duration?, work: fn(Stopper) -> u8) -> u8 {
+  // Nothing waits for a reader while the grace period may be running, since its end would lose it.
+  claim never uses Stdout
+  claim never uses Console
+
   stopper = Stopper { start: Clock.monotonic(), time_limit }
   (exit_code, received) = sockets.until_signal([:int, :term], stop_grace, () => work(stopper))
   if received is some(signal) { Signals.exit_with_signal(signal) }
