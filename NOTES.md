@@ -42,8 +42,9 @@ None.
   the squares' numbers.
 - For a very large family, `bound` only counts the words that the squares have enough letters for.
 - `score` answers each line of its input as it comes, and stops at the first grid that it can't read.
-- After Ctrl-C or SIGTERM, `best` and `improve` print what they have, and then end by that signal. A
-  second Ctrl-C ends them at once with no report, and so does a round that goes on for a minute more.
+- After Ctrl-C or SIGTERM, `best` and `improve` print what they have, however slowly it's read, and then
+  end by that signal. A second Ctrl-C ends them at once, and so does a round that goes on for a minute
+  more.
 - Theme words and banned words apply whether or not they're listed, and whatever `--min-length` is.
   They change no score and no list of words. A theme word that's given twice is one.
 - In the number of a ban file's bad line, LF, CR and CR LF each end one line. A banned word that's too

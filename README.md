@@ -44,9 +44,10 @@ or a set such as `[aeiou]`, `[a-m]` or `[^qxz]`.
 
 `--min-length N` ignores shorter words. `best` and `improve` also take `--top N`, `--climbs N`,
 `--seed N`, `--from GRID` and `--time-limit 90s`. At the time limit or Ctrl-C they finish their round
-of work, which can take several seconds, and print the best grids so far. The exit code is 1 if `best`
-ran out of time or `improve` found no grid that fits, 2 for bad input, 3 if `best` showed that no grid
-fits or the one given to `show` doesn't, and 101 if the output couldn't be written.
+of work, which can take several seconds, and print the best grids so far. The report waits for a slow
+reader, such as a pager, but a second Ctrl-C ends the run at once. The exit code is 1 if `best` ran out
+of time or `improve` found no grid that fits, 2 for bad input, 3 if `best` showed that no grid fits or
+the one given to `show` doesn't, and 101 if the output couldn't be written.
 
 ### Theme words and banned words
 `best`, `improve` and `show` take `--theme WORD` and `--ban FILE`, each as often as you like. A grid
@@ -166,7 +167,8 @@ Only tested:
   warning about one that can't be offered.
 - That `best` is quick to see that the bans or the theme's letters leave no grid, and that `improve`
   gives up in time.
-- That searches finish, that they stop when asked, and that any number of cores prints the same.
+- That searches finish, that they stop when asked, that the whole report follows, and that any number
+  of cores prints the same.
 
 Most tests compare with a slow model that tries every word in every grid (src/model.tests). On eight
 and nine squares, racks are compared with scoring every grid of four letters, and with the other
@@ -176,7 +178,8 @@ test/time_limit.sh checks that `best` stops in time with up to a million places.
 themes and bans with 170,000 words, against scoring every grid, on one core, and with no way to fit.
 test/draft.sh tries drafts with as many words, stopped at once, on one core, and on 8 by 8.
 test/mend.sh bans a word of a draft with a tight theme. test/give_up.sh times giving up with short and
-long ban files, and slow/give_up.sh, which is run by hand, does so with up to two million bans.
+long ban files, and test/signal.sh presses Ctrl-C while a report waits. The scripts in slow/ are run by
+hand. They give up on as many as two million bans, and leave a report waiting for over a minute.
 
 ## Where things are
 | In src/ | What it has |

@@ -59,6 +59,15 @@ pub spec fn is_matched(words: Trie, leaders: Leaderboard, drafted: Grid?) -> Boo
   }
 }
 
+pub proof fn stays_matched(words: Trie, later: Leaderboard, earlier: Leaderboard, drafted: Grid?) {
+  require later.includes(earlier), is_matched(words, earlier, drafted)
+  claim is_matched(words, later, drafted)
+
+  prove if earlier.entries.first() is some(first) {
+    later.entries.size > 0 and later.entries[0].score >= first.score
+  }
+}
+
 // Offers the draft, or if it can't be offered, the richest grid one swap from it that can. Returns
 // the member for the draft's climb to start on.
 pub fn offer(words: Trie, edit leaders: Leaderboard, drafted: Grid) -> Grid {

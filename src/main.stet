@@ -4,6 +4,7 @@ import cores
 import io
 import sockets
 import tasks
+import unix
 import ./bound
 import ./bulk
 import ./climb
@@ -57,6 +58,8 @@ Wishes is cli.Cli { theme as "--theme WORD" }
 // The bound command gives a looser bound in place of listing more paths than this, which take about
 // a second and a few hundred megabytes.
 const max_bound_steps = 30_000_000
+
+const stop_signals: List<unix.SignalKind> = [:int, :term]
 
 // After a signal, the current step has this long to end. A second Ctrl-C doesn't wait.
 const stop_grace = 1m
@@ -220,16 +223,27 @@ fn show_grid(file: cli.File, min_length: Int, shown: Grid, wishes: Wishes) -> u8
   if demands.are_met_by(shown) { 0 } else { 3 }
 }
 
-// Runs work that asks between its steps whether to stop, and that prints what it has either way.
-fn until_stopped(time_limit: Duration?, work: fn(Stopper) -> u8) -> u8 {
+// After a signal, the command may take as long as its reader does to print what it has. Then the
+// program ends by that signal. A second Ctrl-C doesn't wait.
+fn with_signal_deferred(command: fn() -> u8) -> u8 {
+  (exit_code, received) = sockets.until_signal(stop_signals, forever, () => {
+    code = command()
+    _ = Stdout.flush()  // Any output that was lost is reported at exit.
+    code
+  })
+
+  if received is some(signal) { Signals.exit_with_signal(signal) }
+  exit_code
+}
+
+// Runs work that asks between its steps whether to stop, and returns what it has either way.
+fn until_stopped<R>(time_limit: Duration?, work: fn(Stopper) -> R) -> R {
   // Nothing waits for a reader while the grace period may be running, since its end would lose it.
   claim never uses Stdout
   claim never uses Console
 
   stopper = Stopper { start: Clock.monotonic(), time_limit }
-  (exit_code, received) = sockets.until_signal([:int, :term], stop_grace, () => work(stopper))
-  if received is some(signal) { Signals.exit_with_signal(signal) }
-  exit_code
+  sockets.until_signal(stop_signals, stop_grace, () => work(stopper)).0
 }
 
 fn Stopper.should_stop(self) -> Bool {
@@ -284,8 +298,13 @@ fn improve(
   }
 
   words = demands.possible_words(members, read_list(file, min_length))
-  until_stopped(effort.time_limit, stopper => {
-    leaders = climbed(words, members, demands, drafted, effort, stopper)
+  with_signal_deferred(() => {
+    leaders = until_stopped(effort.time_limit, stopper => {
+      climbed(words, members, demands, drafted, effort, stopper)
+    })
+
+    prove leaders.family == members and leaders.demands == demands
+    prove draft.is_matched(words, leaders, drafted)
     if leaders.entries.is_empty() {
       Console.print("No grid that fits was found by swapping letters. One may still exist.")
       return 1
@@ -330,9 +349,14 @@ fn find_best(
   }
 
   words = demands.possible_words(members, read_list(file, min_length))
-  until_stopped(effort.time_limit, stopper => {
-    var rivals = Search.new(words, climbed(words, members, demands, drafted, effort, stopper))
-    rivals.run(() => stopper.should_stop())
+  with_signal_deferred(() => {
+    rivals = until_stopped(effort.time_limit, stopper => {
+      var begun = Search.new(words, climbed(words, members, demands, drafted, effort, stopper))
+      spec before = begun.leaders
+      begun.run(() => stopper.should_stop())
+      proof draft.stays_matched(words, begun.leaders, before, drafted)
+      begun
+    })
 
     // Listing the leaders checks their scores, so it comes before any verdict is printed.
     listing = report.leaders_with_paths(words, rivals.leaders)
