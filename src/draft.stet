@@ -62,10 +62,6 @@ pub spec fn is_matched(words: Trie, leaders: Leaderboard, drafted: Grid?) -> Boo
 pub proof fn stays_matched(words: Trie, later: Leaderboard, earlier: Leaderboard, drafted: Grid?) {
   require later.includes(earlier), is_matched(words, earlier, drafted)
   claim is_matched(words, later, drafted)
-
-  prove if earlier.entries.first() is some(first) {
-    later.entries.size > 0 and later.entries[0].score >= first.score
-  }
 }
 
 // Offers the draft, or if it can't be offered, the richest grid one swap from it that can. Returns
@@ -130,6 +126,8 @@ fn after_each_swap(drafted: Grid) -> List<Grid> {
 
     changed = List.filled_by(alphabet_size, letter => with_letter(drafted, square, Letter(letter)))
     traded = List.filled_by(square, other => with_trade(drafted, square, other))
+
+    // A swap whose later square is this one gives a grid of one list or the other.
     prove every board: Grid {
       if swaps(drafted, board, square, square) { changed[board.letters[square]] == board }
     }

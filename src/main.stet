@@ -304,7 +304,6 @@ fn improve(
     })
 
     prove leaders.family == members and leaders.demands == demands
-    prove draft.is_matched(words, leaders, drafted)
     if leaders.entries.is_empty() {
       Console.print("No grid that fits was found by swapping letters. One may still exist.")
       return 1

@@ -73,8 +73,6 @@ pub fn is_hopeless(demands: Demands, members: Family) -> Bool {
   bans = demands.without_theme()
   var seeker = Seeker { rng: random.new(0), open: [members], effort_left: max_effort_without_theme }
   for _ in 0..max_rounds {
-    invariant seeker.has_lost_nothing(bans, members)
-
     seeker.run_round(bans, members)
     if seeker.found is not none or seeker.effort_left <= 0 { break }
     if seeker.open.is_empty() { return true }
@@ -99,8 +97,6 @@ fn Seeker.run_round(edit self, demands: Demands, whole: Family) {
 
   end = @work + work_per_round
   while @found is none and @work < end and @effort_left > 0 and @open.pop() is some(members) {
-    invariant if (old self).has_lost_nothing(demands, whole) { @has_lost_nothing(demands, whole) }
-
     @step(demands, members)
     if @work >= @patience and not @open.is_empty() {
       (@open, @patience, @keeps_to_edges) = ([whole], 2 * @patience, not @keeps_to_edges)

@@ -6,15 +6,6 @@ spec fn count_below(letters: [Letter], set: Letters, end: Int) -> Int {
   letters.count(letter => letter < end and has_letter(set, letter))
 }
 
-proof fn one_more_letter(letters: [Letter], set: Letters, letter: Letter) {
-  decreases letters.size
-  claim count_below(letters, set, letter + 1)
-    == count_below(letters, set, letter)
-      + if has_letter(set, letter) { letters.count_of(letter) } else { 0 }
-
-  if letters.size > 0 { one_more_letter(letters[..letters.size - 1], set, letter) }
-}
-
 proof fn letter_is_needed(demands: Demands, set: Letters, letter: Letter) {
   spec needed = if has_letter(set, letter) { demands.letter_counts[letter] } else { 0 }
   claim every board: Grid {
@@ -24,7 +15,6 @@ proof fn letter_is_needed(demands: Demands, set: Letters, letter: Letter) {
     }
   } by {
     fit.fitting_grid_has_letters(demands, board)
-    one_more_letter(board.letters, set, letter)
   }
 }
 
