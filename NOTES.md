@@ -35,8 +35,8 @@ None.
 - Other grids may tie with the best possible. The one that was found first keeps its place.
 - Which of two tied grids `best` finds first, and how many grids it scores, rules out or skips, depend
   on how it searches. They may change from one version to the next, but the scores don't.
-- `improve` prints only the draft and the best grid of each climb, so it may print fewer than `--top`
-  asks for.
+- `improve` prints only the draft, mended if need be, and the best grid of each climb, so it may print
+  fewer than `--top` asks for.
 - The same command prints the same answer on any number of cores, unless it's stopped early.
 - Words are listed longest first and then alphabetically, each with its first path in the order of
   the squares' numbers.
@@ -63,7 +63,7 @@ None.
 - A draft that's only allowed once it's turned or flipped counts as that image. A 3 by 2 draft for a
   2 by 3 puzzle is still bad input.
 - A mended draft may be one that's only allowed once it's turned or flipped. Only the richest is
-  offered, and in a tie it's the one whose swap ends at the earliest square.
+  offered, and in a tie it's the one whose last changed square comes first.
 - If no swap mends the draft and no image of it is allowed, its climb starts with an allowed letter in
   each square that needs one.
 - The draft's climb leaves the other climbs as they were, and stays ahead of them in a tie.

@@ -74,8 +74,9 @@ pub fn is_hopeless(demands: Demands, members: Family) -> Bool {
   var seeker = Seeker { rng: random.new(0), open: [members], effort_left: max_effort_without_theme }
   for _ in 0..max_rounds {
     seeker.run_round(bans, members)
-    if seeker.found is not none or seeker.effort_left <= 0 { break }
+    if seeker.found is not none { break }
     if seeker.open.is_empty() { return true }
+    if seeker.effort_left <= 0 { break }
   }
 
   false
