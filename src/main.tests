@@ -34,6 +34,26 @@ test "score reads lines that span pieces of input, and stops at a bad one" with 
   })
 }
 
+test "a word counts once, however it's listed and however many paths spell it" with scenarios {
+  with_tool(() => {
+    scenarios.write_file("words", "tat\nTAT\n at \r\ndon't\ntatt\nta\n\ntattat\n")
+    scored = run_command("score words TAT/tat at --min-length 3")
+    expect scored.exit_code == 0 and scored.stdout == "tat/tat 3\nat 0\n"
+    expect scored.stderr.contains("ignoring 1 line")
+  })
+}
+
+test "score takes grids of any shape from one input" with scenarios {
+  large = "winter/stares/eatnow/tonean/ratsew/xxxxxx"
+  with_bans("", () => {
+    expect run_command("score words", input: "sta/ner\n\n TEA \r\n{large}\ns/e/a/t\nab/c\nrat\n")
+      == CommandResult {
+        ..refusal("ab/c: every row needs the same number of squares"),
+        stdout: "sta/ner 21\ntea 1\n{large} 40\ns/e/a/t 3\n",
+      }
+  })
+}
+
 test "the user is told of words that no grid can spell" with scenarios {
   with_tool(() => {
     warning = "richest: ignoring 1 line of the word list with characters other than A to Z\n"
@@ -100,6 +120,22 @@ test "bound prints a count that no allowed grid is above" with scenarios {
   })
 }
 
+test "bound doesn't add up words that need different letters in one square" with scenarios {
+  with_tool(() => {
+    scenarios.write_file("words", "bat\ncat\nhat\nat\n")
+    expect run_command("bound words [bch]at")
+      == CommandResult { stdout: "No allowed grid spells more than 2 words.\n" }
+  })
+}
+
+test "a range that runs backwards is refused" with scenarios {
+  with_tool(() => {
+    refused = run_command("bound words [m-a]../...")
+    expect refused.exit_code == 2 and refused.stdout == ""
+    expect refused.stderr.contains("alphabetical order")
+  })
+}
+
 test "best accounts for every rival, and prints the leaders with their paths" with scenarios {
   expected = """
     Best possible: no allowed grid spells more than 3 words.
@@ -120,6 +156,50 @@ test "best accounts for every rival, and prints the leaders with their paths" wi
   with_tool(() => {
     expect run_command("best words [b-d]..") == CommandResult { stdout: expected }
     expect run_command("best words [cr]at --top 9").stdout.count(" spells 3 words") == 2
+  })
+}
+
+test "best counts the grids that it scored, and prints a runner-up" with scenarios {
+  expected = """
+    Best possible: no allowed grid spells more than 10 words.
+      16 allowed
+       3 scored
+      13 ruled out by a bound
+       0 skipped as mirror images
+
+    1. ra/te spells 10 words
+
+      R A    1 2
+      T E    3 4
+
+      rate  1-2-3-4
+      tear  3-4-2-1
+      are   2-1-4
+      art   2-1-3
+      ate   2-3-4
+      ear   4-2-1
+      eat   4-2-3
+      rat   1-2-3
+      tar   3-2-1
+      tea   3-4-2
+
+    2. sa/te spells 8 words
+
+      S A    1 2
+      T E    3 4
+
+      east  4-2-1-3
+      eats  4-2-3-1
+      seat  1-4-2-3
+      ate   2-3-4
+      eat   4-2-3
+      sat   1-2-3
+      sea   1-4-2
+      tea   3-4-2
+
+    """
+  with_bans("", () => {
+    expect run_command("best words [rs][ai]/[nt][eo] --top 2") == CommandResult { stdout: expected }
   })
 }
 
@@ -520,6 +600,20 @@ test "improve says so if it finds no grid that fits" with scenarios {
   })
 }
 
+test "a seed keeps its grids, whichever way the climbs start" with scenarios {
+  (options, expected) = each(
+    ("", "eoio/rtnw/saes enot/rtew/sans"),
+    ("--theme snow", "asoi/etnw/raes aswi/teno/rats"),
+    ("--ban ban", "eies/nwta/sotn oaow/rent/swas"),
+    ("--ban ban --from rats/tens/rats", "eipn/nwta/soes eies/nwta/sotn oaow/rent/swas"),
+  )
+
+  with_bans("rat\nten\n", () => {
+    found = run_command("improve words ..../..../.... --climbs 2 --seed 7 --top 3 {options}".trim())
+    expect offered_grids(found.stdout).join(" ") == expected
+  })
+}
+
 test "best doesn't look for a listed word that a ban rules out" with scenarios {
   with_bans("ta\n", () => {
     scenarios.write_file("words", "cat\ndog\n")
@@ -600,6 +694,26 @@ test "a draft stays ahead of its ties, and is turned like any other grid" with s
   })
 }
 
+test "the last of two drafts counts" with scenarios {
+  expected = """
+    en/to spells 5 words
+
+      E N    1 2
+      T O    3 4
+
+      tone  3-4-2-1
+      net   2-1-3
+      one   4-2-1
+      ten   3-1-2
+      ton   3-4-2
+
+    """
+  with_bans("", () => {
+    expect run_command("improve words [eont][eont]/[eont][eont] --from en/ot --from en/to")
+      == CommandResult { stdout: "{improved}{expected}" }
+  })
+}
+
 test "a draft competes for a place" with scenarios {
   expected = """
     sar/tew spells 20 words
@@ -672,12 +786,21 @@ test "a draft is there even if the run is stopped at once" with scenarios {
       uncharacteristic  13-14-15-16-12-7-10-9-5-6-11-8-4-3-2-1
 
     """
+  accounts = """
+    Stopped early, so another grid may spell more than the best found.
+      43,608,742,899,428,874,059,776 allowed
+                                   0 scored
+                                   0 ruled out by a bound
+                                   0 skipped as mirror images
+      43,608,742,899,428,874,059,776 not yet examined
+
+    """
   with_bans("", () => {
     scenarios.write_file("words", "uncharacteristic\n")
     rest = "words ..../..../..../.... --from unch/cara/teri/cits --time-limit 0s"
     expect run_command("improve {rest}") == CommandResult { stdout: "{improved}{expected}" }
     stopped = run_command("best {rest}")
-    expect stopped.exit_code == 1 and stopped.stdout.ends_with("examined\n\n1. {expected}")
+    expect stopped == CommandResult { exit_code: 1, stdout: "{accounts}\n1. {expected}" }
   })
 }
 
@@ -805,6 +928,23 @@ test "a draft that one swap would mend isn't lost" with scenarios {
     found = run_command("improve words {rest}")
     expect found.exit_code == 0 and found.stdout == "{improved}{expected}"
     expect found.stderr.contains("the draft uncharacteristic{ending} lacks a theme word or spells")
+  })
+}
+
+test "a draft is mended even if the run is stopped at once" with scenarios {
+  expected = """
+    uncharacteristic spells 1 word
+
+      U N C H A R A C T E R I S T I C     1  2  3  4  5  6  7  8  9 10 11 12 13 14 15 16
+
+      uncharacteristic  1-2-3-4-5-6-7-8-9-10-11-12-13-14-15-16
+
+    """
+  with_bans("", () => {
+    scenarios.write_file("words", "uncharacteristic\n")
+    found = run_command("improve words u............... --from xncharacteristic --time-limit 0s")
+    expect found.exit_code == 0 and found.stdout == "{improved}{expected}"
+    expect found.stderr.contains("doesn't allow")
   })
 }
 
