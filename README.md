@@ -192,7 +192,7 @@ hand. They give up on as many as two million bans, and leave a report waiting fo
 | fit, pin, start | Theme words and bans, narrowing a family to the grids that fit, and finding one to climb from |
 | seating | Whether each letter of the theme can have a square |
 | draft | The user's own grid, or its best mend, as an entry and as the start of a climb |
-| climb, tracker, leaderboard | Simulated annealing, scoring just what a swap changes, and the best grids so far |
+| swap, climb, tracker, leaderboard | Swaps, simulated annealing, scoring just what a swap changes, and the best grids so far |
 | placement, bound | The letters that each word needs, and the bound that the `bound` command prints |
 | term, stage, branch | A tighter sum, its bounds for 64 branches at once, and branch and bound in one family |
 | rack, arrange | Branch and bound over the letters of a small grid, and then over their order |

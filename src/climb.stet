@@ -4,11 +4,11 @@ import parallel
 import random { Rng }
 import ./family { Family }
 import ./fit { Demands }
-import ./grid { Grid, Letter }
+import ./grid { Grid }
 import ./leaderboard { Entry, Leaderboard }
 import ./scorer { Scorer }
-import ./shape { Square }
 import ./start
+import ./swap { Swap }
 import ./tracker { Tracker }
 import ./trie { Trie }
 
@@ -28,9 +28,6 @@ const starting_heat = 0.035
 // At first, a step further from fitting is as bad as losing this share of the words. A climb that
 // never took one could seldom move a theme word, or get past a banned one.
 const starting_fault_cost = 0.05
-
-// Either a square gets another of its letters, or two squares trade theirs.
-pub type Swap = replace(Square, Letter) | trade(Square, Square)
 
 // `board` is where the climb is now, and `best` is the highest grid that fits that it has been on.
 type Climber {
@@ -70,7 +67,7 @@ pub fn run(
   // With no theme, looking for a start is just as quick to show this.
   if not demands.theme.is_empty() and start.is_hopeless(demands, members) { return }
 
-  swaps = possible_swaps(members)
+  swaps = swap.all_for(members)
   for first in 0..count by climbs_at_once {
     var climbers = List.filled_by(
       min(climbs_at_once, count - first),
@@ -114,7 +111,7 @@ pub fn run(
 pub fn fill_places(words: Trie, edit leaders: Leaderboard, should_stop: fn() -> Bool) {
   claim leaders.includes(old leaders)
 
-  swaps = possible_swaps(leaders.family)
+  swaps = swap.all_for(leaders.family)
   var tried = List<Entry>()
   proof leaderboard.includes_itself(leaders)
   while leaders.places > 1 and tried.size < max_leaders_tried and not should_stop() {
@@ -140,7 +137,7 @@ fn neighbors_that_place(
   var board = start
   var finds = List<Entry>()
   for each in swaps {
-    undo = apply(each, leaders.family, edit board) else continue
+    undo = swap.apply(each, leaders.family, edit board) else continue
     if tracker.move_to(board, rivals.score_to_beat() + 1) > rivals.score_to_beat() {
       // allow(slow-guard): Few grids are offered, and each should be checked against the family.
       if rivals.offer(board, tracker.score) {
@@ -150,7 +147,7 @@ fn neighbors_that_place(
       _ = tracker.move_to(start, 0)
     }
 
-    _ = apply(undo, leaders.family, edit board)
+    _ = swap.apply(undo, leaders.family, edit board)
   }
 
   finds
@@ -158,7 +155,7 @@ fn neighbors_that_place(
 
 fn Climber.new(words: Trie, members: Family, seed: Int, number: Int) -> Climber {
   var rng = random.stream(seed, number)
-  board = random_member(members, edit rng)
+  board = members.random_member(edit rng)
   Climber.at(words, board, rng)
 }
 
@@ -209,17 +206,17 @@ fn Climber.anneal(
   edit tracker: Tracker,
 ) {
   share_left = 1.0 - F64(@sweeps_done) / F64(annealing_sweeps)
-  var bans = Scorer.new(demands.banned), faults = fault_count(demands, @board, edit bans)
+  var bans = Scorer.new(demands.banned), faults = demands.fault_count(@board, edit bans)
   for _ in 0..swaps.size {
     index = @rng.below(swaps.size)
-    undo = apply(swaps[index], members, edit @board) else continue
+    undo = swap.apply(swaps[index], members, edit @board) else continue
     before = tracker.score
 
     // The half word keeps a climb moving while its score is tiny.
     heat = (starting_heat * F64(before) + 0.5) * share_left
 
     // Faults cost more and more, which brings the climb back to grids that fit.
-    new_faults = fault_count(demands, @board, edit bans)
+    new_faults = demands.fault_count(@board, edit bans)
     fault_cost = (starting_fault_cost * F64(before) + 0.5) / share_left
     toll = if new_faults == faults {
       0
@@ -232,18 +229,11 @@ fn Climber.anneal(
     var rng_after = @rng
     is_kept = @keeps(index, least_kept(before, heat, rng_after.float()) + toll, edit tracker)
     if not is_kept or tracker.score < before + toll { @rng = rng_after }
-    if is_kept { faults = new_faults } else { _ = apply(undo, members, edit @board) }
+    if is_kept { faults = new_faults } else { _ = swap.apply(undo, members, edit @board) }
     if faults == 0 and tracker.score > @best.score {
       @best = Entry { grid: @board, score: tracker.score }
     }
   }
-}
-
-// Counts the theme's gaps and the banned words. That's 0 just when the grid fits.
-pub inline fn fault_count(demands: Demands, board: Grid, edit bans: Scorer) -> Size {
-  if not demands.are_given { return 0 }
-  count = demands.gap_count(board) + bans.score(board)
-  if count > 0 { count } else { Int(not demands.are_met_by(board)) }
 }
 
 // Returns the lowest score that a swap is kept for, with luck from 0 to 1.
@@ -272,9 +262,9 @@ fn Climber.polish(
   }
 
   for index, each in swaps {
-    undo = apply(each, members, edit @board) else continue
+    undo = swap.apply(each, members, edit @board) else continue
     if not demands.are_met_by(@board) or not @keeps(index, tracker.score + 1, edit tracker) {
-      _ = apply(undo, members, edit @board)
+      _ = swap.apply(undo, members, edit @board)
     }
   }
 
@@ -289,45 +279,4 @@ fn Climber.keeps(edit self, swap_index: Size, least: Int, edit tracker: Tracker)
   ceiling = tracker.move_to(@board, least)
   if ceiling >= least { @ceilings.clear() } else { @ceilings[swap_index] = u32(ceiling) }
   ceiling >= least
-}
-
-// Makes the swap, and returns the one that undoes it. Returns none, and leaves the grid alone, if
-// the swap isn't allowed or would change nothing.
-pub fn apply(change: Swap, members: Family, edit board: Grid) -> Swap? {
-  claim if members.has(old board) { members.has(board) }
-
-  match change {
-    :replace(square, letter) => {
-      if board.letters[square] == letter or not members.allows(square, letter) { return none }
-      :replace(square, replace(edit board.letters[square], letter))
-    }
-    :trade(a, b) => {
-      fits = members.allows(a, board.letters[b]) and members.allows(b, board.letters[a])
-      if board.letters[a] == board.letters[b] or not fits { return none }
-      board.letters.swap(a, b)
-      change
-    }
-  }
-}
-
-pub fn possible_swaps(members: Family) -> List<Swap> {
-  var swaps = List<Swap>()
-  for square, choices in members.allowed {
-    if choices.is_power_of_two() { continue }
-    grid.each_letter(choices, letter => swaps.push(:replace(square, letter)))
-    for other in 0..square {
-      if (choices & members.allowed[other]).count_ones() >= 2 { swaps.push(:trade(other, square)) }
-    }
-  }
-
-  swaps
-}
-
-pub fn random_member(members: Family, edit rng: Rng) -> Grid {
-  letters = members.allowed.map(choices => {
-    listed = grid.list_letters(choices)
-    listed[rng.below(listed.size)]
-  })
-
-  Grid { shape: members.shape, letters }
 }

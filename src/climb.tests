@@ -48,7 +48,7 @@ test "a climb from a draft that doesn't fit ends on a grid that does, even a poo
   demands = demands_for(members.shape, model.Wishes { banned: ["at"] })
   words = trie_of(["cat", "at", "cab"])
   var climber = Climber.at_draft(words, demands, Grid.parse("cat"), 1)
-  climber.sweep(words, members, demands, possible_swaps(members), 1 << 40)
+  climber.sweep(words, members, demands, swap.all_for(members), 1 << 40)
   expect climber.best == Entry { grid: Grid.parse("cab"), score: 1 }
 }
 
@@ -59,7 +59,7 @@ test "a climb can move its theme by way of grids that don't fit" {
   words = trie_of(["x", "y", "z", "xy", "yz", "za", "yza", "zab", "xyzabc"])
   var climbers = List.filled_by(8, i => Climber.at(words, Grid.parse("abcxyz"), random.new(i)))
   for edit climber in climbers {
-    climber.sweep(words, members, demands, possible_swaps(members), 1 << 40)
+    climber.sweep(words, members, demands, swap.all_for(members), 1 << 40)
   }
 
   expect climbers.any(climber => climber.best.grid.text() == "xyzabc")
@@ -73,7 +73,7 @@ test "polishing goes on while a swap gains a word" {
   (climber.best, climber.sweeps_done) =
     (Entry { grid: Grid.parse("axx"), score: 0 }, annealing_sweeps)
   while not climber.is_at_peak {
-    climber.sweep(words, members, nothing, possible_swaps(members), 1)
+    climber.sweep(words, members, nothing, swap.all_for(members), 1)
   }
 
   expect climber.best.score == 4
@@ -100,14 +100,14 @@ fn Climber.plain_anneal(edit self, words: Trie, members: Family, swaps: [Swap]) 
   var counter = Scorer.new(words), before = counter.score(@board)
   share_left = 1.0 - F64(@sweeps_done) / F64(annealing_sweeps)
   for _ in 0..swaps.size {
-    undo = apply(swaps[@rng.below(swaps.size)], members, edit @board) else continue
+    undo = swap.apply(swaps[@rng.below(swaps.size)], members, edit @board) else continue
     score = counter.score(@board)
     heat = (starting_heat * F64(before) + 0.5) * share_left
     if score >= before or @rng.float() < (F64(score - before) / heat).exp() {
       before = score
       if score > @best.score { @best = Entry { grid: @board, score } }
     } else {
-      _ = apply(undo, members, edit @board)
+      _ = swap.apply(undo, members, edit @board)
     }
   }
 }
@@ -120,9 +120,9 @@ test "annealing takes the same steps as it would by scoring every grid" (seed: u
   var plain = copy fast
   var tracker = Tracker.new(words, fast.board)
   for _ in 0..3 {
-    fast.anneal(members, Demands.nothing(members.shape), possible_swaps(members), edit tracker)
+    fast.anneal(members, Demands.nothing(members.shape), swap.all_for(members), edit tracker)
     fast.sweeps_done += 1
-    plain.plain_anneal(words, members, possible_swaps(members))
+    plain.plain_anneal(words, members, swap.all_for(members))
     plain.sweeps_done += 1
   }
 
@@ -146,10 +146,8 @@ test "how a climb is cut into rounds doesn't change it" (seed: u32) {
   (words, members) = (trie_of(puzzle.words), Family.parse(puzzle.pattern()))
   nothing = Demands.nothing(members.shape)
   var whole = Climber.new(words, members, seed, 0), cut = Climber.new(words, members, seed, 0)
-  whole.sweep(words, members, nothing, possible_swaps(members), 1 << 40)
-  while not cut.is_at_peak {
-    cut.sweep(words, members, nothing, possible_swaps(members), 0)
-  }
+  whole.sweep(words, members, nothing, swap.all_for(members), 1 << 40)
+  while not cut.is_at_peak { cut.sweep(words, members, nothing, swap.all_for(members), 0) }
 
   expect whole.is_at_peak and whole.best == cut.best and whole.sweeps_done == cut.sweeps_done
 }

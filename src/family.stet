@@ -2,6 +2,7 @@
 // written like a grid, where a square may also be a period for any letter, a set such as [aeiou] or
 // [a-m], or the letters outside a set, as in [^qxz].
 import big { Nat }
+import random { Rng }
 import ./grid { Grid, Letter, Letters, NotALetter, all_letters, alphabet_size }
 import ./rules { spells }
 import ./shape { Shape, Square, Squares }
@@ -95,6 +96,15 @@ pub fn Family.first_member(self) -> Grid {
   claim @has(result)
 
   Grid { shape: @shape, letters: @allowed.map(choices => Letter(choices.trailing_zeros())) }
+}
+
+pub fn Family.random_member(self, edit rng: Rng) -> Grid {
+  letters = @allowed.map(choices => {
+    listed = grid.list_letters(choices)
+    listed[rng.below(listed.size)]
+  })
+
+  Grid { shape: @shape, letters }
 }
 
 pub fn Family.member_count(self) -> Nat {

@@ -9,6 +9,7 @@ import ./grid { Grid, Letter, Word, alphabet_size }
 import ./mirror
 import ./placement
 import ./rules { Path, is_path, leads_to, spells, traces }
+import ./scorer { Scorer }
 import ./shape { Shape, Square, Squares, has_square, max_squares }
 import ./trie { Node, Trie }
 import ./word_list { WordList }
@@ -106,6 +107,14 @@ pub fn Demands.first_path(self, word: [Letter], board: Grid) -> List<Square>? {
   alone = Family.of(board)
   if not alone.room().fits(word) { return none }
   if @lead_for(word, alone, 0) is some(:spelled(path)) { path } else { none }
+}
+
+// Counts the theme's gaps and the banned words, which `bans` has to be the scorer of. That's 0 just
+// when the grid fits.
+pub inline fn Demands.fault_count(self, board: Grid, edit bans: Scorer) -> Size {
+  if not @are_given { return 0 }
+  count = @gap_count(board) + bans.score(board)
+  if count > 0 { count } else { Int(not @are_met_by(board)) }
 }
 
 // Says roughly how far a grid is from spelling the theme, which guides a search back to it. Each

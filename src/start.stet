@@ -1,15 +1,15 @@
 // Finds grids that fit, for climbs to start from. This is a backtracking search through every way
 // to place the theme and fill the other squares, so luck only decides which grid it comes to first.
 import random { Rng }
-import ./climb
 import ./family { Family }
 import ./fit { Demands }
-import ./grid { Grid, Letter, alphabet_size }
+import ./grid { Grid, Letter }
 import ./pin
 import ./scorer { Scorer }
 import ./seating
 import ./shape { Square, Squares }
 import ./split { Cut }
+import ./swap
 
 // The unit of work is about as long as looking at one square for one letter. Rounds and patience go
 // by an estimate that leaves out how many words are banned. With few, a round takes some tens of
@@ -110,23 +110,23 @@ fn Seeker.run_round(edit self, demands: Demands, whole: Family) {
 // Backtracking is slow to mend an early mistake among many words that share their squares. So each
 // round ends by trying swaps that mend a grid's faults, which often gets there sooner.
 fn Seeker.annealed(edit self, demands: Demands, members: Family) -> Grid? {
-  swaps = climb.possible_swaps(members)
-  var board = climb.random_member(members, edit @rng), bans = Scorer.new(demands.banned)
-  var faults = climb.fault_count(demands, board, edit bans)
+  swaps = swap.all_for(members)
+  var board = members.random_member(edit @rng), bans = Scorer.new(demands.banned)
+  var faults = demands.fault_count(board, edit bans)
   work_per_try = 4 * members.allowed.size + 2 * demands.theme.sum(word => word.size)
   tries = work_per_round / work_per_try
   for done in 0..tries {
     if faults == 0 { return board }
     if @effort_left <= 0 { break }
-    undo = climb.apply(try @rng.choice(swaps), members, edit board) else continue
+    undo = swap.apply(try @rng.choice(swaps), members, edit board) else continue
     heat = 0.6 - 0.4 * F64(done) / F64(tries)
     steps_before = bans.steps
-    new_faults = climb.fault_count(demands, board, edit bans)
+    new_faults = demands.fault_count(board, edit bans)
     @effort_left -= work_per_try + effort_per_scorer_step * (bans.steps - steps_before)
     if new_faults <= faults or @rng.chance((F64(faults - new_faults) / heat).exp()) {
       faults = new_faults
     } else {
-      _ = climb.apply(undo, members, edit board)
+      _ = swap.apply(undo, members, edit board)
     }
   }
 
