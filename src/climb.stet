@@ -29,11 +29,16 @@ const starting_heat = 0.035
 // never took one could seldom move a theme word, or get past a banned one.
 const starting_fault_cost = 0.05
 
+// The grid that a climb starts on, and the generator that steers it from there.
+type Origin { board: Grid, rng: Rng }
+
 // `board` is where the climb is now, and `best` is the highest grid that fits that it has been on.
+// There's none to begin with if it starts on a draft that doesn't fit.
 type Climber {
   rng: Rng,
+  first_board: Grid,
   board: Grid,
-  best: Entry,
+  best: Entry?,
   sweeps_done: Size,
   is_at_peak: Bool,
 
@@ -69,25 +74,15 @@ pub fn run(
 
   swaps = swap.all_for(members)
   for first in 0..count by climbs_at_once {
-    var climbers = List.filled_by(
-      min(climbs_at_once, count - first),
-      i => Climber.new(words, members, seed, first + i),
-    )
-
-    var is_last = false
-    if demands.are_given {
-      rngs = List.filled_by(climbs_at_once, i => random.stream(seed, first + i))
-      grids = start.grids_that_fit(demands, members, rngs, should_stop)
-      is_last = grids.is_empty()
-      if is_last { climbers.clear() }
-      for i, edit climber in climbers {
-        climber = Climber.at(words, grids[i % grids.size], climber.rng)
-      }
+    size = min(climbs_at_once, count - first)
+    drawn = random_origins(members, demands, seed, first, size, should_stop)
+    own: List<Origin> = if first == 0 and head_start is some(board) {
+      [Origin.at_draft(board, seed)]
+    } else {
+      []
     }
 
-    if first == 0 and head_start is some(board) {
-      climbers.insert(0, Climber.at_draft(words, demands, board, seed))
-    }
+    var climbers = (own + drawn).map(origin => Climber.new(words, demands, origin))
 
     var is_stopped = false, max_work = 0
     while not is_stopped and climbers.any(climber => not climber.is_at_peak) {
@@ -99,10 +94,45 @@ pub fn run(
     }
 
     spec before = leaders
-    leaders.offer_all(climbers.map(climber => climber.best))
+    leaders.offer_all(climbers.filter_map(climber => climber.best))
     proof leaderboard.includes_chain(leaders, before, old leaders)
-    if is_stopped or is_last { return }
+    if is_stopped or drawn.is_empty() { return }
   }
+}
+
+// Returns origins that fit for `count` climbs, whose numbers begin at `first`. The list is empty if
+// no grid that fits is found.
+fn random_origins(
+  members: Family,
+  demands: Demands,
+  seed: Int,
+  first: Int,
+  count: Size,
+  should_stop: fn() -> Bool,
+) -> List<Origin> {
+  if not demands.are_given {
+    return List.filled_by(count, i => Origin.random(members, seed, first + i))
+  }
+
+  rngs = List.filled_by(climbs_at_once, i => random.stream(seed, first + i))
+  grids = start.grids_that_fit(demands, members, rngs, should_stop)
+  if grids.is_empty() { return [] }
+
+  // Each generator still draws its random member, since a seed's grids depend on what it does next.
+  List.filled_by(count, i => {
+    Origin { ..Origin.random(members, seed, first + i), board: grids[i % grids.size] }
+  })
+}
+
+// The draft's generator is one that no numbered climb has.
+fn Origin.at_draft(board: Grid, seed: Int) -> Origin {
+  Origin { board, rng: random.stream(seed, -1) }
+}
+
+fn Origin.random(members: Family, seed: Int, number: Int) -> Origin {
+  var rng = random.stream(seed, number)
+  board = members.random_member(edit rng)
+  Origin { board, rng }
 }
 
 // Offers the grids that are one swap from the best leaders, and goes on from those that win a
@@ -153,23 +183,21 @@ fn neighbors_that_place(
   finds
 }
 
-fn Climber.new(words: Trie, members: Family, seed: Int, number: Int) -> Climber {
-  var rng = random.stream(seed, number)
-  board = members.random_member(edit rng)
-  Climber.at(words, board, rng)
-}
-
-fn Climber.at(words: Trie, board: Grid, rng: Rng) -> Climber {
+fn Climber.new(words: Trie, demands: Demands, origin: Origin) -> Climber {
+  board = origin.board
   var counter = Scorer.new(words)
-  score = counter.score(board)
-  Climber { rng, board, best: Entry { grid: board, score }, sweeps_done: 0, is_at_peak: false }
-}
-
-// A draft that doesn't fit is only `best` until the climb comes to a grid that does.
-fn Climber.at_draft(words: Trie, demands: Demands, board: Grid, seed: Int) -> Climber {
-  var climber = Climber.at(words, board, random.stream(seed, -1))
-  if not demands.are_met_by(board) { climber.best.score = 0 }
-  climber
+  Climber {
+    rng: origin.rng,
+    first_board: board,
+    board,
+    best: if demands.are_met_by(board) {
+      Entry { grid: board, score: counter.score(board) }
+    } else {
+      none
+    },
+    sweeps_done: 0,
+    is_at_peak: false,
+  }
 }
 
 // Makes sweeps, each with as many tries as there are swaps, until one ends past `max_work`. At its
@@ -230,7 +258,9 @@ fn Climber.anneal(
     is_kept = @keeps(index, least_kept(before, heat, rng_after.float()) + toll, edit tracker)
     if not is_kept or tracker.score < before + toll { @rng = rng_after }
     if is_kept { faults = new_faults } else { _ = swap.apply(undo, members, edit @board) }
-    if faults == 0 and tracker.score > @best.score {
+
+    // A climb that has no best yet still passes over a grid with no words.
+    if faults == 0 and tracker.score > (@best?.score else 0) {
       @best = Entry { grid: @board, score: tracker.score }
     }
   }
@@ -246,7 +276,8 @@ fn least_kept(before: Size, heat: F64, luck: F64) -> Size {
   least
 }
 
-// Goes back to `best` and keeps each swap that fits and gains a word. Returns whether any did.
+// Goes back to `best`, or without one to the first board, and keeps each swap that fits and gains a
+// word. Returns whether any did.
 fn Climber.polish(
   edit self,
   members: Family,
@@ -254,13 +285,14 @@ fn Climber.polish(
   swaps: [Swap],
   edit tracker: Tracker,
 ) -> Bool {
-  score_before = @best.score
-  if @board != @best.grid {
-    @board = @best.grid
+  base = @best?.grid else @first_board
+  if @board != base {
+    @board = base
     _ = tracker.move_to(@board, 0)
     @ceilings.clear()
   }
 
+  score_before = tracker.score
   for index, each in swaps {
     undo = swap.apply(each, members, edit @board) else continue
     if not demands.are_met_by(@board) or not @keeps(index, tracker.score + 1, edit tracker) {
@@ -268,8 +300,9 @@ fn Climber.polish(
     }
   }
 
+  if tracker.score == score_before { return false }
   @best = Entry { grid: @board, score: tracker.score }
-  @best.score > score_before
+  true
 }
 
 // `board` has just had this swap. If it spells at least `least` words, the tracker follows it.

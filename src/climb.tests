@@ -4,6 +4,11 @@ import ./word_list { WordList }
 
 fn trie_of(words: [Text]) -> Trie { Trie.new(WordList.parse(words.join("\n")), _ => true) }
 
+// Returns the seed's first climber, with no theme or bans.
+fn plain_climber(words: Trie, members: Family, seed: Int) -> Climber {
+  Climber.new(words, Demands.nothing(members.shape), Origin.random(members, seed, 0))
+}
+
 test "a climb ends on a member that no swap improves, with its real score" (seed: u32) {
   puzzle = model.random_puzzle(seed, 300)
   var leaders = Leaderboard.new(Family.parse(puzzle.pattern()), 1)
@@ -47,9 +52,19 @@ test "a climb from a draft that doesn't fit ends on a grid that does, even a poo
   members = Family.parse("ca[bt]")
   demands = demands_for(members.shape, model.Wishes { banned: ["at"] })
   words = trie_of(["cat", "at", "cab"])
-  var climber = Climber.at_draft(words, demands, Grid.parse("cat"), 1)
+  var climber = Climber.new(words, demands, Origin.at_draft(Grid.parse("cat"), 1))
+  expect climber.best is none
   climber.sweep(words, members, demands, swap.all_for(members), 1 << 40)
   expect climber.best == Entry { grid: Grid.parse("cab"), score: 1 }
+}
+
+test "a climb that never comes to a grid that fits has no best" {
+  members = Family.parse("[bc]at")
+  demands = demands_for(members.shape, model.Wishes { banned: ["at"] })
+  words = trie_of(["cat", "at"])
+  var climber = Climber.new(words, demands, Origin.at_draft(Grid.parse("cat"), 1))
+  climber.sweep(words, members, demands, swap.all_for(members), 1 << 40)
+  expect climber.is_at_peak and climber.best is none
 }
 
 test "a climb can move its theme by way of grids that don't fit" {
@@ -57,26 +72,27 @@ test "a climb can move its theme by way of grids that don't fit" {
   members = Family.parse("[ax][by][cz][ax][by][cz]")
   demands = demands_for(members.shape, model.Wishes { theme: ["abc"], banned: ["cab"] })
   words = trie_of(["x", "y", "z", "xy", "yz", "za", "yza", "zab", "xyzabc"])
-  var climbers = List.filled_by(8, i => Climber.at(words, Grid.parse("abcxyz"), random.new(i)))
+  origins = List.filled_by(8, i => Origin { board: Grid.parse("abcxyz"), rng: random.new(i) })
+  var climbers = origins.map(origin => Climber.new(words, demands, origin))
   for edit climber in climbers {
     climber.sweep(words, members, demands, swap.all_for(members), 1 << 40)
   }
 
-  expect climbers.any(climber => climber.best.grid.text() == "xyzabc")
+  expect climbers.any(climber => climber.best?.grid == Grid.parse("xyzabc"))
 }
 
 test "polishing goes on while a swap gains a word" {
   members = Family.parse("...")
   words = trie_of(["ab", "zb", "zbc", "bc", "c"])
   nothing = Demands.nothing(members.shape)
-  var climber = Climber.new(words, members, 1, 0)
+  var climber = plain_climber(words, members, 1)
   (climber.best, climber.sweeps_done) =
     (Entry { grid: Grid.parse("axx"), score: 0 }, annealing_sweeps)
   while not climber.is_at_peak {
     climber.sweep(words, members, nothing, swap.all_for(members), 1)
   }
 
-  expect climber.best.score == 4
+  expect climber.best?.score == 4
 }
 
 test "a few climbs fit a whole list into a grid" {
@@ -105,7 +121,7 @@ fn Climber.plain_anneal(edit self, words: Trie, members: Family, swaps: [Swap]) 
     heat = (starting_heat * F64(before) + 0.5) * share_left
     if score >= before or @rng.float() < (F64(score - before) / heat).exp() {
       before = score
-      if score > @best.score { @best = Entry { grid: @board, score } }
+      if score > (@best?.score else 0) { @best = Entry { grid: @board, score } }
     } else {
       _ = swap.apply(undo, members, edit @board)
     }
@@ -115,7 +131,7 @@ fn Climber.plain_anneal(edit self, words: Trie, members: Family, swaps: [Swap]) 
 test "annealing takes the same steps as it would by scoring every grid" (seed: u32, sweeps: u8) {
   puzzle = model.random_puzzle(seed, 100_000)
   (words, members) = (trie_of(puzzle.words), Family.parse(puzzle.pattern()))
-  var fast = Climber.new(words, members, seed, 0)
+  var fast = plain_climber(words, members, seed)
   fast.sweeps_done = sweeps % (annealing_sweeps - 2)
   var plain = copy fast
   var tracker = Tracker.new(words, fast.board)
@@ -145,7 +161,7 @@ test "how a climb is cut into rounds doesn't change it" (seed: u32) {
   puzzle = model.random_puzzle(seed, 30)
   (words, members) = (trie_of(puzzle.words), Family.parse(puzzle.pattern()))
   nothing = Demands.nothing(members.shape)
-  var whole = Climber.new(words, members, seed, 0), cut = Climber.new(words, members, seed, 0)
+  var whole = plain_climber(words, members, seed), cut = plain_climber(words, members, seed)
   whole.sweep(words, members, nothing, swap.all_for(members), 1 << 40)
   while not cut.is_at_peak { cut.sweep(words, members, nothing, swap.all_for(members), 0) }
 
