@@ -190,6 +190,7 @@ hand. They give up on as many as two million bans, and leave a report waiting fo
 | scorer, paths | The walk that counts any one grid's words, and the plain one that finds their paths |
 | row, trails, bulk | Vectors, walks that take sixteen steps at once, and scoring many grids together |
 | fit, pin, start | Theme words and bans, narrowing a family to the grids that fit, and finding one to climb from |
+| budget | When to give up looking for a grid that fits |
 | seating | Whether each letter of the theme can have a square |
 | draft | The user's own grid, or its best mend, as an entry and as the start of a climb |
 | swap, climb, tracker, leaderboard | Swaps, simulated annealing, scoring just what a swap changes, and the best grids so far |

@@ -1,6 +1,7 @@
 // Finds grids that fit, for climbs to start from. This is a backtracking search through every way
 // to place the theme and fill the other squares, so luck only decides which grid it comes to first.
 import random { Rng }
+import ./budget { Budget }
 import ./family { Family }
 import ./fit { Demands }
 import ./grid { Grid, Letter }
@@ -11,36 +12,27 @@ import ./shape { Square, Squares }
 import ./split { Cut }
 import ./swap
 
-// The unit of work is about as long as looking at one square for one letter. Rounds and patience go
-// by an estimate that leaves out how many words are banned. With few, a round takes some tens of
-// milliseconds.
-const work_per_round = 10_000_000
-const max_rounds = 100
-const first_patience = 100_000
+// A search is paced by an estimate of its work, which says when a round ends and when to begin
+// again. That decides which grid a seed comes to, so counting the steps through the bans here would
+// change its grids. They only count against the Budget, which says when to give up, in the same
+// unit. With few bans, a round takes some tens of milliseconds.
+const estimate_per_round = 10_000_000
+const first_restart_at = 100_000
 
-// Effort is in the same unit, but counts each step through the banned words. A search is given up
-// when its rounds or its effort run out, which takes about ten seconds.
-const max_effort = 2_100_000_000
-const effort_per_scorer_step = 5
-const effort_per_advice_step = 2
-
-// One search spends this in about a second. A run with no theme would take three to get as far.
-const max_effort_without_theme = max_effort / 3
-
-// One search, which begins again in another order whenever its patience runs out. Then it has twice
-// as much, so it's sure to finish in the end.
+// One search, which begins again in another order whenever its estimate gets to `restart_at`. That
+// then doubles, so it's sure to finish in the end.
 type Seeker {
   rng: Rng,
   open: List<Family>,  // Every grid that fits is in one of these.
+  budget: Budget,
   found: Grid? = none,
-  patience: Int = first_patience,
-  work: Int = 0,
-  effort_left: Int = max_effort,
+  estimate: Int = 0,
+  restart_at: Int = first_restart_at,
   keeps_to_edges: Bool = false,
 }
 
 // Runs a search for each generator on all cores, until a round ends in which some have found a
-// grid. Returns none of them if no grid fits, the work runs out or `should_stop` says so after a
+// grid. Returns none of them if no grid fits, the budgets run out or `should_stop` says so after a
 // round.
 pub fn grids_that_fit(
   demands: Demands,
@@ -48,13 +40,12 @@ pub fn grids_that_fit(
   rngs: [Rng],
   should_stop: fn() -> Bool,
 ) -> List<Grid> {
-  var seekers = rngs.map(rng => Seeker { rng, open: [members] })
-  for _ in 0..max_rounds {
+  var seekers = rngs.map(rng => Seeker { rng, open: [members], budget: Budget.full() })
+  while seekers.any(seeker => not seeker.budget.is_spent()) {
     seekers.parallel_each((_, edit seeker) => seeker.run_round(demands, members))
     found = seekers.filter_map(seeker => seeker.found)
     if not found.is_empty() { return found }
     if seekers.any(seeker => seeker.open.is_empty()) or should_stop() { break }
-    if seekers.all(seeker => seeker.effort_left <= 0) { break }
   }
 
   []
@@ -71,12 +62,11 @@ pub fn is_hopeless(demands: Demands, members: Family) -> Bool {
   if demands.banned.word_count == 0 { return false }
 
   bans = demands.without_theme()
-  var seeker = Seeker { rng: random.new(0), open: [members], effort_left: max_effort_without_theme }
-  for _ in 0..max_rounds {
+  var seeker = Seeker { rng: random.new(0), open: [members], budget: Budget.brief() }
+  while not seeker.budget.is_spent() {
     seeker.run_round(bans, members)
     if seeker.found is not none { break }
     if seeker.open.is_empty() { return true }
-    if seeker.effort_left <= 0 { break }
   }
 
   false
@@ -96,15 +86,19 @@ spec fn Seeker.has_open(self, board: Grid) -> Bool {
 fn Seeker.run_round(edit self, demands: Demands, whole: Family) {
   claim if (old self).has_lost_nothing(demands, whole) { @has_lost_nothing(demands, whole) }
 
-  end = @work + work_per_round
-  while @found is none and @work < end and @effort_left > 0 and @open.pop() is some(members) {
+  end = @estimate + estimate_per_round
+  while @found is none
+      and @estimate < end
+      and not @budget.is_spent()
+      and @open.pop() is some(members) {
     @step(demands, members)
-    if @work >= @patience and not @open.is_empty() {
-      (@open, @patience, @keeps_to_edges) = ([whole], 2 * @patience, not @keeps_to_edges)
+    if @estimate >= @restart_at and not @open.is_empty() {
+      (@open, @restart_at, @keeps_to_edges) = ([whole], 2 * @restart_at, not @keeps_to_edges)
     }
   }
 
   if @found is none and not @open.is_empty() { @found = @annealed(demands, whole) }
+  @budget.pay_for_round()
 }
 
 // Backtracking is slow to mend an early mistake among many words that share their squares. So each
@@ -114,15 +108,15 @@ fn Seeker.annealed(edit self, demands: Demands, members: Family) -> Grid? {
   var board = members.random_member(edit @rng), bans = Scorer.new(demands.banned)
   var faults = demands.fault_count(board, edit bans)
   work_per_try = 4 * members.allowed.size + 2 * demands.theme.sum(word => word.size)
-  tries = work_per_round / work_per_try
+  tries = estimate_per_round / work_per_try
   for done in 0..tries {
     if faults == 0 { return board }
-    if @effort_left <= 0 { break }
+    if @budget.is_spent() { break }
     undo = swap.apply(try @rng.choice(swaps), members, edit board) else continue
     heat = 0.6 - 0.4 * F64(done) / F64(tries)
     steps_before = bans.steps
     new_faults = demands.fault_count(board, edit bans)
-    @effort_left -= work_per_try + effort_per_scorer_step * (bans.steps - steps_before)
+    @budget.pay_for_swap(work_per_try, bans.steps - steps_before)
     if new_faults <= faults or @rng.chance((F64(faults - new_faults) / heat).exp()) {
       faults = new_faults
     } else {
@@ -144,12 +138,12 @@ fn Seeker.step(edit self, demands: Demands, members: Family) {
   theme_work = size * (1 + demands.theme.sum(word => word.size))
   var ban_steps = 0
   advice = pin.advise(demands, members, edit ban_steps)
-  @work += theme_work
-  @effort_left -= theme_work + effort_per_advice_step * ban_steps
+  @estimate += theme_work
+  @budget.pay_for_advice(theme_work, ban_steps)
 
   // Once the theme is pinned, each letter that's left is tried against the bans.
   if advice is not :pin(_, _) and is_pinned(demands, members) {
-    @work += size * members.allowed.sum(choices => choices.count_ones())
+    @estimate += size * members.allowed.sum(choices => choices.count_ones())
   }
 
   match take advice {
