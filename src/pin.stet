@@ -13,14 +13,27 @@ pub type Advice =
   | pin(Letter, Squares)  // A theme word could go on with this letter in any of these open squares.
   | search  // The fixed squares spell the theme, and no one letter more would spell a banned word.
 
-// Adds the steps of its walks through the banned words to `ban_steps`.
-pub fn advise(demands: Demands, members: Family, edit ban_steps: Int) -> Advice {
-  require members.shape == demands.outline
-  claim every board: Grid {
+// No member that fits is ruled out or narrowed away.
+pub spec fn Advice.loses_nothing(self, demands: Demands, members: Family) -> Bool {
+  every board: Grid {
     if members.has(board) and demands.fit(board) {
-      result is not :rule_out and if result is :narrow(fewer) { fewer.has(board) }
+      self is not :rule_out and if self is :narrow(fewer) { fewer.has(board) }
     }
   }
+}
+
+pub fn advise(demands: Demands, members: Family) -> Advice {
+  require members.shape == demands.outline
+  claim result.loses_nothing(demands, members)
+
+  var ban_steps = 0
+  advise_and_count(demands, members, edit ban_steps)
+}
+
+// Adds the steps of its walks through the banned words to `ban_steps`, for a caller with a budget.
+pub fn advise_and_count(demands: Demands, members: Family, edit ban_steps: Int) -> Advice {
+  require members.shape == demands.outline
+  claim result.loses_nothing(demands, members)
 
   if not demands.are_given { return :search }
   open = members.open_set()

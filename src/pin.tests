@@ -4,8 +4,7 @@ import ./placement
 
 fn advice_for(pattern: Str, theme: List<Text>, banned: List<Text> = []) -> Advice {
   members = Family.parse(pattern)
-  var ban_steps = 0
-  advise(demands_for(members.shape, Wishes { theme, banned }), members, edit ban_steps)
+  advise(demands_for(members.shape, Wishes { theme, banned }), members)
 }
 
 test "a family is ruled out if it lacks the room or a path for the theme, or must break a ban" {
@@ -31,8 +30,7 @@ test "no advice loses a member that fits, and each step makes the family smaller
   puzzle = model.random_puzzle(seed, 1 + seed % 200)
   (members, wishes) = (Family.parse(puzzle.pattern()), puzzle.random_wishes(seed))
   fitting = puzzle.grids().filter(text => wishes.fit(text))
-  var ban_steps = 0
-  match advise(demands_for(members.shape, wishes), members, edit ban_steps) {
+  match advise(demands_for(members.shape, wishes), members) {
     :rule_out => expect fitting.is_empty()
     :narrow(fewer) => {
       kept = puzzle.grids().filter(text => fewer.has(Grid.parse(text)))

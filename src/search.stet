@@ -44,8 +44,7 @@ pub type Search {
 pub fn Search.new(words: Trie, take leaders: Leaderboard, limits: Limits = Limits {}) -> Search {
   claim result.words == words and result.leaders == old leaders
 
-  var ban_steps = 0
-  if pin.advise(leaders.demands, leaders.family, edit ban_steps) is :rule_out
+  if pin.advise(leaders.demands, leaders.family) is :rule_out
       or (leaders.entries.is_empty() and start.is_hopeless(leaders.demands, leaders.family)) {
     tally = Tally { ruled_out: leaders.family.member_count() }
     proof fitting_members_are_open(words, leaders.family, leaders, [])
@@ -155,8 +154,7 @@ fn examine(words: Trie, members: Family, leaders: Leaderboard, limits: Limits) -
   }
 
   proof only_misfits_are_lost(words, members, leaders)
-  var ban_steps = 0
-  match pin.advise(leaders.demands, members, edit ban_steps) {
+  match pin.advise(leaders.demands, members) {
     :rule_out => return narrowed(members, [])
     :narrow(fewer) => return narrowed(members, [fewer])
     :pin(letter, squares) => {

@@ -137,7 +137,7 @@ fn Seeker.step(edit self, demands: Demands, members: Family) {
   size = members.allowed.size
   theme_work = size * (1 + demands.theme.sum(word => word.size))
   var ban_steps = 0
-  advice = pin.advise(demands, members, edit ban_steps)
+  advice = pin.advise_and_count(demands, members, edit ban_steps)
   @estimate += theme_work
   @budget.pay_for_advice(theme_work, ban_steps)
 
