@@ -44,22 +44,16 @@ pub fn read_list(file: cli.File, min_length: Int) -> WordList {
 }
 
 // Skipping a line could let the word that it was meant to ban into a puzzle.
-fn read_bans(files: [cli.File]) -> WordList {
-  var lines = List<u8>()
-  for file in files {
-    contents = io.read(file.path())
-    if WordList.parse(contents).first_unspellable_line is some(number) {
-      fail BadInput {
-        text: "{file}",
-        problem: "line {number} of this ban file has a character other than A to Z",
-      }
+fn read_bans(file: cli.File) -> WordList {
+  list = WordList.parse(io.read(file.path()))
+  if list.first_unspellable_line is some(number) {
+    fail BadInput {
+      text: "{file}",
+      problem: "line {number} of this ban file has a character other than A to Z",
     }
-
-    lines.push('\n')
-    lines.extend(contents.strip_prefix(word_list.byte_order_mark) else contents)
   }
 
-  WordList.parse(lines)
+  list
 }
 
 pub fn read_demands(outline: Shape, wishes: Wishes) -> Demands {
@@ -67,7 +61,7 @@ pub fn read_demands(outline: Shape, wishes: Wishes) -> Demands {
   var theme = List<List<Letter>>()
   for text in wishes.theme { theme.push_unique(parse_theme_word(text)) }
 
-  demands = Demands.new(outline, theme, read_bans(wishes.ban))
+  demands = Demands.new(outline, theme, WordList.union(wishes.ban.map(read_bans)))
   for word in demands.theme {
     banned = grid.spell(demands.banned_within(word) else continue)
     fail BadInput {

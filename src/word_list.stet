@@ -47,6 +47,23 @@ pub fn WordList.parse(contents: [u8], min_length: Int = 1) -> WordList {
   WordList { letters: letters_of(spelled), sizes, unspellable_count, first_unspellable_line }
 }
 
+// Returns the words that are in any of the lists. It has no lines, so none is unspellable.
+pub fn WordList.union(lists: [WordList]) -> WordList {
+  var spelled = List<u8>(), sizes = List<u8>()
+  for list in lists {
+    spelled.extend(list.letters.map(letter => 'a' + letter))
+    sizes.extend(list.sizes)
+  }
+
+  if not is_in_order(spelled, sizes) { put_in_order(edit spelled, edit sizes) }
+  WordList {
+    letters: letters_of(spelled),
+    sizes,
+    unspellable_count: 0,
+    first_unspellable_line: none,
+  }
+}
+
 // A line ends with LF, CR or CR LF.
 fn line_end_count(text: [u8]) -> Size {
   text.replace("\r\n", "\n").count(byte => line_ends.has(byte))

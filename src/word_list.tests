@@ -1,3 +1,6 @@
+import random
+import ./model
+
 fn spelled(list: WordList) -> List<Text> {
   var words = List<Text>()
   var at = 0
@@ -48,4 +51,11 @@ test "lines that no grid could spell are counted" {
 
 test "short words can be left out" {
   expect spelled(WordList.parse("a\nan\nant", min_length: 2)) == ["an", "ant"]
+}
+
+test "a union has the words of one list with all the lines" (seed: u32) {
+  var rng = random.new(seed)
+  texts =
+    List.filled_by(rng.below(4), _ => model.random_words(edit rng, rng.below(8), "az").join("\n"))
+  expect WordList.union(texts.map(text => WordList.parse(text))) == WordList.parse(texts.join("\n"))
 }
