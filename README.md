@@ -198,6 +198,7 @@ hand. They give up on as many as two million bans, and leave a report waiting fo
 | term, stage, branch | A tighter sum, its bounds for 64 branches at once, and branch and bound in one family |
 | rack, arrange | Branch and bound over the letters of a small grid, and then over their order |
 | split, search, tally | Dividing large families, and the whole search |
+| request | What `improve` and `best` are asked for, and the order of their work |
 | options, input, stop | The command line, reading what it names, and stopping at a signal or a time limit |
 | report, score_command, main | Output, and running each command |
 | proofs/ | The lemmas behind the modules' claims, none of which runs |

@@ -5,7 +5,8 @@ import ./draft
 import ./family { Family }
 import ./fit { Demands }
 import ./grid { Grid, Letter, NotALetter }
-import ./options { Wishes }
+import ./options { Effort, Wishes }
+import ./request { Request }
 import ./shape { Shape }
 import ./trie { Trie }
 import ./word_list { WordList }
@@ -74,7 +75,7 @@ pub fn read_demands(outline: Shape, wishes: Wishes) -> Demands {
 }
 
 // Warns if the draft can't be offered.
-pub fn read_draft(members: Family, demands: Demands, written: Text?) -> Grid? {
+fn read_draft(members: Family, demands: Demands, written: Text?) -> Grid? {
   text = try written
   drafted = parse_grid(text)
   if drafted.shape != members.shape {
@@ -101,4 +102,18 @@ pub fn read_draft(members: Family, demands: Demands, written: Text?) -> Grid? {
 
 pub fn read_words(file: cli.File, min_length: Int) -> Trie {
   Trie.new(read_list(file, min_length), _ => true)
+}
+
+pub fn read_request(
+  file: cli.File,
+  min_length: Int,
+  allowed: Str,
+  effort: Effort,
+  wishes: Wishes,
+) -> Request {
+  members = parse_family(allowed)
+  demands = read_demands(members.shape, wishes)
+  drafted = read_draft(members, demands, effort.draft)
+  words = demands.possible_words(members, read_list(file, min_length))
+  Request { words, members, demands, drafted, effort }
 }

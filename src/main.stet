@@ -2,21 +2,17 @@
 import cli
 import io
 import ./bound
-import ./climb
 import ./draft
 import ./family { Family }
-import ./fit { Demands }
 import ./grid { Grid }
 import ./input { BadInput }
-import ./leaderboard { Leaderboard }
-import ./options { Effort, Options, Wishes }
+import ./options { Options, Wishes }
 import ./report
+import ./request { Request }
 import ./rules
 import ./score_command
 import ./scorer { Scorer }
-import ./search { Search }
-import ./stop { Stopper }
-import ./trie { Trie }
+import ./stop
 
 // The bound command gives a looser bound in place of listing more paths than this, which take about
 // a second and a few hundred megabytes.
@@ -31,32 +27,12 @@ fn show_grid(file: cli.File, min_length: Int, shown: Grid, wishes: Wishes) -> u8
   if demands.are_met_by(shown) { 0 } else { 3 }
 }
 
-fn climbed(
-  words: Trie,
-  members: Family,
-  demands: Demands,
-  drafted: Grid?,
-  effort: Effort,
-  stopper: Stopper,
-) -> Leaderboard {
-  claim result.family == members and result.demands == demands and result.places == effort.top
-  claim draft.is_matched(words, result, drafted)
+type Goal = rich_grids | best_grids
 
-  var leaders = Leaderboard.new(members, effort.top, demands)
-  start = if drafted is some(board) { draft.offer(words, edit leaders, board) } else { none }
-  climb.run(words, edit leaders, effort.seed, effort.climbs, () => stopper.should_stop(), start)
-  leaders
-}
+fn offer_grids(goal: Goal, asked: Request) -> u8 {
+  spec members = asked.members
+  spec demands = asked.demands
 
-// Exits with 1 if it found no grid that fits.
-fn improve(
-  file: cli.File,
-  min_length: Int,
-  members: Family,
-  demands: Demands,
-  drafted: Grid?,
-  effort: Effort,
-) -> u8 {
   // Every grid that's offered is allowed, and fits what was asked for.
   claim before report.leaders_with_paths(_, offered) {
     every entry in offered.entries { members.has(entry.grid) and demands.fit(entry.grid) }
@@ -67,82 +43,61 @@ fn improve(
   claim before report.leaders_with_paths(counted, offered) {
     offered.family == members
       and offered.demands == demands
-      and draft.is_matched(counted, offered, drafted)
+      and draft.is_matched(counted, offered, asked.drafted)
   }
 
-  // If there's such a grid, there's always a first one.
+  // If there's such a grid, `improve` always has a first one to print.
   claim every board: Grid {
-    if succeeds and drafted is some(own) and draft.is_promised(members, demands, own, board) {
+    if succeeds
+        and goal is :rich_grids
+        and asked.drafted is some(own)
+        and draft.is_promised(members, demands, own, board) {
       result == 0
     }
-  }
-
-  words = demands.possible_words(members, input.read_list(file, min_length))
-  stop.with_signal_deferred(() => {
-    leaders = stop.until_stopped(effort.time_limit, stopper => {
-      climbed(words, members, demands, drafted, effort, stopper)
-    })
-
-    prove leaders.family == members and leaders.demands == demands
-    if leaders.entries.is_empty() {
-      Console.print("No grid that fits was found by swapping letters. One may still exist.")
-      return 1
-    }
-
-    Console.print("Best found by swapping letters. Another grid may spell more.")
-    Stdout.write(report.leaders_with_paths(words, leaders))
-    0
-  })
-}
-
-// Exits with 1 if it was stopped while some rivals were left, and with 3 if no grid fits.
-fn find_best(
-  file: cli.File,
-  min_length: Int,
-  members: Family,
-  demands: Demands,
-  drafted: Grid?,
-  effort: Effort,
-) -> u8 {
-  // Every grid that's offered is allowed, and fits what was asked for.
-  claim before report.leaders_with_paths(_, offered) {
-    every entry in offered.entries { members.has(entry.grid) and demands.fit(entry.grid) }
-  }
-
-  // The first grid spells at least as many words as a draft that's allowed and fits. With any other
-  // draft, that goes for each such grid that's one swap from it.
-  claim before report.leaders_with_paths(counted, offered) {
-    offered.family == members
-      and offered.demands == demands
-      and draft.is_matched(counted, offered, drafted)
   }
 
   // The verdict is about the search that was asked for, and its leaders really have their scores.
   claim before report.verdict(judged) {
     judged.leaders.family == members
       and judged.leaders.demands == demands
-      and judged.leaders.places == effort.top
+      and judged.leaders.places == asked.effort.top
       and every entry in judged.leaders.entries {
         entry.score == rules.score_of(judged.words, entry.grid)
       }
   }
 
-  words = demands.possible_words(members, input.read_list(file, min_length))
-  stop.with_signal_deferred(() => {
-    rivals = stop.until_stopped(effort.time_limit, stopper => {
-      var begun = Search.new(words, climbed(words, members, demands, drafted, effort, stopper))
-      spec before = begun.leaders
-      begun.run(() => stopper.should_stop())
-      proof draft.stays_matched(words, begun.leaders, before, drafted)
-      begun
-    })
-
-    // Listing the leaders checks their scores, so it comes before any verdict is printed.
-    listing = report.leaders_with_paths(words, rivals.leaders)
-    Stdout.write(report.verdict(rivals))
-    Stdout.write(listing)
-    if not rivals.is_complete() { 1 } else if rivals.leaders.entries.is_empty() { 3 } else { 0 }
+  stop.with_signal_deferred(() => match goal {
+    :rich_grids => improve(asked)
+    :best_grids => find_best(asked)
   })
+}
+
+// Exits with 1 if it found no grid that fits.
+fn improve(asked: Request) -> u8 {
+  leaders =
+    stop.until_stopped(asked.effort.time_limit, stopper => asked.climb(() => stopper.should_stop()))
+  if leaders.entries.is_empty() {
+    Console.print("No grid that fits was found by swapping letters. One may still exist.")
+    return 1
+  }
+
+  Console.print("Best found by swapping letters. Another grid may spell more.")
+  Stdout.write(report.leaders_with_paths(asked.words, leaders))
+  0
+}
+
+// Exits with 1 if it was stopped while some rivals were left, and with 3 if no grid fits.
+fn find_best(asked: Request) -> u8 {
+  rivals = stop.until_stopped(
+    asked.effort.time_limit,
+    stopper => asked.search(() => stopper.should_stop()),
+  )
+
+  // Listing the leaders checks their scores, so it comes before any verdict is printed.
+  listing = report.leaders_with_paths(asked.words, rivals.leaders)
+  Stdout.write(report.verdict(rivals))
+  Stdout.write(listing)
+  if not rivals.is_complete() { 1 } else if rivals.leaders.entries.is_empty() { 3 } else { 0 }
 }
 
 fn print_bound(file: cli.File, min_length: Int, members: Family) {
@@ -157,16 +112,10 @@ fn run(given: Options) -> u8 {
     :score(file, texts) => score_command.print_scores(input.read_words(file, min_length), texts)
     :show(file, text, wishes) => return show_grid(file, min_length, input.parse_grid(text), wishes)
     :improve(file, text, effort, wishes) => {
-      members = input.parse_family(text)
-      demands = input.read_demands(members.shape, wishes)
-      drafted = input.read_draft(members, demands, effort.draft)
-      return improve(file, min_length, members, demands, drafted, effort)
+      return offer_grids(:rich_grids, input.read_request(file, min_length, text, effort, wishes))
     }
     :best(file, text, effort, wishes) => {
-      members = input.parse_family(text)
-      demands = input.read_demands(members.shape, wishes)
-      drafted = input.read_draft(members, demands, effort.draft)
-      return find_best(file, min_length, members, demands, drafted, effort)
+      return offer_grids(:best_grids, input.read_request(file, min_length, text, effort, wishes))
     }
     :bound(file, text) => print_bound(file, min_length, input.parse_family(text))
   }
