@@ -68,10 +68,6 @@ pub fn run(
 
   proof leaderboard.includes_itself(leaders)
   (members, demands) = (leaders.family, leaders.demands)
-
-  // With no theme, looking for a start is just as quick to show this.
-  if not demands.theme.is_empty() and start.is_hopeless(demands, members) { return }
-
   swaps = swap.all_for(members)
   for first in 0..count by climbs_at_once {
     size = min(climbs_at_once, count - first)

@@ -39,6 +39,13 @@ pub spec fn Demands.ban(self, board: Grid) -> Bool {
   any word: Word { @banned.has(word.letters) and spells(board, word.letters) }
 }
 
+// No member of the family fits.
+pub spec fn Demands.exclude(self, members: Family) -> Bool {
+  every board: Grid {
+    if members.has(board) { not @fit(board) }
+  }
+}
+
 pub fn Demands.new(outline: Shape, take theme: List<List<Letter>>, banned: WordList) -> Demands {
   claim result.outline == outline and result.are_given and result.theme == old theme
   claim every word: Word { result.banned.has(word.letters) == banned.has(word.letters) }

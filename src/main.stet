@@ -74,8 +74,10 @@ fn offer_grids(goal: Goal, asked: Request) -> u8 {
 
 // Exits with 1 if it found no grid that fits.
 fn improve(asked: Request) -> u8 {
-  leaders =
-    stop.until_stopped(asked.effort.time_limit, stopper => asked.climb(() => stopper.should_stop()))
+  leaders = stop.until_stopped(
+    asked.effort.time_limit,
+    stopper => asked.climb(() => stopper.should_stop()).leaders,
+  )
   if leaders.entries.is_empty() {
     Console.print("No grid that fits was found by swapping letters. One may still exist.")
     return 1

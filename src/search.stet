@@ -20,7 +20,6 @@ import ./rack
 import ./rules { score_of }
 import ./scorer { Scorer }
 import ./split { Cut, have_puzzle }
-import ./start
 import ./tally { Tally }
 import ./trie { Trie }
 
@@ -44,15 +43,26 @@ pub type Search {
 pub fn Search.new(words: Trie, take leaders: Leaderboard, limits: Limits = Limits {}) -> Search {
   claim result.words == words and result.leaders == old leaders
 
-  if pin.advise(leaders.demands, leaders.family) is :rule_out
-      or (leaders.entries.is_empty() and start.is_hopeless(leaders.demands, leaders.family)) {
-    tally = Tally { ruled_out: leaders.family.member_count() }
-    proof fitting_members_are_open(words, leaders.family, leaders, [])
-    return Search { words, open: [], leaders, tally, limits }
+  if pin.advise(leaders.demands, leaders.family) is :rule_out {
+    return Search.ruled_out(words, leaders, limits)
   }
 
   proof whole_family_is_open(words, leaders)
   Search { words, open: [leaders.family], leaders, tally: Tally {}, limits }
+}
+
+// Returns a search that's already complete, since no member fits.
+pub fn Search.ruled_out(
+  words: Trie,
+  take leaders: Leaderboard,
+  limits: Limits = Limits {},
+) -> Search {
+  proved require leaders.demands.exclude(leaders.family)
+  claim result.words == words and result.leaders == old leaders
+
+  tally = Tally { ruled_out: leaders.family.member_count() }
+  proof fitting_members_are_open(words, leaders.family, leaders, [])
+  Search { words, open: [], leaders, tally, limits }
 }
 
 // Says whether every grid has been dealt with, which makes the leaders the best possible.

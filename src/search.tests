@@ -158,22 +158,3 @@ test "racks and placements agree on eight or nine squares of up to eight letters
   expect by_racks.entries.map(entry => entry.score)
     == by_placements.leaders.entries.map(entry => entry.score)
 }
-
-test "no round is needed if the bans alone, or the theme's letters, leave no grid" (seed: u32) {
-  puzzle = model.random_puzzle(seed, 300)
-  var rng = random.stream(seed, 2)
-  wishes = Wishes {
-    theme: List.filled_by(rng.between(1, 3), _ => model.random_text(edit rng, rng.between(1, 3))),
-    banned: List.filled_by(rng.below(12), _ => model.random_text(edit rng, 2)),
-  }
-
-  (members, grids) = (Family.parse(puzzle.pattern()), puzzle.grids())
-  prefixes = Trie.new(WordList.parse(""), _ => true)
-  search = Search.new(prefixes, Leaderboard.new(members, 1, demands_for(members.shape, wishes)))
-  if not grids.any(text => Wishes { banned: wishes.banned }.fit(text))
-      or not grids.any(text => wishes.has_letters(text)) {
-    expect search.is_complete()
-  }
-
-  if grids.any(text => wishes.fit(text)) { expect not search.is_complete() }
-}

@@ -53,10 +53,9 @@ pub fn grids_that_fit(
 
 // Says whether the theme's letters alone, or the bans alone, plainly leave no member that fits. A
 // search for both is slow to see that, since it finds it out again for each way to place the theme.
+// src/request.stet says when it's asked.
 pub fn is_hopeless(demands: Demands, members: Family) -> Bool {
-  claim every board: Grid {
-    if result and members.has(board) { not demands.fit(board) }
-  }
+  claim if result { demands.exclude(members) }
 
   if seating.is_impossible(demands, members) { return true }
   if demands.banned.word_count == 0 { return false }
