@@ -1,9 +1,7 @@
+import ./helpers { list_of }
 import ./model
-import ./word_list { WordList }
 
-fn trie_for(words: [Text], members: Family) -> Trie {
-  members.possible_words(WordList.parse(words.join("\n")))
-}
+fn trie_for(words: [Text], members: Family) -> Trie { members.possible_words(list_of(words)) }
 
 fn bound_of(words: Str, pattern: Str, max_steps: Size = 1000) -> Int {
   members = Family.parse(pattern)

@@ -1,8 +1,8 @@
+import ./helpers { trie_of }
 import ./model
-import ./word_list { WordList }
 
 fn explore_words(words: [Text], members: Family, leaders: Leaderboard, limits: Limits) -> Outcome {
-  prefixes = Trie.new(WordList.parse(words.join("\n")), _ => true)
+  prefixes = trie_of(words)
   explore(prefixes, members, leaders, limits) else panic("too large")
 }
 

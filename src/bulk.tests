@@ -1,8 +1,6 @@
 import random
+import ./helpers { trie_of }
 import ./model
-import ./word_list { WordList }
-
-fn trie_of(words: [Text]) -> Trie { Trie.new(WordList.parse(words.join("\n")), _ => true) }
 
 test "each grid gets the model's score, whatever the shapes around it" (seed: u32) {
   var rng = random.new(seed)

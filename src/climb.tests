@@ -1,8 +1,5 @@
-import ./helpers { demands_for }
+import ./helpers { demands_for, trie_of }
 import ./model
-import ./word_list { WordList }
-
-fn trie_of(words: [Text]) -> Trie { Trie.new(WordList.parse(words.join("\n")), _ => true) }
 
 // Returns the seed's first climber, with no theme or bans.
 fn plain_climber(words: Trie, members: Family, seed: Int) -> Climber {

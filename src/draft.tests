@@ -1,7 +1,6 @@
 import random
-import ./helpers { demands_for }
+import ./helpers { demands_for, trie_of }
 import ./model
-import ./word_list { WordList }
 
 test "a draft counts as it's written if that's allowed, or else as any image that is" (seed: u32) {
   puzzle = model.random_puzzle(seed, 300)
@@ -46,7 +45,7 @@ test "the draft is offered if it can be, or else the richest grid one swap from 
   })
 
   var leaders = Leaderboard.new(members, 9, demands_for(members.shape, wishes))
-  words = Trie.new(WordList.parse(puzzle.words.join("\n")), _ => true)
+  words = trie_of(puzzle.words)
   start = offer(words, edit leaders, Grid.parse(text))
   expect members.has(start) and leaders.entries.size == Int(not promised.is_empty())
   entry = leaders.entries.first() else return

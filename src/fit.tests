@@ -1,5 +1,5 @@
 import random
-import ./helpers { demands_for }
+import ./helpers { demands_for, trie_of }
 import ./model { Wishes }
 import ./paths
 
@@ -52,6 +52,6 @@ test "a theme word gets the same path as it would in a list of words" (seed: u32
   var rng = random.new(seed)
   board = Grid.parse(model.random_grid(edit rng, rng.between(1, 8), rng.between(1, 8)))
   word = model.random_path(edit rng, board.text())
-  listed = paths.find_all(Trie.new(WordList.parse(word), _ => true), board)[0]
+  listed = paths.find_all(trie_of([word]), board)[0]
   expect Demands.nothing(board.shape).first_path(listed.word, board) == listed.path
 }

@@ -1,9 +1,9 @@
 import random
+import ./helpers { trie_of }
 import ./model
-import ./word_list { WordList }
 
 fn spellings_in(words: [Text], text: Str) -> List<Spelling> {
-  find_all(Trie.new(WordList.parse(words.join("\n")), _ => true), Grid.parse(text))
+  find_all(trie_of(words), Grid.parse(text))
 }
 
 test "a word with several paths gets the first" {

@@ -1,12 +1,11 @@
 import random
+import ./helpers { trie_of }
 import ./model
-import ./word_list { WordList }
 
 fn placements_of(words: Str, pattern: Str, max_steps: Size = 1000) -> Placements? {
-  list = WordList.parse(words.replace(" ", "\n"))
   members = Family.parse(pattern)
   fields = try Fields.new(members, members.open_squares().reversed())
-  find_all(Trie.new(list, _ => true), members, fields, max_steps)
+  find_all(trie_of(words.words().map(word => "{word}")), members, fields, max_steps)
 }
 
 fn sorted_of(words: Str, pattern: Str) -> List<Placement>? {
@@ -39,19 +38,19 @@ test "a family can be too large" {
 }
 
 test "a sample tells a family that's far too large from a small one" {
-  var words = ""
+  var words = List<Text>()
   for n in 0..1000 {
-    words.add("{grid.spell([Letter(n / 100), Letter(n / 10 % 10), Letter(n % 10)])}\n")
+    words.push(grid.spell([Letter(n / 100), Letter(n / 10 % 10), Letter(n % 10)]))
   }
 
-  (prefixes, members) = (Trie.new(WordList.parse(words), _ => true), Family.parse("..."))
+  (prefixes, members) = (trie_of(words), Family.parse("..."))
   fields = Fields.new(members, members.open_squares()) else panic("too large")
   expect seems_too_large(prefixes, members, fields, 1000)
   expect not seems_too_large(prefixes, members, fields, 4000)
 }
 
 test "giving up on a family doesn't first take room for all of its paths" {
-  words = Trie.new(WordList.parse("a".repeat(25)), _ => true)
+  words = trie_of(["a".repeat(25)])
   members = Family.parse("aaaaa/aaaaa/aa.aa/aaaaa/aaaaa")
   fields = Fields.new(members, members.open_squares()) else panic("too large")
   var walker = Walker.new(words, members, fields, 1000)
@@ -67,7 +66,7 @@ test "a walk or a sample keeps no more paths than its limit allows" (seed: u32, 
   puzzle = model.random_puzzle(seed, 100_000)
   members = Family.parse(puzzle.pattern())
   fields = Fields.new(members, members.open_squares()) else panic("too large")
-  words = Trie.new(WordList.parse(puzzle.words.join("\n")), _ => true)
+  words = trie_of(puzzle.words)
   max_steps = rng.below(500)
   var walker = Walker.new(words, members, fields, max_steps)
   walker.is_sampling = is_sampling

@@ -1,9 +1,7 @@
 import random
 import ./climb
+import ./helpers { trie_of }
 import ./model
-import ./word_list { WordList }
-
-fn trie_of(words: [Text]) -> Trie { Trie.new(WordList.parse(words.join("\n")), _ => true) }
 
 // Fills the places with the first grids, as a climb might have.
 fn leaders_for(puzzle: model.Puzzle, places: Size) -> Leaderboard {

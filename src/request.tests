@@ -1,7 +1,6 @@
 import random
-import ./helpers { demands_for }
+import ./helpers { demands_for, trie_of }
 import ./model { Wishes }
-import ./word_list { WordList }
 
 test "no round is needed if the bans alone, or the theme's letters, leave no grid" (seed: u32) {
   puzzle = model.random_puzzle(seed, 300)
@@ -14,7 +13,7 @@ test "no round is needed if the bans alone, or the theme's letters, leave no gri
 
   (members, grids) = (Family.parse(puzzle.pattern()), puzzle.grids())
   asked = Request {
-    words: Trie.new(WordList.parse(""), _ => true),
+    words: trie_of([]),
     members,
     demands: demands_for(members.shape, wishes),
     drafted: none,

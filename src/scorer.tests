@@ -1,9 +1,9 @@
 import random
+import ./helpers { trie_of }
 import ./model
-import ./word_list { WordList }
 
 fn words_found(words: Str, text: Str) -> Int {
-  prefixes = Trie.new(WordList.parse(words.replace(" ", "\n")), _ => true)
+  prefixes = trie_of(words.words().map(word => "{word}"))
   var scorer = Scorer.new(prefixes)
   scorer.score(Grid.parse(text))
 }
@@ -33,7 +33,7 @@ test "many more paths than fit in a batch still count once" {
 test "one scorer agrees with the model on grid after grid" (seed: u32) {
   var rng = random.new(seed)
   words = model.random_words(edit rng, rng.below(80))
-  prefixes = Trie.new(WordList.parse(words.join("\n")), _ => true)
+  prefixes = trie_of(words)
   var scorer = Scorer.new(prefixes)
   for _ in 0..2 {
     (rows, columns) = (rng.between(1, 8), rng.between(1, 8))

@@ -1,7 +1,6 @@
 import random
-import ./helpers { demands_for }
+import ./helpers { demands_for, list_of, trie_of }
 import ./model { Wishes }
-import ./word_list { WordList }
 
 fn complete_search(
   words: [Text],
@@ -10,7 +9,7 @@ fn complete_search(
   limits: Limits,
 ) -> (Leaderboard, Tally) {
   members = Family.parse(pattern)
-  prefixes = members.possible_words(WordList.parse(words.join("\n")))
+  prefixes = members.possible_words(list_of(words))
   var search = Search.new(prefixes, Leaderboard.new(members, places), limits)
   while not search.is_complete() { search.advance() }
   (search.leaders, search.tally)
@@ -46,7 +45,7 @@ test "it finds the same best scores as trying every grid that fits" (
   puzzle = model.random_puzzle(seed, 300)
   (members, wishes) = (Family.parse(puzzle.pattern()), puzzle.random_wishes(seed))
   demands = demands_for(members.shape, wishes)
-  prefixes = demands.possible_words(members, WordList.parse(puzzle.words.join("\n")))
+  prefixes = demands.possible_words(members, list_of(puzzle.words))
   var leaders = Leaderboard.new(members, places, demands)
   if climbs { climb.run(prefixes, edit leaders, seed, 2, () => true) }
   var search = Search.new(prefixes, leaders, room.limits)
@@ -85,7 +84,7 @@ test "skipping mirror images loses no leader" (seed: u32) {
 test "after every round, each grid is either counted or still open" (seed: u32, room: Room) {
   puzzle = model.random_puzzle(seed, 300)
   members = Family.parse(puzzle.pattern())
-  prefixes = Trie.new(WordList.parse(puzzle.words.join("\n")), _ => true)
+  prefixes = trie_of(puzzle.words)
   var search = Search.new(prefixes, Leaderboard.new(members, 2), room.limits)
   while not search.is_complete() {
     search.advance()
@@ -100,7 +99,7 @@ test "with a theme and bans too, each grid is either counted or still open" (
   puzzle = model.random_puzzle(seed, 300)
   members = Family.parse(puzzle.pattern())
   leaders = Leaderboard.new(members, 2, demands_for(members.shape, puzzle.random_wishes(seed)))
-  prefixes = Trie.new(WordList.parse(puzzle.words.join("\n")), _ => true)
+  prefixes = trie_of(puzzle.words)
   var search = Search.new(prefixes, leaders, room.limits)
   loop {
     expect search.tally.total().add(search.open_count()) == Nat.from_u64(u64(puzzle.grids().size))
@@ -117,7 +116,7 @@ test "climbing first, or letters that no word has, don't change the best scores"
   var rng = random.new(seed)
   words = model.random_words(edit rng, rng.below(20), each("ah", "ehz", model.few_letters))
   puzzle = model.Puzzle { ..model.random_puzzle(seed, 300), words }
-  prefixes = Trie.new(WordList.parse(words.join("\n")), _ => true)
+  prefixes = trie_of(words)
   var leaders = Leaderboard.new(Family.parse(puzzle.pattern()), places)
   climb.run(prefixes, edit leaders, seed, 2, () => true)
   var search = Search.new(prefixes, leaders, room.limits)
@@ -137,7 +136,7 @@ test "racks and placements agree on eight or nine squares of up to eight letters
   letters = "aehimoyz"[..rng.between(4, 8)]
   words = model.uneven_words(edit rng, rng.between(50, 400), letters)
   pattern = model.Puzzle { words, columns, squares: List.filled(size, letters) }.pattern()
-  prefixes = Trie.new(WordList.parse(words.join("\n")), _ => true)
+  prefixes = trie_of(words)
   var by_racks = Leaderboard.new(Family.parse(pattern), places)
   climb.run(prefixes, edit by_racks, seed, places, () => true)
 

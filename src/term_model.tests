@@ -1,15 +1,14 @@
 // Plain ways to list and add up terms, for the tests of src/term.stet and src/stage.stet.
 import ./family { Family }
 import ./grid { Grid }
+import ./helpers { trie_of }
 import ./placement { Fields, Placement, Placements }
 import ./term { Terms }
-import ./trie { Trie }
-import ./word_list { WordList }
 
 // The squares' fields are in the order that a search gives them.
 pub fn placements_for(words: [Text], members: Family) -> Placements {
   fields = Fields.new(members, members.open_squares()) else panic("too large")
-  prefixes = Trie.new(WordList.parse(words.join("\n")), _ => true)
+  prefixes = trie_of(words)
   placement.find_all(prefixes, members, fields, 1_000_000) else panic("too large")
 }
 

@@ -1,8 +1,6 @@
 import random
+import ./helpers { trie_of }
 import ./model
-import ./word_list { WordList }
-
-fn trie_of(words: [Text]) -> Trie { Trie.new(WordList.parse(words.join("\n")), _ => true) }
 
 test "it moves just when the model's score is enough" (seed: u32, has_room: Bool) {
   var rng = random.new(seed)

@@ -1,4 +1,4 @@
-import ./word_list { WordList }
+import ./helpers { list_of, trie_of }
 
 fn Trie.has_word(self, word: [Letter]) -> Bool {
   var node = @root()
@@ -17,7 +17,7 @@ fn text_of(word: [Common]) -> Text { word.map(letter => letter.name).join("") }
 
 test "it has the listed words and no others" (words: List<List<Common>>, other: List<Common>) {
   texts = words.map(word => text_of(word)).filter(text => text.size <= 64)
-  trie = Trie.new(WordList.parse(texts.join("\n")), _ => true)
+  trie = trie_of(texts)
   for text in texts + [text_of(other)] {
     for size in 0..=text.size {
       prefix = text[..size]
@@ -27,18 +27,18 @@ test "it has the listed words and no others" (words: List<List<Common>>, other: 
 }
 
 test "words share the nodes of their prefixes" {
-  trie = Trie.new(WordList.parse("tea\nteam\nten"), _ => true)
+  trie = trie_of(["tea", "team", "ten"])
   expect trie.nodes.size == 6 and trie.word_count == 3
 }
 
 test "unwanted words, and those that no grid has room for, are left out" {
-  list = WordList.parse("a\n{"b".repeat(64)}\n{"c".repeat(65)}")
+  list = list_of(["a", "b".repeat(64), "c".repeat(65)])
   trie = Trie.new(list, word => word.size > 1)
   expect trie.word_count == 1 and trie.has_word(List.filled(64, 1))
 }
 
 test "the check refuses nodes that share a child, or that miscount their words" {
-  nodes = Trie.new(WordList.parse("ab\nbb"), _ => true).nodes
+  nodes = trie_of(["ab", "bb"]).nodes
   expect is_sound(nodes, 2) and not is_sound(nodes, each(1, 3)) and not is_sound(nodes[..4], 1)
   var tangled = copy nodes
   tangled[2].first_child = tangled[1].first_child
