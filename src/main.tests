@@ -8,6 +8,28 @@ fn with_tool(scene: fn()) {
   scenarios.run(main, autostart: false, files: files, scene)
 }
 
+const common_words = """
+  ant ants are art arts ate ear ears east eat eats net nets new news now one ore own owns ran rant
+  rat rate rates rats sat sea seat sew son star stare tan tar tea tear ten ton tone two wet win wine
+  winter wit won
+  """
+
+// The scene's file `words` has these words, which are written with spaces between them.
+fn with_words(words: Str, scene: fn()) {
+  with_tool(() => {
+    scenarios.write_file("words", words.replace(" ", "\n"))
+    scene()
+  })
+}
+
+// The scene also has the file `ban`, with these lines.
+fn with_bans(words: Str, lines: Str, scene: fn()) {
+  with_words(words, () => {
+    scenarios.write_file("ban", lines)
+    scene()
+  })
+}
+
 fn refusal(message: Str) -> CommandResult {
   CommandResult { exit_code: 2, stderr: "richest: {message}\n" }
 }
@@ -45,7 +67,7 @@ test "a word counts once, however it's listed and however many paths spell it" w
 
 test "score takes grids of any shape from one input" with scenarios {
   large = "winter/stares/eatnow/tonean/ratsew/xxxxxx"
-  with_bans("", () => {
+  with_words(common_words, () => {
     expect run_command("score words", input: "sta/ner\n\n TEA \r\n{large}\ns/e/a/t\nab/c\nrat\n")
       == CommandResult {
         ..refusal("ab/c: every row needs the same number of squares"),
@@ -121,8 +143,7 @@ test "bound prints a count that no allowed grid is above" with scenarios {
 }
 
 test "bound doesn't add up words that need different letters in one square" with scenarios {
-  with_tool(() => {
-    scenarios.write_file("words", "bat\ncat\nhat\nat\n")
+  with_words("bat cat hat at", () => {
     expect run_command("bound words [bch]at")
       == CommandResult { stdout: "No allowed grid spells more than 2 words.\n" }
   })
@@ -198,7 +219,7 @@ test "best counts the grids that it scored, and prints a runner-up" with scenari
       tea   3-4-2
 
     """
-  with_bans("", () => {
+  with_words(common_words, () => {
     expect run_command("best words [rs][ai]/[nt][eo] --top 2") == CommandResult { stdout: expected }
   })
 }
@@ -231,21 +252,6 @@ test "the largest numbers that the options take are handled" with scenarios {
   })
 }
 
-const common_words = """
-  ant ants are art arts ate ear ears east eat eats net nets new news now one ore own owns ran rant
-  rat rate rates rats sat sea seat sew son star stare tan tar tea tear ten ton tone two wet win wine
-  winter wit won
-  """
-
-// The scene has the ticket's word list, and a ban file with these lines.
-fn with_bans(lines: Str, scene: fn()) {
-  with_tool(() => {
-    scenarios.write_file("words", common_words.replace(" ", "\n"))
-    scenarios.write_file("ban", lines)
-    scene()
-  })
-}
-
 const winter_words = """
     winter  1-2-3-6-5-4
     wine    1-2-3-5
@@ -272,7 +278,7 @@ test "show lists the theme words, and the banned words of every file" with scena
 
     {winter_words}
     """
-  with_bans("wet\nrat\n", () => {
+  with_bans(common_words, "wet\nrat\n", () => {
     scenarios.write_file("more", "twit\nire\nwet\n")
     expect run_command("show words win/ret --theme winter --theme snow --ban ban --ban more")
       == CommandResult { exit_code: 3, stdout: expected }
@@ -281,7 +287,7 @@ test "show lists the theme words, and the banned words of every file" with scena
 
 test "show exits with 3 only if the grid doesn't fit, and prints no empty block" with scenarios {
   plain = "xy spells 0 words\n\n  X Y    1 2\n"
-  with_bans("y\n", () => {
+  with_bans(common_words, "y\n", () => {
     expect run_command("show words xz --ban ban") == run_command("show words xz")
     expect run_command("show words xy --theme YX --theme yx --min-length 3")
       == CommandResult { stdout: "{plain}\n  Theme word yx: 2-1\n" }
@@ -294,7 +300,7 @@ test "show exits with 3 only if the grid doesn't fit, and prints no empty block"
 }
 
 test "each ban file has its own last line and byte-order mark" with scenarios {
-  with_bans("\n X", () => {
+  with_bans(common_words, "\n X", () => {
     scenarios.write_file("more", "\u{feff}y\r\n")
     shown = run_command("show words xy --ban ban --ban more")
     expect shown.stdout.ends_with("\n\n  Banned word x: 1\n  Banned word y: 2\n")
@@ -306,7 +312,7 @@ test "a ban file with a line that isn't a word is refused, by its name and that 
     with scenarios {
   command = each("show words sta/ner", "improve words .../...", "best words .../...")
   problem = "of this ban file has a character other than A to Z"
-  with_bans("wet\n\nrat\u{a0}\nf-word\n", () => {
+  with_bans(common_words, "wet\n\nrat\u{a0}\nf-word\n", () => {
     scenarios.write_file("good", "wet\n")
     scenarios.write_file("more.txt", "rat\nhot dog\n")
     scenarios.write_file("utf16", concat([[0xff, 0xfe], "r\0a\0t\0\n\0"]))
@@ -340,8 +346,7 @@ test "a ban file may have capitals, blank lines, spaces, CR and a byte-order mar
 
     """
   warning = "richest: ignoring 1 line of the word list with characters other than A to Z\n"
-  with_bans("\u{feff}RAT\r\n\r\n  tea \r\n", () => {
-    scenarios.write_file("words", "{common_words} don't".replace(" ", "\n"))
+  with_bans("{common_words} don't", "\u{feff}RAT\r\n\r\n  tea \r\n", () => {
     expect run_command("show words ra/te --ban ban")
       == CommandResult { exit_code: 3, stdout: expected, stderr: warning }
   })
@@ -399,7 +404,7 @@ test "each line of a ban file is blank or applied, or the first that isn't is na
 
 test "a bad theme word or a missing ban file is refused" with scenarios {
   command = "show words cat"
-  with_bans("rat\n", () => {
+  with_bans(common_words, "rat\n", () => {
     expect run_command("{command} --theme=") == refusal(`"": a theme word can't be empty`)
     expect run_command("{command} --theme a1")
       == refusal("a1: in this theme word, expected a letter from A to Z, but found 1")
@@ -412,14 +417,14 @@ test "a bad theme word or a missing ban file is refused" with scenarios {
 }
 
 test "score and bound take neither option" with scenarios {
-  with_bans("rat\n", () => {
+  with_bans(common_words, "rat\n", () => {
     command = "{each("score", "bound")} words cat {each("--theme cat", "--ban ban")}"
     expect run_command(command).exit_code == 2
   })
 }
 
 test "best ranks only the grids that fit, even if that leaves places free" with scenarios {
-  with_bans("tew\n", () => {
+  with_bans(common_words, "tew\n", () => {
     command = "best words [sw][ai][nr]/[rs]e[tw] --theme winter --top 5"
     found = run_command(command)
     expect found.exit_code == 0
@@ -454,7 +459,7 @@ test "best says so if no grid fits, or if it's stopped before it finds one" with
       456,976 not yet examined
 
     """
-  with_bans("rat\n", () => {
+  with_bans(common_words, "rat\n", () => {
     command = "best words .... --theme cat --theme cot"
     expect run_command(command) == none_fits
     expect run_command("{command} --time-limit 0s")
@@ -465,7 +470,7 @@ test "best says so if no grid fits, or if it's stopped before it finds one" with
 }
 
 test "an empty ban file still changes how best words its report" with scenarios {
-  with_bans("", () => {
+  with_bans(common_words, "", () => {
     expect run_command("best words cat --ban ban").stdout
       .starts_with("Best possible: no allowed grid that fits spells more than 0 words.")
   })
@@ -473,13 +478,14 @@ test "an empty ban file still changes how best words its report" with scenarios 
 
 test "best knows at once if the theme has more letters than there are squares" with scenarios {
   command = "best words ..../..../..../.... --theme jumping --theme blackout --theme frozen"
-  with_bans("", () => {
+  with_words(common_words, () => {
     expect run_command("{command}{each("", " --time-limit 0s")}") == none_fits
   })
 }
 
 test "best rules out large families that can't fit without trying each grid" with scenarios {
-  with_bans("abcdefghijklmnopqrstuvwxyz".char_list().map(letter => "{letter}\n").join(""), () => {
+  every_letter = "abcdefghijklmnopqrstuvwxyz".char_list().map(letter => "{letter}\n").join("")
+  with_bans(common_words, every_letter, () => {
     expect run_command("best words ..../..../..../.... --ban ban") == none_fits
 
     // A and B would both need all the other squares as neighbors.
@@ -491,7 +497,7 @@ test "best rules out large families that can't fit without trying each grid" wit
 test "with a theme, best still sees that the bans leave no grid" with scenarios {
   // In the second, only trying letters shows that two of the three squares have to be alike.
   (lines, corner) = each(("rat\nrot\n", "r[ao]t../....."), ("aa\nbb\n", "[ab][ab].../[ab]...."))
-  with_bans(lines, () => {
+  with_bans(common_words, lines, () => {
     command = "best words {corner}/...../...../..... --ban ban"
     expect run_command("{command}{each("", " --theme winter")}") == none_fits
   })
@@ -500,7 +506,7 @@ test "with a theme, best still sees that the bans leave no grid" with scenarios 
 test "best sees that the theme's letters can't each have a square" with scenarios {
   (plain, mixed) = ("[^aeiou]".repeat(5), "[^aeiou][aeiou][^aeiou][aeiou][^aeiou]")
   theme = "--theme winter --theme spring --theme summer --theme fall --theme snow"
-  with_bans("", () => {
+  with_words(common_words, () => {
     expect run_command("best words {plain}/{mixed}/{plain}/{mixed}/{plain} {theme}") == none_fits
   })
 }
@@ -526,7 +532,7 @@ test "theme words may share the squares of their letters" with scenarios {
       tea   1-3-2
 
     """
-  with_bans("", () => {
+  with_words(common_words, () => {
     expect run_command("improve words [at][ae]/[ae]s --theme tea --theme eat --theme seat")
       == CommandResult { stdout: "{improved}{expected}" }
   })
@@ -564,7 +570,7 @@ test "improve places the theme" with scenarios {
       won   6-3-2
 
     """
-  with_bans("", () => {
+  with_words(common_words, () => {
     expect run_command("improve words [sw][ai][nr]/[rs]e[tw] --theme winter")
       == CommandResult { stdout: "{improved}{winter}" }
     options = "--theme Snow --theme we --theme SNOW --min-length 3"
@@ -586,7 +592,7 @@ test "improve avoids a banned word that's unlisted and too short to score" with 
       seat  1-5-2-4
 
     """
-  with_bans("\n ERA \n", () => {
+  with_bans(common_words, "\n ERA \n", () => {
     expect run_command("improve words sa[nr]/[et]ew --ban ban --min-length 4")
       == CommandResult { stdout: "{improved}{expected}" }
   })
@@ -594,7 +600,7 @@ test "improve avoids a banned word that's unlisted and too short to score" with 
 
 test "improve says so if it finds no grid that fits" with scenarios {
   expected = "No grid that fits was found by swapping letters. One may still exist.\n"
-  with_bans("art\n", () => {
+  with_bans(common_words, "art\n", () => {
     expect run_command("improve words ../.. --theme star --ban ban")
       == CommandResult { exit_code: 1, stdout: expected }
   })
@@ -608,15 +614,14 @@ test "a seed keeps its grids, whichever way the climbs start" with scenarios {
     ("--ban ban --from rats/tens/rats", "eipn/nwta/soes eies/nwta/sotn oaow/rent/swas"),
   )
 
-  with_bans("rat\nten\n", () => {
+  with_bans(common_words, "rat\nten\n", () => {
     found = run_command("improve words ..../..../.... --climbs 2 --seed 7 --top 3 {options}".trim())
     expect offered_grids(found.stdout).join(" ") == expected
   })
 }
 
 test "best doesn't look for a listed word that a ban rules out" with scenarios {
-  with_bans("ta\n", () => {
-    scenarios.write_file("words", "cat\ndog\n")
+  with_bans("cat dog", "ta\n", () => {
     expect run_command("best words ..../..../..../.... --ban ban").stdout
       .starts_with("Best possible: no allowed grid that fits spells more than 1 word.")
   })
@@ -624,7 +629,7 @@ test "best doesn't look for a listed word that a ban rules out" with scenarios {
 
 test "a theme word with billions of paths doesn't have them all followed" with scenarios {
   (word, all_as) = ("a".repeat(25), List.filled(5, "aaaaa").join("/"))
-  with_bans("", () => {
+  with_words(common_words, () => {
     for command in ["improve", "best"] {
       found =
         run_command("{command} words {all_as.replace("a", ".")} --theme {word} --top 2 --climbs 1")
@@ -661,7 +666,7 @@ test "a draft that nothing beats is printed first" with scenarios {
       wet   6-5-4
 
     """
-  with_bans("", () => {
+  with_words(common_words, () => {
     expect run_command("improve words [ors][aeo][nw]/[rt]e[nw] --from ran/tew")
       == CommandResult { stdout: "{improved}{expected}" }
   })
@@ -681,7 +686,7 @@ test "a draft stays ahead of its ties, and is turned like any other grid" with s
       ton   3-2-4
 
     """
-  with_bans("", () => {
+  with_words(common_words, () => {
     allowed = "[eont][eont]/[eont][eont]"
     expect run_command("improve words {allowed} --from NT/OE")
       == CommandResult { stdout: "{improved}{expected}" }
@@ -708,7 +713,7 @@ test "the last of two drafts counts" with scenarios {
       ton   3-4-2
 
     """
-  with_bans("", () => {
+  with_words(common_words, () => {
     expect run_command("improve words [eont][eont]/[eont][eont] --from en/ot --from en/to")
       == CommandResult { stdout: "{improved}{expected}" }
   })
@@ -768,7 +773,7 @@ test "a draft competes for a place" with scenarios {
       tea    4-5-2
 
     """
-  with_bans("", () => {
+  with_words(common_words, () => {
     expect run_command("improve words [st][ae][nr]/[et]e[tw] --from sar/tet --top 2")
       == CommandResult { stdout: "{improved}{expected}" }
   })
@@ -795,8 +800,7 @@ test "a draft is there even if the run is stopped at once" with scenarios {
       43,608,742,899,428,874,059,776 not yet examined
 
     """
-  with_bans("", () => {
-    scenarios.write_file("words", "uncharacteristic\n")
+  with_words("uncharacteristic", () => {
     rest = "words ..../..../..../.... --from unch/cara/teri/cits --time-limit 0s"
     expect run_command("improve {rest}") == CommandResult { stdout: "{improved}{expected}" }
     stopped = run_command("best {rest}")
@@ -805,8 +809,7 @@ test "a draft is there even if the run is stopped at once" with scenarios {
 }
 
 test "best rules grids out by the draft's score" with scenarios {
-  with_bans("", () => {
-    scenarios.write_file("words", "uncharacteristic\n")
+  with_words("uncharacteristic", () => {
     found = run_command("best words ..../..../..../.... --from unch/cara/teri/cits --climbs 1")
     expect found.exit_code == 0 and found.stdout.contains(" 0 scored\n")
     expect found.stdout.contains(
@@ -828,14 +831,14 @@ test "a draft that fits is printed with its theme" with scenarios {
       ten  2-3-4
 
     """
-  with_bans("wet\n", () => {
+  with_bans(common_words, "wet\n", () => {
     expect run_command("improve words .... --from neta --theme ten --ban ban")
       == CommandResult { stdout: "{improved}{expected}" }
   })
 }
 
 test "a draft that isn't a grid of the right shape is refused" with scenarios {
-  with_bans("", () => {
+  with_words(common_words, () => {
     command = "{each("improve", "best")} words .../..."
     for text in ["sa/te/nr", "sat", "sa/te"] {
       expect run_command("{command} --from {text}")
@@ -849,8 +852,7 @@ test "a draft that isn't a grid of the right shape is refused" with scenarios {
 }
 
 test "a draft that's only allowed once it's flipped still counts" with scenarios {
-  with_bans("", () => {
-    scenarios.write_file("words", "uncharacteristic\n")
+  with_words("uncharacteristic", () => {
     found =
       run_command("improve words c.../..../..../.... --from unch/cara/teri/cits --time-limit 0s")
     expect found.stdout.contains("1. cits/teri/cara/unch spells 1 word") and found.stderr == ""
@@ -864,7 +866,7 @@ test "a draft that isn't allowed or doesn't fit is never offered, however rich" 
     ("[rs]a[nt] --ban ban", "lacks a theme word or spells a banned word"),
   )
 
-  with_bans("ar\n", () => {
+  with_bans(common_words, "ar\n", () => {
     found = run_command("{each("improve", "best")} words {rest} --from rat --top 9")
     expect found.exit_code == 0 and found.stdout.contains("\n1. ")
     expect not found.stdout.contains(". rat ") and not found.stdout.contains(". tar ")
@@ -889,8 +891,7 @@ test "a climb starts from the draft" with scenarios {
       uncharacteristic  16-15-14-13-12-11-10-9-8-7-6-5-4-3-2-1
 
     """
-  with_bans("", () => {
-    scenarios.write_file("words", "uncharacteristic\n")
+  with_words("uncharacteristic", () => {
     expect run_command("improve words ................ --from uncharacteristiq --climbs 1")
       == CommandResult { stdout: "{improved}{expected}" }
 
@@ -922,8 +923,7 @@ test "a draft that one swap would mend isn't lost" with scenarios {
     """
   (word, squares, ending, expected) =
     each(("cz", "[qz]", "q", changed), ("czq", "[qz][qz]", "qz", traded))
-  with_bans("cq\n", () => {
-    scenarios.write_file("words", "uncharacteristic\n{word}\n")
+  with_bans("uncharacteristic {word}", "cq\n", () => {
     rest = "................{squares} --from uncharacteristic{ending} --ban ban --climbs 1"
     found = run_command("improve words {rest}")
     expect found.exit_code == 0 and found.stdout == "{improved}{expected}"
@@ -940,8 +940,7 @@ test "a draft is mended even if the run is stopped at once" with scenarios {
       uncharacteristic  1-2-3-4-5-6-7-8-9-10-11-12-13-14-15-16
 
     """
-  with_bans("", () => {
-    scenarios.write_file("words", "uncharacteristic\n")
+  with_words("uncharacteristic", () => {
     found = run_command("improve words u............... --from xncharacteristic --time-limit 0s")
     expect found.exit_code == 0 and found.stdout == "{improved}{expected}"
     expect found.stderr.contains("doesn't allow")
@@ -975,8 +974,7 @@ test "a draft is only beaten by a richer grid, and never gets a bad one offered"
   command += " --climbs 1 --top {rng.between(1, 3)}{if is_stopped { " --time-limit 0s" } else { "" }}"
   for word in wishes.theme { command += " --theme {word}" }
   if not wishes.banned.is_empty() { command += " --ban ban" }
-  with_bans(wishes.banned.join("\n"), () => {
-    scenarios.write_file("words", puzzle.words.join("\n"))
+  with_bans(puzzle.words.join(" "), wishes.banned.join("\n"), () => {
     found = run_command(command)
     if found.stderr.contains("contains the banned word") { return }
     offered = offered_grids(found.stdout)
@@ -1036,8 +1034,7 @@ test "a draft is mended by any swap, whatever is wrong with it and however it's 
 
   // The short word draws a climb away, and it would never come upon the long one by chance.
   words: List<Text> = [winding_word(mended), "{mended[..1]}"]
-  with_bans(if is_banned { winding_word(text) } else { "" }, () => {
-    scenarios.write_file("words", words.join("\n"))
+  with_bans(words.join(" "), if is_banned { winding_word(text) } else { "" }, () => {
     found = run_command("improve words {allowed.join("")} --from {text} --ban ban --climbs 1")
     expect found.stderr.contains("so it isn't offered")
     expect model.score(words, offered_grids(found.stdout)[0]) == 2
