@@ -1,37 +1,21 @@
 #!/bin/sh
 # Runs --from at full size, with a list of 170,000 words.
 set -euf
+. "$(dirname "$0")/helpers.sh"
 
-# The words are random, with letters about as common as they are in English.
-awk 'BEGIN {
-  letters = "eeeeeeeaaaaaiiiiooootttttnnnnssssrrrrlllddcchhuummppggbfywkvxzjq"
-  state = 1
-  for (count = 0; count < 170000; count++) {
-    word = ""
-    for (size = 3 + count % 10; size > 0; size--) {
-      state = state * 16807 % 2147483647
-      word = word substr(letters, 1 + state % length(letters), 1)
-    }
-    print word
-  }
-}' > words
-
-# Print the first grid of the report in `out`, and its score.
-first_grid() { sed -n 's/^1\. \([a-z/]*\) .*/\1/p' out; }
-first_score() { sed -n 's/^1\. .* spells \([0-9,]*\) word.*/\1/p' out | tr -d ,; }
+random_words 170000 > words
 
 score_of() { "$PROGRAM" score words "$1" | cut -d ' ' -f 2; }
 
 echo 'A run that is stopped at once keeps what a long one found.'
 open=..../..../..../....
 "$PROGRAM" improve words $open --climbs 64 > out
-draft=$(first_grid)
-for command in improve best; do
-  code=0
-  "$PROGRAM" $command words $open --from "$draft" --time-limit 0s > out || code=$?
-  test "$command $code" = 'improve 0' || test "$command $code" = 'best 1'
-  test "$(first_grid)" = "$draft"
-done
+draft=$(first_grid out)
+set -- words $open --from "$draft" --time-limit 0s
+expect_exit 0 "$PROGRAM" improve "$@"
+test "$(first_grid out)" = "$draft"
+expect_exit 1 "$PROGRAM" best "$@"
+test "$(first_grid out)" = "$draft"
 
 echo 'One core prints just what several do.'
 for command in "improve words $open --from star/nile/code/hump --climbs 17" \
@@ -55,7 +39,7 @@ themes=$(echo $draft | awk -F / '{
 }')
 set -- words "$(echo $draft | tr a-z .)" $themes --climbs 1
 "$PROGRAM" improve "$@" --from $draft --time-limit 0s > out
-test "$(first_score)" -ge "$(score_of $draft)"
+test "$(first_score out)" -ge "$(score_of $draft)"
 "$PROGRAM" improve "$@" --from $draft > out
-test "$(first_score)" -gt "$(score_of $draft)"
-"$PROGRAM" show words "$(first_grid)" $themes > shown
+test "$(first_score out)" -gt "$(score_of $draft)"
+"$PROGRAM" show words "$(first_grid out)" $themes > shown

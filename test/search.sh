@@ -1,49 +1,16 @@
 #!/bin/sh
 # Runs the built program at full size: a list of 200,000 words, and grids of up to 64 squares.
 set -eu
+. "$(dirname "$0")/helpers.sh"
 
-# The words are random, with letters about as common as they are in English.
-awk 'BEGIN {
-  letters = "eeeeeeeaaaaaiiiiooootttttnnnnssssrrrrlllddcchhuummppggbfywkvxzjq"
-  state = 1
-  for (count = 0; count < 200000; count++) {
-    word = ""
-    for (size = 3 + count % 10; size > 0; size--) {
-      state = state * 16807 % 2147483647
-      word = word substr(letters, 1 + state % length(letters), 1)
-    }
-    print word
-  }
-}' > words
-
-# Prints the scores of the grids in a report.
-scores() { sed -n 's/^[0-9]*\. .* spells \([0-9,]*\) word.*/\1/p' "$1" | tr -d ,; }
+random_words 200000 > words
 
 # Prints a report's count of the grids with this label.
 tally() { sed -n "s/^ *\([0-9,]*\) $2.*/\1/p" "$1" | tr -d ,; }
 
-# Runs a command that has to exit with the given code, and saves what it prints in `out`.
-expect_exit() {
-  expected=$1
-  shift
-  code=0
-  "$@" > out || code=$?
-  test "$code" = "$expected"
-}
-
 echo 'The search agrees with scoring each of 262,144 grids, no two of which are mirror images.'
 set -- dglp aeio nrst aeio nrst aeiu bcfm aeou hrtw
-printf '%s\n' "$@" | awk '
-  function choose(square, grid,   i) {
-    if (square > NR) { print grid; return }
-    if (square == 4 || square == 7) grid = grid "/"
-    for (i = 1; i <= length(allowed[square]); i++) {
-      choose(square + 1, grid substr(allowed[square], i, 1))
-    }
-  }
-  { allowed[NR] = $0 }
-  END { choose(1, "") }
-' | "$PROGRAM" score words | cut -d ' ' -f 2 | sort -rn > every_score
+every_grid "$@" | "$PROGRAM" score words | cut -d ' ' -f 2 | sort -rn > every_score
 test "$(wc -l < every_score)" -eq 262144
 expect_exit 0 "$PROGRAM" best words "[$1][$2][$3]/[$4][$5][$6]/[$7][$8][$9]" --top 50 --climbs 1
 test "$(scores out)" = "$(head -n 50 every_score)"

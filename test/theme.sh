@@ -1,55 +1,22 @@
 #!/bin/sh
 # Runs --theme and --ban at full size: a list of 170,000 words, and a few hundred banned ones.
 set -eu
+. "$(dirname "$0")/helpers.sh"
 
-# The words are random, with letters about as common as they are in English.
-awk 'BEGIN {
-  letters = "eeeeeeeaaaaaiiiiooootttttnnnnssssrrrrlllddcchhuummppggbfywkvxzjq"
-  state = 1
-  for (count = 0; count < 170000; count++) {
-    word = ""
-    for (size = 3 + count % 10; size > 0; size--) {
-      state = state * 16807 % 2147483647
-      word = word substr(letters, 1 + state % length(letters), 1)
-    }
-    print word
-  }
-}' > words
+random_words 170000 > words
 awk 'length($0) == 4 && count++ < 300' words > banned
-
-# Prints the scores of the grids in a report.
-scores() { sed -n 's/^[0-9]*\. .* spells \([0-9,]*\) word.*/\1/p' "$1" | tr -d ,; }
-
-# Runs a command that has to exit with the given code, and saves what it prints in `out`.
-expect_exit() {
-  expected=$1
-  shift
-  code=0
-  "$@" > out || code=$?
-  test "$code" = "$expected"
-}
 
 # Asks the score command whether the grids in `out` spell these words and no banned one.
 expect_to_fit() {
   printf '%s\n' "$@" > theme
-  sed -n 's/^[0-9]*\. \([a-z/]*\) .*/\1/p' out > offered
+  grids out > offered
   test "$("$PROGRAM" score theme < offered | cut -d ' ' -f 2 | sort -u)" = $#
   test "$("$PROGRAM" score banned < offered | cut -d ' ' -f 2 | sort -u)" = 0
 }
 
 echo 'The search agrees with scoring each of 262,144 grids, and dropping those that do not fit.'
 set -- dglp aeio nrst aeio nrst aeiu bcfm aeou hrtw
-printf '%s\n' "$@" | awk '
-  function choose(square, grid,   i) {
-    if (square > NR) { print grid; return }
-    if (square == 4 || square == 7) grid = grid "/"
-    for (i = 1; i <= length(allowed[square]); i++) {
-      choose(square + 1, grid substr(allowed[square], i, 1))
-    }
-  }
-  { allowed[NR] = $0 }
-  END { choose(1, "") }
-' > grids
+every_grid "$@" > grids
 printf 'tea\nour\n' > theme
 for list in words theme banned; do "$PROGRAM" score $list < grids > $list.scores; done
 paste words.scores theme.scores banned.scores | awk '$4 == 2 && $6 == 0 { print $2 }' |
@@ -88,8 +55,7 @@ echo 'The time limit and Ctrl-C stop a hopeless search for a grid that fits.'
 # The 25 letters leave no square for a second Z, and the one Z can't touch nine others.
 hopeless='--theme abcdefghijklmnopqrstuvwx --theme aze --theme izo --theme uzb --theme gzm --theme sz'
 set -- words "$row/$row/$row/$row/$row" $hopeless
-expect_exit 1 timeout -s KILL 30 "$PROGRAM" improve "$@" --time-limit 1s
-grep -q '^No grid that fits was found' out
+expect_to_give_up timeout -s KILL 30 "$PROGRAM" improve "$@" --time-limit 1s
 expect_exit 1 timeout -s KILL 30 "$PROGRAM" best "$@" --time-limit 1s
 grep -q '^Stopped early, before any grid that fits was found' out
 expect_exit 130 timeout --foreground --preserve-status -s INT 3 "$PROGRAM" best "$@"
@@ -99,8 +65,7 @@ echo 'With no time limit, improve still gives up on bans that no grid can avoid.
 
 # These part the alphabet in three, and any four squares that all touch have two from one part.
 awk 'BEGIN { for (a = 0; a < 26; a++) for (b = a; b < 26; b += 3) printf "%c%c\n", 97 + a, 97 + b }' > pairs
-expect_exit 1 timeout -s KILL 150 "$PROGRAM" improve words "$row/$row/$row/$row/$row" --ban pairs
-grep -q '^No grid that fits was found' out
+expect_to_give_up timeout -s KILL 150 "$PROGRAM" improve words "$row/$row/$row/$row/$row" --ban pairs
 
 echo 'On the largest grid, best soon sees that the bans or the squares leave no room for a theme.'
 row=........

@@ -1,6 +1,7 @@
 #!/bin/sh
 # The time limit is only looked at between rounds, so these fail if some input makes a round long.
 set -eu
+. "$(dirname "$0")/helpers.sh"
 
 # Searches for a second, and allows far longer than that for the last round and the report.
 expect_to_stop() {
@@ -18,18 +19,7 @@ expect_to_stop() {
 printf 'at\ncat\ncore\nrat\ntoe\n' > few
 
 # With these, a new leader may belong anywhere in the list.
-awk 'BEGIN {
-  letters = "eeeeaaaiiiooottnnssrrlldchumpgb"
-  state = 1
-  for (count = 0; count < 3000; count++) {
-    word = ""
-    for (size = 2 + count % 5; size > 0; size--) {
-      state = state * 16807 % 2147483647
-      word = word substr(letters, 1 + state % length(letters), 1)
-    }
-    print word
-  }
-}' > many
+random_words 3000 2 6 eeeeaaaiiiooottnnssrrlldchumpgb > many
 
 # The first family can be searched by racks, and the last has to be divided many times.
 for words in few many; do
