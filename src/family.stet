@@ -125,7 +125,7 @@ pub fn Family.possible_words(self, list: WordList) -> Trie {
   }
 
   room = @room()
-  Trie.new(list, word => room.fits(word))
+  Trie.new(list, word => room.has_letters_for(word))
 }
 
 // The number of a family's squares, and how many of them allow each letter.
@@ -149,7 +149,7 @@ pub spec fn Room.is_for(self, members: Family) -> Bool {
 }
 
 // A quick test that rules out a word if too few squares allow its letters.
-pub fn Room.fits(self, word: [Letter]) -> Bool {
+pub fn Room.has_letters_for(self, word: [Letter]) -> Bool {
   // It never rules out one that a member spells.
   claim every members: Family {
     every board: Grid {

@@ -36,8 +36,8 @@ test "a member has the family's shape, and an allowed letter in each square" {
 
 test "there's no room for a word that's too long, or needs a letter too often" {
   family = Family.parse("[ab][ac][bc]")
-  expect family.room().fits(Grid.parse("aab").letters)
-  expect not family.room().fits(Grid.parse(each("aaa", "abca", "d")).letters)
+  expect family.room().has_letters_for(Grid.parse("aab").letters)
+  expect not family.room().has_letters_for(Grid.parse(each("aaa", "abca", "d")).letters)
 }
 
 test "there's room for every word that a member spells" (seed: u32) {
@@ -46,6 +46,6 @@ test "there's room for every word that a member spells" (seed: u32) {
   for member in puzzle.grids() {
     expect family.has(Grid.parse(member))
     expect model.words_in(puzzle.words, member)
-      .all(word => family.room().fits(Grid.parse(word).letters))
+      .all(word => family.room().has_letters_for(Grid.parse(word).letters))
   }
 }

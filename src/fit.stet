@@ -112,7 +112,7 @@ pub fn Demands.first_path(self, word: [Letter], board: Grid) -> List<Square>? {
 
   // A grid with one A too few for a word of many As has a great many paths that nearly spell it.
   alone = Family.of(board)
-  if not alone.room().fits(word) { return none }
+  if not alone.room().has_letters_for(word) { return none }
   if @lead_for(word, alone, 0) is some(:spelled(path)) { path } else { none }
 }
 
@@ -300,7 +300,7 @@ pub fn Demands.possible_words(self, members: Family, list: WordList) -> Trie {
 
   if @banned.word_count == 0 { return members.possible_words(list) }
   room = members.room()
-  Trie.new(list, word => room.fits(word) and @banned_within(word) is none)
+  Trie.new(list, word => room.has_letters_for(word) and @banned_within(word) is none)
 }
 
 // Returns a banned word that this one contains, forwards or backwards.

@@ -49,17 +49,17 @@ pub type Tracker {
 pub fn Tracker.new(words: Trie, board: Grid, max_paths: PathLimit = 65_000) -> Tracker {
   from words
 
-  fits = board.letters.size <= trails.max_squares
+  is_small = board.letters.size <= trails.max_squares
   var tracker = Tracker {
     trie: words,
     board,
     score: 0,
-    layout: if fits { Layout.new(board.shape) } else { none },
+    layout: if is_small { Layout.new(board.shape) } else { none },
     max_paths,
     counter: Scorer.new(words),
     unfinished: Trails {},
     word_paths: WordPaths {},
-    slot_of: List.filled(if fits { words.nodes.size } else { 0 }, 0),
+    slot_of: List.filled(if is_small { words.nodes.size } else { 0 }, 0),
     slot_nodes: [0],
     avoidable: [0],
     walk: Walk {},

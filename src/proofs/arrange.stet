@@ -106,7 +106,7 @@ spec fn Layout.has_sets(self) -> Bool {
     )
 }
 
-spec fn Layout.fits(self, board: Grid) -> Bool {
+spec fn Layout.can_make(self, board: Grid) -> Bool {
   board.shape == @outline and is_made_from(board.letters, @tiles)
 }
 
@@ -160,15 +160,15 @@ spec fn Layout.is_least(self, board: Grid) -> Bool {
 spec fn Layout.has_least_image(self, board: Grid) -> Bool {
   opaque
   any image: Grid {
-    same_puzzle(board, image) and @fits(image) and @is_least(image)
+    same_puzzle(board, image) and @can_make(image) and @is_least(image)
   }
 }
 
 proof fn turn_lowers_key(layout: Layout, board: Grid, turn: Turn, earlier: Int, later: Int) {
-  require layout.has_plan(), layout.fits(board), layout.is_out_of_order(board, earlier, later)
+  require layout.has_plan(), layout.can_make(board), layout.is_out_of_order(board, earlier, later)
   require brings(turn, layout.outline, squares_of(layout.table.steps), earlier, later)
   claim any image: Grid {
-    same_puzzle(board, image) and layout.fits(image) and layout.key(image) < layout.key(board)
+    same_puzzle(board, image) and layout.can_make(image) and layout.key(image) < layout.key(board)
   }
 
   sources = range_list(0, board.letters.size).map(square => turn.source_of(board.shape, square))
@@ -199,7 +199,7 @@ proof fn turn_lowers_key(layout: Layout, board: Grid, turn: Turn, earlier: Int, 
 }
 
 proof fn least_image_exists(layout: Layout, board: Grid) {
-  require layout.has_plan(), layout.fits(board)
+  require layout.has_plan(), layout.can_make(board)
   decreases layout.key(board)
   claim layout.has_least_image(board)
 
@@ -209,7 +209,7 @@ proof fn least_image_exists(layout: Layout, board: Grid) {
     lower_image_exists(layout, board)
     prove every image: Grid {
       if same_puzzle(board, image)
-          and layout.fits(image)
+          and layout.can_make(image)
           and layout.key(image) < layout.key(board) {
         layout.has_least_image(board)
       }
@@ -227,17 +227,19 @@ proof fn least_image_exists(layout: Layout, board: Grid) {
 proof fn lower_image_exists(layout: Layout, board: Grid) {
   spec squares = squares_of(layout.table.steps)
 
-  require layout.has_plan(), layout.fits(board), not layout.is_least(board)
+  require layout.has_plan(), layout.can_make(board), not layout.is_least(board)
 
   claim any image: Grid {
-    same_puzzle(board, image) and layout.fits(image) and layout.key(image) < layout.key(board)
+    same_puzzle(board, image) and layout.can_make(image) and layout.key(image) < layout.key(board)
   }
 
   prove every later in 0..squares.size {
     every earlier in 0..later {
       if layout.is_out_of_order(board, earlier, later) {
         any image: Grid {
-          same_puzzle(board, image) and layout.fits(image) and layout.key(image) < layout.key(board)
+          same_puzzle(board, image)
+            and layout.can_make(image)
+            and layout.key(image) < layout.key(board)
         }
       }
     }
@@ -246,7 +248,9 @@ proof fn lower_image_exists(layout: Layout, board: Grid) {
     prove every turn: Turn {
       if brings(turn, layout.outline, squares, earlier, later) {
         any image: Grid {
-          same_puzzle(board, image) and layout.fits(image) and layout.key(image) < layout.key(board)
+          same_puzzle(board, image)
+            and layout.can_make(image)
+            and layout.key(image) < layout.key(board)
         }
       }
     } by {
@@ -315,7 +319,7 @@ proof fn order_is_wanted(layout: Layout, board: Grid) {
   spec (tiles, letters) = (layout.tiles, layout.letters_of(board))
   spec order = order_for(tiles, letters)
 
-  require layout.has_plan(), layout.has_tiles(), layout.fits(board), layout.is_least(board)
+  require layout.has_plan(), layout.has_tiles(), layout.can_make(board), layout.is_least(board)
 
   claim layout.table.is_wanted(order) and rules.picks(tiles, order, letters)
 
@@ -698,7 +702,7 @@ proof fn least_grid_is_dealt_with(layout: Layout, grids: [[Letter; max_tiles]], 
   require layout.has_plan(),
     layout.has_tiles(),
     layout.has_sets(),
-    layout.fits(board),
+    layout.can_make(board),
     layout.is_least(board),
     table.has_tried([], 0, grids)
 
@@ -739,14 +743,14 @@ proof fn grid_is_dealt_with(layout: Layout, grids: [[Letter; max_tiles]], board:
   require layout.has_plan(),
     layout.has_tiles(),
     layout.has_sets(),
-    layout.fits(board),
+    layout.can_make(board),
     layout.table.has_tried([], 0, grids)
   claim count_spelled(board, layout.words) < layout.words.size - layout.table.may_lose
     or has_puzzle(grids, board)
 
   least_image_exists(layout, board)
   prove every image: Grid {
-    if same_puzzle(board, image) and layout.fits(image) and layout.is_least(image) {
+    if same_puzzle(board, image) and layout.can_make(image) and layout.is_least(image) {
       count_spelled(board, layout.words) < layout.words.size - layout.table.may_lose
         or has_puzzle(grids, board)
     }

@@ -48,7 +48,7 @@ spec data Building {
 }
 
 // Says whether no depth has run into the next. That's checked once, at the end.
-spec fn Building.fits(self) -> Bool {
+spec fn Building.has_no_overrun(self) -> Bool {
   @nodes.size == @starts[max_squares + 1]
     and @starts[0] == 0
     and every depth in 0..max_squares + 1 {
@@ -129,7 +129,7 @@ spec fn Building.is_built_to(
 ) -> Bool {
   opaque
   @is_under_way()
-    and if @fits() {
+    and if @has_no_overrun() {
       every word: Word {
         @is_in_place(last_kept(list, keep, end), word.letters)
           and @has(word.letters) == is_kept(list, keep, end, word.letters)
@@ -178,7 +178,7 @@ spec fn Building.has_branch(self, before: Building, word: [Letter], shared: Int,
     and @nodes.size == before.nodes.size
     and every depth, next in @next_at { next == before.next_at[depth] + Int(shared < depth < end) }
     and every depth in shared + 1..end { 0 <= before.next_at[depth + 1] <= u32.max_value() }
-    and if before.is_under_way() and @fits() {
+    and if before.is_under_way() and @has_no_overrun() {
       every depth in shared + 1..end {
         @nodes.get(before.next_at[depth]) == before.new_node(word, depth)
       }
@@ -197,7 +197,7 @@ spec fn Building.has_branch(self, before: Building, word: [Letter], shared: Int,
 }
 
 proof fn starts_rise(building: Building, a: Int, b: Int) {
-  require building.fits(), 0 <= a <= b <= max_squares + 1
+  require building.has_no_overrun(), 0 <= a <= b <= max_squares + 1
   decreases b
   claim building.starts[a] <= building.starts[b]
 
@@ -205,7 +205,7 @@ proof fn starts_rise(building: Building, a: Int, b: Int) {
 }
 
 proof fn depths_are_apart(building: Building, depth: Int) {
-  require building.fits(), 0 <= depth <= max_squares
+  require building.has_no_overrun(), 0 <= depth <= max_squares
   claim 0 <= building.starts[depth] and building.next_at[depth] <= building.nodes.size
   claim every other in 0..max_squares + 1 {
     (other >= depth or building.next_at[other] <= building.starts[depth])
@@ -284,8 +284,8 @@ spec data Insertion {
 
 spec fn Insertion.is_made(self) -> Bool {
   parts_at(@last, @word, @shared)
-    and @before.fits()
-    and @after.fits()
+    and @before.has_no_overrun()
+    and @after.has_no_overrun()
     and @after.has_branch(@before, @word, @shared, @word.size + 1)
     and every prefix: Word { @before.is_in_place(@last, prefix.letters) }
 }
@@ -418,7 +418,7 @@ proof fn word_is_added(
 
   claim after.is_built_to(list, keep, index + 1)
 
-  if after.fits() {
+  if after.has_no_overrun() {
     prove every word: Word {
       after.is_in_place(step.word, word.letters)
         and after.has(word.letters) == is_kept(list, keep, index + 1, word.letters)

@@ -45,22 +45,22 @@ spec fn Rack.holds(self, context: Context, deal: Deal) -> Bool {
 }
 
 // Says whether the ranks that a word needs can be taken from these tiles, which are in order.
-spec fn fits(ranks: Int, tiles: [Int]) -> Bool {
+spec fn can_be_taken(ranks: Int, tiles: [Int]) -> Bool {
   decreases tiles.size
 
   if ranks <= 0 { return ranks == 0 }
   first = tiles.first() else return false
   if ranks % 32 == first {
-    fits(ranks / 32, tiles[1..])
+    can_be_taken(ranks / 32, tiles[1..])
   } else {
-    ranks % 32 > first and fits(ranks, tiles[1..])
+    ranks % 32 > first and can_be_taken(ranks, tiles[1..])
   }
 }
 
 spec fn ranks_needed(need: Need) -> Int { Int(need & rank_bits) }
 
 spec fn is_open(need: Need, tiles: [Int]) -> Bool {
-  ranks_needed(need) > 0 and fits(ranks_needed(need), tiles)
+  ranks_needed(need) > 0 and can_be_taken(ranks_needed(need), tiles)
 }
 
 spec fn Context.word_of(self, need: Need) -> Coded {
@@ -293,7 +293,7 @@ proof fn ranks_are_small(ranks: [Int], coded: Coded, rank_of: [u32; 32]) {
   }
 }
 
-proof fn packed_ranks_fit(ranks: [Int], end: Int, tiles: [Int]) {
+proof fn packed_ranks_can_be_taken(ranks: [Int], end: Int, tiles: [Int]) {
   require 0 <= end <= ranks.size, are_ascending(tiles), every rank in ranks { 0 <= rank < 32 }
   require every j in 0..ranks.size {
     every i in 0..j { ranks[i] >= ranks[j] }
@@ -301,7 +301,7 @@ proof fn packed_ranks_fit(ranks: [Int], end: Int, tiles: [Int]) {
 
   require every rank in 1..32 { ranks[..end].count_of(rank) <= tiles.count_of(rank) }
   decreases end + tiles.size
-  claim fits(packed(ranks, end), tiles)
+  claim can_be_taken(packed(ranks, end), tiles)
 
   if end == 0 { return }
   last = ranks[end - 1]
@@ -310,16 +310,16 @@ proof fn packed_ranks_fit(ranks: [Int], end: Int, tiles: [Int]) {
   }
 
   if last == 0 {
-    packed_ranks_fit(ranks, end - 1, tiles)
+    packed_ranks_can_be_taken(ranks, end - 1, tiles)
     return
   }
 
   count_of_positive(tiles, last)
 
   if last == tiles[0] {
-    packed_ranks_fit(ranks, end - 1, tiles[1..])
+    packed_ranks_can_be_taken(ranks, end - 1, tiles[1..])
   } else {
-    packed_ranks_fit(ranks, end, tiles[1..])
+    packed_ranks_can_be_taken(ranks, end, tiles[1..])
   }
 }
 
@@ -407,14 +407,14 @@ proof fn spelled_word_is_due(
 
   prove every ranks: Ranks {
     if is_sorted_from(ranks.list, unsorted, max_tiles - 1, 0) {
-      packed(ranks.list, max_tiles) > 0 and fits(packed(ranks.list, max_tiles), deal.ranks)
+      packed(ranks.list, max_tiles) > 0 and can_be_taken(packed(ranks.list, max_tiles), deal.ranks)
     }
   } by {
-    sorted_ranks_fit(ranks.list, coded, rank_of, deal.ranks)
+    sorted_ranks_can_be_taken(ranks.list, coded, rank_of, deal.ranks)
   }
 }
 
-proof fn sorted_ranks_fit(ranks: [Int], coded: Coded, rank_of: [u32; 32], tiles: [Int]) {
+proof fn sorted_ranks_can_be_taken(ranks: [Int], coded: Coded, rank_of: [u32; 32], tiles: [Int]) {
   spec unsorted = ranks_in(coded, rank_of)
 
   require is_sorted_from(ranks, unsorted, max_tiles - 1, 0),
@@ -422,12 +422,12 @@ proof fn sorted_ranks_fit(ranks: [Int], coded: Coded, rank_of: [u32; 32], tiles:
     are_ascending(tiles)
   require unsorted[0] > 0, every rank in 1..32 { unsorted.count_of(rank) <= tiles.count_of(rank) }
 
-  claim packed(ranks, max_tiles) > 0 and fits(packed(ranks, max_tiles), tiles)
+  claim packed(ranks, max_tiles) > 0 and can_be_taken(packed(ranks, max_tiles), tiles)
 
   ranks_are_small(ranks, coded, rank_of)
 
   packed_has_a_rank(ranks, max_tiles)
-  packed_ranks_fit(ranks, max_tiles, tiles)
+  packed_ranks_can_be_taken(ranks, max_tiles, tiles)
 }
 
 spec fn Context.is_word_at(self, coded: Coded, node: Int) -> Bool {

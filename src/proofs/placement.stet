@@ -171,7 +171,7 @@ proof fn trail_steps(
   unfold stepper.is_midway(own, stepped, waiting)
 }
 
-spec fn Context.fits(self, board: Grid, needed: Placement) -> Bool {
+spec fn Context.has_placement(self, board: Grid, needed: Placement) -> Bool {
   @members.has(board) and has_letters(@fields, @members, board, needed)
 }
 
@@ -183,7 +183,7 @@ spec fn Context.is_word(self, node: Int) -> Bool {
 spec fn Context.is_spelling(self, needed: Placement, node: Int) -> Bool {
   opaque
   @fields.hold(needed) and every board: Grid {
-    if @fits(board, needed) { scores_for(@words, board, node) }
+    if @has_placement(board, needed) { scores_for(@words, board, node) }
   }
 }
 
@@ -202,19 +202,19 @@ spec fn Context.has_listed(self, listed: [Listed], found: [Placement], word_ends
 spec fn Context.is_recorded(self, listed: [Listed], board: Grid, target: Int) -> Bool {
   opaque
   any word in listed {
-    word.node == target and any needed in word.placements { @fits(board, needed) }
+    word.node == target and any needed in word.placements { @has_placement(board, needed) }
   }
 }
 
 spec fn Context.has_spellings(self, listed: [Listed], trails: [Trail], node: Int) -> Bool {
   every trail in trails {
     every board: Grid {
-      if @fits(board, trail.placement) { @is_recorded(listed, board, node) }
+      if @has_placement(board, trail.placement) { @is_recorded(listed, board, node) }
     }
   }
 }
 
-proof fn empty_placement_fits(fields: Fields, members: Family, board: Grid) {
+proof fn member_has_empty_placement(fields: Fields, members: Family, board: Grid) {
   claim has_letters(fields, members, board, 0)
 }
 
@@ -241,10 +241,10 @@ proof fn word_is_listed(
   claim context.has_listed(longer, found + kept, ends)
   claim every trail in trails {
     every board: Grid {
-      if context.fits(board, trail.placement) { context.is_recorded(longer, board, node) }
+      if context.has_placement(board, trail.placement) { context.is_recorded(longer, board, node) }
     }
   } by {
-    empty_placement_fits(context.fields, context.members, board)
+    member_has_empty_placement(context.fields, context.members, board)
   }
 }
 
@@ -257,7 +257,7 @@ spec fn Trail.leads(
   square: Int,
   target: Int,
 ) -> Bool {
-  context.fits(board, @placement)
+  context.has_placement(board, @placement)
     and context.is_word(target)
     and has_square(@reach, square)
     and leads_to(context.words, board, node, @visited, square, target)
@@ -394,8 +394,8 @@ proof fn step_needs_letter(
   }
 
   claim every board: Grid {
-    context.fits(board, longer.placement)
-      == (context.fits(board, trail.placement) and board.letters[square] == letter)
+    context.has_placement(board, longer.placement)
+      == (context.has_placement(board, trail.placement) and board.letters[square] == letter)
   }
 
   unfold stepper.is_for(context, letter)
@@ -410,8 +410,8 @@ proof fn step_needs_letter(
     prove every i, field in fields.list { (i == at) == (field.square == square) }
     prove every board: Grid {
       if members.has(board) {
-        context.fits(board, longer.placement)
-          == (context.fits(board, trail.placement) and board.letters[square] == letter)
+        context.has_placement(board, longer.placement)
+          == (context.has_placement(board, trail.placement) and board.letters[square] == letter)
       }
     } by {
       grid.positions_are_in_order(choices, letter, board.letters[square])
@@ -448,7 +448,7 @@ proof fn step_leads_on(
 
   claim (trail.leads(context, node, case.board, case.square, case.target)
       and case.board.letters.get(case.square) == letter)
-    == (context.fits(case.board, longer.placement)
+    == (context.has_placement(case.board, longer.placement)
       and context.is_word(case.target)
       and (case.target == node.child(letter) or any next in 0..max_squares {
         longer.leads(context, child, case.board, next, case.target)
@@ -494,7 +494,7 @@ proof fn step_is_sound(
   }
 
   prove every board: Grid {
-    if child.is_word() and context.fits(board, longer.placement) {
+    if child.is_word() and context.has_placement(board, longer.placement) {
       scores_for(context.words, board, node.child(letter))
     }
   } by {
@@ -623,7 +623,7 @@ spec fn Context.has_all(self, listed: [Listed], found: Placements) -> Bool {
 // Returns the number of the first word that a member has a placement of, and that ends at a node.
 spec fn Context.number_of(self, listed: [Listed], board: Grid, node: Int) -> Int {
   listed.find_where(
-    word => word.node == node and word.placements.any(needed => @fits(board, needed))
+    word => word.node == node and word.placements.any(needed => @has_placement(board, needed))
   ) else -1
 }
 
@@ -643,7 +643,7 @@ proof fn word_is_had(
   claim 0 <= number < found.word_ends.size and listed[number].node == node
   claim found.has_word(context.fields.code_of(context.members, board), number)
   claim any needed in found.all {
-    context.fits(board, needed) and context.is_spelling(needed, node)
+    context.has_placement(board, needed) and context.is_spelling(needed, node)
   }
 
   rules.walk_follows_the_rules(context.words, board, node)
@@ -661,7 +661,8 @@ proof fn word_is_had(
   }
 
   unfold context.has_listed(listed, found.all, found.word_ends)
-  if listed[number].placements.find_where(needed => context.fits(board, needed)) is some(at) {
+  if listed[number].placements.find_where(needed => context.has_placement(board, needed))
+      is some(at) {
     needed = found.all[start_of(found.word_ends, number) + at]
     code_agrees(context.fields, context.members, board, needed)
   }
@@ -718,7 +719,7 @@ proof fn walk_ends(context: Context, listed: [Listed], found: Placements) {
     } by {
       word_is_had(context, listed, found, board, node)
       prove every needed in found.all {
-        if context.fits(board, needed) and context.is_spelling(needed, node) {
+        if context.has_placement(board, needed) and context.is_spelling(needed, node) {
           scores_for(words, rival, node)
         }
       }

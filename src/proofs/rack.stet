@@ -84,7 +84,7 @@ proof fn batch_is_added(context: Context, tile: Tile, needs: [Need], batch: [Nee
 }
 
 proof fn fitting_ranks_are_few(ranks: Int, tiles: [Int]) {
-  require fits(ranks, tiles), tiles.size <= max_tiles
+  require can_be_taken(ranks, tiles), tiles.size <= max_tiles
   decreases tiles.size
   claim ranks < power_of_32(tiles.size)
   claim ranks == 0 or tiles.has(ranks % 32)
