@@ -185,6 +185,7 @@ hand. They give up on as many as two million bans, and leave a report waiting fo
 | In src/ | What it has |
 |-|-|
 | shape, grid, family, mirror | Squares and their neighbors, grids, sets of grids, and symmetries |
+| bit_set | Sets of squares, lanes, ranks, tiles or steps in one machine word |
 | rules | What the claims mean by a path, a spelled word and a score |
 | word_list, trie | The words, as a prefix tree of eight bytes a node |
 | scorer, paths | The walk that counts any one grid's words, and the plain one that finds their paths |

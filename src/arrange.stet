@@ -7,11 +7,12 @@
 part proofs/arrange, proofs/place, proofs/planes
 
 import masks
+import ./bit_set { has_bit }
 import ./grid { Grid, Letter, Word }
 import ./mirror { Turn, same_puzzle }
 import ./placement
 import ./rules { Path, is_made_from, spells }
-import ./shape { Shape, Square, has_square }
+import ./shape { Shape, Square }
 import ./stage
 
 pub const max_tiles = 9
@@ -161,7 +162,7 @@ fn steps_for(outline: Shape) -> List<Step> {
 
 fn steps_apart(steps: [Step], outline: Shape, square: Square) -> u32 {
   claim every i in 0..64 {
-    not has_square(result, i) or (i < steps.size and not outline.touches(square, steps[i].square))
+    not has_bit(result, i) or (i < steps.size and not outline.touches(square, steps[i].square))
   }
 
   var parted: u32 = 0
@@ -451,11 +452,11 @@ simd fn Arranger.place(edit self, index: Size, free: u32, copies: Int) {
 // Returns the lowest tile that a step can have, unless a mirror image stands in for the grid.
 inline fn Arranger.least_at(self, index: Size) -> Index {
   claim result == 0 or any earlier in 0..max_tiles {
-    has_square(@plan.steps[index].lesser, earlier) and @placed[earlier] == result
+    has_bit(@plan.steps[index].lesser, earlier) and @placed[earlier] == result
   }
 
   var least: Index = 0
-  shape.each_square(@plan.steps[index].lesser, earlier => { least = max(least, @placed[earlier]) })
+  bit_set.each_bit(@plan.steps[index].lesser, earlier => { least = max(least, @placed[earlier]) })
 
   least
 }
@@ -466,7 +467,7 @@ inline fn Arranger.parted_at(self, index: Size) -> u32 {
   claim @table().are_parted(@placed[..index], result)
 
   var parted: u32 = 0
-  shape.each_square(@plan.steps[index].parted, earlier => { parted |= u32(1) << @placed[earlier] })
+  bit_set.each_bit(@plan.steps[index].parted, earlier => { parted |= u32(1) << @placed[earlier] })
 
   parted
 }
@@ -485,7 +486,7 @@ inline fn Arranger.part_from(edit self, index: Size, tile: Index, parted: u32) {
     var lost = @lost[index * @width + at]
     sets = @needing[at * max_tiles + tile]
     proof lost_stays_lost(table, order, tile, at, lost)
-    shape.each_square(parted, other => {
+    bit_set.each_bit(parted, other => {
       invariant table.are_lost(order + [tile], at, lost)
 
       add_all(edit lost, sets[other])
@@ -505,7 +506,7 @@ inline fn Arranger.tiles_that_keep_enough(self, index: Size, parted: u32) -> u32
     and table.are_parted(order, parted)
     and table.has_lost(order, @lost)
   claim every tile: Index {
-    has_square(result, tile) or table.lost_count(order + [tile]) > @may_lose
+    has_bit(result, tile) or table.lost_count(order + [tile]) > @may_lose
   }
 
   var counts = [[u64(0); 8]; 3]  // Each number has three tiles' counts.
@@ -537,7 +538,7 @@ inline fn Arranger.tiles_that_keep_enough(self, index: Size, parted: u32) -> u32
     for n in 0..3 {
       invariant every tile: Index {
         tile >= 3 * group + n
-          or has_square(enough, tile)
+          or has_bit(enough, tile)
           or table.lost_count(order + [tile]) > @may_lose
       }
 
@@ -578,7 +579,7 @@ inline fn Arranger.lost_in_every_plane(
       lost_stays_lost(table, order, tile, at, lost[tile])
     }
 
-    shape.each_square(parted, other => {
+    bit_set.each_bit(parted, other => {
       invariant every tile: Index { table.are_lost(order + [tile], at, lost[tile]) }
 
       add_each(edit lost, @needing[at * max_tiles + other])

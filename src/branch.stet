@@ -4,6 +4,7 @@
 part proofs/branch
 
 import big { Nat }
+import ./bit_set { has_bit }
 import ./family { Family }
 import ./grid { Grid, Letters }
 import ./leaderboard { Entry, Leaderboard }
@@ -11,7 +12,7 @@ import ./mirror
 import ./placement { Fields, Placement, Placements }
 import ./rules { score_of }
 import ./scorer { Scorer }
-import ./shape { has_square }
+import ./shape
 import ./split { have_puzzle }
 import ./stage { Lane, Lanes, Stage, StageTerms, differ_within }
 import ./tally { Tally }

@@ -4,11 +4,12 @@
 // grids of one shape are walked together, and each trail says which of them it's in.
 part proofs/bulk
 
+import ./bit_set { has_bit }
 import ./grid { Grid, Letter, all_letters }
 import ./row { Row, lane_count }
 import ./rules { leads_to, score_of, scores_for }
 import ./scorer { Scorer }
-import ./shape { Shape, has_square }
+import ./shape { Shape }
 import ./trails { Trail, TrailRow, Trails, max_squares }
 import ./trie { Node, Trie, word_flag }
 

@@ -3,6 +3,7 @@
 // [a-m], or the letters outside a set, as in [^qxz].
 import big { Nat }
 import random { Rng }
+import ./bit_set
 import ./grid { Grid, Letter, Letters, NotALetter, all_letters, alphabet_size }
 import ./rules { spells }
 import ./shape { Shape, Square, Squares }
@@ -207,7 +208,7 @@ pub fn Family.open_squares(self) -> List<Square> {
 
 pub spec fn Family.is_fixed_outside(self, squares: Squares) -> Bool {
   every square, choices in @allowed {
-    shape.has_square(squares, square) or choices.is_power_of_two()
+    bit_set.has_bit(squares, square) or choices.is_power_of_two()
   }
 }
 

@@ -4,13 +4,14 @@
 // it allows only one letter, and a grid is a family whose squares are all fixed.
 part proofs/fit
 
+import ./bit_set { has_bit }
 import ./family { Family }
 import ./grid { Grid, Letter, Word, alphabet_size }
 import ./mirror
 import ./placement
 import ./rules { Path, is_path, leads_to, spells, traces }
 import ./scorer { Scorer }
-import ./shape { Shape, Square, Squares, has_square, max_squares }
+import ./shape { Shape, Square, Squares, max_squares }
 import ./trie { Node, Trie }
 import ./word_list { WordList }
 

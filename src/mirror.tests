@@ -1,3 +1,4 @@
+import ./bit_set
 import ./grid { Grid }
 import ./model
 
@@ -10,7 +11,7 @@ test "every mirror of every shape moves each square once, and keeps its neighbor
         expect mirror.sources.sorted() == List.filled_by(outline.size(), square => Square(square))
         for square, source in mirror.sources {
           var moved: u64 = 0
-          shape.each_square(neighbors[square], other => moved |= shape.only(mirror.sources[other]))
+          bit_set.each_bit(neighbors[square], other => moved |= shape.only(mirror.sources[other]))
           expect moved == neighbors[source]
         }
       }

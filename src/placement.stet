@@ -3,10 +3,11 @@
 part proofs/fields, proofs/placement
 
 import sorted/numbers
+import ./bit_set { has_bit }
 import ./family { Family }
 import ./grid { Grid, Letter, alphabet_size }
 import ./rules { leads_to, score_of, scores_for }
-import ./shape { Square, Squares, has_square, max_squares }
+import ./shape { Square, Squares, max_squares }
 import ./trie { Node, Trie }
 
 // Each open square has a field of bits. That's 0 if the path doesn't use the square, and otherwise

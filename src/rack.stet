@@ -9,6 +9,7 @@ part proofs/needs, proofs/rack, proofs/jobs
 import big { Nat }
 import parallel
 import ./arrange { Arranger, Coded, Plan, code_at, count_spelled, is_code, is_spelled, max_tiles }
+import ./bit_set { has_bit }
 import ./branch { are_accounted_for }
 import ./family { Family }
 import ./grid { Grid, Letter, Letters, Word, alphabet_size }
@@ -17,7 +18,7 @@ import ./mirror
 import ./row
 import ./rules { is_made_from, score_of, spells }
 import ./scorer { Scorer }
-import ./shape { has_square }
+import ./shape
 import ./tally { Tally }
 import ./trie { Node, Trie }
 
@@ -416,7 +417,7 @@ fn Context.branches_of(
   var branches = List<Branch>()
   while ranks != 0 {
     invariant every rank in 0..64 {
-      if has_square(ranks, rank) {
+      if has_bit(ranks, rank) {
         whole.can_take(self, rank)
       } else {
         whole.loses(self, rank, score_to_beat) or any each in branches { each.rank == rank }
@@ -589,7 +590,7 @@ simd fn Context.hopeful_ranks(
   proved require rack.is_sound(self) and rack.size < @size
   claim progress.finds == old progress.finds and progress.unfinished == old progress.unfinished
   claim every rank in 0..64 {
-    if has_square(result, rank) {
+    if has_bit(result, rank) {
       rack.last_rank <= rank <= @by_rank.size
     } else {
       rack.loses(self, rank, score_to_beat)
@@ -613,7 +614,7 @@ simd fn Context.hopeful_ranks(
       and progress.unfinished == old progress.unfinished
     invariant later_fewer == count_fewer(rack.needs, to_come, rank, @by_rank.size)
     invariant every each in 0..64 {
-      if has_square(hopeful, each) {
+      if has_bit(hopeful, each) {
         rack.last_rank <= each <= @by_rank.size
       } else {
         rack.last_rank <= each < rank or rack.loses(self, each, score_to_beat)

@@ -1,8 +1,9 @@
 // What the words of SPEC.md mean, for claims to use. Nothing here runs.
 part proofs/rules
 
+import ./bit_set { has_bit }
 import ./grid { Grid, Letter, Word }
-import ./shape { Squares, has_square, max_squares }
+import ./shape { Squares, max_squares }
 import ./trie { Node, Trie }
 
 // A path stays on the grid, steps between touching squares, and uses no square twice.

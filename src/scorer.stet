@@ -5,9 +5,10 @@
 // each result is always written, and the list only grows over it if it's wanted.
 part proofs/scorer
 
+import ./bit_set { has_bit }
 import ./grid { Grid, Letter, Letters }
 import ./rules { leads_to, score_of, scores_for }
-import ./shape { Shape, Squares, has_square, max_squares }
+import ./shape { Shape, Squares, max_squares }
 import ./trie { Node, Trie }
 
 const batch_size = 128

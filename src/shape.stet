@@ -1,4 +1,5 @@
 // The outline of a grid, and which of its squares touch. Squares are numbered from 0, row by row.
+import ./bit_set { has_bit }
 
 // A set of squares has to fit in one machine word.
 pub const max_squares = 64
@@ -40,16 +41,12 @@ pub spec fn Shape.touches(self, a: Int, b: Int) -> Bool {
     and -1 <= a % @columns - b % @columns <= 1
 }
 
-pub spec fn has_square(squares: Squares, square: Int) -> Bool {
-  0 <= square < max_squares and (squares >> square) & 1 == 1
-}
-
 pub inline fn only(square: Square) -> Squares { u64(1) << square }
 
 // Returns the squares that touch this one.
 pub fn Shape.neighbors(self, square: Square) -> Squares {
   require square < @size()
-  claim every other in 0..max_squares { has_square(result, other) == @touches(square, other) }
+  claim every other in 0..max_squares { has_bit(result, other) == @touches(square, other) }
 
   var found: Squares = 0
   for other in 0..@size() {
@@ -73,29 +70,6 @@ pub fn Shape.neighbor_table(self) -> [Squares; max_squares] {
 pub spec fn Shape.has_neighbors(self, neighbors: [Squares; max_squares]) -> Bool {
   opaque
   every square in 0..@size() {
-    every other in 0..max_squares {
-      has_square(neighbors[square], other) == @touches(square, other)
-    }
-  }
-}
-
-pub proof fn lowest_square(squares: Squares) {
-  require squares != 0
-  claim squares.trailing_zeros() < max_squares and has_square(squares, squares.trailing_zeros())
-  claim every square in 0..max_squares {
-    has_square(squares & (squares - 1), square)
-      == (has_square(squares, square) and square != squares.trailing_zeros())
-  }
-}
-
-pub inline fn each_square(squares: Squares, visit: fn(Square)) {
-  var remaining = squares
-  while remaining != 0 {
-    invariant remaining & ~squares == 0
-
-    // Callers' proofs rely on this, since the function is inline.
-    prove has_square(squares, remaining.trailing_zeros())
-    visit(remaining.trailing_zeros())
-    remaining &= remaining - 1
+    every other in 0..max_squares { has_bit(neighbors[square], other) == @touches(square, other) }
   }
 }

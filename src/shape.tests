@@ -1,6 +1,6 @@
 fn listed(squares: Squares) -> List<Int> {
   var list = List<Int>()
-  each_square(squares, square => list.push(square))
+  bit_set.each_bit(squares, square => list.push(square))
   list
 }
 

@@ -1,4 +1,5 @@
 // Divides a family that's too large to search in one piece.
+import ./bit_set
 import ./family { Choices, Family }
 import ./grid { Grid, Letters }
 import ./mirror { Mirror, same_puzzle }
@@ -39,7 +40,7 @@ pub fn divide(members: Family, cut: Cut) -> Parts {
   for each in symmetries { squares |= shape.only(each.source_of(cut.square)) }
 
   var parts: List<Family> = [members]
-  shape.each_square(squares, square => {
+  bit_set.each_bit(squares, square => {
     invariant make_up(parts, members)
 
     parts = all_halves(parts, Cut { ..cut, square })

@@ -4,11 +4,12 @@
 // A lane's bound is the one that src/bound.stet describes, for the terms that agree with the lane.
 part proofs/stack, proofs/stage
 
+import ./bit_set { has_bit }
 import ./family { Family }
 import ./grid { Grid, Letter }
 import ./placement { Field, Fields, Placement, is_whole, tops, up_to, whole }
 import ./row
-import ./shape { Square, has_square }
+import ./shape { Square }
 import ./term { Terms }
 
 pub const max_lanes = 64
@@ -193,7 +194,7 @@ fn agreeing_lanes(
 fn Digit.lanes_by_value(self, lane_count: Size) -> [Lanes; 32] {
   claim every value in 0..32 {
     every lane: Lane {
-      has_square(result[value], lane) == (lane < lane_count and value == 1 + @position(lane))
+      has_bit(result[value], lane) == (lane < lane_count and value == 1 + @position(lane))
     }
   }
 
@@ -231,7 +232,7 @@ spec fn StageTerms.total_before(self, end: Int, later: Fields, lane: Lane, code:
 
   if end <= 0 { return 0 }
   counts =
-    has_square(@lanes.get(end - 1) else 0, lane) and later.agree(code, @rests.get(end - 1) else 0)
+    has_bit(@lanes.get(end - 1) else 0, lane) and later.agree(code, @rests.get(end - 1) else 0)
   @total_before(end - 1, later, lane, code)
     + if counts { Int(@weights.get(end - 1) else 0) } else { 0 }
 }
@@ -436,8 +437,8 @@ inline fn pick(sets: [Lanes], bit: Lanes, edit picks: [u32]) -> Size {
     var these = [u64(0); row.lane_count]
     these.copy_from(sets[first..first + row.lane_count])
     for i in 0..row.lane_count { these[i] &= bit }
-    has_bit = row.lanes_where(i => these[i] != 0)
-    count = row.put_positions(edit picks, count, first, has_bit)
+    with_bit = row.lanes_where(i => these[i] != 0)
+    count = row.put_positions(edit picks, count, first, with_bit)
     first += row.lane_count
   }
 
@@ -526,8 +527,7 @@ pub simd fn Stage.bounds(self, terms: StageTerms) -> Bounds {
 
 inline fn add_weight(edit sum: Bounds, agreeing: Lanes, weight: i32) {
   claim every lane: Lane {
-    sum[lane]
-      == if has_square(agreeing, lane) { (old sum)[lane] +% weight } else { (old sum)[lane] }
+    sum[lane] == if has_bit(agreeing, lane) { (old sum)[lane] +% weight } else { (old sum)[lane] }
   }
 
   for lane in 0..max_lanes {

@@ -1,6 +1,7 @@
 // Finds grids that fit, for climbs to start from. This is a backtracking search through every way
 // to place the theme and fill the other squares, so luck only decides which grid it comes to first.
 import random { Rng }
+import ./bit_set
 import ./budget { Budget }
 import ./family { Family }
 import ./fit { Demands }
@@ -176,7 +177,7 @@ fn Seeker.try_first(edit self, members: Family, square: Square, letter: Letter) 
 // or it cuts them off.
 fn Seeker.square_from(edit self, squares: Squares, members: Family) -> Square {
   var listed = List<Square>()
-  shape.each_square(squares, square => listed.push(square))
+  bit_set.each_bit(squares, square => listed.push(square))
   @rng.shuffle(edit listed)
   if @keeps_to_edges {
     open = members.open_set()

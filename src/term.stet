@@ -7,6 +7,7 @@
 part proofs/term
 
 import sorted/numbers
+import ./bit_set
 import ./placement { Fields, Placement, Placements, is_whole }
 import ./row
 import ./shape
@@ -166,8 +167,8 @@ simd fn add_word(
 
       spec factor = signed[start..]
       other = close.trailing_zeros()
-      proof shape.lowest_square(close)
-      prove shape.has_square(all_close, other)
+      proof bit_set.lowest_bit(close)
+      prove bit_set.has_bit(all_close, other)
       close &= close - 1
       if earlier.masks[other] & ~mask == 0 {
         signed.truncate(start)  // It needs nothing more, so this one is always canceled.
@@ -202,7 +203,7 @@ simd fn add_word(
 // Returns a bit for each placement that agrees with this one, and needs at most one more square.
 inline fn Earlier.close_to(self, needed: Placement, mask: u64, fields: Fields) -> u64 {
   claim every i in 0..64 {
-    if shape.has_square(result, i) {
+    if bit_set.has_bit(result, i) {
       i < min(@count, max_compared) and is_close(fields, needed, mask, @placements[i], @masks[i])
     }
   }

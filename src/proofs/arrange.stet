@@ -7,8 +7,7 @@ spec fn squares_of(steps: [Step]) -> [Int] { steps.map(step => Int(step.square))
 spec fn are_steps(steps: [Step], outline: Shape) -> Bool {
   steps.all_distinct(step => step.square) and every i, step in steps {
     step.square < outline.size() and every j in 0..64 {
-      not has_square(step.parted, j)
-        or (j < i and not outline.touches(step.square, steps[j].square))
+      not has_bit(step.parted, j) or (j < i and not outline.touches(step.square, steps[j].square))
     }
   }
 }
@@ -33,7 +32,7 @@ spec fn can_bring(outline: Shape, squares: [Int], earlier: Int, later: Int) -> B
 spec fn have_mirrors(steps: [Step], outline: Shape) -> Bool {
   every i, step in steps {
     every j in 0..64 {
-      not has_square(step.lesser, j) or (j < i and can_bring(outline, squares_of(steps), j, i))
+      not has_bit(step.lesser, j) or (j < i and can_bring(outline, squares_of(steps), j, i))
     }
   }
 }
@@ -146,7 +145,7 @@ spec fn Layout.key(self, board: Grid) -> Int {
 
 spec fn Layout.is_out_of_order(self, board: Grid, earlier: Int, later: Int) -> Bool {
   0 <= earlier < later < @table.steps.size
-    and has_square(@table.steps[later].lesser, earlier)
+    and has_bit(@table.steps[later].lesser, earlier)
     and first_of(@tiles, @letters_of(board)[earlier]) > first_of(@tiles, @letters_of(board)[later])
 }
 
@@ -331,7 +330,7 @@ proof fn order_is_wanted(layout: Layout, board: Grid) {
   prove every i in 0..order.size {
     every j in 0..i {
       order[i] != order[j]
-        and (not has_square(layout.table.steps[i].lesser, j) or order[j] <= order[i])
+        and (not has_bit(layout.table.steps[i].lesser, j) or order[j] <= order[i])
     }
   } by {
     tiles_keep_order(tiles, letters, j, i)

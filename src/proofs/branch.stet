@@ -206,10 +206,10 @@ spec fn Branch.is_lost(self, lane: Lane, first: State, now: State) -> Bool {
 spec fn Branch.is_midway(self, first: State, now: State, end: Int, losing: Lanes) -> Bool {
   opaque
   now.follows(first) and every lane: Lane {
-    (not has_square(losing, lane) or @is_lost(lane, first, now))
+    (not has_bit(losing, lane) or @is_lost(lane, first, now))
       and (lane >= end
         or (@is_settled(lane, now)
-          and (has_square(losing, lane) or not now.has_no_contender_since(first))))
+          and (has_bit(losing, lane) or not now.has_no_contender_since(first))))
   }
 }
 
@@ -311,8 +311,8 @@ proof fn alike_lane_is_out(branch: Branch, alike: Lanes, lane: Lane, other: Lane
 
   require branch.is_sound(),
     branch.terms.treat_alike(alike),
-    has_square(alike, lane),
-    has_square(alike, other),
+    has_bit(alike, lane),
+    has_bit(alike, other),
     branch.is_out_alone(lane, limit)
 
   claim branch.is_out(other, limit) and branch.loses(other, limit)
@@ -343,7 +343,7 @@ spec fn is_losing_rival(
 ) -> Bool {
   digit.letters.get(digit.position(lane)) is some(letter)
     and not grid.has_letter(needed.get(digit.square) else 0, letter)
-    and has_square(losing, digit.lane_with(lane, position))
+    and has_bit(losing, digit.lane_with(lane, position))
 }
 
 spec fn has_losing_rival(
@@ -455,16 +455,16 @@ proof fn losing_lane_is_settled(branch: Branch, lane: Lane, state: State) {
 
 proof fn lanes_are_joined(lanes: Lanes, more: Lanes, added: Lane) {
   claim every lane: Lane {
-    has_square(lanes | (u64(1) << added), lane) == (has_square(lanes, lane) or lane == added)
+    has_bit(lanes | (u64(1) << added), lane) == (has_bit(lanes, lane) or lane == added)
   }
 
   claim every lane: Lane {
-    has_square(lanes | (u64(1) << added) | more, lane)
-      == (has_square(lanes, lane) or lane == added or has_square(more, lane))
+    has_bit(lanes | (u64(1) << added) | more, lane)
+      == (has_bit(lanes, lane) or lane == added or has_bit(more, lane))
   }
 
-  claim has_square(lanes, added) == (lanes & (u64(1) << added) != 0)
-  claim has_square(more, added) == (more & (u64(1) << added) != 0)
+  claim has_bit(lanes, added) == (lanes & (u64(1) << added) != 0)
+  claim has_bit(more, added) == (more & (u64(1) << added) != 0)
 }
 
 proof fn lane_is_dropped(
@@ -560,12 +560,10 @@ proof fn lane_is_done(
   lanes_are_joined(losing, alike, lane)
   if after.has_scored_none_since(before) { lone_lane_is_out(branch, lane, limit) }
   prove every other: Lane {
-    if has_square(now_losing, other) { branch.is_lost(other, first, after) }
+    if has_bit(now_losing, other) { branch.is_lost(other, first, after) }
   } by {
     lane_stays_as_it_is(branch, first, before, after, other)
-    if after.has_scored_none_since(before)
-        and has_square(alike, lane)
-        and has_square(alike, other) {
+    if after.has_scored_none_since(before) and has_bit(alike, lane) and has_bit(alike, other) {
       alike_lane_is_out(branch, alike, lane, other, limit)
     }
   }

@@ -57,9 +57,7 @@ spec fn byte_of(four: u32, place: Int) -> Int {
 
 spec fn are_neighbors(squares: u32, outline: Shape, square: Int) -> Bool {
   opaque
-  every other in 0..shape.max_squares {
-    has_square(squares, other) == outline.touches(square, other)
-  }
+  every other in 0..shape.max_squares { has_bit(squares, other) == outline.touches(square, other) }
 }
 
 spec fn are_alike_but(a: [Row], b: [Row], lane: Int) -> Bool {
@@ -300,7 +298,7 @@ spec fn Tables.leads_on(
 ) -> Bool {
   opaque
   @grids.get(number) is some(board) and any square in 0..shape.max_squares {
-    has_square(squares, square) and leads_to(@words, board, node, visited, square, target)
+    has_bit(squares, square) and leads_to(@words, board, node, visited, square, target)
   }
 }
 
@@ -322,9 +320,9 @@ spec fn Tables.is_open(self, trail: Trail) -> Bool {
   trail.reach != 0
     and @grids.get(number_of(trail)) is some(board)
     and every square in 0..shape.max_squares {
-      if has_square(trail.reach, square) {
+      if has_bit(trail.reach, square) {
         square < board.letters.size
-          and not has_square(trail.visited, square)
+          and not has_bit(trail.visited, square)
           and node_of(trail).has(board.letters[square])
           and node_of(trail).child(board.letters[square]) < @words.nodes.size
       }
@@ -368,18 +366,17 @@ proof fn first_square_is_taken(trail: Trail) {
 
   require trail.reach != 0
 
-  claim has_square(trail.reach, square) by bits
+  claim has_bit(trail.reach, square) by bits
   claim u64(trail.visited | entered) == u64(trail.visited) | shape.only(square) by bits
   claim every other in 0..shape.max_squares {
-    has_square(trail.reach & ~entered, other)
-      == (has_square(trail.reach, other) and other != square)
+    has_bit(trail.reach & ~entered, other) == (has_bit(trail.reach, other) and other != square)
   }
 }
 
 proof fn squares_are_masked(a: u32, b: u32) {
   claim every square in 0..shape.max_squares {
-    has_square(a & b, square) == (has_square(a, square) and has_square(b, square))
-      and has_square(a & ~b, square) == (has_square(a, square) and not has_square(b, square))
+    has_bit(a & b, square) == (has_bit(a, square) and has_bit(b, square))
+      and has_bit(a & ~b, square) == (has_bit(a, square) and not has_bit(b, square))
   }
 
   claim (a & ~b) & b == 0 by bits
@@ -399,13 +396,13 @@ proof fn step_finds_child(tables: Tables, trail: Trail) {
   require tables.are_filled(), tables.is_open(trail)
 
   claim number < tables.grids.size and trail.reach != 0 and square < board.letters.size
-  claim node_of(trail).has(board.letters[square]) and not has_square(trail.visited, square)
+  claim node_of(trail).has(board.letters[square]) and not has_bit(trail.visited, square)
   claim next.key == lane_count * node_of(trail).child(board.letters[square]) + number
     and tables.is_valid(next)
   claim u64(next.visited) == u64(trail.visited) | shape.only(square)
   claim every other in 0..shape.max_squares {
-    has_square(next.reach, other)
-      == (board.shape.touches(square, other) and not has_square(next.visited, other))
+    has_bit(next.reach, other)
+      == (board.shape.touches(square, other) and not has_bit(next.visited, other))
   }
 
   unfold tables.is_open(trail)
@@ -458,7 +455,7 @@ proof fn squares_are_allowed(
   require tables.has_grid(number, board), 0 <= end <= board.letters.size
   decreases end
   claim every square in 0..shape.max_squares {
-    has_square(tables.allowed(number, letters, end), square)
+    has_bit(tables.allowed(number, letters, end), square)
       == (square < end and grid.has_letter(letters, board.letters[square]))
   }
 
@@ -497,8 +494,8 @@ proof fn arrival_goes_on(tables: Tables, arrival: Arrival, number: Int, target: 
   }
 
   prove every square in 0..shape.max_squares {
-    has_square(trail.reach, square)
-      == (has_square(arrival.reach, square)
+    has_bit(trail.reach, square)
+      == (has_bit(arrival.reach, square)
         and square < board.letters.size
         and node.has(board.letters[square]))
   } by {

@@ -48,7 +48,7 @@ proof fn long_word_is_not_spelled(word: [Letter]) {
 spec fn is_around(outline: Shape, squares: Squares, reach: Squares) -> Bool {
   every a in 0..max_squares {
     every b in 0..max_squares {
-      if has_square(squares, a) and outline.touches(a, b) { has_square(reach, b) }
+      if has_bit(squares, a) and outline.touches(a, b) { has_bit(reach, b) }
     }
   }
 }
@@ -63,7 +63,7 @@ proof fn one_more_is_around(
   require outline.has_neighbors(neighbors), left != 0, is_around(outline, squares & ~left, found)
   claim is_around(outline, squares & ~(left & (left - 1)), found | neighbors[left.trailing_zeros()])
 
-  shape.lowest_square(left)
+  bit_set.lowest_bit(left)
 }
 
 // Says whether each square of a path allows its letter of the word.
@@ -90,14 +90,14 @@ spec fn are_places(
     })
     and every i in first..word.size {
       every square in 0..max_squares {
-        if has_square(places[i], square) {
+        if has_bit(places[i], square) {
           square < members.allowed.size and grid.has_letter(members.allowed[square], word[i])
         }
       }
     }
     and every path: Path {
       if can_trace(members, path.squares, word) {
-        every i in first..word.size { has_square(places[i], path.squares[i]) }
+        every i in first..word.size { has_bit(places[i], path.squares[i]) }
       }
     }
 }
@@ -115,8 +115,8 @@ proof fn place_is_added(
   require every i in at + 1..word.size { places[i] == before[i] }
   require is_around(members.shape, places[at], reach)
   require every square in 0..max_squares {
-    has_square(places[at], square)
-      == (has_square(reach_before, square)
+    has_bit(places[at], square)
+      == (has_bit(reach_before, square)
         and square < members.allowed.size
         and grid.has_letter(members.allowed[square], word[at]))
   }
@@ -124,13 +124,13 @@ proof fn place_is_added(
   claim are_places(members, word, places, reach, at)
 
   prove every path: Path {
-    if can_trace(members, path.squares, word) { has_square(places[at], path.squares[at]) }
+    if can_trace(members, path.squares, word) { has_bit(places[at], path.squares[at]) }
   }
 }
 
 spec fn are_inside(outline: Shape, places: [Squares]) -> Bool {
   every squares in places {
-    every square in outline.size()..max_squares { not has_square(squares, square) }
+    every square in outline.size()..max_squares { not has_bit(squares, square) }
   }
 }
 
@@ -145,10 +145,8 @@ spec fn goes_through(
   opaque
   is_path(outline, path)
     and path.size == places.size
-    and (path.size == 0 or has_square(reach, path[0]))
-    and every i, square in path {
-      has_square(places[i], square) and not has_square(visited, square)
-    }
+    and (path.size == 0 or has_bit(reach, path[0]))
+    and every i, square in path { has_bit(places[i], square) and not has_bit(visited, square) }
 }
 
 spec fn only_start_in(
@@ -160,7 +158,7 @@ spec fn only_start_in(
 ) -> Bool {
   every path: Path {
     if goes_through(outline, path.squares, places, reach, visited) {
-      path.squares.first() is some(first) and has_square(firsts, first)
+      path.squares.first() is some(first) and has_bit(firsts, first)
     }
   }
 }
@@ -218,7 +216,7 @@ proof fn paths_from_lowest(
 spec fn ends_word(words: Trie, board: Grid, node: Node, reach: Squares, visited: Squares) -> Bool {
   opaque
   any square in 0..max_squares {
-    has_square(reach, square) and ends_word_by(words, board, node, visited, square)
+    has_bit(reach, square) and ends_word_by(words, board, node, visited, square)
   }
 }
 
@@ -259,7 +257,7 @@ proof fn step_ends_word(
 
   claim ends_word_by(words, board, node, visited, square)
     == (square < board.letters.size
-      and not has_square(visited, square)
+      and not has_bit(visited, square)
       and node.has(board.letters[square])
       and child < words.nodes.size
       and (words.nodes[child].is_word()
@@ -284,7 +282,7 @@ proof fn visited_are_skipped(
 
   prove every board: Grid {
     every square in 0..max_squares {
-      if has_square(visited, square) { not ends_word_by(words, board, node, visited, square) }
+      if has_bit(visited, square) { not ends_word_by(words, board, node, visited, square) }
     }
   }
 }
@@ -321,9 +319,9 @@ proof fn lowest_is_walked(
               ))))
     }
   } by {
-    shape.lowest_square(untried)
+    bit_set.lowest_bit(untried)
     step_ends_word(demands, board, node, visited, square)
-    prove not has_square(visited, square)
+    prove not has_bit(visited, square)
     prove square >= members.allowed.size or board.letters[square] == letter
     prove ends_word(words, board, node, untried, visited)
       == (ends_word(words, board, node, untried & (untried - 1), visited)

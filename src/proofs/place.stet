@@ -48,7 +48,7 @@ spec fn Table.is_tidy(self) -> Bool {
     and @steps.all_distinct(step => step.square)
     and every i, step in @steps {
       every j in 0..64 {
-        j < i or not (has_square(step.parted, j) or has_square(step.lesser, j))
+        j < i or not (has_bit(step.parted, j) or has_bit(step.lesser, j))
       }
     }
 }
@@ -58,11 +58,11 @@ spec fn Table.needs(self, at: Int, a: Int, b: Int, part: Int, bit: Int) -> Bool 
   @needing.get(at * max_tiles + a) is some(sets)
     and 0 <= b < max_tiles
     and 0 <= part < 8
-    and has_square(sets[b][part], bit)
+    and has_bit(sets[b][part], bit)
 }
 
 spec fn Table.parts(self, later: Int, earlier: Int) -> Bool {
-  @steps.get(later) is some(step) and has_square(step.parted, earlier)
+  @steps.get(later) is some(step) and has_bit(step.parted, earlier)
 }
 
 spec fn Table.is_lost(self, order: [Int], at: Int, part: Int, bit: Int) -> Bool {
@@ -78,7 +78,7 @@ spec fn Table.is_lost(self, order: [Int], at: Int, part: Int, bit: Int) -> Bool 
 spec fn Table.are_lost(self, order: [Int], at: Int, words: Block) -> Bool {
   every part in 0..8 {
     every bit in 0..64 {
-      not has_square(words[part], bit) or @is_lost(order, at, part, bit)
+      not has_bit(words[part], bit) or @is_lost(order, at, part, bit)
     }
   }
 }
@@ -106,7 +106,7 @@ spec fn Table.is_lost_in(
 spec fn Table.are_lost_in(self, order: [Int], block: Int, plane_count: Int, words: Block) -> Bool {
   every part in 0..8 {
     every bit in 0..64 {
-      not has_square(words[part], bit) or @is_lost_in(order, block, plane_count, part, bit)
+      not has_bit(words[part], bit) or @is_lost_in(order, block, plane_count, part, bit)
     }
   }
 }
@@ -148,8 +148,7 @@ spec fn Table.lost_count(self, order: [Int]) -> Int {
 
 spec fn Table.are_parted(self, order: [Int], parted: u32) -> Bool {
   every other in 0..64 {
-    not has_square(parted, other)
-      or any j, tile in order { tile == other and @parts(order.size, j) }
+    not has_bit(parted, other) or any j, tile in order { tile == other and @parts(order.size, j) }
   }
 }
 
@@ -230,7 +229,7 @@ proof fn counts_are_unpacked(counts: Int) {
 proof fn bits_are_counted(bits: u64, end: Int) {
   require 0 <= end <= 64
   decreases end
-  claim range_list(0, end).count(bit => has_square(bits, bit))
+  claim range_list(0, end).count(bit => has_bit(bits, bit))
     == (bits & placement.low_bits(end)).count_ones()
 
   if end > 0 {
@@ -242,7 +241,7 @@ proof fn bits_are_counted(bits: u64, end: Int) {
 proof fn one_more_bit(bits: u64, bit: Int) {
   require 0 <= bit < 64
   claim (bits & placement.low_bits(bit + 1)).count_ones()
-    == (bits & placement.low_bits(bit)).count_ones() + Int(has_square(bits, bit)) by bits
+    == (bits & placement.low_bits(bit)).count_ones() + Int(has_bit(bits, bit)) by bits
 }
 
 proof fn set_is_counted(table: Table, order: [Int], block: Int, part: Int, words: Block) {
@@ -323,7 +322,7 @@ proof fn counts_add_up(table: Table, order: [Int], group: Int, counts: [u64; 8],
   parts_add_up(table, order, group, counts, 8)
 }
 
-spec fn Table.are_alike(self, a: Int, b: Int) -> Bool { has_square(@alike.get(a) else 0, b) }
+spec fn Table.are_alike(self, a: Int, b: Int) -> Bool { has_bit(@alike.get(a) else 0, b) }
 
 // The search tries the orders that have tiles with one letter from the lowest up, and that no
 // mirror image stands in for.
@@ -332,7 +331,7 @@ spec fn Table.is_wanted(self, order: [Int]) -> Bool {
   order.size == @steps.size and order.all_distinct(tile => tile) and every i, tile in order {
     0 <= tile < order.size
       and every earlier in 0..i {
-        not has_square(@steps[i].lesser, earlier) or order[earlier] <= tile
+        not has_bit(@steps[i].lesser, earlier) or order[earlier] <= tile
       }
       and every lower in 0..tile { not @are_alike(lower, tile) or order[..i].has(lower) }
   }
@@ -355,7 +354,7 @@ spec fn Table.has_tried(self, start: [Int], left: u32, grids: [[Letter; max_tile
   opaque
   every order: Order {
     if @is_wanted(order.tiles) and start.is_prefix_of(order.tiles) {
-      has_square(left, order.tiles.get(start.size) else -1)
+      has_bit(left, order.tiles.get(start.size) else -1)
         or @loses_too_many(order.tiles)
         or @has_grid(order.tiles, grids)
     }
@@ -364,7 +363,7 @@ spec fn Table.has_tried(self, start: [Int], left: u32, grids: [[Letter; max_tile
 
 spec fn Table.leaves_free(self, order: [Int], free: u32) -> Bool {
   every tile in 0..64 {
-    has_square(free, tile) == (tile < @steps.size and not order.has(tile))
+    has_bit(free, tile) == (tile < @steps.size and not order.has(tile))
   }
 }
 
@@ -374,7 +373,7 @@ proof fn next_tile_is_free(table: Table, start: [Int], free: u32, order: [Int]) 
     table.is_wanted(order),
     start.is_prefix_of(order)
   claim order.size == table.steps.size
-    and (start.size == order.size or has_square(free, order[start.size]))
+    and (start.size == order.size or has_bit(free, order[start.size]))
 }
 
 proof fn other_tiles_are_dropped(
@@ -389,18 +388,18 @@ proof fn other_tiles_are_dropped(
 
   require table.is_tidy(), table.leaves_free(start, free), start.size < table.steps.size
   require least == 0 or any earlier, tile in start {
-    has_square(table.steps[start.size].lesser, earlier) and tile == least
+    has_bit(table.steps[start.size].lesser, earlier) and tile == least
   }
 
   require every tile: Index {
-    has_square(enough, tile) or table.lost_count(start + [tile]) > table.may_lose
+    has_bit(enough, tile) or table.lost_count(start + [tile]) > table.may_lose
   }
 
   claim table.has_tried(start, hopeful, grids)
 
   prove every order: Order {
     if table.is_wanted(order.tiles) and start.is_prefix_of(order.tiles) {
-      has_square(hopeful, order.tiles.get(start.size) else -1) or table.loses_too_many(order.tiles)
+      has_bit(hopeful, order.tiles.get(start.size) else -1) or table.loses_too_many(order.tiles)
     }
   } by {
     next_tile_is_free(table, start, free, order.tiles)

@@ -8,8 +8,7 @@ spec data Listed { node: Int, placements: List<Placement> }
 
 spec fn are_allowing(members: Family, letter: Letter, squares: Squares) -> Bool {
   every square in 0..max_squares {
-    has_square(squares, square)
-      == (square < members.allowed.size and members.allows(square, letter))
+    has_bit(squares, square) == (square < members.allowed.size and members.allows(square, letter))
   }
 }
 
@@ -83,9 +82,7 @@ spec fn Stepper.step(self, trail: Trail, square: Square) -> Trail {
 
 spec fn Stepper.turns(self, trail: Trail, squares: Squares, longer: Trail) -> Bool {
   opaque
-  any square in 0..max_squares {
-    has_square(squares, square) and longer == @step(trail, square)
-  }
+  any square in 0..max_squares { has_bit(squares, square) and longer == @step(trail, square) }
 }
 
 // Each way to continue the `own` trails has been taken, or else is waiting.
@@ -156,7 +153,7 @@ proof fn trail_steps(
 
   claim stepper.is_midway(own, stepped_after, waiting_after)
 
-  shape.lowest_square(trail.reach)
+  bit_set.lowest_bit(trail.reach)
   prove every longer: Trail {
     (stepped.has(longer) or any each in waiting { stepper.turns(each, each.reach, longer) })
       == (stepped_after.has(longer)
@@ -259,7 +256,7 @@ spec fn Trail.leads(
 ) -> Bool {
   context.has_placement(board, @placement)
     and context.is_word(target)
-    and has_square(@reach, square)
+    and has_bit(@reach, square)
     and leads_to(context.words, board, node, @visited, square, target)
 }
 
@@ -270,7 +267,7 @@ spec fn Trail.is_sound(self, context: Context, node: Node) -> Bool {
   context.fields.hold(@placement)
     and @visited & @reach == 0
     and every field in context.fields.list {
-      has_square(@visited, field.square) or field.value_in(@placement) == 0
+      has_bit(@visited, field.square) or field.value_in(@placement) == 0
     }
     and every case: Case {
       if @leads(context, node, case.board, case.square, case.target) {
@@ -385,12 +382,12 @@ proof fn step_needs_letter(
 
   require stepper.is_for(context, letter),
     trail.is_sound(context, node),
-    has_square(trail.reach & stepper.targets, square)
+    has_bit(trail.reach & stepper.targets, square)
 
-  claim square < context.members.allowed.size and not has_square(trail.visited, square)
+  claim square < context.members.allowed.size and not has_bit(trail.visited, square)
   claim context.fields.hold(longer.placement)
   claim every field in context.fields.list {
-    has_square(longer.visited, field.square) or field.value_in(longer.placement) == 0
+    has_bit(longer.visited, field.square) or field.value_in(longer.placement) == 0
   }
 
   claim every board: Grid {
@@ -402,7 +399,7 @@ proof fn step_needs_letter(
   unfold trail.is_sound(context, node)
   (fields, members) = (context.fields, context.members)
   choices = members.allowed[square]
-  prove not has_square(trail.visited, square) and has_square(stepper.targets, square)
+  prove not has_bit(trail.visited, square) and has_bit(stepper.targets, square)
   if fields.list.find_where(field => field.square == square) is some(at) {
     value = 1 + grid.position_of(choices, letter)
     letter_is_in_range(fields.list[at], members, letter)
@@ -443,7 +440,7 @@ proof fn step_leads_on(
 
   require stepper.is_for(context, letter),
     trail.is_sound(context, node),
-    has_square(trail.reach & stepper.targets, case.square)
+    has_bit(trail.reach & stepper.targets, case.square)
   require node.has(letter), node.child(letter) < context.words.nodes.size
 
   claim (trail.leads(context, node, case.board, case.square, case.target)
@@ -455,10 +452,10 @@ proof fn step_leads_on(
       }))
 
   step_needs_letter(context, stepper, trail, node, case.square, letter)
-  prove has_square(trail.reach, case.square)
+  prove has_bit(trail.reach, case.square)
   prove every next in 0..max_squares {
-    has_square(longer.reach, next)
-      == (context.members.shape.touches(case.square, next) and not has_square(longer.visited, next))
+    has_bit(longer.reach, next)
+      == (context.members.shape.touches(case.square, next) and not has_bit(longer.visited, next))
   }
 
   rules.only_allowed_steps_lead(context.words, case.board, child, longer.visited, case.target)
@@ -478,7 +475,7 @@ proof fn step_is_sound(
 
   require stepper.is_for(context, letter),
     trail.is_sound(context, node),
-    has_square(trail.reach & stepper.targets, square)
+    has_bit(trail.reach & stepper.targets, square)
   require node.has(letter), node.child(letter) < context.words.nodes.size
 
   claim longer.is_sound(context, child)
@@ -532,7 +529,7 @@ proof fn longer_trails_are_sound(
     } by {
       unfold stepper.turns(trail, trail.reach & stepper.targets, each)
       if range_list(0, max_squares).first_where(
-        square => has_square(trail.reach & stepper.targets, square)
+        square => has_bit(trail.reach & stepper.targets, square)
           and each == stepper.step(trail, square)
       ) is some(square) {
         step_is_sound(context, stepper, trail, node, square, letter)

@@ -12,7 +12,7 @@ spec fn first_of(tiles: [Letter], letter: Letter) -> Int {
 }
 
 spec fn are_alike(tiles: [Letter], letter: Letter, alike: u32) -> Bool {
-  every tile in 0..64 { has_square(alike, tile) == (tiles.get(tile) == letter) }
+  every tile in 0..64 { has_bit(alike, tile) == (tiles.get(tile) == letter) }
 }
 
 // Counts the tiles up to and including this one that have its letter.
@@ -238,7 +238,7 @@ spec fn are_having(
     every tile: Index {
       every part in 0..8 {
         every bit in 0..64 {
-          not has_square(having[position][tile][part], bit)
+          not has_bit(having[position][tile][part], bit)
             or code_at(words[64 * part + bit], position) == codes[tile]
         }
       }
@@ -250,7 +250,7 @@ spec fn are_joined(set: Block, words: [Coded; block_size], a: Int, b: Int) -> Bo
   opaque
   every part in 0..8 {
     every bit in 0..64 {
-      not has_square(set[part], bit) or joins(words[64 * part + bit], a, b)
+      not has_bit(set[part], bit) or joins(words[64 * part + bit], a, b)
     }
   }
 }
@@ -288,12 +288,12 @@ proof fn words_are_joined(
   unfold are_joined(before, words, codes[a], codes[b])
   prove every part in 0..8 {
     every bit in 0..64 {
-      not has_square(after[part], bit) or joins(words[64 * part + bit], codes[a], codes[b])
+      not has_bit(after[part], bit) or joins(words[64 * part + bit], codes[a], codes[b])
     }
   } by {
-    prove has_square(before[part], bit)
-      or (has_square(having[next - 1][a][part], bit) and has_square(having[next][b][part], bit))
-      or (has_square(having[next - 1][b][part], bit) and has_square(having[next][a][part], bit))
+    prove has_bit(before[part], bit)
+      or (has_bit(having[next - 1][a][part], bit) and has_bit(having[next][b][part], bit))
+      or (has_bit(having[next - 1][b][part], bit) and has_bit(having[next][a][part], bit))
     unfold joins(words[64 * part + bit], codes[a], codes[b])
   }
 }
@@ -324,7 +324,7 @@ spec fn is_filled(
   every b in 0..min(tiles.size, max_tiles) {
     every part in 0..8 {
       every bit in 0..64 {
-        not has_square(sets[b][part], bit)
+        not has_bit(sets[b][part], bit)
           or joins(
             words.get(block * block_size + 64 * part + bit) else 0,
             codes[roles[a]],
@@ -389,7 +389,7 @@ proof fn plane_is_filled(
     prove every b in 0..tiles.size {
       every part in 0..8 {
         every bit in 0..64 {
-          not has_square(after[at * max_tiles + a][b][part], bit)
+          not has_bit(after[at * max_tiles + a][b][part], bit)
             or joins(padded[64 * part + bit], codes[role[a]], codes[role[b]])
         }
       }

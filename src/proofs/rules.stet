@@ -68,7 +68,7 @@ pub spec fn leads_to(
 
   decreases (~visited).count_ones()
 
-  if not 0 <= square < board.letters.size or has_square(visited, square) { return false }
+  if not 0 <= square < board.letters.size or has_bit(visited, square) { return false }
   child = node.child(board.letters[square])
   if not node.has(board.letters[square]) or child >= words.nodes.size { return false }
   visiting_leaves_fewer(visited, square)
@@ -89,18 +89,18 @@ pub proof fn only_allowed_steps_lead(
     if leads_to(words, board, node, visited, square, target) {
       square < board.letters.size
         and node.has(board.letters[square])
-        and not has_square(visited, square)
+        and not has_bit(visited, square)
     }
   }
 }
 
 pub proof fn visiting_leaves_fewer(visited: Squares, square: shape.Square) {
-  require not has_square(visited, square)
+  require not has_bit(visited, square)
   claim (~(visited | shape.only(square))).count_ones() < (~visited).count_ones()
 }
 
 pub spec fn squares_of(path: [Int]) -> Squares {
-  claim every square in 0..max_squares { has_square(result, square) == path.has(square) }
+  claim every square in 0..max_squares { has_bit(result, square) == path.has(square) }
 
   last = path.last() else return 0
   squares_of(path[..path.size - 1]) | if 0 <= last < max_squares { shape.only(last) } else { 0 }

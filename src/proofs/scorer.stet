@@ -5,7 +5,7 @@ part of scorer
 spec fn are_holders(holding: [Squares; 28], letters: [Letter]) -> Bool {
   every letter in 0..28 {
     every square in 0..max_squares {
-      has_square(holding[letter], square) == (square < letters.size and letters[square] == letter)
+      has_bit(holding[letter], square) == (square < letters.size and letters[square] == letter)
     }
   }
 }
@@ -20,7 +20,7 @@ spec fn holds_one(letters: [Letter], square: Int, group: Int, set: Int) -> Bool 
 spec fn is_table(table: [Squares; 128], size: Int, letters: [Letter], group: Int) -> Bool {
   every set in 0..min(size, 128) {
     every square in 0..max_squares {
-      has_square(table[set], square) == holds_one(letters, square, group, set)
+      has_bit(table[set], square) == holds_one(letters, square, group, set)
     }
   }
 }
@@ -38,11 +38,11 @@ proof fn table_grows(
     0 <= set < 1 << bit,
     is_table(table, 1 << bit, letters, group)
   require every square in 0..max_squares {
-    has_square(squares, square) == (square < letters.size and letters[square] == 7 * group + bit)
+    has_bit(squares, square) == (square < letters.size and letters[square] == 7 * group + bit)
   }
 
   claim every square in 0..max_squares {
-    has_square(table[set] | squares, square) == holds_one(letters, square, group, (1 << bit) + set)
+    has_bit(table[set] | squares, square) == holds_one(letters, square, group, (1 << bit) + set)
   }
 }
 
@@ -54,7 +54,7 @@ spec fn SquareIndex.is_for(self, letters: [Letter]) -> Bool {
 proof fn index_finds_letters(index: SquareIndex, letters: [Letter], node: Node) {
   require index.is_for(letters)
   claim every square in 0..max_squares {
-    has_square(index.squares_with(node.next_letters()), square)
+    has_bit(index.squares_with(node.next_letters()), square)
       == (square < letters.size and node.has(letters[square]))
   }
 }
@@ -64,7 +64,7 @@ spec fn is_listed(counted: [u64], found: [u32]) -> Bool {
   opaque
   found.all_distinct(node => node) and every at in 0..counted.size {
     every bit in 0..64 {
-      has_square(counted[at], bit) == any node in found { node == 64 * at + bit }
+      has_bit(counted[at], bit) == any node in found { node == 64 * at + bit }
     }
   }
 }
@@ -88,16 +88,16 @@ proof fn word_is_listed(
     found_after.has(target) == (found.has(target) or (is_word and target == child))
   }
 
-  prove (new_bit != 0) == (is_word and not has_square(counted[child / 64], child % 64))
+  prove (new_bit != 0) == (is_word and not has_bit(counted[child / 64], child % 64))
 }
 
 spec fn Walk.is_open(self, board: Grid) -> Bool {
   opaque
   @untried != 0 and every square in 0..max_squares {
-    if has_square(@untried, square) {
+    if has_bit(@untried, square) {
       square < board.letters.size
         and @node.has(board.letters[square])
-        and not has_square(@visited, square)
+        and not has_bit(@visited, square)
     }
   }
 }
@@ -105,7 +105,7 @@ spec fn Walk.is_open(self, board: Grid) -> Bool {
 spec fn Walk.reaches(self, words: Trie, board: Grid, target: Int) -> Bool {
   opaque
   any square in 0..max_squares {
-    has_square(@untried, square) and leads_to(words, board, @node, @visited, square, target)
+    has_bit(@untried, square) and leads_to(words, board, @node, @visited, square, target)
   }
 }
 
@@ -221,7 +221,7 @@ proof fn walk_divides(
         or skipped.reaches(words, board, target))
   }
 
-  shape.lowest_square(walk.untried)
+  bit_set.lowest_bit(walk.untried)
   index_finds_letters(index, board.letters, stepped.node)
 }
 

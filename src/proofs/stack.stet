@@ -243,7 +243,7 @@ proof fn member_matches_all(fields: Fields, code: Placement, needed: Placement) 
 
 proof fn stack_adds(stack: Stack, terms: StageTerms, fields: Fields, index: Int, lane: Lane) {
   spec rest = terms.rests[index]
-  spec weight = if has_square(terms.lanes[index], lane) { Int(terms.weights[index]) } else { 0 }
+  spec weight = if has_bit(terms.lanes[index], lane) { Int(terms.weights[index]) } else { 0 }
   spec more = Stack { ..stack, sum: stack.sum + weight }
 
   require terms.suit(fields),
@@ -270,7 +270,7 @@ proof fn stacks_add(before: Stacks, after: Stacks, terms: StageTerms, fields: Fi
     after == Stacks { ..before, sum: after.sum }
   require every lane: Lane {
     after.sum[lane]
-      == if has_square(terms.lanes[index], lane) {
+      == if has_bit(terms.lanes[index], lane) {
         before.sum[lane] +% weight
       } else {
         before.sum[lane]
@@ -284,7 +284,7 @@ proof fn stacks_add(before: Stacks, after: Stacks, terms: StageTerms, fields: Fi
     stack_adds(before.at(lane), terms, fields, index, lane)
     more = Stack {
       ..before.at(lane),
-      sum: before.sum[lane] + if has_square(terms.lanes[index], lane) { Int(weight) } else { 0 },
+      sum: before.sum[lane] + if has_bit(terms.lanes[index], lane) { Int(weight) } else { 0 },
     }
 
     stack_is_light(more, terms, fields, index + 1, rest, lane)

@@ -184,7 +184,7 @@ spec fn is_table(
   opaque
   agreeing.size <= u64.max_value() and every needed, lanes in agreeing {
     every lane in 0..lane_count {
-      has_square(lanes, lane) == lane_agrees(fields, digits, count, lane, u64(needed))
+      has_bit(lanes, lane) == lane_agrees(fields, digits, count, lane, u64(needed))
     }
   }
 }
@@ -226,7 +226,7 @@ proof fn table_grows(
   require is_table(agreeing, fields, digits, at + 1, lane_count),
     agreeing.size == value * (1 << field.start) + lower
   require every lane: Lane {
-    has_square(with_letter, lane) == (lane < lane_count and value == 1 + digits[at].position(lane))
+    has_bit(with_letter, lane) == (lane < lane_count and value == 1 + digits[at].position(lane))
   }
 
   claim lower < agreeing.size
@@ -247,7 +247,7 @@ proof fn table_grows(
 
   prove every lane in 0..lane_count {
     lane_agrees(fields, digits, at + 1, lane, needed)
-      == (lane_agrees(fields, digits, at + 1, lane, u64(lower)) and has_square(with_letter, lane))
+      == (lane_agrees(fields, digits, at + 1, lane, u64(lower)) and has_bit(with_letter, lane))
   }
 }
 
@@ -274,14 +274,14 @@ proof fn term_is_split(
   require used.has(lane, board), fields.hold(needed), used.splits(needed, lanes, rest)
 
   claim fields.agree(fields.code_of(members, board), needed)
-    == (has_square(lanes, lane) and later.agree(later.code_of(members, board), rest))
+    == (has_bit(lanes, lane) and later.agree(later.code_of(members, board), rest))
 
   (count, own) = (used.digits.size, needed & placement.low_bits(used.bit_count))
   later_fields_suit(used)
   placement.values_move_down(later, fields, count, needed)
   placement.code_agrees(fields, members, board, needed)
   placement.code_agrees(later, members, board, rest)
-  prove has_square(lanes, lane) == lane_agrees(fields, used.digits, count, lane, own) by {
+  prove has_bit(lanes, lane) == lane_agrees(fields, used.digits, count, lane, own) by {
     unfold is_table(used.agreeing, fields, used.digits, count, used.lane_count)
   }
 
@@ -380,12 +380,10 @@ pub proof fn alike_lanes_add_up_alike(
   b: Lane,
   code: Placement,
 ) {
-  require terms.suit(later), terms.treat_alike(lanes), has_square(lanes, a), has_square(lanes, b)
+  require terms.suit(later), terms.treat_alike(lanes), has_bit(lanes, a), has_bit(lanes, b)
   claim terms.total(later, a, code) == terms.total(later, b, code)
 
-  prove every i in 0..terms.size {
-    has_square(terms.lanes[i], a) == has_square(terms.lanes[i], b)
-  }
+  prove every i in 0..terms.size { has_bit(terms.lanes[i], a) == has_bit(terms.lanes[i], b) }
 }
 
 // Says whether these are the positions before `end` of the sets that have a bit.
@@ -406,7 +404,7 @@ spec data Source { terms: StageTerms, fields: Fields, lane: Lane }
 spec data Narrowed { placements: List<Placement>, weights: List<i32>, last: Placement, weight: i32 }
 
 spec fn Source.skips(self, start: Int, end: Int) -> Bool {
-  every i in start..min(end, @terms.size) { not has_square(@terms.lanes.get(i) else 0, @lane) }
+  every i in start..min(end, @terms.size) { not has_bit(@terms.lanes.get(i) else 0, @lane) }
 }
 
 spec fn is_kept(
@@ -456,7 +454,7 @@ proof fn gaps_are_skipped(source: Source, start: Int, picks: [u32]) {
 
   claim every i, position in picks {
     reached(picks, i) <= position < batch_size
-      and has_square(source.terms.lanes[start + position], source.lane)
+      and has_bit(source.terms.lanes[start + position], source.lane)
   }
 
   claim every i, position in picks {
@@ -495,7 +493,7 @@ proof fn term_is_taken(source: Source, seen: Int, index: Int, was: Narrowed, now
     source.gives(seen, was),
     0 <= seen <= index < terms.size,
     source.skips(seen, index)
-  require has_square(terms.lanes[index], source.lane), now.last == terms.rests[index]
+  require has_bit(terms.lanes[index], source.lane), now.last == terms.rests[index]
   require now.weight == terms.weights[index] + if is_new { 0 } else { Int(was.weight) }
   require if is_new and was.weight != 0 {
     now.placements == was.placements + [was.last] and now.weights == was.weights + [was.weight]
