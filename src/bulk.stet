@@ -10,7 +10,7 @@ import ./row { Row, lane_count }
 import ./rules { leads_to, score_of, scores_for }
 import ./scorer { Scorer }
 import ./shape { Shape }
-import ./trails { Trail, TrailRow, Trails, max_squares }
+import ./trails { Trail, TrailRow, Trails, max_trail_squares }
 import ./trie { Node, Trie, word_flag }
 
 // A grid's number in its group is kept in the bits of a node that are above the letters, and below
@@ -46,7 +46,7 @@ pub fn score_lines(words: Trie, lines: [u8]) -> Scores {
       texts.clear()
     }
 
-    if outline.size() <= max_squares and words.nodes.size <= max_nodes {
+    if outline.size() <= max_trail_squares and words.nodes.size <= max_nodes {
       group.add(outline, letters[..outline.size()])
       texts.push(text)
     } else {
@@ -79,11 +79,12 @@ type Group {
   words: read Trie,
   outline: Shape? = none,
   size: Size = 0,
-  square_count: Int where 0 <= it <= max_squares = 0,
-  neighbors: [u32; max_squares] = [0; max_squares],
-  letter_bits: [Row; max_squares] = [[0; lane_count]; max_squares],  // It has each square's letter.
+  square_count: Int where 0 <= it <= max_trail_squares = 0,
+  neighbors: [u32; max_trail_squares] = [0; max_trail_squares],
+  // It has each square's letter.
+  letter_bits: [Row; max_trail_squares] = [[0; lane_count]; max_trail_squares],
   // It has four in each.
-  letter_bytes: [Row; max_squares / 4] = [[0; lane_count]; max_squares / 4],
+  letter_bytes: [Row; max_trail_squares / 4] = [[0; lane_count]; max_trail_squares / 4],
 
   // A waiting trail reaches only the squares that it has yet to try, and that its node allows.
   waiting: Trails = Trails {},
@@ -124,11 +125,11 @@ fn Group.add(edit self, outline: Shape, letters: [Letter]) {
     }
   }
 
-  for four in 0..max_squares / 4 { @letter_bytes[four][@size] = 0 }
+  for four in 0..max_trail_squares / 4 { @letter_bytes[four][@size] = 0 }
 
   for square, letter in letters {
     invariant every done in 0..square { @letter_bits[done][@size] == u32(1) << letters[done] }
-    invariant every each in 0..max_squares {
+    invariant every each in 0..max_trail_squares {
       byte_of(@letter_bytes[each / 4][@size], each % 4)
         == if each < square { letters[each] } else { 0 }
     }

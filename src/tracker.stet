@@ -49,7 +49,7 @@ pub type Tracker {
 pub fn Tracker.new(words: Trie, board: Grid, max_paths: PathLimit = 65_000) -> Tracker {
   from words
 
-  is_small = board.letters.size <= trails.max_squares
+  is_small = board.letters.size <= trails.max_trail_squares
   var tracker = Tracker {
     trie: words,
     board,

@@ -4,7 +4,8 @@ import ./row { Lanes, Packing, Row, lane_count }
 import ./shape { Shape }
 import ./trie { Node, word_flag }
 
-pub const max_squares = 32
+// A trail keeps its squares in a 32-bit lane, so this is fewer than a grid may have.
+pub const max_trail_squares = 32
 
 // Paths that each spell the start of a word. `bits` and `first_child` are those of the node that a
 // path has come to, and `reach` has the squares that it can go on to. Each list has room for a
@@ -96,18 +97,18 @@ pub inline fn Trails.put(edit self, at: Size, some_trails: TrailRow, kept: Lanes
 
 // What a walk has to know about a grid, in tables that are small enough to stay in registers.
 pub type Layout {
-  neighbors: [u32; max_squares],
-  earlier_letters: [Letters; max_squares],  // These come before the square's in the alphabet.
+  neighbors: [u32; max_trail_squares],
+  earlier_letters: [Letters; max_trail_squares],  // These come before the square's in the alphabet.
   holding: [[u32; 32]; 5],  // For each five letters from A to Y, it has the squares with any set.
   holding_z: u32,
 }
 
 pub fn Layout.new(outline: Shape) -> Layout {
-  require outline.size() <= max_squares
+  require outline.size() <= max_trail_squares
 
-  var neighbors = [u32(0); max_squares]
+  var neighbors = [u32(0); max_trail_squares]
   for square in 0..outline.size() { neighbors[square] = u32(outline.neighbors(square)) }
-  Layout { neighbors, earlier_letters: [0; max_squares], holding: [[0; 32]; 5], holding_z: 0 }
+  Layout { neighbors, earlier_letters: [0; max_trail_squares], holding: [[0; 32]; 5], holding_z: 0 }
 }
 
 pub simd fn Layout.fill(edit self, letters: [Letter]) {

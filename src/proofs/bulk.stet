@@ -8,9 +8,9 @@ spec data Tables {
   grids: List<Grid>,
   outline: Shape?,
   square_count: Int,
-  neighbors: [u32; max_squares],
-  letter_bits: [Row; max_squares],
-  letter_bytes: [Row; max_squares / 4],
+  neighbors: [u32; max_trail_squares],
+  letter_bits: [Row; max_trail_squares],
+  letter_bytes: [Row; max_trail_squares / 4],
 }
 
 // A trail that has stepped, and whose node hasn't been looked at.
@@ -69,7 +69,7 @@ spec fn are_alike_but(a: [Row], b: [Row], lane: Int) -> Bool {
 spec fn Tables.has_grid(self, number: row.Lane, board: Grid) -> Bool {
   opaque
   @outline == board.shape
-    and board.letters.size <= max_squares
+    and board.letters.size <= max_trail_squares
     and every square, letter in board.letters {
       @letter_bits[square][number] == u32(1) << letter
         and byte_of(@letter_bytes[square / 4][number], square % 4) == letter
@@ -82,7 +82,7 @@ spec fn Tables.are_filled(self) -> Bool {
     and (@grids.size == 0 or @words.nodes.size <= max_nodes)
     and every number, board in @grids { @has_grid(number, board) }
     and if @outline is some(outline) {
-      @square_count == outline.size() <= max_squares
+      @square_count == outline.size() <= max_trail_squares
         and every square in 0..@square_count { are_neighbors(@neighbors[square], outline, square) }
     } else {
       true
@@ -108,7 +108,7 @@ proof fn grid_is_added(before: Tables, after: Tables, board: Grid) {
     after.words.nodes.size <= max_nodes
   require after.grids == before.grids + [board],
     after.outline == board.shape,
-    after.square_count == board.letters.size <= max_squares
+    after.square_count == board.letters.size <= max_trail_squares
   require are_alike_but(after.letter_bytes, before.letter_bytes, added),
     are_alike_but(after.letter_bits, before.letter_bits, added)
   require every square, letter in board.letters {
@@ -132,7 +132,7 @@ spec fn node_of(trail: Trail) -> Node { Node.of(trail.bits & all_letters, trail.
 spec fn next_square(trail: Trail) -> Int { Int(u32(trail.reach.trailing_zeros()) & 31) }
 
 spec fn Tables.four_at(self, number: row.Lane, square: Int) -> u32 {
-  if 0 <= square < max_squares and square / 4 < (@square_count + 3) / 4 {
+  if 0 <= square < max_trail_squares and square / 4 < (@square_count + 3) / 4 {
     @letter_bytes[square / 4][number]
   } else {
     0
@@ -163,7 +163,7 @@ spec fn Tables.node(self, key: u32) -> Node { @words.nodes.get(key / lane_count)
 spec fn Tables.allowed(self, number: row.Lane, letters: u32, end: Int) -> u32 {
   decreases end
 
-  if not 0 < end <= max_squares { return 0 }
+  if not 0 < end <= max_trail_squares { return 0 }
   earlier = @allowed(number, letters, end - 1)
   if letters & @letter_bits[end - 1][number] != 0 {
     earlier | (u32(1) << (end - 1))
