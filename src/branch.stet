@@ -57,8 +57,12 @@ pub data Limits {
 }
 
 // Other work is counted in terms too, at these rough rates.
-const work_per_branch = 100
+pub const work_per_branch = 100
 const work_per_scored_word = 5
+
+pub fn work_to_score(word_count: Size) -> Int {
+  work_per_branch + word_count * work_per_scored_word
+}
 
 // Scoring many grids in vain means that the terms overrate them. A branch that's given back gets
 // new terms, which are tighter, and which cost about as much as scoring one grid for this many
@@ -270,7 +274,7 @@ fn Descent.score_board(edit self) {
 
   @scored_count += 1
   score = @counter.score(@board)
-  @work_left -= work_per_branch + score * work_per_scored_word
+  @work_left -= work_to_score(score)
   proof leaderboard.includes_itself(@leaders)
   if score <= @leaders.score_to_beat() {
     @misses_left -= 1

@@ -10,7 +10,7 @@ import big { Nat }
 import parallel
 import ./arrange { Arranger, Coded, Plan, code_at, count_spelled, is_code, is_spelled, max_tiles }
 import ./bit_set { has_bit }
-import ./branch { are_accounted_for }
+import ./branch { are_accounted_for, work_per_branch, work_to_score }
 import ./family { Family }
 import ./grid { Grid, Letter, Letters, Word, alphabet_size }
 import ./leaderboard { Entry, Leaderboard }
@@ -554,7 +554,7 @@ fn Job.lay_out(edit self, rack: Rack, context: ProofOnly<Context>) {
     board = Grid { shape: @leaders.family.shape, letters: letters[..rack.size] }
     score = @counter.score(board)
     @progress.scored += 1
-    @progress.work += 100 + 5 * score
+    @progress.work += work_to_score(score)
     spec (before, finds, offered) = (@leaders, @progress.finds, board)
 
     // allow(slow-guard): Few grids are offered, and each should be checked against the family.
@@ -599,7 +599,7 @@ simd fn Context.hopeful_ranks(
 
   to_come = @size - rack.size
   counts = count_cells(rack.needs, to_come)
-  progress.work += 100 + rack.needs.size / 4
+  progress.work += work_per_branch + rack.needs.size / 4
 
   // After the next tile, a word that needs all the others is only made if the first of those has
   // its rank. So such words count for the best one rank, and the rest count in any case.
