@@ -1,10 +1,6 @@
 // Why a grid stays settled, even when cores work on copies of the leaderboard.
 part of leaderboard
 
-pub proof fn loser_is_settled(leaders: Leaderboard, board: Grid, score: Int) {
-  claim if 0 <= score <= leaders.score_to_beat() { leaders.settles(board, score) }
-}
-
 pub proof fn image_is_settled(leaders: Leaderboard, board: Grid, image: Grid, score: Int) {
   require same_puzzle(board, image), leaders.settles(image, score)
   claim leaders.settles(board, score)

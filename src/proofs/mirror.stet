@@ -25,28 +25,12 @@ pub spec fn Turn.then(self, next: Turn) -> Turn {
   }
 }
 
-pub spec fn no_turn() -> Turn {
-  Turn { flips_rows: false, flips_columns: false, transposes: false }
-}
-
-pub proof fn no_turn_moves_nothing(outline: Shape, square: Int) {
-  claim no_turn().source_of(outline, square) == square
-}
-
 pub proof fn turns_combine(first: Turn, next: Turn, outline: Shape, square: Int) {
   require first.suits(outline), next.suits(outline), 0 <= square < outline.size()
   claim first.then(next).source_of(outline, square)
     == next.source_of(outline, first.source_of(outline, square))
 
   turn_moves_square(first, outline, square)
-}
-
-pub proof fn turn_is_undone(turn: Turn, outline: Shape, square: Int) {
-  require turn.suits(outline), 0 <= square < outline.size()
-  claim turn.undone().source_of(outline, turn.source_of(outline, square)) == square
-  claim turn.source_of(outline, turn.undone().source_of(outline, square)) == square
-
-  turns_combine(turn, turn.undone(), outline, square)
 }
 
 pub proof fn turn_keeps_neighbors(turn: Turn, outline: Shape, a: Int, b: Int) {

@@ -11,12 +11,6 @@ pub proof fn word_scores(words: Trie, board: Grid, word: [Letter]) {
   claim scores_for(words, board, words.node_of(word))
 }
 
-pub proof fn only_words_score(words: Trie, board: Grid, node: Int) {
-  claim if scores_for(words, board, node) {
-    0 < node < words.nodes.size and words.nodes[node].is_word()
-  }
-}
-
 // A list that has each scoring node once is as long as the score.
 pub proof fn score_is_size(words: Trie, board: Grid, nodes: [Int]) {
   require nodes.all_distinct(node => node)
