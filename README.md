@@ -1,13 +1,18 @@
 # Richest Letter Grid
 
-Arranges letters so that paths through touching squares spell as many words as possible. You give it
-a word list and the letters that each square allows. It improves grids by swapping letters, rules out
-the rest by branch and bound, and prints the best with every word's path.
+This command helps a puzzle columnist make small letter grids that are crammed with words. A word is
+traced through squares that touch at a side or a corner, with no square used twice. A grid's score is
+the number of different words that it spells.
+
+You give the command a word list and the letters that each square allows. It finds rich grids by
+swapping letters, rules out all the grids that can't beat them, and prints the best with every word's
+path. These two lines build it, and find the best 2 by 3 grid that starts with S and ends with T, with a
+vowel below the S and no Q, X or Z beside that.
 
     stet build -o richest
     ./richest best example/words.txt 's../[aeiou][^qxz]t' --min-length 4
 
-prints
+It prints this report, in which the numbers beside each word are the squares of its path.
 
     Best possible: no allowed grid spells more than 8 words.
       77,740 allowed
@@ -29,10 +34,13 @@ prints
       star   1-5-2-3
       tear   5-4-2-3
 
+Other grids may tie with the best possible, but none beats it.
+
 ## Using it
-The word list has a word on each line. A grid is a rectangle of up to 64 squares, written row by row
-with `/` between the rows. Where letters are to be chosen, a square is a letter, `.` for any letter,
-or a set such as `[aeiou]`, `[a-m]` or `[^qxz]`.
+The word list has a word on each line. A line with a character other than A to Z is skipped, with a
+warning. A grid is a rectangle of up to 64 squares, written row by row with `/` between the rows. Where
+letters are to be chosen, a square is a letter, `.` for any letter, or a set such as `[aeiou]`, `[a-m]`
+or `[^qxz]`. All the grids that those choices allow are called a **family**.
 
 | To | Run |
 |-|-|
@@ -42,19 +50,17 @@ or a set such as `[aeiou]`, `[a-m]` or `[^qxz]`.
 | Score grids, or one on each line of input | `./richest score example/words.txt sta/ner ear/nts` |
 | Get a count that no allowed grid is above | `./richest bound example/words.txt 's../[aeiou].t'` |
 
-`--min-length N` ignores shorter words. `best` and `improve` also take `--top N`, `--climbs N`,
-`--seed N`, `--from GRID` and `--time-limit 90s`. At the time limit or Ctrl-C they finish their round
-of work, which can take several seconds, and print the best grids so far. The report waits for a slow
-reader, such as a pager, but a second Ctrl-C ends the run at once. The exit code is 1 if `best` ran out
-of time or `improve` found no grid that fits, 2 for bad input, 3 if `best` showed that no grid fits or
-the one given to `show` doesn't, and 101 if the output couldn't be written.
+Every command takes `--min-length N`, which ignores shorter words. `best` and `improve` both begin with
+**climbs**, each of which starts on a random grid and keeps swapping letters to gain words. They take
+`--top N` to print several grids, `--climbs N` to make more or fewer than 16 climbs, and `--seed N` to
+start from other random grids.
 
 ### Theme words and banned words
 `best`, `improve` and `show` take `--theme WORD` and `--ban FILE`, each as often as you like. A grid
 **fits** if it spells every theme word and no word of a ban file. Neither has to be in the word list,
-and neither changes a score.
+and neither changes a score or which words count toward it.
 
-    ./richest best example/words.txt .../.../... --theme winter --ban unprintable.txt
+    ./richest best example/words.txt .../.../... --theme winter --ban example/bans.txt
 
 A ban file has a word on each line. Capitals, blank lines, spaces around a word, CR and a UTF-8
 byte-order mark are fine. A line with any other character outside A to Z, such as a no-break space, is
@@ -70,22 +76,45 @@ words may share squares, so a letter is needed as often as it's in the word that
 impossible themes may still take long,** so set a time limit.
 
 ### Starting from your own draft
-`best` and `improve` take `--from GRID`, written as for `show`, with as many rows and columns as the
-allowed letters.
+`best` and `improve` take `--from GRID`, written as for `show`. It has to have as many rows and as many
+columns as the allowed letters. If `--from` is given twice, the last one counts.
 
     ./richest improve example/words.txt .../... --from sta/ner --top 3
 
-The draft counts as found before any other grid. So it stays ahead of its ties, it's there even if the
-run is stopped at once, and `best` rules out poorer grids by it from the start. One more climb starts
-from it, on top of `--climbs`. It's printed like any other grid, so it may come out turned or flipped.
+A draft can be offered if it fits, and it or a turn or flip of it is allowed. It then counts as found
+before any other grid, even if the run is stopped at once. So it stays ahead of its ties, and `best`
+rules out poorer grids by it from the start. One more climb starts from it, on top of `--climbs`.
 
-A draft is only offered if it fits, and it or a turn or flip of it is allowed. With any other draft,
-standard error warns that the grids in the report may spell fewer words. If one swap **mends** it, by
-changing a square's letter or trading two squares' letters, the richest such grid stands in for the
-draft. Otherwise the draft only gets its climb.
+It's printed like any other grid, so it may come out turned or flipped. A draft that's allowed in several
+turns may be printed in one that a swap would improve.
+
+With a draft that can't be offered, a warning says that the grids in the report may spell fewer words.
+If one swap **mends** it, by changing a square's letter or trading two squares' letters, the richest such
+grid stands in for the draft. Otherwise the draft only gets its climb, and the report may have no grid.
+
+### Stopping early
+`best` and `improve` take a time limit, such as `--time-limit 90s`. At that limit or at Ctrl-C, they
+finish their round of work, which can take several seconds, and print the best grids so far. `best` says
+that it was stopped, but `improve` doesn't. The limit may run out before your draft has been improved at
+all, so getting the draft back doesn't show that nothing is better.
+
+The report waits for a slow reader, such as a pager, but a second Ctrl-C ends the run at once. A hang-up
+signal, as from closing the terminal, ends a run with no report.
+
+### Exit codes
+| Code | What it means |
+|-|-|
+| 0 | The command did its job. |
+| 1 | `best` ran out of time, or `improve` found no grid that fits. |
+| 2 | The input was bad. |
+| 3 | `best` showed that no grid fits, or the grid that was given to `show` doesn't fit. |
+| 101 | The output couldn't be written, and the code would otherwise have been 0. |
+
+If the output is lost in a run that has another code to give, it keeps that code, and only standard
+error tells of the loss.
 
 ## Speed
-These are for a list of 170,000 English-like words, on four cores with AVX-512. With only AVX2, they
+These times are for a list of 170,000 English-like words, on four cores with AVX-512. With only AVX2, they
 take up to twice as long.
 
 | Job | Time | Memory |
@@ -105,18 +134,20 @@ list of random strings, `best` gives its quicker method up, and 3 by 3 takes up 
 
 `best` can't finish a 4 by 4 grid with any letters, so narrow the squares or set a time limit. Scoring
 follows every path that starts a word, so a word of 25 As on a 5 by 5 grid of As means billions of
-them, and the time limit doesn't interrupt the scoring of one grid. A theme word with dozens of one
-letter can be as slow to look for.
+them. Such a grid isn't refused, and the time limit doesn't interrupt its scoring. A theme word with
+dozens of one letter can be as slow to look for.
 
 `improve` gives up on finding a grid that fits after 5 to 15 s, however long the ban files are. That
 happened to some themes that could have fitted, such as twelve words on 5 by 5 or eight on 6 by 6 that
 have to share most of their squares. Bans make each try slower, so it gets through fewer with them.
+Under very dense bans, the climbs can take minutes even after a grid that fits is found.
 
 ## What's proved, checked and tested
-src/rules.stet says what a path, a spelled word and a score are, and src/fit.stet says what it
-is to fit. The claims are stated in those terms. With no theme and no bans, every grid fits.
+Stet's compiler proves the program's claims for every input, while a test only tries some. The claims
+use the meanings of a path, a spelled word and a score in src/rules.stet, and of fitting in
+src/fit.stet. With no theme and no bans, every grid fits.
 
-Proved, for every word list and grid:
+These are proved, for every word list and grid:
 - **A word counts once.** A grid's score is the number of different listed words that it spells,
   whether it's scored alone or sixteen at a time, as `score` does with its standard input.
 - **Every word is found.** Each listed word that a grid spells gets one path, which spells it, steps
@@ -131,9 +162,9 @@ Proved, for every word list and grid:
   or flip of it is listed, or all N places are taken and it beats none of them. This covers every
   shortcut that the search takes.
 - **"No allowed grid fits" is true** whenever it's printed.
-- **The first grid is no poorer than your draft,** if the draft fits and it or a turn or flip of it is
-  allowed. With any other draft, it's no poorer than any such grid that's one swap from the draft. In
-  both cases the report has a first grid, even if the run was stopped early.
+- **The first grid is no poorer than your draft,** if the draft can be offered. With any other draft,
+  it's no poorer than any grid that can be offered and is one swap from the draft. A first grid is only
+  promised if the draft can be offered or one swap mends it, and then even if the run was stopped early.
 - **No word is lost to save time.** A search only sets a listed word aside if no allowed grid that fits
   can spell it.
 
@@ -148,40 +179,39 @@ The proofs stop at these places:
 - They assume that Stet's own libraries are right, and that work on several cores gives a plain loop's
   result.
 
-Checked on every run, which panics if one fails. The proofs rely on the first three:
+These are checked on every run, which panics (stops with an error) if one fails. The proofs rely on the
+first three.
 - The prefix tree, which holds the words, is built from them in order and is well formed.
 - A grid has an allowed letter in each square before it's ranked.
 - A grid's score in a report is the number of words that are listed with it. So the climbs' own way of
   scoring a swap, which isn't proved, can't put a wrong score there.
 - In a complete search, the grids that were scored, ruled out or skipped add up to the number allowed.
 
-Only tested:
-- Reading word lists, theme words, ban files, grids, drafts and allowed letters, refusing a theme word
-  that contains a banned one, and printing. That includes putting each of `score`'s numbers beside its
-  own grid, and giving each command the tree for its own word list and allowed letters.
-- The exit codes, such as the one by which `show` says whether a grid fits.
-- Climbing, and scoring just what a swap changes. A slip there could only give poorer grids, a slower
-  search or a panic.
-- That `improve` finds a grid that fits, and that a word's path is its first in the order of the squares.
-- That a draft stays ahead of its ties, that it doesn't stay first if one swap would improve it, and the
-  warning about one that can't be offered.
-- That `best` is quick to see that the bans or the theme's letters leave no grid, and that `improve`
-  gives up in time.
-- That searches finish, that they stop when asked, that the whole report follows, and that any number
-  of cores prints the same.
+The rest is only tested:
+- Word lists, theme words, ban files, grids, drafts and allowed letters are read correctly, and a theme
+  word that contains a banned one is refused. Each command works on its own word list and allowed letters.
+- Reports are printed correctly, and each of `score`'s numbers is beside its own grid.
+- The exit codes are right, such as the one by which `show` says whether a grid fits.
+- Climbs find rich grids, and score each swap correctly. A slip there could only give poorer grids, a
+  slower search or a panic.
+- `improve` finds a grid that fits, and a word's path is its first in the order of the squares.
+- A draft stays ahead of its ties, and one that can't be offered gets a warning. A draft that's allowed as
+  you wrote it doesn't stay first if one swap would improve it, unless the run is stopped early.
+- `best` is quick to see that the bans or the theme's letters leave no grid, and `improve` gives up in time.
+- Searches finish, they stop when asked, and the whole report follows. Any number of cores prints the same.
 
-Most tests compare with a slow model that tries every word in every grid (src/model.tests). On eight
-and nine squares, racks are compared with scoring every grid of four letters, and with the other
-search for up to eight. test/search.sh runs the built program on 200,000 words. It compares `score`
-with a walk written in awk, and `best` with scoring every grid, and racks with placements.
-test/time_limit.sh checks that `best` stops in time with up to a million places. test/theme.sh tries
-themes and bans with 170,000 words, against scoring every grid, on one core, and with no way to fit.
-test/draft.sh tries drafts with as many words, stopped at once, on one core, and on 8 by 8.
-test/mend.sh bans a word of a draft with a tight theme. test/give_up.sh times giving up with short and
-long ban files, and test/signal.sh presses Ctrl-C while a report waits. The scripts in slow/ are run by
-hand. They give up on as many as two million bans, and leave a report waiting for over a minute.
+Most tests compare the program with a slow model that tries every word in every grid. Others run it on
+lists of up to 200,000 words.
 
-## Where things are
+## For programmers
+`stet prove --thorough` proves the claims, and `stet test --thorough --scripts` runs the tests and the
+scripts in test/. The scripts in slow/ take minutes, and are run by hand. The slow model is
+src/model.tests, and NOTES.md has the program's finer rules.
+
+`best` has two ways to rule grids out. One goes by **placements**, which are the letters that a word's
+path needs in the squares that have a choice. The quicker one, for small grids, goes by **racks**, which
+are a grid's letters in no order.
+
 | In src/ | What it has |
 |-|-|
 | shape, grid, family, mirror | Squares and their neighbors, grids, sets of grids, and symmetries |

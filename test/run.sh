@@ -10,3 +10,8 @@ test "$(echo toe | "$PROGRAM" score words)" = 'toe 1'
 
 expect_exit 2 "$PROGRAM" score missing cat 2> err
 grep -q 'no such file or folder' err
+
+# Lost output only gives 101 in place of 0.
+to_full_disk() { "$PROGRAM" "$@" > /dev/full 2> err; }
+expect_exit 101 to_full_disk show words cat
+expect_exit 3 to_full_disk show words cat --theme dog

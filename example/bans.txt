@@ -1,0 +1,3 @@
+rat
+snot
+snore
